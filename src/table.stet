@@ -44,6 +44,23 @@ pub fn build(sounds: [Sound]) -> (Table, List<Int>) fails TooLarge {
   (table, pair_counts)
 }
 
+// Rebuilds a saved table. Returns none if a lookup could lead outside it.
+pub fn from_parts(
+  take boundaries: List<u32>,
+  take starts: List<u32>,
+  take entries: List<u32>,
+) -> Table? {
+  frames = try boundaries.last()
+  tag_bits = tag_bits_for(frames)
+  if boundaries[0] != 0 or not boundaries.is_sorted() { return none }
+  if starts.size != (1 << (hash_bits - tag_bits)) + 1 or not starts.is_sorted() { return none }
+  if starts[0] != 0 or starts[starts.size - 1] != entries.size { return none }
+
+  table = Table { boundaries, starts, entries, tag_bits }
+  if table.entries.any(entry => entry & table.position_mask() >= frames) { return none }
+  table
+}
+
 pub fn Table.recordings(self) -> Size { @boundaries.size - 1 }
 
 pub fn Table.recording_at(self, position: u32) -> Size {

@@ -77,3 +77,16 @@ test "the last position can be stored, and a longer library is refused" {
   expect positions(table, plain_table([beeps(1)]).keys()[0]) == [(1 << 32) - 101]
   expect build([filler, beeps(2)]) fails TooLarge {}
 }
+
+test "parts that don't fit together are refused" {
+  // 20 frames have two buckets.
+  expect from_parts([0, 5, 20], [0, 1, 2], [3, 19]) is not none
+  expect from_parts([], [0, 1, 2], [3, 19]) is none
+  expect from_parts([1, 5, 20], [0, 1, 2], [3, 19]) is none
+  expect from_parts([0, 25, 20], [0, 1, 2], [3, 19]) is none
+  expect from_parts([0, 5, 20], [0, 2], [3, 19]) is none
+  expect from_parts([0, 5, 20], [1, 1, 2], [3, 19]) is none
+  expect from_parts([0, 5, 20], [0, 3, 2], [3, 19]) is none
+  expect from_parts([0, 5, 20], [0, 1, 1], [3, 19]) is none
+  expect from_parts([0, 5, 20], [0, 1, 2], [3, 20]) is none
+}

@@ -1,0 +1,109 @@
+// The index file, which holds the library's titles and its table.
+//
+// It's read and written a piece at a time, so that the table is never in memory twice. Every number
+// is 32-bit and little-endian:
+//
+//   8 bytes     "AIRPLAY", and the version
+//   4 numbers   how many boundaries, starts and entries there are, and the titles' size in bytes
+//   the table   its boundaries, starts and entries
+//   the titles  in UTF-8, each followed by a zero byte
+//   1 number    the CRC-32 of all that's before it
+import crc
+import io
+import ./table { Table }
+
+const signature = "AIRPLAY"
+
+// Raise this whenever the layout changes, or the way that peaks are found or hashed.
+const version: u8 = 1
+
+const header_size = 24
+const piece_words = 16_384
+
+pub data Index { titles: List<Text>, table: Table } where titles.size == table.recordings()
+
+pub table Problem | message: Str {
+  not_an_index    | "isn't an index"
+  other_version   | "was made by another version, so index the library again"
+  damaged         | "is damaged, so index the library again"
+}
+
+// Whether saving an index here would replace some other kind of file, such as a recording.
+pub fn is_other_file(path: Path) -> Bool {
+  stat = io.stat(path) else return false
+  stat.kind is not :file or (stat.size > 0 and not has_signature(io.open(path)))
+}
+
+fn has_signature(file: io.File) -> Bool {
+  file.read_exact(0, signature.size) is some(start) and start == signature.bytes
+}
+
+// The file is replaced all at once, or not at all.
+pub fn save(index: Index, path: Path) {
+  lists = [index.table.boundaries[..], index.table.starts[..], index.table.entries[..]]
+  titles = index.titles.flat_map(title => concat([title, [0]]))
+  var header = concat([signature, [version]])
+  for list in lists { header.put_le32(u32(list.size)) }
+  header.put_le32(u32(titles.size))
+
+  io.save_with(path, add => {
+    var checksum = crc.crc32(0, header)
+    add(header)
+    for list in lists {
+      for words in list.chunks(piece_words) {
+        var piece = List.filled(4 * words.size, u8(0))
+        for i, word in words { piece.store_le32(4 * i, word) }
+        checksum = crc.crc32(checksum, piece)
+        add(piece)
+      }
+    }
+
+    add(titles)
+    add(crc.crc32(checksum, titles).le_bytes())
+  })
+}
+
+pub fn load(path: Path) -> Index {
+  var input = Input { file: io.open(path) }
+  if not has_signature(input.file) { fail Problem.not_an_index }
+  header = input.bytes(header_size)
+  if header[signature.size] != version { fail Problem.other_version }
+
+  // The counts are checked against the file before any memory is set aside for them.
+  counts = header[8..].load_le32s(count => Int(count))
+  size = header_size + 4 * (counts[0] + counts[1] + counts[2]) + counts[3] + 4
+  if size != input.file.size() { fail Problem.damaged }
+
+  boundaries = input.words(counts[0])
+  starts = input.words(counts[1])
+  entries = input.words(counts[2])
+  title_bytes = input.bytes(counts[3])
+  checksum = input.checksum
+  if input.words(1) != [checksum] { fail Problem.damaged }
+
+  loaded = table.from_parts(boundaries, starts, entries) else fail Problem.damaged
+  text = title_bytes.utf8() else fail Problem.damaged
+  var titles: List<Text> = text.split(0).map(title => copy title)
+  if titles.pop() != "" or titles.size != loaded.recordings() { fail Problem.damaged }
+  Index { titles, table: loaded }
+}
+
+type Input { file: io.File, at: Size = 0, checksum: u32 = 0 }
+
+fn Input.bytes(edit self, size: Size) -> List<u8> {
+  bytes = @file.read_exact(@at, size) else fail Problem.damaged
+  @at += size
+  @checksum = crc.crc32(@checksum, bytes)
+  bytes
+}
+
+fn Input.words(edit self, count: Size) -> List<u32> {
+  var words = List.filled(count, u32(0))
+  for start in 0..count by piece_words {
+    edit part = words[start..].first_items(piece_words)
+    piece = @bytes(4 * part.size)
+    for i, edit word in part { word = piece.load_le32(4 * i) }
+  }
+
+  words
+}
