@@ -8,12 +8,24 @@ pub const window_frames = 512  // About eight seconds.
 // A match is kept if this many in its window, itself included, are within a frame of its offset.
 const min_support = 5
 
+// How many votes a title needs.
+pub type Quorum = Size where it >= 1, "has to be at least 1"
+
 // A peak of the broadcast that began a matching pair. `offset` is the frame of the broadcast at
 // which the recording would have started.
 pub data Vote { peak: Peak, offset: Int }
 
 // Votes for one recording at nearly the same offset. They're in order, and no peak votes twice.
 pub data Run { recording: Size, votes: List<Vote> } where votes.size > 0
+
+pub fn Run.first_frame(self) -> Size { @votes[0].peak.frame() }
+pub fn Run.last_frame(self) -> Size { @votes[@votes.size - 1].peak.frame() }
+
+// Returns the votes in the frames start..end.
+pub fn Run.votes_between(self, start: Int, end: Int) -> [Vote] {
+  rest = @votes[@votes.partition_point(vote => vote.peak.frame() < start)..]
+  rest[..rest.partition_point(vote => vote.peak.frame() < end)]
+}
 
 data Match { recording: Size, vote: Vote }
 

@@ -1,19 +1,4 @@
-import random
-import ./listen { Sound }
-
-// A peak every six frames or so, at one of `pitches` pitches.
-fn tune(seed: Int, count: Size, pitches: Int = 60) -> List<Peak> {
-  var rng = random.new(seed)
-  List.filled_by(count, i => Peak(8 * (6 * i + rng.below(2)), u8(50 + rng.below(pitches))))
-}
-
-fn delayed(peaks: [Peak], frames: Size) -> List<Peak> {
-  peaks.map(peak => Peak(peak.tick() + 8 * frames, peak.bin()))
-}
-
-fn table_of(tunes: [List<Peak>]) -> Table {
-  table.build(tunes.map(peaks => Sound { peaks, frames: 6 * peaks.size, stray_bytes: 0 })).0
-}
+import ./tunes { delayed, table_of, tune }
 
 fn summary(runs: [Run]) -> List<(Int, Int, Int)> {
   runs.map(run => (Int(run.recording), median_offset(run.votes), Int(run.votes.size)))

@@ -1,0 +1,141 @@
+// Joins the windows' runs into plays, and decides between runs that explain the same sound.
+import parallel
+import ./listen { Sound }
+import ./table { Table }
+import ./votes { Quorum, Run, median_offset, window_frames }
+
+const max_quiet_frames = 625  // A play ends after ten seconds with no vote.
+const max_drift = 2           // In frames from one window to the next, as two clocks never agree.
+const windows_at_once = 64
+
+// Returns the plays in a broadcast, each with at least `min_votes` votes. They can overlap, where
+// two recordings sound at once.
+pub fn find(table: Table, broadcast: Sound, min_votes: Quorum) -> List<Run> {
+  var tracker = Tracker { min_votes }
+  windows = broadcast.frames.ceil_div(window_frames)
+  for first in 0..windows by windows_at_once {
+    batch = parallel.filled_by(min(windows_at_once, windows - first), i => {
+      votes.runs_in_window(table, broadcast.peaks, first + i)
+    })
+
+    for i, runs in take batch {
+      tracker.add(runs)
+      tracker.close_before((first + i + 1) * window_frames - max_quiet_frames)
+    }
+  }
+
+  tracker.close_before(broadcast.frames)
+  choose(tracker.closed, table, min_votes)
+}
+
+// A run that may go on, and the offset that it had in its latest window.
+data OpenRun { run: Run, offset: Int }
+
+type Tracker { min_votes: Quorum, open: List<OpenRun> = [], closed: List<Run> = [] }
+
+fn Tracker.add(edit self, take runs: List<Run>) {
+  var waiting = Map<(Size, Int), Size>()
+  for at, open in @open { waiting[(open.run.recording, open.offset)] = at }
+
+  // The strongest goes first, so that a stray run beside it can't take its place.
+  runs.sort_by_int(run => -run.votes.size)
+  for run in take runs {
+    offset = median_offset(run.votes)
+    if @continued_by(run, offset, waiting) is some(at) {
+      edit open = @open[at]
+      _ = waiting.swap_remove((run.recording, open.offset))
+      open.run.votes.append(run.votes)
+      open.offset = offset
+    } else {
+      @open.push(OpenRun { run, offset })
+    }
+  }
+}
+
+fn Tracker.continued_by(self, run: Run, offset: Int, waiting: Map<(Size, Int), Size>) -> Size? {
+  for distance in 0..=max_drift {
+    for near in [offset - distance, offset + distance] {
+      at = waiting.get((run.recording, near)) else continue
+      if run.first_frame() - @open[at].run.last_frame() <= max_quiet_frames { return at }
+    }
+  }
+
+  none
+}
+
+// Closes the runs whose last vote is before this frame.
+fn Tracker.close_before(edit self, frame: Int) {
+  for open in @open {
+    if open.run.last_frame() < frame and @is_worth_keeping(open.run) { @closed.push(open.run) }
+  }
+
+  @open.retain(open => open.run.last_frame() >= frame)
+}
+
+// A song that repeats itself has an echo for each repeat, and a day of those would fill the memory.
+fn Tracker.is_worth_keeping(self, run: Run) -> Bool {
+  run.votes.size >= @min_votes and not @open.any(open => {
+    other = open.run
+    other.recording == run.recording
+      and other.votes.size > run.votes.size
+      and parts_outside(run, other, @min_votes).is_empty()
+      and is_echo(run, other)
+  })
+}
+
+// Takes the strongest run first. A weaker one keeps only what the stronger ones don't explain.
+fn choose(runs: [Run], table: Table, min_votes: Quorum) -> List<Run> {
+  var queue = Heap<Run>(), chosen = List<Run>()
+  for run in runs { queue.push(run, is_stronger) }
+  while queue.pop(is_stronger) is some(run) {
+    if chosen.first_where(other => is_echo(run, other)) is some(other) {
+      for part in parts_outside(run, other, min_votes) { queue.push(part, is_stronger) }
+    } else if is_mostly_heard(run, table) or not runs.any(other => is_rival(other, run)) {
+      chosen.push(run)
+    }
+  }
+
+  chosen
+}
+
+// Of two copies of one recording, the first in the library wins.
+fn is_stronger(a: Run, b: Run) -> Bool {
+  (b.votes.size, a.recording, a.first_frame()) < (a.votes.size, b.recording, b.first_frame())
+}
+
+// Whether the two runs come from the same sound, where they overlap. Two recordings that really
+// sound at once have different peaks.
+fn is_echo(run: Run, other: Run) -> Bool {
+  shared = shared_peaks(run, other)
+  shared > 0 and 4 * shared >= run.votes_between(other.first_frame(), other.last_frame() + 1).size
+}
+
+// Whether another recording explains most of this run too, as when two begin with the same chime.
+fn is_rival(other: Run, run: Run) -> Bool {
+  other.recording != run.recording and 2 * shared_peaks(run, other) > run.votes.size
+}
+
+fn is_mostly_heard(run: Run, table: Table) -> Bool {
+  4 * (run.last_frame() + 1 - run.first_frame()) >= 3 * table.frames_of(run.recording)
+}
+
+fn shared_peaks(a: Run, b: Run) -> Int {
+  if a.last_frame() < b.first_frame() or b.last_frame() < a.first_frame() { return 0 }
+
+  var shared = 0, at: Size = 0
+  for vote in a.votes {
+    while at < b.votes.size and b.votes[at].peak < vote.peak { at += 1 }
+    shared += Int(at < b.votes.size and b.votes[at].peak == vote.peak)
+  }
+
+  shared
+}
+
+// Returns the parts of `run` before and after `other`, if they have enough votes.
+fn parts_outside(run: Run, other: Run, min_votes: Quorum) -> List<Run> {
+  before = run.votes_between(0, other.first_frame())
+  after = run.votes_between(other.last_frame() + 1, run.last_frame() + 1)
+  [before, after]
+    .filter(part => part.size >= min_votes)
+    .map(part => Run { recording: run.recording, votes: copy part })
+}

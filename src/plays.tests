@@ -1,0 +1,62 @@
+import ./peaks { Peak }
+import ./tunes { delayed, table_of, tune }
+
+// Returns each play's recording, and the seconds of its first and last votes, in order of time.
+fn plays_in(library: [List<Peak>], broadcast: [Peak]) -> List<(Int, Int, Int)> {
+  peaks = broadcast.sorted()
+  sound = Sound { peaks, frames: peaks[peaks.size - 1].frame() + 1, stray_bytes: 0 }
+  find(table_of(library), sound, 12)
+    .sorted_by(run => run.first_frame())
+    .map(run => (Int(run.recording), run.first_frame() * 16 / 1000, run.last_frame() * 16 / 1000))
+}
+
+// A tune of 500 peaks lasts 48 seconds, which is 3,000 frames.
+test "a play is followed across windows and batches, and a second play is separate" {
+  song = tune(1, 500)
+  expect plays_in([song], delayed(song, 31_250) + delayed(song, 34_250))
+    == [(0, 500, 547), (0, 548, 595)]
+}
+
+test "a play is followed as the clocks drift apart" {
+  song = tune(1, 2000)
+  thousandths = each(999, 1001)
+  drifting = song.map(peak => Peak(peak.tick() * thousandths / 1000, peak.bin()))
+  expect plays_in([song], drifting).map(play => play.1) == [0]
+}
+
+test "a play survives a short gap, but not a long one" {
+  song = tune(1, 500)
+  expect plays_in([song], song[..200] + song[290..]) == [(0, 0, 47)]
+  expect plays_in([song], song[..200] + song[310..]) == [(0, 0, 19), (0, 29, 47)]
+}
+
+test "too few votes make no play" {
+  song = tune(1, 500)
+  expect plays_in([song], song[..12]).is_empty()  // The last peak begins no pair.
+  expect plays_in([song], song[..13]) == [(0, 0, 1)]
+}
+
+test "a song that repeats itself is one play each time" {
+  song = List.filled_by(10, i => delayed(tune(1, 50), 300 * i)).flatten()
+  expect plays_in([song], song) == [(0, 0, 47)]
+  expect plays_in([song], song + delayed(song, 3000)).size == 2
+}
+
+test "an announcement over a song is a play of its own" {
+  song = tune(1, 500)
+  notice = tune(2, 50).map(peak => Peak(peak.tick(), peak.bin() + 130))
+  expect plays_in([song, notice], song + delayed(notice, 1250)) == [(0, 0, 47), (1, 20, 24)]
+}
+
+test "a chime that two announcements share doesn't choose between them" {
+  chime = tune(1, 30)
+  library = [chime + delayed(tune(2, 50), 180), chime + delayed(tune(3, 50), 180)]
+  expect plays_in(library, library[1]) == [(1, 0, 7)]
+  expect plays_in(library, chime + delayed(tune(4, 50), 180)).is_empty()
+  expect plays_in(library + [chime], chime) == [(2, 0, 2)]
+}
+
+test "a song that's in the library twice is one play" {
+  song = tune(1, 500)
+  expect plays_in([tune(2, 50), song, song], song) == [(1, 0, 47)]
+}
