@@ -1,0 +1,108 @@
+// Turns plays into a log, in which each second belongs to one title or is unknown.
+import printf
+import ./spectrum { hop, sample_rate }
+import ./table { Table }
+import ./votes { Quorum, Run, median_offset }
+
+// A play is taken to have reached its recording's start or end if a vote comes this near to it,
+// since fades have few peaks. It's two seconds.
+const fade_frames = 125
+
+// `matches` is how many votes in the stretch are within a frame of `offset`.
+pub data Sighting { recording: Size, offset: Int, matches: Size }
+
+// The seconds start..end of the broadcast, which are unknown if nothing was heard.
+pub data Stretch { start: Size, end: Size, heard: Sighting? }
+
+pub fn build(plays: [Run], table: Table, frames: Size, quorum: Quorum) -> List<Stretch> {
+  into_stretches(owners(plays, table, frames), plays, quorum)
+}
+
+// Returns the play that each second goes to. Where two overlap, the shorter gets it, so that an
+// announcement over a song isn't lost.
+fn owners(plays: [Run], table: Table, frames: Size) -> List<Size?> {
+  var owner_of = List<Size?>.filled(if frames == 0 { 0 } else { second_of(frames - 1) + 1 }, none)
+  longest_first = plays.sorted_indexes((a, b) => {
+    a.last_frame() - a.first_frame() > b.last_frame() - b.first_frame()
+  })
+
+  // The fades go first, so that they only get the seconds in which no play has votes.
+  for number in longest_first {
+    (start, end) = with_fades(plays[number], table)
+    from = max(nearest_second(start), 0)
+    for second in from..min(nearest_second(end), owner_of.size) { owner_of[second] = number }
+  }
+
+  for number in longest_first {
+    play = plays[number]
+    owner_of[second_of(play.first_frame())..second_of(play.last_frame()) + 1].fill(number)
+  }
+
+  owner_of
+}
+
+// The result can be outside the broadcast, if that begins or ends during the play.
+fn with_fades(play: Run, table: Table) -> (Int, Int) {
+  start = play.votes[0].offset
+  end = play.votes[play.votes.size - 1].offset + table.frames_of(play.recording)
+  (
+    if play.first_frame() - start <= fade_frames { start } else { play.first_frame() },
+    if end - play.last_frame() <= fade_frames { end } else { play.last_frame() },
+  )
+}
+
+fn into_stretches(owner_of: [Size?], plays: [Run], quorum: Quorum) -> List<Stretch> {
+  var log = List<Stretch>(), start: Size = 0
+  while start < owner_of.size {
+    owner = owner_of[start]
+    var end = start + 1
+    while end < owner_of.size and owner_of[end] == owner { end += 1 }
+    heard = if owner is some(number) { sighting(plays[number], start, end, quorum) } else { none }
+    if heard is none and log.size > 0 and log[log.size - 1].heard is none {
+      log[log.size - 1].end = end
+    } else {
+      log.push(Stretch { start, end, heard })
+    }
+
+    start = end
+  }
+
+  log
+}
+
+// The votes are counted again, since a play may have lost some of its seconds to another.
+fn sighting(play: Run, start: Size, end: Size, quorum: Quorum) -> Sighting? {
+  inside = play.votes.filter(vote => start <= second_of(vote.peak.frame()) < end)
+  if inside.is_empty() { return none }
+
+  offset = median_offset(inside)
+  matches = inside.count(vote => offset - 1 <= vote.offset <= offset + 1)
+  if matches < quorum { return none }
+  Sighting { recording: play.recording, offset, matches }
+}
+
+fn second_of(frame: Int) -> Int { (frame * hop).floor_div(sample_rate) }
+fn nearest_second(frame: Int) -> Int { (frame * hop + sample_rate / 2).floor_div(sample_rate) }
+
+// Returns a table with tabs between its columns. `clock` is the time of the first second.
+pub fn text(log: [Stretch], titles: [Text], clock: Size) -> Text {
+  var out = "start\tend\tfrom\tmatches\ttitle\n"
+  for stretch in log {
+    out.add("{clock_text(clock + stretch.start)}\t{clock_text(clock + stretch.end)}\t")
+    if stretch.heard is some(heard) {
+      // The stretch's first second may begin just before the recording does.
+      from = max(stretch.start + second_of(-heard.offset), 0)
+      title = printf.replace_control_chars(titles[heard.recording])
+      out.add("{from / 60}:{(from % 60).zero_pad(2)}\t{heard.matches}\t{title}\n")
+    } else {
+      out.add("-\t-\tunknown\n")
+    }
+  }
+
+  out
+}
+
+// The hours go on past 23, so that the times stay in order.
+fn clock_text(seconds: Int) -> Text {
+  "{(seconds / 3600).zero_pad(2)}:{(seconds / 60 % 60).zero_pad(2)}:{(seconds % 60).zero_pad(2)}"
+}

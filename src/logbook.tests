@@ -1,0 +1,83 @@
+import ./listen { Sound }
+import ./peaks { Peak }
+import ./votes { Vote }
+
+// Each of the three recordings lasts 40 seconds. Two seconds are 125 frames.
+fn library() -> Table {
+  table.build(List.filled(3, Sound { peaks: [], frames: 2500, stray_bytes: 0 })).0
+}
+
+// Has a vote in every fifth frame of first..end.
+fn play(recording: Size, offset: Int, first: Size, end: Size) -> Run {
+  votes =
+    List.filled_by((end - first) / 5, i => Vote { peak: Peak(8 * (first + 5 * i), 50), offset })
+  Run { recording, votes }
+}
+
+// Logs a broadcast of 100 seconds, and returns each stretch's start and recording.
+fn logged(plays: [Run], quorum: Quorum = 12) -> List<(Int, Size?)> {
+  build(plays, library(), 6250, quorum)
+    .map(stretch => (Int(stretch.start), stretch.heard?.recording))
+}
+
+test "with no plays, everything is unknown" {
+  expect build([], library(), 0, 12).is_empty()
+  expect build([], library(), 3750, 12) == [Stretch { start: 0, end: 60, heard: none }]
+  expect build([], library(), 3751, 12) == [Stretch { start: 0, end: 61, heard: none }]
+}
+
+test "a play reaches its recording's ends only if its votes come near them" {
+  expect logged([play(0, 625, 750, 3005)]) == [(0, none), (10, 0), (50, none)]
+  expect logged([play(0, 625, 755, 2995)]) == [(0, none), (12, 0), (48, none)]
+}
+
+test "a play may begin before the broadcast, or end after it" {
+  expect logged([play(0, -100, 0, 2400), play(1, 3850, 3850, 6250)])
+    == [(0, 0), (39, none), (61, 1)]
+}
+
+test "a fade doesn't take seconds from another play" {
+  expect logged([play(0, 0, 0, 2500), play(1, 2375, 2500, 3750)]) == [(0, 0), (40, 1), (60, none)]
+}
+
+test "a shorter play interrupts a longer one, whose parts each need enough votes" {
+  song = play(0, 0, 0, 2500)
+  notice = play(1, 125, 125, 500)
+  expect logged([song, notice], 25) == [(0, 0), (2, 1), (8, 0), (40, none)]
+  expect logged([notice, song], 26) == [(0, none), (2, 1), (8, 0), (40, none)]
+}
+
+test "votes that don't agree on one offset aren't enough" {
+  var scattered = play(0, 0, 0, 150)
+  for i, edit vote in scattered.votes { vote.offset = i / 3 }
+  expect logged([scattered], 9) == [(0, 0), (3, none)]
+  expect logged([scattered], 10) == [(0, none)]
+}
+
+test "any plays give a log that covers the broadcast once" (spans: List<(u8, u8)>) {
+  plays = spans.map(((at, length)) => {
+    first = 20 * Int(at)
+    play(at % 3, first, first, first + 5 + 4 * Int(length))
+  })
+
+  log = build(plays, library(), 6250, 12)
+  expect log[0].start == 0 and log[log.size - 1].end == 100
+  for i in 1..log.size {
+    expect log[i - 1].start < log[i - 1].end and log[i - 1].end == log[i].start
+    expect log[i - 1].heard is not none or log[i].heard is not none
+  }
+}
+
+test "the text has a line for each stretch, whatever is in a title" {
+  log = [
+    Stretch { start: 0, end: 5, heard: none },
+    Stretch { start: 5, end: 9, heard: Sighting { recording: 0, offset: 350, matches: 40 } },
+    Stretch { start: 9, end: 3700, heard: Sighting { recording: 1, offset: -3500, matches: 12 } },
+  ]
+  expect text(log, ["Tālofa", "a\tb\n"], 86_395).lines() == [
+    "start\tend\tfrom\tmatches\ttitle",
+    "23:59:55\t24:00:00\t-\t-\tunknown",
+    "24:00:00\t24:00:04\t0:00\t40\tTālofa",
+    "24:00:04\t25:01:35\t1:05\t12\ta\u{fffd}b\u{fffd}",
+  ]
+}
