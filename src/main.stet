@@ -2,10 +2,14 @@
 import cli
 import io
 import system
+import time
 import ./index { Index }
 import ./listen { Sound }
+import ./logbook
+import ./plays
 import ./samples { Channels, Format, Rate }
 import ./table
+import ./votes { Quorum }
 
 const extension = ".raw"
 
@@ -15,6 +19,8 @@ const few_pairs = 50
 // Works out what a radio station played, from raw samples (signed, 16-bit and little-endian).
 type Command =
   | index(library: cli.File, IndexOptions)  // index the .raw files in a folder and below it
+  // print the log of a file, or of - for standard input
+  | log(broadcast: cli.FileOrDash, LogOptions)
 
 data IndexOptions {
   out: cli.File,           // where to save the index
@@ -22,8 +28,20 @@ data IndexOptions {
   channels: Channels = 1,  // how many channels are interleaved
 }
 
+data LogOptions {
+  index: cli.File,           // the library's index
+  rate: Rate,                // samples a second, for each channel
+  channels: Channels = 1,    // how many channels are interleaved
+  start: time.TimeOfDay?,    // the time at which the broadcast begins
+  min_matches: Quorum = 12,  // how many matches have to agree on a title
+}
+
 Command is cli.Cli
 IndexOptions is cli.Cli { out as "--out INDEX", rate as "--rate HZ" }
+
+LogOptions is cli.Cli {
+  index as "--index INDEX", rate as "--rate HZ", start as "--start HH:MM:SS"
+}
 
 type Refusal { message: Text }
 
@@ -45,6 +63,7 @@ fn main() -> u8 {
 fn run(command: Command) {
   match command {
     :index(library, options) => make_index(library, options)
+    :log(broadcast, options) => print_log(broadcast, options)
   }
 }
 
@@ -76,6 +95,20 @@ fn make_index(library: cli.File, options: IndexOptions) {
   }
 
   note("indexed {recordings.size.with_noun("recording", "recordings")}")
+}
+
+fn print_log(broadcast: cli.FileOrDash, options: LogOptions) {
+  library = index.load(options.index.path()) catch index.Problem(problem) {
+    fail Refusal { message: "{options.index.text()} {problem.message}" }
+  }
+
+  format = Format { rate: options.rate, channels: options.channels }
+  name = if broadcast.file() is some(file) { file.text() } else { "standard input" }
+  sound = read_sound(io.reader_or_stdin(broadcast.path()), name, format)
+  found = plays.find(library.table, sound, options.min_matches)
+  log = logbook.build(found, library.table, sound.frames, options.min_matches)
+  clock = if options.start is some(start) { start.ms_since_midnight() / 1000 } else { 0 }
+  io.with_stdout(add => add(logbook.text(log, library.titles, clock)))
 }
 
 fn read_sound(take reader: io.Reader, name: Str, format: Format) -> Sound {

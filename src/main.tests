@@ -69,3 +69,68 @@ test "two runs may save the same index at once" with scenarios {
     scenarios.check_concurrent(make, "index other --out index --rate 8000")
   })
 }
+
+// Hiss, the song, the notice, a song that isn't in the library, and the end of the first song.
+fn broadcast(rate: Int) -> studio.Tape {
+  var tape = studio.silence(20.0, rate)
+  tape.mix_in(2.005, studio.song(1, 6.0, rate), 0.5)
+  tape.mix_in(8.01, studio.speech(2, 4.0, rate))
+  tape.mix_in(12.0, studio.song(3, 4.0, rate))
+  tape.mix_in(16.0, studio.song(1, 6.0, rate).part(2.5, 6.0))
+  tape.add_hiss(200.0, 4)
+  tape
+}
+
+// Leaves out the count of matches, which any change to the peaks would alter.
+fn rows(result: CommandResult) -> List<Text> {
+  expect result.exit_code == 0 and result.stderr == ""
+  result.stdout.lines().map(line => {
+    cells = line.split('\t').list()
+    "{cells[0]} {cells[1]} {cells[2]} {cells[4]}"
+  })
+}
+
+test "a broadcast is logged, from a file or a pipe, and at another rate" with scenarios {
+  expected: List<Text> = [
+    "start end from title",
+    "06:00:00 06:00:02 - unknown",
+    "06:00:02 06:00:08 0:00 Song",
+    "06:00:08 06:00:12 0:00 notices/Ferry",
+    "06:00:12 06:00:16 - unknown",
+    "06:00:16 06:00:20 0:02 Song",
+  ]
+  with_station(() => {
+    expect run_command(make).exit_code == 0
+    write_file("day.raw", broadcast(8000).raw())
+    expect rows(run_command("log day.raw --index index --rate 8000 --start 06:00:00")) == expected
+
+    piped = "log - --index index --rate 11025 --channels 2 --start 06:00:00"
+    expect rows(run_command(piped, input: broadcast(11_025).raw(2))) == expected
+  })
+}
+
+test "--min-matches sets how many are enough" with scenarios {
+  with_station(() => {
+    expect run_command(make).exit_code == 0
+    log = "log library/Song.raw --index index --rate 8000 --min-matches"
+    expect rows(run_command("{log} 1"))[1..] == ["00:00:00 00:00:06 0:00 Song"]
+    expect rows(run_command("{log} 1000"))[1..] == ["00:00:00 00:00:06 - unknown"]
+    expect run_command("{log} 0").exit_code == 2
+  })
+}
+
+test "no log is printed from a bad index or a missing broadcast" with scenarios {
+  scenarios.run(main, autostart: false, files: [("library/a.raw", "")], () => {
+    expect run_command(make).exit_code == 0
+    log = "log - --rate 8000 --index"
+    expect run_command("{log} index")
+      == CommandResult { stdout: "start\tend\tfrom\tmatches\ttitle\n" }
+    expect run_command("log x --rate 8000 --index index")
+      == refusal("\"x\": no such file or folder")
+    expect run_command("{log} library/a.raw") == refusal("library/a.raw isn't an index")
+
+    saved = read_file_bytes("index") else panic("the index was just made")
+    write_file("index", saved[..saved.size - 1])
+    expect run_command("{log} index") == refusal("index is damaged, so index the library again")
+  })
+}

@@ -9,7 +9,7 @@ pub const window_frames = 512  // About eight seconds.
 const min_support = 5
 
 // How many votes a title needs.
-pub type Quorum = Size where it >= 1, "has to be at least 1"
+pub type Quorum = Int where it >= 1, "has to be at least 1"
 
 // A peak of the broadcast that began a matching pair. `offset` is the frame of the broadcast at
 // which the recording would have started.
