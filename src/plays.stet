@@ -78,8 +78,8 @@ fn Tracker.is_worth_keeping(self, run: Run) -> Bool {
     other = open.run
     other.recording == run.recording
       and other.votes.size > run.votes.size
+      and overlap(run, other)
       and parts_outside(run, other, @min_votes).is_empty()
-      and is_echo(run, other)
   })
 }
 
@@ -104,8 +104,10 @@ fn is_stronger(a: Run, b: Run) -> Bool {
 }
 
 // Whether the two runs come from the same sound, where they overlap. Two recordings that really
-// sound at once have different peaks.
+// sound at once have different peaks, and a station doesn't play one over itself.
 fn is_echo(run: Run, other: Run) -> Bool {
+  if not overlap(run, other) { return false }
+  if run.recording == other.recording { return true }
   shared = shared_peaks(run, other)
   shared > 0 and 4 * shared >= run.votes_between(other.first_frame(), other.last_frame() + 1).size
 }
@@ -119,8 +121,12 @@ fn is_mostly_heard(run: Run, table: Table) -> Bool {
   4 * (run.last_frame() + 1 - run.first_frame()) >= 3 * table.frames_of(run.recording)
 }
 
+fn overlap(a: Run, b: Run) -> Bool {
+  a.first_frame() <= b.last_frame() and b.first_frame() <= a.last_frame()
+}
+
 fn shared_peaks(a: Run, b: Run) -> Int {
-  if a.last_frame() < b.first_frame() or b.last_frame() < a.first_frame() { return 0 }
+  if not overlap(a, b) { return 0 }
 
   var shared = 0, at: Size = 0
   for vote in a.votes {

@@ -60,3 +60,9 @@ test "a song that's in the library twice is one play" {
   song = tune(1, 500)
   expect plays_in([tune(2, 50), song, song], song) == [(1, 0, 47)]
 }
+
+test "a repeat that's matched by other peaks is still the same play" {
+  verse = tune(2, 30).map(peak => Peak(peak.tick(), peak.bin() + 130))
+  song = (tune(1, 500) + delayed(verse, 300)).sorted()
+  expect plays_in([song], tune(1, 500) + delayed(verse, 1500)) == [(0, 0, 47)]
+}
