@@ -2,10 +2,11 @@
 import parallel
 import ./listen { Sound }
 import ./table { Table }
-import ./votes { Quorum, Run, median_offset, window_frames }
+import ./votes { Quorum, Run, Vote, median_offset, window_frames }
 
 const max_quiet_frames = 625  // A play ends after ten seconds with no vote.
 const max_drift = 2           // In frames from one window to the next, as two clocks never agree.
+const burst_spacing = 20      // In frames, which is about three votes a second.
 const windows_at_once = 64
 
 // Returns the plays in a broadcast, each with at least `min_votes` votes. They can overlap, where
@@ -74,13 +75,24 @@ fn Tracker.close_before(edit self, frame: Int) {
 
 // A song that repeats itself has an echo for each repeat, and a day of those would fill the memory.
 fn Tracker.is_worth_keeping(self, run: Run) -> Bool {
-  run.votes.size >= @min_votes and not @open.any(open => {
+  has_burst(run.votes, @min_votes) and not @open.any(open => {
     other = open.run
     other.recording == run.recording
       and other.votes.size > run.votes.size
       and overlap(run, other)
       and parts_outside(run, other, @min_votes).is_empty()
   })
+}
+
+// Whether enough votes come close together. A song with the same key and tempo gathers them too,
+// but slowly.
+fn has_burst(votes: [Vote], min_votes: Quorum) -> Bool {
+  for last in min_votes - 1..votes.size {
+    frames = votes[last].peak.frame() - votes[last - (min_votes - 1)].peak.frame()
+    if frames <= min_votes * burst_spacing { return true }
+  }
+
+  false
 }
 
 // Takes the strongest run first. A weaker one keeps only what the stronger ones don't explain.
@@ -142,6 +154,6 @@ fn parts_outside(run: Run, other: Run, min_votes: Quorum) -> List<Run> {
   before = run.votes_between(0, other.first_frame())
   after = run.votes_between(other.last_frame() + 1, run.last_frame() + 1)
   [before, after]
-    .filter(part => part.size >= min_votes)
+    .filter(part => has_burst(part, min_votes))
     .map(part => Run { recording: run.recording, votes: copy part })
 }

@@ -66,3 +66,10 @@ test "a repeat that's matched by other peaks is still the same play" {
   song = (tune(1, 500) + delayed(verse, 300)).sorted()
   expect plays_in([song], tune(1, 500) + delayed(verse, 1500)) == [(0, 0, 47)]
 }
+
+test "votes that only gather slowly make no play" {
+  // Five peaks in a row are heard at a time, and four of those vote.
+  song = tune(1, 500)
+  expect plays_in([song], song.chunks(20).map(part => copy part[..5]).flatten()).size == 0
+  expect plays_in([song], song.chunks(10).map(part => copy part[..5]).flatten()).size == 1
+}
