@@ -13,7 +13,7 @@ import ./votes { Quorum }
 
 const extension = ".raw"
 
-// A second of clear sound has about 50 pairs.
+// With fewer pairs than this, a recording could hardly get the 16 matches that it usually needs.
 const few_pairs = 50
 
 // Works out what a radio station played, from raw samples (signed, 16-bit and little-endian).
@@ -33,7 +33,7 @@ data LogOptions {
   rate: Rate,                // samples a second, for each channel
   channels: Channels = 1,    // how many channels are interleaved
   start: time.TimeOfDay?,    // the time at which the broadcast begins
-  min_matches: Quorum = 12,  // how many matches have to agree on a title
+  min_matches: Quorum = 16,  // how many matches have to agree on a title
 }
 
 Command is cli.Cli

@@ -9,7 +9,7 @@ pub const reach_frames = 12  // How far the cells around a peak extend in time, 
 const reach_bins = 10        // and in pitch.
 const lowest_bin = 10        // 156 Hz, which is above mains hum.
 const highest_bin = 224      // 3,500 Hz, which an AM transmitter still carries.
-const prominence: F32 = 30.0
+const prominence: F32 = 20.0
 const faintest: F32 = 1e6  // The power of a tone that's 72 dB below full scale.
 
 // A time and a pitch in one word, since a library has millions. Peaks are ordered by time.

@@ -24,7 +24,7 @@ fn plain_places(spectrogram: Spectrogram) -> List<(Int, Int)> {
       }
 
       is_strongest = around.count(cell => cell >= power) == 1
-      if is_strongest and 2 * around.count(cell => cell < power / 30.0) > around.size {
+      if is_strongest and 2 * around.count(cell => cell < power / 20.0) > around.size {
         found.push((frame, bin))
       }
     }
@@ -55,7 +55,7 @@ test "a peak has to be audible, in the band, and well above its background" {
   expect places(drawn(0.0, [(5, 50, 9e5)])).is_empty()
   expect places(drawn(0.0, [(0, 9, 9e6), (0, 225, 9e6)])).is_empty()
   expect places(drawn(0.0, [(0, 10, 9e6), (39, 224, 9e6)])) == [(0, 10), (39, 224)]
-  expect places(drawn(1e6, [(5, 50, 2.9e7), (5, 100, 3.1e7)])) == [(5, 100)]
+  expect places(drawn(1e6, [(5, 50, 1.9e7), (5, 100, 2.1e7)])) == [(5, 100)]
 }
 
 test "a peak's time leans toward its stronger neighbor" {

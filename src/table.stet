@@ -24,9 +24,9 @@ pub type Table {
   tag_bits: TagBits,
 }
 
-// A few recordings may share a pair, as copies of one song do, and so may one in 50 by chance.
+// A few recordings may share a pair, as copies of one song do, and so may one in 20 by chance.
 fn is_too_common(occurrences: Int, recordings_with_it: Int, recordings: Int) -> Bool {
-  occurrences > max_occurrences or recordings_with_it > 3 + recordings / 50
+  occurrences > max_occurrences or recordings_with_it > 3 + recordings / 20
 }
 
 // Leaves out the pairs that are too common. Also returns how many pairs each recording has left.

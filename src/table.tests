@@ -38,7 +38,7 @@ test "the table agrees with a plain map" (seed: u16, lengths: List<u8>) {
   (table, pair_counts) = build(sounds)
   var expected_counts = List.filled(sounds.size, 0)
   for hash, occurrences in plain_table(sounds) {
-    if Set.of(occurrences.map(occurrence => occurrence.0)).size > 3 + sounds.size / 50 {
+    if Set.of(occurrences.map(occurrence => occurrence.0)).size > 3 + sounds.size / 20 {
       expect positions(table, hash).is_empty()
       continue
     }
@@ -66,8 +66,8 @@ fn pairs_kept(with_it: Size, without: Size, repeats: Size) -> Int {
 
 test "a pair is dropped once it's in too many recordings, or repeated too often" {
   expect pairs_kept(3, 0, 5) == 15 and pairs_kept(4, 0, 5) == 0
-  expect pairs_kept(4, 45, 1) == 0 and pairs_kept(4, 46, 1) == 4
-  expect pairs_kept(5, 95, 1) == 5 and pairs_kept(6, 94, 1) == 0
+  expect pairs_kept(4, 15, 1) == 0 and pairs_kept(4, 16, 1) == 4
+  expect pairs_kept(5, 35, 1) == 5 and pairs_kept(6, 34, 1) == 0
   expect pairs_kept(1, 0, 1024) == 1024 and pairs_kept(1, 0, 1025) == 0
 }
 
