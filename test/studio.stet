@@ -89,6 +89,10 @@ pub fn Tape.mix_in(edit self, at: F64, other: Tape, gain: F32 = 1.0) {
   for i, edit sample in @stretch(at, other.samples.size) { sample += gain * other.samples[i] }
 }
 
+pub fn Tape.turn_down(edit self, at: F64, seconds: F64, gain: F32) {
+  for edit sample in @stretch(at, sample_at(seconds, @rate)) { sample *= gain }
+}
+
 // The songs' level is about 2,000, on the same scale.
 pub fn Tape.add_hiss(edit self, level: F32, seed: Int) {
   var rng = random.new(seed)
