@@ -7,7 +7,8 @@ import ./votes { Quorum, Run, Vote, median_offset, window_frames }
 const max_quiet_frames = 625  // A play ends after ten seconds with no vote.
 const max_drift = 2           // In frames from one window to the next, as two clocks never agree.
 const burst_spacing = 20      // In frames, which is about three votes a second.
-const windows_at_once = 64
+const ragged_frames = 62      // Runs over the same sound can begin or end a second apart.
+const windows_at_once = 32
 
 // Returns the plays in a broadcast, each with at least `min_votes` votes. They can overlap, where
 // two recordings sound at once.
@@ -66,23 +67,38 @@ fn Tracker.continued_by(self, run: Run, offset: Int, waiting: Map<(Size, Int), S
 
 // Closes the runs whose last vote is before this frame.
 fn Tracker.close_before(edit self, frame: Int) {
+  // A run leaves the list before it's tested, so that two equal runs can't cover each other.
+  while @open.find_where(open => open.run.last_frame() < frame) is some(at) {
+    OpenRun { run, .. } = @open.swap_remove(at)
+    if has_burst(run.votes, @min_votes) and not @is_covered(run) { @closed.push(run) }
+  }
+}
+
+// Whether runs of the same recording, and no weaker, cover this one between them. A song that
+// repeats itself has such an echo for each repeat, and a day of those would fill the memory.
+fn Tracker.is_covered(self, run: Run) -> Bool {
+  var spans = List<(Size, Size)>()
   for open in @open {
-    if open.run.last_frame() < frame and @is_worth_keeping(open.run) { @closed.push(open.run) }
+    if hides(open.run, run) { spans.push(span_of(open.run)) }
   }
 
-  @open.retain(open => open.run.last_frame() >= frame)
+  for other in @closed {
+    if hides(other, run) { spans.push(span_of(other)) }
+  }
+
+  var reached = run.first_frame()
+  for (first, last) in spans.sorted() {
+    if first <= reached + ragged_frames { reached = max(reached, last) }
+  }
+
+  spans.size > 0 and run.last_frame() <= reached + ragged_frames
 }
 
-// A song that repeats itself has an echo for each repeat, and a day of those would fill the memory.
-fn Tracker.is_worth_keeping(self, run: Run) -> Bool {
-  has_burst(run.votes, @min_votes) and not @open.any(open => {
-    other = open.run
-    other.recording == run.recording
-      and other.votes.size > run.votes.size
-      and overlap(run, other)
-      and parts_outside(run, other, @min_votes).is_empty()
-  })
+fn hides(other: Run, run: Run) -> Bool {
+  other.recording == run.recording and overlap(run, other) and other.votes.size >= run.votes.size
 }
+
+fn span_of(run: Run) -> (Size, Size) { (run.first_frame(), run.last_frame()) }
 
 // Whether enough votes come close together. A song with the same key and tempo gathers them too,
 // but slowly.

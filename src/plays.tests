@@ -73,3 +73,27 @@ test "votes that only gather slowly make no play" {
   expect plays_in([song], song.chunks(20).map(part => copy part[..5]).flatten()).size == 0
   expect plays_in([song], song.chunks(10).map(part => copy part[..5]).flatten()).size == 1
 }
+
+// Has a vote in every tenth frame of first..end.
+fn steady(recording: Size, first: Size, end: Size) -> Run {
+  Run {
+    recording,
+    votes: List.filled_by((end - first) / 10, i => Vote {
+      peak: Peak(8 * (first + 10 * i), 50),
+      offset: first,
+    }),
+  }
+}
+
+test "an echo across two plays of its recording isn't stored" {
+  tracker = Tracker {
+    min_votes: 12,
+    closed: [steady(0, 0, 1000)],
+    open: [OpenRun { run: steady(0, 1000, 2000), offset: 1000 }],
+  }
+
+  expect tracker.is_covered(steady(0, 600, 1400))
+  expect not tracker.is_covered(steady(0, 1600, 2400))
+  expect not tracker.is_covered(steady(0, 400, 1600))  // It's the strongest.
+  expect not tracker.is_covered(steady(1, 600, 1400))
+}
