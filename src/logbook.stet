@@ -15,12 +15,47 @@ pub data Sighting { recording: Size, offset: Int, matches: Size }
 pub data Stretch { start: Size, end: Size, heard: Sighting? }
 
 pub fn build(plays: [Run], table: Table, frames: Size, quorum: Quorum) -> List<Stretch> {
+  claim is_gapless(result, if frames == 0 { 0 } else { (frames - 1) * 16 / 1000 + 1 })
+  claim every stretch in result { is_backed(stretch, plays, quorum) }
+
+  // No second is ever given to two stretches.
+  claim every i in 0..result.size {
+    every j in i + 1..result.size { result[i].end <= result[j].start }
+  }
+
   into_stretches(owners(plays, table, frames), plays, quorum)
+}
+
+// Whether the stretches run from 0 to `seconds`, each starting where the one before it ends.
+spec fn is_gapless(log: [Stretch], seconds: Int) -> Bool {
+  if log.size == 0 { return seconds == 0 }
+  log[0].start == 0
+    and log[log.size - 1].end == seconds
+    and (every stretch in log { stretch.start < stretch.end })
+    and (every i in 1..log.size { log[i - 1].end == log[i].start })
+}
+
+// Whether a stretch is unknown, or has enough votes for its recording that agree on its offset.
+spec fn is_backed(stretch: Stretch, plays: [Run], quorum: Int) -> Bool {
+  some(heard) = stretch.heard else return true
+  heard.matches >= quorum and any play in plays {
+    play.recording == heard.recording
+      and heard.matches == agreeing(play, stretch.start, stretch.end, heard.offset)
+  }
+}
+
+// A frame lasts 16 ms.
+spec fn agreeing(play: Run, start: Int, end: Int, offset: Int) -> Int {
+  play.votes.count(vote => {
+    1000 * start <= 16 * vote.peak.frame() < 1000 * end and (vote.offset - offset).abs() <= 1
+  })
 }
 
 // Returns the play that each second goes to. Where two overlap, the shorter gets it, so that an
 // announcement over a song isn't lost.
 fn owners(plays: [Run], table: Table, frames: Size) -> List<Size?> {
+  claim result.size == if frames == 0 { 0 } else { (frames - 1) * 16 / 1000 + 1 }
+
   var owner_of = List<Size?>.filled(if frames == 0 { 0 } else { second_of(frames - 1) + 1 }, none)
   longest_first = plays.sorted_indexes((a, b) => {
     a.last_frame() - a.first_frame() > b.last_frame() - b.first_frame()
@@ -52,6 +87,12 @@ fn with_fades(play: Run, table: Table) -> (Int, Int) {
 }
 
 fn into_stretches(owner_of: [Size?], plays: [Run], quorum: Quorum) -> List<Stretch> {
+  claim is_gapless(result, owner_of.size)
+  claim every stretch in result { is_backed(stretch, plays, quorum) }
+  claim every i in 0..result.size {
+    every j in i + 1..result.size { result[i].end <= result[j].start }
+  }
+
   var log = List<Stretch>(), start: Size = 0
   while start < owner_of.size {
     owner = owner_of[start]
@@ -72,6 +113,12 @@ fn into_stretches(owner_of: [Size?], plays: [Run], quorum: Quorum) -> List<Stret
 
 // The votes are counted again, since a play may have lost some of its seconds to another.
 fn sighting(play: Run, start: Size, end: Size, quorum: Quorum) -> Sighting? {
+  claim if result is some(heard) {
+    heard.recording == play.recording
+      and quorum <= heard.matches
+      and heard.matches == agreeing(play, start, end, heard.offset)
+  }
+
   inside = play.votes.filter(vote => start <= second_of(vote.peak.frame()) < end)
   if inside.is_empty() { return none }
 

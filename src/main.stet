@@ -68,6 +68,10 @@ fn run(command: Command) {
 }
 
 fn make_index(library: cli.File, options: IndexOptions) {
+  // The only file that it changes is one that has been found to be missing, empty or an index.
+  claim before index.save(_, path) { index.is_other_file(path) returned false }
+  claim never uses files except [files.read, index.save]
+
   if index.is_other_file(options.out.path()) {
     fail Refusal { message: "{options.out.text()} isn't an index, so it won't be replaced" }
   }
@@ -98,6 +102,8 @@ fn make_index(library: cli.File, options: IndexOptions) {
 }
 
 fn print_log(broadcast: cli.FileOrDash, options: LogOptions) {
+  claim never uses files except [files.read]
+
   library = index.load(options.index.path()) catch index.Problem(problem) {
     fail Refusal { message: "{options.index.text()} {problem.message}" }
   }
