@@ -134,3 +134,13 @@ test "no log is printed from a bad index or a missing broadcast" with scenarios 
     expect run_command("{log} index") == refusal("index is damaged, so index the library again")
   })
 }
+
+// An index that was made another way would match nothing, and wouldn't say why. So when this
+// changes, raise the version in index.stet.
+test "the same library still gives the same index" with scenarios {
+  with_station(() => {
+    expect run_command(make).exit_code == 0
+    saved = read_file_bytes("index") else panic("the index was just made")
+    expect (saved[7], saved.load_le32(saved.size - 4)) == (1, 1_318_255_512)
+  })
+}
