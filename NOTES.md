@@ -12,3 +12,19 @@
 4. A library recording that was clearly played is in the log, at the time that it was played.
 5. A damaged index is refused, and never gives a wrong log.
 6. Making an index never destroys a recording, and if it fails, the old index is still there.
+
+## Other rules
+- A pair is too common if it's in more than 3 recordings plus one in 20 of the library, or occurs more than 1,024 times. `index` warns of a recording that has fewer than 50 pairs left.
+- Each peak of the broadcast counts as one match for a play, however many of its pairs match.
+- At least once in a play, enough matches have to come at about three a second. So a recording of under three seconds or so is seldom found.
+- A play ends after ten seconds with no match. It's logged up to its recording's start or end if a match comes within two seconds of that.
+- A play is followed if the clocks differ by 0.1%, but not if a song is deliberately sped up or changed in pitch.
+- If two recordings explain the same sound, the one with more matches is logged, or in a tie the first by name. But the stretch is unknown unless three quarters of that recording was heard, so a shared opening chime names neither.
+- A recording that's an exact loop, and is played twice with no gap, may have its plays divided at the wrong place.
+- Times are whole seconds. Hours go on past 23 and don't wrap at midnight.
+- Rates run from 8,000 to 192,000 Hz, with 1 to 8 channels, which are averaged. All of a library's files have the same format.
+- An incomplete last sample is left out, with a warning.
+- A library file that can't be read, or is a link that leads out of the library, stops `index`. Links to folders aren't followed.
+- `--out` only replaces an index or an empty file.
+- An index holds up to 2^32 frames, which is two years of sound, and as many pairs.
+- Control characters in a title are printed as U+FFFD.
