@@ -28,7 +28,7 @@ A made-up library of 2,000 songs and 200 announcements (117 hours) has an index 
 
 ## What's proved
 
-- The log's stretches never overlap, and they cover every second of the sound that was read.
+- The log's stretches never overlap, and they cover every second of the broadcast. Measuring its length is only tested.
 - A stretch has a title only if it holds at least `--min-matches` of that recording's matches, all within 16 ms of one offset. Finding the matches and printing the log are only tested.
 - `log` changes no file. `index` saves only to a path that has passed its check for other kinds of file. That check is only tested.
 
