@@ -36,7 +36,7 @@ A made-up library of 2,000 songs and 200 announcements (117 hours) has an index 
 
 - The Fourier transform, the search for peaks, the hash table and the vote each agree with a plain version. That includes leaving out the pairs that are too common.
 - A damaged index is refused, by a checksum and other checks on every load. A failed save leaves the old index.
-- What was played is logged, and nothing else is. test/hour.stet checks that for an hour with hiss, crossfades and announcements over songs, and slow/day.stet for a day with the library above. With hiss nearly as loud as the quieter songs, many plays were partly or wholly unknown, but no title was wrong. test/day.sh runs a day of CD-quality stereo.
+- What was played is logged, and nothing else is. test/hour.stet checks that for an hour with hiss, crossfades and announcements over songs, and slow/day.stet for a day with the library above. With hiss louder than the quieter songs, many plays were partly or wholly unknown, but no title was wrong. test/day.sh runs a day of CD-quality stereo.
 
 **All of the test sound is synthetic.** The program hasn't heard a real broadcast, so compare its first logs with what was played.
 
