@@ -119,6 +119,34 @@ test "--min-matches sets how many are enough" with scenarios {
   })
 }
 
+// Returns the log's rows for a broadcast of `played`, with a second of silence on each side.
+fn logged(library: [(Str, studio.Tape)], played: studio.Tape) -> List<Text> {
+  for (title, recording) in library { write_file("library/{title}.raw", recording.raw()) }
+  expect run_command(make).exit_code == 0
+
+  var tape = studio.silence(played.seconds() + 2.0)
+  tape.mix_in(1.0, played)
+  copy rows(run_command("log - --index index --rate 8000", input: tape.raw()))[1..]
+}
+
+test "a song that plays past the end of its edit is the song, and the edit is the edit"
+    with scenarios {
+  reef = studio.song(5, 14.0)
+  library: List<(Str, studio.Tape)> = [("Reef", reef), ("Reef short", reef.part(0.0, 6.0))]
+  scenarios.run(main, autostart: false, () => {
+    expect logged(library, reef.part(0.0, 10.0)) == [
+      "00:00:00 00:00:01 - unknown",
+      "00:00:01 00:00:11 0:00 Reef",
+      "00:00:11 00:00:12 - unknown",
+    ]
+    expect logged(library, reef.part(0.0, 6.0)) == [
+      "00:00:00 00:00:01 - unknown",
+      "00:00:01 00:00:07 0:00 Reef short",
+      "00:00:07 00:00:08 - unknown",
+    ]
+  })
+}
+
 test "no log is printed from a bad index or a missing broadcast" with scenarios {
   scenarios.run(main, autostart: false, files: [("library/a.raw", "")], () => {
     expect run_command(make).exit_code == 0
