@@ -97,3 +97,34 @@ test "an echo across two plays of its recording isn't stored" {
   expect not tracker.is_covered(steady(0, 400, 1600))  // It's the strongest.
   expect not tracker.is_covered(steady(1, 600, 1400))
 }
+
+// The verses start..end of a song that has ten. A verse is 70 peaks, which is 6.7 seconds.
+data Verses { start: Verse, end: Verse } where start < end
+
+type Verse = Int where 0 <= it <= 10
+
+fn Verses.of_song(self, song: [Peak]) -> List<Peak> {
+  song[70 * @start..70 * @end].map(peak => Peak(peak.tick() - 8 * 420 * @start, peak.bin()))
+}
+
+fn Verses.includes(self, other: Verses) -> Bool { @start <= other.start and other.end <= @end }
+
+// A poor copy, which gets fewer votes than a good one.
+fn worn(song: [Peak]) -> List<Peak> {
+  song.map(peak => if peak.bin() % 4 == 0 { Peak(peak.tick(), peak.bin() + 130) } else { peak })
+}
+
+test "an edit makes no difference to a play that goes beyond it" (
+  seed: Int,
+  kept: Verses,
+  played: Verses,
+  is_worn: Bool,
+) {
+  if kept.includes(played) { return }
+  song = tune(seed, 700)
+  held = if is_worn { worn(song) } else { song }
+  broadcast = played.of_song(song)
+  expect plays_in([held], broadcast).size == 1
+  expect plays_in([held, kept.of_song(song)], broadcast) == plays_in([held], broadcast)
+  expect plays_in([held, held, kept.of_song(song)], broadcast) == plays_in([held, held], broadcast)
+}
