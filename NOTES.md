@@ -1,9 +1,7 @@
 # Notes
 
 ## Open questions
-- **What are "raw samples"?** The spec names no format. They're taken to be signed 16-bit little-endian numbers with no header. Such a file doesn't say its rate, so the user has to.
-- **How many matches are "enough", and how common is "too common"?** The spec gives no numbers. Ours were chosen on synthetic music and speech, and should be tried on a day of the station's real output.
-- **What if two titles sound at once?** Stretches can't overlap, so the shorter one gets the time. An announcement over a song is then logged, with the song on each side of it.
+- **What if a song is held twice, and as an edit too?** A play that goes beyond the edit rules the edit out, but doesn't tell the two copies apart. So steps 2 to 4 of the rule in README.md decide between those, and a short play is unknown.
 
 ## Rules that must always hold
 1. A title is logged only when enough matches in its stretch agree on one time offset. Anything else is marked unknown.
@@ -12,6 +10,7 @@
 4. A library recording that was clearly played is in the log, at the time that it was played.
 5. A damaged index is refused, and never gives a wrong log.
 6. Making an index never destroys a recording, and if it fails, the old index is still there.
+7. A song that clearly plays on past the end of its shorter edit is never logged as that edit.
 
 ## Other rules
 - A pair is too common if it's in more than 3 recordings plus one in 20 of the library, or occurs more than 1,024 times. `index` warns of a recording that has fewer than 50 pairs left.
@@ -19,7 +18,8 @@
 - At least once in a play, enough matches have to come at about three a second. So a recording of under three seconds or so is seldom found.
 - A play ends after ten seconds with no match. It's logged up to its recording's start or end if a match comes within two seconds of that.
 - A play is followed if the clocks differ by 0.1%, but not if a song is deliberately sped up or changed in pitch.
-- If two recordings explain the same sound, the one with more matches is logged, or in a tie the first by name. But the stretch is unknown unless three quarters of that recording was heard, so a shared opening chime names neither.
+- Where two titles sound at once, the shorter gets the time. An announcement over a song is logged, with the song on each side of it.
+- A recording's matches before and after a shared sound are added together. The shared sound reaches only as far as a quarter of the matches are shared, so a stray match doesn't lengthen it.
 - A recording that's an exact loop, and is played twice with no gap, may have its plays divided at the wrong place.
 - Times are whole seconds. Hours go on past 23 and don't wrap at midnight.
 - Rates run from 8,000 to 192,000 Hz, with 1 to 8 channels, which are averaged. All of a library's files have the same format.

@@ -26,6 +26,16 @@ The log has tabs between its columns, so a spreadsheet can open it. Here's part 
 
 A made-up library of 2,000 songs and 200 announcements (117 hours) has an index of 68 MB. Making it takes 17 seconds and 250 MB of memory on four modern cores. Logging a day at 8,000 Hz takes 4 seconds and 110 MB, or 12 seconds on one core.
 
+## Songs that are held twice
+
+Where several recordings explain the same sound, the first of these that applies decides:
+
+1. A recording that also has `--min-matches` matches in that play, before or after the sound that they share, is logged for the whole play, however little of it was heard.
+2. One of which three quarters was heard is logged.
+3. Otherwise the stretch is unknown, so a shared opening chime names neither.
+
+Where several qualify at one step, the most matches wins, and then the first by name.
+
 ## What's proved
 
 - The log's stretches never overlap, and they cover every second of the broadcast. Measuring its length is only tested.

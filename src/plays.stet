@@ -27,7 +27,7 @@ pub fn find(table: Table, broadcast: Sound, min_votes: Quorum) -> List<Run> {
   }
 
   tracker.close_before(broadcast.frames)
-  choose(tracker.closed, table, min_votes)
+  choose(contenders(tracker.closed, table, min_votes), min_votes)
 }
 
 // A run that may go on, and the offset that it had in its latest window.
@@ -111,14 +111,23 @@ fn has_burst(votes: [Vote], min_votes: Quorum) -> Bool {
   false
 }
 
+// Returns the runs that may be logged. Of those that explain the same sound, it keeps the ones that
+// qualify at the earliest step of the rule in README.md.
+fn contenders(runs: [Run], table: Table, min_votes: Quorum) -> List<Run> {
+  longest = runs.filter(run => not runs.any(other => outlasts(other, run, min_votes)))
+  longest.filter(run => {
+    is_mostly_heard(run, table) or not longest.any(other => is_rival(other, run, min_votes))
+  })
+}
+
 // Takes the strongest run first. A weaker one keeps only what the stronger ones don't explain.
-fn choose(runs: [Run], table: Table, min_votes: Quorum) -> List<Run> {
+fn choose(runs: [Run], min_votes: Quorum) -> List<Run> {
   var queue = Heap<Run>(), chosen = List<Run>()
   for run in runs { queue.push(run, is_stronger) }
   while queue.pop(is_stronger) is some(run) {
     if chosen.first_where(other => is_echo(run, other)) is some(other) {
       for part in parts_outside(run, other, min_votes) { queue.push(part, is_stronger) }
-    } else if is_mostly_heard(run, table) or not runs.any(other => is_rival(other, run)) {
+    } else {
       chosen.push(run)
     }
   }
@@ -140,9 +149,40 @@ fn is_echo(run: Run, other: Run) -> Bool {
   shared > 0 and 4 * shared >= run.votes_between(other.first_frame(), other.last_frame() + 1).size
 }
 
-// Whether another recording explains most of this run too, as when two begin with the same chime.
-fn is_rival(other: Run, run: Run) -> Bool {
-  other.recording != run.recording and 2 * shared_peaks(run, other) > run.votes.size
+// Whether another recording explains this run and more, as when a song plays on past its edit.
+fn outlasts(other: Run, run: Run, min_votes: Quorum) -> Bool {
+  other.recording != run.recording
+    and is_echo(run, other)
+    and goes_beyond(other, run, min_votes)
+    and not goes_beyond(run, other, min_votes)
+}
+
+// Whether another recording explains this run about as well, as when two begin with the same chime.
+fn is_rival(other: Run, run: Run, min_votes: Quorum) -> Bool {
+  other.recording != run.recording
+    and 2 * shared_peaks(run, other) > run.votes.size
+    and not goes_beyond(run, other, min_votes)
+}
+
+// Whether `run` has enough votes before and after the sound that it shares with `other`, in all.
+fn goes_beyond(run: Run, other: Run, min_votes: Quorum) -> Bool {
+  run.votes.size - shared_sound(run, other).size >= min_votes
+}
+
+// Returns the votes of `run` from the first to the last peak of the sound that `other` explains
+// too. An edit still gets stray votes after it has parted from its song, so the sound only reaches
+// as far as a quarter of the peaks are shared.
+fn shared_sound(run: Run, other: Run) -> [Vote] {
+  var best = run.votes[..0], best_score = 0, start: Size = 0, score = 0
+  for at, vote in run.votes {
+    frame = vote.peak.frame()
+    is_shared = other.votes_between(frame, frame + 1).any(near => near.peak == vote.peak)
+    score += if is_shared { 3 } else { -1 }
+    if score < 0 { (start, score) = (at + 1, 0) }
+    if score > best_score { (best, best_score) = (run.votes[start..at + 1], score) }
+  }
+
+  best
 }
 
 fn is_mostly_heard(run: Run, table: Table) -> Bool {

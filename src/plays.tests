@@ -128,3 +128,21 @@ test "an edit makes no difference to a play that goes beyond it" (
   expect plays_in([held, kept.of_song(song)], broadcast) == plays_in([held], broadcast)
   expect plays_in([held, held, kept.of_song(song)], broadcast) == plays_in([held, held], broadcast)
 }
+
+test "it takes enough votes beyond an edit to name the song" {
+  // The edit's last peak begins no pair, so the song's own votes start with that one.
+  song = tune(1, 500)
+  expect plays_in([song, song[..100]], song[..111]) == [(1, 0, 9)]
+  expect plays_in([song, song[..100]], song[..112]) == [(0, 0, 10)]
+
+  middle = Verses { start: 1, end: 3 }.of_song(song)
+  expect plays_in([song, middle], song[63..214]) == [(1, 6, 19)]
+  expect plays_in([song, middle], song[62..214]) == [(0, 5, 20)]
+}
+
+test "stray votes for an edit don't hide that the song has parted from it" {
+  song = tune(1, 500)
+  ending = delayed(tune(2, 60), 600)
+  shorter = song[..100] + ending[..50] + song[150..160]
+  expect plays_in([song, shorter], song[..160]) == [(0, 0, 15)]
+}
