@@ -147,6 +147,36 @@ test "a song that plays past the end of its edit is the song, and the edit is th
   })
 }
 
+test "a song that's held twice is logged from 32 seconds, but not from 5" with scenarios {
+  lagoon = studio.song(6, 44.0)
+  library: List<(Str, studio.Tape)> = [("album/Lagoon", lagoon), ("hits/Lagoon", lagoon)]
+  scenarios.run(main, autostart: false, () => {
+    expect logged(library, lagoon.part(0.0, 5.0)) == ["00:00:00 00:00:07 - unknown"]
+    expect logged(library, lagoon.part(0.0, 32.0)) == [
+      "00:00:00 00:00:01 - unknown",
+      "00:00:01 00:00:33 0:00 album/Lagoon",
+      "00:00:33 00:00:34 - unknown",
+    ]
+  })
+}
+
+test "a shared opening names neither notice, until one of them goes on" with scenarios {
+  library = [("ferry", 7), ("tide", 8)].map(((title, seed)) => {
+    var notice = studio.song(9, 3.0)
+    notice.samples.append(studio.speech(seed, 3.0).samples)
+    (title, notice)
+  })
+
+  scenarios.run(main, autostart: false, () => {
+    expect logged(library, studio.song(9, 3.0)) == ["00:00:00 00:00:05 - unknown"]
+    expect logged(library, library[1].1) == [
+      "00:00:00 00:00:01 - unknown",
+      "00:00:01 00:00:07 0:00 tide",
+      "00:00:07 00:00:08 - unknown",
+    ]
+  })
+}
+
 test "no log is printed from a bad index or a missing broadcast" with scenarios {
   scenarios.run(main, autostart: false, files: [("library/a.raw", "")], () => {
     expect run_command(make).exit_code == 0
