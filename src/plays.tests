@@ -146,3 +146,31 @@ test "stray votes for an edit don't hide that the song has parted from it" {
   shorter = song[..100] + ending[..50] + song[150..160]
   expect plays_in([song, shorter], song[..160]) == [(0, 0, 15)]
 }
+
+test "a song and its copies or edits are decided by the first step that applies" (
+  seed: Int,
+  first: Verses?,
+  last: Verses?,
+  played: Verses,
+) {
+  whole = Verses { start: 0, end: 10 }
+  held = [first else whole, whole, last else whole]
+  heard = played.end - played.start
+
+  // The votes span a little less than the verses do, so three of four aren't three quarters.
+  complete = [0, 1, 2].filter(i => held[i].includes(played))
+  mostly_heard = complete.filter(i => 4 * heard > 3 * (held[i].end - held[i].start))
+  qualified: List<Int> = if complete.size == 1 {
+    complete
+  } else if mostly_heard.size > 0 {
+    mostly_heard
+  } else if 6720 * heard >= 30_000 {
+    complete
+  } else {
+    []
+  }
+
+  song = tune(seed, 700)
+  found = plays_in(held.map(verses => verses.of_song(song)), played.of_song(song))
+  expect found.map(play => play.0) == qualified.first_items(1)
+}
