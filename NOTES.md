@@ -11,6 +11,7 @@
 5. A damaged index is refused, and never gives a wrong log.
 6. Making an index never destroys a recording, and if it fails, the old index is still there.
 7. A song that clearly plays on past the end of its shorter edit is never logged as that edit.
+8. A song that's clearly played for over 30 seconds is in the log, even when the library also has a copy or an edit of it.
 
 ## Other rules
 - A pair is too common if it's in more than 3 recordings plus one in 20 of the library, or occurs more than 1,024 times. `index` warns of a recording that has fewer than 50 pairs left.

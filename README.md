@@ -32,9 +32,12 @@ Where several recordings explain the same sound, the first of these that applies
 
 1. A recording that also has `--min-matches` matches in that play, before or after the sound that they share, is logged for the whole play, however little of it was heard.
 2. One of which three quarters was heard is logged.
-3. Otherwise the stretch is unknown, so a shared opening chime names neither.
+3. If the shared sound lasts 30 seconds or more, from first match to last, one of them is logged all the same.
+4. Otherwise the stretch is unknown, so a shared opening chime names neither.
 
 Where several qualify at one step, the most matches wins, and then the first by name.
+
+**Sound can't tell copies apart.** The log may say `album/Lagoon` when `hits/Lagoon` was played. A song that's faded before the end of its shorter edit, or just after, may be logged as that edit, and an edit that's faded early as the song. If the library holds a song twice, a play of under 30 seconds and under three quarters of it is unknown.
 
 ## What's proved
 

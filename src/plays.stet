@@ -8,6 +8,7 @@ const max_quiet_frames = 625  // A play ends after ten seconds with no vote.
 const max_drift = 2           // In frames from one window to the next, as two clocks never agree.
 const burst_spacing = 20      // In frames, which is about three votes a second.
 const ragged_frames = 62      // Runs over the same sound can begin or end a second apart.
+const song_frames = 1875      // A shared sound of 30 seconds is too long to be just a chime.
 const windows_at_once = 32
 
 // Returns the plays in a broadcast, each with at least `min_votes` votes. They can overlap, where
@@ -116,7 +117,10 @@ fn has_burst(votes: [Vote], min_votes: Quorum) -> Bool {
 fn contenders(runs: [Run], table: Table, min_votes: Quorum) -> List<Run> {
   longest = runs.filter(run => not runs.any(other => outlasts(other, run, min_votes)))
   longest.filter(run => {
-    is_mostly_heard(run, table) or not longest.any(other => is_rival(other, run, min_votes))
+    if is_mostly_heard(run, table) { return true }
+    rivals = longest.filter(other => is_rival(other, run, min_votes))
+    if rivals.any(rival => is_mostly_heard(rival, table)) { return false }
+    rivals.is_empty() or rivals.any(rival => frames_heard(shared_sound(run, rival)) >= song_frames)
   })
 }
 
@@ -186,8 +190,10 @@ fn shared_sound(run: Run, other: Run) -> [Vote] {
 }
 
 fn is_mostly_heard(run: Run, table: Table) -> Bool {
-  4 * (run.last_frame() + 1 - run.first_frame()) >= 3 * table.frames_of(run.recording)
+  4 * (frames_heard(run.votes) + 1) >= 3 * table.frames_of(run.recording)
 }
+
+fn frames_heard(votes: [Vote]) -> Int { votes[votes.size - 1].peak.frame() - votes[0].peak.frame() }
 
 fn overlap(a: Run, b: Run) -> Bool {
   a.first_frame() <= b.last_frame() and b.first_frame() <= a.last_frame()

@@ -174,3 +174,11 @@ test "a song and its copies or edits are decided by the first step that applies"
   found = plays_in(held.map(verses => verses.of_song(song)), played.of_song(song))
   expect found.map(play => play.0) == qualified.first_items(1)
 }
+
+test "a shared sound has to last 30 seconds, from its first vote to its last" {
+  for (frames, count) in [(1874, 0), (1875, 1)] {
+    opening = [Peak(0, 50)] + tune(1, 312)[1..] + [Peak(8 * frames, 60), Peak(8 * 1880, 70)]
+    song = opening + delayed(tune(2, 300), 1884)
+    expect plays_in([song, song], opening).size == count
+  }
+}
