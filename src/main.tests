@@ -160,6 +160,13 @@ test "a song that's held twice is logged from 32 seconds, but not from 5" with s
   })
 }
 
+test "a tie goes to the first title, though its file comes later" with scenarios {
+  reef = studio.song(5, 6.0)
+  scenarios.run(main, autostart: false, () => {
+    expect logged([("Reef", reef), ("Reef again", reef)], reef)[1] == "00:00:01 00:00:07 0:00 Reef"
+  })
+}
+
 test "a shared opening names neither notice, until one of them goes on" with scenarios {
   library = [("ferry", 7), ("tide", 8)].map(((title, seed)) => {
     var notice = studio.song(9, 3.0)
