@@ -111,7 +111,7 @@ fn print_log(broadcast: cli.FileOrDash, options: LogOptions) {
   format = Format { rate: options.rate, channels: options.channels }
   name = if broadcast.file() is some(file) { file.text() } else { "standard input" }
   sound = read_sound(io.reader_or_stdin(broadcast.path()), name, format)
-  found = plays.find(library.table, sound, options.min_matches)
+  found = plays.find(library.table, library.titles, sound, options.min_matches)
   log = logbook.build(found, library.table, sound.frames, options.min_matches)
   clock = if options.start is some(start) { start.ms_since_midnight() / 1000 } else { 0 }
   io.with_stdout(add => add(logbook.text(log, library.titles, clock)))

@@ -13,7 +13,7 @@ const windows_at_once = 32
 
 // Returns the plays in a broadcast, each with at least `min_votes` votes. They can overlap, where
 // two recordings sound at once.
-pub fn find(table: Table, broadcast: Sound, min_votes: Quorum) -> List<Run> {
+pub fn find(table: Table, titles: [Text], broadcast: Sound, min_votes: Quorum) -> List<Run> {
   var tracker = Tracker { min_votes }
   windows = broadcast.frames.ceil_div(window_frames)
   for first in 0..windows by windows_at_once {
@@ -28,7 +28,7 @@ pub fn find(table: Table, broadcast: Sound, min_votes: Quorum) -> List<Run> {
   }
 
   tracker.close_before(broadcast.frames)
-  choose(contenders(tracker.closed, table, min_votes), min_votes)
+  choose(contenders(tracker.closed, table, min_votes), titles, min_votes)
 }
 
 // A run that may go on, and the offset that it had in its latest window.
@@ -125,12 +125,14 @@ fn contenders(runs: [Run], table: Table, min_votes: Quorum) -> List<Run> {
 }
 
 // Takes the strongest run first. A weaker one keeps only what the stronger ones don't explain.
-fn choose(runs: [Run], min_votes: Quorum) -> List<Run> {
+fn choose(runs: [Run], titles: [Text], min_votes: Quorum) -> List<Run> {
   var queue = Heap<Run>(), chosen = List<Run>()
-  for run in runs { queue.push(run, is_stronger) }
-  while queue.pop(is_stronger) is some(run) {
+  for run in runs { queue.push(run, (x, y) => is_stronger(x, y, titles)) }
+  while queue.pop((x, y) => is_stronger(x, y, titles)) is some(run) {
     if chosen.first_where(other => is_echo(run, other)) is some(other) {
-      for part in parts_outside(run, other, min_votes) { queue.push(part, is_stronger) }
+      for part in parts_outside(run, other, min_votes) {
+        queue.push(part, (x, y) => is_stronger(x, y, titles))
+      }
     } else {
       chosen.push(run)
     }
@@ -139,9 +141,11 @@ fn choose(runs: [Run], min_votes: Quorum) -> List<Run> {
   chosen
 }
 
-// Of two copies of one recording, the first in the library wins.
-fn is_stronger(a: Run, b: Run) -> Bool {
-  (b.votes.size, a.recording, a.first_frame()) < (a.votes.size, b.recording, b.first_frame())
+// Of two copies of one recording, the first by title wins. The library's own order won't do, since
+// "Reef short.raw" comes before "Reef.raw".
+fn is_stronger(a: Run, b: Run, titles: [Text]) -> Bool {
+  (b.votes.size, titles[a.recording][..], a.first_frame())
+    < (a.votes.size, titles[b.recording][..], b.first_frame())
 }
 
 // Whether the two runs come from the same sound, where they overlap. Two recordings that really

@@ -5,7 +5,7 @@ import ./tunes { delayed, table_of, tune }
 fn plays_in(library: [List<Peak>], broadcast: [Peak]) -> List<(Int, Int, Int)> {
   peaks = broadcast.sorted()
   sound = Sound { peaks, frames: peaks[peaks.size - 1].frame() + 1, stray_bytes: 0 }
-  find(table_of(library), sound, 12)
+  find(table_of(library), List.filled_by(library.size, i => "tune {i}"), sound, 12)
     .sorted_by(run => run.first_frame())
     .map(run => (Int(run.recording), run.first_frame() * 16 / 1000, run.last_frame() * 16 / 1000))
 }
