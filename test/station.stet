@@ -2,6 +2,7 @@
 //
 // The output has songs and speech that aren't in the library, songs that are cut short, crossfades
 // and announcements over songs. It's recorded with hiss, some distortion and a clock that's fast.
+// The library holds one song in five twice, as a copy or as a shorter edit.
 import error
 import exec
 import io
@@ -10,6 +11,7 @@ import random
 import ./studio { Tape }
 
 const show_seconds = 600
+const edit_seconds = 100.0
 const slack = 3.0  // How many seconds a stretch's edge may be out.
 
 pub data Station { songs: Int, notices: Int, hours: Int, hiss: F32 }
@@ -36,6 +38,18 @@ fn Piece.render(self, seconds: F64, rate: Int) -> Tape {
   } else {
     studio.speech(-1 - @number, seconds, rate)
   }
+}
+
+fn Piece.has_copy(self) -> Bool { @is_song and @number % 10 == 0 }
+fn Piece.has_edit(self) -> Bool { @is_song and @number % 10 == 5 }
+
+// Returns the title and the samples of each recording that the library has of this piece.
+fn Piece.recordings(self) -> List<(Text, List<u8>)> {
+  tape = @render(@seconds(), 8000)
+  var recordings: List<(Text, List<u8>)> = [(@title(), tape.raw())]
+  if @has_copy() { recordings.push(("{@title()} copy", tape.raw())) }
+  if @has_edit() { recordings.push(("{@title()} edit", tape.part(0.0, edit_seconds).raw())) }
+  recordings
 }
 
 fn Station.has(self, piece: Piece) -> Bool {
@@ -95,8 +109,8 @@ pub fn Station.write(self) {
   pieces = List.filled_by(@songs, number => Piece { is_song: true, number })
     + List.filled_by(@notices, number => Piece { is_song: false, number })
   for batch in pieces.chunks(16) {
-    for i, raw in parallel.map(batch, piece => piece.render(piece.seconds(), 8000).raw()) {
-      io.save("library/{batch[i].title()}.raw", raw, durable: false)
+    for recordings in parallel.map(batch, piece => piece.recordings()) {
+      for (title, raw) in recordings { io.save("library/{title}.raw", raw, durable: false) }
     }
   }
 
@@ -140,7 +154,16 @@ pub fn Station.mistakes(self, log: Str) -> List<Text> {
 fn Airing.explains(self, line: Line) -> Bool {
   @at - slack <= F64(line.start)
     and F64(line.end) <= @at + @seconds + slack
-    and line.title == @piece.title()
+    and @may_be_called(line.title)
+}
+
+// A song that's cut short in the last quarter of its edit, or just after, sounds like the edit.
+fn Airing.may_be_called(self, title: Str) -> Bool {
+  if not @piece.has_edit() { return title == @piece.title() }
+
+  (low, high) = (0.75 * edit_seconds, edit_seconds)
+  if title == "{@piece.title()} edit" { return low <= @seconds <= high + slack }
+  title == @piece.title() and not (low + slack <= @seconds <= high)
 }
 
 fn parse_line(line: Str) -> Line {
