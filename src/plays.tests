@@ -182,3 +182,14 @@ test "a shared sound has to last 30 seconds, from its first vote to its last" {
     expect plays_in([song, song], opening).size == count
   }
 }
+
+test "a song that's drowned out for a while still goes beyond its edit" {
+  song = tune(1, 1000)
+  broadcast = song[..400] + song[520..700]
+  expect plays_in([song, song[..500]], broadcast) == [(0, 0, 38), (0, 49, 67)]
+}
+
+test "a song that's drowned out for a while is logged, though it's held twice" {
+  song = tune(1, 1000)
+  expect plays_in([song, song], song[..200] + song[320..520]) == [(0, 0, 19), (0, 30, 49)]
+}

@@ -48,7 +48,10 @@ fn Piece.recordings(self) -> List<(Text, List<u8>)> {
   tape = @render(@seconds(), 8000)
   var recordings: List<(Text, List<u8>)> = [(@title(), tape.raw())]
   if @has_copy() { recordings.push(("{@title()} copy", tape.raw())) }
-  if @has_edit() { recordings.push(("{@title()} edit", tape.part(0.0, edit_seconds).raw())) }
+  if @has_edit() {
+    recordings.push(("{@title()} edit", tape.part(0.0, edit_seconds).raw()))
+  }
+
   recordings
 }
 
