@@ -152,10 +152,16 @@ test "a song and its copies or edits are decided by the first step that applies"
   first: Verses?,
   last: Verses?,
   played: Verses,
+  is_interrupted: Bool,
 ) {
   whole = Verses { start: 0, end: 10 }
   held = [first else whole, whole, last else whole]
-  heard = played.end - played.start
+  song = tune(seed, 700)
+  var broadcast = played.of_song(song), heard = played.end - played.start
+  if is_interrupted and heard >= 4 {
+    broadcast.remove_range(70 * (heard / 2 - 1), 70 * (heard / 2 + 1))
+    heard -= 2
+  }
 
   // The votes span a little less than the verses do, so three of four aren't three quarters.
   complete = [0, 1, 2].filter(i => held[i].includes(played))
@@ -170,9 +176,10 @@ test "a song and its copies or edits are decided by the first step that applies"
     []
   }
 
-  song = tune(seed, 700)
-  found = plays_in(held.map(verses => verses.of_song(song)), played.of_song(song))
-  expect found.map(play => play.0) == qualified.first_items(1)
+  alone = plays_in([song], broadcast)
+  expected = qualified.first_items(1).flat_map(i => alone.map(play => (i, play.1, play.2)))
+  expect alone.size > 0
+  expect plays_in(held.map(verses => verses.of_song(song)), broadcast) == expected
 }
 
 test "a shared sound has to last 30 seconds, from its first vote to its last" {
