@@ -2,6 +2,8 @@
 
 ## Open questions
 - **What if a song is held twice, and as an edit too?** A play that goes beyond the edit rules the edit out, but doesn't tell the two copies apart. So steps 2 to 4 of the rule in README.md decide between those, and a short play is unknown.
+- **Is a song that's drowned out for over ten seconds still "that play"?** Rules 7 and 8 need it to be. So if it comes back at the same offset, its parts are judged together, and the break doesn't count as heard.
+- **What if a song parts from its edit just before 30 seconds, and is faded just after?** With too few matches of its own and under 30 seconds shared, it's unknown by step 4, unless step 2 applies. We don't take that for "clearly" over 30 seconds in rule 8.
 
 ## Rules that must always hold
 1. A title is logged only when enough matches in its stretch agree on one time offset. Anything else is marked unknown.
@@ -21,6 +23,7 @@
 - A play is followed if the clocks differ by 0.1%, but not if a song is deliberately sped up or changed in pitch.
 - Where two titles sound at once, the shorter gets the time. An announcement over a song is logged, with the song on each side of it.
 - A recording's matches before and after a shared sound are added together. The shared sound reaches only as far as a quarter of the matches are shared, so a stray match doesn't lengthen it.
+- "First by name" compares titles byte by byte, so `Reef` comes before `Reef short`, and capitals before small letters.
 - A recording that's an exact loop, and is played twice with no gap, may have its plays divided at the wrong place.
 - Times are whole seconds. Hours go on past 23 and don't wrap at midnight.
 - Rates run from 8,000 to 192,000 Hz, with 1 to 8 channels, which are averaged. All of a library's files have the same format.

@@ -28,7 +28,7 @@ pub fn find(table: Table, titles: [Text], broadcast: Sound, min_votes: Quorum) -
   }
 
   tracker.close_before(broadcast.frames)
-  choose(contenders(tracker.closed, table, min_votes), titles, min_votes)
+  choose(contenders(into_airings(tracker.closed), table, min_votes), titles, min_votes)
 }
 
 // A run that may go on, and the offset that it had in its latest window.
@@ -112,16 +112,62 @@ fn has_burst(votes: [Vote], min_votes: Quorum) -> Bool {
   false
 }
 
-// Returns the runs that may be logged. Of those that explain the same sound, it keeps the ones that
-// qualify at the earliest step of the rule in README.md.
-fn contenders(runs: [Run], table: Table, min_votes: Quorum) -> List<Run> {
-  longest = runs.filter(run => not runs.any(other => outlasts(other, run, min_votes)))
-  longest.filter(run => {
-    if is_mostly_heard(run, table) { return true }
-    rivals = longest.filter(other => is_rival(other, run, min_votes))
+// Runs of one recording, in order, each of which resumes the one before it. There's more than one
+// if a song was drowned out for a while, and they're judged together.
+data Airing { runs: List<Run> } where runs.size > 0
+
+fn Airing.recording(self) -> Size { @runs[0].recording }
+fn Airing.vote_count(self) -> Int { @runs.sum(run => run.votes.size) }
+
+// Adds up a measure of each run against each of the other's runs that overlaps it.
+fn Airing.sum_against(self, other: Airing, measure: fn(Run, Run) -> Int) -> Int {
+  @runs.sum(ours => other.runs.sum(theirs => if overlap(ours, theirs) {
+    measure(ours, theirs)
+  } else {
+    0
+  }))
+}
+
+fn into_airings(take runs: List<Run>) -> List<Airing> {
+  var airings = List<Airing>()
+  runs.sort_by_int(run => run.first_frame())
+  for run in take runs {
+    if airings.find_last_where(airing => resumes(run, airing.runs[airing.runs.size - 1]))
+        is some(at) {
+      airings[at].runs.push(run)
+    } else {
+      airings.push(Airing { runs: [run] })
+    }
+  }
+
+  airings
+}
+
+// Whether `run` picks up where the recording would have got to, by clocks that may differ by 0.1%.
+fn resumes(run: Run, earlier: Run) -> Bool {
+  if run.recording != earlier.recording or run.first_frame() <= earlier.last_frame() {
+    return false
+  }
+
+  (start, end) = (earlier.last_frame() - window_frames, run.first_frame() + window_frames)
+  before = median_offset(earlier.votes_between(start, end))
+  after = median_offset(run.votes_between(start, end))
+  (after - before).abs() <= max_drift + (end - start) / 1000
+}
+
+// Returns the runs that may be logged. Of the airings that explain the same sound, it keeps those
+// that qualify at the earliest step of the rule in README.md.
+fn contenders(airings: [Airing], table: Table, min_votes: Quorum) -> List<Run> {
+  longest = airings.filter(airing => not airings.any(other => outlasts(other, airing, min_votes)))
+  qualified = longest.filter(airing => {
+    if is_mostly_heard(airing, table) { return true }
+    rivals = longest.filter(other => is_rival(other, airing, min_votes))
     if rivals.any(rival => is_mostly_heard(rival, table)) { return false }
-    rivals.is_empty() or rivals.any(rival => frames_heard(shared_sound(run, rival)) >= song_frames)
+    rivals.is_empty()
+      or rivals.any(rival => airing.sum_against(rival, shared_frames) >= song_frames)
   })
+
+  qualified.flat_map(airing => airing.runs)
 }
 
 // Takes the strongest run first. A weaker one keeps only what the stronger ones don't explain.
@@ -157,24 +203,25 @@ fn is_echo(run: Run, other: Run) -> Bool {
   shared > 0 and 4 * shared >= run.votes_between(other.first_frame(), other.last_frame() + 1).size
 }
 
-// Whether another recording explains this run and more, as when a song plays on past its edit.
-fn outlasts(other: Run, run: Run, min_votes: Quorum) -> Bool {
-  other.recording != run.recording
-    and is_echo(run, other)
-    and goes_beyond(other, run, min_votes)
-    and not goes_beyond(run, other, min_votes)
+// Whether another recording explains this airing and more, as when a song plays on past its edit.
+fn outlasts(other: Airing, airing: Airing, min_votes: Quorum) -> Bool {
+  other.recording() != airing.recording()
+    and airing.runs.any(ours => other.runs.any(theirs => is_echo(ours, theirs)))
+    and goes_beyond(other, airing, min_votes)
+    and not goes_beyond(airing, other, min_votes)
 }
 
-// Whether another recording explains this run about as well, as when two begin with the same chime.
-fn is_rival(other: Run, run: Run, min_votes: Quorum) -> Bool {
-  other.recording != run.recording
-    and 2 * shared_peaks(run, other) > run.votes.size
-    and not goes_beyond(run, other, min_votes)
+// Whether another recording explains it about as well, as when two begin with the same chime.
+fn is_rival(other: Airing, airing: Airing, min_votes: Quorum) -> Bool {
+  other.recording() != airing.recording()
+    and 2 * airing.sum_against(other, shared_peaks) > airing.vote_count()
+    and not goes_beyond(airing, other, min_votes)
 }
 
-// Whether `run` has enough votes before and after the sound that it shares with `other`, in all.
-fn goes_beyond(run: Run, other: Run, min_votes: Quorum) -> Bool {
-  run.votes.size - shared_sound(run, other).size >= min_votes
+// Whether it has enough votes before and after the sound that it shares with `other`, in all.
+fn goes_beyond(airing: Airing, other: Airing, min_votes: Quorum) -> Bool {
+  shared = airing.sum_against(other, (ours, theirs) => shared_sound(ours, theirs).size)
+  airing.vote_count() - shared >= min_votes
 }
 
 // Returns the votes of `run` from the first to the last peak of the sound that `other` explains
@@ -193,11 +240,19 @@ fn shared_sound(run: Run, other: Run) -> [Vote] {
   best
 }
 
-fn is_mostly_heard(run: Run, table: Table) -> Bool {
-  4 * (frames_heard(run.votes) + 1) >= 3 * table.frames_of(run.recording)
+fn shared_frames(run: Run, other: Run) -> Int {
+  shared = shared_sound(run, other)
+  if shared.is_empty() {
+    0
+  } else {
+    shared[shared.size - 1].peak.frame() - shared[0].peak.frame()
+  }
 }
 
-fn frames_heard(votes: [Vote]) -> Int { votes[votes.size - 1].peak.frame() - votes[0].peak.frame() }
+fn is_mostly_heard(airing: Airing, table: Table) -> Bool {
+  heard = airing.runs.sum(run => run.last_frame() + 1 - run.first_frame())
+  4 * heard >= 3 * table.frames_of(airing.recording())
+}
 
 fn overlap(a: Run, b: Run) -> Bool {
   a.first_frame() <= b.last_frame() and b.first_frame() <= a.last_frame()

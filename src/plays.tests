@@ -200,3 +200,17 @@ test "a song that's drowned out for a while is logged, though it's held twice" {
   song = tune(1, 1000)
   expect plays_in([song, song], song[..200] + song[320..520]) == [(0, 0, 19), (0, 30, 49)]
 }
+
+test "a song that comes back at another offset is another airing, unless the clocks explain it" {
+  song = tune(1, 1000)
+  for (late, recording) in [(3, 0), (4, 1)] {
+    broadcast = song[..400] + delayed(song[520..700], late)
+    expect plays_in([song, song[..500]], broadcast).map(play => play.0) == [recording, 0]
+  }
+}
+
+test "votes between two sounds that are shared name a recording" {
+  notice = tune(1, 600)
+  other = notice[..90] + tune(2, 600)[90..210] + notice[210..]
+  expect plays_in([other, notice], notice[..300]) == [(1, 0, 28)]
+}
