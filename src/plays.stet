@@ -114,9 +114,16 @@ fn has_burst(votes: [Vote], min_votes: Quorum) -> Bool {
 
 // Runs of one recording, in order, each of which resumes the one before it. There's more than one
 // if a song was drowned out for a while, and they're judged together.
-data Airing { runs: List<Run> } where runs.size > 0
+data Airing { recording: Size, first_frame: Size, last_frame: Size, runs: List<Run> }
+  where runs.size > 0
 
-fn Airing.recording(self) -> Size { @runs[0].recording }
+// Every pair of airings is asked this, so it doesn't look inside their runs.
+fn Airing.competes_with(self, other: Airing) -> Bool {
+  @first_frame <= other.last_frame
+    and other.first_frame <= @last_frame
+    and @recording != other.recording
+}
+
 fn Airing.vote_count(self) -> Int { @runs.sum(run => run.votes.size) }
 
 // Adds up a measure of each run against each of the other's runs that overlaps it.
@@ -132,11 +139,16 @@ fn into_airings(take runs: List<Run>) -> List<Airing> {
   var airings = List<Airing>()
   runs.sort_by_int(run => run.first_frame())
   for run in take runs {
-    if airings.find_last_where(airing => resumes(run, airing.runs[airing.runs.size - 1]))
-        is some(at) {
+    (recording, first_frame, last_frame) = (run.recording, run.first_frame(), run.last_frame())
+    resumed = airings.find_last_where(airing => {
+      airing.recording == recording and resumes(run, airing.runs[airing.runs.size - 1])
+    })
+
+    if resumed is some(at) {
+      airings[at].last_frame = last_frame
       airings[at].runs.push(run)
     } else {
-      airings.push(Airing { runs: [run] })
+      airings.push(Airing { recording, first_frame, last_frame, runs: [run] })
     }
   }
 
@@ -145,9 +157,7 @@ fn into_airings(take runs: List<Run>) -> List<Airing> {
 
 // Whether `run` picks up where the recording would have got to, by clocks that may differ by 0.1%.
 fn resumes(run: Run, earlier: Run) -> Bool {
-  if run.recording != earlier.recording or run.first_frame() <= earlier.last_frame() {
-    return false
-  }
+  if run.first_frame() <= earlier.last_frame() { return false }
 
   (start, end) = (earlier.last_frame() - window_frames, run.first_frame() + window_frames)
   before = median_offset(earlier.votes_between(start, end))
@@ -205,7 +215,7 @@ fn is_echo(run: Run, other: Run) -> Bool {
 
 // Whether another recording explains this airing and more, as when a song plays on past its edit.
 fn outlasts(other: Airing, airing: Airing, min_votes: Quorum) -> Bool {
-  other.recording() != airing.recording()
+  other.competes_with(airing)
     and airing.runs.any(ours => other.runs.any(theirs => is_echo(ours, theirs)))
     and goes_beyond(other, airing, min_votes)
     and not goes_beyond(airing, other, min_votes)
@@ -213,7 +223,7 @@ fn outlasts(other: Airing, airing: Airing, min_votes: Quorum) -> Bool {
 
 // Whether another recording explains it about as well, as when two begin with the same chime.
 fn is_rival(other: Airing, airing: Airing, min_votes: Quorum) -> Bool {
-  other.recording() != airing.recording()
+  other.competes_with(airing)
     and 2 * airing.sum_against(other, shared_peaks) > airing.vote_count()
     and not goes_beyond(airing, other, min_votes)
 }
@@ -251,7 +261,7 @@ fn shared_frames(run: Run, other: Run) -> Int {
 
 fn is_mostly_heard(airing: Airing, table: Table) -> Bool {
   heard = airing.runs.sum(run => run.last_frame() + 1 - run.first_frame())
-  4 * heard >= 3 * table.frames_of(airing.recording())
+  4 * heard >= 3 * table.frames_of(airing.recording)
 }
 
 fn overlap(a: Run, b: Run) -> Bool {
