@@ -2,7 +2,7 @@
 
 ## Open questions
 - **What if a song is held twice, and as an edit too?** A play that goes beyond the edit rules the edit out, but doesn't tell the two copies apart. So steps 2 to 4 of the rule in README.md decide between those, and a short play is unknown.
-- **Is a song that's drowned out for over ten seconds still "that play"?** Rules 7 and 8 need it to be. So if it comes back at the same offset, its parts are judged together, and the break doesn't count as heard.
+- **Is a song that's drowned out for over ten seconds still "that play"?** Rules 7 and 8 need it to be. So if it comes back at the same offset, its parts qualify together, and the break doesn't count as heard. If several recordings qualify, each part goes to the one with the most matches there.
 - **What if a song parts from its edit just before 30 seconds, and is faded just after?** With too few matches of its own and under 30 seconds shared, it's unknown by step 4, unless step 2 applies. We don't take that for "clearly" over 30 seconds in rule 8.
 
 ## Rules that must always hold
@@ -13,7 +13,7 @@
 5. A damaged index is refused, and never gives a wrong log.
 6. Making an index never destroys a recording, and if it fails, the old index is still there.
 7. A song that clearly plays on past the end of its shorter edit is never logged as that edit.
-8. A song that's clearly played for over 30 seconds is in the log, even when the library also has a copy or an edit of it.
+8. A song that's clearly played for over 30 seconds is in the log, even when the library also has a copy or an edit of it. Rule 3 comes first, if there are so many copies that its pairs are too common.
 
 ## Other rules
 - A pair is too common if it's in more than 3 recordings plus one in 20 of the library, or occurs more than 1,024 times. `index` warns of a recording that has fewer than 50 pairs left.

@@ -24,7 +24,7 @@ The log has tabs between its columns, so a spreadsheet can open it. Here's part 
 
 `from` is how far into the recording the stretch begins, so this is one play of a song with an announcement over it. `matches` is how many matches agree. A title needs 16, or `--min-matches`. A lower number finds shorter jingles, and risks wrong titles. The exit code is 1 if a file can't be used, and 2 if the command line is wrong.
 
-A made-up library of 2,000 songs and 200 announcements (117 hours) has an index of 68 MB. Making it takes 17 seconds and 250 MB of memory on four modern cores. Logging a day at 8,000 Hz takes 4 seconds and 110 MB, or 12 seconds on one core.
+A made-up library of 2,000 songs, 400 copies or edits of them and 200 announcements has an index of 77 MB. Making it takes about 30 seconds and 280 MB of memory on four modern cores. Logging a day at 8,000 Hz takes 7 seconds and 125 MB, or 24 seconds on one core.
 
 ## Songs that are held twice
 
@@ -37,7 +37,7 @@ Where several recordings explain the same sound, the first of these that applies
 
 Where several qualify at one step, the most matches wins, and then the first by name.
 
-**Sound can't tell copies apart.** The log may say `album/Lagoon` when `hits/Lagoon` was played. A song that's faded before the end of its shorter edit, or just after, may be logged as that edit, and an edit that's faded early as the song. If the library holds a song twice, a play of under 30 seconds and under three quarters of it is unknown.
+**Sound can't tell copies apart.** The log may say `album/Lagoon` when `hits/Lagoon` was played. A song that's faded before the end of its shorter edit, or just after, may be logged as that edit, and an edit that's faded early as the song. If the library holds a song twice, a play of under 30 seconds and under three quarters of it is unknown. In heavy hiss, which can hide one recording's matches and not another's, a song and its edit may be taken for each other. Each copy also counts toward making a pair too common, so a library of under 20 recordings can hold a song three times at most.
 
 ## What's proved
 
@@ -48,8 +48,9 @@ Where several qualify at one step, the most matches wins, and then the first by 
 ## What's only tested
 
 - The Fourier transform, the search for peaks, the hash table and the vote each agree with a plain version. That includes leaving out the pairs that are too common.
+- The choice among a song's copies and edits agrees with a plain model of the four steps above.
 - A damaged index is refused, by a checksum and other checks on every load. A failed save leaves the old index.
-- What was played is logged, and nothing else is. test/hour.stet checks that for an hour with hiss, crossfades and announcements over songs, and slow/day.stet for a day with the library above. With hiss louder than the quieter songs, many plays were partly or wholly unknown, but no title was wrong. test/day.sh runs a day of CD-quality stereo.
+- What was played is logged, and nothing else is. test/hour.stet checks that for an hour with hiss, crossfades, announcements over songs and songs that are held twice, and slow/day.stet for a day with the library above. With hiss louder than the quieter songs, many plays were partly or wholly unknown, but no title was wrong. test/day.sh runs a day of CD-quality stereo.
 
 **All of the test sound is synthetic.** The program hasn't heard a real broadcast, so compare its first logs with what was played.
 
