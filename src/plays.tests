@@ -214,3 +214,16 @@ test "votes between two sounds that are shared name a recording" {
   other = notice[..90] + tune(2, 600)[90..210] + notice[210..]
   expect plays_in([other, notice], notice[..300]) == [(1, 0, 28)]
 }
+
+test "a poor copy that misses the last second of a play still beats its edit" {
+  song = tune(1, 700)
+  library = [worn(song), Verses { start: 5, end: 9 }.of_song(song)]
+  expect plays_in(library, Verses { start: 4, end: 9 }.of_song(song)) == [(0, 0, 32)]
+}
+
+test "of two that each go beyond a shared sound, the one with more votes gets it" {
+  sound = tune(1, 700)
+  library =
+    [Verses { start: 0, end: 3 }, Verses { start: 1, end: 10 }].map(part => part.of_song(sound))
+  expect plays_in(library, sound) == [(0, 0, 6), (1, 6, 67)]
+}
