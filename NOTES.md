@@ -4,6 +4,7 @@
 - **What if a song is held twice, and as an edit too?** A play that goes beyond the edit rules the edit out, but doesn't tell the two copies apart. So steps 2 to 4 of the rule in README.md decide between those, and a short play is unknown.
 - **Is a song that's drowned out for over ten seconds still "that play"?** Rules 7 and 8 need it to be. So if it comes back at the same offset, its parts qualify together, and the break doesn't count as heard. If several recordings qualify, each part goes to the one with the most matches there.
 - **What if a song parts from its edit just before 30 seconds, and is faded just after?** With too few matches of its own and under 30 seconds shared, it's unknown by step 4, unless step 2 applies. We don't take that for "clearly" over 30 seconds in rule 8.
+- **What if a song and its edit both qualify at step 1?** That happens if the song is a poorer copy, which misses some of the sound. The edit may then have the most matches, but rule 7 comes first, so the song is logged. An edit here is a recording that's over a second shorter, lines up inside the song and shares a quarter of its matches with it.
 
 ## Rules that must always hold
 1. A title is logged only when enough matches in its stretch agree on one time offset. Anything else is marked unknown.

@@ -35,7 +35,7 @@ Where several recordings explain the same sound, the first of these that applies
 3. If the shared sound lasts 30 seconds or more, from first match to last, one of them is logged all the same.
 4. Otherwise the stretch is unknown, so a shared opening chime names neither.
 
-Where several qualify at one step, the most matches wins, and then the first by name.
+Where several qualify at one step, the most matches wins, and then the first by name. But a song that goes beyond its shorter edit always beats that edit.
 
 **Sound can't tell copies apart.** The log may say `album/Lagoon` when `hits/Lagoon` was played. A song that's faded before the end of its shorter edit, or just after, may be logged as that edit, and an edit that's faded early as the song. If the library holds a song twice, a play of under 30 seconds and under three quarters of it is unknown. In heavy hiss, which can hide one recording's matches and not another's, a song and its edit may be taken for each other. Each copy also counts toward making a pair too common, so a library of under 20 recordings can hold a song three times at most.
 

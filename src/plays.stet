@@ -168,7 +168,8 @@ fn resumes(run: Run, earlier: Run) -> Bool {
 // Returns the runs that may be logged. Of the airings that explain the same sound, it keeps those
 // that qualify at the earliest step of the rule in README.md.
 fn contenders(airings: [Airing], table: Table, min_votes: Quorum) -> List<Run> {
-  longest = airings.filter(airing => not airings.any(other => outlasts(other, airing, min_votes)))
+  longest =
+    airings.filter(airing => not airings.any(other => outlasts(other, airing, table, min_votes)))
   qualified = longest.filter(airing => {
     if is_mostly_heard(airing, table) { return true }
     rivals = longest.filter(other => is_rival(other, airing, min_votes))
@@ -214,11 +215,23 @@ fn is_echo(run: Run, other: Run) -> Bool {
 }
 
 // Whether another recording explains this airing and more, as when a song plays on past its edit.
-fn outlasts(other: Airing, airing: Airing, min_votes: Quorum) -> Bool {
+// An edit loses even with votes of its own, which it can have if the song is a poorer copy.
+fn outlasts(other: Airing, airing: Airing, table: Table, min_votes: Quorum) -> Bool {
   other.competes_with(airing)
-    and airing.runs.any(ours => other.runs.any(theirs => is_echo(ours, theirs)))
+    and 4 * airing.sum_against(other, shared_peaks) >= airing.vote_count()
     and goes_beyond(other, airing, min_votes)
-    and not goes_beyond(airing, other, min_votes)
+    and (is_part_of(airing, other, table, min_votes) or not goes_beyond(airing, other, min_votes))
+}
+
+// Whether its whole recording lines up with a part of the other's, and the other is heard while it
+// isn't. Without that, a song's stray votes could beat an edit that has a cut in the middle.
+fn is_part_of(airing: Airing, other: Airing, table: Table, min_votes: Quorum) -> Bool {
+  during = other.runs.sum(run => run.votes_between(airing.first_frame, airing.last_frame + 1).size)
+  if other.vote_count() - during < min_votes { return false }
+
+  start = airing.runs[0].votes[0].offset - other.runs[0].votes[0].offset
+  shorter_by = table.frames_of(other.recording) - table.frames_of(airing.recording)
+  shorter_by > ragged_frames and -ragged_frames <= start <= shorter_by + ragged_frames
 }
 
 // Whether another recording explains it about as well, as when two begin with the same chime.

@@ -227,3 +227,11 @@ test "of two that each go beyond a shared sound, the one with more votes gets it
     [Verses { start: 0, end: 3 }, Verses { start: 1, end: 10 }].map(part => part.of_song(sound))
   expect plays_in(library, sound) == [(0, 0, 6), (1, 6, 67)]
 }
+
+test "stray votes for a song don't hide that its edit has parted from it" {
+  opening = tune(1, 100)
+  strays = tune(3, 170)[150..].map(peak => Peak(peak.tick(), peak.bin() + 130))
+  song = (tune(1, 500) + strays).sorted()
+  shorter = opening + tune(2, 200)[100..]
+  expect plays_in([song, shorter], shorter + strays) == [(1, 0, 19)]
+}
