@@ -14,7 +14,14 @@ const show_seconds = 600
 const edit_seconds = 100.0
 const slack = 3.0  // How many seconds a stretch's edge may be out.
 
-pub data Station { songs: Int, notices: Int, hours: Int, hiss: F32 }
+pub data Station {
+  songs: Int,
+  notices: Int,
+  hours: Int,
+  hiss: F32,
+  rate: Int = 8000,
+  channels: Int = 1,
+}
 
 // Songs and notices are numbered, and those with high numbers aren't in the library.
 data Piece { is_song: Bool, number: Int }
@@ -44,12 +51,12 @@ fn Piece.has_copy(self) -> Bool { @is_song and @number % 10 == 0 }
 fn Piece.has_edit(self) -> Bool { @is_song and @number % 10 == 5 }
 
 // Returns the title and the samples of each recording that the library has of this piece.
-fn Piece.recordings(self) -> List<(Text, List<u8>)> {
-  tape = @render(@seconds(), 8000)
-  var recordings: List<(Text, List<u8>)> = [(@title(), tape.raw())]
-  if @has_copy() { recordings.push(("{@title()} copy", tape.raw())) }
+fn Piece.recordings(self, rate: Int, channels: Int) -> List<(Text, List<u8>)> {
+  tape = @render(@seconds(), rate)
+  var recordings: List<(Text, List<u8>)> = [(@title(), tape.raw(channels))]
+  if @has_copy() { recordings.push(("{@title()} copy", tape.raw(channels))) }
   if @has_edit() {
-    recordings.push(("{@title()} edit", tape.part(0.0, edit_seconds).raw()))
+    recordings.push(("{@title()} edit", tape.part(0.0, edit_seconds).raw(channels)))
   }
 
   recordings
@@ -92,7 +99,7 @@ fn Station.show(self, number: Int) -> List<Airing> {
 }
 
 fn Station.record(self, number: Int) -> List<u8> {
-  rate = 8001
+  rate = @rate + @rate / 8000
   var tape = studio.silence(F64(show_seconds), rate)
   for airing in @show(number) {
     at = airing.at - F64(number * show_seconds)
@@ -102,8 +109,8 @@ fn Station.record(self, number: Int) -> List<u8> {
 
   tape.add_hiss(@hiss, number)
   for edit sample in tape.samples { sample /= 1.0 + sample.abs() / 20_000.0 }
-  tape.samples.truncate(show_seconds * 8000)
-  tape.raw()
+  tape.samples.truncate(show_seconds * @rate)
+  tape.raw(@channels)
 }
 
 // Writes the folder "library" and the file "day.raw".
@@ -112,7 +119,7 @@ pub fn Station.write(self) {
   pieces = List.filled_by(@songs, number => Piece { is_song: true, number })
     + List.filled_by(@notices, number => Piece { is_song: false, number })
   for batch in pieces.chunks(16) {
-    for recordings in parallel.map(batch, piece => piece.recordings()) {
+    for recordings in parallel.map(batch, piece => piece.recordings(@rate, @channels)) {
       for (title, raw) in recordings { io.save("library/{title}.raw", raw, durable: false) }
     }
   }
@@ -188,9 +195,9 @@ pub fn Station.rehearse(self) {
   program = Env.get("PROGRAM") else fail error.other("PROGRAM has to name the built program")
   @write()
   started = Clock.monotonic()
-  _ = exec.output("{program} index library --out index --rate 8000")
+  _ = exec.output("{program} index library --out index --rate {@rate} --channels {@channels}")
   indexed = Clock.monotonic()
-  log = exec.output("{program} log day.raw --index index --rate 8000")
+  log = exec.output("{program} log day.raw --index index --rate {@rate} --channels {@channels}")
   Console.print("indexed in {indexed - started}, and logged in {Clock.monotonic() - indexed}")
   mistakes = @mistakes(log)
   for mistake in mistakes { Console.print(mistake) }
