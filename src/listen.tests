@@ -1,5 +1,7 @@
+import random
 import system { FakeDisk }
 import /test/studio
+import ./plain
 
 with Fs, Disk, FileInfo, FileControl = FakeDisk.new()
 
@@ -17,6 +19,39 @@ fn percent_shared(a: Sound, b: Sound) -> Int {
   })
 
   100 * shared / a.peaks.size
+}
+
+test "a song has the plain version's peaks" {
+  (rate, channels) = each((8000, 1), (8000, 2), (8001, 1), (11_025, 3), (44_100, 2), (48_000, 1))
+  format = Format { rate, channels }
+  raw = studio.song(3, 1.5, rate).raw(channels)
+  expected = plain.peaks_in(raw, format)
+  expect expected.size > 10 and heard(raw, format).peaks == expected
+}
+
+// Steady tones, square waves and clicks, whose frames tie or differ only in their last bits.
+fn odd_sound(edit rng: random.Rng, format: Format) -> List<u8> {
+  var raw = List<u8>()
+  for _ in 0..rng.below(4) {
+    levels = List.filled_by(format.channels, _ => rng.below(2 << rng.below(15)))
+    (period, shape) = (rng.between(2, 64) * format.rate / 8000, rng.below(3))
+    for i in 0..rng.below(format.rate / 3) {
+      wave = (6.283 * F64(i % period) / F64(period)).sin()
+      value = [wave, wave.sign(), F64(Int(i % (40 * period) == 0))][shape]
+      for level in levels {
+        raw.put_le16(u16.wrap((value * F64(level)).to_int_clamped()))
+      }
+    }
+  }
+
+  raw
+}
+
+test "odd sounds have the plain version's peaks" (seed: u32) {
+  var rng = random.new(seed)
+  format = Format { rate: [8000, 8000, 8013, 11_025][rng.below(4)], channels: rng.between(1, 3) }
+  raw = odd_sound(edit rng, format)
+  expect heard(raw, format, rng.between(30, 99)).peaks == plain.peaks_in(raw, format)
 }
 
 test "the peaks don't depend on where the blocks are cut" {

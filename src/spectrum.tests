@@ -1,4 +1,5 @@
 import random
+import ./plain
 
 // The Fourier transform of one windowed frame, straight from its definition.
 fn plain_power(frame: [F32], bin: Int) -> F64 {
@@ -23,6 +24,15 @@ test "the fast transform agrees with the definition" (seed: u16, frame_choice: u
     // A typical bin's size is 250,000, and an F32 has seven digits.
     expect (F64(spectrogram.row(bin)[frame]).sqrt() - expected).abs() < 1.0
   }
+}
+
+test "the fast transform rounds as the plain one does" (seed: u16, frame_choice: u8) {
+  var rng = random.new(seed)
+  signal = List.filled_by(samples_needed(16), _ => F32(rng.between(-32768, 32767)))
+  spectrogram = transform(signal, 16)
+  frame = Int(frame_choice) % 16
+  expect List.filled_by(bins, bin => spectrogram.row(bin)[frame])
+    == plain.spectrum(signal[frame * 128..][..512])
 }
 
 test "a tone of 1,000 Hz is strongest in bin 64" {
