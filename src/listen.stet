@@ -4,11 +4,12 @@
 // peaks are the same wherever the cuts fall.
 import cores
 import io
-import ./peaks { Peak, reach_frames }
+import ./peaks { Peak, Search }
 import ./samples { Format, Resampler }
-import ./spectrum { frame_size, hop, sample_rate }
+import ./spectrum { Transform, frame_size, sample_rate }
+import ./tiles { hop, lanes, tile_samples }
 
-const usual_block_frames = 512  // About eight seconds, whose spectrogram fits in a cache.
+const usual_block_frames = 1024  // About 16 seconds.
 
 // `stray_bytes` is the size of an incomplete last sample.
 pub data Sound { peaks: List<Peak>, frames: Size, stray_bytes: Size }
@@ -68,13 +69,13 @@ fn Source.next(edit self) -> Block? {
   Block { first_frame, frames, first_sample, raw: copy @reader.buffered()[..size] }
 }
 
-fn with_margins(frames: Size) -> Size { (frames + 2 * reach_frames).round_up(spectrum.lanes) }
+// There's a margin of one group of frames on each side, and the last frames run on into a tile.
+fn tiles_for(frames: Size) -> Size { frames.ceil_div(lanes) + 3 }
 
 // Returns the first of the 8,000 Hz samples that these frames' peaks depend on, and their count.
 // Frame f is centered on sample f * hop.
 fn signal_range(first_frame: Size, frames: Size) -> (Int, Size) {
-  first = (first_frame - reach_frames) * hop - frame_size / 2
-  (first, spectrum.samples_needed(with_margins(frames)))
+  ((first_frame - lanes) * hop - frame_size / 2, tiles_for(frames) * tile_samples)
 }
 
 fn peaks_in(block: Block, format: Format, resampler: Resampler) -> List<Peak> {
@@ -88,6 +89,18 @@ fn peaks_in(block: Block, format: Format, resampler: Resampler) -> List<Peak> {
   samples.mix_down(block.raw[..heard.size * sample_bytes], format.channels, edit heard)
 
   signal = resampler.resample(input, first, count)
-  spectrogram = spectrum.transform(signal, with_margins(block.frames))
-  peaks.find(spectrogram, block.frames, block.first_frame)
+  var pair = [[tiles.zeros; hop]; 2]
+  var transform = Transform()
+  var search = Search()
+  var found = List<Peak>()
+  for number in 0..tiles_for(block.frames) {
+    tiles.fill(edit pair[number % 2], signal.chunk(number, tile_samples))
+    if number == 0 { continue }
+    search.add(block.first_frame, edit found, (edit power) => {
+      transform.run(pair[(number - 1) % 2], pair[number % 2], edit power)
+    })
+  }
+
+  found.truncate(found.partition_point(peak => peak.frame() < block.first_frame + block.frames))
+  found
 }

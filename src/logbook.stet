@@ -1,6 +1,7 @@
 // Turns plays into a log, in which each second belongs to one title or is unknown.
 import printf
-import ./spectrum { hop, sample_rate }
+import ./spectrum { sample_rate }
+import ./tiles { hop }
 import ./table { Table }
 import ./votes { Quorum, Run, median_offset }
 

@@ -2,13 +2,16 @@
 //
 // A peak is a cell that's stronger than every other cell around it, and far stronger than most of
 // them. Neither test depends on the volume, and plain hiss seldom passes the second.
-import ./spectrum { Spectrogram }
+import hint
+import masks
+import ./spectrum { Spectra }
+import ./tiles { Row, lanes, larger, shifted, zeros }
 
 pub const ticks_in_frame = 8
-pub const reach_frames = 12  // How far the cells around a peak extend in time, on each side,
-const reach_bins = 10        // and in pitch.
-const lowest_bin = 10        // 156 Hz, which is above mains hum.
-const highest_bin = 224      // 3,500 Hz, which an AM transmitter still carries.
+const reach_frames = 12  // How far the cells around a peak extend in time, on each side,
+const reach_bins = 10    // and in pitch.
+const lowest_bin = 10    // 156 Hz, which is above mains hum.
+const highest_bin = 224  // 3,500 Hz, which an AM transmitter still carries.
 const prominence: F32 = 20.0
 const faintest: F32 = 1e6  // The power of a tone that's 72 dB below full scale.
 
@@ -23,85 +26,190 @@ pub fn Peak.tick(self) -> Size { @packed / 256 }
 pub fn Peak.frame(self) -> Size { @tick() / ticks_in_frame }
 pub fn Peak.bin(self) -> u8 { u8(@packed % 256) }
 
-// Returns the peaks in `count` frames, in order, and numbers those frames from `first_frame`. The
-// spectrogram has to begin reach_frames before them, and go on as far after them.
-pub simd fn find(spectrogram: Spectrogram, count: Size, first_frame: Size) -> List<Peak> {
-  require count + 2 * reach_frames <= spectrogram.frames
+// The bins are searched in bands of seven. With four more bins on each side, a band's surroundings
+// are within reach of all of its cells. So few cells beat those, and only they are looked at
+// singly.
+const band_bins = 7
+const side_bins = reach_bins - (band_bins - 1)
+const bands = (highest_bin - lowest_bin) / band_bins + 1
 
-  var found = List<Peak>()
-  var in_five = List.filled(count + 20, F32(0)), is_candidate = List.filled(count, u8(0))
-  for bin in lowest_bin..=highest_bin {
-    mark_candidates(spectrogram, bin, edit in_five, edit is_candidate)
-    var at: Size = 0
-    while is_candidate[at..].find(1) is some(skipped) {
-      at += skipped
-      frame = at + reach_frames
-      if is_peak(spectrogram, bin, frame) {
-        around = spectrogram.row(bin)[frame - 1..frame + 2]
-        tick = (first_frame + at) * ticks_in_frame + tick_of_top(around[0], around[1], around[2])
-        found.push(Peak(tick, u8(bin)))
+// What a band's search needs from the latest 16 frames. Each lane has the most power that there is
+// in the surroundings in its `one` frame, or in the `two`, `four` or `twelve` that end with it.
+// `contender` is the band's own most power, if that beats the sides and the 12 frames before, or 0.
+data Band { one: Row, two: Row, four: Row, twelve: Row, contender: Row }
+
+// Takes 16 frames at a time, and keeps the last three such groups.
+pub type Search { groups: [Spectra; 3], bands: [Band; bands], added: Size = 0 }
+
+pub fn Search.new() -> Search {
+  band = Band { one: zeros, two: zeros, four: zeros, twelve: zeros, contender: zeros }
+  Search { groups: [[zeros; spectrum.bins]; 3], bands: [band; bands] }
+}
+
+// Has `measure` fill in the next group, and adds the peaks of the one before it to `found`, in
+// order. The first group is only a margin, so the second begins at `first_frame`.
+pub inline fn Search.add(
+  edit self,
+  first_frame: Size,
+  edit found: List<Peak>,
+  measure: fn(edit Spectra),
+) {
+  latest = @added % 3
+  measure(edit @groups[latest])
+  candidates = advance(edit @bands, @groups[latest])
+  @added += 1
+  if @added >= 3 {
+    frame = first_frame + (@added - 3) * lanes
+    (earlier, middle) = (@groups[(latest + 1) % 3], @groups[(latest + 2) % 3])
+    confirm(candidates, earlier, middle, @groups[latest], frame, edit found)
+  }
+}
+
+// There's a bit for each frame of each band, and four bands in a word.
+type Candidates = [u64; 8]
+
+// Returns the cells of the previous group that beat their band's surroundings, 12 frames each way.
+simd fn advance(edit state: [Band], latest: Spectra) -> Candidates {
+  require state.size <= bands
+
+  hint.no_inline()
+  var candidates = [u64(0); 8]
+  first = lowest_bin
+  var below = strongest(latest, first - side_bins, side_bins)
+  var low = strongest(latest, first, side_bins)
+  for number, edit band in state {
+    // A band's upper four bins are the next one's lower side, and the other way around.
+    bin = first + number * band_bins
+    high = strongest(latest, bin + band_bins - side_bins, side_bins)
+    above = strongest(latest, bin + band_bins, side_bins)
+    (top, sides) = (larger(low, high), larger(below, above))
+    (below, low) = (high, above)
+
+    one = larger(top, sides)
+    two = larger(one, shifted(band.one, one, lanes - 1))
+    four = larger(two, shifted(band.two, two, lanes - 2))
+    eight = larger(four, shifted(band.four, four, lanes - 4))
+    twelve = larger(eight, shifted(band.four, four, lanes - 8))
+
+    after = larger(shifted(band.twelve, twelve, reach_frames), [faintest.nextafter(0.0); lanes])
+    winners = masks.bitmask_x16(k => band.contender[k] > after[k])
+    candidates[number / 4] |= u64(winners) << (number % 4 * lanes)
+
+    rival = larger(sides, shifted(band.twelve, twelve, lanes - 1))
+    var contender = zeros
+    for k in 0..lanes {
+      contender[k] = if top[k] > rival[k] { top[k] } else { 0.0 }
+    }
+
+    band = Band { one, two, four, twelve, contender }
+  }
+
+  candidates
+}
+
+inline fn strongest(group: Spectra, first: Size, count: Size) -> Row {
+  var top = group[first]
+  for i in 1..count { top = larger(top, group[first + i]) }
+  top
+}
+
+// Adds the candidates that are peaks. They're in `middle`, which begins at `first_frame`.
+simd fn confirm(
+  candidates: [u64],
+  earlier: Spectra,
+  middle: Spectra,
+  later: Spectra,
+  first_frame: Size,
+  edit found: List<Peak>,
+) {
+  require candidates.size <= 8
+
+  hint.no_inline()
+  start = found.size
+  for word, bits in candidates {
+    var left = bits
+    while left != 0 {
+      place = 64 * word + masks.first_set_bit(left)
+      left = masks.clear_first_set_bit(left)
+      (band_start, lane) = (lowest_bin + place / lanes * band_bins, place % lanes)
+      bin = strongest_bin(middle, band_start, lane) else continue
+      if bin > highest_bin or not is_peak(earlier, middle, later, band_start, bin, lane) {
+        continue
       }
 
-      at += 1
+      before = if lane > 0 { middle[bin][lane - 1] } else { earlier[bin][lanes - 1] }
+      after = if lane < lanes - 1 { middle[bin][lane + 1] } else { later[bin][0] }
+      tick = (first_frame + lane) * ticks_in_frame + tick_of_top(before, middle[bin][lane], after)
+      found.push(Peak(tick, u8(bin)))
     }
   }
 
-  found.sort()
-  found
+  found[start..].sort()
 }
 
-// Rules out most of a bin's cells with vector instructions. A candidate is the strongest of the 25
-// frames around it, which are taken as five groups of five, and beats the bin above and below.
-inline fn mark_candidates(
-  spectrogram: Spectrogram,
+// Returns the band's strongest bin in one frame, or none if there's a tie.
+inline fn strongest_bin(group: Spectra, band_start: Size, lane: Size) -> Size? {
+  rows = group[band_start..band_start + band_bins]
+  var top = rows[0]
+  for i in 1..band_bins { top = larger(top, rows[i]) }
+  var at_top = u64(0)
+  for i in 0..band_bins {
+    at_top |= u64(masks.bitmask_x16(k => rows[i][k] == top[k]) >> lane & 1) << i
+  }
+
+  if at_top.count_ones() == 1 { band_start + masks.first_set_bit(at_top) } else { none }
+}
+
+// Whether a candidate beats the six bins that its band's search left out, and its background.
+inline fn is_peak(
+  earlier: Spectra,
+  middle: Spectra,
+  later: Spectra,
+  band_start: Size,
   bin: Size,
-  edit in_five: [F32],
-  edit is_candidate: [u8],
-) {
-  require in_five.size == is_candidate.size + 20
-
-  count = is_candidate.size
-  row = spectrogram.row(bin)[..count + 24]
-  above = spectrogram.row(bin + 1)[reach_frames..reach_frames + count]
-  below = spectrogram.row(bin - 1)[reach_frames..reach_frames + count]
-  for i in 0..count + 20 {
-    in_five[i] = largest(row[i], row[i + 1], row[i + 2], row[i + 3], row[i + 4])
+  lane: Size,
+) -> Bool {
+  power = middle[bin][lane]
+  var tops = [zeros; 3]
+  for i in 0..band_bins - 1 {
+    nearer = bin - reach_bins + i
+    row = nearer + (band_bins + 2 * side_bins) * Int(nearer >= band_start - side_bins)
+    tops = [
+      larger(tops[0], earlier[row]),
+      larger(tops[1], middle[row]),
+      larger(tops[2], later[row]),
+    ]
   }
 
-  for i in 0..count {
-    top = largest(in_five[i], in_five[i + 5], in_five[i + 10], in_five[i + 15], in_five[i + 20])
-    is_candidate[i] =
-      u8(row[i + reach_frames] >= larger(larger(top, faintest), larger(above[i], below[i])))
+  // It has a bit for each of the three groups' frames.
+  within_reach = u64((1 << (2 * reach_frames + 1)) - 1) << (lanes + lane - reach_frames)
+  var rivals = u64(0)
+  for side in 0..3 {
+    rivals |= u64(masks.bitmask_x16(k => tops[side][k] >= power)) << (side * lanes)
   }
-}
 
-inline fn larger(a: F32, b: F32) -> F32 {
-  if a > b { a } else { b }
-}
+  if rivals & within_reach != 0 { return false }
 
-inline fn largest(a: F32, b: F32, c: F32, d: F32, e: F32) -> F32 {
-  larger(larger(larger(a, b), larger(c, d)), e)
-}
-
-inline fn is_peak(spectrogram: Spectrogram, bin: Size, frame: Size) -> Bool {
-  width = 2 * reach_frames + 1
-  height = 2 * reach_bins + 1
-  power = spectrogram.row(bin)[frame]
+  // Of the earlier and the later group, at most one is within reach in any lane.
   background = power / prominence
-  var as_strong = u32(0), far_weaker = u32(0)
-  for i in 0..height {
-    // A rival is most often near, so the rows are taken from the middle outward.
-    other_bin = if i % 2 == 0 { bin + i / 2 } else { bin - (i + 1) / 2 }
-    cells = spectrogram.row(other_bin)[frame - reach_frames..][..width]
-    for k in 0..width {
-      as_strong +%= u32(cells[k] >= power)
-      far_weaker +%= u32(cells[k] < background)
+  (from, to) = (bin - reach_bins, bin + reach_bins + 1)
+  (before, beside, after) = (earlier[from..to], middle[from..to], later[from..to])
+  var inner = [i32(0); lanes], outer = [i32(0); lanes]
+  for i in 0..2 * reach_bins + 1 {
+    for k in 0..lanes {
+      inner[k] +%= i32(beside[i][k] < background)
+      outer[k] +%= i32((if i32(k) > i32(lane) { before[i][k] } else { after[i][k] }) < background)
     }
-
-    if as_strong > 1 { return false }  // The one is the cell itself.
   }
 
-  far_weaker > width * height / 2
+  var far_weaker = i32(0)
+  for k in 0..lanes {
+    distance = (i32(k) -% i32(lane)).abs()
+    far_weaker +%= (if distance <= reach_frames { inner[k] } else { 0 })
+      +% (if distance >= lanes - reach_frames { outer[k] } else { 0 })
+  }
+
+  far_weaker > (2 * reach_frames + 1) * (2 * reach_bins + 1) / 2
 }
 
 // Returns where in its frame a peak lies, from a parabola through three frames. The gap between two

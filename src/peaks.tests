@@ -1,36 +1,32 @@
 import random
+import ./plain
 
-// Has 40 frames to search. A cell's frame is counted from the first of those.
+// Each frame's spectrum.
+type Spectrogram = List<List<F32>>
+
+// Has 40 frames to search, and 12 on each side. A cell's frame is counted from the first of the 40.
 fn drawn(background: F32, cells: [(Int, Int, F32)]) -> Spectrogram {
-  var power = List.filled(64 * 256, background)
-  for (frame, bin, strength) in cells { power[bin * 64 + 12 + frame] = strength }
-  Spectrogram { frames: 64, power }
+  var spectra = List.filled(64, List.filled(256, background))
+  for (frame, bin, strength) in cells { spectra[12 + frame][bin] = strength }
+  spectra
+}
+
+fn find(spectra: Spectrogram, count: Size, first_frame: Size) -> List<Peak> {
+  var search = Search(), found = List<Peak>()
+  for group in 0..5 {
+    search.add(first_frame, edit found, (edit power) => {
+      for lane in 0..16 {
+        frame = spectra.get(16 * group + lane - 4) else continue
+        for bin, edit row in power { row[lane] = frame[bin] }
+      }
+    })
+  }
+
+  found.filter(peak => peak.frame() < first_frame + count)
 }
 
 fn places(spectrogram: Spectrogram) -> List<(Int, Int)> {
   find(spectrogram, 40, 0).map(peak => (Int(peak.frame()), Int(peak.bin()))).sorted()
-}
-
-// Tests every cell against the definition, with no shortcut.
-fn plain_places(spectrogram: Spectrogram) -> List<(Int, Int)> {
-  var found = List<(Int, Int)>()
-  for frame in 0..40 {
-    for bin in 10..=224 {
-      power = spectrogram.power[bin * 64 + 12 + frame]
-      if power < 1e6 { continue }
-      var around = List<F32>()
-      for other in bin - 10..=bin + 10 {
-        around.extend(spectrogram.power[other * 64 + frame..other * 64 + frame + 25])
-      }
-
-      is_strongest = around.count(cell => cell >= power) == 1
-      if is_strongest and 2 * around.count(cell => cell < power / 20.0) > around.size {
-        found.push((frame, bin))
-      }
-    }
-  }
-
-  found
 }
 
 test "the fast search finds what the definition does" (seed: u16) {
@@ -42,13 +38,34 @@ test "the fast search finds what the definition does" (seed: u16) {
   })
 
   spectrogram = drawn(F32(rng.below(3)) * 5e4, cells)
-  expect places(spectrogram) == plain_places(spectrogram)
+  expect find(spectrogram, 40, 0) == plain.peaks_of(spectrogram)
 }
 
 test "a stronger cell hides the cells within its reach, and no others" {
   expect places(drawn(0.0, [(5, 50, 9e6), (17, 60, 8e6)])) == [(5, 50)]
   expect places(drawn(0.0, [(5, 50, 9e6), (18, 50, 8e6)])) == [(5, 50), (18, 50)]
   expect places(drawn(0.0, [(5, 50, 9e6), (5, 61, 8e6)])) == [(5, 50), (5, 61)]
+}
+
+test "two equal cells hide each other, wherever they are within reach" (
+  frame: u8,
+  bin: u8,
+  later: u8,
+  higher: u8,
+) {
+  (first, low) = (Int(frame) % 26, 22 + Int(bin) % 190)
+  (gap, step) = (Int(later) % 14, Int(higher) % 23 - 11)
+  found = places(drawn(0.0, [(first, low, 9e6), (first + gap, low + step, 9e6)]))
+  expect found.size == if gap > 12 or step.abs() > 10 { 2 } else { Int(gap == 0 and step == 0) }
+}
+
+test "a peak needs 263 of the 525 cells within its reach to be far weaker" (seed: u16) {
+  var rng = random.new(seed), around = List.filled_by(525, i => (i / 21 - 12, i % 21 - 10))
+  (frame, bin, weak) = (rng.below(40), rng.between(10, 224), rng.between(262, 263))
+  around.retain(cell => cell != (0, 0))
+  rng.shuffle(edit around)
+  strong = around[weak..].map(((time, pitch)) => (frame + time, bin + pitch, F32(5e5)))
+  expect places(drawn(0.0, strong + [(frame, bin, 9e6)])).size == Int(weak == 263)
 }
 
 test "a peak has to be audible, in the band, and well above its background" {
