@@ -5,7 +5,7 @@
 import cores
 import io
 import ./peaks { Peak, Search }
-import ./samples { Format, Resampler }
+import ./samples { Decoder, Format, Resampler }
 import ./spectrum { Transform, frame_size, sample_rate }
 import ./tiles { hop, lanes, tile_samples }
 
@@ -53,8 +53,8 @@ fn Source.next(edit self) -> Block? {
   // Each block is read with a margin, so if no later frame has been seen, there is none.
   if @next_frame > 0 and @next_frame >= @frames_seen() { return none }
 
-  (first, count) = signal_range(@next_frame, @block_frames)
-  (start, end) = @resampler.input_range(first, count)
+  decoder = Decoder(@format, @resampler)
+  (start, end) = decoder.input_range(first_sample_for(@next_frame), tiles_for(@block_frames))
   first_sample = max(start, 0)
   sample_bytes = @format.sample_bytes()
   @reader.skip(first_sample * sample_bytes - @reader.position())
@@ -72,32 +72,34 @@ fn Source.next(edit self) -> Block? {
 // There's a margin of one group of frames on each side, and the last frames run on into a tile.
 fn tiles_for(frames: Size) -> Size { frames.ceil_div(lanes) + 3 }
 
-// Returns the first of the 8,000 Hz samples that these frames' peaks depend on, and their count.
-// Frame f is centered on sample f * hop.
-fn signal_range(first_frame: Size, frames: Size) -> (Int, Size) {
-  ((first_frame - lanes) * hop - frame_size / 2, tiles_for(frames) * tile_samples)
-}
+// Returns the first of the 8,000 Hz samples in the margin before a frame. Frame f is centered on
+// sample f * hop.
+fn first_sample_for(frame: Size) -> Int { (frame - lanes) * hop - frame_size / 2 }
 
 fn peaks_in(block: Block, format: Format, resampler: Resampler) -> List<Peak> {
-  (first, count) = signal_range(block.first_frame, block.frames)
-  (start, end) = resampler.input_range(first, count)
+  var decoder = Decoder(format, resampler), transform = Transform(), search = Search()
+  var raw = List<u8>(), found = List<Peak>()
+  (at_once, count, sample_bytes) =
+    (decoder.tiles_at_once(), tiles_for(block.frames), format.sample_bytes())
+  var ring = List.filled(2 * at_once, [tiles.zeros; hop])
+  for number in 0..count {
+    if number % at_once == 0 {
+      first = first_sample_for(block.first_frame) + number * tile_samples
+      (start, end) = decoder.input_range(first, at_once)
 
-  // What comes before the recording, and after it, is silence.
-  var input = List.filled(end - start, F32(0))
-  sample_bytes = format.sample_bytes()
-  edit heard = input[block.first_sample - start..].first_items(block.raw.size / sample_bytes)
-  samples.mix_down(block.raw[..heard.size * sample_bytes], format.channels, edit heard)
+      // What comes before the recording, and after it, is silence.
+      (from, to) = (start - block.first_sample, end - block.first_sample)
+      heard = block.raw.size / sample_bytes
+      raw.clear()
+      raw.grow_to(max(min(to, 0) - from, 0) * sample_bytes, 0)
+      raw.extend(block.raw[from.clamp(0, heard) * sample_bytes..to.clamp(0, heard) * sample_bytes])
+      raw.grow_to((end - start) * sample_bytes, 0)
+      decoder.decode(raw, first, edit ring.chunk(number / at_once % 2, at_once))
+    }
 
-  signal = resampler.resample(input, first, count)
-  var pair = [[tiles.zeros; hop]; 2]
-  var transform = Transform()
-  var search = Search()
-  var found = List<Peak>()
-  for number in 0..tiles_for(block.frames) {
-    tiles.fill(edit pair[number % 2], signal.chunk(number, tile_samples))
     if number == 0 { continue }
     search.add(block.first_frame, edit found, (edit power) => {
-      transform.run(pair[(number - 1) % 2], pair[number % 2], edit power)
+      transform.run(ring[(number - 1) % ring.size], ring[number % ring.size], edit power)
     })
   }
 

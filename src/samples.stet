@@ -1,6 +1,9 @@
-// Turns raw samples, which are signed, 16-bit and little-endian, into one channel at 8,000 Hz.
+// Turns raw samples, which are signed, 16-bit and little-endian, into tiles of one channel at 8,000
+// Hz.
+import hint
 import math { pi }
 import ./spectrum { sample_rate }
+import ./tiles { Row, Tile, hop, lanes, plus, tile_samples, times, zeros }
 
 pub type Rate = Int where sample_rate <= it <= 192_000, "has to be from 8000 to 192000"
 pub type Channels = Int where 1 <= it <= 8, "has to be from 1 to 8"
@@ -11,15 +14,14 @@ pub data Format { rate: Rate, channels: Channels }
 pub fn Format.sample_bytes(self) -> Size { 2 * @channels }
 
 // Fills `mono` with the average of the channels.
-pub simd fn mix_down(raw: [u8], channels: Channels, edit mono: [F32]) {
-  require raw.size == mono.size * 2 * channels
+simd fn mix_down(raw: [u8], channels: Channels, edit mono: List<F32>) {
+  mono.grow_to(raw.size / (2 * channels), 0.0)
+  mono.truncate(raw.size / (2 * channels))
 
   // The usual counts are spelled out so that their loops are vectorized.
   match channels {
     1 => for i in 0..mono.size { mono[i] = F32(sample_at(raw, 2 * i)) }
-    2 => for i in 0..mono.size {
-      mono[i] = F32(sample_at(raw, 4 * i) + sample_at(raw, 4 * i + 2)) / 2.0
-    }
+    2 => for i in 0..mono.size { mono[i] = average_of_two(raw, 4 * i) }
     else => for i in 0..mono.size {
       var sum = i32(0)
       for channel in 0..channels { sum += sample_at(raw, 2 * (i * channels + channel)) }
@@ -28,7 +30,32 @@ pub simd fn mix_down(raw: [u8], channels: Channels, edit mono: [F32]) {
   }
 }
 
+inline fn average_of_two(raw: [u8], at: Int) -> F32 {
+  F32(sample_at(raw, at) + sample_at(raw, at + 2)) / 2.0
+}
+
 inline fn sample_at(raw: [u8], at: Int) -> i32 { i32(i16.wrap(raw.load_le16(at))) }
+
+// Does what mix_down and tiles.fill do, in one pass.
+simd fn fill_from_mono(edit rows: [Row], stride: Size, raw: [u8]) {
+  hint.no_inline()
+  tiles.side_by_side(edit rows, stride, at => {
+    bytes = raw[2 * at..][..2 * lanes]
+    var row = zeros
+    for k in 0..lanes { row[k] = F32(sample_at(bytes, 2 * k)) }
+    row
+  })
+}
+
+simd fn fill_from_stereo(edit rows: [Row], stride: Size, raw: [u8]) {
+  hint.no_inline()
+  tiles.side_by_side(edit rows, stride, at => {
+    bytes = raw[4 * at..][..4 * lanes]
+    var row = zeros
+    for k in 0..lanes { row[k] = average_of_two(bytes, 4 * k) }
+    row
+  })
+}
 
 // A low-pass filter at 4,000 Hz. An output sample can fall at `phases` different places between two
 // input samples, and each place has its own row of `taps` weights.
@@ -53,34 +80,68 @@ fn sinc(x: F64) -> F64 {
   if x == 0.0 { 1.0 } else { (pi * x).sin() / (pi * x) }
 }
 
-// Returns the range of input samples that `count` output samples are made from. Positions are
-// counted from the start of the sound, and are negative in the silence before it.
-pub fn Resampler.input_range(self, first: Int, count: Size) -> (Int, Int) {
-  if @rate == sample_rate { return (first, first + count) }
-  start = (first * @rate).floor_div(sample_rate) - (@taps / 2 - 1)
-  (start, ((first + count) * @rate).floor_div(sample_rate) + @taps / 2 + 1)
-}
-
-// `input` holds the samples that input_range asks for.
-pub simd fn Resampler.resample(self, take input: List<F32>, first: Int, count: Size) -> List<F32> {
-  if @rate == sample_rate { return input }
-
-  // The position is kept as a whole sample and a phase, so that no error builds up over a day.
+// Calls `visit` for each of `count` output samples, with where its taps begin and their weights.
+// The position is kept as a whole sample and a phase, so that no error builds up over a day.
+inline fn Resampler.each_place(self, first: Int, count: Size, visit: fn(Size, Size, [F32])) {
   phase_size = sample_rate / @phases
   (step, phase_step) = (@rate / sample_rate, @rate % sample_rate / phase_size)
   var at: Size = 0, phase = (first * @rate).floor_mod(sample_rate) / phase_size
-  var output = List.filled(count, F32(0))
-  for edit sample in output {
-    sample = dot(input[at..at + @taps], @weights.chunk(phase, @taps))
-    at += step
-    phase += phase_step
-    if phase >= @phases {
-      phase -= @phases
-      at += 1
+  for number in 0..count {
+    visit(number, at, @weights.chunk(phase, @taps))
+    is_past_sample = Int(phase + phase_step >= @phases)
+    at += step + is_past_sample
+    phase += phase_step - is_past_sample * @phases
+  }
+}
+
+simd fn Resampler.resample(self, input: [F32], first: Int, edit output: [F32]) {
+  @each_place(first, output.size, (number, at, weights) => {
+    output[number] = dot(input[at..at + @taps], weights)
+  })
+}
+
+// At all the usual rates, five hops are a whole number of input samples. So stretches that begin
+// five hops apart need the same weights, and 16 of them are filtered side by side.
+const stretch_hops = 5
+const stretch_samples = stretch_hops * hop
+
+// `input` has the stretches side by side. They come out as tiles, in the order of time.
+simd fn Resampler.resample_stretches(self, input: [Row], first: Int, edit output: [Tile]) {
+  require output.size == stretch_hops
+
+  hint.no_inline()
+  @each_place(first, stretch_samples, (number, at, weights) => {
+    output[number / hop][number % hop] = dots(input[at..at + @taps], weights)
+  })
+
+  // So far, lane k of tile t has hop 5k + t, and it should have hop 16t + k.
+  for n in 0..hop {
+    rows = [output[0][n], output[1][n], output[2][n], output[3][n], output[4][n]]
+    for t in 0..stretch_hops {
+      var row = zeros
+      for k in 0..lanes {
+        row[k] = rows[(lanes * t + k) % stretch_hops][(lanes * t + k) / stretch_hops]
+      }
+
+      output[t][n] = row
     }
   }
+}
 
-  output
+// Gives what `dot` would for each lane.
+inline fn dots(rows: [Row], weights: [F32]) -> Row {
+  require rows.size == weights.size, rows.size >= taps_at_once
+
+  var sums = [zeros; taps_at_once]
+  for k in 0..taps_at_once { sums[k] = times(rows[k], weights[k]) }
+  for group in 1..rows.size / taps_at_once {
+    (xs, ys) = (rows.chunk(group, taps_at_once), weights.chunk(group, taps_at_once))
+    for k in 0..taps_at_once { sums[k] = plus(sums[k], times(xs[k], ys[k])) }
+  }
+
+  for k in 0..8 { sums[k] = plus(sums[k], sums[k + 8]) }
+  for k in 0..4 { sums[k] = plus(sums[k], sums[k + 4]) }
+  plus(plus(sums[0], sums[2]), plus(sums[1], sums[3]))
 }
 
 inline fn dot(xs: [F32], ys: [F32]) -> F32 {
@@ -96,4 +157,78 @@ inline fn dot(xs: [F32], ys: [F32]) -> F32 {
   for k in 0..8 { eight[k] = sums[k] + sums[k + 8] }
   for k in 0..4 { four[k] = eight[k] + eight[k + 4] }
   (four[0] + four[2]) + (four[1] + four[3])
+}
+
+// How a rate is brought to 8,000 Hz.
+type Method = unchanged | in_stretches | sample_by_sample
+
+// Decodes a few tiles at a time. The lists are only room to work in.
+pub type Decoder {
+  format: Format,
+  resampler: read Resampler,
+  method: Method,
+  mono: List<F32> = [],
+  rows: List<Row> = [],
+}
+
+pub fn Decoder.new(format: Format, resampler: read Resampler) -> Decoder {
+  method: Method = if format.rate == sample_rate {
+    :unchanged
+  } else if format.rate * stretch_samples % sample_rate == 0 {
+    :in_stretches
+  } else {
+    :sample_by_sample
+  }
+
+  Decoder { format, resampler, method }
+}
+
+pub fn Decoder.tiles_at_once(self) -> Size {
+  if @method is :in_stretches { stretch_hops } else { 1 }
+}
+
+// Returns the range of input samples that `count` tiles are made from, if they begin with output
+// sample `first`. Positions are negative in the silence before the sound.
+pub fn Decoder.input_range(self, first: Int, count: Size) -> (Int, Int) {
+  end = first + count * tile_samples
+  if @method is :unchanged { return (first, end) }
+
+  // Samples are read 16 at a time, so the range goes a little past the last tap.
+  (rate, reach) = (@format.rate, @resampler.taps / 2)
+  (
+    (first * rate).floor_div(sample_rate) - (reach - 1),
+    (end * rate).floor_div(sample_rate) + reach + lanes,
+  )
+}
+
+// `raw` has the samples that input_range asks for.
+pub fn Decoder.decode(edit self, raw: [u8], first: Int, edit output: [Tile]) {
+  require output.size == @tiles_at_once()
+
+  match @method {
+    :unchanged => fill(edit output[0], hop, raw, @format.channels, edit @mono)
+    :in_stretches => {
+      stride = @format.rate * stretch_samples / sample_rate
+      @rows.grow_to((stride + @resampler.taps).round_up(lanes), zeros)
+      fill(edit @rows, stride, raw, @format.channels, edit @mono)
+      @resampler.resample_stretches(@rows, first, edit output)
+    }
+    :sample_by_sample => {
+      var signal = [F32(0); tile_samples]
+      mix_down(raw, @format.channels, edit @mono)
+      @resampler.resample(@mono, first, edit signal)
+      tiles.fill(edit output[0], hop, signal)
+    }
+  }
+}
+
+fn fill(edit rows: [Row], stride: Size, raw: [u8], channels: Channels, edit mono: List<F32>) {
+  match channels {
+    1 => fill_from_mono(edit rows, stride, raw)
+    2 => fill_from_stereo(edit rows, stride, raw)
+    else => {
+      mix_down(raw, channels, edit mono)
+      tiles.fill(edit rows, stride, mono)
+    }
+  }
 }

@@ -17,7 +17,7 @@ fn plain_power(frame: [F32], bin: Int) -> F64 {
 fn spectrum_of(signal: [F32], frame: Size) -> List<F32> {
   var pair = [[zeros; hop]; 2], transform = Transform(), power = [zeros; bins]
   for i in 0..2 {
-    tiles.fill(edit pair[i], signal.chunk(i, tiles.tile_samples))
+    tiles.fill(edit pair[i], hop, signal.chunk(i, tiles.tile_samples))
   }
 
   transform.run(pair[0], pair[1], edit power)

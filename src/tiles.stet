@@ -10,26 +10,29 @@ pub type Tile = [Row; hop]
 pub const tile_samples = lanes * hop
 pub const zeros: Row = [0.0; lanes]
 
-pub simd fn fill(edit tile: Tile, signal: [F32]) {
-  require signal.size == tile_samples
+// Puts 16 stretches of a signal side by side, the first in lane 0. They begin `stride` samples
+// apart, and `load` returns the 16 samples from a position. Only whole sixteens of rows are filled.
+pub inline fn side_by_side(edit rows: [Row], stride: Size, load: fn(Size) -> Row) {
+  for number in 0..rows.size / lanes {
+    var square = [zeros; lanes]
+    for lane in 0..lanes { square[lane] = load(lane * stride + number * lanes) }
 
-  for first in 0..hop by lanes {
-    var rows = [zeros; lanes]
-    for lane in 0..lanes {
-      for k in 0..lanes { rows[lane][k] = signal[lane * hop + first + k] }
-    }
-
-    turned = transposed(rows)
-    for n in 0..lanes { tile[first + n] = turned[n] }
+    turned = riffled(riffled(riffled(riffled(square))))
+    edit part = rows.chunk(number, lanes)
+    for n in 0..lanes { part[n] = turned[n] }
   }
 }
 
-pub inline fn transposed<T: Plain>(rows: [[T; lanes]; lanes]) -> [[T; lanes]; lanes] {
-  riffled(riffled(riffled(riffled(rows))))
+pub simd fn fill(edit rows: [Row], stride: Size, signal: [F32]) {
+  side_by_side(edit rows, stride, at => {
+    var row = zeros
+    row.copy_from(signal[at..at + lanes])
+    row
+  })
 }
 
-// Interleaves each row in the top half with one in the bottom half.
-inline fn riffled<T: Plain>(rows: [[T; lanes]; lanes]) -> [[T; lanes]; lanes] {
+// Interleaves each row in the top half with one in the bottom half. Four of these transpose them.
+inline fn riffled(rows: [Row; lanes]) -> [Row; lanes] {
   var mixed = rows
   for i in 0..lanes {
     (a, b, from) = (rows[i / 2], rows[i / 2 + 8], i % 2 * 8)
