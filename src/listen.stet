@@ -7,66 +7,122 @@ import io
 import ./peaks { Peak, Search }
 import ./samples { Decoder, Format, Resampler }
 import ./spectrum { Transform, frame_size, sample_rate }
-import ./tiles { hop, lanes, tile_samples }
+import ./tiles { hop, lanes, tile_samples, zeros }
 
-const usual_block_frames = 1024  // About 16 seconds.
+// A file's block is read a little at a time, so it can be long enough to make its margins cheap.
+const file_block_frames = 16_384
+const read_bytes = 81_920
+
+// A stream's block waits in memory.
+const stream_block_bytes = 3_000_000
+const min_chunk_bytes = 4096
 
 // `stray_bytes` is the size of an incomplete last sample.
 pub data Sound { peaks: List<Peak>, frames: Size, stray_bytes: Size }
 
-// `raw` begins at the input's sample number `first_sample`.
-data Block { first_frame: Size, frames: Size, first_sample: Size, raw: List<u8> }
+data Block { first_frame: Size, frames: Size }
 
-type Source {
-  reader: io.Reader,
-  format: Format,
-  resampler: Resampler,
-  block_frames: Size,
-  bytes_seen: Size = 0,
-  next_frame: Size = 0,
+pub type Listener { format: Format, resampler: Resampler }
+
+pub fn Listener.new(format: Format) -> Listener {
+  Listener { format, resampler: Resampler(format) }
 }
 
-pub fn listen(
-  take reader: io.Reader,
-  format: Format,
-  block_frames: Size = usual_block_frames,
-) -> Sound {
-  resampler = Resampler(format.rate)
-  (found, source) = cores.fold_stream(
-    Source { reader, format, resampler, block_frames },
-    Source.next,
+// Reads standard input if there's no path.
+pub fn Listener.listen(self, path: Path?) -> Sound {
+  frames =
+    max(stream_block_bytes / (@format.rate * @format.sample_bytes() * hop / sample_rate), 512)
+  file = open_file(path) else return @listen_to_stream(io.reader_or_stdin(path), frames)
+
+  // Some of the system's own files say that they're empty, and aren't.
+  if file.size() == 0 { return @listen_to_stream(file.into_reader(), frames) }
+  @listen_to_file(file, file_block_frames)
+}
+
+// Returns none if it can only be read in order, as a pipe can. A Reader then reports any problem.
+fn open_file(path: Path?) -> io.File? {
+  some(named) = path else return io.open_stdin()
+  stat = try io.stat(named)
+  if stat.kind is :file { io.open(named) } else { none }
+}
+
+// If the file grows, the new part is left out. If it shrinks, this fails.
+fn Listener.listen_to_file(self, file: io.File, block_frames: Size) -> Sound {
+  size = file.size()
+  frames = @frames_in(size)
+  blocks = List.filled_by(frames.ceil_div(block_frames), number => {
+    first_frame = number * block_frames
+    Block { first_frame, frames: min(block_frames, frames - first_frame) }
+  })
+
+  found = cores.fold(
+    blocks,
     :in_order,
     List<Peak>(),
-    block => peaks_in(block, format, resampler),
+    block => @peaks_in(block, size, (at, edit raw) => {
+      if file.read_at(at, edit raw) < raw.size { fail file.error(:busy) }
+    }),
     (edit found, take more) => found.append(more),
   )
 
-  stray_bytes = source.bytes_seen % format.sample_bytes()
-  Sound { peaks: found, frames: source.frames_seen(), stray_bytes }
+  @sound(found, size)
 }
 
-fn Source.frames_seen(self) -> Size {
-  (@bytes_seen / @format.sample_bytes() * sample_rate).ceil_div(@format.rate * hop)
+// Bytes of a stream, from offset `at`. Blocks share the chunks in which they overlap.
+data Chunk { at: Size, bytes: Frozen<List<u8>> }
+
+fn Chunk.end(self) -> Size { @at + @bytes.size }
+
+type Stream { reader: io.Reader, chunks: List<Chunk> = [], size: Size = 0, next_frame: Size = 0 }
+
+// A block, the chunks that it needs, and how much of the stream had come by then.
+data Delivery { block: Block, chunks: List<Chunk>, size: Size }
+
+fn Listener.listen_to_stream(self, take reader: io.Reader, block_frames: Size) -> Sound {
+  (found, stream) = cores.fold_stream(
+    Stream { reader },
+    (edit stream) => @next_block(edit stream, block_frames),
+    :in_order,
+    List<Peak>(),
+    delivery => @peaks_in(delivery.block, delivery.size, (at, edit raw) => {
+      for chunk in delivery.chunks {
+        (from, to) = (max(at, chunk.at), min(at + raw.size, chunk.end()))
+        if from < to {
+          raw[from - at..to - at].copy_from(chunk.bytes[from - chunk.at..to - chunk.at])
+        }
+      }
+    }),
+    (edit found, take more) => found.append(more),
+  )
+
+  @sound(found, stream.size)
 }
 
-fn Source.next(edit self) -> Block? {
+fn Listener.next_block(self, edit stream: Stream, block_frames: Size) -> Delivery? {
   // Each block is read with a margin, so if no later frame has been seen, there is none.
-  if @next_frame > 0 and @next_frame >= @frames_seen() { return none }
+  first_frame = stream.next_frame
+  if first_frame > 0 and first_frame >= @frames_in(stream.size) { return none }
 
-  decoder = Decoder(@format, @resampler)
-  (start, end) = decoder.input_range(first_sample_for(@next_frame), tiles_for(@block_frames))
-  first_sample = max(start, 0)
-  sample_bytes = @format.sample_bytes()
-  @reader.skip(first_sample * sample_bytes - @reader.position())
-  wanted = (end - first_sample) * sample_bytes
-  size = min(@reader.fill(wanted), wanted)
-  @bytes_seen = @reader.position() + size
+  (start, end) = @resampler.byte_range(first_sample_for(first_frame), tiles_for(block_frames))
+  stream.chunks.retain(chunk => chunk.end() > start)
+  while stream.size < end and stream.reader.fill(min_chunk_bytes) > 0 {
+    chunk = Chunk { at: stream.size, bytes: Frozen.of(stream.reader.next() else break) }
+    stream.size = chunk.end()
+    stream.chunks.push(chunk)
+  }
 
-  first_frame = @next_frame
-  frames = min(@block_frames, @frames_seen() - first_frame)
+  frames = min(block_frames, @frames_in(stream.size) - first_frame)
   if frames == 0 { return none }
-  @next_frame += frames
-  Block { first_frame, frames, first_sample, raw: copy @reader.buffered()[..size] }
+  stream.next_frame += frames
+  Delivery { block: Block { first_frame, frames }, chunks: stream.chunks, size: stream.size }
+}
+
+fn Listener.sound(self, take found: List<Peak>, size: Size) -> Sound {
+  Sound { peaks: found, frames: @frames_in(size), stray_bytes: size % @format.sample_bytes() }
+}
+
+fn Listener.frames_in(self, size: Size) -> Size {
+  (size / @format.sample_bytes() * sample_rate).ceil_div(@format.rate * hop)
 }
 
 // There's a margin of one group of frames on each side, and the last frames run on into a tile.
@@ -76,25 +132,29 @@ fn tiles_for(frames: Size) -> Size { frames.ceil_div(lanes) + 3 }
 // sample f * hop.
 fn first_sample_for(frame: Size) -> Int { (frame - lanes) * hop - frame_size / 2 }
 
-fn peaks_in(block: Block, format: Format, resampler: Resampler) -> List<Peak> {
-  var decoder = Decoder(format, resampler), transform = Transform(), search = Search()
-  var raw = List<u8>(), found = List<Peak>()
-  (at_once, count, sample_bytes) =
-    (decoder.tiles_at_once(), tiles_for(block.frames), format.sample_bytes())
-  var ring = List.filled(2 * at_once, [tiles.zeros; hop])
+// `fetch` fills a buffer from an offset in the input, which has `size` bytes.
+fn Listener.peaks_in<E>(
+  self,
+  block: Block,
+  size: Size,
+  fetch: fn(Size, edit [u8]) fails E,
+) -> List<Peak> {
+  var decoder = Decoder(), transform = Transform(), search = Search()
+  var raw = List<u8>(), raw_start = 0, found = List<Peak>()
+  (at_once, count) = (@resampler.tiles_at_once(), tiles_for(block.frames))
+  var ring = List.filled(2 * at_once, [zeros; hop])
   for number in 0..count {
     if number % at_once == 0 {
       first = first_sample_for(block.first_frame) + number * tile_samples
-      (start, end) = decoder.input_range(first, at_once)
+      (start, end) = @resampler.byte_range(first, at_once)
+      if number == 0 or end > raw_start + raw.size {
+        raw.grow_to(max(end - start, read_bytes), 0)
+        raw_start = start
+        read_with_silence(start, edit raw, size - size % @format.sample_bytes(), fetch)
+      }
 
-      // What comes before the recording, and after it, is silence.
-      (from, to) = (start - block.first_sample, end - block.first_sample)
-      heard = block.raw.size / sample_bytes
-      raw.clear()
-      raw.grow_to(max(min(to, 0) - from, 0) * sample_bytes, 0)
-      raw.extend(block.raw[from.clamp(0, heard) * sample_bytes..to.clamp(0, heard) * sample_bytes])
-      raw.grow_to((end - start) * sample_bytes, 0)
-      decoder.decode(raw, first, edit ring.chunk(number / at_once % 2, at_once))
+      edit output = ring.chunk(number / at_once % 2, at_once)
+      decoder.decode(@resampler, raw[start - raw_start..end - raw_start], first, edit output)
     }
 
     if number == 0 { continue }
@@ -105,4 +165,12 @@ fn peaks_in(block: Block, format: Format, resampler: Resampler) -> List<Peak> {
 
   found.truncate(found.partition_point(peak => peak.frame() < block.first_frame + block.frames))
   found
+}
+
+// What comes before the recording, and after its `size` bytes, is silence.
+fn read_with_silence<E>(at: Int, edit raw: [u8], size: Size, fetch: fn(Size, edit [u8]) fails E) {
+  (from, to) = ((-at).clamp(0, raw.size), (size - at).clamp(0, raw.size))
+  raw[..from].fill(0)
+  raw[to..].fill(0)
+  if from < to { fetch(at + from, edit raw[from..to]) }
 }

@@ -7,9 +7,13 @@ with Fs, Disk, FileInfo, FileControl = FakeDisk.new()
 
 const mono = Format { rate: 8000, channels: 1 }
 
-fn heard(raw: [u8], format: Format = mono, block_frames: Size = usual_block_frames) -> Sound {
+// Reads it both as a file and as a stream.
+fn heard(raw: [u8], format: Format = mono, block_frames: Size = file_block_frames) -> Sound {
   Fs.files["sound.raw"] = copy raw
-  listen(io.reader("sound.raw"), format, block_frames)
+  listener = Listener(format)
+  sound = listener.listen_to_file(io.open("sound.raw"), block_frames)
+  expect listener.listen_to_stream(io.reader("sound.raw"), block_frames) == sound
+  sound
 }
 
 // The percentage of the peaks in `a` that `b` has too, to within a frame.
@@ -70,6 +74,15 @@ test "a song has nearly the same peaks at another rate, or much quieter" {
   var quiet = studio.silence(4.0)
   quiet.mix_in(0.0, studio.song(2, 4.0), 0.1)
   expect percent_shared(original, heard(quiet.raw())) >= 90
+}
+
+test "a file that shrinks while it's read is refused" {
+  Fs.files["sound.raw"] = List.filled(9000, u8(1))
+  Disk.size.answer_next(:ok(9002))
+  expect Listener(mono).listen_to_file(io.open("sound.raw"), 50) fails io.Error {
+    reason: :busy,
+    ..,
+  }
 }
 
 test "silence and hiss have no peaks" {

@@ -1,10 +1,11 @@
 // The command line: it reads the files, reports problems and chooses the exit code.
 import cli
+import cores
 import io
 import system
 import time
 import ./index { Index }
-import ./listen { Sound }
+import ./listen { Listener, Sound }
 import ./logbook
 import ./plays
 import ./samples { Channels, Format, Rate }
@@ -82,8 +83,7 @@ fn make_index(library: cli.File, options: IndexOptions) {
     fail Refusal { message: "{library.text()} has no {extension} files" }
   }
 
-  format = Format { rate: options.rate, channels: options.channels }
-  sounds = recordings.map(file => read_sound(io.reader(file.path), file.name, format))
+  sounds = read_library(recordings, Format { rate: options.rate, channels: options.channels })
   (packed, pair_counts) = table.build(sounds)
   for i, file in recordings {
     if pair_counts[i] < few_pairs {
@@ -110,20 +110,45 @@ fn print_log(broadcast: cli.FileOrDash, options: LogOptions) {
 
   format = Format { rate: options.rate, channels: options.channels }
   name = if broadcast.file() is some(file) { file.text() } else { "standard input" }
-  sound = read_sound(io.reader_or_stdin(broadcast.path()), name, format)
+  sound = Listener(format).listen(broadcast.path())
+  check_ending(sound, name)
   found = plays.find(library.table, library.titles, sound, options.min_matches)
   log = logbook.build(found, library.table, sound.frames, options.min_matches)
   clock = if options.start is some(start) { start.ms_since_midnight() / 1000 } else { 0 }
   io.with_stdout(add => add(logbook.text(log, library.titles, clock)))
 }
 
-fn read_sound(take reader: io.Reader, name: Str, format: Format) -> Sound {
-  sound = listen.listen(reader, format)
+// Each core reads a file of its own. But the cores share a file that's a large part of the library.
+fn read_library(files: [io.WalkEntry], format: Format) -> List<Sound> {
+  listener = Listener(format)
+  large = max(files.sum(file => file.stat.size) / 16, 10_000_000)
+  var sounds = List<Sound>()
+  for batch in files.chunks_by(file => file.stat.size > large) {
+    if batch[0].stat.size > large {
+      for file in batch { add_sound(edit sounds, listener.listen(file.path), files) }
+    } else {
+      sounds = cores.fold(
+        batch,
+        :in_order,
+        sounds,
+        file => listener.listen(file.path),
+        (edit so_far, take sound) => add_sound(edit so_far, sound, files),
+      )
+    }
+  }
+
+  sounds
+}
+
+fn add_sound(edit sounds: List<Sound>, take sound: Sound, files: [io.WalkEntry]) {
+  check_ending(sound, files[sounds.size].name)
+  sounds.push(sound)
+}
+
+fn check_ending(sound: Sound, name: Str) {
   if sound.stray_bytes > 0 {
     note("{name} ends in the middle of a sample: it's cut short, or in another format")
   }
-
-  sound
 }
 
 fn note(message: Str) { Log.line("airplay: {system.unquoted_line(message)}") }

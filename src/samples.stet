@@ -59,11 +59,14 @@ simd fn fill_from_stereo(edit rows: [Row], stride: Size, raw: [u8]) {
 
 // A low-pass filter at 4,000 Hz. An output sample can fall at `phases` different places between two
 // input samples, and each place has its own row of `taps` weights.
-pub type Resampler { rate: Rate, phases: Size, taps: Size, weights: List<F32> }
+pub type Resampler { format: Format, method: Method, phases: Size, taps: Size, weights: List<F32> }
+
+type Method = unchanged | in_stretches | sample_by_sample
 
 const taps_at_once = 16
 
-pub fn Resampler.new(rate: Rate) -> Resampler {
+pub fn Resampler.new(format: Format) -> Resampler {
+  rate = format.rate
   phases = sample_rate / rate.gcd(sample_rate)
   taps = (16 * rate / sample_rate).round_up(taps_at_once)
   ratio = F64(rate) / F64(sample_rate)
@@ -73,7 +76,12 @@ pub fn Resampler.new(rate: Rate) -> Resampler {
     F32(sinc(distance / ratio) / ratio * hann)
   })
 
-  Resampler { rate, phases, taps, weights }
+  Resampler { format, method: method_for(rate), phases, taps, weights }
+}
+
+fn method_for(rate: Rate) -> Method {
+  if rate == sample_rate { return :unchanged }
+  if rate * stretch_samples % sample_rate == 0 { :in_stretches } else { :sample_by_sample }
 }
 
 fn sinc(x: F64) -> F64 {
@@ -84,8 +92,8 @@ fn sinc(x: F64) -> F64 {
 // The position is kept as a whole sample and a phase, so that no error builds up over a day.
 inline fn Resampler.each_place(self, first: Int, count: Size, visit: fn(Size, Size, [F32])) {
   phase_size = sample_rate / @phases
-  (step, phase_step) = (@rate / sample_rate, @rate % sample_rate / phase_size)
-  var at: Size = 0, phase = (first * @rate).floor_mod(sample_rate) / phase_size
+  (step, phase_step) = (@format.rate / sample_rate, @format.rate % sample_rate / phase_size)
+  var at: Size = 0, phase = (first * @format.rate).floor_mod(sample_rate) / phase_size
   for number in 0..count {
     visit(number, at, @weights.chunk(phase, @taps))
     is_past_sample = Int(phase + phase_step >= @phases)
@@ -159,64 +167,44 @@ inline fn dot(xs: [F32], ys: [F32]) -> F32 {
   (four[0] + four[2]) + (four[1] + four[3])
 }
 
-// How a rate is brought to 8,000 Hz.
-type Method = unchanged | in_stretches | sample_by_sample
-
-// Decodes a few tiles at a time. The lists are only room to work in.
-pub type Decoder {
-  format: Format,
-  resampler: read Resampler,
-  method: Method,
-  mono: List<F32> = [],
-  rows: List<Row> = [],
-}
-
-pub fn Decoder.new(format: Format, resampler: read Resampler) -> Decoder {
-  method: Method = if format.rate == sample_rate {
-    :unchanged
-  } else if format.rate * stretch_samples % sample_rate == 0 {
-    :in_stretches
-  } else {
-    :sample_by_sample
-  }
-
-  Decoder { format, resampler, method }
-}
-
-pub fn Decoder.tiles_at_once(self) -> Size {
+pub fn Resampler.tiles_at_once(self) -> Size {
   if @method is :in_stretches { stretch_hops } else { 1 }
 }
 
-// Returns the range of input samples that `count` tiles are made from, if they begin with output
-// sample `first`. Positions are negative in the silence before the sound.
-pub fn Decoder.input_range(self, first: Int, count: Size) -> (Int, Int) {
-  end = first + count * tile_samples
-  if @method is :unchanged { return (first, end) }
+// Returns the range of the input's bytes that `count` tiles are made from, if they begin with
+// output sample `first`. Positions are negative in the silence before the sound.
+pub fn Resampler.byte_range(self, first: Int, count: Size) -> (Int, Int) {
+  (end, size) = (first + count * tile_samples, @format.sample_bytes())
+  if @method is :unchanged { return (first * size, end * size) }
 
   // Samples are read 16 at a time, so the range goes a little past the last tap.
-  (rate, reach) = (@format.rate, @resampler.taps / 2)
-  (
-    (first * rate).floor_div(sample_rate) - (reach - 1),
-    (end * rate).floor_div(sample_rate) + reach + lanes,
-  )
+  from = (first * @format.rate).floor_div(sample_rate) - (@taps / 2 - 1)
+  to = (end * @format.rate).floor_div(sample_rate) + @taps / 2 + lanes
+  (from * size, to * size)
 }
 
-// `raw` has the samples that input_range asks for.
-pub fn Decoder.decode(edit self, raw: [u8], first: Int, edit output: [Tile]) {
-  require output.size == @tiles_at_once()
+// Room to work in.
+pub type Decoder { mono: List<F32> = [], rows: List<Row> = [] }
 
-  match @method {
-    :unchanged => fill(edit output[0], hop, raw, @format.channels, edit @mono)
+pub fn Decoder.new() -> Decoder { Decoder {} }
+
+// `raw` has the bytes that byte_range asks for.
+pub fn Decoder.decode(edit self, resampler: Resampler, raw: [u8], first: Int, edit output: [Tile]) {
+  require output.size == resampler.tiles_at_once()
+
+  channels = resampler.format.channels
+  match resampler.method {
+    :unchanged => fill(edit output[0], hop, raw, channels, edit @mono)
     :in_stretches => {
-      stride = @format.rate * stretch_samples / sample_rate
-      @rows.grow_to((stride + @resampler.taps).round_up(lanes), zeros)
-      fill(edit @rows, stride, raw, @format.channels, edit @mono)
-      @resampler.resample_stretches(@rows, first, edit output)
+      stride = resampler.format.rate * stretch_samples / sample_rate
+      @rows.grow_to((stride + resampler.taps).round_up(lanes), zeros)
+      fill(edit @rows, stride, raw, channels, edit @mono)
+      resampler.resample_stretches(@rows, first, edit output)
     }
     :sample_by_sample => {
       var signal = [F32(0); tile_samples]
-      mix_down(raw, @format.channels, edit @mono)
-      @resampler.resample(@mono, first, edit signal)
+      mix_down(raw, channels, edit @mono)
+      resampler.resample(@mono, first, edit signal)
       tiles.fill(edit output[0], hop, signal)
     }
   }

@@ -3,11 +3,11 @@ import ./plain
 
 // Decodes as many tiles as are done at once. `input` returns the bytes of a range of samples.
 fn decoded(format: Format, first: Int, input: fn(Int, Int) -> List<u8>) -> List<F32> {
-  resampler = Resampler(format.rate)
-  var decoder = Decoder(format, resampler)
-  var output = List.filled(decoder.tiles_at_once(), [zeros; hop])
-  (start, end) = decoder.input_range(first, output.size)
-  decoder.decode(input(start, end), first, edit output)
+  resampler = Resampler(format)
+  var decoder = Decoder(), output = List.filled(resampler.tiles_at_once(), [zeros; hop])
+  (start, end) = resampler.byte_range(first, output.size)
+  raw = input(start / format.sample_bytes(), end / format.sample_bytes())
+  decoder.decode(resampler, raw, first, edit output)
   List.filled_by(output.size * 2048, i => output[i / 2048][i % 128][i / 128 % 16])
 }
 
