@@ -1,3 +1,5 @@
+import random
+
 // Each peak is a tick and a bin.
 fn hashes(places: [(Int, Int)], partners: Size = 9) -> List<Hash> {
   var found = List<Hash>()
@@ -38,4 +40,37 @@ test "the nearest partners are taken" {
   places = [(0, 100), (8, 90), (40, 200), (48, 110), (56, 120), (64, 130)]
   expect hashes(places, 2) == hashes([(0, 100), (48, 110), (56, 120)])
   expect hashes(places, 2).size == 2
+}
+
+fn expect_plain_hashes<partners>(peaks: [Peak], count: Size) {
+  var all = List<Hashes<partners>>()
+  hash_all(peaks, count, edit all)
+  expect all.size == count.ceil_div(16)
+  for first in 0..16 * all.size {
+    var expected = List<u32>()
+    if first < count {
+      each_hash(peaks, first, partners, hash => expected.push(hash))
+    }
+
+    expected.grow_to(partners, missing)
+    found = all[first / 16].map(row => row[first % 16])
+    expect found.sorted() == expected.sorted()
+    expect found.is_sorted_by(hash => hash == missing)
+  }
+}
+
+test "hashing 16 peaks at a time agrees with the plain version" (seed: u32) {
+  var rng = random.new(seed), tick = rng.below(1 << 40)
+  usual_gap = [8, 60, 600][rng.below(3)]
+  peaks = List
+    .filled_by(rng.below(100), _ => {
+      // The long silences would look short, if a time were cut to 23 bits.
+      tick += rng.below(usual_gap) + if rng.chance(0.05) { 1 << 23 } else { 0 }
+      Peak(tick, u8(rng.below(256)))
+    })
+    .sorted()
+
+  count = rng.below(peaks.size + 1)
+  expect_plain_hashes<stored_partners>(peaks, count)
+  expect_plain_hashes<sought_partners>(peaks, count)
 }

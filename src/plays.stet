@@ -1,8 +1,9 @@
 // Joins the windows' runs into plays, and decides between runs that explain the same sound.
-import parallel
+import cores
 import ./listen { Sound }
+import ./sieve { Sieve, window_frames }
 import ./table { Table }
-import ./votes { Quorum, Run, Vote, median_offset, window_frames }
+import ./votes { Quorum, Run, Vote, median_offset }
 
 const max_quiet_frames = 625  // A play ends after ten seconds with no vote.
 const max_drift = 2           // In frames from one window to the next, as two clocks never agree.
@@ -14,18 +15,19 @@ const windows_at_once = 32
 // Returns the plays in a broadcast, each with at least `min_votes` votes. They can overlap, where
 // two recordings sound at once.
 pub fn find(table: Table, titles: [Text], broadcast: Sound, min_votes: Quorum) -> List<Run> {
-  var tracker = Tracker { min_votes }
   windows = broadcast.frames.ceil_div(window_frames)
-  for first in 0..windows by windows_at_once {
-    batch = parallel.filled_by(min(windows_at_once, windows - first), i => {
-      votes.runs_in_window(table, broadcast.peaks, first + i)
-    })
-
-    for i, runs in take batch {
-      tracker.add(runs)
-      tracker.close_before((first + i + 1) * window_frames - max_quiet_frames)
-    }
-  }
+  var tracker = cores.fold(
+    List.filled_by(windows.ceil_div(windows_at_once), batch => batch * windows_at_once),
+    :in_order,
+    Tracker { min_votes },
+    first => {
+      var sieve = Sieve()
+      List.filled_by(min(windows_at_once, windows - first), i => {
+        votes.runs_in_window(table, broadcast.peaks, first + i, edit sieve)
+      })
+    },
+    (edit so_far, take batch) => for runs in take batch { so_far.add_window(runs) },
+  )
 
   tracker.close_before(broadcast.frames)
   choose(contenders(into_airings(tracker.closed), table, min_votes), titles, min_votes)
@@ -34,7 +36,18 @@ pub fn find(table: Table, titles: [Text], broadcast: Sound, min_votes: Quorum) -
 // A run that may go on, and the offset that it had in its latest window.
 data OpenRun { run: Run, offset: Int }
 
-type Tracker { min_votes: Quorum, open: List<OpenRun> = [], closed: List<Run> = [] }
+type Tracker {
+  min_votes: Quorum,
+  open: List<OpenRun> = [],
+  closed: List<Run> = [],
+  windows: Size = 0,
+}
+
+fn Tracker.add_window(edit self, take runs: List<Run>) {
+  @add(runs)
+  @windows += 1
+  @close_before(@windows * window_frames - max_quiet_frames)
+}
 
 fn Tracker.add(edit self, take runs: List<Run>) {
   var waiting = Map<(Size, Int), Size>()

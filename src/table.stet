@@ -71,6 +71,17 @@ pub fn Table.frames_of(self, recording: Size) -> Size {
   @boundaries[recording + 1] - @boundaries[recording]
 }
 
+// Where a hash's entries are, among those of the other hashes in its bucket. Subtracting `tag` from
+// its own entries gives their positions, and takes the others past the end of the library.
+pub data Bucket { start: u32, end: u32, tag: u32 }
+
+pub inline fn Table.bucket_for(self, hash: Hash) -> Bucket {
+  number = @bucket_of(hash)
+  Bucket { start: @starts[number], end: @starts[number + 1], tag: @entry_for(hash, 0) }
+}
+
+pub fn Table.frames(self) -> u32 { @boundaries[@recordings()] }
+
 // Calls `visit` with the position of each occurrence, in order.
 pub inline fn Table.each_position(self, hash: Hash, visit: fn(u32)) {
   bucket = @bucket_of(hash)

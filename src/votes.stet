@@ -1,12 +1,8 @@
 // Looks up a few seconds of the broadcast, and keeps the matches that agree on timing.
-import ./pairs { sought_partners }
+import sorted/numbers
 import ./peaks { Peak }
+import ./sieve { Sieve, diagonal_of, min_support, peak_of, window_frames }
 import ./table { Table }
-
-pub const window_frames = 512  // About eight seconds.
-
-// A match is kept if this many in its window, itself included, are within a frame of its offset.
-const min_support = 5
 
 // How many votes a title needs.
 pub type Quorum = Int where it >= 1, "has to be at least 1"
@@ -27,25 +23,6 @@ pub fn Run.votes_between(self, start: Int, end: Int) -> [Vote] {
   rest[..rest.partition_point(vote => vote.peak.frame() < end)]
 }
 
-data Match { recording: Size, vote: Vote }
-
-// An occurrence of a pair that began with the window's peak number `peak`.
-data Hit { position: u32, peak: u16, frame_in_window: u16 }
-
-// Returns the runs in one window. `peaks` is the whole broadcast, since a pair may end later.
-pub fn runs_in_window(table: Table, peaks: [Peak], window: Size) -> List<Run> {
-  from_window = peaks[peaks.partition_point(peak => peak.frame() < window * window_frames)..]
-  count = from_window.partition_point(peak => peak.frame() < (window + 1) * window_frames)
-  matches = without_strays(look_up(table, from_window, count)).map(hit => {
-    peak = from_window[hit.peak]
-    recording = table.recording_at(hit.position)
-    offset = peak.frame() - (hit.position - table.boundaries[recording])
-    Match { recording, vote: Vote { peak, offset } }
-  })
-
-  into_runs(matches)
-}
-
 // Returns the offset that's in the middle of the votes' offsets.
 pub fn median_offset(votes: [Vote]) -> Int {
   require votes.size > 0
@@ -53,80 +30,104 @@ pub fn median_offset(votes: [Vote]) -> Int {
   votes.map(vote => vote.offset).sorted()[votes.size / 2]
 }
 
-fn look_up(table: Table, peaks: [Peak], count: Size) -> List<Hit> {
-  var hits = List<Hit>()
-  for first in 0..count {
-    // Peaks keep their distance, so a window has under a thousand.
-    (peak, frame_in_window) = (u16(first), u16(peaks[first].frame() % window_frames))
-    pairs.each_hash(peaks, first, sought_partners, hash => {
-      table.each_position(hash, position => hits.push(Hit { position, peak, frame_in_window }))
-    })
-  }
+// Returns the runs in one window, in order of recording and then of offset. `peaks` is the whole
+// broadcast, since a pair may end later.
+pub fn runs_in_window(table: Table, peaks: [Peak], window: Size, edit sieve: Sieve) -> List<Run> {
+  start = window * window_frames
+  from_window = peaks[peaks.partition_point(peak => peak.frame() < start)..]
+  count = from_window.partition_point(peak => peak.frame() < start + window_frames)
+  sieve.look_up(table, from_window, count)
 
-  hits
-}
+  var runs = List<Run>(), matches = List<Match>()
+  each_chain(sieve.hits, chain => {
+    matches.clear()
+    var recording: Size = 0, first = 0, end = 0
+    for hit in reverse chain {
+      peak = from_window[peak_of(hit)]
+      position = diagonal_of(hit) + peak.frame() - start
+      if not (first <= position < end) {
+        recording = table.recording_at(u32(position))
+        (first, end) = (Int(table.boundaries[recording]), Int(table.boundaries[recording + 1]))
+      }
 
-// In a large library, nearly all hits are chance. This drops most of those without sorting, by
-// counting the low bits of their offsets. Offsets that share a counter only make it keep more.
-fn without_strays(take hits: List<Hit>) -> List<Hit> {
-  mask = (1 << u64(4 * hits.size).bit_width()) - 1
-  var counts = List.filled(mask + 1, u8(0))
-  for hit in hits {
-    edit count = counts[hit.diagonal() & mask]
-    count += u8(count < min_support)
-  }
+      matches.push(Match {
+        recording,
+        peak: peak_of(hit),
+        offset: start + first - diagonal_of(hit),
+      })
+    }
 
-  // A hit is still needed if it only supports one at the next offset, so this looks two each way.
-  hits.retain(hit => {
-    var near = 0
-    for step in -2..=2 { near += counts[(hit.diagonal() + step) & mask] }
-    near >= min_support
+    // A chain is nearly always in one recording, but it can cross into another.
+    if matches.any(found => found.recording != recording) {
+      matches.sort_by_int(found => found.recording)
+      for part in matches.chunks_by(found => found.recording) {
+        add_runs(edit runs, part, from_window)
+      }
+    } else {
+      add_runs(edit runs, matches, from_window)
+    }
   })
 
-  hits
-}
-
-// Within a window and a recording, this and the offset add up to a constant.
-fn Hit.diagonal(self) -> Int { Int(@position) - @frame_in_window }
-
-fn into_runs(take matches: List<Match>) -> List<Run> {
-  matches.sort_by_int(found => found.vote.offset)
-  matches.sort_by_int(found => found.recording)
-  var runs = List<Run>()
-  for group in matches.chunks_by(found => found.recording) {
-    votes = supported(group.map(found => found.vote))
-    var start: Size = 0
-    for end in 1..=votes.size {
-      if end == votes.size or votes[end].offset > votes[end - 1].offset + 1 {
-        runs.push(Run {
-          recording: group[0].recording,
-          votes: one_for_each_peak(votes[start..end]),
-        })
-
-        start = end
-      }
-    }
-  }
-
+  runs.sort_by_int(run => run.recording)
   runs
 }
 
-// The votes are in order of offset.
-fn supported(votes: [Vote]) -> List<Vote> {
-  var kept = List<Vote>(), low: Size = 0, high: Size = 0
-  for vote in votes {
-    while votes[low].offset < vote.offset - 1 { low += 1 }
-    while high < votes.size and votes[high].offset <= vote.offset + 1 { high += 1 }
-    if high - low >= min_support { kept.push(vote) }
-  }
+// `peak` is a number in the window.
+data Match { recording: Size, peak: Size, offset: Int }
 
-  kept
+// Calls `visit` with each stretch of hits on adjacent diagonals in which some may have enough
+// support, from the last to the first. So within a recording, their offsets rise.
+inline fn each_chain(hits: [u64], visit: fn([u64])) {
+  var end = hits.size
+  while end >= min_support {
+    if diagonal_of(hits[end - 1]) - diagonal_of(hits[end - min_support]) > 2 {
+      end -= 1
+      continue
+    }
+
+    var start = end - min_support
+    while start > 0 and diagonal_of(hits[start]) - diagonal_of(hits[start - 1]) <= 1 { start -= 1 }
+    visit(hits[start..end])
+    end = start
+  }
 }
 
-// The pairs of one peak tend to match together, so they count as one piece of evidence.
-fn one_for_each_peak(votes: [Vote]) -> List<Vote> {
-  middle = median_offset(votes)
-  var kept = votes.sorted_by(vote => (vote.peak, (vote.offset - middle).abs()))
-  kept.dedup_by(vote => vote.peak)
-  kept
+// The matches are for one recording, in order of offset.
+fn add_runs(edit runs: List<Run>, matches: [Match], peaks: [Peak]) {
+  var start: Size = 0, low: Size = 0, high: Size = 0
+  for at, found in matches {
+    while matches[low].offset < found.offset - 1 { low += 1 }
+    while high < matches.size and matches[high].offset <= found.offset + 1 { high += 1 }
+    is_supported = high - low >= min_support
+    if at > start and (not is_supported or found.offset > matches[at - 1].offset + 1) {
+      runs.push(run_of(matches[start..at], peaks))
+      start = at
+    }
+
+    if not is_supported { start = at + 1 }
+  }
+
+  if start < matches.size { runs.push(run_of(matches[start..], peaks)) }
+}
+
+// The pairs of one peak tend to match together, so they count as one piece of evidence. The match
+// that's nearest to the middle offset is kept, and of two as near, the lower.
+fn run_of(matches: [Match], peaks: [Peak]) -> Run {
+  middle = matches[matches.size / 2].offset
+  var ranked = matches.map(found => {
+    distance = found.offset - middle
+    (found.peak << 40) | (2 * distance.abs() + Int(distance > 0))
+  })
+
+  numbers.sort_ints(edit ranked)
+  ranked.dedup_by(rank => rank >> 40)
+  votes = ranked.map(rank => {
+    distance = (rank & ((1 << 40) - 1)) / 2
+    Vote {
+      peak: peaks[rank >> 40],
+      offset: middle + if rank & 1 == 1 { distance } else { -distance },
+    }
+  })
+
+  Run { recording: matches[0].recording, votes }
 }

@@ -1,4 +1,12 @@
+import random
+import ./listen { Sound }
+import ./pairs
 import ./tunes { delayed, table_of, tune }
+
+fn runs_in(table: Table, peaks: [Peak], window: Size) -> List<Run> {
+  var sieve = Sieve()
+  runs_in_window(table, peaks, window, edit sieve)
+}
 
 fn summary(runs: [Run]) -> List<(Int, Int, Int)> {
   runs.map(run => (Int(run.recording), median_offset(run.votes), Int(run.votes.size)))
@@ -7,21 +15,21 @@ fn summary(runs: [Run]) -> List<(Int, Int, Int)> {
 test "a recording is found at its offset, in each window that it's in" {
   library = table_of([tune(1, 100), tune(2, 100)])
   broadcast = delayed(tune(2, 100), 302)
-  expect summary(runs_in_window(library, broadcast, 0)) == [(1, 302, 35)]
-  expect summary(runs_in_window(library, broadcast, 1)) == [(1, 302, 64)]  // The last has no pair.
-  expect runs_in_window(library, broadcast, 2).is_empty()
+  expect summary(runs_in(library, broadcast, 0)) == [(1, 302, 35)]
+  expect summary(runs_in(library, broadcast, 1)) == [(1, 302, 64)]  // The last has no pair.
+  expect runs_in(library, broadcast, 2).is_empty()
 }
 
 test "recordings that are played in the library's order are kept apart" {
   library = table_of([tune(1, 30), tune(2, 30)])
   broadcast = tune(1, 30) + delayed(tune(2, 30), 180)
-  expect summary(runs_in_window(library, broadcast, 0)) == [(0, 0, 29), (1, 180, 29)]
+  expect summary(runs_in(library, broadcast, 0)) == [(0, 0, 29), (1, 180, 29)]
 }
 
 test "pairs that are too common don't vote" {
   jingle = tune(1, 30)
-  expect runs_in_window(table_of(List.filled(3, jingle)), jingle, 0).size == 3
-  expect runs_in_window(table_of(List.filled(4, jingle)), jingle, 0).is_empty()
+  expect runs_in(table_of(List.filled(3, jingle)), jingle, 0).size == 3
+  expect runs_in(table_of(List.filled(4, jingle)), jingle, 0).is_empty()
 }
 
 // Compares each pair of the broadcast with each pair of the library, and each match with the
@@ -50,7 +58,7 @@ fn expect_plain_votes(seed: u16) {
   recordings = [tune(seed, 40, 7), tune(Int(seed) + 1, 40, 7)]
   broadcast = delayed(tune(Int(seed) + 2, 60, 7), 450) + delayed(recordings[0], 900)
   expected = plain_matches(recordings, broadcast)
-  runs = runs_in_window(table_of(recordings), broadcast, 1)
+  runs = runs_in(table_of(recordings), broadcast, 1)
   for run in runs {
     expect run.votes.all(vote => expected.has((run.recording, vote.peak, vote.offset)))
     for i in 1..run.votes.size { expect run.votes[i - 1].peak < run.votes[i].peak }
@@ -69,3 +77,72 @@ fn expect_plain_votes(seed: u16) {
 
 test "the votes are those of a plain search" (seed: u16) { expect_plain_votes(seed) }
 test "a match can be supported by ones that lack support themselves" { expect_plain_votes(5765) }
+
+// Sorts every hit, as the first version did with those that it kept.
+fn plain_runs(table: Table, peaks: [Peak], window: Size) -> List<Run> {
+  var found = List<(Size, Vote)>(), runs = List<Run>()
+  for first, peak in peaks {
+    if peak.frame() / 512 != window { continue }
+    pairs.each_hash(peaks, first, 6, hash => table.each_position(hash, position => {
+      recording = table.recording_at(position)
+      offset = peak.frame() - (position - table.boundaries[recording])
+      found.push((recording, Vote { peak, offset }))
+    }))
+  }
+
+  var counts = Map<(Size, Int), Int>()
+  for (recording, vote) in found { counts.increment((recording, vote.offset)) }
+  found.retain(((recording, vote)) => {
+    [-1, 0, 1].sum(step => counts.get((recording, vote.offset + step)) else 0) >= 5
+  })
+
+  found.sort_by(((recording, vote)) => (recording, vote.offset))
+  for i, (recording, vote) in found {
+    if i > 0 and found[i - 1].0 == recording and vote.offset <= found[i - 1].1.offset + 1 {
+      runs[runs.size - 1].votes.push(vote)
+    } else {
+      runs.push(Run { recording, votes: [vote] })
+    }
+  }
+
+  runs.map(run => {
+    middle = median_offset(run.votes)
+    var kept = run.votes.sorted_by(vote => (vote.peak, (vote.offset - middle).abs()))
+    kept.dedup_by(vote => vote.peak)
+    Run { recording: run.recording, votes: kept }
+  })
+}
+
+// The library is one tune, cut into recordings, so chains of hits cross from one into the next.
+// A silent recording can come first, to give the table more buckets and the positions more bits.
+test "the runs are exactly those of the plain version" (seed: u16) {
+  var rng = random.new(seed)
+  whole = tune(seed, [3, 6, 60, 240][rng.below(4)], rng.between(1, 9))
+  silence = Sound { peaks: [], frames: [0, 0, 0, 70_001][rng.below(4)], stray_bytes: 0 }
+  parts = whole.chunks(max(whole.size / rng.between(1, 3), 3)).map(part => {
+    start = part[0].frame()
+    peaks = part.map(peak => Peak(peak.tick() - 8 * start, peak.bin()))
+    Sound { peaks, frames: 6 * part.size + rng.below(2), stray_bytes: 0 }
+  })
+
+  (library, _) = table.build([silence] + parts)
+  broadcast = delayed(whole, rng.below(512)).filter(_ => rng.chance(0.9))
+  var sieve = Sieve()
+  for window in 0..3 {
+    expect runs_in_window(library, broadcast, window, edit sieve)
+      == plain_runs(library, broadcast, window)
+  }
+}
+
+test "five hits are enough, wherever their diagonals fall among the cells" {
+  peaks = List.filled_by(10, i => Peak(800 * (i / 2) + 80 * (i % 2), u8(50 + i)))
+  (library, _) = table.build([Sound { peaks, frames: 500, stray_bytes: 0 }])
+  for start in 1..100 {
+    broadcast = List.filled_by(10, i => {
+      frame = start + 100 * (i / 2) + 10 * (i % 2) + [-1, 1, 0, 1, -1][i / 2]
+      Peak(8 * frame, u8(50 + i))
+    })
+
+    expect summary(runs_in(library, broadcast, 0)) == [(0, start, 1)]
+  }
+}
