@@ -10,6 +10,7 @@
 //   1 number    the CRC-32 of all that's before it
 import crc
 import io
+import ./packing { Packed }
 import ./table { Table }
 
 const signature = "AIRPLAY"
@@ -39,12 +40,17 @@ fn has_signature(file: io.File) -> Bool {
 }
 
 // The file is replaced all at once, or not at all.
-pub fn save(index: Index, path: Path) {
-  lists = [index.table.boundaries[..], index.table.starts[..], index.table.entries[..]]
-  titles = index.titles.flat_map(title => concat([title, [0]]))
+pub fn save(titles: [Text], packed: Packed, path: Path) {
+  require titles.size == packed.boundaries.size - 1
+
+  var lists: List<[u32]> = [packed.boundaries, packed.starts]
+  for part in packed.parts { lists.push(part) }
+  title_bytes = titles.flat_map(title => concat([title, [0]]))
+  entries = packed.parts.sum(part => part.size)
   var header = concat([signature, [version]])
-  for list in lists { header.put_le32(u32(list.size)) }
-  header.put_le32(u32(titles.size))
+  for count in [packed.boundaries.size, packed.starts.size, entries, title_bytes.size] {
+    header.put_le32(u32(count))
+  }
 
   io.save_with(path, add => {
     var checksum = crc.crc32(0, header)
@@ -58,8 +64,8 @@ pub fn save(index: Index, path: Path) {
       }
     }
 
-    add(titles)
-    add(crc.crc32(checksum, titles).le_bytes())
+    add(title_bytes)
+    add(crc.crc32(checksum, title_bytes).le_bytes())
   })
 }
 

@@ -1,20 +1,23 @@
 import system { FakeDisk }
 import ./listen { Sound }
 import ./peaks { Peak }
+import ./tunes
 
 with Fs, Disk, FileInfo, FileControl = FakeDisk.new()
 
-fn sample_index(peak_count: Size) -> Index {
+const sample_titles: List<Text> = ["Tālofa", "news/Tides"]
+
+fn sample_table(peak_count: Size) -> Packed {
   sounds = List.filled_by(2, recording => {
     peaks = List.filled_by(peak_count, i => Peak(40 * i, u8(20 + recording + i * i % 61)))
     Sound { peaks, frames: 5 * peak_count, stray_bytes: 0 }
   })
 
-  Index { titles: ["Tālofa", "news/Tides"], table: table.build(sounds).0 }
+  tunes.pack(sounds)
 }
 
 fn saved_bytes() -> List<u8> {
-  save(sample_index(4), "index")
+  save(sample_titles, sample_table(4), "index")
   io.read("index")
 }
 
@@ -25,13 +28,13 @@ fn problem_with(bytes: [u8]) -> Problem? {
 }
 
 test "an index reads back as it was saved" {
-  index = sample_index(each(0, 4, 3000))  // The last takes more than one piece.
-  save(index, "index")
+  packed = sample_table(each(0, 4, 3000))  // The last takes more than one piece.
+  save(sample_titles, packed, "index")
   loaded = load("index")
-  expect loaded.titles == index.titles
-  expect loaded.table.boundaries == index.table.boundaries
-  expect loaded.table.starts == index.table.starts
-  expect loaded.table.entries == index.table.entries
+  expect loaded.titles == sample_titles
+  expect loaded.table.boundaries == packed.boundaries
+  expect loaded.table.starts == packed.starts
+  expect loaded.table.entries == packed.parts.flatten()
 }
 
 test "a change to any byte is noticed" {

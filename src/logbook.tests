@@ -1,10 +1,11 @@
 import ./listen { Sound }
 import ./peaks { Peak }
+import ./tunes
 import ./votes { Vote }
 
 // Each of the three recordings lasts 40 seconds. Two seconds are 125 frames.
 fn library() -> Table {
-  table.build(List.filled(3, Sound { peaks: [], frames: 2500, stray_bytes: 0 })).0
+  tunes.build(List.filled(3, Sound { peaks: [], frames: 2500, stray_bytes: 0 })).0
 }
 
 // Has a vote in every fifth frame of first..end.

@@ -4,12 +4,12 @@ import cores
 import io
 import system
 import time
-import ./index { Index }
+import ./index
 import ./listen { Listener, Sound }
 import ./logbook
+import ./packing { Packer }
 import ./plays
 import ./samples { Channels, Format, Rate }
-import ./table
 import ./votes { Quorum }
 
 const extension = ".raw"
@@ -52,7 +52,7 @@ fn main() -> u8 {
     message = match e {
       Refusal(refusal) => refusal.message
       io.Error(problem) => "{problem}"
-      table.TooLarge(_) => "the library is too large for one index"
+      packing.TooLarge(_) => "the library is too large for one index"
     }
 
     return io.report(1, "airplay: {system.unquoted_line(message)}")
@@ -70,7 +70,7 @@ fn run(command: Command) {
 
 fn make_index(library: cli.File, options: IndexOptions) {
   // The only file that it changes is one that has been found to be missing, empty or an index.
-  claim before index.save(_, path) { index.is_other_file(path) returned false }
+  claim before index.save(_, _, path) { index.is_other_file(path) returned false }
   claim never uses files except [files.read, index.save]
 
   if index.is_other_file(options.out.path()) {
@@ -83,16 +83,16 @@ fn make_index(library: cli.File, options: IndexOptions) {
     fail Refusal { message: "{library.text()} has no {extension} files" }
   }
 
-  sounds = read_library(recordings, Format { rate: options.rate, channels: options.channels })
-  (packed, pair_counts) = table.build(sounds)
+  format = Format { rate: options.rate, channels: options.channels }
+  packed = read_library(recordings, format).finish()
   for i, file in recordings {
-    if pair_counts[i] < few_pairs {
+    if packed.pair_counts[i] < few_pairs {
       note("{file.name} may never be recognized: it's too short, too quiet or too like the others")
     }
   }
 
   titles = recordings.map(file => copy file.name.first_bytes(file.name.size - extension.size))
-  index.save(Index { titles, table: packed }, options.out.path())
+  index.save(titles, packed, options.out.path())
   skipped = files.size - recordings.size
   if skipped > 0 {
     note("skipped {skipped.with_noun("file", "files")} without {extension}")
@@ -119,30 +119,30 @@ fn print_log(broadcast: cli.FileOrDash, options: LogOptions) {
 }
 
 // Each core reads a file of its own. But the cores share a file that's a large part of the library.
-fn read_library(files: [io.WalkEntry], format: Format) -> List<Sound> {
+fn read_library(files: [io.WalkEntry], format: Format) -> Packer {
   listener = Listener(format)
   large = max(files.sum(file => file.stat.size) / 16, 10_000_000)
-  var sounds = List<Sound>()
+  var packer = Packer()
   for batch in files.chunks_by(file => file.stat.size > large) {
     if batch[0].stat.size > large {
-      for file in batch { add_sound(edit sounds, listener.listen(file.path), files) }
+      for file in batch { add_sound(edit packer, listener.listen(file.path), files) }
     } else {
-      sounds = cores.fold(
+      packer = cores.fold(
         batch,
         :in_order,
-        sounds,
+        packer,
         file => listener.listen(file.path),
         (edit so_far, take sound) => add_sound(edit so_far, sound, files),
       )
     }
   }
 
-  sounds
+  packer
 }
 
-fn add_sound(edit sounds: List<Sound>, take sound: Sound, files: [io.WalkEntry]) {
-  check_ending(sound, files[sounds.size].name)
-  sounds.push(sound)
+fn add_sound(edit packer: Packer, sound: Sound, files: [io.WalkEntry]) {
+  check_ending(sound, files[packer.recordings()].name)
+  packer.add(sound)
 }
 
 fn check_ending(sound: Sound, name: Str) {

@@ -20,21 +20,6 @@ const min_gap = 4  // In frames. Peaks that are any closer are mostly parts of o
 const max_gap = min_gap + 63
 const max_step = 63  // In bins.
 
-// Calls `visit` with the hash of each pair that begins with peaks[first]. The peaks are in order.
-pub inline fn each_hash(peaks: [Peak], first: Size, partners: Size, visit: fn(Hash)) {
-  anchor = peaks[first]
-  var found = 0
-  for partner in peaks[first + 1..] {
-    gap = (partner.tick() - anchor.tick() + ticks_in_frame / 2) / ticks_in_frame
-    if gap > max_gap or found == partners { break }
-    step = Int(partner.bin()) - anchor.bin()
-    if gap >= min_gap and step.abs() <= max_step {
-      visit(scrambled(u32((Int(anchor.bin()) << 13) | ((step + max_step) << 6) | (gap - min_gap))))
-      found += 1
-    }
-  }
-}
-
 // Stands in for the hash of a partner that a peak doesn't have.
 pub const missing: u32 = 1 << hash_bits
 

@@ -1,11 +1,14 @@
 import random
+import ./plain
 
 // Each peak is a tick and a bin.
-fn hashes(places: [(Int, Int)], partners: Size = 9) -> List<Hash> {
-  var found = List<Hash>()
-  each_hash(places.map(((tick, bin)) => Peak(tick, u8(bin))), 0, partners, hash => found.push(hash))
-  found
+fn hashes_of<partners>(places: [(Int, Int)]) -> List<u32> {
+  var all = List<Hashes<partners>>()
+  hash_all(places.map(((tick, bin)) => Peak(tick, u8(bin))), 1, edit all)
+  all[0].map(row => row[0]).filter(hash => hash != missing)
 }
+
+fn hashes(places: [(Int, Int)]) -> List<u32> { hashes_of<9>(places) }
 
 test "a hash depends on the pitches and the gap, and not on the time" (later: u32) {
   pair = hashes([(0, 100), (80, 120)])
@@ -22,7 +25,7 @@ test "a gap is rounded to the nearest frame" {
 }
 
 test "every pair within reach has a hash of its own, and no other pair has one" {
-  var seen = Set<Hash>()
+  var seen = Set<u32>()
   for first in [99, 100] {
     for gap in 0..70 {
       for bin in 0..256 {
@@ -38,8 +41,8 @@ test "every pair within reach has a hash of its own, and no other pair has one" 
 
 test "the nearest partners are taken" {
   places = [(0, 100), (8, 90), (40, 200), (48, 110), (56, 120), (64, 130)]
-  expect hashes(places, 2) == hashes([(0, 100), (48, 110), (56, 120)])
-  expect hashes(places, 2).size == 2
+  expect hashes_of<2>(places) == hashes([(0, 100), (48, 110), (56, 120)])
+  expect hashes_of<2>(places).size == 2
 }
 
 fn expect_plain_hashes<partners>(peaks: [Peak], count: Size) {
@@ -49,7 +52,7 @@ fn expect_plain_hashes<partners>(peaks: [Peak], count: Size) {
   for first in 0..16 * all.size {
     var expected = List<u32>()
     if first < count {
-      each_hash(peaks, first, partners, hash => expected.push(hash))
+      plain.each_hash(peaks, first, partners, hash => expected.push(hash))
     }
 
     expected.grow_to(partners, missing)

@@ -1,10 +1,12 @@
-// A plain version of each step from samples to peaks, which shares no code with the fast one.
+// A plain version of each step from samples to hashes, which shares no code with the fast one.
 //
 // It rounds as the first version of the program did, so the order of its sums matters. The fast
 // code has to give the very same numbers, or an old index could disagree with a new one.
 import math { pi, tau }
+import ./pairs { Hash }
 import ./peaks { Peak }
 import ./samples { Format }
+import ./table { Table }
 
 // Returns `count` samples at 8,000 Hz, from number `first`. There's silence around the recording.
 pub fn signal(raw: [u8], format: Format, first: Int, count: Size) -> List<F32> {
@@ -117,4 +119,28 @@ pub fn peaks_in(raw: [u8], format: Format) -> List<Peak> {
   frames = (raw.size / (2 * format.channels) * 8000).ceil_div(128 * format.rate)
   samples = signal(raw, format, -14 * 128, (frames + 27) * 128)
   peaks_of(List.filled_by(frames + 24, frame => spectrum(samples[128 * frame..][..512])))
+}
+
+// Calls `visit` with the hash of each pair that begins with peaks[first]. The peaks are in order.
+pub fn each_hash(peaks: [Peak], first: Size, partners: Size, visit: fn(Hash)) {
+  anchor = peaks[first]
+  var found = 0
+  for partner in peaks[first + 1..] {
+    gap = (partner.tick() - anchor.tick() + 4) / 8
+    if gap > 67 or found == partners { break }
+    step = Int(partner.bin()) - anchor.bin()
+    if gap >= 4 and step.abs() <= 63 {
+      pair = (Int(anchor.bin()) << 13) | ((step + 63) << 6) | (gap - 4)
+      visit(u32(pair * 0x17_79b1 % (1 << 21)))
+      found += 1
+    }
+  }
+}
+
+// Returns the position of each occurrence of a hash, in order.
+pub fn positions(table: Table, hash: Hash) -> List<u32> {
+  bucket = table.bucket_for(hash)
+  table.entries[bucket.start..bucket.end]
+    .map(entry => entry -% bucket.tag)
+    .filter(position => position < table.frames())
 }

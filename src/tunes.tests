@@ -1,6 +1,7 @@
 // Made-up peaks, for the tests that need no sound.
 import random
 import ./listen { Sound }
+import ./packing { Packed, Packer }
 import ./peaks { Peak }
 import ./table { Table }
 
@@ -15,5 +16,18 @@ pub fn delayed(peaks: [Peak], frames: Size) -> List<Peak> {
 }
 
 pub fn table_of(tunes: [List<Peak>]) -> Table {
-  table.build(tunes.map(peaks => Sound { peaks, frames: 6 * peaks.size, stray_bytes: 0 })).0
+  build(tunes.map(peaks => Sound { peaks, frames: 6 * peaks.size, stray_bytes: 0 })).0
+}
+
+pub fn pack(sounds: [Sound]) -> Packed {
+  var packer = Packer()
+  for sound in sounds { packer.add(sound) }
+  packer.finish()
+}
+
+// Also returns how many pairs each recording has left.
+pub fn build(sounds: [Sound]) -> (Table, List<Int>) {
+  packed = pack(sounds)
+  built = table.from_parts(packed.boundaries, packed.starts, packed.parts.flatten())
+  (built else panic("the table's lists don't fit together"), packed.pair_counts)
 }

@@ -1,6 +1,7 @@
 import random
 import ./listen { Sound }
 import ./pairs
+import ./plain
 import ./tunes { delayed, table_of, tune }
 
 fn runs_in(table: Table, peaks: [Peak], window: Size) -> List<Run> {
@@ -38,13 +39,13 @@ fn plain_matches(recordings: [List<Peak>], broadcast: [Peak]) -> List<(Int, Peak
   var stored = List<(pairs.Hash, Int, Int)>(), matches = List<(Int, Peak, Int)>()
   for recording, peaks in recordings {
     for first, peak in peaks {
-      pairs.each_hash(peaks, first, 3, hash => stored.push((hash, recording, peak.frame())))
+      plain.each_hash(peaks, first, 3, hash => stored.push((hash, recording, peak.frame())))
     }
   }
 
   for first, peak in broadcast {
     if not (512 <= peak.frame() < 1024) { continue }
-    pairs.each_hash(broadcast, first, 6, sought => {
+    plain.each_hash(broadcast, first, 6, sought => {
       for (hash, recording, frame) in stored {
         if hash == sought { matches.push((recording, peak, peak.frame() - frame)) }
       }
@@ -83,11 +84,16 @@ fn plain_runs(table: Table, peaks: [Peak], window: Size) -> List<Run> {
   var found = List<(Size, Vote)>(), runs = List<Run>()
   for first, peak in peaks {
     if peak.frame() / 512 != window { continue }
-    pairs.each_hash(peaks, first, 6, hash => table.each_position(hash, position => {
-      recording = table.recording_at(position)
-      offset = peak.frame() - (position - table.boundaries[recording])
-      found.push((recording, Vote { peak, offset }))
-    }))
+    plain.each_hash(
+      peaks,
+      first,
+      6,
+      hash => for position in plain.positions(table, hash) {
+        recording = table.recording_at(position)
+        offset = peak.frame() - (position - table.boundaries[recording])
+        found.push((recording, Vote { peak, offset }))
+      },
+    )
   }
 
   var counts = Map<(Size, Int), Int>()
@@ -125,7 +131,7 @@ test "the runs are exactly those of the plain version" (seed: u16) {
     Sound { peaks, frames: 6 * part.size + rng.below(2), stray_bytes: 0 }
   })
 
-  (library, _) = table.build([silence] + parts)
+  (library, _) = tunes.build([silence] + parts)
   broadcast = delayed(whole, rng.below(512)).filter(_ => rng.chance(0.9))
   var sieve = Sieve()
   for window in 0..3 {
@@ -136,7 +142,7 @@ test "the runs are exactly those of the plain version" (seed: u16) {
 
 test "five hits are enough, wherever their diagonals fall among the cells" {
   peaks = List.filled_by(10, i => Peak(800 * (i / 2) + 80 * (i % 2), u8(50 + i)))
-  (library, _) = table.build([Sound { peaks, frames: 500, stray_bytes: 0 }])
+  (library, _) = tunes.build([Sound { peaks, frames: 500, stray_bytes: 0 }])
   for start in 1..100 {
     broadcast = List.filled_by(10, i => {
       frame = start + 100 * (i / 2) + 10 * (i % 2) + [-1, 1, 0, 1, -1][i / 2]
