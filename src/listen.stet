@@ -139,8 +139,8 @@ fn Listener.peaks_in<E>(
   size: Size,
   fetch: fn(Size, edit [u8]) fails E,
 ) -> List<Peak> {
-  var decoder = Decoder(), transform = Transform(), search = Search()
-  var raw = List<u8>(), raw_start = 0, found = List<Peak>()
+  var decoder = Decoder(), transform = Transform(), search = Search(block.first_frame)
+  var raw = List<u8>(), raw_start = 0
   (at_once, count) = (@resampler.tiles_at_once(), tiles_for(block.frames))
   var ring = List.filled(2 * at_once, [zeros; hop])
   for number in 0..count {
@@ -158,13 +158,12 @@ fn Listener.peaks_in<E>(
     }
 
     if number == 0 { continue }
-    search.add(block.first_frame, edit found, (edit power) => {
+    search.add((edit power) => {
       transform.run(ring[(number - 1) % ring.size], ring[number % ring.size], edit power)
     })
   }
 
-  found.truncate(found.partition_point(peak => peak.frame() < block.first_frame + block.frames))
-  found
+  search.peaks(block.frames)
 }
 
 // What comes before the recording, and after its `size` bytes, is silence.

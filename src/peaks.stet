@@ -4,6 +4,7 @@
 // them. Neither test depends on the volume, and plain hiss seldom passes the second.
 import hint
 import masks
+import sorted/numbers
 import ./spectrum { Spectra }
 import ./tiles { Row, lanes, larger, shifted, zeros }
 
@@ -38,48 +39,55 @@ const bands = (highest_bin - lowest_bin) / band_bins + 1
 // `contender` is the band's own most power, if that beats the sides and the 12 frames before, or 0.
 data Band { one: Row, two: Row, four: Row, twelve: Row, contender: Row }
 
-// Takes 16 frames at a time, and keeps the last three such groups.
-pub type Search { groups: [Spectra; 3], bands: [Band; bands], added: Size = 0 }
-
-pub fn Search.new() -> Search {
-  band = Band { one: zeros, two: zeros, four: zeros, twelve: zeros, contender: zeros }
-  Search { groups: [[zeros; spectrum.bins]; 3], bands: [band; bands] }
+// Takes 16 frames at a time, and keeps the last three such groups. The first group is only a
+// margin, so the second begins at `first_frame`.
+pub type Search {
+  first_frame: Size,
+  groups: [Spectra; 3],
+  bands: [Band; bands],
+  added: Size = 0,
+  found: List<Int> = [],
 }
 
-// Has `measure` fill in the next group, and adds the peaks of the one before it to `found`, in
-// order. The first group is only a margin, so the second begins at `first_frame`.
-pub inline fn Search.add(
-  edit self,
-  first_frame: Size,
-  edit found: List<Peak>,
-  measure: fn(edit Spectra),
-) {
+pub fn Search.new(first_frame: Size) -> Search {
+  band = Band { one: zeros, two: zeros, four: zeros, twelve: zeros, contender: zeros }
+  Search { first_frame, groups: [[zeros; spectrum.bins]; 3], bands: [band; bands] }
+}
+
+// Has `measure` fill in the next group, and finds the peaks of the one before it.
+pub inline fn Search.add(edit self, measure: fn(edit Spectra)) {
   latest = @added % 3
   measure(edit @groups[latest])
   candidates = advance(edit @bands, @groups[latest])
   @added += 1
   if @added >= 3 {
-    frame = first_frame + (@added - 3) * lanes
+    frame = @first_frame + (@added - 3) * lanes
     (earlier, middle) = (@groups[(latest + 1) % 3], @groups[(latest + 2) % 3])
-    confirm(candidates, earlier, middle, @groups[latest], frame, edit found)
+    confirm(candidates, earlier, middle, @groups[latest], frame, edit @found)
   }
 }
 
-// There's a bit for each frame of each band, and four bands in a word.
-type Candidates = [u64; 8]
+// Returns the peaks in the first `count` frames, in order.
+pub fn Search.peaks(edit self, count: Size) -> List<Peak> {
+  numbers.sort_ints(edit @found)
+  end = Peak((@first_frame + count) * ticks_in_frame, 0).packed
+  @found[..@found.partition_point(packed => packed < end)].map(packed => Peak { packed })
+}
+
+// For each frame, a bit for each band.
+type Candidates = [u32; lanes]
 
 // Returns the cells of the previous group that beat their band's surroundings, 12 frames each way.
 simd fn advance(edit state: [Band], latest: Spectra) -> Candidates {
   require state.size <= bands
 
   hint.no_inline()
-  var candidates = [u64(0); 8]
-  first = lowest_bin
-  var below = strongest(latest, first - side_bins, side_bins)
-  var low = strongest(latest, first, side_bins)
+  var candidates = [u32(0); lanes]
+  var below = strongest(latest, lowest_bin - side_bins, side_bins)
+  var low = strongest(latest, lowest_bin, side_bins)
   for number, edit band in state {
     // A band's upper four bins are the next one's lower side, and the other way around.
-    bin = first + number * band_bins
+    bin = lowest_bin + number * band_bins
     high = strongest(latest, bin + band_bins - side_bins, side_bins)
     above = strongest(latest, bin + band_bins, side_bins)
     (top, sides) = (larger(low, high), larger(below, above))
@@ -92,8 +100,10 @@ simd fn advance(edit state: [Band], latest: Spectra) -> Candidates {
     twelve = larger(eight, shifted(band.four, four, lanes - 8))
 
     after = larger(shifted(band.twelve, twelve, reach_frames), [faintest.nextafter(0.0); lanes])
-    winners = masks.bitmask_x16(k => band.contender[k] > after[k])
-    candidates[number / 4] |= u64(winners) << (number % 4 * lanes)
+    bit = u32(1) << number
+    for k in 0..lanes {
+      candidates[k] |= if band.contender[k] > after[k] { bit } else { 0 }
+    }
 
     rival = larger(sides, shifted(band.twelve, twelve, lanes - 1))
     var contender = zeros
@@ -113,55 +123,66 @@ inline fn strongest(group: Spectra, first: Size, count: Size) -> Row {
   top
 }
 
-// Adds the candidates that are peaks. They're in `middle`, which begins at `first_frame`.
+data Cell { bin: u8, lane: u8 }
+
+// A band has at most two candidates in 16 frames, and there's a spare place.
+const max_cells = 2 * bands + 1
+
+// Adds the candidates that are peaks. They're in `middle`, which begins at `first_frame`. No test
+// of a cell can be predicted, so each cell is written down and then only counted if it passes.
 simd fn confirm(
-  candidates: [u64],
+  candidates: Candidates,
   earlier: Spectra,
   middle: Spectra,
   later: Spectra,
   first_frame: Size,
-  edit found: List<Peak>,
+  edit found: List<Int>,
 ) {
-  require candidates.size <= 8
-
   hint.no_inline()
-  start = found.size
-  for word, bits in candidates {
-    var left = bits
-    while left != 0 {
-      place = 64 * word + masks.first_set_bit(left)
-      left = masks.clear_first_set_bit(left)
-      (band_start, lane) = (lowest_bin + place / lanes * band_bins, place % lanes)
-      bin = strongest_bin(middle, band_start, lane) else continue
-      if bin > highest_bin or not is_peak(earlier, middle, later, band_start, bin, lane) {
-        continue
-      }
+  var cells = [Cell { bin: 0, lane: 0 }; max_cells], count: Size = 0
+  var left = copy candidates, frames_left = u64(masks.bitmask_x16(k => candidates[k] != 0))
+  while frames_left != 0 {
+    lane = masks.first_set_bit(frames_left)
+    band_start = lowest_bin + masks.first_set_bit(left[lane]) * band_bins
+    left[lane] &= left[lane] -% 1
+    frames_left &= frames_left - u64(left[lane] == 0)
 
-      before = if lane > 0 { middle[bin][lane - 1] } else { earlier[bin][lanes - 1] }
-      after = if lane < lanes - 1 { middle[bin][lane + 1] } else { later[bin][0] }
-      tick = (first_frame + lane) * ticks_in_frame + tick_of_top(before, middle[bin][lane], after)
-      found.push(Peak(tick, u8(bin)))
+    at_top = strongest_bins(middle[band_start..][..band_bins])[lane]
+    bin = band_start + masks.first_set_bit(at_top)
+    cells[count] = Cell { bin: u8(bin), lane: u8(lane) }
+    is_alone = not has_rival(earlier, middle, later, band_start, bin, lane)
+    count += Int(is_alone & (at_top.count_ones() == 1) & (bin <= highest_bin))
+  }
+
+  var size = found.size
+  found.grow_by(count, 0)
+  for cell in cells[..count] {
+    (bin, lane) = (Int(cell.bin), Int(cell.lane))
+    before = shifted(earlier[bin], middle[bin], lanes - 1)[lane]
+    after = shifted(middle[bin], later[bin], 1)[lane]
+    tick = (first_frame + lane) * ticks_in_frame + tick_of_top(before, middle[bin][lane], after)
+    found[size] = Peak(tick, cell.bin).packed
+    size += Int(is_prominent(earlier, middle, later, bin, lane))
+  }
+
+  found.truncate(size)
+}
+
+// For each frame, sets the bit of each of the band's bins that has its most power.
+inline fn strongest_bins(band: [Row]) -> [u32; lanes] {
+  var top = band[0], at_top = [u32(0); lanes]
+  for i in 1..band_bins { top = larger(top, band[i]) }
+  for i in 0..band_bins {
+    for k in 0..lanes {
+      at_top[k] |= if band[i][k] == top[k] { u32(1) << i } else { 0 }
     }
   }
 
-  found[start..].sort()
+  at_top
 }
 
-// Returns the band's strongest bin in one frame, or none if there's a tie.
-inline fn strongest_bin(group: Spectra, band_start: Size, lane: Size) -> Size? {
-  rows = group[band_start..band_start + band_bins]
-  var top = rows[0]
-  for i in 1..band_bins { top = larger(top, rows[i]) }
-  var at_top = u64(0)
-  for i in 0..band_bins {
-    at_top |= u64(masks.bitmask_x16(k => rows[i][k] == top[k]) >> lane & 1) << i
-  }
-
-  if at_top.count_ones() == 1 { band_start + masks.first_set_bit(at_top) } else { none }
-}
-
-// Whether a candidate beats the six bins that its band's search left out, and its background.
-inline fn is_peak(
+// Looks in the six bins that are within a candidate's reach, but outside its band's surroundings.
+inline fn has_rival(
   earlier: Spectra,
   middle: Spectra,
   later: Spectra,
@@ -169,29 +190,36 @@ inline fn is_peak(
   bin: Size,
   lane: Size,
 ) -> Bool {
-  power = middle[bin][lane]
   var tops = [zeros; 3]
   for i in 0..band_bins - 1 {
-    nearer = bin - reach_bins + i
-    row = nearer + (band_bins + 2 * side_bins) * Int(nearer >= band_start - side_bins)
-    tops = [
-      larger(tops[0], earlier[row]),
-      larger(tops[1], middle[row]),
-      larger(tops[2], later[row]),
-    ]
+    lower = bin - reach_bins + i
+    row = if lower < band_start - side_bins { lower } else { lower + band_bins + 2 * side_bins }
+    rows = [earlier[row], middle[row], later[row]]
+    for side in 0..3 {
+      tops[side] = if i == 0 { rows[side] } else { larger(tops[side], rows[side]) }
+    }
   }
 
-  // It has a bit for each of the three groups' frames.
+  // These have a bit for each of the three groups' frames.
   within_reach = u64((1 << (2 * reach_frames + 1)) - 1) << (lanes + lane - reach_frames)
   var rivals = u64(0)
+  power = middle[bin][lane]
   for side in 0..3 {
     rivals |= u64(masks.bitmask_x16(k => tops[side][k] >= power)) << (side * lanes)
   }
 
-  if rivals & within_reach != 0 { return false }
+  rivals & within_reach != 0
+}
 
+inline fn is_prominent(
+  earlier: Spectra,
+  middle: Spectra,
+  later: Spectra,
+  bin: Size,
+  lane: Size,
+) -> Bool {
   // Of the earlier and the later group, at most one is within reach in any lane.
-  background = power / prominence
+  background = middle[bin][lane] / prominence
   (from, to) = (bin - reach_bins, bin + reach_bins + 1)
   (before, beside, after) = (earlier[from..to], middle[from..to], later[from..to])
   var inner = [i32(0); lanes], outer = [i32(0); lanes]

@@ -12,9 +12,9 @@ fn drawn(background: F32, cells: [(Int, Int, F32)]) -> Spectrogram {
 }
 
 fn find(spectra: Spectrogram, count: Size, first_frame: Size) -> List<Peak> {
-  var search = Search(), found = List<Peak>()
+  var search = Search(first_frame)
   for group in 0..5 {
-    search.add(first_frame, edit found, (edit power) => {
+    search.add((edit power) => {
       for lane in 0..16 {
         frame = spectra.get(16 * group + lane - 4) else continue
         for bin, edit row in power { row[lane] = frame[bin] }
@@ -22,7 +22,7 @@ fn find(spectra: Spectrogram, count: Size, first_frame: Size) -> List<Peak> {
     })
   }
 
-  found.filter(peak => peak.frame() < first_frame + count)
+  search.peaks(count)
 }
 
 fn places(spectrogram: Spectrogram) -> List<(Int, Int)> {

@@ -9,7 +9,7 @@ import ./tiles { Row, Tile, hop, lanes, minus, plus, shifted, times, zeros }
 
 pub const sample_rate = 8000  // All sound is brought to this rate first.
 pub const frame_size = 512    // 64 ms, and a frame starts every 16 ms.
-pub const bins = 235          // They're 15.625 Hz apart. The search for peaks needs no more.
+pub const bins = 237          // They're 15.625 Hz apart. The search for peaks needs no more.
 
 // The power of each bin in 16 frames.
 pub type Spectra = [Row; bins]
