@@ -3,7 +3,7 @@
 import hint
 import math { pi }
 import ./spectrum { sample_rate }
-import ./tiles { Row, Tile, hop, lanes, plus, tile_samples, times, zeros }
+import ./tiles { Row, Square, Tile, hop, lanes, plus, tile_samples, times, zeros }
 
 pub type Rate = Int where sample_rate <= it <= 192_000, "has to be from 8000 to 192000"
 pub type Channels = Int where 1 <= it <= 8, "has to be from 1 to 8"
@@ -21,7 +21,7 @@ simd fn mix_down(raw: [u8], channels: Channels, edit mono: List<F32>) {
   // The usual counts are spelled out so that their loops are vectorized.
   match channels {
     1 => for i in 0..mono.size { mono[i] = F32(sample_at(raw, 2 * i)) }
-    2 => for i in 0..mono.size { mono[i] = average_of_two(raw, 4 * i) }
+    2 => for i in 0..mono.size { mono[i] = average_of_two(raw.load_le32(4 * i)) }
     else => for i in 0..mono.size {
       var sum = i32(0)
       for channel in 0..channels { sum += sample_at(raw, 2 * (i * channels + channel)) }
@@ -30,31 +30,54 @@ simd fn mix_down(raw: [u8], channels: Channels, edit mono: List<F32>) {
   }
 }
 
-inline fn average_of_two(raw: [u8], at: Int) -> F32 {
-  F32(sample_at(raw, at) + sample_at(raw, at + 2)) / 2.0
-}
-
 inline fn sample_at(raw: [u8], at: Int) -> i32 { i32(i16.wrap(raw.load_le16(at))) }
+inline fn first_of_two(word: u32) -> i32 { i32.wrap(word <<% 16) >> 16 }
+inline fn second_of_two(word: u32) -> i32 { i32.wrap(word) >> 16 }
 
-// Does what mix_down and tiles.fill do, in one pass.
-simd fn fill_from_mono(edit rows: [Row], stride: Size, raw: [u8]) {
-  hint.no_inline()
-  tiles.side_by_side(edit rows, stride, at => {
-    bytes = raw[2 * at..][..2 * lanes]
-    var row = zeros
-    for k in 0..lanes { row[k] = F32(sample_at(bytes, 2 * k)) }
-    row
-  })
+// The last bit of the float 6,291,456 is worth a half. So adding samples to its bits converts and
+// halves them, exactly. The first is made positive by adding 32,768, which flips its top bit.
+inline fn average_of_two(word: u32) -> F32 {
+  F32.from_bits(((word & 0xffff) ^ 0x4ac0_8000) +% u32.wrap(second_of_two(word)))
+    - (6_291_456.0 + 16_384.0)
 }
 
-simd fn fill_from_stereo(edit rows: [Row], stride: Size, raw: [u8]) {
+// These two do what mix_down and tiles.fill do, in one pass.
+simd fn fill_from_mono(edit rows: [Row], stride: Stride, raw: [u8]) {
   hint.no_inline()
-  tiles.side_by_side(edit rows, stride, at => {
-    bytes = raw[4 * at..][..4 * lanes]
-    var row = zeros
-    for k in 0..lanes { row[k] = average_of_two(bytes, 4 * k) }
-    row
-  })
+  for number in 0..rows.size / (2 * lanes) {
+    words = words_side_by_side(raw[64 * number..], 2 * stride)
+    edit part = rows.chunk(number, 2 * lanes)
+    for n in 0..lanes {
+      for k in 0..lanes { part[2 * n][k] = F32(first_of_two(words[n][k])) }
+      for k in 0..lanes { part[2 * n + 1][k] = F32(second_of_two(words[n][k])) }
+    }
+  }
+}
+
+simd fn fill_from_stereo(edit rows: [Row], stride: Stride, raw: [u8]) {
+  hint.no_inline()
+  for number in 0..rows.size / lanes {
+    words = words_side_by_side(raw[64 * number..], 4 * stride)
+    edit part = rows.chunk(number, lanes)
+    for n in 0..lanes {
+      for k in 0..lanes { part[n][k] = average_of_two(words[n][k]) }
+    }
+  }
+}
+
+// The samples from one lane's stretch to the next. The most is five hops at the highest rate.
+type Stride = Int where hop <= it <= 15_360
+
+// Lane k gets the 16 words that begin at byte k * stride.
+inline fn words_side_by_side(raw: [u8], stride: Size) -> Square<u32> {
+  require raw.size >= (lanes - 1) * stride + 4 * lanes
+
+  var square = [[u32(0); lanes]; lanes]
+  for lane in 0..lanes {
+    for k in 0..lanes { square[lane][k] = raw.load_le32(lane * stride + 4 * k) }
+  }
+
+  tiles.transposed(square)
 }
 
 // A low-pass filter at 4,000 Hz. An output sample can fall at `phases` different places between two
@@ -81,7 +104,7 @@ pub fn Resampler.new(format: Format) -> Resampler {
 
 fn method_for(rate: Rate) -> Method {
   if rate == sample_rate { return :unchanged }
-  if rate * stretch_samples % sample_rate == 0 { :in_stretches } else { :sample_by_sample }
+  if rate * half_stretch % sample_rate == 0 { :in_stretches } else { :sample_by_sample }
 }
 
 fn sinc(x: F64) -> F64 {
@@ -108,22 +131,64 @@ simd fn Resampler.resample(self, input: [F32], first: Int, edit output: [F32]) {
   })
 }
 
-// At all the usual rates, five hops are a whole number of input samples. So stretches that begin
-// five hops apart need the same weights, and 16 of them are filtered side by side.
+// At all the usual rates, 320 output samples are a whole number of input samples. So stretches of
+// five hops all need the same weights, and so do their two halves. Sixteen are filtered side by
+// side.
 const stretch_hops = 5
 const stretch_samples = stretch_hops * hop
+const half_stretch = stretch_samples / 2
 
 // `input` has the stretches side by side. They come out as tiles, in the order of time.
 simd fn Resampler.resample_stretches(self, input: [Row], first: Int, edit output: [Tile]) {
   require output.size == stretch_hops
 
   hint.no_inline()
-  @each_place(first, stretch_samples, (number, at, weights) => {
-    output[number / hop][number % hop] = dots(input[at..at + @taps], weights)
+  half_input = @format.rate * half_stretch / sample_rate
+  @each_place(first, half_stretch, (number, at, weights) => {
+    (early, late) = (input[at..][..weights.size], input[at + half_input..][..weights.size])
+    (even, odd) = (half_dots(early, late, weights, 0), half_dots(early, late, weights, 1))
+    for i in 0..2 {
+      sample = number + i * half_stretch
+      output[sample / hop][sample % hop] = plus(even[i], odd[i])
+    }
   })
 
-  // So far, lane k of tile t has hop 5k + t, and it should have hop 16t + k.
-  for n in 0..hop {
+  into_time_order(edit output, hop)
+}
+
+// Does half of what `dot` does, in each lane of two lists of rows: it adds the even or the odd
+// taps.
+inline fn half_dots(early: [Row], late: [Row], weights: [F32], parity: Size) -> [Row; 2] {
+  require early.size == weights.size, late.size == weights.size, weights.size >= taps_at_once
+
+  var sums = [[zeros; 8]; 2]
+  for k in 0..8 {
+    tap = 2 * k + parity
+    (sums[0][k], sums[1][k]) = (times(early[tap], weights[tap]), times(late[tap], weights[tap]))
+  }
+
+  for group in 1..weights.size / taps_at_once {
+    for k in 0..8 {
+      tap = group * taps_at_once + 2 * k + parity
+      sums[0][k] = plus(sums[0][k], times(early[tap], weights[tap]))
+      sums[1][k] = plus(sums[1][k], times(late[tap], weights[tap]))
+    }
+  }
+
+  [total(sums[0]), total(sums[1])]
+}
+
+inline fn total(s: [Row; 8]) -> Row {
+  plus(plus(plus(s[0], s[4]), plus(s[2], s[6])), plus(plus(s[1], s[5]), plus(s[3], s[7])))
+}
+
+// Lane k of tile t has hop 5k + t, and it should have hop 16t + k. The number of rows is passed in
+// so that the loop isn't unrolled.
+simd fn into_time_order(edit output: [Tile], row_count: Size) {
+  require output.size == stretch_hops, row_count <= hop
+
+  hint.no_inline()
+  for n in 0..row_count {
     rows = [output[0][n], output[1][n], output[2][n], output[3][n], output[4][n]]
     for t in 0..stretch_hops {
       var row = zeros
@@ -134,22 +199,6 @@ simd fn Resampler.resample_stretches(self, input: [Row], first: Int, edit output
       output[t][n] = row
     }
   }
-}
-
-// Gives what `dot` would for each lane.
-inline fn dots(rows: [Row], weights: [F32]) -> Row {
-  require rows.size == weights.size, rows.size >= taps_at_once
-
-  var sums = [zeros; taps_at_once]
-  for k in 0..taps_at_once { sums[k] = times(rows[k], weights[k]) }
-  for group in 1..rows.size / taps_at_once {
-    (xs, ys) = (rows.chunk(group, taps_at_once), weights.chunk(group, taps_at_once))
-    for k in 0..taps_at_once { sums[k] = plus(sums[k], times(xs[k], ys[k])) }
-  }
-
-  for k in 0..8 { sums[k] = plus(sums[k], sums[k + 8]) }
-  for k in 0..4 { sums[k] = plus(sums[k], sums[k + 4]) }
-  plus(plus(sums[0], sums[2]), plus(sums[1], sums[3]))
 }
 
 inline fn dot(xs: [F32], ys: [F32]) -> F32 {
@@ -177,9 +226,9 @@ pub fn Resampler.byte_range(self, first: Int, count: Size) -> (Int, Int) {
   (end, size) = (first + count * tile_samples, @format.sample_bytes())
   if @method is :unchanged { return (first * size, end * size) }
 
-  // Samples are read 16 at a time, so the range goes a little past the last tap.
+  // Samples are read up to 32 at a time, so the range goes a little past the last tap.
   from = (first * @format.rate).floor_div(sample_rate) - (@taps / 2 - 1)
-  to = (end * @format.rate).floor_div(sample_rate) + @taps / 2 + lanes
+  to = (end * @format.rate).floor_div(sample_rate) + @taps / 2 + 2 * lanes
   (from * size, to * size)
 }
 
@@ -197,7 +246,7 @@ pub fn Decoder.decode(edit self, resampler: Resampler, raw: [u8], first: Int, ed
     :unchanged => fill(edit output[0], hop, raw, channels, edit @mono)
     :in_stretches => {
       stride = resampler.format.rate * stretch_samples / sample_rate
-      @rows.grow_to((stride + resampler.taps).round_up(lanes), zeros)
+      @rows.grow_to((stride + resampler.taps).round_up(2 * lanes), zeros)
       fill(edit @rows, stride, raw, channels, edit @mono)
       resampler.resample_stretches(@rows, first, edit output)
     }
@@ -210,7 +259,7 @@ pub fn Decoder.decode(edit self, resampler: Resampler, raw: [u8], first: Int, ed
   }
 }
 
-fn fill(edit rows: [Row], stride: Size, raw: [u8], channels: Channels, edit mono: List<F32>) {
+fn fill(edit rows: [Row], stride: Stride, raw: [u8], channels: Channels, edit mono: List<F32>) {
   match channels {
     1 => fill_from_mono(edit rows, stride, raw)
     2 => fill_from_stereo(edit rows, stride, raw)

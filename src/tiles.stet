@@ -11,28 +11,28 @@ pub const tile_samples = lanes * hop
 pub const zeros: Row = [0.0; lanes]
 
 // Puts 16 stretches of a signal side by side, the first in lane 0. They begin `stride` samples
-// apart, and `load` returns the 16 samples from a position. Only whole sixteens of rows are filled.
-pub inline fn side_by_side(edit rows: [Row], stride: Size, load: fn(Size) -> Row) {
+// apart. Only whole sixteens of rows are filled.
+pub simd fn fill(edit rows: [Row], stride: Size, signal: [F32]) {
   for number in 0..rows.size / lanes {
     var square = [zeros; lanes]
-    for lane in 0..lanes { square[lane] = load(lane * stride + number * lanes) }
+    for lane in 0..lanes {
+      square[lane].copy_from(signal[lane * stride + number * lanes..][..lanes])
+    }
 
-    turned = riffled(riffled(riffled(riffled(square))))
+    turned = transposed(square)
     edit part = rows.chunk(number, lanes)
     for n in 0..lanes { part[n] = turned[n] }
   }
 }
 
-pub simd fn fill(edit rows: [Row], stride: Size, signal: [F32]) {
-  side_by_side(edit rows, stride, at => {
-    var row = zeros
-    row.copy_from(signal[at..at + lanes])
-    row
-  })
+pub type Square<T> = [[T; lanes]; lanes]
+
+pub inline fn transposed<T: Plain>(rows: Square<T>) -> Square<T> {
+  riffled(riffled(riffled(riffled(rows))))
 }
 
-// Interleaves each row in the top half with one in the bottom half. Four of these transpose them.
-inline fn riffled(rows: [Row; lanes]) -> [Row; lanes] {
+// Interleaves each row in the top half with one in the bottom half.
+inline fn riffled<T: Plain>(rows: Square<T>) -> Square<T> {
   var mixed = rows
   for i in 0..lanes {
     (a, b, from) = (rows[i / 2], rows[i / 2 + 8], i % 2 * 8)
