@@ -10,7 +10,7 @@ import ./spectrum { Transform, frame_size, sample_rate }
 import ./tiles { hop, lanes, tile_samples, zeros }
 
 // A file's block is read a little at a time, so it can be long enough to make its margins cheap.
-const file_block_frames = 16_384
+const file_block_frames = 32 * block_unit
 const read_bytes = 81_920
 
 // A stream's block waits in memory.
@@ -18,9 +18,13 @@ const stream_block_bytes = 3_000_000
 const min_chunk_bytes = 4096
 
 // `stray_bytes` is the size of an incomplete last sample.
+pub data Length { frames: Size, stray_bytes: Size }
 pub data Sound { peaks: List<Peak>, frames: Size, stray_bytes: Size }
 
-data Block { first_frame: Size, frames: Size }
+// Each block but the last is a multiple of this long.
+pub const block_unit = 512
+
+pub data Block { first_frame: Size, frames: Size }
 
 pub type Listener { format: Format, resampler: Resampler }
 
@@ -28,15 +32,38 @@ pub fn Listener.new(format: Format) -> Listener {
   Listener { format, resampler: Resampler(format) }
 }
 
-// Reads standard input if there's no path.
-pub fn Listener.listen(self, path: Path?) -> Sound {
-  frames =
-    max(stream_block_bytes / (@format.rate * @format.sample_bytes() * hop / sample_rate), 512)
-  file = open_file(path) else return @listen_to_stream(io.reader_or_stdin(path), frames)
+pub fn Listener.listen(self, path: Path) -> Sound {
+  (found, length) = @fold(
+    path,
+    List<Peak>(),
+    (_, take peaks) => peaks,
+    (edit found, take more) => found.append(more),
+  )
 
-  // Some of the system's own files say that they're empty, and aren't.
-  if file.size() == 0 { return @listen_to_stream(file.into_reader(), frames) }
-  @listen_to_file(file, file_block_frames)
+  Sound { peaks: found, frames: length.frames, stray_bytes: length.stray_bytes }
+}
+
+// Gives each block's peaks to `study`, on the core that found them, and its results to `add` in
+// order. It reads standard input if there's no path.
+pub fn Listener.fold<S: Owned, R: Copy + Owned>(
+  self,
+  path: Path?,
+  take initial: S,
+  study: concurrent fn(Block, take List<Peak>) -> R,
+  add: concurrent fn(edit S, take R),
+) -> (S, Length) {
+  reader = match open_file(path) {
+    // Some of the system's own files say that they're empty, and aren't.
+    some(file) => if file.size() == 0 {
+      file.into_reader()
+    } else {
+      return @fold_file(file, file_block_frames, initial, study, add)
+    }
+    none => io.reader_or_stdin(path)
+  }
+
+  frames = stream_block_bytes / (@format.rate * @format.sample_bytes() * hop / sample_rate)
+  @fold_stream(reader, max(frames.round_down(block_unit), block_unit), initial, study, add)
 }
 
 // Returns none if it can only be read in order, as a pipe can. A Reader then reports any problem.
@@ -47,7 +74,14 @@ fn open_file(path: Path?) -> io.File? {
 }
 
 // If the file grows, the new part is left out. If it shrinks, this fails.
-fn Listener.listen_to_file(self, file: io.File, block_frames: Size) -> Sound {
+fn Listener.fold_file<S: Owned, R: Copy + Owned>(
+  self,
+  file: io.File,
+  block_frames: Size,
+  take initial: S,
+  study: concurrent fn(Block, take List<Peak>) -> R,
+  add: concurrent fn(edit S, take R),
+) -> (S, Length) {
   size = file.size()
   frames = @frames_in(size)
   blocks = List.filled_by(frames.ceil_div(block_frames), number => {
@@ -55,17 +89,15 @@ fn Listener.listen_to_file(self, file: io.File, block_frames: Size) -> Sound {
     Block { first_frame, frames: min(block_frames, frames - first_frame) }
   })
 
-  found = cores.fold(
-    blocks,
-    :in_order,
-    List<Peak>(),
-    block => @peaks_in(block, size, (at, edit raw) => {
+  total = cores.fold(blocks, :in_order, initial, block => {
+    found = @peaks_in(block, size, (at, edit raw) => {
       if file.read_at(at, edit raw) < raw.size { fail file.error(:busy) }
-    }),
-    (edit found, take more) => found.append(more),
-  )
+    })
 
-  @sound(found, size)
+    study(block, found)
+  }, add)
+
+  (total, @length(size))
 }
 
 // Bytes of a stream, from offset `at`. Blocks share the chunks in which they overlap.
@@ -78,24 +110,37 @@ type Stream { reader: io.Reader, chunks: List<Chunk> = [], size: Size = 0, next_
 // A block, the chunks that it needs, and how much of the stream had come by then.
 data Delivery { block: Block, chunks: List<Chunk>, size: Size }
 
-fn Listener.listen_to_stream(self, take reader: io.Reader, block_frames: Size) -> Sound {
-  (found, stream) = cores.fold_stream(
+fn Listener.fold_stream<S: Owned, R: Copy + Owned>(
+  self,
+  take reader: io.Reader,
+  block_frames: Size,
+  take initial: S,
+  study: concurrent fn(Block, take List<Peak>) -> R,
+  add: concurrent fn(edit S, take R),
+) -> (S, Length) {
+  (total, stream) = cores.fold_stream(
     Stream { reader },
     (edit stream) => @next_block(edit stream, block_frames),
     :in_order,
-    List<Peak>(),
-    delivery => @peaks_in(delivery.block, delivery.size, (at, edit raw) => {
-      for chunk in delivery.chunks {
-        (from, to) = (max(at, chunk.at), min(at + raw.size, chunk.end()))
-        if from < to {
-          raw[from - at..to - at].copy_from(chunk.bytes[from - chunk.at..to - chunk.at])
-        }
-      }
-    }),
-    (edit found, take more) => found.append(more),
+    initial,
+    delivery => {
+      found =
+        @peaks_in(delivery.block, delivery.size, (at, edit raw) => delivery.fetch(at, edit raw))
+      study(delivery.block, found)
+    },
+    add,
   )
 
-  @sound(found, stream.size)
+  (total, @length(stream.size))
+}
+
+fn Delivery.fetch(self, at: Size, edit raw: [u8]) {
+  for chunk in @chunks {
+    (from, to) = (max(at, chunk.at), min(at + raw.size, chunk.end()))
+    if from < to {
+      raw[from - at..to - at].copy_from(chunk.bytes[from - chunk.at..to - chunk.at])
+    }
+  }
 }
 
 fn Listener.next_block(self, edit stream: Stream, block_frames: Size) -> Delivery? {
@@ -117,8 +162,8 @@ fn Listener.next_block(self, edit stream: Stream, block_frames: Size) -> Deliver
   Delivery { block: Block { first_frame, frames }, chunks: stream.chunks, size: stream.size }
 }
 
-fn Listener.sound(self, take found: List<Peak>, size: Size) -> Sound {
-  Sound { peaks: found, frames: @frames_in(size), stray_bytes: size % @format.sample_bytes() }
+fn Listener.length(self, size: Size) -> Length {
+  Length { frames: @frames_in(size), stray_bytes: size % @format.sample_bytes() }
 }
 
 fn Listener.frames_in(self, size: Size) -> Size {

@@ -10,10 +10,27 @@ const mono = Format { rate: 8000, channels: 1 }
 // Reads it both as a file and as a stream.
 fn heard(raw: [u8], format: Format = mono, block_frames: Size = file_block_frames) -> Sound {
   Fs.files["sound.raw"] = copy raw
-  listener = Listener(format)
-  sound = listener.listen_to_file(io.open("sound.raw"), block_frames)
-  expect listener.listen_to_stream(io.reader("sound.raw"), block_frames) == sound
-  sound
+  (found, length) = from_file(format, block_frames)
+  streamed = Listener(format).fold_stream(
+    io.reader("sound.raw"),
+    block_frames,
+    List<Peak>(),
+    (_, take peaks) => peaks,
+    (edit all, take more) => all.append(more),
+  )
+
+  expect streamed == (found, length)
+  Sound { peaks: found, frames: length.frames, stray_bytes: length.stray_bytes }
+}
+
+fn from_file(format: Format, block_frames: Size) -> (List<Peak>, Length) {
+  Listener(format).fold_file(
+    io.open("sound.raw"),
+    block_frames,
+    List<Peak>(),
+    (_, take peaks) => peaks,
+    (edit all, take more) => all.append(more),
+  )
 }
 
 // The percentage of the peaks in `a` that `b` has too, to within a frame.
@@ -79,10 +96,7 @@ test "a song has nearly the same peaks at another rate, or much quieter" {
 test "a file that shrinks while it's read is refused" {
   Fs.files["sound.raw"] = List.filled(9000, u8(1))
   Disk.size.answer_next(:ok(9002))
-  expect Listener(mono).listen_to_file(io.open("sound.raw"), 50) fails io.Error {
-    reason: :busy,
-    ..,
-  }
+  expect from_file(mono, 50) fails io.Error { reason: :busy, .. }
 }
 
 test "silence and hiss have no peaks" {

@@ -8,7 +8,7 @@ import ./index
 import ./listen { Listener, Sound }
 import ./logbook
 import ./packing { Packer }
-import ./plays
+import ./plays { Finder }
 import ./samples { Channels, Format, Rate }
 import ./votes { Quorum }
 
@@ -110,10 +110,16 @@ fn print_log(broadcast: cli.FileOrDash, options: LogOptions) {
 
   format = Format { rate: options.rate, channels: options.channels }
   name = if broadcast.file() is some(file) { file.text() } else { "standard input" }
-  sound = Listener(format).listen(broadcast.path())
-  check_ending(sound, name)
-  found = plays.find(library.table, library.titles, sound, options.min_matches)
-  log = logbook.build(found, library.table, sound.frames, options.min_matches)
+  var (finder, length) = Listener(format).fold(
+    broadcast.path(),
+    Finder(options.min_matches),
+    (block, take peaks) => plays.survey(library.table, block, peaks),
+    (edit so_far, take survey) => so_far.add(library.table, survey),
+  )
+
+  check_ending(length.stray_bytes, name)
+  found = finder.plays(library.table, library.titles)
+  log = logbook.build(found, library.table, length.frames, options.min_matches)
   clock = if options.start is some(start) { start.ms_since_midnight() / 1000 } else { 0 }
   io.with_stdout(add => add(logbook.text(log, library.titles, clock)))
 }
@@ -141,12 +147,12 @@ fn read_library(files: [io.WalkEntry], format: Format) -> Packer {
 }
 
 fn add_sound(edit packer: Packer, sound: Sound, files: [io.WalkEntry]) {
-  check_ending(sound, files[packer.recordings()].name)
+  check_ending(sound.stray_bytes, files[packer.recordings()].name)
   packer.add(sound)
 }
 
-fn check_ending(sound: Sound, name: Str) {
-  if sound.stray_bytes > 0 {
+fn check_ending(stray_bytes: Size, name: Str) {
+  if stray_bytes > 0 {
     note("{name} ends in the middle of a sample: it's cut short, or in another format")
   }
 }

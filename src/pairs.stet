@@ -17,7 +17,7 @@ pub const stored_partners = 3
 pub const sought_partners = 6
 
 const min_gap = 4  // In frames. Peaks that are any closer are mostly parts of one note.
-const max_gap = min_gap + 63
+pub const max_gap = min_gap + 63
 const max_step = 63  // In bins.
 
 // Stands in for the hash of a partner that a peak doesn't have.

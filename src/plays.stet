@@ -1,6 +1,7 @@
 // Joins the windows' runs into plays, and decides between runs that explain the same sound.
-import cores
-import ./listen { Sound }
+import ./listen { Block }
+import ./pairs
+import ./peaks { Peak }
 import ./sieve { Sieve, window_frames }
 import ./table { Table }
 import ./votes { Quorum, Run, Vote, median_offset }
@@ -10,27 +11,50 @@ const max_drift = 2           // In frames from one window to the next, as two c
 const burst_spacing = 20      // In frames, which is about three votes a second.
 const ragged_frames = 62      // Runs over the same sound can begin or end a second apart.
 const song_frames = 1875      // A shared sound of 30 seconds is too long to be just a chime.
-const windows_at_once = 32
 
-// Returns the plays in a broadcast, each with at least `min_votes` votes. They can overlap, where
-// two recordings sound at once.
-pub fn find(table: Table, titles: [Text], broadcast: Sound, min_votes: Quorum) -> List<Run> {
-  windows = broadcast.frames.ceil_div(window_frames)
-  var tracker = cores.fold(
-    List.filled_by(windows.ceil_div(windows_at_once), batch => batch * windows_at_once),
-    :in_order,
-    Tracker { min_votes },
-    first => {
-      var sieve = Sieve()
-      List.filled_by(min(windows_at_once, windows - first), i => {
-        votes.runs_in_window(table, broadcast.peaks, first + i, edit sieve)
-      })
-    },
-    (edit so_far, take batch) => for runs in take batch { so_far.add_window(runs) },
-  )
+// The runs in each window of a block but the last, whose pairs can end in the next block. That one
+// is left until its `closing` peaks can be joined to the next block's `opening` ones.
+pub data Survey { opening: List<Peak>, runs: List<List<Run>>, closing: List<Peak> }
 
-  tracker.close_before(broadcast.frames)
-  choose(contenders(into_airings(tracker.closed), table, min_votes), titles, min_votes)
+pub fn survey(table: Table, block: Block, peaks: [Peak]) -> Survey {
+  require block.first_frame % window_frames == 0, block.frames > 0
+
+  first = block.first_frame / window_frames
+  last = (block.first_frame + block.frames - 1) / window_frames
+  opening = peaks.partition_point(peak => peak.frame() <= block.first_frame + pairs.max_gap)
+  closing = peaks.partition_point(peak => peak.frame() < last * window_frames)
+  var sieve = Sieve()
+  runs =
+    List.filled_by(last - first, i => votes.runs_in_window(table, peaks, first + i, edit sieve))
+  Survey { opening: copy peaks[..opening], runs, closing: copy peaks[closing..] }
+}
+
+// Takes the surveys of a broadcast's blocks, in order, so that its peaks needn't be kept.
+pub type Finder { tracker: Tracker, sieve: Sieve, closing: List<Peak>? = none }
+
+pub fn Finder.new(min_votes: Quorum) -> Finder {
+  Finder { tracker: Tracker { min_votes }, sieve: Sieve() }
+}
+
+pub fn Finder.add(edit self, table: Table, take next: Survey) {
+  @finish_block(table, next.opening)
+  for runs in take next.runs { @tracker.add_window(runs) }
+  @closing = next.closing
+}
+
+fn Finder.finish_block(edit self, table: Table, opening: [Peak]) {
+  closing = @closing.take() else return
+  runs = votes.runs_in_window(table, closing + opening, @tracker.windows, edit @sieve)
+  @tracker.add_window(runs)
+}
+
+// Returns the plays, each with at least `min_votes` votes. They can overlap, where two recordings
+// sound at once.
+pub fn Finder.plays(edit self, table: Table, titles: [Text]) -> List<Run> {
+  @finish_block(table, [])
+  @tracker.close_before(@tracker.windows * window_frames)
+  min_votes = @tracker.min_votes
+  choose(contenders(into_airings(@tracker.closed.take()), table, min_votes), titles, min_votes)
 }
 
 // A run that may go on, and the offset that it had in its latest window.
@@ -82,9 +106,14 @@ fn Tracker.continued_by(self, run: Run, offset: Int, waiting: Map<(Size, Int), S
 // Closes the runs whose last vote is before this frame.
 fn Tracker.close_before(edit self, frame: Int) {
   // A run leaves the list before it's tested, so that two equal runs can't cover each other.
-  while @open.find_where(open => open.run.last_frame() < frame) is some(at) {
-    OpenRun { run, .. } = @open.swap_remove(at)
-    if has_burst(run.votes, @min_votes) and not @is_covered(run) { @closed.push(run) }
+  var at: Size = 0
+  while @open[at..].find_where(open => open.run.last_frame() < frame) is some(skipped) {
+    at += skipped
+    var run = @open.swap_remove(at).run
+    if has_burst(run.votes, @min_votes) and not @is_covered(run) {
+      run.votes.shrink_to_fit()
+      @closed.push(run)
+    }
   }
 }
 
@@ -180,10 +209,12 @@ fn resumes(run: Run, earlier: Run) -> Bool {
 
 // Returns the runs that may be logged. Of the airings that explain the same sound, it keeps those
 // that qualify at the earliest step of the rule in README.md.
-fn contenders(airings: [Airing], table: Table, min_votes: Quorum) -> List<Run> {
-  longest =
-    airings.filter(airing => not airings.any(other => outlasts(other, airing, table, min_votes)))
-  qualified = longest.filter(airing => {
+fn contenders(take airings: List<Airing>, table: Table, min_votes: Quorum) -> List<Run> {
+  retain_among(edit airings, (airing, all) => {
+    not all.any(other => outlasts(other, airing, table, min_votes))
+  })
+
+  retain_among(edit airings, (airing, longest) => {
     if is_mostly_heard(airing, table) { return true }
     rivals = longest.filter(other => is_rival(other, airing, min_votes))
     if rivals.any(rival => is_mostly_heard(rival, table)) { return false }
@@ -191,13 +222,23 @@ fn contenders(airings: [Airing], table: Table, min_votes: Quorum) -> List<Run> {
       or rivals.any(rival => airing.sum_against(rival, shared_frames) >= song_frames)
   })
 
-  qualified.flat_map(airing => airing.runs)
+  var runs = List<Run>()
+  for airing in take airings { runs.append(airing.runs) }
+  runs
+}
+
+// Judges each airing against all of them before it drops any. Their votes are too many to copy.
+fn retain_among(edit airings: List<Airing>, qualifies: fn(Airing, [Airing]) -> Bool) {
+  verdicts = airings.map(airing => qualifies(airing, airings))
+  for at, airing in take airings.take() {
+    if verdicts[at] { airings.push(airing) }
+  }
 }
 
 // Takes the strongest run first. A weaker one keeps only what the stronger ones don't explain.
-fn choose(runs: [Run], titles: [Text], min_votes: Quorum) -> List<Run> {
+fn choose(take runs: List<Run>, titles: [Text], min_votes: Quorum) -> List<Run> {
   var queue = Heap<Run>(), chosen = List<Run>()
-  for run in runs { queue.push(run, (x, y) => is_stronger(x, y, titles)) }
+  for run in take runs { queue.push(run, (x, y) => is_stronger(x, y, titles)) }
   while queue.pop((x, y) => is_stronger(x, y, titles)) is some(run) {
     if chosen.first_where(other => is_echo(run, other)) is some(other) {
       for part in parts_outside(run, other, min_votes) {

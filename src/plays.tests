@@ -1,5 +1,33 @@
-import ./peaks { Peak }
+import ./listen { Sound }
 import ./tunes { delayed, table_of, tune }
+
+fn find(
+  table: Table,
+  titles: [Text],
+  broadcast: Sound,
+  min_votes: Quorum,
+  block_frames: Size = 2048,
+) -> List<Run> {
+  var finder = Finder(min_votes)
+  for first_frame in 0..broadcast.frames by block_frames {
+    block = Block { first_frame, frames: min(block_frames, broadcast.frames - first_frame) }
+    peaks = broadcast.peaks.filter(peak => 0 <= peak.frame() - first_frame < block_frames)
+    finder.add(table, survey(table, block, peaks))
+  }
+
+  finder.plays(table, titles)
+}
+
+test "the plays don't depend on where the blocks are cut" (start: u8) {
+  // Each peak has one partner, which is as far away as can be.
+  song = List.filled_by(40, i => Peak(539 * i, u8(50 + i)))
+  peaks = song.map(peak => Peak(peak.tick() + 7 * Int(start), peak.bin()))
+  (library, _) = tunes.build([Sound { peaks: song, frames: 2700, stray_bytes: 0 }])
+  sound = Sound { peaks, frames: peaks[39].frame() + 1, stray_bytes: 0 }
+  whole = find(library, ["song"], sound, 1, 4096)
+  expect whole.sum(run => run.votes.size) >= 31
+  expect find(library, ["song"], sound, 1, each(512, 1024)) == whole
+}
 
 // Returns each play's recording, and the seconds of its first and last votes, in order of time.
 fn plays_in(library: [List<Peak>], broadcast: [Peak]) -> List<(Int, Int, Int)> {

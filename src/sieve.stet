@@ -13,7 +13,7 @@ import ./peaks { Peak }
 import ./table { Table }
 import ./tiles { lanes }
 
-pub const window_frames = 512  // About eight seconds.
+pub const window_frames = 512  // About eight seconds. It has to divide listen's block_unit.
 
 // A match is kept if this many in its window, itself included, are within a frame of its offset.
 pub const min_support = 5
