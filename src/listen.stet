@@ -10,7 +10,8 @@ import ./spectrum { Transform, frame_size, sample_rate }
 import ./tiles { hop, lanes, tile_samples, zeros }
 
 // A file's block is read a little at a time, so it can be long enough to make its margins cheap.
-const file_block_frames = 32 * block_unit
+const file_block_bytes = 24_000_000
+const max_block_frames = 32 * block_unit
 const read_bytes = 81_920
 
 // A stream's block waits in memory.
@@ -52,18 +53,20 @@ pub fn Listener.fold<S: Owned, R: Copy + Owned>(
   study: concurrent fn(Block, take List<Peak>) -> R,
   add: concurrent fn(edit S, take R),
 ) -> (S, Length) {
-  reader = match open_file(path) {
-    // Some of the system's own files say that they're empty, and aren't.
-    some(file) => if file.size() == 0 {
-      file.into_reader()
-    } else {
-      return @fold_file(file, file_block_frames, initial, study, add)
-    }
-    none => io.reader_or_stdin(path)
+  stream_frames = @block_frames(stream_block_bytes)
+  file = open_file(path)
+    else return @fold_stream(io.reader_or_stdin(path), stream_frames, initial, study, add)
+
+  // Some of the system's own files say that they're empty, and aren't.
+  if file.size() == 0 {
+    return @fold_stream(file.into_reader(), stream_frames, initial, study, add)
   }
 
-  frames = stream_block_bytes / (@format.rate * @format.sample_bytes() * hop / sample_rate)
-  @fold_stream(reader, max(frames.round_down(block_unit), block_unit), initial, study, add)
+  @fold_file(file, @block_frames(file_block_bytes), initial, study, add)
+}
+
+fn Listener.block_frames(self, bytes: Size) -> Size {
+  @frames_in(bytes).round_down(block_unit).clamp(block_unit, max_block_frames)
 }
 
 // Returns none if it can only be read in order, as a pipe can. A Reader then reports any problem.

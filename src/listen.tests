@@ -8,7 +8,7 @@ with Fs, Disk, FileInfo, FileControl = FakeDisk.new()
 const mono = Format { rate: 8000, channels: 1 }
 
 // Reads it both as a file and as a stream.
-fn heard(raw: [u8], format: Format = mono, block_frames: Size = file_block_frames) -> Sound {
+fn heard(raw: [u8], format: Format = mono, block_frames: Size = max_block_frames) -> Sound {
   Fs.files["sound.raw"] = copy raw
   (found, length) = from_file(format, block_frames)
   streamed = Listener(format).fold_stream(
