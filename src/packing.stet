@@ -3,7 +3,6 @@
 // The whole table is too large for the cache. So as each recording comes in, its pairs are dealt
 // into piles by the top bits of their hashes, and at the end each pile is sorted separately.
 import cores
-import hint
 import ./listen { Sound }
 import ./pairs { Hashes, hash_bits, stored_partners }
 import ./table { TagBits }
@@ -93,7 +92,6 @@ inline fn Pile.add(edit self, low: u32, position: u32) {
 
 // A full page keeps one spare byte, since a pair is read as four.
 fn Pile.turn_page(edit self) {
-  hint.no_inline()
   size = (4 * @page.size).clamp(64, max_page_bytes)
   @page.truncate(@used + 1)
   @full.push(replace(edit @page, List.filled(size, u8(0))))

@@ -2,7 +2,6 @@
 //
 // A hash is made from the first peak's pitch (8 bits), the step in pitch to the second (7 bits) and
 // the time gap between them (6 bits). Different pairs never have the same hash.
-import hint
 import masks
 import ./peaks { Peak, ticks_in_frame }
 import ./tiles { lanes }
@@ -34,7 +33,6 @@ const out_of_reach = min_ticks + gap_ticks + 1
 
 // Hashes the pairs that begin with the first `count` peaks. The peaks are in order.
 pub simd fn hash_all<partners>(peaks: [Peak], count: Size, edit hashes: List<Hashes<partners>>) {
-  hint.no_inline()
   keys = keys_of(peaks, count)
   hashes.clear()
   for first in 0..count by lanes {

@@ -2,7 +2,6 @@
 //
 // A peak is a cell that's stronger than every other cell around it, and far stronger than most of
 // them. Neither test depends on the volume, and plain hiss seldom passes the second.
-import hint
 import masks
 import sorted/numbers
 import ./spectrum { Spectra }
@@ -81,7 +80,6 @@ type Candidates = [u32; lanes]
 simd fn advance(edit state: [Band], latest: Spectra) -> Candidates {
   require state.size <= bands
 
-  hint.no_inline()
   var candidates = [u32(0); lanes]
   var below = strongest(latest, lowest_bin - side_bins, side_bins)
   var low = strongest(latest, lowest_bin, side_bins)
@@ -138,7 +136,6 @@ simd fn confirm(
   first_frame: Size,
   edit found: List<Int>,
 ) {
-  hint.no_inline()
   var cells = [Cell { bin: 0, lane: 0 }; max_cells], count: Size = 0
   var left = copy candidates, frames_left = u64(masks.bitmask_x16(k => candidates[k] != 0))
   while frames_left != 0 {

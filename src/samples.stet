@@ -1,6 +1,5 @@
 // Turns raw samples, which are signed, 16-bit and little-endian, into tiles of one channel at 8,000
 // Hz.
-import hint
 import math { pi }
 import ./spectrum { sample_rate }
 import ./tiles { Row, Square, Tile, hop, lanes, plus, tile_samples, times, zeros }
@@ -43,7 +42,6 @@ inline fn average_of_two(word: u32) -> F32 {
 
 // These two do what mix_down and tiles.fill do, in one pass.
 simd fn fill_from_mono(edit rows: [Row], stride: Stride, raw: [u8]) {
-  hint.no_inline()
   for number in 0..rows.size / (2 * lanes) {
     words = words_side_by_side(raw[64 * number..], 2 * stride)
     edit part = rows.chunk(number, 2 * lanes)
@@ -55,7 +53,6 @@ simd fn fill_from_mono(edit rows: [Row], stride: Stride, raw: [u8]) {
 }
 
 simd fn fill_from_stereo(edit rows: [Row], stride: Stride, raw: [u8]) {
-  hint.no_inline()
   for number in 0..rows.size / lanes {
     words = words_side_by_side(raw[64 * number..], 4 * stride)
     edit part = rows.chunk(number, lanes)
@@ -138,11 +135,11 @@ const stretch_hops = 5
 const stretch_samples = stretch_hops * hop
 const half_stretch = stretch_samples / 2
 
-// `input` has the stretches side by side. They come out as tiles, in the order of time.
+// `input` has the stretches side by side. So does `output`, which has a tile for each of their
+// hops.
 simd fn Resampler.resample_stretches(self, input: [Row], first: Int, edit output: [Tile]) {
   require output.size == stretch_hops
 
-  hint.no_inline()
   half_input = @format.rate * half_stretch / sample_rate
   @each_place(first, half_stretch, (number, at, weights) => {
     (early, late) = (input[at..][..weights.size], input[at + half_input..][..weights.size])
@@ -152,8 +149,6 @@ simd fn Resampler.resample_stretches(self, input: [Row], first: Int, edit output
       output[sample / hop][sample % hop] = plus(even[i], odd[i])
     }
   })
-
-  into_time_order(edit output, hop)
 }
 
 // Does half of what `dot` does, in each lane of two lists of rows: it adds the even or the odd
@@ -187,7 +182,6 @@ inline fn total(s: [Row; 8]) -> Row {
 simd fn into_time_order(edit output: [Tile], row_count: Size) {
   require output.size == stretch_hops, row_count <= hop
 
-  hint.no_inline()
   for n in 0..row_count {
     rows = [output[0][n], output[1][n], output[2][n], output[3][n], output[4][n]]
     for t in 0..stretch_hops {
@@ -249,6 +243,7 @@ pub fn Decoder.decode(edit self, resampler: Resampler, raw: [u8], first: Int, ed
       @rows.grow_to((stride + resampler.taps).round_up(2 * lanes), zeros)
       fill(edit @rows, stride, raw, channels, edit @mono)
       resampler.resample_stretches(@rows, first, edit output)
+      into_time_order(edit output, hop)
     }
     :sample_by_sample => {
       var signal = [F32(0); tile_samples]

@@ -4,9 +4,7 @@
 // hits with the same diagonal have the same offset. A large library gives tens of thousands of
 // hits, so they're counted in cells, by the middle bits of their diagonals, and only those in a
 // crowd are kept. Whatever else gets counted in a cell only makes it keep more.
-import hint
 import masks
-import cpu/simd
 import sorted/numbers
 import ./pairs { Hash, Hashes, sought_partners }
 import ./peaks { Peak }
@@ -18,7 +16,8 @@ pub const window_frames = 512  // About eight seconds. It has to divide listen's
 // A match is kept if this many in its window, itself included, are within a frame of its offset.
 pub const min_support = 5
 
-const cell_bits = 5  // A cell is for 32 diagonals in a row.
+const cell_bits = 5
+const cell_diagonals = 1 << cell_bits  // How many diagonals in a row share a cell.
 const max_cells = 1 << 24
 const pieces_ahead = 24  // How early the table's memory is asked for.
 
@@ -93,7 +92,6 @@ fn find_buckets(
   hashes: [Hashes<sought_partners>],
   edit lookups: List<Lookup>,
 ) {
-  hint.no_inline()
   lookups.clear()
   for peak, anchor in peaks {
     frame = u16(anchor.frame() % window_frames)
@@ -112,7 +110,6 @@ fn find_buckets(
 
 // Returns how many pieces there are. The lists may be longer.
 simd fn cut_into_pieces(lookups: [Lookup], edit starts: List<u32>, edit owners: List<u32>) -> Size {
-  hint.no_inline()
   room = lookups.sum(lookup => Int(lookup.end - lookup.start)) / lanes + lookups.size + lanes
   starts.grow_to(room, 0)
   owners.grow_to(room, 0)
@@ -149,7 +146,6 @@ inline fn diagonals(entries: [u32], start: u32, lookup: Lookup) -> [u32; lanes] 
 simd fn count(entries: [u32], starts: [u32], owners: [u32], lookups: [Lookup], edit cells: [u8]) {
   require cells.size.is_power_of_two(), cells.size <= max_cells, owners.size == starts.size
 
-  hint.no_inline()
   mask = u32(cells.size - 1)
   for number, start in starts {
     if number + pieces_ahead < starts.size {
@@ -180,8 +176,6 @@ simd fn mark_crowded(
     owners.size == starts.size,
     crowded.size >= 2 * starts.size
 
-  hint.no_inline()
-  simd.enable_gathers()
   mask = u32(cells.size - 4)
   for number, start in starts {
     row = diagonals(entries, start, lookups[owners[number]])
@@ -190,17 +184,14 @@ simd fn mark_crowded(
       three[k] = cells.load_le32(Int((row[k] >> cell_bits) & mask))
     }
 
-    crowded.store_le16(2 * number, masks.bitmask_x16(k => {
-      place = row[k] & ((1 << cell_bits) - 1)
-      near = if place < 2 {
-        three[k]
-      } else if place >= (1 << cell_bits) - 2 {
-        three[k] >> 16
-      } else {
-        1
-      }
-
-      ((three[k] >> 8) *% near) & ((1 << min_support) - 1) == 0
-    }))
+    crowded.store_le16(2 * number, masks.bitmask_x16(k => is_crowded(row[k], three[k])))
   }
+}
+
+// `three` has the diagonal's cell in its second byte, between the cells on each side. Multiplying
+// two cells adds their counts.
+inline fn is_crowded(diagonal: u32, three: u32) -> Bool {
+  place = diagonal & (cell_diagonals - 1)
+  near = if place < 2 { three } else if place >= cell_diagonals - 2 { three >> 16 } else { 1 }
+  ((three >> 8) *% near) & ((1 << min_support) - 1) == 0
 }

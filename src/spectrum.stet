@@ -3,7 +3,6 @@
 // A tile's 16 frames are transformed side by side. A frame's 512 real samples are treated as 256
 // complex ones, which take four radix-4 passes. Every sum has to round as it does in plain.tests,
 // which rules out a fused multiply-add.
-import hint
 import math { tau }
 import ./tiles { Row, Tile, hop, lanes, minus, plus, shifted, times, zeros }
 
@@ -57,7 +56,7 @@ pub fn Transform.new() -> Transform {
 
 // Transforms the frames that start in `tile`. The last three run on into `next`.
 pub fn Transform.run(edit self, tile: Tile, next: Tile, edit power: Spectra) {
-  // The passes are kept out of line and given their tables, so that their loops aren't unrolled.
+  // The passes are given their tables, so that they don't know their counts and aren't unrolled.
   // Unrolled, they're too long for the processor's cache of instructions.
   first_pass(tile, next, first_steps, edit @quarters)
   for edit quarter in @quarters {
@@ -71,7 +70,6 @@ pub fn Transform.run(edit self, tile: Tile, next: Tile, edit power: Spectra) {
 simd fn first_pass(tile: Tile, next: Tile, steps: [FirstStep], edit quarters: [Quarter; 4]) {
   require steps.size <= 64
 
-  hint.no_inline()
   for j, step in steps {
     var windowed = [Point { re: zeros, im: zeros }; 4]
     for h in 0..4 {
@@ -81,10 +79,7 @@ simd fn first_pass(tile: Tile, next: Tile, steps: [FirstStep], edit quarters: [Q
       }
     }
 
-    for i in 0..4 {
-      quarters[i][(j + 2) % 64].re.prefetch(0)
-      quarters[i][(j + 2) % 64].im.prefetch(0)
-    }
+    for i in 0..4 { quarters[i].prefetch(j + 2) }
 
     four = twisted(butterfly(windowed), step.turns)
     for i in 0..4 { quarters[i][j] = four[i] }
@@ -94,7 +89,6 @@ simd fn first_pass(tile: Tile, next: Tile, steps: [FirstStep], edit quarters: [Q
 simd fn second_pass(edit points: Quarter, steps: [Turns]) {
   require steps.size <= 15
 
-  hint.no_inline()
   put(edit points, 0, 16, butterfly_at(points, 0, 16))
   for j, step in steps {
     put(edit points, j + 1, 16, twisted(butterfly_at(points, j + 1, 16), step))
@@ -102,7 +96,6 @@ simd fn second_pass(edit points: Quarter, steps: [Turns]) {
 }
 
 simd fn third_pass(edit points: [Point]) {
-  hint.no_inline()
   for number in 0..points.size / 16 {
     edit part = points.chunk(number, 16)
     put(edit part, 0, 4, butterfly_at(part, 0, 4))
@@ -116,7 +109,6 @@ simd fn third_pass(edit points: [Point]) {
 simd fn last_pass(quarters: [Quarter; 4], steps: [[Turn; 4]], edit power: Spectra) {
   require steps.size <= 32
 
-  hint.no_inline()
   own = last_butterfly(quarters, 0)
   power[0] = powers(own[0], own[0], turns[0]).0
   power[128] = powers(own[2], own[2], turns[128]).0
