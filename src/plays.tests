@@ -18,10 +18,11 @@ fn find(
   finder.plays(table, titles)
 }
 
-test "the plays don't depend on where the blocks are cut" (start: u8) {
-  // Each peak has one partner, which is as far away as can be.
+test "the plays don't depend on where the blocks are cut" {
+  // Each peak has one partner, as far away as can be. From 322, one is in a block's last tick.
+  start = each(0, 321, 322, 323)
   song = List.filled_by(40, i => Peak(539 * i, u8(50 + i)))
-  peaks = song.map(peak => Peak(peak.tick() + 7 * Int(start), peak.bin()))
+  peaks = song.map(peak => Peak(peak.tick() + start, peak.bin()))
   (library, _) = tunes.build([Sound { peaks: song, frames: 2700, stray_bytes: 0 }])
   sound = Sound { peaks, frames: peaks[39].frame() + 1, stray_bytes: 0 }
   whole = find(library, ["song"], sound, 1, 4096)

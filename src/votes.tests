@@ -140,15 +140,40 @@ test "the runs are exactly those of the plain version" (seed: u16) {
   }
 }
 
-test "five hits are enough, wherever their diagonals fall among the cells" {
-  peaks = List.filled_by(10, i => Peak(800 * (i / 2) + 80 * (i % 2), u8(50 + i)))
-  (library, _) = tunes.build([Sound { peaks, frames: 500, stray_bytes: 0 }])
-  for start in 1..100 {
-    broadcast = List.filled_by(10, i => {
-      frame = start + 100 * (i / 2) + 10 * (i % 2) + [-1, 1, 0, 1, -1][i / 2]
-      Peak(8 * frame, u8(50 + i))
-    })
+// Each pair is a frame and the two peaks' bins.
+fn paired(places: [(Int, Int, Int)]) -> List<Peak> {
+  places
+    .flat_map(((frame, low, high)) => [Peak(8 * frame, u8(low)), Peak(8 * frame + 80, u8(high))])
+    .sorted()
+}
 
+fn library_of(peaks: [Peak]) -> Table {
+  frames = peaks[peaks.size - 1].frame() + 1
+  tunes.build([Sound { peaks, frames, stray_bytes: 0 }]).0
+}
+
+test "five hits are enough, wherever their diagonals fall among the cells" {
+  library = library_of(paired(List.filled_by(40, i => (100 * i, 50 + i, 50))))
+  jitter = each([-1, 1, 0, 1, -1], [-1, -1, 0, -1, 1], [1, 1, 0, 1, -1])
+  for start in 1..70 {
+    broadcast = paired(List.filled_by(5, i => (start + 100 * i + jitter[i], 50 + i, 50)))
     expect summary(runs_in(library, broadcast, 0)) == [(0, start, 1)]
   }
+}
+
+test "a long bucket at the end of the table gives each hit once" {
+  library = library_of(paired(List.filled_by(each(5, 16, 21, 600), i => (100 * i, 50, 50))))
+  for count in [4, 5] {
+    broadcast = paired(List.filled_by(count, i => (100 * i, 50, 50)))
+    runs = runs_in(library, broadcast, 0)
+    expect runs == plain_runs(library, broadcast, 0) and runs.is_empty() == (count == 4)
+  }
+}
+
+test "of a peak's two matches that are as near to the middle, the lower is kept" {
+  // The library's last pair is there twice, a frame early and a frame late.
+  steady = List.filled_by(5, i => (80 * i, 50 + i, 50))
+  library = library_of(paired(steady + [(399, 60, 60), (401, 60, 60)]))
+  [run] = runs_in(library, paired(steady + [(400, 60, 60)]), 0) else panic("there's one run")
+  expect run.votes.map(vote => vote.offset) == [0, 0, 0, 0, 0, -1]
 }
