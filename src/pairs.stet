@@ -36,57 +36,57 @@ pub simd fn hash_all<partners>(peaks: [Peak], count: Size, edit hashes: List<Has
   keys = keys_of(peaks, count)
   hashes.clear()
   for first in 0..count by lanes {
-    var anchors = [u32(0); lanes], found = [[missing; lanes]; partners], at = first
-    anchors.copy_from(keys[first..first + lanes])
-    loop {
-      at += 1
-      later = keys[at..at + lanes]
-
-      // In a pair, this has the gap less min_ticks, above the step plus max_step.
-      var apart = [u32(0); lanes]
-      for k in 0..lanes {
-        apart[k] = later[k] -% anchors[k] -% ((min_ticks << pitch_bits) - max_step)
-      }
-
-      is_open = masks.bitmask_x16(k => {
-        (found[partners - 1][k] == missing) & (i32.wrap(apart[k]) < gap_ticks << pitch_bits)
-      })
-
-      if is_open == 0 { break }
-      var is_pair = [u32(0); lanes]
-      for k in 0..lanes {
-        is_pair[k] = u32(
-          (found[partners - 1][k] == missing)
-            & (apart[k] & ~u32((gap_ticks - 1) << pitch_bits) <= 2 * max_step)
-        )
-      }
-
-      for slot in reverse 1..partners {
-        for k in 0..lanes {
-          found[slot][k] = if is_pair[k] != 0 { found[slot - 1][k] } else { found[slot][k] }
-        }
-      }
-
-      for k in 0..lanes {
-        found[0][k] = if is_pair[k] != 0 { apart[k] } else { found[0][k] }
-      }
-    }
-
+    anchors = keys[first..first + lanes]
+    wanted = u32(min(count - first, lanes))
+    var found = nearest_partners<partners>(keys[first..])
     for slot in 0..partners {
       for k in 0..lanes {
-        (step, gap) = (found[slot][k] & 127, (found[slot][k] >> (pitch_bits + 3)) & 63)
-        hash = scrambled(((anchors[k] & 255) << 13) | (step << 6) | gap)
-        found[slot][k] = if (found[slot][k] == missing)
-            | (u32(k) >= u32(min(count - first, lanes))) {
-          missing
-        } else {
-          hash
-        }
+        apart = found[slot][k]
+        hash = hash_of(anchors[k], apart)
+        found[slot][k] = if (apart != missing) & (u32(k) < wanted) { hash } else { missing }
       }
     }
 
     hashes.push(found)
   }
+}
+
+// Returns how far each of the first 16 keys is from each of its partners. That has the gap in
+// ticks, less min_ticks, above the step in pitch, plus max_step.
+inline fn nearest_partners<partners>(keys: [u32]) -> [[u32; lanes]; partners] {
+  var found = [[missing; lanes]; partners], distance: Size = 0
+  loop {
+    distance += 1
+    later = keys[distance..distance + lanes]
+    var apart = [u32(0); lanes], is_taken = [u32(0); lanes]
+    for k in 0..lanes {
+      apart[k] = later[k] -% keys[k] -% ((min_ticks << pitch_bits) - max_step)
+    }
+
+    last = found[partners - 1]
+    if masks.bitmask_x16(k => (last[k] == missing) & is_soon_enough(apart[k])) == 0 { return found }
+
+    // A new partner pushes the lane's others along.
+    for k in 0..lanes { is_taken[k] = u32((last[k] == missing) & is_pair(apart[k])) }
+    for slot in reverse 0..partners {
+      newer = if slot == 0 { apart } else { found[slot - 1] }
+      for k in 0..lanes {
+        found[slot][k] = if is_taken[k] != 0 { newer[k] } else { found[slot][k] }
+      }
+    }
+  }
+}
+
+inline fn is_soon_enough(apart: u32) -> Bool { i32.wrap(apart) < gap_ticks << pitch_bits }
+
+// A gap or a step that's too small has wrapped, and so is too large.
+inline fn is_pair(apart: u32) -> Bool {
+  apart & ~u32((gap_ticks - 1) << pitch_bits) <= 2 * max_step
+}
+
+inline fn hash_of(anchor: u32, apart: u32) -> Hash {
+  gap = (apart >> pitch_bits) / ticks_in_frame
+  scrambled(((anchor & 255) << 13) | ((apart & 127) << 6) | (gap & 63))
 }
 
 // Returns the keys of `count` peaks and of those within their reach, and then some that are out of

@@ -59,11 +59,12 @@ pub fn Sieve.look_up(edit self, table: Table, peaks: [Peak], count: Size) {
 }
 
 fn Sieve.sift(edit self, entries: [u32], pieces: Size, frames: u32) {
-  // Cell c is at c + 1, so that the first and the last can have each other as neighbors.
+  // With several cells for each hit, few are crowded by chance. Cell c is at c + 1, so that the
+  // first and the last can have each other as neighbors.
   cells = min(1 << u64(3 * lanes * pieces).bit_width(), max_cells)
   @cells.clear()
   @cells.grow_to(cells + 3, 1)
-  count(entries, @starts[..pieces], @owners[..pieces], @lookups, edit @cells[1..cells + 1])
+  count_hits(entries, @starts[..pieces], @owners[..pieces], @lookups, edit @cells[1..cells + 1])
   (@cells[0], @cells[cells + 1]) = (@cells[cells], @cells[1])
 
   @crowded.clear()
@@ -143,7 +144,13 @@ inline fn diagonals(entries: [u32], start: u32, lookup: Lookup) -> [u32; lanes] 
 }
 
 // A cell begins as 1 and is doubled for each hit, so it stays at 0 from the eighth.
-simd fn count(entries: [u32], starts: [u32], owners: [u32], lookups: [Lookup], edit cells: [u8]) {
+simd fn count_hits(
+  entries: [u32],
+  starts: [u32],
+  owners: [u32],
+  lookups: [Lookup],
+  edit cells: [u8],
+) {
   require cells.size.is_power_of_two(), cells.size <= max_cells, owners.size == starts.size
 
   mask = u32(cells.size - 1)

@@ -30,8 +30,8 @@ pub fn median_offset(votes: [Vote]) -> Int {
   votes.map(vote => vote.offset).sorted()[votes.size / 2]
 }
 
-// Returns the runs in one window, in order of recording and then of offset. `peaks` is the whole
-// broadcast, since a pair may end later.
+// Returns the runs in one window, in order of recording and then of offset. `peaks` has to go
+// on past the window, since a pair may end later.
 pub fn runs_in_window(table: Table, peaks: [Peak], window: Size, edit sieve: Sieve) -> List<Run> {
   start = window * window_frames
   from_window = peaks[peaks.partition_point(peak => peak.frame() < start)..]
