@@ -1,6 +1,7 @@
 # Notes
 
 ## Open questions
+- **Are 16 matches enough for a title?** In slow/cd_day.stet, a song that isn't in the library gets exactly 16 with another in the same key and tempo, so five seconds are logged wrongly. A higher default would lose short jingles. It's unchanged, since tuning has to keep every answer.
 - **What if a song is held twice, and as an edit too?** A play that goes beyond the edit rules the edit out, but doesn't tell the two copies apart. So steps 2 to 4 of the rule in README.md decide between those, and a short play is unknown.
 - **Is a song that's drowned out for over ten seconds still "that play"?** Rules 7 and 8 need it to be. So if it comes back at the same offset, its parts qualify together, and the break doesn't count as heard. If several recordings qualify, each part goes to the one with the most matches there.
 - **What if a song parts from its edit just before 30 seconds, and is faded just after?** With too few matches of its own and under 30 seconds shared, it's unknown by step 4, unless step 2 applies. We don't take that for "clearly" over 30 seconds in rule 8.
@@ -29,6 +30,7 @@
 - Times are whole seconds. Hours go on past 23 and don't wrap at midnight.
 - Rates run from 8,000 to 192,000 Hz, with 1 to 8 channels, which are averaged. All of a library's files have the same format.
 - An incomplete last sample is left out, with a warning.
+- A file that grows while it's read is used up to the size that it had at first. One that shrinks is refused.
 - A library file that can't be read, or is a link that leads out of the library, stops `index`. Links to folders aren't followed.
 - `--out` only replaces an index or an empty file.
 - An index holds up to 2^32 frames, which is two years of sound, and as many pairs.

@@ -24,7 +24,14 @@ The log has tabs between its columns, so a spreadsheet can open it. Here's part 
 
 `from` is how far into the recording the stretch begins, so this is one play of a song with an announcement over it. `matches` is how many matches agree. A title needs 16, or `--min-matches`. A lower number finds shorter jingles, and risks wrong titles. The exit code is 1 if a file can't be used, and 2 if the command line is wrong.
 
-A made-up library of 2,000 songs, 400 copies or edits of them and 200 announcements has an index of 77 MB. Making it takes about 30 seconds and 280 MB of memory on four modern cores. Logging a day at 8,000 Hz takes 7 seconds and 125 MB, or 24 seconds on one core.
+These figures are for made-up libraries, with 200 announcements and a copy or an edit of one song in five. The larger has an index of 77 MB. The files were already in the system's cache, and the processor has AVX-512. With only AVX2, it takes up to about twice as long. Set `STET_CORES` to use fewer cores.
+
+| Job | Four cores | One core |
+|-|-|-|
+| Index 2,000 songs at 8,000 Hz mono | 2.4 s, 114 MB | 9.1 s, 110 MB |
+| Log a day of them | 0.8 s, 97 MB | 2.9 s, 87 MB |
+| Index 300 songs at 44,100 Hz stereo | 1.4 s, 29 MB | 4.9 s, 23 MB |
+| Log a day of them | 1.8 s, 45 MB | 6.8 s, 35 MB |
 
 ## Songs that are held twice
 
@@ -47,13 +54,14 @@ Where several qualify at one step, the most matches wins, and then the first by 
 
 ## What's only tested
 
-- The Fourier transform, the search for peaks, the hash table and the vote each agree with a plain version. That includes leaving out the pairs that are too common.
+- The resampling, the Fourier transform, the search for peaks, the hashing, the hash table and the vote each agree exactly with a plain version. That includes leaving out the pairs that are too common.
+- The answers don't depend on the number of cores, or on whether the sound comes from a file or a pipe.
 - The choice among a song's copies and edits agrees with a plain model of the four steps above.
 - A damaged index is refused, by a checksum and other checks on every load. A failed save leaves the old index.
-- What was played is logged, and nothing else is. test/hour.stet checks that for an hour with hiss, crossfades, announcements over songs and songs that are held twice, and slow/day.stet for a day with the library above. With hiss louder than the quieter songs, many plays were partly or wholly unknown, but no title was wrong. test/day.sh runs a day of CD-quality stereo.
+- What was played is logged, and nothing else is. test/hour.stet checks that for an hour with hiss, crossfades, announcements over songs and songs that are held twice, and slow/day.stet for a day with the larger library above. **slow/cd_day.stet, the day at 44,100 Hz, fails:** five seconds of a song that isn't in the library get just 16 matches with one that has the same key and tempo, and are logged as it. With hiss louder than the quieter songs, many plays were partly or wholly unknown, but no title was wrong. test/day.sh runs a day of CD-quality stereo.
 
 **All of the test sound is synthetic.** The program hasn't heard a real broadcast, so compare its first logs with what was played.
 
 ## The code
 
-Sound passes through src/ in this order: `samples`, `spectrum` and `peaks`, which `listen` runs on every core; `pairs`; `table`, which `index` saves; and then `votes`, `plays` and `logbook`. NOTES.md has the open questions and the smaller rules.
+Sound passes through src/ in this order: `samples`, `spectrum` and `peaks`, which work on `tiles` of 16 frames, and which `listen` runs on every core; `pairs`; `packing`, which makes the `table` that `index` saves; and then `sieve`, `votes`, `plays` and `logbook`. src/plain.tests has the plain version of the steps up to `pairs`, and is the easier one to read first. NOTES.md has the open questions and the smaller rules.
