@@ -120,13 +120,13 @@ test "--min-matches sets how many are enough" with scenarios {
 }
 
 // Returns the log's rows for a broadcast of `played`, with a second of silence on each side.
-fn logged(library: [(Str, studio.Tape)], played: studio.Tape) -> List<Text> {
+fn logged(library: [(Str, studio.Tape)], played: studio.Tape, options: Str = "") -> List<Text> {
   for (title, recording) in library { write_file("library/{title}.raw", recording.raw()) }
   expect run_command(make).exit_code == 0
 
   var tape = studio.silence(played.seconds() + 2.0)
   tape.mix_in(1.0, played)
-  copy rows(run_command("log - --index index --rate 8000", input: tape.raw()))[1..]
+  copy rows(run_command("log - --index index --rate 8000 {options}", input: tape.raw()))[1..]
 }
 
 test "a song that plays past the end of its edit is the song, and the edit is the edit"
@@ -181,6 +181,33 @@ test "a shared opening names neither notice, until one of them goes on" with sce
       "00:00:01 00:00:07 0:00 tide",
       "00:00:07 00:00:08 - unknown",
     ]
+  })
+}
+
+test "a song that isn't in the library doesn't get the title of one that's like it" with scenarios {
+  // These two have the same key and tempo, and a few notes in common by chance.
+  scenarios.run(main, autostart: false, () => {
+    expect logged([("Like", studio.song(414, 61.0))], studio.song(3806, 30.0))
+      == ["00:00:00 00:00:32 - unknown"]
+  })
+}
+
+test "two seconds in common name a recording of a minute, but not a longer one" with scenarios {
+  harbour = studio.song(11, 61.0)
+  var played = studio.song(12, 4.0)
+  played.samples.append(harbour.part(34.5, 36.5).samples + studio.song(13, 4.0).samples)
+  scenarios.run(main, autostart: false, () => {
+    named: List<Text> = [
+      "00:00:00 00:00:05 - unknown",
+      "00:00:05 00:00:07 0:34 Harbour",
+      "00:00:07 00:00:12 - unknown",
+    ]
+    expect logged([("Harbour", harbour.part(0.0, 60.0))], played) == named
+
+    // It's one sample longer.
+    expect logged([("Harbour", harbour.part(0.0, 60.000125))], played)
+      == ["00:00:00 00:00:12 - unknown"]
+    expect logged([("Harbour", harbour)], played, "--min-matches 10") == named
   })
 }
 
