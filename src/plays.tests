@@ -1,4 +1,5 @@
 import ./listen { Sound }
+import ./logbook
 import ./tunes { delayed, table_of, tune }
 
 fn find(
@@ -263,4 +264,83 @@ test "stray votes for a song don't hide that its edit has parted from it" {
   song = (tune(1, 500) + strays).sorted()
   shorter = opening + tune(2, 200)[100..]
   expect plays_in([song, shorter], shorter + strays) == [(1, 0, 19)]
+}
+
+// A stretch of the log that has a title.
+data Line { start: Int, end: Int, recording: Int, matches: Int }
+
+fn lines_in(library: [List<Peak>], broadcast: [Peak], min_votes: Quorum = 16) -> List<Line> {
+  peaks = broadcast.sorted()
+  sound = Sound { peaks, frames: peaks[peaks.size - 1].frame() + 1, stray_bytes: 0 }
+  table = table_of(library)
+  found = find(table, List.filled_by(library.size, i => "tune {i}"), sound, min_votes)
+  logbook.build(found, table, sound.frames, min_votes).filter_map(stretch => {
+    heard = try stretch.heard
+    Line {
+      start: stretch.start,
+      end: stretch.end,
+      recording: heard.recording,
+      matches: heard.matches,
+    }
+  })
+}
+
+fn counts_in(library: [List<Peak>], broadcast: [Peak], min_votes: Quorum = 16) -> List<(Int, Int)> {
+  lines_in(library, broadcast, min_votes).map(line => (line.recording, line.matches))
+}
+
+const peaks_in_minute = 625
+
+// Enough of a song for this many votes, moved so that its peak number `from` is in place `to`.
+fn excerpt(song: [Peak], from: Size, votes: Size, to: Size) -> List<Peak> {
+  song[from..from + votes + 1].map(peak => Peak(peak.tick() + 48 * (to - from), peak.bin()))
+}
+
+// How a recording comes back: soon after an announcement, after it's been drowned out, or after as
+// long a break but at another offset.
+type Return = announced | drowned | elsewhere
+
+type PartVotes = Int where 3 <= it <= 30
+type DrawnQuorum = Int where 6 <= it <= 16
+
+// Parts with less than ten seconds between them, and the offset at which they're played.
+data Passage { shift: Int, parts: List<Int> }
+
+test "a stretch is logged just when it and its whole play both have enough matches" (
+  is_long: Bool,
+  min_votes: DrawnQuorum,
+  first: PartVotes,
+  second: (Return, PartVotes)?,
+  third: (Return, PartVotes)?,
+) {
+  song = tune(1, peaks_in_minute + Int(is_long))
+  notice = tune(2, 21)
+
+  // 85 peaks are about a window, so no part lies across two.
+  var at = 5, shift = 0, broadcast = excerpt(song, at, first, at), notices = 0
+  var passages: List<Passage> = [Passage { shift, parts: [first] }]
+  for (how, votes) in [second, third].filter_map(part => part) {
+    if how is :announced {
+      broadcast.append(excerpt(notice, 0, 20, at + 50))
+      notices += 1
+      at += 85
+    } else {
+      at += 170
+      if how is :elsewhere { shift += 40 }
+      passages.push(Passage { shift, parts: [] })
+    }
+
+    passages[passages.size - 1].parts.push(votes)
+    broadcast.append(excerpt(song, at + shift, votes, at))
+  }
+
+  passages.retain(passage => passage.parts.any(votes => votes >= min_votes))
+  expected = passages.flat_map(passage => {
+    play = passages.filter(other => other.shift == passage.shift).sum(other => other.parts.sum())
+    passage.parts.filter(votes => votes >= min_votes and (not is_long or play >= 2 * min_votes))
+  })
+
+  lines = lines_in([song, notice], broadcast, min_votes)
+  expect lines.filter(line => line.recording == 0).map(line => line.matches) == expected
+  expect lines.count(line => line.recording == 1) == notices
 }
