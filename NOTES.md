@@ -1,11 +1,9 @@
 # Notes
 
 ## Open questions
-- **Are 16 matches enough for a title?** In slow/cd_day.stet, a song that isn't in the library gets exactly 16 with another in the same key and tempo, so five seconds are logged wrongly. A higher default would lose short jingles. It's unchanged, since tuning has to keep every answer.
-- **What if a song is held twice, and as an edit too?** A play that goes beyond the edit rules the edit out, but doesn't tell the two copies apart. So steps 2 to 4 of the rule in README.md decide between those, and a short play is unknown.
-- **Is a song that's drowned out for over ten seconds still "that play"?** Rules 7 and 8 need it to be. So if it comes back at the same offset, its parts qualify together, and the break doesn't count as heard. If several recordings qualify, each part goes to the one with the most matches there.
-- **What if a song parts from its edit just before 30 seconds, and is faded just after?** With too few matches of its own and under 30 seconds shared, it's unknown by step 4, unless step 2 applies. We don't take that for "clearly" over 30 seconds in rule 8.
-- **What if a song and its edit both qualify at step 1?** That happens if the song is a poorer copy, which misses some of the sound. The edit may then have the most matches, but rule 7 comes first, so the song is logged. An edit here is a recording that's over a second shorter, lines up inside the song and shares a quarter of its matches with it.
+- **Do a few matches at the same offset, over ten seconds from the rest, count toward a long recording's play?** We take it that they don't, unless they'd be found alone, with `--min-matches` at about three a second. Music in the same key and tempo gathers such strays. Of some 70 chance likenesses that fell short in 4,000 outside songs, counting them would have named a third.
+- **Does a play count the matches that it shares with another title?** We take it that it does, even where the other title gets those seconds. So a long recording's lines in the log can add up to less than twice `--min-matches`.
+- **Does a recording that lost at step 1 or 2 get the sound if the winner falls short?** We take it that it doesn't, as rule 7 needs for an edit. One that qualified at the same step does.
 
 ## Rules that must always hold
 1. A title is logged only when enough matches in its stretch agree on one time offset. Anything else is marked unknown.
@@ -16,6 +14,8 @@
 6. Making an index never destroys a recording, and if it fails, the old index is still there.
 7. A song that clearly plays on past the end of its shorter edit is never logged as that edit.
 8. A song that's clearly played for over 30 seconds is in the log, even when the library also has a copy or an edit of it. Rule 3 comes first, if there are so many copies that its pairs are too common.
+9. A recording of over a minute is never logged on fewer than twice `--min-matches` in the whole play. This comes before rules 4 and 8.
+10. Rule 9 never costs a jingle or an announcement of a minute or less its place in the log.
 
 ## Other rules
 - A pair is too common if it's in more than 3 recordings plus one in 20 of the library, or occurs more than 1,024 times. `index` warns of a recording that has fewer than 50 pairs left.
@@ -24,6 +24,10 @@
 - A play ends after ten seconds with no match. It's logged up to its recording's start or end if a match comes within two seconds of that.
 - A play is followed if the clocks differ by 0.1%, but not if a song is deliberately sped up or changed in pitch.
 - Where two titles sound at once, the shorter gets the time. An announcement over a song is logged, with the song on each side of it.
+- A song that's drowned out for over ten seconds, and comes back at the same offset, is still one play. Its parts qualify together, and the break doesn't count as heard. If several recordings qualify, each part goes to the one with the most matches there.
+- If a song is held twice and as an edit too, a play that goes beyond the edit rules the edit out, and steps 2 to 4 decide between the copies.
+- A song that parts from its edit just before 30 seconds, and is faded with too few matches of its own, is unknown unless step 2 applies.
+- If a song and its edit both qualify at step 1, as when the song is a poorer copy, the song is logged. An edit here is a recording that's over a second shorter, lines up inside the song and shares a quarter of its matches with it.
 - A recording's matches before and after a shared sound are added together. The shared sound reaches only as far as a quarter of the matches are shared, so a stray match doesn't lengthen it.
 - "First by name" compares titles byte by byte, so `Reef` comes before `Reef short`, and capitals before small letters.
 - A recording that's an exact loop, and is played twice with no gap, may have its plays divided at the wrong place.

@@ -22,7 +22,7 @@ The log has tabs between its columns, so a spreadsheet can open it. Here's part 
     06:10:40  06:10:51  0:00  61       notice 28
     06:10:51  06:13:49  0:50  1121     song 1040
 
-`from` is how far into the recording the stretch begins, so this is one play of a song with an announcement over it. `matches` is how many matches agree. A title needs 16, or `--min-matches`. A lower number finds shorter jingles, and risks wrong titles. The exit code is 1 if a file can't be used, and 2 if the command line is wrong.
+`from` is how far into the recording the stretch begins, so this is one play of a song with an announcement over it. `matches` is how many matches agree. Each stretch needs 16, or `--min-matches`, and a play of a long recording needs twice that in all. A lower number finds shorter jingles, and risks wrong titles. The exit code is 1 if a file can't be used, and 2 if the command line is wrong.
 
 These figures are for made-up libraries, with 200 announcements and a copy or an edit of one song in five. The larger has an index of 77 MB. The files were already in the system's cache, and the processor has AVX-512. With only AVX2, it takes up to about twice as long. Set `STET_CORES` to use fewer cores.
 
@@ -32,6 +32,14 @@ These figures are for made-up libraries, with 200 announcements and a copy or an
 | Log a day of them | 0.8 s, 97 MB | 2.9 s, 87 MB |
 | Index 300 songs at 44,100 Hz stereo | 1.4 s, 29 MB | 4.9 s, 23 MB |
 | Log a day of them | 1.8 s, 45 MB | 6.8 s, 35 MB |
+
+## Recordings of over a minute
+
+Other music can match a few seconds of a song by chance. So a play of a recording that's longer than 60 seconds needs twice `--min-matches`, and exactly twice is enough. A recording of 60 seconds or less needs only `--min-matches`.
+
+The whole play counts: its parts on each side of an announcement, and those that come back at the same offset after it's drowned out. Each stretch still needs only `--min-matches`. A play that falls short isn't logged. Its seconds go to another title that's sounding then, as if uninterrupted, or else are unknown. The four steps below come first, and a shared sound that they leave unknown stays unknown.
+
+**Sound can't tell a chance likeness from a very brief play.** A few seconds of a song may go unlogged, and a long likeness may still be named.
 
 ## Songs that are held twice
 

@@ -11,6 +11,7 @@ const max_drift = 2           // In frames from one window to the next, as two c
 const burst_spacing = 20      // In frames, which is about three votes a second.
 const ragged_frames = 62      // Runs over the same sound can begin or end a second apart.
 const song_frames = 1875      // A shared sound of 30 seconds is too long to be just a chime.
+const jingle_frames = 3750    // A recording of over 60 seconds needs twice the votes.
 
 // The runs in each window of a block but the last, whose pairs can end in the next block. That one
 // is left until its `closing` peaks can be joined to the next block's `opening` ones.
@@ -54,7 +55,11 @@ pub fn Finder.plays(edit self, table: Table, titles: [Text]) -> List<Run> {
   @finish_block(table, [])
   @tracker.close_before(@tracker.windows * window_frames)
   min_votes = @tracker.min_votes
-  choose(contenders(into_airings(@tracker.closed.take()), table, min_votes), titles, min_votes)
+  var airings = contenders(into_airings(@tracker.closed.take()), table, min_votes)
+
+  // This comes after the rule on copies, so that a shared sound doesn't go to a jingle by default.
+  airings.retain(airing => not falls_short(airing, table, min_votes))
+  choose(runs_of(airings), titles, min_votes)
 }
 
 // A run that may go on, and the offset that it had in its latest window.
@@ -207,9 +212,9 @@ fn resumes(run: Run, earlier: Run) -> Bool {
   (after - before).abs() <= max_drift + (end - start) / 1000
 }
 
-// Returns the runs that may be logged. Of the airings that explain the same sound, it keeps those
-// that qualify at the earliest step of the rule in README.md.
-fn contenders(take airings: List<Airing>, table: Table, min_votes: Quorum) -> List<Run> {
+// Of the airings that explain the same sound, keeps those that qualify at the earliest step of the
+// rule on copies in README.md.
+fn contenders(take airings: List<Airing>, table: Table, min_votes: Quorum) -> List<Airing> {
   retain_among(edit airings, (airing, all) => {
     not all.any(other => outlasts(other, airing, table, min_votes))
   })
@@ -222,6 +227,17 @@ fn contenders(take airings: List<Airing>, table: Table, min_votes: Quorum) -> Li
       or rivals.any(rival => airing.sum_against(rival, shared_frames) >= song_frames)
   })
 
+  airings
+}
+
+// Whether it has too few votes for so long a recording, which other music may be like by chance.
+fn falls_short(airing: Airing, table: Table, min_votes: Quorum) -> Bool {
+  not is_jingle(airing.recording, table) and airing.vote_count() < 2 * min_votes
+}
+
+fn is_jingle(recording: Size, table: Table) -> Bool { table.frames_of(recording) <= jingle_frames }
+
+fn runs_of(take airings: List<Airing>) -> List<Run> {
   var runs = List<Run>()
   for airing in take airings { runs.append(airing.runs) }
   runs

@@ -344,3 +344,55 @@ test "a stretch is logged just when it and its whole play both have enough match
   expect lines.filter(line => line.recording == 0).map(line => line.matches) == expected
   expect lines.count(line => line.recording == 1) == notices
 }
+
+// The station's recordings, of 61, 60 and 4 seconds. The market can be heard beside the others.
+fn harbour() -> List<Peak> { tune(1, 636) }
+fn market() -> List<Peak> { higher(tune(2, peaks_in_minute)) }
+fn ferry() -> List<Peak> { tune(3, 42) }
+
+fn higher(peaks: [Peak]) -> List<Peak> { peaks.map(peak => Peak(peak.tick(), peak.bin() + 130)) }
+
+test "a recording of over a minute needs twice the matches, and exactly twice is enough" {
+  library = [harbour(), market(), ferry()]
+  expect counts_in(library, excerpt(harbour(), 354, 26, 42)).is_empty()
+  expect counts_in(library, excerpt(harbour(), 354, 26, 42), 13) == [(0, 26)]
+  expect counts_in(library, excerpt(market(), 354, 23, 42)) == [(1, 23)]
+  expect counts_in(library, excerpt(harbour(), 437, 32, 21) + excerpt(harbour(), 375, 31, 208))
+    == [(0, 32)]
+}
+
+test "the parts of a play count together, but not one at another offset" {
+  library = [harbour(), market(), ferry()]
+  opening = excerpt(harbour(), 208, 27, 0)
+  announced = opening + excerpt(ferry(), 0, 28, 45) + excerpt(harbour(), 298, 25, 90)
+  expect counts_in(library, announced) == [(0, 27), (2, 28), (0, 25)]
+
+  drowned = opening + excerpt(harbour(), 388, 24, 180) + excerpt(harbour(), 62, 24, 350)
+  expect counts_in(library, drowned) == [(0, 27), (0, 24)]
+}
+
+test "a title goes on uninterrupted through a play that falls short" {
+  library = [harbour(), market(), ferry()]
+  under = excerpt(market(), 0, 141, 0)
+  expect counts_in(library, under + excerpt(harbour(), 416, 29, 45)) == [(1, 141)]
+  expect counts_in(library, under + excerpt(harbour(), 416, 32, 45)).map(line => line.0)
+    == [1, 0, 1]
+}
+
+test "a sound that's shared with a play that falls short stays unknown" {
+  notice = harbour()[..25] + tune(4, 200)[25..]
+  expect counts_in([notice], harbour()[..25]) == [(0, 24)]
+  expect counts_in([harbour(), notice], harbour()[..25]).is_empty()
+}
+
+test "a long song that falls short leaves 30 shared seconds to its edit" {
+  library = [harbour(), copy harbour()[..peaks_in_minute]]
+  expect counts_in(library, harbour()[..331], 165) == [(0, 330)]
+  expect counts_in(library, harbour()[..331], 166) == [(1, 330)]
+}
+
+test "a long song needs no more matches beyond its edit than a short one does" {
+  library = [harbour(), copy harbour()[..100]]
+  expect counts_in(library, harbour()[..115]) == [(1, 99)]
+  expect counts_in(library, harbour()[..116]) == [(0, 115)]
+}
