@@ -396,3 +396,20 @@ test "a long song needs no more matches beyond its edit than a short one does" {
   expect counts_in(library, harbour()[..115]) == [(1, 99)]
   expect counts_in(library, harbour()[..116]) == [(0, 115)]
 }
+
+test "a jingle isn't lost to another that a play which falls short had held back" {
+  // The song shares some of the first jingle's sound, and that shares some of the second's.
+  sound = tune(5, 63)
+  song = harbour() + excerpt(sound, 0, 30, 636)
+  library = [song, excerpt(sound, 22, 25, 0), excerpt(sound, 43, 19, 0)]
+  expect counts_in(library, sound, 15).map(line => line.0) == [0, 2]
+  expect counts_in(library, sound).has((2, 19))
+}
+
+test "a faint announcement isn't lost when its parts are joined, though the clocks drift" {
+  parts = excerpt(market(), 5, 16, 5)
+    + delayed(excerpt(market(), 100, 3, 100), 2)
+    + delayed(excerpt(market(), 175, 16, 175), 4)
+  expect counts_in([harbour(), market()], parts + excerpt(harbour(), 400, 20, 90))
+    == [(1, 16), (1, 16)]
+}
