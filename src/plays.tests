@@ -1,3 +1,4 @@
+import random
 import ./listen { Sound }
 import ./logbook
 import ./tunes { delayed, table_of, tune }
@@ -9,6 +10,11 @@ fn find(
   min_votes: Quorum,
   block_frames: Size = 2048,
 ) -> List<Run> {
+  var finder = finder_after(table, broadcast, min_votes, block_frames)
+  finder.plays(table, titles)
+}
+
+fn finder_after(table: Table, broadcast: Sound, min_votes: Quorum, block_frames: Size) -> Finder {
   var finder = Finder(min_votes)
   for first_frame in 0..broadcast.frames by block_frames {
     block = Block { first_frame, frames: min(block_frames, broadcast.frames - first_frame) }
@@ -16,7 +22,7 @@ fn find(
     finder.add(table, survey(table, block, peaks))
   }
 
-  finder.plays(table, titles)
+  finder
 }
 
 test "the plays don't depend on where the blocks are cut" {
@@ -31,11 +37,16 @@ test "the plays don't depend on where the blocks are cut" {
   expect find(library, ["song"], sound, 1, each(512, 1024)) == whole
 }
 
+fn titles_of(library: [List<Peak>]) -> List<Text> { List.filled_by(library.size, i => "tune {i}") }
+
+fn sound_of(broadcast: [Peak]) -> Sound {
+  peaks = broadcast.sorted()
+  Sound { peaks, frames: peaks[peaks.size - 1].frame() + 1, stray_bytes: 0 }
+}
+
 // Returns each play's recording, and the seconds of its first and last votes, in order of time.
 fn plays_in(library: [List<Peak>], broadcast: [Peak]) -> List<(Int, Int, Int)> {
-  peaks = broadcast.sorted()
-  sound = Sound { peaks, frames: peaks[peaks.size - 1].frame() + 1, stray_bytes: 0 }
-  find(table_of(library), List.filled_by(library.size, i => "tune {i}"), sound, 12)
+  find(table_of(library), titles_of(library), sound_of(broadcast), 12)
     .sorted_by(run => run.first_frame())
     .map(run => (Int(run.recording), run.first_frame() * 16 / 1000, run.last_frame() * 16 / 1000))
 }
@@ -270,11 +281,13 @@ test "stray votes for a song don't hide that its edit has parted from it" {
 data Line { start: Int, end: Int, recording: Int, matches: Int }
 
 fn lines_in(library: [List<Peak>], broadcast: [Peak], min_votes: Quorum = 16) -> List<Line> {
-  peaks = broadcast.sorted()
-  sound = Sound { peaks, frames: peaks[peaks.size - 1].frame() + 1, stray_bytes: 0 }
-  table = table_of(library)
-  found = find(table, List.filled_by(library.size, i => "tune {i}"), sound, min_votes)
-  logbook.build(found, table, sound.frames, min_votes).filter_map(stretch => {
+  (table, sound) = (table_of(library), sound_of(broadcast))
+  found = find(table, titles_of(library), sound, min_votes)
+  lines_of(logbook.build(found, table, sound.frames, min_votes))
+}
+
+fn lines_of(log: [logbook.Stretch]) -> List<Line> {
+  log.filter_map(stretch => {
     heard = try stretch.heard
     Line {
       start: stretch.start,
@@ -412,4 +425,43 @@ test "a faint announcement isn't lost when its parts are joined, though the cloc
     + delayed(excerpt(market(), 175, 16, 175), 4)
   expect counts_in([harbour(), market()], parts + excerpt(harbour(), 400, 20, 90))
     == [(1, 16), (1, 16)]
+}
+
+// The log as it would be if a long recording needed no more matches than a jingle.
+fn lenient_lines_in(library: [List<Peak>], broadcast: [Peak], min_votes: Quorum) -> List<Line> {
+  (table, sound) = (table_of(library), sound_of(broadcast))
+  var finder = finder_after(table, sound, min_votes, 2048)
+  finder.finish_block(table, [])
+  finder.tracker.close_before(sound.frames)
+  airings = contenders(into_airings(finder.tracker.closed), table, min_votes)
+  found = choose(runs_of(airings), titles_of(library), min_votes)
+  lines_of(logbook.build(found, table, sound.frames, min_votes))
+}
+
+test "among titles that overlap, no long one is logged on too little, and no jingle is lost" (
+  seed: Int,
+) {
+  // Each recording ends with a clip of one of two sounds, which are heard at once.
+  var rng = random.new(seed), library = List<List<Peak>>()
+  sounds = [tune(seed, 80), higher(tune(seed, 80))]
+  clip_votes = List.filled_by(6, _ => 8 + rng.below(12))
+  for i, votes in clip_votes {
+    own = tune(i, if rng.chance(0.5) { peaks_in_minute } else { 0 })
+      .map(peak => Peak(peak.tick(), peak.bin() + 65))  // Neither sound has these pitches.
+    library.push(own + excerpt(sounds[rng.below(2)], rng.below(40), votes, own.size))
+  }
+
+  lines = lines_in(library, sounds[0] + sounds[1], 8)
+  lenient = lenient_lines_in(library, sounds[0] + sounds[1], 8)
+  for i, recording in library {
+    if recording.size <= peaks_in_minute {
+      for line in lenient.filter(line => line.recording == i) {
+        expect lines.any(
+          now => now.recording == i and now.start <= line.start and line.end <= now.end
+        )
+      }
+    } else if clip_votes[i] < 16 {
+      expect not lines.any(line => line.recording == i)
+    }
+  }
 }
