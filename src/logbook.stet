@@ -1,5 +1,6 @@
 // Turns plays into a log, in which each second belongs to one title or is unknown.
 import printf
+import ./plays { Plays, is_jingle }
 import ./spectrum { sample_rate }
 import ./tiles { hop }
 import ./table { Table }
@@ -15,16 +16,55 @@ pub data Sighting { recording: Size, offset: Int, matches: Size }
 // The seconds start..end of the broadcast, which are unknown if nothing was heard.
 pub data Stretch { start: Size, end: Size, heard: Sighting? }
 
-pub fn build(plays: [Run], table: Table, frames: Size, quorum: Quorum) -> List<Stretch> {
+// Logs the strict plays. Doing without one play changes how the others meet, which can cost a
+// jingle a stretch that the lenient plays give it. Such a stretch is put back as it was.
+pub fn build(take found: Plays, table: Table, frames: Size, quorum: Quorum) -> List<Stretch> {
   claim is_gapless(result, if frames == 0 { 0 } else { (frames - 1) * 16 / 1000 + 1 })
-  claim every stretch in result { is_backed(stretch, plays, quorum) }
+  claim every stretch in result {
+    is_backed(stretch, (old found).strict + (old found).lenient, quorum)
+  }
 
   // No second is ever given to two stretches.
   claim every i in 0..result.size {
     every j in i + 1..result.size { result[i].end <= result[j].start }
   }
 
-  into_stretches(owners(plays, table, frames), plays, quorum)
+  // A recording of a minute or less keeps every second that the lenient plays give it.
+  spec before = (old found).lenient
+  claim every stretch in into_stretches(owners(before, table, frames), before, quorum) {
+    if stretch.heard is some(heard) and 16 * table.frames_of(heard.recording) <= 60_000 {
+      is_logged(result, heard.recording, stretch.start, stretch.end)
+    }
+  }
+
+  var owner_of = owners(found.strict, table, frames)
+  lenient_owner_of = owners(found.lenient, table, frames)
+  jingles = into_stretches(lenient_owner_of, found.lenient, quorum)
+    .filter(stretch => stretch.heard is some(heard) and is_jingle(heard.recording, table))
+
+  first_lenient = found.strict.size
+  Plays { strict, lenient } = take found
+  all = strict + lenient
+
+  // A stretch that has been put back can't be lost again, so this ends.
+  loop {
+    log = into_stretches(owner_of, all, quorum)
+    lost = jingles.filter(jingle => not includes(log, jingle))
+    if lost.is_empty() { return log }
+    for jingle in lost {
+      for second in jingle.start..jingle.end {
+        owner_of[second] = lenient_owner_of[second].map(number => first_lenient + number)
+      }
+    }
+  }
+}
+
+// Whether the log gives all of this stretch's seconds to the same recording.
+fn includes(log: [Stretch], stretch: Stretch) -> Bool {
+  around = log[log.partition_point(other => other.end <= stretch.start)]
+  around.start <= stretch.start
+    and stretch.end <= around.end
+    and around.heard?.recording == stretch.heard?.recording
 }
 
 // Whether the stretches run from 0 to `seconds`, each starting where the one before it ends.
@@ -42,6 +82,15 @@ spec fn is_backed(stretch: Stretch, plays: [Run], quorum: Int) -> Bool {
   heard.matches >= quorum and any play in plays {
     play.recording == heard.recording
       and heard.matches == agreeing(play, stretch.start, stretch.end, heard.offset)
+  }
+}
+
+spec fn is_logged(log: [Stretch], recording: Int, start: Int, end: Int) -> Bool {
+  any stretch in log {
+    stretch.start <= start
+      and end <= stretch.end
+      and stretch.heard is some(heard)
+      and heard.recording == recording
   }
 }
 

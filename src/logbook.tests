@@ -15,16 +15,18 @@ fn play(recording: Size, offset: Int, first: Size, end: Size) -> Run {
   Run { recording, votes }
 }
 
+fn all_enough(plays: [Run]) -> Plays { Plays { strict: copy plays, lenient: copy plays } }
+
 // Logs a broadcast of 100 seconds, and returns each stretch's start and recording.
 fn logged(plays: [Run], quorum: Quorum = 12) -> List<(Int, Size?)> {
-  build(plays, library(), 6250, quorum)
+  build(all_enough(plays), library(), 6250, quorum)
     .map(stretch => (Int(stretch.start), stretch.heard?.recording))
 }
 
 test "with no plays, everything is unknown" {
-  expect build([], library(), 0, 12).is_empty()
-  expect build([], library(), 3750, 12) == [Stretch { start: 0, end: 60, heard: none }]
-  expect build([], library(), 3751, 12) == [Stretch { start: 0, end: 61, heard: none }]
+  expect build(all_enough([]), library(), 0, 12).is_empty()
+  expect build(all_enough([]), library(), 3750, 12) == [Stretch { start: 0, end: 60, heard: none }]
+  expect build(all_enough([]), library(), 3751, 12) == [Stretch { start: 0, end: 61, heard: none }]
 }
 
 test "a play reaches its recording's ends only if its votes come near them" {
@@ -61,7 +63,7 @@ test "any plays give a log that covers the broadcast once" (spans: List<(u8, u8)
     play(at % 3, first, first, first + 5 + 4 * Int(length))
   })
 
-  log = build(plays, library(), 6250, 12)
+  log = build(all_enough(plays), library(), 6250, 12)
   expect log[0].start == 0 and log[log.size - 1].end == 100
   for i in 1..log.size {
     expect log[i - 1].start < log[i - 1].end and log[i - 1].end == log[i].start

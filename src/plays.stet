@@ -49,17 +49,20 @@ fn Finder.finish_block(edit self, table: Table, opening: [Peak]) {
   @tracker.add_window(runs)
 }
 
-// Returns the plays, each with at least `min_votes` votes. They can overlap, where two recordings
-// sound at once.
-pub fn Finder.plays(edit self, table: Table, titles: [Text]) -> List<Run> {
+// Each run has at least `min_votes` votes. They can overlap, where two recordings sound at once.
+// `lenient` is what `strict` would be if a long recording needed no more votes than a jingle.
+pub data Plays { strict: List<Run>, lenient: List<Run> }
+
+pub fn Finder.plays(edit self, table: Table, titles: [Text]) -> Plays {
   @finish_block(table, [])
   @tracker.close_before(@tracker.windows * window_frames)
   min_votes = @tracker.min_votes
   var airings = contenders(into_airings(@tracker.closed.take()), table, min_votes)
+  lenient = choose(runs_of(airings), titles, min_votes)
 
   // This comes after the rule on copies, so that a shared sound doesn't go to a jingle by default.
   airings.retain(airing => not falls_short(airing, table, min_votes))
-  choose(runs_of(airings), titles, min_votes)
+  Plays { strict: choose(runs_of(airings), titles, min_votes), lenient }
 }
 
 // A run that may go on, and the offset that it had in its latest window.
@@ -235,7 +238,9 @@ fn falls_short(airing: Airing, table: Table, min_votes: Quorum) -> Bool {
   not is_jingle(airing.recording, table) and airing.vote_count() < 2 * min_votes
 }
 
-fn is_jingle(recording: Size, table: Table) -> Bool { table.frames_of(recording) <= jingle_frames }
+pub fn is_jingle(recording: Size, table: Table) -> Bool {
+  table.frames_of(recording) <= jingle_frames
+}
 
 fn runs_of(take airings: List<Airing>) -> List<Run> {
   var runs = List<Run>()

@@ -9,7 +9,7 @@ fn find(
   broadcast: Sound,
   min_votes: Quorum,
   block_frames: Size = 2048,
-) -> List<Run> {
+) -> Plays {
   var finder = finder_after(table, broadcast, min_votes, block_frames)
   finder.plays(table, titles)
 }
@@ -33,7 +33,7 @@ test "the plays don't depend on where the blocks are cut" {
   (library, _) = tunes.build([Sound { peaks: song, frames: 2700, stray_bytes: 0 }])
   sound = Sound { peaks, frames: peaks[39].frame() + 1, stray_bytes: 0 }
   whole = find(library, ["song"], sound, 1, 4096)
-  expect whole.sum(run => run.votes.size) >= 31
+  expect whole.strict.sum(run => run.votes.size) >= 31
   expect find(library, ["song"], sound, 1, each(512, 1024)) == whole
 }
 
@@ -46,7 +46,7 @@ fn sound_of(broadcast: [Peak]) -> Sound {
 
 // Returns each play's recording, and the seconds of its first and last votes, in order of time.
 fn plays_in(library: [List<Peak>], broadcast: [Peak]) -> List<(Int, Int, Int)> {
-  find(table_of(library), titles_of(library), sound_of(broadcast), 12)
+  find(table_of(library), titles_of(library), sound_of(broadcast), 12).strict
     .sorted_by(run => run.first_frame())
     .map(run => (Int(run.recording), run.first_frame() * 16 / 1000, run.last_frame() * 16 / 1000))
 }
@@ -434,8 +434,8 @@ fn lenient_lines_in(library: [List<Peak>], broadcast: [Peak], min_votes: Quorum)
   finder.finish_block(table, [])
   finder.tracker.close_before(sound.frames)
   airings = contenders(into_airings(finder.tracker.closed), table, min_votes)
-  found = choose(runs_of(airings), titles_of(library), min_votes)
-  lines_of(logbook.build(found, table, sound.frames, min_votes))
+  runs = choose(runs_of(airings), titles_of(library), min_votes)
+  lines_of(logbook.build(Plays { strict: runs, lenient: [] }, table, sound.frames, min_votes))
 }
 
 test "among titles that overlap, no long one is logged on too little, and no jingle is lost" (
