@@ -465,3 +465,17 @@ test "among titles that overlap, no long one is logged on too little, and no jin
     }
   }
 }
+
+test "a play counts a part that's just like another place in its song" {
+  // The chorus comes twice, so either offset explains it. The verse tells which one was played.
+  chorus = tune(6, 21)
+  song = harbour()[..100]
+    + delayed(chorus, 600)
+    + harbour()[121..450]
+    + delayed(chorus, 2700)
+    + harbour()[471..]
+  chorus_at = each(100, 450)
+  heard = excerpt(song, chorus_at, 20, chorus_at)
+  expect counts_in([song], heard).is_empty()
+  expect counts_in([song], heard + excerpt(song, 280, 20, 280)) == [(0, 20), (0, 20)]
+}
