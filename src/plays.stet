@@ -57,12 +57,12 @@ pub fn Finder.plays(edit self, table: Table, titles: [Text]) -> Plays {
   @finish_block(table, [])
   @tracker.close_before(@tracker.windows * window_frames)
   min_votes = @tracker.min_votes
-  var airings = contenders(into_airings(@tracker.closed.take()), table, min_votes)
-  lenient = choose(runs_of(airings), titles, min_votes)
 
-  // This comes after the rule on copies, so that a shared sound doesn't go to a jingle by default.
-  airings.retain(airing => not falls_short(airing, table, min_votes))
-  Plays { strict: choose(runs_of(airings), titles, min_votes), lenient }
+  // The rule on copies comes first, so that a shared sound doesn't go to a jingle by default.
+  airings = contenders(into_airings(@tracker.closed.take()), table, min_votes)
+  lenient = choose(runs_of(airings), titles, min_votes)
+  enough = with_enough_votes(airings, @tracker.echoes, table, min_votes)
+  Plays { strict: choose(enough, titles, min_votes), lenient }
 }
 
 // A run that may go on, and the offset that it had in its latest window.
@@ -72,6 +72,7 @@ type Tracker {
   min_votes: Quorum,
   open: List<OpenRun> = [],
   closed: List<Run> = [],
+  echoes: List<Run> = [],  // The covered runs whose cover may yet fall short.
   windows: Size = 0,
 }
 
@@ -118,9 +119,12 @@ fn Tracker.close_before(edit self, frame: Int) {
   while @open[at..].find_where(open => open.run.last_frame() < frame) is some(skipped) {
     at += skipped
     var run = @open.swap_remove(at).run
-    if has_burst(run.votes, @min_votes) and not @is_covered(run) {
+    if not has_burst(run.votes, @min_votes) { continue }
+    if not @is_covered(run) {
       run.votes.shrink_to_fit()
       @closed.push(run)
+    } else if run.votes.size < 2 * @min_votes {
+      @echoes.push(run)
     }
   }
 }
@@ -231,6 +235,21 @@ fn contenders(take airings: List<Airing>, table: Table, min_votes: Quorum) -> Li
   })
 
   airings
+}
+
+// Returns the runs of the airings that don't fall short. Where a song repeats itself, a run that
+// does may be hiding an echo with the true offset, which belongs to another airing.
+fn with_enough_votes(
+  take airings: List<Airing>,
+  echoes: [Run],
+  table: Table,
+  min_votes: Quorum,
+) -> List<Run> {
+  short = runs_of(airings.filter(airing => falls_short(airing, table, min_votes)))
+  hidden = echoes.filter(echo => short.any(run => hides(run, echo)))
+  var rejoined = into_airings(runs_of(airings) + hidden)
+  rejoined.retain(airing => not falls_short(airing, table, min_votes))
+  runs_of(rejoined)
 }
 
 // Whether it has too few votes for so long a recording, which other music may be like by chance.
