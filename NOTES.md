@@ -14,7 +14,7 @@
 6. Making an index never destroys a recording, and if it fails, the old index is still there.
 7. A song that clearly plays on past the end of its shorter edit is never logged as that edit.
 8. A song that's clearly played for over 30 seconds is in the log, even when the library also has a copy or an edit of it. Rule 3 comes first, if there are so many copies that its pairs are too common.
-9. A recording of over a minute is never logged on fewer than twice `--min-matches` in the whole play. This comes before rules 4 and 8.
+9. A recording of over a minute is never logged on fewer than twice `--min-matches` in the whole play. A play with fewer wasn't "clearly" played, in rules 4 and 8.
 10. Rule 9 never costs a jingle or an announcement of a minute or less its place in the log.
 
 ## Other rules
@@ -28,6 +28,7 @@
 - If a song is held twice and as an edit too, a play that goes beyond the edit rules the edit out, and steps 2 to 4 decide between the copies.
 - A song that parts from its edit just before 30 seconds, and is faded with too few matches of its own, is unknown unless step 2 applies.
 - If a song and its edit both qualify at step 1, as when the song is a poorer copy, the song is logged. An edit here is a recording that's over a second shorter, lines up inside the song and shares a quarter of its matches with it.
+- If doing without a play that falls short would cost a jingle some of its seconds, the jingle keeps its line as it was, even if that leaves it in two parts.
 - A recording's matches before and after a shared sound are added together. The shared sound reaches only as far as a quarter of the matches are shared, so a stray match doesn't lengthen it.
 - "First by name" compares titles byte by byte, so `Reef` comes before `Reef short`, and capitals before small letters.
 - A recording that's an exact loop, and is played twice with no gap, may have its plays divided at the wrong place.

@@ -29,9 +29,9 @@ These figures are for made-up libraries, with 200 announcements and a copy or an
 | Job | Four cores | One core |
 |-|-|-|
 | Index 2,000 songs at 8,000 Hz mono | 2.4 s, 114 MB | 9.1 s, 110 MB |
-| Log a day of them | 0.8 s, 97 MB | 2.9 s, 87 MB |
+| Log a day of them | 0.8 s, 100 MB | 2.9 s, 95 MB |
 | Index 300 songs at 44,100 Hz stereo | 1.4 s, 29 MB | 4.9 s, 23 MB |
-| Log a day of them | 1.8 s, 45 MB | 6.8 s, 35 MB |
+| Log a day of them | 1.8 s, 52 MB | 6.8 s, 47 MB |
 
 ## Recordings of over a minute
 
@@ -39,7 +39,7 @@ Other music can match a few seconds of a song by chance. So a play of a recordin
 
 The whole play counts: its parts on each side of an announcement, and those that come back at the same offset after it's drowned out. Each stretch still needs only `--min-matches`. A play that falls short isn't logged. Its seconds go to another title that's sounding then, as if uninterrupted, or else are unknown. The four steps below come first, and a shared sound that they leave unknown stays unknown.
 
-**Sound can't tell a chance likeness from a very brief play.** A few seconds of a song may go unlogged, and a long likeness may still be named.
+**Sound can't tell a chance likeness from a very brief play.** A few seconds of a song may go unlogged, and a long likeness may still be named. Against the 2,000 made-up songs, 4,000 outside songs got one wrong title, with 40 matches in 48 seconds.
 
 ## Songs that are held twice
 
@@ -58,6 +58,7 @@ Where several qualify at one step, the most matches wins, and then the first by 
 
 - The log's stretches never overlap, and they cover every second of the broadcast. Measuring its length is only tested.
 - A stretch has a title only if it holds at least `--min-matches` of that recording's matches, all within 16 ms of one offset. Finding the matches and printing the log are only tested.
+- A recording of a minute or less keeps every second that it would get if no play fell short. That's checked on every run, and a stretch that would be lost is put back. Finding the plays to compare with is only tested.
 - `log` changes no file. `index` saves only to a path that has passed its check for other kinds of file. That check is only tested.
 
 ## What's only tested
@@ -65,8 +66,9 @@ Where several qualify at one step, the most matches wins, and then the first by 
 - The resampling, the Fourier transform, the search for peaks, the hashing, the hash table and the vote each agree exactly with a plain version. That includes leaving out the pairs that are too common.
 - The answers don't depend on the number of cores, or on whether the sound comes from a file or a pipe.
 - The choice among a song's copies and edits agrees with a plain model of the four steps above.
+- A play of a recording of over a minute is logged only with twice `--min-matches`. That agrees with a plain model of the rule, on plays of up to three parts.
 - A damaged index is refused, by a checksum and other checks on every load. A failed save leaves the old index.
-- What was played is logged, and nothing else is. test/hour.stet checks that for an hour with hiss, crossfades, announcements over songs and songs that are held twice, and slow/day.stet for a day with the larger library above. **slow/cd_day.stet, the day at 44,100 Hz, fails:** five seconds of a song that isn't in the library get just 16 matches with one that has the same key and tempo, and are logged as it. With hiss louder than the quieter songs, many plays were partly or wholly unknown, but no title was wrong. test/day.sh runs a day of CD-quality stereo.
+- What was played is logged, and nothing else is. test/hour.stet checks that for an hour with hiss, crossfades, announcements over songs and songs that are held twice, slow/day.stet for a day with the larger library above, and slow/cd_day.stet for the day at 44,100 Hz. With hiss louder than the quieter songs, many plays were partly or wholly unknown, but no title was wrong. test/day.sh runs a day of CD-quality stereo.
 
 **All of the test sound is synthetic.** The program hasn't heard a real broadcast, so compare its first logs with what was played.
 
