@@ -12,7 +12,7 @@ fn library() -> Table {
 fn play(recording: Size, offset: Int, first: Size, end: Size) -> Run {
   votes =
     List.filled_by((end - first) / 5, i => Vote { peak: Peak(8 * (first + 5 * i), 50), offset })
-  Run { recording, votes }
+  Run(recording, votes)
 }
 
 fn all_enough(plays: [Run]) -> Plays { Plays { strict: copy plays, lenient: copy plays } }
@@ -51,8 +51,7 @@ test "a shorter play interrupts a longer one, whose parts each need enough votes
 }
 
 test "votes that don't agree on one offset aren't enough" {
-  var scattered = play(0, 0, 0, 150)
-  for i, edit vote in scattered.votes { vote.offset = i / 3 }
+  scattered = Run(0, List.filled_by(30, i => Vote { peak: Peak(40 * i, 50), offset: i / 3 }))
   expect logged([scattered], 9) == [(0, 0), (3, none)]
   expect logged([scattered], 10) == [(0, none)]
 }

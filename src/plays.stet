@@ -89,11 +89,13 @@ fn Tracker.add(edit self, take runs: List<Run>) {
   // The strongest goes first, so that a stray run beside it can't take its place.
   runs.sort_by_int(run => -run.votes.size)
   for run in take runs {
+    invariant every key, at in waiting { at < @open.size and @open[at].run.recording == key.0 }
+
     offset = median_offset(run.votes)
     if @continued_by(run, offset, waiting) is some(at) {
       edit open = @open[at]
       _ = waiting.swap_remove((run.recording, open.offset))
-      open.run.votes.append(run.votes)
+      open.run.append(run)
       open.offset = offset
     } else {
       @open.push(OpenRun { run, offset })
@@ -102,10 +104,16 @@ fn Tracker.add(edit self, take runs: List<Run>) {
 }
 
 fn Tracker.continued_by(self, run: Run, offset: Int, waiting: Map<(Size, Int), Size>) -> Size? {
+  claim if result is some(at) {
+    at < @open.size
+      and @open[at].run.last_frame() < run.first_frame()
+      and any near: Int { waiting.get((run.recording, near)) == at }
+  }
+
   for distance in 0..=max_drift {
     for near in [offset - distance, offset + distance] {
       at = waiting.get((run.recording, near)) else continue
-      if run.first_frame() - @open[at].run.last_frame() <= max_quiet_frames { return at }
+      if 0 < run.first_frame() - @open[at].run.last_frame() <= max_quiet_frames { return at }
     }
   }
 
@@ -121,7 +129,7 @@ fn Tracker.close_before(edit self, frame: Int) {
     var run = @open.swap_remove(at).run
     if not has_burst(run.votes, @min_votes) { continue }
     if not @is_covered(run) {
-      run.votes.shrink_to_fit()
+      run.shrink_to_fit()
       @closed.push(run)
     } else if run.votes.size < 2 * @min_votes {
       @echoes.push(run)
@@ -393,5 +401,5 @@ fn parts_outside(run: Run, other: Run, min_votes: Quorum) -> List<Run> {
   after = run.votes_between(other.last_frame() + 1, run.last_frame() + 1)
   [before, after]
     .filter(part => has_burst(part, min_votes))
-    .map(part => Run { recording: run.recording, votes: copy part })
+    .map(part => Run(run.recording, copy part))
 }

@@ -117,13 +117,11 @@ test "votes that only gather slowly make no play" {
 
 // Has a vote in every tenth frame of first..end.
 fn steady(recording: Size, first: Size, end: Size) -> Run {
-  Run {
-    recording,
-    votes: List.filled_by((end - first) / 10, i => Vote {
-      peak: Peak(8 * (first + 10 * i), 50),
-      offset: first,
-    }),
-  }
+  votes = List.filled_by((end - first) / 10, i => {
+    Vote { peak: Peak(8 * (first + 10 * i), 50), offset: first }
+  })
+
+  Run(recording, votes)
 }
 
 test "an echo across two plays of its recording isn't stored" {

@@ -11,8 +11,32 @@ pub type Quorum = Int where it >= 1, "has to be at least 1"
 // which the recording would have started.
 pub data Vote { peak: Peak, offset: Int }
 
-// Votes for one recording at nearly the same offset. They're in order, and no peak votes twice.
-pub data Run { recording: Size, votes: List<Vote> } where votes.size > 0
+// Votes for one recording at nearly the same offset.
+pub type Run { pub readonly recording: Size, pub readonly votes: List<Vote> } where votes.size > 0
+  // They're in order, and no peak votes twice.
+  claim is_in_order(@votes)
+
+pub Run is Equal
+
+pub spec fn is_in_order(votes: [Vote]) -> Bool {
+  every j in 0..votes.size {
+    every i in 0..j { votes[i].peak < votes[j].peak }
+  }
+}
+
+pub fn Run.new(recording: Size, take votes: List<Vote>) -> Run {
+  proved require is_in_order(votes)
+
+  Run { recording, votes }
+}
+
+pub fn Run.append(edit self, take later: Run) {
+  proved require later.recording == @recording and @last_frame() < later.first_frame()
+
+  @votes.append(later.votes)
+}
+
+pub fn Run.shrink_to_fit(edit self) { @votes.shrink_to_fit() }
 
 pub fn Run.first_frame(self) -> Size { @votes[0].peak.frame() }
 pub fn Run.last_frame(self) -> Size { @votes[@votes.size - 1].peak.frame() }
@@ -120,14 +144,14 @@ fn run_of(matches: [Match], peaks: [Peak]) -> Run {
   })
 
   numbers.sort_ints(edit ranked)
-  ranked.dedup_by(rank => rank >> 40)
-  votes = ranked.map(rank => {
+  var votes = List<Vote>()
+  votes.reserve(ranked.size)
+  for rank in ranked {
+    peak = peaks[rank >> 40]
+    if votes.last() is some(last) and peak <= last.peak { continue }
     distance = (rank & ((1 << 40) - 1)) / 2
-    Vote {
-      peak: peaks[rank >> 40],
-      offset: middle + if rank & 1 == 1 { distance } else { -distance },
-    }
-  })
+    votes.push(Vote { peak, offset: middle + if rank & 1 == 1 { distance } else { -distance } })
+  }
 
   Run { recording: matches[0].recording, votes }
 }

@@ -81,7 +81,7 @@ test "a match can be supported by ones that lack support themselves" { expect_pl
 
 // Sorts every hit, as the first version did with those that it kept.
 fn plain_runs(table: Table, peaks: [Peak], window: Size) -> List<Run> {
-  var found = List<(Size, Vote)>(), runs = List<Run>()
+  var found = List<(Size, Vote)>(), chains = List<(Size, List<Vote>)>()
   for first, peak in peaks {
     if peak.frame() / 512 != window { continue }
     plain.each_hash(
@@ -105,17 +105,17 @@ fn plain_runs(table: Table, peaks: [Peak], window: Size) -> List<Run> {
   found.sort_by(((recording, vote)) => (recording, vote.offset))
   for i, (recording, vote) in found {
     if i > 0 and found[i - 1].0 == recording and vote.offset <= found[i - 1].1.offset + 1 {
-      runs[runs.size - 1].votes.push(vote)
+      chains[chains.size - 1].1.push(vote)
     } else {
-      runs.push(Run { recording, votes: [vote] })
+      chains.push((recording, [vote]))
     }
   }
 
-  runs.map(run => {
-    middle = median_offset(run.votes)
-    var kept = run.votes.sorted_by(vote => (vote.peak, (vote.offset - middle).abs()))
+  chains.map(((recording, votes)) => {
+    middle = median_offset(votes)
+    var kept = votes.sorted_by(vote => (vote.peak, (vote.offset - middle).abs()))
     kept.dedup_by(vote => vote.peak)
-    Run { recording: run.recording, votes: kept }
+    Run(recording, kept)
   })
 }
 
@@ -176,4 +176,9 @@ test "of a peak's two matches that are as near to the middle, the lower is kept"
   library = library_of(paired(steady + [(399, 60, 60), (401, 60, 60)]))
   [run] = runs_in(library, paired(steady + [(400, 60, 60)]), 0) else panic("there's one run")
   expect run.votes.map(vote => vote.offset) == [0, 0, 0, 0, 0, -1]
+}
+
+test "a peak that's listed twice still votes once" {
+  song = tune(1, 30)
+  expect summary(runs_in(table_of([song]), (song + song).sorted(), 0)) == [(0, 0, 29)]
 }
