@@ -58,9 +58,18 @@ pub spec fn hash_in(peaks: [Peak], first: Int, slots: Int, slot: Int) -> Int {
 }
 
 // Whether this is the hash of a pair that begins with `first`, and ends with one of the peaks.
-pub spec fn begins_pair(first: Peak, peaks: [Peak], hash: Int) -> Bool {
+spec fn begins_pair(first: Peak, peaks: [Peak], hash: Int) -> Bool {
   any second in peaks {
     are_paired(first, second) and hash == pair_hash(first, second)
+  }
+}
+
+pub spec fn are_real<partners>(hashes: [Hashes<partners>], peaks: [Peak], count: Int) -> Bool {
+  count <= min(peaks.size, lanes * hashes.size) and every i in 0..count {
+    every slot in 0..partners {
+      hash = hashes[i / lanes][slot][i % lanes]
+      hash == missing or begins_pair(peaks[i], peaks, hash)
+    }
   }
 }
 
@@ -90,12 +99,7 @@ pub simd fn hash_all<partners>(peaks: [Peak], count: Size, edit hashes: List<Has
   }
 
   // Whatever their order, no hash is made up.
-  claim every i in 0..count {
-    every slot in 0..partners {
-      hash = hashes[i / lanes][slot][i % lanes]
-      hash == missing or begins_pair(peaks[i], peaks, hash)
-    }
-  }
+  claim are_real<partners>(hashes, peaks, count)
 
   keys = keys_of(peaks, count)
   spec near = peaks[..keys.size - 2 * lanes]

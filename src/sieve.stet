@@ -25,9 +25,49 @@ const pieces_ahead = 24  // How early the table's memory is asked for.
 pub fn diagonal_of(hit: u64) -> Int { Int(hit >> 16) - window_frames }
 pub fn peak_of(hit: u64) -> Size { Int(hit & 0xffff) }
 
+// Whether a pair that begins with `first`, and ends with one of the peaks, is in the library there.
+pub spec fn is_found(table: Table, peaks: [Peak], first: Peak, position: Int) -> Bool {
+  opaque
+  any second in peaks {
+    pairs.are_paired(first, second) and table.holds(pairs.pair_hash(first, second), position)
+  }
+}
+
+pub spec fn is_real(table: Table, peaks: [Peak], count: Int, hit: u64) -> Bool {
+  peak_of(hit) < min(count, peaks.size) and {
+    first = peaks[peak_of(hit)]
+    is_found(table, peaks, first, diagonal_of(hit) + first.frame() % window_frames)
+  }
+}
+
 // A pair's bucket. An entry less `base` is its diagonal. Peaks keep their distance, so a window has
 // under a thousand.
 data Lookup { start: u32, end: u32, base: u32, peak: u16, frame: u16 }
+
+// Whether each of the bucket's entries that gives a position in the library is a real hit.
+spec fn Lookup.is_real(self, table: Table, peaks: [Peak], count: Int) -> Bool {
+  @peak < min(count, peaks.size)
+    and @frame == peaks[@peak].frame() % window_frames
+    and @start <= @end <= table.entries.size
+    and every at in @start..@end {
+      position = table.entries[at] -% @base +% @frame
+      if position < table.frames() { is_found(table, peaks, peaks[@peak], position) }
+    }
+}
+
+// Whether the hit comes from an entry in the bucket.
+spec fn Lookup.gives(self, entries: [u32], frames: u32, hit: u64) -> Bool {
+  peak_of(hit) == @peak and any at in @start..min(@end, entries.size) {
+    position = entries[at] -% @base +% @frame
+    position < frames and diagonal_of(hit) + @frame == position
+  }
+}
+
+spec fn are_from(hits: [u64], lookups: [Lookup], entries: [u32], frames: u32) -> Bool {
+  every hit in hits {
+    any lookup in lookups { lookup.gives(entries, frames, hit) }
+  }
+}
 
 // All but `hits` is only room to work in. The buckets are read in pieces of 16 entries, which can
 // run on into the next bucket. Piece i begins at entry starts[i], and is for lookups[owners[i]].
@@ -46,8 +86,11 @@ pub fn Sieve.new() -> Sieve { Sieve {} }
 // Looks up the pairs that begin with the first `count` peaks. Afterward `hits` is in order, and has
 // every hit that has enough support, or gives it to another.
 pub fn Sieve.look_up(edit self, table: Table, peaks: [Peak], count: Size) {
+  // No hit is made up.
+  claim every hit in @hits { is_real(table, peaks, count, hit) }
+
   pairs.hash_all(peaks, count, edit @hashes)
-  find_buckets(table, peaks[..count], @hashes, edit @lookups)
+  find_buckets(table, peaks, count, @hashes, edit @lookups)
   pieces = cut_into_pieces(@lookups, edit @starts, edit @owners)
   if table.entries.size >= lanes {
     @sift(table.entries, pieces, table.frames())
@@ -55,10 +98,14 @@ pub fn Sieve.look_up(edit self, table: Table, peaks: [Peak], count: Size) {
     @sift(table.entries + List.filled(lanes, u32(0)), pieces, table.frames())
   }
 
+  prove every hit in @hits { is_real(table, peaks, count, hit) }
   numbers.sort_u64s(edit @hits)
 }
 
 fn Sieve.sift(edit self, entries: [u32], pieces: Size, frames: u32) {
+  proved require are_pieces(@starts, @owners, pieces, @lookups) and entries.size >= lanes
+  claim are_from(@hits, @lookups, entries, frames)
+
   // With several cells for each hit, few are crowded by chance. Cell c is at c + 1, so that the
   // first and the last can have each other as neighbors.
   cells = min(1 << u64(3 * lanes * pieces).bit_width(), max_cells)
@@ -71,30 +118,72 @@ fn Sieve.sift(edit self, entries: [u32], pieces: Size, frames: u32) {
   @crowded.grow_to((2 * pieces).round_up(8), 0)
   mark_crowded(entries, @starts[..pieces], @owners[..pieces], @lookups, @cells, edit @crowded)
 
-  @hits.clear()
-  for word in 0..@crowded.size / 8 {
-    var bits = @crowded.load_le64(8 * word)
+  collect_hits(
+    entries,
+    frames,
+    @starts[..pieces],
+    @owners[..pieces],
+    @lookups,
+    @crowded,
+    edit @hits,
+  )
+}
+
+// Keeps the marked entries that are in their bucket, and have its tag.
+fn collect_hits(
+  entries: [u32],
+  frames: u32,
+  starts: [u32],
+  owners: [u32],
+  lookups: [Lookup],
+  crowded: [u8],
+  edit hits: List<u64>,
+) {
+  proved require are_pieces(starts, owners, starts.size, lookups) and entries.size >= lanes
+  claim are_from(hits, lookups, entries, frames)
+
+  hits.clear()
+  for word in 0..crowded.size / 8 {
+    invariant are_from(hits, lookups, entries, frames)
+
+    var bits = crowded.load_le64(8 * word)
     while bits != 0 {
+      invariant are_from(hits, lookups, entries, frames)
+
       place = 64 * word + masks.first_set_bit(bits)
       bits = masks.clear_first_set_bit(bits)
-      (start, lookup) = (@starts[place / lanes], @lookups[@owners[place / lanes]])
+      (start, lookup) = (starts[place / lanes], lookups[owners[place / lanes]])
       at = readable(start, entries) + place % lanes
       position = entries[at] -% lookup.base +% lookup.frame
       if (start <= at) & (at < lookup.end) & (position < frames) {
-        @hits.push((u64(Int(position) + window_frames - lookup.frame) << 16) | lookup.peak)
+        hits.push(hit_of(position, lookup))
+        prove lookup.gives(entries, frames, hits[hits.size - 1])
       }
     }
   }
 }
 
+inline fn hit_of(position: u32, lookup: Lookup) -> u64 {
+  claim peak_of(result) == lookup.peak and diagonal_of(result) == Int(position) - lookup.frame
+
+  (u64(Int(position) + window_frames - lookup.frame) << 16) | lookup.peak
+}
+
 fn find_buckets(
   table: Table,
   peaks: [Peak],
+  count: Size,
   hashes: [Hashes<sought_partners>],
   edit lookups: List<Lookup>,
 ) {
+  proved require pairs.are_real<sought_partners>(hashes, peaks, count)
+  claim every lookup in lookups { lookup.is_real(table, peaks, count) }
+  claim lookups.size <= sought_partners << 16
+
   lookups.clear()
-  for peak, anchor in peaks {
+  for peak, anchor in peaks[..count] {
+    invariant lookups.size <= sought_partners * min(peak, 1 << 16)
+
     frame = u16(anchor.frame() % window_frames)
     for row in hashes[peak / lanes] {
       bucket = table.bucket_for(Hash.of(row[peak % lanes]) else break)
@@ -109,8 +198,17 @@ fn find_buckets(
   }
 }
 
+spec fn are_pieces(starts: [u32], owners: [u32], count: Int, lookups: [Lookup]) -> Bool {
+  count <= min(starts.size, owners.size) and every piece in 0..count {
+    owners[piece] < lookups.size and lookups[owners[piece]].start <= starts[piece]
+  }
+}
+
 // Returns how many pieces there are. The lists may be longer.
 simd fn cut_into_pieces(lookups: [Lookup], edit starts: List<u32>, edit owners: List<u32>) -> Size {
+  proved require lookups.size < 1 << 32 and every lookup in lookups { lookup.start <= lookup.end }
+  claim are_pieces(starts, owners, result, lookups)
+
   room = lookups.sum(lookup => Int(lookup.end - lookup.start)) / lanes + lookups.size + lanes
   starts.grow_to(room, 0)
   owners.grow_to(room, 0)

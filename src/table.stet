@@ -16,6 +16,31 @@ pub type Table {
   pub readonly entries: List<u32>,
   tag_bits: TagBits,
 }
+  claim @boundaries.size > 0 and @tag_bits == tag_bits_for(@boundaries[@boundaries.size - 1])
+  claim @starts.is_sorted() and every start in @starts { start <= @entries.size }
+
+// Whether a table with these lists says that a pair with this hash begins at this position.
+pub spec fn lists_hold(
+  starts: [u32],
+  entries: [u32],
+  frames: u32,
+  hash: Int,
+  position: Int,
+) -> Bool {
+  tag_bits = tag_bits_for(frames)
+  some(bits) = Hash.of(hash) else return false
+  number = bits >> tag_bits
+  0 <= position < frames
+    and number + 1 < starts.size
+    and any at in starts[number]..starts[number + 1] {
+      at < entries.size and entries[at] -% tag_of(bits, tag_bits) == position
+    }
+}
+
+pub spec fn Table.holds(self, hash: Int, position: Int) -> Bool {
+  opaque
+  lists_hold(@starts, @entries, @boundaries[@boundaries.size - 1], hash, position)
+}
 
 // Makes a table from lists that were saved. Returns none if a lookup could lead outside it.
 pub fn from_parts(
@@ -54,6 +79,12 @@ pub fn Table.frames_of(self, recording: Size) -> Size {
 pub data Bucket { start: u32, end: u32, tag: u32 }
 
 pub inline fn Table.bucket_for(self, hash: Hash) -> Bucket {
+  claim result.start <= result.end <= @entries.size
+  claim every at in result.start..result.end {
+    position = @entries[at] -% result.tag
+    if position < @frames() { @holds(hash, position) }
+  }
+
   number = hash >> @tag_bits
   Bucket { start: @starts[number], end: @starts[number + 1], tag: tag_of(hash, @tag_bits) }
 }
