@@ -33,8 +33,8 @@ pub spec fn is_found(table: Table, peaks: [Peak], first: Peak, position: Int) ->
   }
 }
 
-pub spec fn is_real(table: Table, peaks: [Peak], count: Int, hit: u64) -> Bool {
-  peak_of(hit) < min(count, peaks.size) and {
+pub spec fn is_real_hit(table: Table, peaks: [Peak], hit: u64) -> Bool {
+  peak_of(hit) < peaks.size and {
     first = peaks[peak_of(hit)]
     is_found(table, peaks, first, diagonal_of(hit) + first.frame() % window_frames)
   }
@@ -45,8 +45,8 @@ pub spec fn is_real(table: Table, peaks: [Peak], count: Int, hit: u64) -> Bool {
 data Lookup { start: u32, end: u32, base: u32, peak: u16, frame: u16 }
 
 // Whether each of the bucket's entries that gives a position in the library is a real hit.
-spec fn Lookup.is_real(self, table: Table, peaks: [Peak], count: Int) -> Bool {
-  @peak < min(count, peaks.size)
+spec fn Lookup.is_real(self, table: Table, peaks: [Peak]) -> Bool {
+  @peak < peaks.size
     and @frame == peaks[@peak].frame() % window_frames
     and @start <= @end <= table.entries.size
     and every at in @start..@end {
@@ -87,7 +87,7 @@ pub fn Sieve.new() -> Sieve { Sieve {} }
 // every hit that has enough support, or gives it to another.
 pub fn Sieve.look_up(edit self, table: Table, peaks: [Peak], count: Size) {
   // No hit is made up.
-  claim every hit in @hits { is_real(table, peaks, count, hit) }
+  claim every hit in @hits { is_real_hit(table, peaks, hit) }
 
   pairs.hash_all(peaks, count, edit @hashes)
   find_buckets(table, peaks, count, @hashes, edit @lookups)
@@ -98,7 +98,7 @@ pub fn Sieve.look_up(edit self, table: Table, peaks: [Peak], count: Size) {
     @sift(table.entries + List.filled(lanes, u32(0)), pieces, table.frames())
   }
 
-  prove every hit in @hits { is_real(table, peaks, count, hit) }
+  prove every hit in @hits { is_real_hit(table, peaks, hit) }
   numbers.sort_u64s(edit @hits)
 }
 
@@ -177,7 +177,7 @@ fn find_buckets(
   edit lookups: List<Lookup>,
 ) {
   proved require pairs.are_real<sought_partners>(hashes, peaks, count)
-  claim every lookup in lookups { lookup.is_real(table, peaks, count) }
+  claim every lookup in lookups { lookup.is_real(table, peaks) }
   claim lookups.size <= sought_partners << 16
 
   lookups.clear()

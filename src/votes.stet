@@ -1,7 +1,7 @@
 // Looks up a few seconds of the broadcast, and keeps the matches that agree on timing.
 import sorted/numbers
 import ./peaks { Peak }
-import ./sieve { Sieve, diagonal_of, min_support, peak_of, window_frames }
+import ./sieve { Sieve, diagonal_of, is_found, is_real_hit, min_support, peak_of, window_frames }
 import ./table { Table }
 
 // How many votes a title needs.
@@ -10,6 +10,36 @@ pub type Quorum = Int where it >= 1, "has to be at least 1"
 // A peak of the broadcast that began a matching pair. `offset` is the frame of the broadcast at
 // which the recording would have started.
 pub data Vote { peak: Peak, offset: Int }
+
+// Whether a pair of the broadcast's peaks begins with this one, and the table has that very pair in
+// the recording, at the frame that the offset gives.
+pub spec fn Vote.is_real(self, recording: Int, table: Table, peaks: [Peak]) -> Bool {
+  opaque
+  if not (0 <= recording < table.boundaries.size - 1) { return false }
+  position = table.boundaries[recording] + @peak.frame() - @offset
+  table.boundaries[recording] <= position < table.boundaries[recording + 1]
+    and peaks.has(@peak)
+    and is_found(table, peaks, @peak, position)
+}
+
+pub spec fn Run.is_real(self, table: Table, peaks: [Peak]) -> Bool {
+  every vote in @votes { vote.is_real(@recording, table, peaks) }
+}
+
+pub spec fn are_real(runs: [Run], table: Table, peaks: [Peak]) -> Bool {
+  every run in runs { run.is_real(table, peaks) }
+}
+
+pub proof fn stay_real(runs: [Run], table: Table, peaks: [Peak], more: [Peak]) {
+  require are_real(runs, table, peaks), every peak in peaks { more.has(peak) }
+  claim are_real(runs, table, more)
+
+  prove every run in runs {
+    every vote in run.votes { vote.is_real(run.recording, table, more) }
+  } by {
+    prove vote.is_real(run.recording, table, peaks)
+  }
+}
 
 // Votes for one recording at nearly the same offset.
 pub type Run { pub readonly recording: Size, pub readonly votes: List<Vote> } where votes.size > 0
@@ -57,6 +87,8 @@ pub fn median_offset(votes: [Vote]) -> Int {
 // Returns the runs in one window, in order of recording and then of offset. `peaks` has to go
 // on past the window, since a pair may end later.
 pub fn runs_in_window(table: Table, peaks: [Peak], window: Size, edit sieve: Sieve) -> List<Run> {
+  claim are_real(result, table, peaks)
+
   start = window * window_frames
   from_window = peaks[peaks.partition_point(peak => peak.frame() < start)..]
   count = from_window.partition_point(peak => peak.frame() < start + window_frames)
@@ -64,27 +96,16 @@ pub fn runs_in_window(table: Table, peaks: [Peak], window: Size, edit sieve: Sie
 
   var runs = List<Run>(), matches = List<Match>()
   each_chain(sieve.hits, chain => {
-    matches.clear()
-    var recording: Size = 0, first = 0, end = 0
-    for hit in reverse chain {
-      peak = from_window[peak_of(hit)]
-      position = diagonal_of(hit) + peak.frame() - start
-      if not (first <= position < end) {
-        recording = table.recording_at(u32(position))
-        (first, end) = (Int(table.boundaries[recording]), Int(table.boundaries[recording + 1]))
-      }
+    invariant are_real(runs, table, from_window)
 
-      matches.push(Match {
-        recording,
-        peak: peak_of(hit),
-        offset: start + first - diagonal_of(hit),
-      })
-    }
+    into_matches(chain, table, from_window, edit matches)
 
     // A chain is nearly always in one recording, but it can cross into another.
-    if matches.any(found => found.recording != recording) {
+    if matches.any(found => found.recording != matches[0].recording) {
       matches.sort_by_int(found => found.recording)
       for part in matches.chunks_by(found => found.recording) {
+        invariant are_real(runs, table, from_window)
+
         add_runs(edit runs, part, from_window)
       }
     } else {
@@ -92,12 +113,56 @@ pub fn runs_in_window(table: Table, peaks: [Peak], window: Size, edit sieve: Sie
     }
   })
 
+  proof stay_real(runs, table, from_window, peaks)
   runs.sort_by_int(run => run.recording)
   runs
 }
 
 // `peak` is a number in the window.
 data Match { recording: Size, peak: Size, offset: Int }
+
+spec fn Match.is_real(self, table: Table, peaks: [Peak]) -> Bool {
+  @peak < peaks.size
+    and Vote { peak: peaks[@peak], offset: @offset }.is_real(@recording, table, peaks)
+}
+
+spec fn are_for_one(matches: [Match]) -> Bool {
+  every found in matches { found.recording == matches[0].recording }
+}
+
+spec fn Run.is_from(self, matches: [Match], peaks: [Peak]) -> Bool {
+  every vote in @votes {
+    any found in matches {
+      found.recording == @recording
+        and peaks.get(found.peak) == vote.peak
+        and found.offset == vote.offset
+    }
+  }
+}
+
+inline fn into_matches(hits: [u64], table: Table, peaks: [Peak], edit matches: List<Match>) {
+  proved require every hit in hits { is_real_hit(table, peaks, hit) }
+  claim every found in matches { found.is_real(table, peaks) }
+
+  matches.clear()
+  var recording: Size = 0, first = 0, end = 0
+  for hit in reverse hits {
+    invariant first == end
+      or (recording + 1 < table.boundaries.size
+        and first == table.boundaries[recording]
+        and end == table.boundaries[recording + 1])
+
+    frame = peaks[peak_of(hit)].frame()
+    position = diagonal_of(hit) + frame % window_frames
+    if not (first <= position < end) {
+      recording = table.recording_at(u32(position))
+      (first, end) = (Int(table.boundaries[recording]), Int(table.boundaries[recording + 1]))
+    }
+
+    matches.push(Match { recording, peak: peak_of(hit), offset: frame - (position - first) })
+    prove matches[matches.size - 1].is_real(table, peaks)
+  }
+}
 
 // Calls `visit` with each stretch of hits on adjacent diagonals in which some may have enough
 // support, from the last to the first. So within a recording, their offsets rise.
@@ -118,6 +183,9 @@ inline fn each_chain(hits: [u64], visit: fn([u64])) {
 
 // The matches are for one recording, in order of offset.
 fn add_runs(edit runs: List<Run>, matches: [Match], peaks: [Peak]) {
+  proved require are_for_one(matches)
+  claim every run in runs { (old runs).has(run) or run.is_from(matches, peaks) }
+
   var start: Size = 0, low: Size = 0, high: Size = 0
   for at, found in matches {
     while matches[low].offset < found.offset - 1 { low += 1 }
@@ -137,21 +205,31 @@ fn add_runs(edit runs: List<Run>, matches: [Match], peaks: [Peak]) {
 // The pairs of one peak tend to match together, so they count as one piece of evidence. The match
 // that's nearest to the middle offset is kept, and of two as near, the lower.
 fn run_of(matches: [Match], peaks: [Peak]) -> Run {
-  middle = matches[matches.size / 2].offset
-  var ranked = matches.map(found => {
-    distance = found.offset - middle
-    (found.peak << 40) | (2 * distance.abs() + Int(distance > 0))
-  })
+  proved require are_for_one(matches)
+  claim result.is_from(matches, peaks)
 
+  middle = matches[matches.size / 2].offset
+  var ranked = matches.map(found => rank_of(found.peak, found.offset - middle))
   numbers.sort_ints(edit ranked)
   var votes = List<Vote>()
   votes.reserve(ranked.size)
   for rank in ranked {
-    peak = peaks[rank >> 40]
+    peak = peaks[rank >> 32]
     if votes.last() is some(last) and peak <= last.peak { continue }
-    distance = (rank & ((1 << 40) - 1)) / 2
-    votes.push(Vote { peak, offset: middle + if rank & 1 == 1 { distance } else { -distance } })
+    votes.push(Vote { peak, offset: middle + distance_in(rank) })
   }
 
   Run { recording: matches[0].recording, votes }
+}
+
+// Ranks sort by peak, and then by distance from the middle.
+inline fn rank_of(peak: Size, distance: Int) -> Int {
+  claim result >> 32 == peak and distance_in(result) == distance
+
+  (peak << 32) + u32(2 * distance.abs() + Int(distance > 0))
+}
+
+inline fn distance_in(rank: Int) -> Int {
+  distance = Int(u32.wrap(rank)) / 2
+  if rank & 1 == 1 { distance } else { -distance }
 }
