@@ -112,7 +112,7 @@ fn print_log(broadcast: cli.FileOrDash, options: LogOptions) {
   name = if broadcast.file() is some(file) { file.text() } else { "standard input" }
   var (finder, length) = Listener(format).fold(
     broadcast.path(),
-    Finder(options.min_matches),
+    Finder(library.table, options.min_matches),
     (block, take peaks) => plays.survey(library.table, block, peaks),
     (edit so_far, take survey) => so_far.add(library.table, survey),
   )

@@ -4,7 +4,7 @@ import ./pairs
 import ./peaks { Peak }
 import ./sieve { Sieve, window_frames }
 import ./table { Table }
-import ./votes { Quorum, Run, Vote, median_offset }
+import ./votes { Quorum, Run, Vote, are_real, median_offset }
 
 const max_quiet_frames = 625  // A play ends after ten seconds with no vote.
 const max_drift = 2           // In frames from one window to the next, as two clocks never agree.
@@ -15,10 +15,19 @@ const jingle_frames = 3750    // A recording of over 60 seconds needs twice the 
 
 // The runs in each window of a block but the last, whose pairs can end in the next block. That one
 // is left until its `closing` peaks can be joined to the next block's `opening` ones.
-pub data Survey { opening: List<Peak>, runs: List<List<Run>>, closing: List<Peak> }
+pub type Survey {
+  opening: List<Peak>,
+  runs: List<List<Run>>,
+  closing: List<Peak>,
+  table: ProofOnly<Table>,
+  peaks: ProofOnly<List<Peak>>,
+}
+  claim every runs in @runs { are_real(runs, @table, @peaks) }
+  claim every peak in @opening + @closing { @peaks.has(peak) }
 
 pub fn survey(table: Table, block: Block, peaks: [Peak]) -> Survey {
   require block.first_frame % window_frames == 0, block.frames > 0
+  claim identical(result.table, table) and result.peaks == peaks
 
   first = block.first_frame / window_frames
   last = (block.first_frame + block.frames - 1) / window_frames
@@ -27,25 +36,65 @@ pub fn survey(table: Table, block: Block, peaks: [Peak]) -> Survey {
   var sieve = Sieve()
   runs =
     List.filled_by(last - first, i => votes.runs_in_window(table, peaks, first + i, edit sieve))
-  Survey { opening: copy peaks[..opening], runs, closing: copy peaks[closing..] }
+  Survey {
+    opening: copy peaks[..opening],
+    runs,
+    closing: copy peaks[closing..],
+    table: proof_only(table),
+    peaks: proof_only(peaks),
+  }
 }
 
 // Takes the surveys of a broadcast's blocks, in order, so that its peaks needn't be kept.
 pub type Finder { tracker: Tracker, sieve: Sieve, closing: List<Peak>? = none }
+  claim if @closing is some(closing) {
+    every peak in closing { @tracker.peaks.has(peak) }
+  }
 
-pub fn Finder.new(min_votes: Quorum) -> Finder {
-  Finder { tracker: Tracker { min_votes }, sieve: Sieve() }
+pub spec fn Finder.min_votes(self) -> Int { @tracker.min_votes }
+
+// The peaks of every block so far.
+pub spec fn Finder.peaks(self) -> [Peak] { @tracker.peaks }
+
+// Whether every block has been looked up in this table.
+pub spec fn Finder.is_for(self, table: Table) -> Bool { identical(@tracker.table, some(table)) }
+
+pub fn Finder.new(table: Table, min_votes: Quorum) -> Finder {
+  claim result.is_for(table) and result.min_votes() == min_votes and result.peaks() == []
+
+  Finder { tracker: Tracker { min_votes, table: proof_only(some(table)) }, sieve: Sieve() }
 }
 
 pub fn Finder.add(edit self, table: Table, take next: Survey) {
+  claim @peaks() == (old self).peaks() + (old next).peaks
+  claim @min_votes() == (old self).min_votes()
+  claim if (old self).is_for(table) and identical((old next).table, table) { @is_for(table) }
+
+  @tracker.admit(next.table, next.peaks)
   @finish_block(table, next.opening)
-  for runs in take next.runs { @tracker.add_window(runs) }
-  @closing = next.closing
+  spec tracker = @tracker
+  Survey { runs: windows, closing, .. } = take next
+  for runs in take windows {
+    invariant @tracker.has_sources_of(tracker)
+
+    proof votes.stay_real(runs, (old next).table, (old next).peaks, @tracker.peaks)
+    @tracker.add_window(runs)
+  }
+
+  @closing = closing
 }
 
 fn Finder.finish_block(edit self, table: Table, opening: [Peak]) {
+  proved require every peak in opening { @tracker.peaks.has(peak) }
+  claim @peaks() == (old self).peaks() and @min_votes() == (old self).min_votes()
+  claim @tracker.table is none or identical(@tracker.table, old @tracker.table)
+  claim if (old self).is_for(table) { @is_for(table) }
+
   closing = @closing.take() else return
-  runs = votes.runs_in_window(table, closing + opening, @tracker.windows, edit @sieve)
+  peaks = closing + opening
+  runs = votes.runs_in_window(table, peaks, @tracker.windows, edit @sieve)
+  @tracker.admit(proof_only(table), proof_only([]))
+  proof votes.stay_real(runs, table, peaks, @tracker.peaks)
   @tracker.add_window(runs)
 }
 
@@ -54,6 +103,11 @@ fn Finder.finish_block(edit self, table: Table, opening: [Peak]) {
 pub data Plays { strict: List<Run>, lenient: List<Run> }
 
 pub fn Finder.plays(edit self, table: Table, titles: [Text]) -> Plays {
+  claim if (old self).is_for(table) {
+    are_real(result.strict, table, (old self).peaks())
+      and are_real(result.lenient, table, (old self).peaks())
+  }
+
   @finish_block(table, [])
   @tracker.close_before(@tracker.windows * window_frames)
   min_votes = @tracker.min_votes
@@ -74,15 +128,58 @@ type Tracker {
   closed: List<Run> = [],
   echoes: List<Run> = [],  // The covered runs whose cover may yet fall short.
   windows: Size = 0,
+  table: ProofOnly<Table?> = proof_only(none),  // It's none once two tables have been mixed.
+  peaks: ProofOnly<List<Peak>> = proof_only([]),
+}
+  claim every open in @open { @can_hold(open.run) }
+  claim every run in @closed { @can_hold(run) }
+  claim every run in @echoes { @can_hold(run) }
+
+spec fn Tracker.can_hold(self, run: Run) -> Bool {
+  if @table is some(table) { run.is_real(table, @peaks) }
+}
+
+spec fn Tracker.has_sources_of(self, other: Tracker) -> Bool {
+  identical(@table, other.table) and @peaks == other.peaks and @min_votes == other.min_votes
+}
+
+// Notes, for the proof, where the next runs come from.
+fn Tracker.admit(edit self, table: ProofOnly<Table>, peaks: ProofOnly<List<Peak>>) {
+  claim @peaks == old @peaks + peaks and @min_votes == old @min_votes
+  claim identical(@table, if identical(old @table, some(table)) { old @table } else { none })
+
+  prove if @table is some(known) {
+    every run in @open.map(open => open.run) + @closed + @echoes {
+      run.is_real(known, @peaks + peaks)
+    }
+  } by {
+    if @table is some(known) {
+      votes.stay_real(
+        @open.map(open => open.run) + @closed + @echoes,
+        known,
+        @peaks,
+        @peaks + peaks,
+      )
+    }
+  }
+
+  @table = proof_only(if identical(@table, some(table)) { @table } else { none })
+  @peaks = proof_only(@peaks + peaks)
 }
 
 fn Tracker.add_window(edit self, take runs: List<Run>) {
+  proved require every run in runs { @can_hold(run) }
+  claim @has_sources_of(old self)
+
   @add(runs)
   @windows += 1
   @close_before(@windows * window_frames - max_quiet_frames)
 }
 
 fn Tracker.add(edit self, take runs: List<Run>) {
+  proved require every run in runs { @can_hold(run) }
+  claim @has_sources_of(old self)
+
   var waiting = Map<(Size, Int), Size>()
   for at, open in @open { waiting[(open.run.recording, open.offset)] = at }
 
@@ -122,6 +219,8 @@ fn Tracker.continued_by(self, run: Run, offset: Int, waiting: Map<(Size, Int), S
 
 // Closes the runs whose last vote is before this frame.
 fn Tracker.close_before(edit self, frame: Int) {
+  claim @has_sources_of(old self)
+
   // A run leaves the list before it's tested, so that two equal runs can't cover each other.
   var at: Size = 0
   while @open[at..].find_where(open => open.run.last_frame() < frame) is some(skipped) {
@@ -198,6 +297,10 @@ fn Airing.sum_against(self, other: Airing, measure: fn(Run, Run) -> Int) -> Int 
 }
 
 fn into_airings(take runs: List<Run>) -> List<Airing> {
+  claim every airing in result {
+    every run in airing.runs { (old runs).has(run) }
+  }
+
   var airings = List<Airing>()
   runs.sort_by_int(run => run.first_frame())
   for run in take runs {
@@ -230,6 +333,8 @@ fn resumes(run: Run, earlier: Run) -> Bool {
 // Of the airings that explain the same sound, keeps those that qualify at the earliest step of the
 // rule on copies in README.md.
 fn contenders(take airings: List<Airing>, table: Table, min_votes: Quorum) -> List<Airing> {
+  claim every airing in result { (old airings).has(airing) }
+
   retain_among(edit airings, (airing, all) => {
     not all.any(other => outlasts(other, airing, table, min_votes))
   })
@@ -253,6 +358,10 @@ fn with_enough_votes(
   table: Table,
   min_votes: Quorum,
 ) -> List<Run> {
+  claim every run in result {
+    echoes.has(run) or any airing in old airings { airing.runs.has(run) }
+  }
+
   short = runs_of(airings.filter(airing => falls_short(airing, table, min_votes)))
   hidden = echoes.filter(echo => short.any(run => hides(run, echo)))
   var rejoined = into_airings(runs_of(airings) + hidden)
@@ -270,6 +379,10 @@ pub fn is_jingle(recording: Size, table: Table) -> Bool {
 }
 
 fn runs_of(take airings: List<Airing>) -> List<Run> {
+  claim every run in result {
+    any airing in old airings { airing.runs.has(run) }
+  }
+
   var runs = List<Run>()
   for airing in take airings { runs.append(airing.runs) }
   runs
@@ -285,11 +398,22 @@ fn retain_among(edit airings: List<Airing>, qualifies: fn(Airing, [Airing]) -> B
 
 // Takes the strongest run first. A weaker one keeps only what the stronger ones don't explain.
 fn choose(take runs: List<Run>, titles: [Text], min_votes: Quorum) -> List<Run> {
+  claim are_parts_of(result, old runs)
+
   var queue = Heap<Run>(), chosen = List<Run>()
-  for run in take runs { queue.push(run, (x, y) => is_stronger(x, y, titles)) }
+  for run in take runs {
+    invariant are_parts_of(queue.items(), old runs)
+
+    queue.push(run, (x, y) => is_stronger(x, y, titles))
+  }
+
   while queue.pop((x, y) => is_stronger(x, y, titles)) is some(run) {
+    invariant are_parts_of(queue.items(), old runs) and are_parts_of(chosen, old runs)
+
     if chosen.first_where(other => is_echo(run, other)) is some(other) {
       for part in parts_outside(run, other, min_votes) {
+        invariant are_parts_of(queue.items(), old runs)
+
         queue.push(part, (x, y) => is_stronger(x, y, titles))
       }
     } else {
@@ -298,6 +422,12 @@ fn choose(take runs: List<Run>, titles: [Text], min_votes: Quorum) -> List<Run> 
   }
 
   chosen
+}
+
+spec fn are_parts_of(parts: [Run], runs: [Run]) -> Bool {
+  every part in parts {
+    any run in runs { run.includes(part) }
+  }
 }
 
 // Of two copies of one recording, the first by title wins. The library's own order won't do, since
@@ -397,6 +527,8 @@ fn shared_peaks(a: Run, b: Run) -> Int {
 
 // Returns the parts of `run` before and after `other`, if they have enough votes.
 fn parts_outside(run: Run, other: Run, min_votes: Quorum) -> List<Run> {
+  claim every part in result { run.includes(part) }
+
   before = run.votes_between(0, other.first_frame())
   after = run.votes_between(other.last_frame() + 1, run.last_frame() + 1)
   [before, after]

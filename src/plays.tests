@@ -15,7 +15,7 @@ fn find(
 }
 
 fn finder_after(table: Table, broadcast: Sound, min_votes: Quorum, block_frames: Size) -> Finder {
-  var finder = Finder(min_votes)
+  var finder = Finder(table, min_votes)
   for first_frame in 0..broadcast.frames by block_frames {
     block = Block { first_frame, frames: min(block_frames, broadcast.frames - first_frame) }
     peaks = broadcast.peaks.filter(peak => 0 <= peak.frame() - first_frame < block_frames)

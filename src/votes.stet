@@ -68,6 +68,10 @@ pub fn Run.append(edit self, take later: Run) {
 
 pub fn Run.shrink_to_fit(edit self) { @votes.shrink_to_fit() }
 
+pub spec fn Run.includes(self, part: Run) -> Bool {
+  part.recording == @recording and every vote in part.votes { @votes.has(vote) }
+}
+
 pub fn Run.first_frame(self) -> Size { @votes[0].peak.frame() }
 pub fn Run.last_frame(self) -> Size { @votes[@votes.size - 1].peak.frame() }
 
