@@ -20,9 +20,7 @@ pub data Stretch { start: Size, end: Size, heard: Sighting? }
 // jingle a stretch that the lenient plays give it. Such a stretch is put back as it was.
 pub fn build(take found: Plays, table: Table, frames: Size, quorum: Quorum) -> List<Stretch> {
   claim is_gapless(result, if frames == 0 { 0 } else { (frames - 1) * 16 / 1000 + 1 })
-  claim every stretch in result {
-    is_backed(stretch, (old found).strict + (old found).lenient, quorum)
-  }
+  claim are_backed(result, old found, table, quorum)
 
   // No second is ever given to two stretches.
   claim every i in 0..result.size {
@@ -32,7 +30,7 @@ pub fn build(take found: Plays, table: Table, frames: Size, quorum: Quorum) -> L
   // A recording of a minute or less keeps every second that the lenient plays give it.
   spec before = (old found).lenient
   claim every stretch in into_stretches(owners(before, table, frames), before, quorum) {
-    if stretch.heard is some(heard) and 16 * table.frames_of(heard.recording) <= 60_000 {
+    if stretch.heard is some(heard) and not table.is_over_a_minute(heard.recording) {
       is_logged(result, heard.recording, stretch.start, stretch.end)
     }
   }
@@ -43,16 +41,22 @@ pub fn build(take found: Plays, table: Table, frames: Size, quorum: Quorum) -> L
     .filter(stretch => stretch.heard is some(heard) and is_jingle(heard.recording, table))
 
   first_lenient = found.strict.size
-  Plays { strict, lenient } = take found
+  Plays { strict, lenient, .. } = take found
   all = strict + lenient
 
   // A stretch that has been put back can't be lost again, so this ends.
   loop {
+    invariant are_allowed(owner_of, all, first_lenient, table)
+
     log = into_stretches(owner_of, all, quorum)
     lost = jingles.filter(jingle => not includes(log, jingle))
     if lost.is_empty() { return log }
     for jingle in lost {
+      invariant are_allowed(owner_of, all, first_lenient, table)
+
       for second in jingle.start..jingle.end {
+        invariant are_allowed(owner_of, all, first_lenient, table)
+
         owner_of[second] = lenient_owner_of[second].map(number => first_lenient + number)
       }
     }
@@ -76,12 +80,32 @@ spec fn is_gapless(log: [Stretch], seconds: Int) -> Bool {
     and (every i in 1..log.size { log[i - 1].end == log[i].start })
 }
 
-// Whether a stretch is unknown, or has enough votes for its recording that agree on its offset.
-spec fn is_backed(stretch: Stretch, plays: [Run], quorum: Int) -> Bool {
-  some(heard) = stretch.heard else return true
-  heard.matches >= quorum and any play in plays {
-    play.recording == heard.recording
-      and heard.matches == agreeing(play, stretch.start, stretch.end, heard.offset)
+// Whether each title comes from a strict play. Only a jingle's may come from a lenient one.
+pub spec fn are_backed(log: [Stretch], found: Plays, table: Table, quorum: Int) -> Bool {
+  every stretch in log {
+    stretch.heard is none
+      or (any play in found.strict { backs(play, stretch, quorum) })
+      or any play in found.lenient {
+        backs(play, stretch, quorum) and not table.is_over_a_minute(play.recording)
+      }
+  }
+}
+
+// Whether the play is of the stretch's recording, and has enough votes there that agree on its
+// offset.
+spec fn backs(play: Run, stretch: Stretch, quorum: Int) -> Bool {
+  some(heard) = stretch.heard else return false
+  play.recording == heard.recording
+    and heard.matches >= quorum
+    and heard.matches == agreeing(play, stretch.start, stretch.end, heard.offset)
+}
+
+// Whether a second only goes to a lenient play if that's of a jingle.
+spec fn are_allowed(owner_of: [Size?], plays: [Run], first_lenient: Int, table: Table) -> Bool {
+  every owner in owner_of {
+    if owner is some(number) and first_lenient <= number < plays.size {
+      not table.is_over_a_minute(plays[number].recording)
+    }
   }
 }
 
@@ -105,6 +129,9 @@ spec fn agreeing(play: Run, start: Int, end: Int, offset: Int) -> Int {
 // announcement over a song isn't lost.
 fn owners(plays: [Run], table: Table, frames: Size) -> List<Size?> {
   claim result.size == if frames == 0 { 0 } else { (frames - 1) * 16 / 1000 + 1 }
+  claim every owner in result {
+    if owner is some(number) { number < plays.size }
+  }
 
   var owner_of = List<Size?>.filled(if frames == 0 { 0 } else { second_of(frames - 1) + 1 }, none)
   longest_first = plays.sorted_indexes((a, b) => {
@@ -138,7 +165,15 @@ fn with_fades(play: Run, table: Table) -> (Int, Int) {
 
 fn into_stretches(owner_of: [Size?], plays: [Run], quorum: Quorum) -> List<Stretch> {
   claim is_gapless(result, owner_of.size)
-  claim every stretch in result { is_backed(stretch, plays, quorum) }
+  claim every stretch in result {
+    stretch.heard is none
+      or (stretch.start < stretch.end <= owner_of.size
+        and owner_of[stretch.start] is some(number)
+        and number < plays.size
+        and backs(plays[number], stretch, quorum)
+        and every second in stretch.start..stretch.end { owner_of[second] == number })
+  }
+
   claim every i in 0..result.size {
     every j in i + 1..result.size { result[i].end <= result[j].start }
   }

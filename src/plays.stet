@@ -100,13 +100,32 @@ fn Finder.finish_block(edit self, table: Table, opening: [Peak]) {
 
 // Each run has at least `min_votes` votes. They can overlap, where two recordings sound at once.
 // `lenient` is what `strict` would be if a long recording needed no more votes than a jingle.
-pub data Plays { strict: List<Run>, lenient: List<Run> }
+// `airings` has the whole of each strict play, before any of it was lost to a stronger one.
+pub data Plays {
+  strict: List<Run>,
+  lenient: List<Run>,
+  airings: ProofOnly<List<Airing>> = proof_only([]),
+}
+
+pub spec fn Plays.are_real(self, table: Table, peaks: [Peak]) -> Bool {
+  are_real(@strict, table, peaks)
+    and are_real(@lenient, table, peaks)
+    and every airing in @airings { are_real(airing.runs, table, peaks) }
+}
+
+// Whether each strict play of a recording of over a minute has twice the votes, in all its parts.
+pub spec fn Plays.are_clear(self, table: Table, min_votes: Int) -> Bool {
+  every run in @strict {
+    not table.is_over_a_minute(run.recording) or any airing in @airings {
+      airing.runs.any(part => part.includes(run))
+        and airing.runs.sum(part => part.votes.size) >= 2 * min_votes
+    }
+  }
+}
 
 pub fn Finder.plays(edit self, table: Table, titles: [Text]) -> Plays {
-  claim if (old self).is_for(table) {
-    are_real(result.strict, table, (old self).peaks())
-      and are_real(result.lenient, table, (old self).peaks())
-  }
+  claim if (old self).is_for(table) { result.are_real(table, (old self).peaks()) }
+  claim result.are_clear(table, (old self).min_votes())
 
   @finish_block(table, [])
   @tracker.close_before(@tracker.windows * window_frames)
@@ -116,7 +135,8 @@ pub fn Finder.plays(edit self, table: Table, titles: [Text]) -> Plays {
   airings = contenders(into_airings(@tracker.closed.take()), table, min_votes)
   lenient = choose(runs_of(airings), titles, min_votes)
   enough = with_enough_votes(airings, @tracker.echoes, table, min_votes)
-  Plays { strict: choose(enough, titles, min_votes), lenient }
+  spec whole = enough
+  Plays { strict: choose(runs_of(enough), titles, min_votes), lenient, airings: proof_only(whole) }
 }
 
 // A run that may go on, and the offset that it had in its latest window.
@@ -275,14 +295,38 @@ fn has_burst(votes: [Vote], min_votes: Quorum) -> Bool {
 
 // Runs of one recording, in order, each of which resumes the one before it. There's more than one
 // if a song was drowned out for a while, and they're judged together.
-data Airing { recording: Size, first_frame: Size, last_frame: Size, runs: List<Run> }
+pub type Airing { recording: Size, first_frame: Size, last_frame: Size, runs: List<Run> }
   where runs.size > 0
+  claim every run in @runs { run.recording == @recording }
+  claim every i in 1..@runs.size { picks_up(@runs[i], @runs[i - 1]) }
+
+pub Airing is Equal
+
+// Whether it begins after the earlier run ends, so that they share no peak, and at the same offset.
+// That allows two frames, and 0.1% of the break and of a window on each side of it.
+spec fn picks_up(run: Run, earlier: Run) -> Bool {
+  opaque
+  break_frames = run.first_frame() - earlier.last_frame()
+  break_frames > 0 and any vote in run.votes {
+    any before in earlier.votes {
+      (vote.offset - before.offset).abs() <= 2 + (break_frames + 1024) / 1000
+    }
+  }
+}
 
 // Every pair of airings is asked this, so it doesn't look inside their runs.
 fn Airing.competes_with(self, other: Airing) -> Bool {
   @first_frame <= other.last_frame
     and other.first_frame <= @last_frame
     and @recording != other.recording
+}
+
+fn Airing.resume(edit self, take run: Run) {
+  proved require run.recording == @recording and picks_up(run, @runs[@runs.size - 1])
+  claim @runs == old @runs + [old run]
+
+  @last_frame = run.last_frame()
+  @runs.push(run)
 }
 
 fn Airing.vote_count(self) -> Int { @runs.sum(run => run.votes.size) }
@@ -310,8 +354,8 @@ fn into_airings(take runs: List<Run>) -> List<Airing> {
     })
 
     if resumed is some(at) {
-      airings[at].last_frame = last_frame
-      airings[at].runs.push(run)
+      prove picks_up(run, airings[at].runs[airings[at].runs.size - 1])
+      airings[at].resume(run)
     } else {
       airings.push(Airing { recording, first_frame, last_frame, runs: [run] })
     }
@@ -322,6 +366,8 @@ fn into_airings(take runs: List<Run>) -> List<Airing> {
 
 // Whether `run` picks up where the recording would have got to, by clocks that may differ by 0.1%.
 fn resumes(run: Run, earlier: Run) -> Bool {
+  claim if result { picks_up(run, earlier) }
+
   if run.first_frame() <= earlier.last_frame() { return false }
 
   (start, end) = (earlier.last_frame() - window_frames, run.first_frame() + window_frames)
@@ -350,31 +396,45 @@ fn contenders(take airings: List<Airing>, table: Table, min_votes: Quorum) -> Li
   airings
 }
 
-// Returns the runs of the airings that don't fall short. Where a song repeats itself, a run that
+// Returns the airings that don't fall short. Where a song repeats itself, a run that
 // does may be hiding an echo with the true offset, which belongs to another airing.
 fn with_enough_votes(
   take airings: List<Airing>,
   echoes: [Run],
   table: Table,
   min_votes: Quorum,
-) -> List<Run> {
-  claim every run in result {
-    echoes.has(run) or any airing in old airings { airing.runs.has(run) }
+) -> List<Airing> {
+  claim every kept in result {
+    every run in kept.runs {
+      echoes.has(run) or any airing in old airings { airing.runs.has(run) }
+    }
+  }
+
+  claim every kept in result {
+    not table.is_over_a_minute(kept.recording)
+      or kept.runs.sum(run => run.votes.size) >= 2 * min_votes
   }
 
   short = runs_of(airings.filter(airing => falls_short(airing, table, min_votes)))
   hidden = echoes.filter(echo => short.any(run => hides(run, echo)))
   var rejoined = into_airings(runs_of(airings) + hidden)
   rejoined.retain(airing => not falls_short(airing, table, min_votes))
-  runs_of(rejoined)
+  rejoined
 }
 
 // Whether it has too few votes for so long a recording, which other music may be like by chance.
 fn falls_short(airing: Airing, table: Table, min_votes: Quorum) -> Bool {
+  // So a jingle never falls short, and exactly twice is enough.
+  claim result
+    == (table.is_over_a_minute(airing.recording)
+      and airing.runs.sum(run => run.votes.size) < 2 * min_votes)
+
   not is_jingle(airing.recording, table) and airing.vote_count() < 2 * min_votes
 }
 
 pub fn is_jingle(recording: Size, table: Table) -> Bool {
+  claim result == not table.is_over_a_minute(recording)
+
   table.frames_of(recording) <= jingle_frames
 }
 

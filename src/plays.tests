@@ -34,7 +34,8 @@ test "the plays don't depend on where the blocks are cut" {
   sound = Sound { peaks, frames: peaks[39].frame() + 1, stray_bytes: 0 }
   whole = find(library, ["song"], sound, 1, 4096)
   expect whole.strict.sum(run => run.votes.size) >= 31
-  expect find(library, ["song"], sound, 1, each(512, 1024)) == whole
+  cut = find(library, ["song"], sound, 1, each(512, 1024))
+  expect cut.strict == whole.strict and cut.lenient == whole.lenient
 }
 
 fn titles_of(library: [List<Peak>]) -> List<Text> { List.filled_by(library.size, i => "tune {i}") }

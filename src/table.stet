@@ -74,6 +74,12 @@ pub fn Table.frames_of(self, recording: Size) -> Size {
   @boundaries[recording + 1] - @boundaries[recording]
 }
 
+// A frame lasts 16 ms.
+pub spec fn Table.is_over_a_minute(self, recording: Int) -> Bool {
+  0 <= recording < @boundaries.size - 1
+    and 16 * (Int(@boundaries[recording + 1]) - @boundaries[recording]) > 60_000
+}
+
 // Where a hash's entries are, among those of the other hashes in its bucket. Subtracting `tag` from
 // its own entries gives their positions, and takes the others past the end of the library.
 pub data Bucket { start: u32, end: u32, tag: u32 }

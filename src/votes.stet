@@ -84,6 +84,7 @@ pub fn Run.votes_between(self, start: Int, end: Int) -> [Vote] {
 // Returns the offset that's in the middle of the votes' offsets.
 pub fn median_offset(votes: [Vote]) -> Int {
   require votes.size > 0
+  claim any vote in votes { vote.offset == result }
 
   votes.map(vote => vote.offset).sorted()[votes.size / 2]
 }
