@@ -216,25 +216,63 @@ fn sighting(play: Run, start: Size, end: Size, quorum: Quorum) -> Sighting? {
 fn second_of(frame: Int) -> Int { (frame * hop).floor_div(sample_rate) }
 fn nearest_second(frame: Int) -> Int { (frame * hop + sample_rate / 2).floor_div(sample_rate) }
 
+const header = "start\tend\tfrom\tmatches\ttitle\n"
+
 // Returns a table with tabs between its columns. `clock` is the time of the first second.
 pub fn text(log: [Stretch], titles: [Text], clock: Size) -> Text {
-  var out = "start\tend\tfrom\tmatches\ttitle\n"
-  for stretch in log {
-    out.add("{clock_text(clock + stretch.start)}\t{clock_text(clock + stretch.end)}\t")
-    if stretch.heard is some(heard) {
-      // The stretch's first second may begin just before the recording does.
-      from = max(stretch.start + second_of(-heard.offset), 0)
-      title = printf.replace_control_chars(titles[heard.recording])
-      out.add("{from / 60}:{(from % 60).zero_pad(2)}\t{heard.matches}\t{title}\n")
-    } else {
-      out.add("-\t-\tunknown\n")
-    }
-  }
+  claim result == header.bytes + log.flat_map(stretch => line(stretch, titles, clock).bytes)
 
+  var out = copy header
+  for stretch in log { out.add(line(stretch, titles, clock)) }
   out
 }
 
+fn line(stretch: Stretch, titles: [Text], clock: Size) -> Text {
+  spec times = hours_minutes_seconds(clock + stretch.start)
+    + ['\t']
+    + hours_minutes_seconds(clock + stretch.end)
+  claim if stretch.heard is some(heard) {
+    from = max(1000 * stretch.start - 16 * heard.offset, 0) / 1000
+    result
+      == times
+        + ['\t']
+        + signed_decimal(from / 60)
+        + [':']
+        + zero_padded(from % 60, 2)
+        + ['\t']
+        + signed_decimal(heard.matches)
+        + ['\t']
+        + printf.replace_control_chars(titles[heard.recording]).bytes
+        + ['\n']
+  } else {
+    result == times + "\t-\t-\tunknown\n".bytes
+  }
+
+  // Whatever a file is called, its title can't add a column or a line.
+  claim result.bytes.count_of('\t') == 4 and result.bytes.count_of('\n') == 1
+
+  start_and_end = "{clock_text(clock + stretch.start)}\t{clock_text(clock + stretch.end)}"
+  some(heard) = stretch.heard else return "{start_and_end}\t-\t-\tunknown\n"
+
+  // The stretch's first second may begin just before the recording does.
+  from = max(stretch.start + second_of(-heard.offset), 0)
+  title = printf.replace_control_chars(titles[heard.recording])
+  prove is_one_cell(title.bytes) and is_one_cell(signed_decimal(heard.matches))
+  prove is_one_cell(signed_decimal(from / 60)) and is_one_cell(zero_padded(from % 60, 2))
+  "{start_and_end}\t{from / 60}:{(from % 60).zero_pad(2)}\t{heard.matches}\t{title}\n"
+}
+
+spec fn is_one_cell(text: [u8]) -> Bool { text.count_of('\t') == 0 and text.count_of('\n') == 0 }
+
+spec fn hours_minutes_seconds(time: Int) -> [u8] {
+  (hours, rest) = (time / 3600, time % 3600)
+  zero_padded(hours, 2) + [':'] + zero_padded(rest / 60, 2) + [':'] + zero_padded(rest % 60, 2)
+}
+
 // The hours go on past 23, so that the times stay in order.
-fn clock_text(seconds: Int) -> Text {
+fn clock_text(seconds: Size) -> Text {
+  claim result == hours_minutes_seconds(seconds)
+  claim is_one_cell(result.bytes)
+
   "{(seconds / 3600).zero_pad(2)}:{(seconds / 60 % 60).zero_pad(2)}:{(seconds % 60).zero_pad(2)}"
 }

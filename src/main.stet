@@ -5,11 +5,12 @@ import io
 import system
 import time
 import ./index
-import ./listen { Listener, Sound }
+import ./listen { Length, Listener, Sound }
 import ./logbook
 import ./packing { Packer }
 import ./plays { Finder }
 import ./samples { Channels, Format, Rate }
+import ./table { Table }
 import ./votes { Quorum }
 
 const extension = ".raw"
@@ -104,24 +105,50 @@ fn make_index(library: cli.File, options: IndexOptions) {
 fn print_log(broadcast: cli.FileOrDash, options: LogOptions) {
   claim never uses files except [files.read]
 
+  // It prints the text of one log and nothing else, with the index's titles, from `--start`.
+  claim if succeeds {
+    any logbook.text(_, _, _) returned text { io.printed() == text.bytes }
+  }
+
+  claim before logbook.text(log, titles, clock) {
+    clock == (if options.start is some(start) { start.ms_since_midnight() / 1000 } else { 0 })
+      and any index.load(path) returned library {
+        path == options.index.path()
+          and titles == library.titles
+          and any Finder.plays(finder, _, _) returned found {
+            // Each title has `--min-matches` real matches, and a long recording's play has twice
+            // that.
+            found.are_real(library.table, finder.peaks())
+              and found.are_clear(library.table, options.min_matches)
+              and logbook.are_backed(log, found, library.table, options.min_matches)
+          }
+      }
+  }
+
   library = index.load(options.index.path()) catch index.Problem(problem) {
     fail Refusal { message: "{options.index.text()} {problem.message}" }
   }
 
   format = Format { rate: options.rate, channels: options.channels }
   name = if broadcast.file() is some(file) { file.text() } else { "standard input" }
-  var (finder, length) = Listener(format).fold(
-    broadcast.path(),
-    Finder(library.table, options.min_matches),
-    (block, take peaks) => plays.survey(library.table, block, peaks),
-    (edit so_far, take survey) => so_far.add(library.table, survey),
-  )
-
+  var (finder, length) = look_up(broadcast.path(), format, library.table, options.min_matches)
   check_ending(length.stray_bytes, name)
   found = finder.plays(library.table, library.titles)
   log = logbook.build(found, library.table, length.frames, options.min_matches)
   clock = if options.start is some(start) { start.ms_since_midnight() / 1000 } else { 0 }
   io.with_stdout(add => add(logbook.text(log, library.titles, clock)))
+}
+
+fn look_up(broadcast: Path?, format: Format, table: Table, quorum: Quorum) -> (Finder, Length) {
+  claim if succeeds { result.0.is_for(table) }
+  claim if succeeds { result.0.min_votes() == quorum }
+
+  Listener(format).fold(
+    broadcast,
+    Finder(table, quorum),
+    (block, take peaks) => plays.survey(table, block, peaks),
+    (edit so_far, take survey) => so_far.add(table, survey),
+  )
 }
 
 // Each core reads a file of its own. But the cores share a file that's a large part of the library.
