@@ -19,7 +19,20 @@ const stream_block_bytes = 3_000_000
 const min_chunk_bytes = 4096
 
 // `stray_bytes` is the size of an incomplete last sample.
-pub data Length { frames: Size, stray_bytes: Size }
+pub data Length { bytes: Size, frames: Size, stray_bytes: Size }
+
+// Whether the frames, of 16 ms each, are just enough to hold the whole samples.
+pub spec fn Length.is_right_for(self, format: Format) -> Bool {
+  samples = @bytes / (2 * format.channels)
+  16 * (@frames - 1) * format.rate < 1000 * samples <= 16 * @frames * format.rate
+}
+
+// Whether that's the size of the file, or where the stream was found to end.
+pub spec fn is_input_size(bytes: Int) -> Bool {
+  (any io.File.size(_) returned size { size == bytes })
+    or any io.Reader.fill(input, _) returned count { count == 0 and input.position() == bytes }
+}
+
 pub data Sound { peaks: List<Peak>, frames: Size, stray_bytes: Size }
 
 // Each block but the last is a multiple of this long.
@@ -27,7 +40,8 @@ pub const block_unit = 512
 
 pub data Block { first_frame: Size, frames: Size }
 
-pub type Listener { format: Format, resampler: Resampler }
+pub type Listener { pub readonly format: Format, resampler: Resampler }
+  claim @resampler.format == @format
 
 pub fn Listener.new(format: Format) -> Listener {
   Listener { format, resampler: Resampler(format) }
@@ -53,6 +67,9 @@ pub fn Listener.fold<S: Owned, R: Copy + Owned>(
   study: concurrent fn(Block, take List<Peak>) -> R,
   add: concurrent fn(edit S, take R),
 ) -> (S, Length) {
+  claim if succeeds { result.1.is_right_for(@format) }
+  claim if succeeds { is_input_size(result.1.bytes) }
+
   stream_frames = @block_frames(stream_block_bytes)
   file = open_file(path)
     else return @fold_stream(io.reader_or_stdin(path), stream_frames, initial, study, add)
@@ -85,6 +102,10 @@ fn Listener.fold_file<S: Owned, R: Copy + Owned>(
   study: concurrent fn(Block, take List<Peak>) -> R,
   add: concurrent fn(edit S, take R),
 ) -> (S, Length) {
+  claim if succeeds {
+    result.1.is_right_for(@format) and is_input_size(result.1.bytes)
+  }
+
   size = file.size()
   frames = @frames_in(size)
   blocks = List.filled_by(frames.ceil_div(block_frames), number => {
@@ -108,7 +129,15 @@ data Chunk { at: Size, bytes: Frozen<List<u8>> }
 
 fn Chunk.end(self) -> Size { @at + @bytes.size }
 
-type Stream { reader: io.Reader, chunks: List<Chunk> = [], size: Size = 0, next_frame: Size = 0 }
+type Stream {
+  reader: io.Reader,
+  chunks: List<Chunk> = [],
+  next_frame: Size = 0,
+  has_ended: Bool = false,
+}
+
+// How many bytes have come so far.
+fn Stream.size(self) -> Size { @reader.position() }
 
 // A block, the chunks that it needs, and how much of the stream had come by then.
 data Delivery { block: Block, chunks: List<Chunk>, size: Size }
@@ -121,6 +150,9 @@ fn Listener.fold_stream<S: Owned, R: Copy + Owned>(
   study: concurrent fn(Block, take List<Peak>) -> R,
   add: concurrent fn(edit S, take R),
 ) -> (S, Length) {
+  claim if succeeds { result.1.is_right_for(@format) }
+  claim if succeeds and block_frames > 0 { is_input_size(result.1.bytes) }
+
   (total, stream) = cores.fold_stream(
     Stream { reader },
     (edit stream) => @next_block(edit stream, block_frames),
@@ -134,7 +166,8 @@ fn Listener.fold_stream<S: Owned, R: Copy + Owned>(
     add,
   )
 
-  (total, @length(stream.size))
+  prove if block_frames > 0 { stream.has_ended }
+  (total, @length(stream.size()))
 }
 
 fn Delivery.fetch(self, at: Size, edit raw: [u8]) {
@@ -147,26 +180,50 @@ fn Delivery.fetch(self, at: Size, edit raw: [u8]) {
 }
 
 fn Listener.next_block(self, edit stream: Stream, block_frames: Size) -> Delivery? {
-  // Each block is read with a margin, so if no later frame has been seen, there is none.
-  first_frame = stream.next_frame
-  if first_frame > 0 and first_frame >= @frames_in(stream.size) { return none }
-
-  (start, end) = @resampler.byte_range(first_sample_for(first_frame), tiles_for(block_frames))
-  stream.chunks.retain(chunk => chunk.end() > start)
-  while stream.size < end and stream.reader.fill(min_chunk_bytes) > 0 {
-    chunk = Chunk { at: stream.size, bytes: Frozen.of(stream.reader.next() else break) }
-    stream.size = chunk.end()
-    stream.chunks.push(chunk)
+  // The blocks only stop once the stream has ended, and they have all of its frames.
+  claim if succeeds and result is none and block_frames > 0 {
+    stream.has_ended and stream.next_frame == @frames_in(stream.size())
   }
 
-  frames = min(block_frames, @frames_in(stream.size) - first_frame)
+  claim if succeeds and stream.has_ended {
+    if old stream.has_ended {
+      stream.size() == (old stream).size()
+    } else {
+      is_input_size(stream.size())
+    }
+  }
+
+  first_frame = stream.next_frame
+  (start, end) = @resampler.byte_range(first_sample_for(first_frame), tiles_for(block_frames))
+  stream.chunks.retain(chunk => chunk.end() > start)
+  while stream.size() < end and not stream.has_ended {
+    stream.has_ended = stream.reader.fill(min_chunk_bytes) == 0
+    if stream.has_ended { break }
+    at = stream.size()
+    bytes = stream.reader.next() else panic("some bytes are buffered")
+    stream.chunks.push(Chunk { at, bytes: Frozen.of(bytes) })
+  }
+
+  // Each block is read with a margin.
+  prove if stream.size() >= end and block_frames > 0 {
+    @frames_in(stream.size()) > first_frame
+  } by {
+    samples = (first_frame * hop + hop) * @format.rate / sample_rate
+    prove stream.size() >= samples * @format.sample_bytes()
+    prove stream.size() / @format.sample_bytes() >= samples
+    prove samples * sample_rate > first_frame * hop * @format.rate
+  }
+
+  frames = min(block_frames, @frames_in(stream.size()) - first_frame)
   if frames == 0 { return none }
   stream.next_frame += frames
-  Delivery { block: Block { first_frame, frames }, chunks: stream.chunks, size: stream.size }
+  Delivery { block: Block { first_frame, frames }, chunks: stream.chunks, size: stream.size() }
 }
 
 fn Listener.length(self, size: Size) -> Length {
-  Length { frames: @frames_in(size), stray_bytes: size % @format.sample_bytes() }
+  claim result.bytes == size and result.is_right_for(@format)
+
+  Length { bytes: size, frames: @frames_in(size), stray_bytes: size % @format.sample_bytes() }
 }
 
 fn Listener.frames_in(self, size: Size) -> Size {

@@ -80,6 +80,13 @@ spec fn is_gapless(log: [Stretch], seconds: Int) -> Bool {
     and (every i in 1..log.size { log[i - 1].end == log[i].start })
 }
 
+// Whether the log has each second of so many samples once. Its end is rounded up to a whole second,
+// unless the sound is no more than 8 ms past one.
+pub spec fn covers(log: [Stretch], samples: Int, rate: Int) -> Bool {
+  end = log.last()?.end else 0
+  is_gapless(log, end) and (end - 1) * rate < samples and 1000 * samples <= (1000 * end + 8) * rate
+}
+
 // Whether each title comes from a strict play. Only a jingle's may come from a lenient one.
 pub spec fn are_backed(log: [Stretch], found: Plays, table: Table, quorum: Int) -> Bool {
   every stretch in log {

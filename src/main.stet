@@ -125,6 +125,13 @@ fn print_log(broadcast: cli.FileOrDash, options: LogOptions) {
       }
   }
 
+  claim before logbook.text(log, _, _) {
+    any look_up(path, _, _, _) returned (_, length) {
+      identical(path, broadcast.path())
+        and logbook.covers(log, length.bytes / (2 * options.channels), options.rate)
+    }
+  }
+
   library = index.load(options.index.path()) catch index.Problem(problem) {
     fail Refusal { message: "{options.index.text()} {problem.message}" }
   }
@@ -140,8 +147,10 @@ fn print_log(broadcast: cli.FileOrDash, options: LogOptions) {
 }
 
 fn look_up(broadcast: Path?, format: Format, table: Table, quorum: Quorum) -> (Finder, Length) {
-  claim if succeeds { result.0.is_for(table) }
-  claim if succeeds { result.0.min_votes() == quorum }
+  claim if succeeds { result.0.is_for(table) and result.0.min_votes() == quorum }
+  claim if succeeds {
+    listen.is_input_size(result.1.bytes) and result.1.is_right_for(format)
+  }
 
   Listener(format).fold(
     broadcast,

@@ -236,3 +236,14 @@ test "the same library still gives the same index" with scenarios {
     expect (saved[7], saved.load_le32(saved.size - 4)) == (1, 1_318_255_512)
   })
 }
+
+test "the log ends with the broadcast, rounded up to a second from over 8 ms" with scenarios {
+  scenarios.run(main, autostart: false, files: [("library/a.raw", "")], () => {
+    expect run_command(make).exit_code == 0
+    for (samples, end) in [(1, 1), (8064, 1), (8065, 2), (16_000, 2), (16_001, 3)] {
+      result =
+        run_command("log - --index index --rate 8000", input: List.filled(2 * samples, u8(0)))
+      expect rows(result)[1..] == ["00:00:00 00:00:0{end} - unknown"]
+    }
+  })
+}

@@ -79,7 +79,14 @@ inline fn words_side_by_side(raw: [u8], stride: Size) -> Square<u32> {
 
 // A low-pass filter at 4,000 Hz. An output sample can fall at `phases` different places between two
 // input samples, and each place has its own row of `taps` weights.
-pub type Resampler { format: Format, method: Method, phases: Size, taps: Size, weights: List<F32> }
+pub type Resampler {
+  pub readonly format: Format,
+  method: Method,
+  phases: Size,
+  taps: Size,
+  weights: List<F32>,
+}
+  claim (@method is :unchanged) == (@format.rate == sample_rate)
 
 type Method = unchanged | in_stretches | sample_by_sample
 
@@ -217,6 +224,10 @@ pub fn Resampler.tiles_at_once(self) -> Size {
 // Returns the range of the input's bytes that `count` tiles are made from, if they begin with
 // output sample `first`. Positions are negative in the silence before the sound.
 pub fn Resampler.byte_range(self, first: Int, count: Size) -> (Int, Int) {
+  claim result.1
+    >= ((first + count * tile_samples) * @format.rate).floor_div(sample_rate)
+      * @format.sample_bytes()
+
   (end, size) = (first + count * tile_samples, @format.sample_bytes())
   if @method is :unchanged { return (first * size, end * size) }
 
