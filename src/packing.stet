@@ -2,9 +2,11 @@
 //
 // The whole table is too large for the cache. So as each recording comes in, its pairs are dealt
 // into piles by the top bits of their hashes, and at the end each pile is sorted separately.
+part proofs/piles
+
 import cores
 import ./listen { Sound }
-import ./pairs { Hashes, hash_bits, stored_partners }
+import ./pairs { Hash, Hashes, hash_bits, stored_partners }
 import ./table { TagBits }
 import ./tiles { lanes }
 
@@ -40,7 +42,18 @@ const max_pair_bytes = 7
 // A pile's pages grow to this size, so that little is spare and nothing is copied.
 const max_page_bytes = 16_384
 
-type Pile { full: List<List<u8>> = [], page: List<u8> = [], used: Size = 0, position: u32 = 0 }
+// One occurrence of a pair in the library.
+pub data Pair { hash: Hash, position: u32, recording: Size }
+
+type Pile {
+  full: List<List<u8>> = [],
+  page: List<u8> = [],
+  used: Size = 0,
+  position: u32 = 0,
+  pairs: ProofOnly<List<Pair>> = proof_only([]),
+  places: ProofOnly<List<Place>> = proof_only([]),
+}
+  claim @stores_pairs()
 
 pub type Packer { piles: List<Pile>, boundaries: List<Int>, pair_count: Size = 0 }
 
@@ -53,7 +66,8 @@ pub fn Packer.recordings(self) -> Size { @boundaries.size - 1 }
 const peaks_at_once = 1024
 
 pub fn Packer.add(edit self, sound: Sound) {
-  start = @boundaries[@recordings()]
+  recording = @recordings()
+  start = @boundaries[recording]
   @boundaries.push(start + sound.frames)
   if start + sound.frames > u32.max_value() { return }  // `finish` will refuse it.
 
@@ -67,7 +81,7 @@ pub fn Packer.add(edit self, sound: Sound) {
       for row in hashes[i / lanes] {
         hash = row[i % lanes]
         if hash >= pairs.missing { break }
-        piles[hash >> low_bits].add(hash % pile_hashes, position)
+        piles[hash >> low_bits].add(Pair { hash, position, recording })
         count += 1
       }
     }
@@ -76,35 +90,61 @@ pub fn Packer.add(edit self, sound: Sound) {
   @pair_count += count
 }
 
-inline fn Pile.add(edit self, low: u32, position: u32) {
+inline fn Pile.add(edit self, pair: Pair) {
+  claim @pairs == old @pairs + [pair]
+
   if @used + max_pair_bytes > @page.size { @turn_page() }
 
-  distance = min(position -% @position, far)
-  @page.prefetch(@used + 64)
-  @page.store_le32(@used, (distance << low_bits) | low)
-  @used += 3
-  @position = position
-  if distance == far {
-    @page.store_le32(@used, position)
-    @used += 4
-  }
+  spec before = self
+  @pairs = proof_only(@pairs + [pair])
+  @places = proof_only(@places + [Place { page: @full.size, at: @used }])
+  @used = store(edit @page, @used, @position, pair)
+  @position = pair.position
+  proof one_more_is_stored(
+    before.full, before.page, @page, before.used, before.pairs, before.places, pair,
+  )
+}
+
+// Returns where the next pair goes.
+inline fn store(edit page: [u8], at: Size, previous: u32, pair: Pair) -> Size {
+  claim result == at + size_of(previous, pair) and is_stored(page, at, previous, pair)
+  claim page[..at] == (old page)[..at]
+
+  distance = min(pair.position -% previous, far)
+  page.prefetch(at + 64)
+  page.store_le32(at, (distance << low_bits) | (pair.hash % pile_hashes))
+  if distance < far { return at + 3 }
+  page.store_le32(at + 3, pair.position)
+  at + max_pair_bytes
 }
 
 // A full page keeps one spare byte, since a pair is read as four.
 fn Pile.turn_page(edit self) {
+  proved require @used + max_pair_bytes > @page.size
+  claim @pairs == old @pairs and @used + max_pair_bytes <= @page.size
+
   size = (4 * @page.size).clamp(64, max_page_bytes)
   @page.truncate(@used + 1)
   @full.push(replace(edit @page, List.filled(size, u8(0))))
   @used = 0
+  proof turned_page_is_stored(old @full, old @page, old @used, @page, @pairs, @places)
 }
 
 // Calls `visit` with each pair's low bits, position and recording, in the order that they came.
 inline fn Pile.each_pair(self, boundaries: [u32], visit: fn(u32, u32, Size)) {
   var position = u32(0), recording: Size = 0, end = u32(0)
-  for number in 0..=@full.size {
+  spec var seen = 0
+  for number in 0..@full.size + 1 {
+    invariant 0 <= seen <= @pairs.size and position == position_before(@pairs, seen)
+    invariant if number <= @full.size { @is_next(seen, number, 0) } else { seen == @pairs.size }
+
     bytes = if number < @full.size { @full[number][..] } else { @page.first_items(@used + 1) }
     var at: Size = 0
     while at + 4 <= bytes.size {
+      invariant 0 <= seen <= @pairs.size and position == position_before(@pairs, seen)
+      invariant @is_next(seen, number, at)
+
+      proof pair_is_next(self, seen, number, at)
       word = bytes.load_le32(at)
       distance = (word >> low_bits) & far
       position +%= distance
@@ -119,8 +159,13 @@ inline fn Pile.each_pair(self, boundaries: [u32], visit: fn(u32, u32, Size)) {
         end = boundaries[recording + 1]
       }
 
+      prove word % pile_hashes == @pairs[seen].hash % pile_hashes
+        and position == @pairs[seen].position
       visit(word % pile_hashes, position, recording)
+      spec seen += 1
     }
+
+    proof page_is_over(self, seen, number, at)
   }
 }
 
