@@ -2,11 +2,12 @@
 //
 // The whole table is too large for the cache. So as each recording comes in, its pairs are dealt
 // into piles by the top bits of their hashes, and at the end each pile is sorted separately.
-part proofs/piles
+part proofs/piles, proofs/sorting
 
 import cores
 import ./listen { Sound }
 import ./pairs { Hash, Hashes, hash_bits, stored_partners }
+import ./peaks { Peak }
 import ./table { TagBits }
 import ./tiles { lanes }
 
@@ -16,6 +17,53 @@ const max_occurrences = 1024
 // A few recordings may share a pair, as copies of one song do, and so may one in 20 by chance.
 fn is_too_common(occurrences: Int, recordings_with_it: Int, recordings: Int) -> Bool {
   (occurrences > max_occurrences) | (recordings_with_it > 3 + recordings / 20)
+}
+
+// One occurrence of a pair in the library.
+pub data Pair { hash: Hash, position: u32, recording: Size }
+
+// The pairs that begin with the first `count` peaks of a recording, which starts at `start`.
+spec fn pairs_of(peaks: [Peak], count: Int, start: u32, recording: Size) -> [Pair] {
+  decreases count
+  claim every pair in result {
+    pair.recording == recording and any peak in peaks { pair.position == start + peak.frame() }
+  }
+
+  if not (0 < count <= peaks.size) { return [] }
+  earlier = pairs_of(peaks, count - 1, start, recording)
+  position = u32.of(start + peaks[count - 1].frame()) else return earlier
+  earlier + pairs_of_peak(peaks, count - 1, stored_partners, position, recording)
+}
+
+spec fn pairs_of_peak(
+  peaks: [Peak],
+  first: Int,
+  slots: Int,
+  position: u32,
+  recording: Size,
+) -> [Pair] {
+  decreases slots
+  claim every pair in result { pair.position == position and pair.recording == recording }
+
+  if slots <= 0 { return [] }
+  earlier = pairs_of_peak(peaks, first, slots - 1, position, recording)
+  hash = Hash.of(pairs.hash_in(peaks, first, stored_partners, slots - 1)) else return earlier
+  earlier + [Pair { hash, position, recording }]
+}
+
+pub spec data Library { pairs: List<Pair>, recordings: Int, tag_bits: TagBits }
+
+spec fn with_hash(list: [Pair], hash: Int) -> [Pair] { list.filter(pair => pair.hash == hash) }
+
+spec fn recordings_in(list: [Pair], recordings: Int) -> Int {
+  range_list(0, recordings).count(recording => list.any(pair => pair.recording == recording))
+}
+
+// The rule, as NOTES.md gives it.
+pub spec fn Library.is_too_common(self, hash: Int) -> Bool {
+  opaque
+  found = with_hash(@pairs, hash)
+  found.size > 1024 or recordings_in(found, @recordings) > 3 + @recordings / 20
 }
 
 // The library has 2^32 frames, which is over two years of sound, or as many pairs.
@@ -42,9 +90,6 @@ const max_pair_bytes = 7
 // A pile's pages grow to this size, so that little is spare and nothing is copied.
 const max_page_bytes = 16_384
 
-// One occurrence of a pair in the library.
-pub data Pair { hash: Hash, position: u32, recording: Size }
-
 type Pile {
   full: List<List<u8>> = [],
   page: List<u8> = [],
@@ -55,9 +100,19 @@ type Pile {
 }
   claim @stores_pairs()
 
-pub type Packer { piles: List<Pile>, boundaries: List<Int>, pair_count: Size = 0 }
+pub type Packer {
+  piles: List<Pile>,
+  boundaries: List<u32>,
+  pair_count: Size = 0,
+  is_too_long: Bool = false,
+  pub readonly pairs: ProofOnly<List<Pair>> = proof_only([]),
+}
+  claim @boundaries.size > 0 and are_within(@pairs, @boundaries)
+  claim @pair_count == @pairs.size and are_dealt(@pairs, @piles)
 
 pub fn Packer.new() -> Packer {
+  claim result.pairs == [] and result.recordings() == 0
+
   Packer { piles: List.filled(pile_count, Pile {}), boundaries: [0] }
 }
 
@@ -66,28 +121,81 @@ pub fn Packer.recordings(self) -> Size { @boundaries.size - 1 }
 const peaks_at_once = 1024
 
 pub fn Packer.add(edit self, sound: Sound) {
+  require sound.peaks.is_sorted(),
+    sound.peaks.last() is not some(last) or last.frame() < sound.frames
+
+  // Every pair of the sound is counted, unless the library is refused.
+  spec number = (old @boundaries).size - 1
+  claim @recordings() == number + 1
+  claim @is_too_long
+    or @pairs
+      == old @pairs + pairs_of(sound.peaks, sound.peaks.size, (old @boundaries)[number], number)
+
   recording = @recordings()
   start = @boundaries[recording]
-  @boundaries.push(start + sound.frames)
-  if start + sound.frames > u32.max_value() { return }  // `finish` will refuse it.
+  @is_too_long = @is_too_long or start + sound.frames > u32.max_value()
+  @boundaries.push(if @is_too_long { start } else { u32(start + sound.frames) })
+  if @is_too_long { return }  // `finish` will refuse it.
 
-  var hashes = List<Hashes<stored_partners>>(), count = 0
-  for first in 0..sound.peaks.size by peaks_at_once {
-    anchors = sound.peaks[first..].first_items(peaks_at_once)
-    pairs.hash_all(sound.peaks[first..], anchors.size, edit hashes)
-    edit piles = @piles[..pile_count]
+  spec more = pairs_of(sound.peaks, sound.peaks.size, start, recording)
+  @pair_count += deal(sound.peaks, start, recording, edit @piles, @pairs)
+  @pairs = proof_only(@pairs + more)
+}
+
+// Returns how many pairs the peaks have. The piles already have the `earlier` ones.
+fn deal(
+  peaks: [Peak],
+  start: u32,
+  recording: Size,
+  edit piles: [Pile],
+  earlier: ProofOnly<List<Pair>>,
+) -> Size {
+  proved require pairs.is_in_time_order(peaks) and are_dealt(earlier, piles)
+  spec more = pairs_of(peaks, peaks.size, start, recording)
+  claim result == more.size and are_dealt(earlier + more, piles)
+
+  var hashes = List<Hashes<stored_partners>>(), count: Size = 0
+  spec var dealt = earlier
+  for batch in 0..peaks.size.ceil_div(peaks_at_once) {
+    invariant dealt
+      == earlier + pairs_of(peaks, min(batch * peaks_at_once, peaks.size), start, recording)
+    invariant are_dealt(dealt, piles) and dealt.size == earlier.size + count
+
+    first = batch * peaks_at_once
+    anchors = peaks[first..].first_items(peaks_at_once)
+    pairs.hash_all(peaks[first..], anchors.size, edit hashes)
+    edit all = piles[..pile_count]
     for i, anchor in anchors {
+      invariant dealt == earlier + pairs_of(peaks, first + i, start, recording)
+      invariant are_dealt(dealt, all) and dealt.size == earlier.size + count
+
       position = u32(start + anchor.frame())
-      for row in hashes[i / lanes] {
+      spec before = dealt
+      for slot, row in hashes[i / lanes] {
+        invariant dealt == before + pairs_of_peak(peaks, first + i, slot, position, recording)
+        invariant are_dealt(dealt, all) and dealt.size == earlier.size + count
+
         hash = row[i % lanes]
-        if hash >= pairs.missing { break }
-        piles[hash >> low_bits].add(Pair { hash, position, recording })
+        proof pairs.earlier_peaks_dont_matter(peaks, first, i, stored_partners, slot)
+        prove hash == pairs.hash_in(peaks, first + i, stored_partners, slot)
+        if hash >= pairs.missing {
+          proof rest_are_missing(peaks, first + i, slot, stored_partners, position, recording)
+          break
+        }
+
+        pair = Pair { hash, position, recording }
+        spec piles_before = all
+        all[hash >> low_bits].add(pair)
+        proof one_more_is_dealt(dealt, piles_before, all, pair)
+        spec dealt = dealt + [pair]
         count += 1
       }
+
+      prove dealt == before + pairs_of_peak(peaks, first + i, stored_partners, position, recording)
     }
   }
 
-  @pair_count += count
+  count
 }
 
 inline fn Pile.add(edit self, pair: Pair) {
@@ -130,12 +238,15 @@ fn Pile.turn_page(edit self) {
   proof turned_page_is_stored(old @full, old @page, old @used, @page, @pairs, @places)
 }
 
-// Calls `visit` with each pair's low bits, position and recording, in the order that they came.
-inline fn Pile.each_pair(self, boundaries: [u32], visit: fn(u32, u32, Size)) {
-  var position = u32(0), recording: Size = 0, end = u32(0)
-  spec var seen = 0
+// Calls `visit` with each pair's number, low bits, position and recording, in the order that they
+// came.
+inline fn Pile.each_pair(self, boundaries: [u32], visit: fn(Int, u32, u32, Size)) {
+  proved require are_within(@pairs, boundaries)
+
+  var position = u32(0), recording: Size = 0, end = u32(0), seen = 0
   for number in 0..@full.size + 1 {
     invariant 0 <= seen <= @pairs.size and position == position_before(@pairs, seen)
+    invariant is_at_recording(@pairs, seen, boundaries, recording, end)
     invariant if number <= @full.size { @is_next(seen, number, 0) } else { seen == @pairs.size }
 
     bytes = if number < @full.size { @full[number][..] } else { @page.first_items(@used + 1) }
@@ -143,6 +254,7 @@ inline fn Pile.each_pair(self, boundaries: [u32], visit: fn(u32, u32, Size)) {
     while at + 4 <= bytes.size {
       invariant 0 <= seen <= @pairs.size and position == position_before(@pairs, seen)
       invariant @is_next(seen, number, at)
+      invariant is_at_recording(@pairs, seen, boundaries, recording, end)
 
       proof pair_is_next(self, seen, number, at)
       word = bytes.load_le32(at)
@@ -154,15 +266,22 @@ inline fn Pile.each_pair(self, boundaries: [u32], visit: fn(u32, u32, Size)) {
         at += 4
       }
 
+      prove position == @pairs[seen].position
       if position >= end {
-        while position >= boundaries[recording + 1] { recording += 1 }
+        while position >= boundaries[recording + 1] {
+          invariant recording <= @pairs[seen].recording
+
+          recording += 1
+        }
+
         end = boundaries[recording + 1]
       }
 
       prove word % pile_hashes == @pairs[seen].hash % pile_hashes
         and position == @pairs[seen].position
-      visit(word % pile_hashes, position, recording)
-      spec seen += 1
+      prove recording == @pairs[seen].recording
+      visit(seen, word % pile_hashes, position, recording)
+      seen += 1
     }
 
     proof page_is_over(self, seen, number, at)
@@ -179,64 +298,158 @@ data Tally { occurrences: u32 = 0, recordings: u32 = 0, last: u32 = 0 }
 // Where a hash's next entry goes. The pairs that are too common all go to one spare place.
 data Slot { next: u32, step: u32 }
 
+// A pile, with what it takes to sort it.
+type Job {
+  pile: Pile,
+  number: Size,
+  boundaries: List<u32>,
+  tag_bits: TagBits,
+  library: ProofOnly<Library>,
+}
+  claim @library.fits(@boundaries, @tag_bits) and @number < pile_count
+  claim @pile.pairs == in_pile(@library.pairs, @number)
+
+spec fn Job.first_hash(self) -> Int { @number * pile_hashes }
+
 // A counting sort, which keeps each hash's positions in order.
-simd fn Pile.sorted(self, number: Size, boundaries: [u32], tag_bits: TagBits) -> Sorted {
-  var tallies = [Tally {}; pile_hashes]
-  @each_pair(boundaries, (low, _, recording) => {
+simd fn Job.sorted(self) -> Sorted {
+  claim result.is_pile_of(@library, @number)
+
+  var tallies = [Tally {}; pile_hashes], slots = [Slot { next: 0, step: 0 }; pile_hashes]
+  @count_hashes(edit tallies)
+  total = @lay_out(tallies, edit slots)
+  ends = @bucket_ends(slots, total)
+
+  var entries = List.filled(total + 1, u32(0))
+  pair_counts = @place_pairs(edit slots, edit entries)
+
+  // Parts that are the size of a page can take the place of the pages that have been dropped.
+  parts = entries[..total].chunks(max_page_bytes / 4).map(part => copy part)
+  prove parts.flat_map(part => part) == entries[..total]
+  Sorted { parts, ends, pair_counts }
+}
+
+inline fn Job.count_hashes(self, edit tallies: [Tally; pile_hashes]) {
+  proved require every tally in tallies { tally == Tally {} }
+  claim @has_counted(tallies, @pile.pairs.size)
+
+  proof job_is_valid(self)
+  @pile.each_pair(@boundaries, (seen, low, _, recording) => {
+    invariant @has_counted(tallies, seen)
+
+    spec before = tallies
     edit tally = tallies[low]
     tally.occurrences +%= 1  // There are under 2^32 pairs.
     tally.recordings +%= u32(tally.last != recording + 1)
     tally.last = u32(recording + 1)
+    proof one_more_is_counted(self, before, tallies, seen)
   })
+}
 
-  recordings = boundaries.size - 1
-  var slots = [Slot { next: 0, step: 0 }; pile_hashes], total = u32(0)
+// Gives each hash its place among the pile's entries, and returns how many there are.
+inline fn Job.lay_out(self, tallies: [Tally; pile_hashes], edit slots: [Slot; pile_hashes]) -> u32 {
+  proved require @has_counted(tallies, @pile.pairs.size)
+  claim result == @entries_before(pile_hashes) and @are_laid_out(slots, pile_hashes)
+
+  recordings = @boundaries.size - 1
+  var total = u32(0)
   for low, tally in tallies {
+    invariant total == @entries_before(low) and @are_laid_out(slots, low)
+
     step = u32(not is_too_common(tally.occurrences, tally.recordings, recordings))
+    proof tally_decides(self, tallies, low)
     slots[low] = Slot { next: total, step }
     total += step * tally.occurrences
   }
 
-  first_hash = number * pile_hashes
-  var ends = List<u32>()
-  for end in (first_hash + 1).round_up(1 << tag_bits) - first_hash..=pile_hashes by 1 << tag_bits {
-    ends.push(if end < pile_hashes { slots[end].next } else { total })
-  }
+  total
+}
 
+inline fn Job.bucket_ends(self, slots: [Slot; pile_hashes], total: u32) -> List<u32> {
+  proved require total == @entries_before(pile_hashes) and @are_laid_out(slots, pile_hashes)
+  claim are_ends(result, @library, @number)
+
+  first_hash = @number * pile_hashes
+  (first, last) = (first_hash >> @tag_bits, (first_hash + pile_hashes) >> @tag_bits)
+  List.filled_by(last - first, i => {
+    end = ((first + i + 1) << @tag_bits) - first_hash
+    if end < pile_hashes { slots[end].next } else { total }
+  })
+}
+
+// The last entry is the spare place. Returns how many pairs each recording has left.
+inline fn Job.place_pairs(self, edit slots: [Slot; pile_hashes], edit entries: [u32]) -> List<u32> {
+  proved require entries.size == @entries_before(pile_hashes) + 1
+    and @are_laid_out(slots, pile_hashes)
+  claim entries.size == old entries.size
+  claim entries[..entries.size - 1]
+    == @library.entries_between(@first_hash(), @first_hash() + pile_hashes)
+
+  proof job_is_valid(self)
+  spare = u32(entries.size - 1)
   for edit slot in slots {
-    slot.next = if slot.step == 0 { total } else { slot.next }
+    slot.next = if slot.step == 0 { spare } else { slot.next }
   }
 
-  var entries = List.filled(total + 1, u32(0)), pair_counts = List.filled(recordings, u32(0))
-  @each_pair(boundaries, (low, position, recording) => {
+  prove every low in 0..pile_hashes { @is_placed(low, slots[low], entries, 0) } by {
+    rooms_are_apart(self, low, pile_hashes)
+  }
+
+  (first_hash, tag_bits) = (u32(@number * pile_hashes), @tag_bits)
+  var pair_counts = List.filled(@boundaries.size - 1, u32(0))
+  @pile.each_pair(@boundaries, (seen, low, position, recording) => {
+    invariant @has_placed(slots, entries, seen)
+
+    spec (slots_before, entries_before) = (slots, entries)
     edit slot = slots[low]
-    entries[slot.next] = table.tag_of(u32.wrap(first_hash) | low, tag_bits) | position
+    entries[slot.next] = table.tag_of(first_hash + low, tag_bits) | position
     slot.next += slot.step
     pair_counts[recording] += slot.step
+    proof one_more_is_placed(self, slots_before, slots, entries_before, entries, seen)
   })
 
-  // Parts that are the size of a page can take the place of the pages that have been dropped.
-  parts = entries[..total].chunks(max_page_bytes / 4).map(part => copy part)
-  Sorted { parts, ends, pair_counts }
+  proof all_are_placed(self, slots, entries, pile_hashes)
+  pair_counts
+}
+
+// The piles that are yet to be sorted, with the next one last.
+type Waiting {
+  piles: List<Pile>,
+  boundaries: List<u32>,
+  tag_bits: TagBits,
+  library: ProofOnly<Library>,
+}
+  claim @library.fits(@boundaries, @tag_bits) and @piles.size <= pile_count
+  claim every i, pile in @piles { pile.pairs == in_pile(@library.pairs, pile_count - 1 - i) }
+
+fn Waiting.next_job(edit self) -> Job? {
+  number = pile_count - @piles.size
+  Job {
+    pile: try @piles.pop(),
+    number,
+    boundaries: @boundaries,
+    tag_bits: @tag_bits,
+    library: @library,
+  }
 }
 
 pub fn Packer.finish(take self) -> Packed fails TooLarge {
-  Packer { piles, boundaries: wide, pair_count } = take self
-  if pair_count > u32.max_value() { fail TooLarge {} }
+  Packer { piles, boundaries, pair_count, is_too_long, pairs: all } = take self
+  if is_too_long or pair_count > u32.max_value() { fail TooLarge {} }
 
-  boundaries = wide.map(boundary => u32.of(boundary) else fail TooLarge {})
   tag_bits = table.tag_bits_for(boundaries[boundaries.size - 1])
+  spec library = Library { pairs: all, recordings: boundaries.size - 1, tag_bits }
   var starts: List<u32> = [0], waiting = piles
   starts.reserve_exact(1 << (hash_bits - tag_bits))
   waiting.reverse()
 
   // Each pile is dropped once it's sorted, so that its memory can be used for the next.
   (packed, _) = cores.fold_stream(
-    waiting,
-    (edit left) => (pile_count - left.size, try left.pop()),
+    Waiting { piles: waiting, boundaries, tag_bits, library: proof_only(library) },
+    (edit left) => left.next_job(),
     :in_order,
     Packed { boundaries, starts, parts: [], pair_counts: List.filled(boundaries.size - 1, 0) },
-    (take numbered) => numbered.1.sorted(numbered.0, boundaries, tag_bits),
+    (take job) => job.sorted(),
     (edit so_far, take sorted) => so_far.add(sorted),
   )
 

@@ -291,3 +291,23 @@ proof fn far_peaks_dont_matter(peaks: [Peak], end: Int, first: Int, slots: Int, 
     == partner_in(peaks, first, end, slots, slot)
   if is_in_time_order(peaks) { no_more_partners(peaks, first, end, peaks.size, slots, slot) }
 }
+
+pub proof fn earlier_peaks_dont_matter(
+  peaks: [Peak],
+  start: Int,
+  first: Int,
+  slots: Int,
+  slot: Int,
+) {
+  require 0 <= start, 0 <= first, start + first < peaks.size
+  claim hash_in(peaks[start..], first, slots, slot) == hash_in(peaks, start + first, slots, slot)
+
+  prove peaks[start..][first + 1..] == peaks[start + first + 1..]
+  prove partner_in(peaks[start..], first, peaks.size - start, slots, slot)
+    == partner_in(peaks, start + first, peaks.size, slots, slot)
+}
+
+pub proof fn missing_come_last(peaks: [Peak], first: Int, slots: Int, slot: Int, later: Int) {
+  require 0 <= slot <= later, hash_in(peaks, first, slots, slot) >= missing
+  claim hash_in(peaks, first, slots, later) == missing
+}

@@ -157,3 +157,73 @@ proof fn page_is_over(pile: Pile, seen: Int, page: Int, at: Int) {
     prove is_in_place(pile.full, pile.page, pile.used, pile.pairs, pile.places, seen)
   }
 }
+
+// Whether the pairs come a recording at a time, and each is inside its own.
+spec fn are_within(list: [Pair], boundaries: [u32]) -> Bool {
+  boundaries.is_sorted()
+    and (every pair in list {
+      pair.recording + 1 < boundaries.size
+        and boundaries[pair.recording] <= pair.position < boundaries[pair.recording + 1]
+    })
+    and every j in 0..list.size {
+      every i in 0..j { list[i].recording <= list[j].recording }
+    }
+}
+
+spec fn is_at_recording(
+  list: [Pair],
+  seen: Int,
+  boundaries: [u32],
+  recording: Int,
+  end: Int,
+) -> Bool {
+  if 0 < seen <= list.size {
+    recording == list[seen - 1].recording
+      and recording + 1 < boundaries.size
+      and end == boundaries[recording + 1]
+  } else {
+    recording == 0 and end == 0
+  }
+}
+
+spec fn in_pile(list: [Pair], number: Int) -> [Pair] {
+  list.filter(pair => pair.hash / pile_hashes == number)
+}
+
+spec fn are_dealt(list: [Pair], piles: [Pile]) -> Bool {
+  opaque
+  piles.size == pile_count and every number, pile in piles { pile.pairs == in_pile(list, number) }
+}
+
+proof fn one_more_is_dealt(list: [Pair], before: [Pile], after: [Pile], pair: Pair) {
+  require are_dealt(list, before), after.size == before.size
+  require every number, pile in after {
+    pile.pairs
+      == if number == pair.hash / pile_hashes {
+        before[number].pairs + [pair]
+      } else {
+        before[number].pairs
+      }
+  }
+
+  claim are_dealt(list + [pair], after)
+}
+
+proof fn rest_are_missing(
+  peaks: [Peak],
+  first: Int,
+  slot: Int,
+  slots: Int,
+  position: u32,
+  recording: Size,
+) {
+  require 0 <= slot <= slots, pairs.hash_in(peaks, first, stored_partners, slot) >= pairs.missing
+  decreases slots
+  claim pairs_of_peak(peaks, first, slots, position, recording)
+    == pairs_of_peak(peaks, first, slot, position, recording)
+
+  if slot < slots {
+    rest_are_missing(peaks, first, slot, slots - 1, position, recording)
+    pairs.missing_come_last(peaks, first, stored_partners, slot, slots - 1)
+  }
+}
