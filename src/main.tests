@@ -160,6 +160,14 @@ test "a song that's held twice is logged from 32 seconds, but not from 5" with s
   })
 }
 
+test "a song that's held four times is too common to vote, and three times isn't" with scenarios {
+  reef = studio.song(5, 6.0)
+  scenarios.run(main, autostart: false, () => {
+    expect logged([("a", reef), ("b", reef), ("c", reef)], reef)[1] == "00:00:01 00:00:07 0:00 a"
+    expect logged([("d", reef)], reef, "--min-matches 1") == ["00:00:00 00:00:08 - unknown"]
+  })
+}
+
 test "a tie goes to the first title, though its file comes later" with scenarios {
   reef = studio.song(5, 6.0)
   scenarios.run(main, autostart: false, () => {

@@ -2,7 +2,7 @@
 //
 // The whole table is too large for the cache. So as each recording comes in, its pairs are dealt
 // into piles by the top bits of their hashes, and at the end each pile is sorted separately.
-part proofs/piles, proofs/sorting
+part proofs/piles, proofs/sorting, proofs/joining
 
 import cores
 import ./listen { Sound }
@@ -51,8 +51,6 @@ spec fn pairs_of_peak(
   earlier + [Pair { hash, position, recording }]
 }
 
-pub spec data Library { pairs: List<Pair>, recordings: Int, tag_bits: TagBits }
-
 spec fn with_hash(list: [Pair], hash: Int) -> [Pair] { list.filter(pair => pair.hash == hash) }
 
 spec fn recordings_in(list: [Pair], recordings: Int) -> Int {
@@ -60,10 +58,15 @@ spec fn recordings_in(list: [Pair], recordings: Int) -> Int {
 }
 
 // The rule, as NOTES.md gives it.
-pub spec fn Library.is_too_common(self, hash: Int) -> Bool {
+spec fn is_too_common_in(list: [Pair], recordings: Int, hash: Int) -> Bool {
   opaque
-  found = with_hash(@pairs, hash)
-  found.size > 1024 or recordings_in(found, @recordings) > 3 + @recordings / 20
+  found = with_hash(list, hash)
+  found.size > 1024 or recordings_in(found, recordings) > 3 + recordings / 20
+}
+
+spec fn is_kept(list: [Pair], recordings: Int, hash: Int, position: Int) -> Bool {
+  not is_too_common_in(list, recordings, hash)
+    and any pair in list { pair.hash == hash and pair.position == position }
 }
 
 // The library has 2^32 frames, which is over two years of sound, or as many pairs.
@@ -76,6 +79,12 @@ pub data Packed {
   starts: List<u32>,
   parts: List<List<u32>>,
   pair_counts: List<Int>,
+}
+
+spec fn Packed.entries(self) -> [u32] { @parts.flat_map(part => part) }
+
+spec fn Packed.holds(self, hash: Int, position: Int) -> Bool {
+  table.lists_hold(@starts, @entries(), @boundaries.last() else 0, hash, position)
 }
 
 const low_bits = 13  // The bits of a hash that don't choose its pile.
@@ -418,22 +427,35 @@ type Waiting {
   boundaries: List<u32>,
   tag_bits: TagBits,
   library: ProofOnly<Library>,
+  taken: Size = 0,
 }
-  claim @library.fits(@boundaries, @tag_bits) and @piles.size <= pile_count
+  claim @library.fits(@boundaries, @tag_bits) and @taken + @piles.size == pile_count
   claim every i, pile in @piles { pile.pairs == in_pile(@library.pairs, pile_count - 1 - i) }
 
 fn Waiting.next_job(edit self) -> Job? {
-  number = pile_count - @piles.size
-  Job {
-    pile: try @piles.pop(),
-    number,
-    boundaries: @boundaries,
-    tag_bits: @tag_bits,
-    library: @library,
+  claim identical(@library, old @library)
+  claim if result is some(job) {
+    job.number == old @taken and @taken == old @taken + 1 and identical(job.library, @library)
+  } else {
+    @taken == old @taken and @taken == pile_count
   }
+
+  pile = try @piles.pop()
+  @taken += 1
+  Job { pile, number: @taken - 1, boundaries: @boundaries, tag_bits: @tag_bits, library: @library }
 }
 
 pub fn Packer.finish(take self) -> Packed fails TooLarge {
+  // A lookup finds every pair of the library that isn't too common, and nothing else.
+  claim if succeeds {
+    result.boundaries == (old self).boundaries and every hash: Hash {
+      every position: u32 {
+        result.holds(hash, position)
+          == is_kept((old self).pairs, (old self).recordings(), hash, position)
+      }
+    }
+  }
+
   Packer { piles, boundaries, pair_count, is_too_long, pairs: all } = take self
   if is_too_long or pair_count > u32.max_value() { fail TooLarge {} }
 
@@ -444,20 +466,63 @@ pub fn Packer.finish(take self) -> Packed fails TooLarge {
   waiting.reverse()
 
   // Each pile is dropped once it's sorted, so that its memory can be used for the next.
-  (packed, _) = cores.fold_stream(
+  packed = Packed {
+    boundaries,
+    starts,
+    parts: [],
+    pair_counts: List.filled(boundaries.size - 1, 0),
+  }
+
+  (joined, rest) = cores.fold_stream(
     Waiting { piles: waiting, boundaries, tag_bits, library: proof_only(library) },
     (edit left) => left.next_job(),
     :in_order,
-    Packed { boundaries, starts, parts: [], pair_counts: List.filled(boundaries.size - 1, 0) },
+    Joined { packed, library: proof_only(library) },
     (take job) => job.sorted(),
     (edit so_far, take sorted) => so_far.add(sorted),
   )
 
-  packed
+  prove identical(joined.library, library) and joined.packed.boundaries == (old self).boundaries
+  prove rest.taken == pile_count
+  prove joined.piles == rest.taken
+  prove joined.are_right
+  proof table_is_right(joined.packed, library)
+  joined.packed
+}
+
+// The first few piles. `are_right` says whether each was the next of this library's.
+type Joined {
+  packed: Packed,
+  library: ProofOnly<Library>,
+  piles: Size = 0,
+  are_right: ProofOnly<Bool> = proof_only(true),
+}
+  claim if @are_right {
+    has_piles(@packed.starts, @packed.entries(), @library, @piles)
+  }
+
+fn Joined.add(edit self, take sorted: Sorted) {
+  claim identical(@library, old @library) and @packed.boundaries == old @packed.boundaries
+  claim @piles == old @piles + 1
+  claim @are_right == (old @are_right and (old sorted).is_pile_of(@library, old @piles))
+
+  spec (was, next) = (@packed, sorted)
+  @are_right = proof_only(@are_right and sorted.is_pile_of(@library, @piles))
+  @packed.add(sorted)
+  proof if @are_right {
+    one_more_is_joined(was.starts, was.entries(), @packed.starts, next, @library, @piles)
+  }
+
+  @piles += 1
 }
 
 fn Packed.add(edit self, take sorted: Sorted) {
+  claim @boundaries == old @boundaries
+  claim @entries() == (old self).entries() + (old sorted).parts.flat_map(part => part)
+  claim are_extended(old @starts, @starts, (old self).entries().size, (old sorted).ends)
+
   before = u32(@parts.sum(part => part.size))
+  prove before == @entries().size
   for end in sorted.ends { @starts.push(before + end) }
   for i, count in sorted.pair_counts { @pair_counts[i] += count }
   @parts.append(sorted.parts)

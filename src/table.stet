@@ -48,6 +48,12 @@ pub fn from_parts(
   take starts: List<u32>,
   take entries: List<u32>,
 ) -> Table? {
+  claim if result is some(table) {
+    table.boundaries == old boundaries
+      and table.starts == old starts
+      and table.entries == old entries
+  }
+
   frames = try boundaries.last()
   tag_bits = tag_bits_for(frames)
   if boundaries[0] != 0 or not boundaries.is_sorted() { return none }

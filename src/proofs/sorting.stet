@@ -1,6 +1,12 @@
 // Why the counting sort of a pile leaves out just the pairs that are too common.
 part of packing
 
+spec data Library { pairs: List<Pair>, recordings: Int, tag_bits: TagBits }
+
+spec fn Library.is_too_common(self, hash: Int) -> Bool {
+  is_too_common_in(@pairs, @recordings, hash)
+}
+
 spec fn Library.fits(self, boundaries: [u32], tag_bits: TagBits) -> Bool {
   @pairs.size < 1 << 32
     and boundaries.size == @recordings + 1
