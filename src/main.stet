@@ -184,6 +184,8 @@ fn read_library(files: [io.WalkEntry], format: Format) -> Packer {
 
 fn add_sound(edit packer: Packer, sound: Sound, files: [io.WalkEntry]) {
   check_ending(sound.stray_bytes, files[packer.recordings()].name)
+
+  // allow(slow-guard): it reads each peak once, which costs far less than hashing it.
   packer.add(sound)
 }
 

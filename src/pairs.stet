@@ -64,6 +64,14 @@ spec fn begins_pair(first: Peak, peaks: [Peak], hash: Int) -> Bool {
   }
 }
 
+pub spec fn has_hashes<partners>(hashes: [Hashes<partners>], peaks: [Peak], count: Int) -> Bool {
+  count <= hashes.size * lanes and every i in 0..count {
+    every slot in 0..partners {
+      hashes[i / lanes][slot][i % lanes] == hash_in(peaks, i, partners, slot)
+    }
+  }
+}
+
 pub spec fn are_real<partners>(hashes: [Hashes<partners>], peaks: [Peak], count: Int) -> Bool {
   count <= min(peaks.size, lanes * hashes.size) and every i in 0..count {
     every slot in 0..partners {
@@ -90,13 +98,7 @@ pub simd fn hash_all<partners>(peaks: [Peak], count: Size, edit hashes: List<Has
   claim count <= peaks.size and hashes.size == count.ceil_div(lanes)
 
   // Each peak gets the hashes of its earliest partners, as the plain definition has them.
-  claim if is_in_time_order(peaks) {
-    every i in 0..count {
-      every slot in 0..partners {
-        hashes[i / lanes][slot][i % lanes] == hash_in(peaks, i, partners, slot)
-      }
-    }
-  }
+  claim if is_in_time_order(peaks) { has_hashes<partners>(hashes, peaks, count) }
 
   // Whatever their order, no hash is made up.
   claim are_real<partners>(hashes, peaks, count)

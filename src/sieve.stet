@@ -4,6 +4,8 @@
 // hits with the same diagonal have the same offset. A large library gives tens of thousands of
 // hits, so they're counted in cells, by the middle bits of their diagonals, and only those in a
 // crowd are kept. Whatever else gets counted in a cell only makes it keep more.
+part proofs/sieve
+
 import masks
 import sorted/numbers
 import ./pairs { Hash, Hashes, sought_partners }
@@ -40,34 +42,40 @@ pub spec fn is_real_hit(table: Table, peaks: [Peak], hit: u64) -> Bool {
   }
 }
 
+spec data Hit { peak: Int, diagonal: Int }
+
+// The hits of the first `count` peaks, with no sieve.
+spec fn plain_hits(table: Table, peaks: [Peak], count: Int) -> [Hit] {
+  decreases count
+
+  if not (0 < count <= peaks.size) { return [] }
+  plain_hits(table, peaks, count - 1) + hits_of_peak(table, peaks, count - 1, sought_partners)
+}
+
+spec fn hits_of_peak(table: Table, peaks: [Peak], peak: Int, slots: Int) -> [Hit] {
+  decreases slots
+
+  if slots <= 0 or not (0 <= peak < peaks.size) { return [] }
+  frame = peaks[peak].frame() % window_frames
+  positions = table.positions(pairs.hash_in(peaks, peak, sought_partners, slots - 1))
+  hits_of_peak(table, peaks, peak, slots - 1)
+    + positions.map(position => Hit { peak, diagonal: Int(position) - frame })
+}
+
+// Whether `kept` has each hit that's one of five within two diagonals of it.
+spec fn has_crowds(kept: [u64], all: [Hit]) -> Bool {
+  every hit in all {
+    if all.count(other => (other.diagonal - hit.diagonal).abs() <= 2) >= 5 {
+      any packed in kept {
+        peak_of(packed) == hit.peak and diagonal_of(packed) == hit.diagonal
+      }
+    }
+  }
+}
+
 // A pair's bucket. An entry less `base` is its diagonal. Peaks keep their distance, so a window has
 // under a thousand.
 data Lookup { start: u32, end: u32, base: u32, peak: u16, frame: u16 }
-
-// Whether each of the bucket's entries that gives a position in the library is a real hit.
-spec fn Lookup.is_real(self, table: Table, peaks: [Peak]) -> Bool {
-  @peak < peaks.size
-    and @frame == peaks[@peak].frame() % window_frames
-    and @start <= @end <= table.entries.size
-    and every at in @start..@end {
-      position = table.entries[at] -% @base +% @frame
-      if position < table.frames() { is_found(table, peaks, peaks[@peak], position) }
-    }
-}
-
-// Whether the hit comes from an entry in the bucket.
-spec fn Lookup.gives(self, entries: [u32], frames: u32, hit: u64) -> Bool {
-  peak_of(hit) == @peak and any at in @start..min(@end, entries.size) {
-    position = entries[at] -% @base +% @frame
-    position < frames and diagonal_of(hit) + @frame == position
-  }
-}
-
-spec fn are_from(hits: [u64], lookups: [Lookup], entries: [u32], frames: u32) -> Bool {
-  every hit in hits {
-    any lookup in lookups { lookup.gives(entries, frames, hit) }
-  }
-}
 
 // All but `hits` is only room to work in. The buckets are read in pieces of 16 entries, which can
 // run on into the next bucket. Piece i begins at entry starts[i], and is for lookups[owners[i]].
@@ -89,22 +97,33 @@ pub fn Sieve.look_up(edit self, table: Table, peaks: [Peak], count: Size) {
   // No hit is made up.
   claim every hit in @hits { is_real_hit(table, peaks, hit) }
 
+  // No hit that matters is dropped.
+  claim if pairs.is_in_time_order(peaks) { has_crowds(@hits, plain_hits(table, peaks, count)) }
+
   pairs.hash_all(peaks, count, edit @hashes)
   find_buckets(table, peaks, count, @hashes, edit @lookups)
   pieces = cut_into_pieces(@lookups, edit @starts, edit @owners)
   if table.entries.size >= lanes {
     @sift(table.entries, pieces, table.frames())
   } else {
-    @sift(table.entries + List.filled(lanes, u32(0)), pieces, table.frames())
+    padded = table.entries + List.filled(lanes, u32(0))
+    proof padding_adds_no_hits(@lookups, table.entries, padded, table.frames())
+    @sift(padded, pieces, table.frames())
   }
 
   prove every hit in @hits { is_real_hit(table, peaks, hit) }
+  prove has_crowds(@hits, hits_in(@lookups, table.entries, table.frames()))
   numbers.sort_u64s(edit @hits)
 }
 
 fn Sieve.sift(edit self, entries: [u32], pieces: Size, frames: u32) {
   proved require are_pieces(@starts, @owners, pieces, @lookups) and entries.size >= lanes
-  claim are_from(@hits, @lookups, entries, frames)
+  proved require every lookup in @lookups { lookup.start <= lookup.end <= entries.size }
+  claim @lookups == old @lookups and are_from(@hits, @lookups, entries, frames)
+  claim has_crowds(@hits, hits_in(@lookups, entries, frames))
+
+  spec (starts, owners) = (@starts[..pieces], @owners[..pieces])
+  spec values = values_of(entries, starts, owners, @lookups)
 
   // With several cells for each hit, few are crowded by chance. Cell c is at c + 1, so that the
   // first and the last can have each other as neighbors.
@@ -112,7 +131,9 @@ fn Sieve.sift(edit self, entries: [u32], pieces: Size, frames: u32) {
   @cells.clear()
   @cells.grow_to(cells + 3, 1)
   count_hits(entries, @starts[..pieces], @owners[..pieces], @lookups, edit @cells[1..cells + 1])
+  spec counted = @cells[1..cells + 1]
   (@cells[0], @cells[cells + 1]) = (@cells[cells], @cells[1])
+  prove @cells[1..cells + 1] == counted
 
   @crowded.clear()
   @crowded.grow_to((2 * pieces).round_up(8), 0)
@@ -127,6 +148,9 @@ fn Sieve.sift(edit self, entries: [u32], pieces: Size, frames: u32) {
     @crowded,
     edit @hits,
   )
+
+  proof crowds_are_marked(values, @cells, @crowded)
+  proof crowds_are_kept(entries, frames, starts, owners, @lookups, @crowded, @hits)
 }
 
 // Keeps the marked entries that are in their bucket, and have its tag.
@@ -139,16 +163,33 @@ fn collect_hits(
   crowded: [u8],
   edit hits: List<u64>,
 ) {
-  proved require are_pieces(starts, owners, starts.size, lookups) and entries.size >= lanes
+  proved require are_inside(starts, owners, lookups) and entries.size >= lanes
   claim are_from(hits, lookups, entries, frames)
+  claim every place in 0..64 * (crowded.size / 8) {
+    if is_marked(crowded, place) {
+      is_collected(hits, entries, frames, starts, owners, lookups, place)
+    }
+  }
 
   hits.clear()
   for word in 0..crowded.size / 8 {
     invariant are_from(hits, lookups, entries, frames)
+    invariant every place in 0..64 * word {
+      if is_marked(crowded, place) {
+        is_collected(hits, entries, frames, starts, owners, lookups, place)
+      }
+    }
 
     var bits = crowded.load_le64(8 * word)
+    proof word_has_marks(crowded, word)
     while bits != 0 {
       invariant are_from(hits, lookups, entries, frames)
+      invariant every place in 0..64 * (word + 1) {
+        if is_marked(crowded, place)
+            and not (place >= 64 * word and has_bit(bits, place - 64 * word)) {
+          is_collected(hits, entries, frames, starts, owners, lookups, place)
+        }
+      }
 
       place = 64 * word + masks.first_set_bit(bits)
       bits = masks.clear_first_set_bit(bits)
@@ -179,14 +220,32 @@ fn find_buckets(
   proved require pairs.are_real<sought_partners>(hashes, peaks, count)
   claim every lookup in lookups { lookup.is_real(table, peaks) }
   claim lookups.size <= sought_partners << 16
+  spec are_plain = pairs.has_hashes<sought_partners>(hashes, peaks, count)
+  claim if are_plain {
+    hits_in(lookups, table.entries, table.frames()) == plain_hits(table, peaks, count)
+  }
 
   lookups.clear()
   for peak, anchor in peaks[..count] {
     invariant lookups.size <= sought_partners * min(peak, 1 << 16)
+    invariant if are_plain {
+      hits_in(lookups, table.entries, table.frames()) == plain_hits(table, peaks, peak)
+    }
 
     frame = u16(anchor.frame() % window_frames)
-    for row in hashes[peak / lanes] {
-      bucket = table.bucket_for(Hash.of(row[peak % lanes]) else break)
+    for slot, row in hashes[peak / lanes] {
+      invariant if are_plain {
+        hits_in(lookups, table.entries, table.frames())
+          == plain_hits(table, peaks, peak) + hits_of_peak(table, peaks, peak, slot)
+      }
+
+      some(hash) = Hash.of(row[peak % lanes]) else {
+        proof if are_plain { rest_have_no_hits(table, peaks, peak, slot, sought_partners) }
+        break
+      }
+
+      bucket = table.bucket_for(hash)
+      spec before = lookups
       lookups.push(Lookup {
         start: bucket.start,
         end: bucket.end,
@@ -194,13 +253,16 @@ fn find_buckets(
         peak: u16(peak),
         frame,
       })
-    }
-  }
-}
 
-spec fn are_pieces(starts: [u32], owners: [u32], count: Int, lookups: [Lookup]) -> Bool {
-  count <= min(starts.size, owners.size) and every piece in 0..count {
-    owners[piece] < lookups.size and lookups[owners[piece]].start <= starts[piece]
+      proof one_more_lookup(
+        before,
+        lookups[lookups.size - 1],
+        table.entries,
+        table.frames(),
+        bucket.tag,
+      )
+      prove lookups == before + [lookups[lookups.size - 1]]
+    }
   }
 }
 
@@ -216,13 +278,28 @@ simd fn cut_into_pieces(lookups: [Lookup], edit starts: List<u32>, edit owners: 
   // Sixteen are written at a time, and the next bucket's overwrite those that weren't wanted.
   var count: Size = 0
   for number, lookup in lookups {
+    invariant count <= min(starts.size, owners.size)
+    invariant pieces_in(starts, owners, count) == pieces_of(lookups, number)
+
     var start = Int(lookup.start)
+    spec first = count
     loop {
+      invariant first <= count <= min(starts.size, owners.size)
+        and start == lookup.start + lanes * (count - first)
+        and start <= lookup.end
+      invariant pieces_in(starts, owners, count)
+        == pieces_of(lookups, number) + pieces_from(lookup.start, number, count - first)
+
+      spec before = pieces_in(starts, owners, count)
+      spec was = count
       var row = [u32(0); lanes]
       for k in 0..lanes { row[k] = u32.wrap(start) +% u32(lanes * k) }
       starts[count..count + lanes].copy_from(row)
       owners[count..count + lanes].copy_from([u32.wrap(number); lanes])
       count += min((lookup.end - start + lanes - 1) / lanes, lanes)
+      prove pieces_in(starts, owners, count) == before + pieces_from(start, number, count - was)
+      prove pieces_from(lookup.start, number, count - first)
+        == pieces_from(lookup.start, number, was - first) + pieces_from(start, number, count - was)
       start += lanes * lanes
       if start >= lookup.end { break }
     }
@@ -241,6 +318,8 @@ inline fn diagonals(entries: [u32], start: u32, lookup: Lookup) -> [u32; lanes] 
   row
 }
 
+inline fn cell_of(diagonal: u32, mask: u32) -> Int { Int((diagonal >> cell_bits) & mask) }
+
 // A cell begins as 1 and is doubled for each hit, so it stays at 0 from the eighth.
 simd fn count_hits(
   entries: [u32],
@@ -250,9 +329,14 @@ simd fn count_hits(
   edit cells: [u8],
 ) {
   require cells.size.is_power_of_two(), cells.size <= max_cells, owners.size == starts.size
+  proved require every cell in cells { cell == 1 }
+  spec values = values_of(entries, starts, owners, lookups)
+  claim cells.size == old cells.size and is_mask(cells.size - 1) and has_counts(cells, values)
 
   mask = u32(cells.size - 1)
   for number, start in starts {
+    invariant cells.size == mask + 1 and has_counts(cells, values[..lanes * number])
+
     if number + pieces_ahead < starts.size {
       entries.prefetch(starts[number + pieces_ahead])
       entries.prefetch(Int(starts[number + pieces_ahead]) + lanes - 1)
@@ -261,8 +345,13 @@ simd fn count_hits(
     piece = entries[readable(start, entries)..][..lanes]
     base = lookups[owners[number]].base
     for k in 0..lanes {
-      edit cell = cells[((piece[k] -% base) >> cell_bits) & mask]
+      invariant cells.size == mask + 1 and has_counts(cells, values[..lanes * number + k])
+
+      spec before = cells
+      prove piece[k] -% base == values[lanes * number + k]
+      edit cell = cells[cell_of(piece[k] -% base, mask)]
       cell = cell +% cell
+      proof one_more_is_counted(before, cells, values, lanes * number + k)
     }
   }
 }
@@ -280,16 +369,25 @@ simd fn mark_crowded(
   require 4 <= cells.size <= max_cells + 3,
     owners.size == starts.size,
     crowded.size >= 2 * starts.size
+  spec values = values_of(entries, starts, owners, lookups)
+  claim crowded.size == old crowded.size and has_marks(crowded, cells, values, values.size)
 
   mask = u32(cells.size - 4)
   for number, start in starts {
+    invariant has_marks(crowded, cells, values, lanes * number)
+
     row = diagonals(entries, start, lookups[owners[number]])
     var three = [u32(0); lanes]
-    for k in 0..lanes {
-      three[k] = cells.load_le32(Int((row[k] >> cell_bits) & mask))
+    for k in 0..lanes { three[k] = cells.load_le32(cell_of(row[k], mask)) }
+
+    marks = masks.bitmask_x16(k => is_crowded(row[k], three[k]))
+    prove every k in 0..lanes {
+      has_bit(marks, k) == passes(cells, values[lanes * number + k])
     }
 
-    crowded.store_le16(2 * number, masks.bitmask_x16(k => is_crowded(row[k], three[k])))
+    spec before = crowded
+    crowded.store_le16(2 * number, marks)
+    proof one_more_is_marked(before, crowded, cells, values, number, marks)
   }
 }
 

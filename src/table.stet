@@ -42,6 +42,24 @@ pub spec fn Table.holds(self, hash: Int, position: Int) -> Bool {
   lists_hold(@starts, @entries, @boundaries[@boundaries.size - 1], hash, position)
 }
 
+// The same, as a list.
+pub spec fn Table.positions(self, hash: Int) -> [u32] {
+  opaque
+
+  claim if hash >= 1 << hash_bits { result == [] }
+
+  some(bits) = Hash.of(hash) else return []
+  number = bits >> @tag_bits
+  if number + 1 >= @starts.size { return [] }
+  @entries[@starts[number]..@starts[number + 1]]
+    .map(entry => entry -% tag_of(bits, @tag_bits))
+    .filter(position => position < @boundaries[@boundaries.size - 1])
+}
+
+pub proof fn positions_are_held(table: Table, hash: Hash, position: u32) {
+  claim table.positions(hash).has(position) == table.holds(hash, position)
+}
+
 // Makes a table from lists that were saved. Returns none if a lookup could lead outside it.
 pub fn from_parts(
   take boundaries: List<u32>,
@@ -96,6 +114,11 @@ pub inline fn Table.bucket_for(self, hash: Hash) -> Bucket {
     position = @entries[at] -% result.tag
     if position < @frames() { @holds(hash, position) }
   }
+
+  claim @positions(hash)
+    == @entries[result.start..result.end]
+      .map(entry => entry -% result.tag)
+      .filter(position => position < @frames())
 
   number = hash >> @tag_bits
   Bucket { start: @starts[number], end: @starts[number + 1], tag: tag_of(hash, @tag_bits) }

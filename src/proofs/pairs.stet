@@ -269,14 +269,6 @@ proof fn hash_is_plain(peaks: [Peak], first: Int, slots: Int, slot: Int) {
   }
 }
 
-spec fn has_hashes<partners>(hashes: [Hashes<partners>], peaks: [Peak], count: Int) -> Bool {
-  count <= hashes.size * lanes and every i in 0..count {
-    every slot in 0..partners {
-      hashes[i / lanes][slot][i % lanes] == hash_in(peaks, i, partners, slot)
-    }
-  }
-}
-
 // The peaks from `end` on have no keys.
 proof fn far_peaks_dont_matter(peaks: [Peak], end: Int, first: Int, slots: Int, slot: Int) {
   require 0 <= first < end <= peaks.size, 0 <= slot < slots
