@@ -1,4 +1,6 @@
 // Turns plays into a log, in which each second belongs to one title or is unknown.
+part proofs/logbook
+
 import printf
 import ./plays { Plays, is_jingle }
 import ./spectrum { sample_rate }
@@ -21,6 +23,7 @@ pub data Stretch { start: Size, end: Size, heard: Sighting? }
 pub fn build(take found: Plays, table: Table, frames: Size, quorum: Quorum) -> List<Stretch> {
   claim is_gapless(result, if frames == 0 { 0 } else { (frames - 1) * 16 / 1000 + 1 })
   claim are_backed(result, old found, table, quorum)
+  claim terminates
 
   // No second is ever given to two stretches.
   claim every i in 0..result.size {
@@ -47,24 +50,43 @@ pub fn build(take found: Plays, table: Table, frames: Size, quorum: Quorum) -> L
   // A stretch that has been put back can't be lost again, so this ends.
   loop {
     invariant are_allowed(owner_of, all, first_lenient, table)
+    invariant is_mixture(owner_of, lenient_owner_of, first_lenient)
+    decreases strict_seconds(owner_of, first_lenient)
 
     log = into_stretches(owner_of, all, quorum)
     lost = jingles.filter(jingle => not includes(log, jingle))
     if lost.is_empty() { return log }
-    for jingle in lost {
-      invariant are_allowed(owner_of, all, first_lenient, table)
 
-      for second in jingle.start..jingle.end {
-        invariant are_allowed(owner_of, all, first_lenient, table)
-
-        owner_of[second] = lenient_owner_of[second].map(number => first_lenient + number)
+    spec was = owner_of
+    prove not is_back(was, first_lenient, lost[0]) by {
+      if is_back(was, first_lenient, lost[0]) {
+        back_is_logged(was, lenient_owner_of, first_lenient, all, quorum, log, lost[0])
       }
+    }
+
+    for at, jingle in lost {
+      invariant are_allowed(owner_of, all, first_lenient, table)
+      invariant is_mixture(owner_of, lenient_owner_of, first_lenient)
+      invariant if at == 0 {
+        owner_of == was
+      } else {
+        strict_seconds(owner_of, first_lenient) < strict_seconds(was, first_lenient)
+      }
+
+      spec earlier = owner_of
+      owner = lenient_owner_of[jingle.start].map(number => first_lenient + number)
+      owner_of[jingle.start..jingle.end].fill(owner)
+      proof fewer_are_strict(earlier, owner_of, first_lenient, jingle)
     }
   }
 }
 
 // Whether the log gives all of this stretch's seconds to the same recording.
 fn includes(log: [Stretch], stretch: Stretch) -> Bool {
+  claim every other in log {
+    if is_in_order(log) and other == stretch { result }
+  }
+
   around = log[log.partition_point(other => other.end <= stretch.start)]
   around.start <= stretch.start
     and stretch.end <= around.end
@@ -107,15 +129,6 @@ spec fn backs(play: Run, stretch: Stretch, quorum: Int) -> Bool {
     and heard.matches == agreeing(play, stretch.start, stretch.end, heard.offset)
 }
 
-// Whether a second only goes to a lenient play if that's of a jingle.
-spec fn are_allowed(owner_of: [Size?], plays: [Run], first_lenient: Int, table: Table) -> Bool {
-  every owner in owner_of {
-    if owner is some(number) and first_lenient <= number < plays.size {
-      not table.is_over_a_minute(plays[number].recording)
-    }
-  }
-}
-
 spec fn is_logged(log: [Stretch], recording: Int, start: Int, end: Int) -> Bool {
   any stretch in log {
     stretch.start <= start
@@ -140,6 +153,13 @@ fn owners(plays: [Run], table: Table, frames: Size) -> List<Size?> {
     if owner is some(number) { number < plays.size }
   }
 
+  // No second is left unknown between a play's first vote and its last.
+  claim every play in plays {
+    every second in 16 * play.first_frame() / 1000..16 * play.last_frame() / 1000 + 1 {
+      result.get(second) is some(some(_))
+    }
+  }
+
   var owner_of = List<Size?>.filled(if frames == 0 { 0 } else { second_of(frames - 1) + 1 }, none)
   longest_first = plays.sorted_indexes((a, b) => {
     a.last_frame() - a.first_frame() > b.last_frame() - b.first_frame()
@@ -152,7 +172,14 @@ fn owners(plays: [Run], table: Table, frames: Size) -> List<Size?> {
     for second in from..min(nearest_second(end), owner_of.size) { owner_of[second] = number }
   }
 
-  for number in longest_first {
+  for at, number in longest_first {
+    invariant every done in longest_first[..at] {
+      every second in 16 * plays[done].first_frame() / 1000
+          ..16 * plays[done].last_frame() / 1000 + 1 {
+        owner_of.get(second) is some(some(_))
+      }
+    }
+
     play = plays[number]
     owner_of[second_of(play.first_frame())..second_of(play.last_frame()) + 1].fill(number)
   }
@@ -172,21 +199,26 @@ fn with_fades(play: Run, table: Table) -> (Int, Int) {
 
 fn into_stretches(owner_of: [Size?], plays: [Run], quorum: Quorum) -> List<Stretch> {
   claim is_gapless(result, owner_of.size)
+  claim is_in_order(result)
+
+  // A stretch has a title just when it's all of one play's seconds in a row, with enough votes.
   claim every stretch in result {
-    stretch.heard is none
-      or (stretch.start < stretch.end <= owner_of.size
-        and owner_of[stretch.start] is some(number)
-        and number < plays.size
-        and backs(plays[number], stretch, quorum)
-        and every second in stretch.start..stretch.end { owner_of[second] == number })
+    stretch.heard is none or is_sighted(owner_of, plays, quorum, stretch)
   }
 
-  claim every i in 0..result.size {
-    every j in i + 1..result.size { result[i].end <= result[j].start }
+  claim has_sighted(result, owner_of, plays, quorum, owner_of.size)
+  claim every stretch in result {
+    stretch.heard is none
+      or (owner_of.get(stretch.start) is some(some(number))
+        and number < plays.size
+        and backs(plays[number], stretch, quorum))
   }
 
   var log = List<Stretch>(), start: Size = 0
   while start < owner_of.size {
+    invariant start == 0 or start == owner_of.size or owner_of[start - 1] != owner_of[start]
+    invariant has_sighted(log, owner_of, plays, quorum, start)
+
     owner = owner_of[start]
     var end = start + 1
     while end < owner_of.size and owner_of[end] == owner { end += 1 }
@@ -209,6 +241,14 @@ fn sighting(play: Run, start: Size, end: Size, quorum: Quorum) -> Sighting? {
     heard.recording == play.recording
       and quorum <= heard.matches
       and heard.matches == agreeing(play, start, end, heard.offset)
+  }
+
+  // Enough votes are never turned down if they're all within a frame of each other.
+  spec cast = play.votes.filter(vote => 1000 * start <= 16 * vote.peak.frame() < 1000 * end)
+  claim if cast.size >= quorum and every a in cast {
+    every b in cast { a.offset - b.offset <= 1 }
+  } {
+    result is not none
   }
 
   inside = play.votes.filter(vote => start <= second_of(vote.peak.frame()) < end)
