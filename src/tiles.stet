@@ -46,6 +46,12 @@ inline fn riffled<T: Plain>(rows: Square<T>) -> Square<T> {
 
 // Returns the 16 values that begin at lane `start` of `row`, and run on into `next`.
 pub inline fn shifted(row: Row, next: Row, start: Size) -> Row {
+  claim if start <= lanes {
+    every k in 0..lanes {
+      identical(result[k], if start + k < lanes { row[start + k] } else { next[start + k - lanes] })
+    }
+  }
+
   var moved = zeros
   for k in 0..lanes {
     moved[k] = if start + k < lanes { row[(start + k) % lanes] } else { next[(start + k) % lanes] }
@@ -73,6 +79,10 @@ pub inline fn times(row: Row, factor: F32) -> Row {
 }
 
 pub inline fn larger(a: Row, b: Row) -> Row {
+  claim every k in 0..lanes {
+    identical(result[k], if a[k] > b[k] { a[k] } else { b[k] })
+  }
+
   var top = a
   for k in 0..lanes {
     top[k] = if a[k] > b[k] { a[k] } else { b[k] }
