@@ -69,8 +69,34 @@ pub fn save(titles: [Text], packed: Packed, path: Path) {
   })
 }
 
+spec fn has_words(contents: [u8], at: Int, words: [u32]) -> Bool {
+  0 <= at
+    and at + 4 * words.size <= contents.size
+    and every i, word in words { word == contents.load_le32(at + 4 * i) }
+}
+
+// Whether the file has this table, and ends with the checksum of every byte before that.
+spec fn is_intact(contents: [u8], loaded: Table) -> Bool {
+  starts_at = 24 + 4 * loaded.boundaries.size
+  entries_at = starts_at + 4 * loaded.starts.size
+  contents.size >= 28
+    and contents.load_le32(contents.size - 4) == crc.crc32_of(0, contents[..contents.size - 4])
+    and contents.load_le32(8) == loaded.boundaries.size
+    and contents.load_le32(12) == loaded.starts.size
+    and contents.load_le32(16) == loaded.entries.size
+    and has_words(contents, 24, loaded.boundaries)
+    and has_words(contents, starts_at, loaded.starts)
+    and has_words(contents, entries_at, loaded.entries)
+}
+
 pub fn load(path: Path) -> Index {
+  claim never uses files except [files.read]
+  claim every contents: List<u8> {
+    if succeeds and io.holds(path.display(), contents) { is_intact(contents, result.table) }
+  }
+
   var input = Input { file: io.open(path) }
+  proof crc.crc32_of_concatenation(0, [], [])
   if not has_signature(input.file) { fail Problem.not_an_index }
   header = input.bytes(header_size)
   if header[signature.size] != version { fail Problem.other_version }
@@ -96,16 +122,60 @@ pub fn load(path: Path) -> Index {
 
 type Input { file: io.File, at: Size = 0, checksum: u32 = 0 }
 
+spec fn Input.has_read(self, contents: [u8]) -> Bool {
+  @at <= contents.size and @checksum == crc.crc32_of(0, contents[..@at])
+}
+
 fn Input.bytes(edit self, size: Size) -> List<u8> {
+  claim if succeeds {
+    @at == old @at + size and result.size == size and @file.name == old @file.name
+  }
+
+  claim every contents: List<u8> {
+    if succeeds and io.holds(@file.name, contents) and (old self).has_read(contents) {
+      @has_read(contents) and result == contents[old @at..@at]
+    }
+  }
+
   bytes = @file.read_exact(@at, size) else fail Problem.damaged
+  prove every contents: List<u8> {
+    if io.holds(@file.name, contents) and @has_read(contents) {
+      @at + size <= contents.size
+        and crc.crc32_of(@checksum, bytes) == crc.crc32_of(0, contents[..@at + size])
+    }
+  } by {
+    crc.crc32_of_concatenation(0, contents[..@at], bytes)
+    prove contents[..@at + size] == contents[..@at] + bytes
+  }
+
   @at += size
   @checksum = crc.crc32(@checksum, bytes)
   bytes
 }
 
 fn Input.words(edit self, count: Size) -> List<u32> {
+  claim if succeeds {
+    @at == old @at + 4 * count and result.size == count and @file.name == old @file.name
+  }
+
+  claim every contents: List<u8> {
+    if succeeds and io.holds(@file.name, contents) and (old self).has_read(contents) {
+      @has_read(contents) and has_words(contents, old @at, result)
+    }
+  }
+
   var words = List.filled(count, u32(0))
-  for start in 0..count by piece_words {
+  for number in 0..count.ceil_div(piece_words) {
+    spec done = min(number * piece_words, count)
+
+    invariant words.size == count and @at == old @at + 4 * done and @file.name == old @file.name
+    invariant every contents: List<u8> {
+      if io.holds(@file.name, contents) and (old self).has_read(contents) {
+        @has_read(contents) and has_words(contents, old @at, words[..done])
+      }
+    }
+
+    start = number * piece_words
     edit part = words[start..].first_items(piece_words)
     piece = @bytes(4 * part.size)
     for i, edit word in part { word = piece.load_le32(4 * i) }
