@@ -11,6 +11,7 @@
 import crc
 import io
 import ./packing { Packed }
+import ./pairs { Hash }
 import ./table { Table }
 
 const signature = "AIRPLAY"
@@ -39,60 +40,120 @@ fn has_signature(file: io.File) -> Bool {
   file.read_exact(0, signature.size) is some(start) and start == signature.bytes
 }
 
-// The file is replaced all at once, or not at all.
-pub fn save(titles: [Text], packed: Packed, path: Path) {
-  require titles.size == packed.boundaries.size - 1
-
-  var lists: List<[u32]> = [packed.boundaries, packed.starts]
-  for part in packed.parts { lists.push(part) }
-  title_bytes = titles.flat_map(title => concat([title, [0]]))
-  entries = packed.parts.sum(part => part.size)
-  var header = concat([signature, [version]])
-  for count in [packed.boundaries.size, packed.starts.size, entries, title_bytes.size] {
-    header.put_le32(u32(count))
-  }
-
-  io.save_with(path, add => {
-    var checksum = crc.crc32(0, header)
-    add(header)
-    for list in lists {
-      for words in list.chunks(piece_words) {
-        var piece = List.filled(4 * words.size, u8(0))
-        for i, word in words { piece.store_le32(4 * i, word) }
-        checksum = crc.crc32(checksum, piece)
-        add(piece)
-      }
-    }
-
-    add(title_bytes)
-    add(crc.crc32(checksum, title_bytes).le_bytes())
-  })
-}
-
 spec fn has_words(contents: [u8], at: Int, words: [u32]) -> Bool {
   0 <= at
     and at + 4 * words.size <= contents.size
     and every i, word in words { word == contents.load_le32(at + 4 * i) }
 }
 
-// Whether the file has this table, and ends with the checksum of every byte before that.
-spec fn is_intact(contents: [u8], loaded: Table) -> Bool {
-  starts_at = 24 + 4 * loaded.boundaries.size
-  entries_at = starts_at + 4 * loaded.starts.size
+// Whether the file has a table's lists, and ends with the checksum of every byte before that.
+spec fn is_intact(contents: [u8], boundaries: [u32], starts: [u32], entries: [u32]) -> Bool {
   contents.size >= 28
     and contents.load_le32(contents.size - 4) == crc.crc32_of(0, contents[..contents.size - 4])
-    and contents.load_le32(8) == loaded.boundaries.size
-    and contents.load_le32(12) == loaded.starts.size
-    and contents.load_le32(16) == loaded.entries.size
-    and has_words(contents, 24, loaded.boundaries)
-    and has_words(contents, starts_at, loaded.starts)
-    and has_words(contents, entries_at, loaded.entries)
+    and contents.load_le32(8) == boundaries.size
+    and contents.load_le32(12) == starts.size
+    and contents.load_le32(16) == entries.size
+    and has_words(contents, 24, boundaries)
+    and has_words(contents, 24 + 4 * boundaries.size, starts)
+    and has_words(contents, 24 + 4 * (boundaries.size + starts.size), entries)
+}
+
+// `write` and `load` both claim `is_intact`, so the table that's loaded is the one that was saved.
+pub proof fn table_reads_back(contents: [u8], packed: Packed, loaded: Table) {
+  require is_intact(contents, packed.boundaries, packed.starts, packed.entries())
+  require is_intact(contents, loaded.boundaries, loaded.starts, loaded.entries)
+  claim loaded.boundaries == packed.boundaries
+    and loaded.starts == packed.starts
+    and loaded.entries == packed.entries()
+  claim every hash: Hash {
+    every position: u32 { loaded.holds(hash, position) == packed.holds(hash, position) }
+  }
+}
+
+// The file is replaced all at once, or not at all.
+pub fn save(titles: [Text], packed: Packed, path: Path) {
+  require titles.size == packed.boundaries.size - 1
+
+  io.save_with(path, add => { _ = write(titles, packed, add) })
+}
+
+fn write(titles: [Text], packed: Packed, add: fn([u8]) fails io.Error) -> Output {
+  claim if succeeds {
+    is_intact(result.written, packed.boundaries, packed.starts, packed.entries())
+  }
+
+  title_bytes = titles.flat_map(title => concat([title, [0]]))
+  entries = packed.parts.sum(part => part.size)
+  prove entries == packed.entries().size
+  var output = Output {}
+  output.bytes(concat([signature, [version]]), add)
+  output.words(
+    [u32(packed.boundaries.size), u32(packed.starts.size), u32(entries), u32(title_bytes.size)],
+    add,
+  )
+  spec header = output.written
+  prove header.size == 24
+    and header.load_le32(8) == packed.boundaries.size
+    and header.load_le32(12) == packed.starts.size
+    and header.load_le32(16) == entries
+  output.words(packed.boundaries, add)
+  output.words(packed.starts, add)
+  spec before = output.written
+  for at, part in packed.parts {
+    invariant is_extended(before, output.written, packed.parts[..at].flat_map(earlier => earlier))
+
+    output.words(part, add)
+  }
+
+  output.bytes(title_bytes, add)
+  spec body = output.written
+  output.words([output.checksum], add)
+  prove output.written[..output.written.size - 4] == body
+  prove header.is_prefix_of(output.written)
+  output
+}
+
+type Output { checksum: u32 = 0, written: ProofOnly<List<u8>> = proof_only([]) }
+  claim @checksum == crc.crc32_of(0, @written)
+
+spec fn is_extended(before: [u8], after: [u8], words: [u32]) -> Bool {
+  before.is_prefix_of(after)
+    and after.size == before.size + 4 * words.size
+    and has_words(after, before.size, words)
+}
+
+fn Output.bytes(edit self, bytes: [u8], add: fn([u8]) fails io.Error) {
+  claim if succeeds { @written == old @written + bytes }
+
+  add(bytes)
+  proof crc.crc32_of_concatenation(0, @written, bytes)
+  (@checksum, @written) = (crc.crc32(@checksum, bytes), proof_only(@written + bytes))
+}
+
+fn Output.words(edit self, words: [u32], add: fn([u8]) fails io.Error) {
+  claim if succeeds { is_extended(old @written, @written, words) }
+
+  for number in 0..words.size.ceil_div(piece_words) {
+    invariant is_extended(old @written, @written, words[..min(number * piece_words, words.size)])
+
+    part = words[number * piece_words..].first_items(piece_words)
+    var piece = List.filled(4 * part.size, u8(0))
+    for i, word in part {
+      invariant piece.size == 4 * part.size and has_words(piece, 0, part[..i])
+
+      piece.store_le32(4 * i, word)
+    }
+
+    @bytes(piece, add)
+  }
 }
 
 pub fn load(path: Path) -> Index {
   claim never uses files except [files.read]
   claim every contents: List<u8> {
-    if succeeds and io.holds(path.display(), contents) { is_intact(contents, result.table) }
+    if succeeds and io.holds(path.display(), contents) {
+      is_intact(contents, result.table.boundaries, result.table.starts, result.table.entries)
+    }
   }
 
   var input = Input { file: io.open(path) }

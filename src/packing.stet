@@ -81,9 +81,9 @@ pub data Packed {
   pair_counts: List<Int>,
 }
 
-spec fn Packed.entries(self) -> [u32] { @parts.flat_map(part => part) }
+pub spec fn Packed.entries(self) -> [u32] { @parts.flat_map(part => part) }
 
-spec fn Packed.holds(self, hash: Int, position: Int) -> Bool {
+pub spec fn Packed.holds(self, hash: Int, position: Int) -> Bool {
   table.lists_hold(@starts, @entries(), @boundaries.last() else 0, hash, position)
 }
 
