@@ -30,10 +30,24 @@ pub table Problem | message: Str {
   damaged         | "is damaged, so index the library again"
 }
 
+pub type OtherFile {}
+
 // Whether saving an index here would replace some other kind of file, such as a recording.
 pub fn is_other_file(path: Path) -> Bool {
+  claim if succeeds and not result {
+    any io.stat(asked) returned found {
+      asked == path
+        and if found is some(stat) {
+          stat.kind is :file
+            and (stat.size == 0 or every contents: List<u8> {
+              if io.holds(path.display(), contents) { contents.starts_with("AIRPLAY") }
+            })
+        }
+    }
+  }
+
   stat = io.stat(path) else return false
-  stat.kind is not :file or (stat.size > 0 and not has_signature(io.open(path)))
+  stat.kind is not :file or (stat.size != 0 and not has_signature(io.open(path)))
 }
 
 fn has_signature(file: io.File) -> Bool {
@@ -70,10 +84,14 @@ pub proof fn table_reads_back(contents: [u8], packed: Packed, loaded: Table) {
   }
 }
 
-// The file is replaced all at once, or not at all.
+// The file is replaced all at once, or not at all. It's checked here, since reading a library can
+// take long enough for a recording to appear in its place.
 pub fn save(titles: [Text], packed: Packed, path: Path) {
   require titles.size == packed.boundaries.size - 1
+  claim before io.save_with(path: replaced) { last is_other_file(replaced) returned false }
+  claim never uses files except [files.read, io.save_with]
 
+  if is_other_file(path) { fail OtherFile {} }
   io.save_with(path, add => { _ = write(titles, packed, add) })
 }
 

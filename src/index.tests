@@ -80,3 +80,10 @@ test "only an index, or an empty file, may be replaced" {
   expect not is_other_file("index") and not is_other_file("empty") and not is_other_file("missing")
   expect is_other_file("song.raw") and is_other_file("folder")
 }
+
+test "a recording that has appeared since the first check isn't replaced" {
+  expect not is_other_file("day.raw")
+  io.save("day.raw", "samples")
+  expect save(sample_titles, sample_table(4), "day.raw") fails OtherFile {}
+  expect io.read_text("day.raw") == "samples"
+}

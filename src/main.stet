@@ -74,9 +74,13 @@ fn make_index(library: cli.File, options: IndexOptions) {
   claim before index.save(_, _, path) { index.is_other_file(path) returned false }
   claim never uses files except [files.read, index.save]
 
-  if index.is_other_file(options.out.path()) {
-    fail Refusal { message: "{options.out.text()} isn't an index, so it won't be replaced" }
+  // What it saves is the table that was packed.
+  claim before index.save(_, saved, _) {
+    any Packer.finish(_) returned packed { saved == packed }
   }
+
+  not_an_index = Refusal { message: "{options.out.text()} isn't an index, so it won't be replaced" }
+  if index.is_other_file(options.out.path()) { fail not_an_index }
 
   files = io.walk(library.path(), _ => true).filter(entry => entry.stat.kind is not :folder)
   recordings = files.filter(file => file.name.ends_with_no_case_ascii(extension))
@@ -93,7 +97,7 @@ fn make_index(library: cli.File, options: IndexOptions) {
   }
 
   titles = recordings.map(file => copy file.name.first_bytes(file.name.size - extension.size))
-  index.save(titles, packed, options.out.path())
+  index.save(titles, packed, options.out.path()) catch index.OtherFile(_) { fail not_an_index }
   skipped = files.size - recordings.size
   if skipped > 0 {
     note("skipped {skipped.with_noun("file", "files")} without {extension}")
