@@ -247,8 +247,8 @@ fn Tracker.close_before(edit self, frame: Int) {
     at += skipped
     var run = @open.swap_remove(at).run
     if not has_burst(run.votes, @min_votes) { continue }
+    run.shrink_to_fit()
     if not @is_covered(run) {
-      run.shrink_to_fit()
       @closed.push(run)
     } else if run.votes.size < 2 * @min_votes {
       @echoes.push(run)
