@@ -58,7 +58,7 @@ pub spec fn hash_in(peaks: [Peak], first: Int, slots: Int, slot: Int) -> Int {
 }
 
 // Whether this is the hash of a pair that begins with `first`, and ends with one of the peaks.
-spec fn begins_pair(first: Peak, peaks: [Peak], hash: Int) -> Bool {
+pub spec fn begins_pair(first: Peak, peaks: [Peak], hash: Int) -> Bool {
   any second in peaks {
     are_paired(first, second) and hash == pair_hash(first, second)
   }

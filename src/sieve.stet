@@ -10,7 +10,7 @@ import masks
 import sorted/numbers
 import ./pairs { Hash, Hashes, sought_partners }
 import ./peaks { Peak }
-import ./table { Table }
+import ./table { Bucket, Table }
 import ./tiles { lanes }
 
 pub const window_frames = 512  // About eight seconds. It has to divide listen's block_unit.
@@ -228,12 +228,14 @@ fn find_buckets(
   lookups.clear()
   for peak, anchor in peaks[..count] {
     invariant lookups.size <= sought_partners * min(peak, 1 << 16)
+    invariant every lookup in lookups { lookup.is_real(table, peaks) }
     invariant if are_plain {
       hits_in(lookups, table.entries, table.frames()) == plain_hits(table, peaks, peak)
     }
 
     frame = u16(anchor.frame() % window_frames)
     for slot, row in hashes[peak / lanes] {
+      invariant every lookup in lookups { lookup.is_real(table, peaks) }
       invariant if are_plain {
         hits_in(lookups, table.entries, table.frames())
           == plain_hits(table, peaks, peak) + hits_of_peak(table, peaks, peak, slot)
@@ -245,23 +247,17 @@ fn find_buckets(
       }
 
       bucket = table.bucket_for(hash)
-      spec before = lookups
-      lookups.push(Lookup {
+      lookup = Lookup {
         start: bucket.start,
         end: bucket.end,
         base: bucket.tag +% frame,
         peak: u16(peak),
         frame,
-      })
+      }
 
-      proof one_more_lookup(
-        before,
-        lookups[lookups.size - 1],
-        table.entries,
-        table.frames(),
-        bucket.tag,
-      )
-      prove lookups == before + [lookups[lookups.size - 1]]
+      proof lookup_is_real(table, peaks, hash, bucket, lookup)
+      proof one_more_lookup(lookups, lookup, table.entries, table.frames(), bucket.tag)
+      lookups.push(lookup)
     }
   }
 }

@@ -3,6 +3,7 @@ part of sieve
 
 // Whether each of the bucket's entries that gives a position in the library is a real hit.
 spec fn Lookup.is_real(self, table: Table, peaks: [Peak]) -> Bool {
+  opaque
   @peak < peaks.size
     and @frame == peaks[@peak].frame() % window_frames
     and @start <= @end <= table.entries.size
@@ -10,6 +11,17 @@ spec fn Lookup.is_real(self, table: Table, peaks: [Peak]) -> Bool {
       position = table.entries[at] -% @base +% @frame
       if position < table.frames() { is_found(table, peaks, peaks[@peak], position) }
     }
+}
+
+proof fn lookup_is_real(table: Table, peaks: [Peak], hash: Hash, bucket: Bucket, lookup: Lookup) {
+  require lookup.peak < peaks.size, lookup.frame == peaks[lookup.peak].frame() % window_frames
+  require pairs.begins_pair(peaks[lookup.peak], peaks, hash), bucket == table.bucket_for(hash)
+  require lookup.start == bucket.start,
+    lookup.end == bucket.end,
+    lookup.base == bucket.tag +% lookup.frame
+  claim lookup.is_real(table, peaks)
+
+  prove every entry in table.entries { entry -% lookup.base +% lookup.frame == entry -% bucket.tag }
 }
 
 // Whether the hit comes from an entry in the bucket.
