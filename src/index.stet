@@ -144,7 +144,6 @@ fn Output.bytes(edit self, bytes: [u8], add: fn([u8]) fails io.Error) {
   claim if succeeds { @written == old @written + bytes }
 
   add(bytes)
-  proof crc.crc32_of_concatenation(0, @written, bytes)
   (@checksum, @written) = (crc.crc32(@checksum, bytes), proof_only(@written + bytes))
 }
 
@@ -175,7 +174,6 @@ pub fn load(path: Path) -> Index {
   }
 
   var input = Input { file: io.open(path) }
-  proof crc.crc32_of_concatenation(0, [], [])
   if not has_signature(input.file) { fail Problem.not_an_index }
   header = input.bytes(header_size)
   if header[signature.size] != version { fail Problem.other_version }
@@ -217,16 +215,6 @@ fn Input.bytes(edit self, size: Size) -> List<u8> {
   }
 
   bytes = @file.read_exact(@at, size) else fail Problem.damaged
-  prove every contents: List<u8> {
-    if io.holds(@file.name, contents) and @has_read(contents) {
-      @at + size <= contents.size
-        and crc.crc32_of(@checksum, bytes) == crc.crc32_of(0, contents[..@at + size])
-    }
-  } by {
-    crc.crc32_of_concatenation(0, contents[..@at], bytes)
-    prove contents[..@at + size] == contents[..@at] + bytes
-  }
-
   @at += size
   @checksum = crc.crc32(@checksum, bytes)
   bytes

@@ -176,17 +176,14 @@ fn deal(
     edit all = piles[..pile_count]
     for i, anchor in anchors {
       invariant dealt == earlier + pairs_of(peaks, first + i, start, recording)
-      invariant are_dealt(dealt, all) and dealt.size == earlier.size + count
 
       position = u32(start + anchor.frame())
       spec before = dealt
       for slot, row in hashes[i / lanes] {
         invariant dealt == before + pairs_of_peak(peaks, first + i, slot, position, recording)
-        invariant are_dealt(dealt, all) and dealt.size == earlier.size + count
 
         hash = row[i % lanes]
         proof pairs.earlier_peaks_dont_matter(peaks, first, i, stored_partners, slot)
-        prove hash == pairs.hash_in(peaks, first + i, stored_partners, slot)
         if hash >= pairs.missing {
           proof rest_are_missing(peaks, first + i, slot, stored_partners, position, recording)
           break
@@ -199,8 +196,6 @@ fn deal(
         spec dealt = dealt + [pair]
         count += 1
       }
-
-      prove dealt == before + pairs_of_peak(peaks, first + i, stored_partners, position, recording)
     }
   }
 
@@ -244,7 +239,6 @@ fn Pile.turn_page(edit self) {
   @page.truncate(@used + 1)
   @full.push(replace(edit @page, List.filled(size, u8(0))))
   @used = 0
-  proof turned_page_is_stored(old @full, old @page, old @used, @page, @pairs, @places)
 }
 
 // Calls `visit` with each pair's number, low bits, position and recording, in the order that they
@@ -482,8 +476,6 @@ pub fn Packer.finish(take self) -> Packed fails TooLarge {
     (edit so_far, take sorted) => so_far.add(sorted),
   )
 
-  prove identical(joined.library, library) and joined.packed.boundaries == (old self).boundaries
-  prove rest.taken == pile_count
   prove joined.piles == rest.taken
   prove joined.are_right
   proof table_is_right(joined.packed, library)
@@ -522,7 +514,6 @@ fn Packed.add(edit self, take sorted: Sorted) {
   claim are_extended(old @starts, @starts, (old self).entries().size, (old sorted).ends)
 
   before = u32(@parts.sum(part => part.size))
-  prove before == @entries().size
   for end in sorted.ends { @starts.push(before + end) }
   for i, count in sorted.pair_counts { @pair_counts[i] += count }
   @parts.append(sorted.parts)

@@ -107,9 +107,6 @@ pub simd fn hash_all<partners>(peaks: [Peak], count: Size, edit hashes: List<Has
   spec near = peaks[..keys.size - 2 * lanes]
   hashes.clear()
   for first in 0..count by lanes {
-    invariant hashes.size * lanes == first
-    invariant has_hashes<partners>(hashes, near, min(first, count))
-
     anchors = keys[first..first + lanes]
     wanted = u32(min(count - first, lanes))
     found = nearest_partners<partners>(keys, first, proof_only(near))
@@ -125,7 +122,6 @@ pub simd fn hash_all<partners>(peaks: [Peak], count: Size, edit hashes: List<Has
     prove has_hashes<partners>(hashes, near, min(first + lanes, count))
   }
 
-  prove has_hashes<partners>(hashes, near, count)
   prove every i in 0..count {
     every slot in 0..partners {
       hash = hash_in(near, i, partners, slot)
@@ -176,6 +172,7 @@ inline fn nearest_partners<partners>(
   var found = [[missing; lanes]; partners], distance: Size = 0
   anchors = keys[first..first + lanes]
   loop {
+    // Each lane has its partners among the keys that it has been compared with.
     invariant has_partners<partners>(found, peaks, first, distance + 1)
     invariant cant_wrap(peaks, first, distance + 1)
 
@@ -189,12 +186,10 @@ inline fn nearest_partners<partners>(
 
     last = found[partners - 1]
     if masks.bitmask_x16(k => (last[k] == missing) & is_soon_enough(apart[k])) == 0 {
-      prove every k in 0..lanes { last[k] != missing or not is_soon_enough(apart[k]) }
       proof search_is_over<partners>(found, peaks, first, distance, apart)
       return found
     }
 
-    prove any k in 0..lanes { is_soon_enough(apart[k]) }
     spec before = found
     take_partners<partners>(edit found, apart)
     proof search_goes_on<partners>(before, found, peaks, first, distance, apart)
@@ -260,7 +255,6 @@ fn keys_of(peaks: [Peak], count: Size) -> List<u32> {
     prove time == (time_of(near, i) * 512).floor_mod(1 << 32)
     prove time % 512 == 0
     prove time | peak.bin() == time + peak.bin() by bits
-    prove time | peak.bin() == key_of(near, i)
     keys[i] = time | peak.bin()
     previous = peak.tick()
   }

@@ -183,13 +183,7 @@ simd fn advance(
   var below = strongest(latest, lowest_bin - side_bins, side_bins)
   var low = strongest(latest, lowest_bin, side_bins)
   for number, edit band in state {
-    invariant if is_ready {
-      is_top(below, latest, first_bin(number) - 4, first_bin(number))
-        and is_top(low, latest, first_bin(number), first_bin(number) + 4)
-    }
-
     invariant if is_ready { view.has_candidates(candidates, number) }
-    invariant state.size == old state.size and identical(state[number..], (old state)[number..])
     invariant if is_ready {
       every done in 0..number { state[done].is_ready(done, middle, latest) }
     }
@@ -205,9 +199,7 @@ simd fn advance(
       band_advances(view, number, band, next, [below, low, high, above], after)
     }
 
-    spec before = candidates
     mark(edit candidates, number, band.contender, after)
-    proof if is_ready { one_more_is_marked(view, number, before, candidates) }
     (below, low, band) = (high, above, next)
   }
 
@@ -254,12 +246,7 @@ inline fn strongest(group: Spectra, first: Size, count: Size) -> Row {
   claim if has_no_nan(group) and count > 0 { is_top(result, group, first, first + count) }
 
   var top = group[first]
-  for i in 1..count {
-    invariant if has_no_nan(group) { is_top(top, group, first, first + i) }
-
-    top = larger(top, group[first + i])
-  }
-
+  for i in 1..count { top = larger(top, group[first + i]) }
   top
 }
 
@@ -322,13 +309,9 @@ simd fn confirm(
     }
   }
 
-  prove every k in 0..lanes { left[k] == 0 }
-
   var size = found.size
   found.grow_by(count, 0)
   for at, cell in cells[..count] {
-    invariant old found.size <= size <= old found.size + at and found.size == old found.size + count
-    invariant found[..old found.size] == old found
     invariant if is_ready {
       found[old found.size..size] == view.prominent(first_frame, cells[..at])
     }
@@ -338,13 +321,8 @@ simd fn confirm(
     after = shifted(middle[bin], later[bin], 1)[lane]
     tick = (first_frame + lane) * ticks_in_frame + tick_of_top(before, middle[bin][lane], after)
     found[size] = Peak(tick, cell.bin).packed
-    prove if is_ready {
-      view.is_strongest(lane, bin) and 10 <= bin <= 224 and lane < lanes
-    }
-
     prove if is_ready { found[size] == view.peak_at(first_frame, lane, bin) }
     size += Int(is_prominent(earlier, middle, later, bin, lane))
-    prove cells[..at + 1][..at] == cells[..at]
   }
 
   found.truncate(size)
@@ -396,8 +374,6 @@ inline fn has_rival(
 
   var tops = [zeros; 3]
   for i in 0..band_bins - 1 {
-    invariant if is_ready and i > 0 { view.has_far_tops(tops, bin, band_start, i) }
-
     spec before = tops
     lower = bin - reach_bins + i
     row = if lower < band_start - side_bins { lower } else { lower + band_bins + 2 * side_bins }
@@ -447,11 +423,6 @@ inline fn is_prominent(
         and 0 <= outer[k] <= i
         and outer[k]
           == view.weaker_in(if k > lane { k - lanes } else { k + lanes }, bin, i, background)
-    }
-
-    prove every frame in -lanes..2 * lanes {
-      view.weaker_in(frame, bin, i + 1, background)
-        == view.weaker_in(frame, bin, i, background) + Int(view.power(frame, from + i) < background)
     }
 
     for k in 0..lanes {

@@ -72,11 +72,8 @@ pub fn Finder.add(edit self, table: Table, take next: Survey) {
 
   @tracker.admit(next.table, next.peaks)
   @finish_block(table, next.opening)
-  spec tracker = @tracker
   Survey { runs: windows, closing, .. } = take next
   for runs in take windows {
-    invariant @tracker.has_sources_of(tracker)
-
     proof votes.stay_real(runs, (old next).table, (old next).peaks, @tracker.peaks)
     @tracker.add_window(runs)
   }
@@ -167,21 +164,6 @@ spec fn Tracker.has_sources_of(self, other: Tracker) -> Bool {
 fn Tracker.admit(edit self, table: ProofOnly<Table>, peaks: ProofOnly<List<Peak>>) {
   claim @peaks == old @peaks + peaks and @min_votes == old @min_votes
   claim identical(@table, if identical(old @table, some(table)) { old @table } else { none })
-
-  prove if @table is some(known) {
-    every run in @open.map(open => open.run) + @closed + @echoes {
-      run.is_real(known, @peaks + peaks)
-    }
-  } by {
-    if @table is some(known) {
-      votes.stay_real(
-        @open.map(open => open.run) + @closed + @echoes,
-        known,
-        @peaks,
-        @peaks + peaks,
-      )
-    }
-  }
 
   @table = proof_only(if identical(@table, some(table)) { @table } else { none })
   @peaks = proof_only(@peaks + peaks)
@@ -461,13 +443,10 @@ fn choose(take runs: List<Run>, titles: [Text], min_votes: Quorum) -> List<Run> 
   claim are_parts_of(result, old runs)
 
   var queue = Heap<Run>(), chosen = List<Run>()
-  for run in take runs {
-    invariant are_parts_of(queue.items(), old runs)
-
-    queue.push(run, (x, y) => is_stronger(x, y, titles))
-  }
+  for run in take runs { queue.push(run, (x, y) => is_stronger(x, y, titles)) }
 
   while queue.pop((x, y) => is_stronger(x, y, titles)) is some(run) {
+    // A run may be cut, but never gains a vote.
     invariant are_parts_of(queue.items(), old runs) and are_parts_of(chosen, old runs)
 
     if chosen.first_where(other => is_echo(run, other)) is some(other) {

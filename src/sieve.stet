@@ -112,7 +112,6 @@ pub fn Sieve.look_up(edit self, table: Table, peaks: [Peak], count: Size) {
   }
 
   prove every hit in @hits { is_real_hit(table, peaks, hit) }
-  prove has_crowds(@hits, hits_in(@lookups, table.entries, table.frames()))
   numbers.sort_u64s(edit @hits)
 }
 
@@ -131,9 +130,7 @@ fn Sieve.sift(edit self, entries: [u32], pieces: Size, frames: u32) {
   @cells.clear()
   @cells.grow_to(cells + 3, 1)
   count_hits(entries, @starts[..pieces], @owners[..pieces], @lookups, edit @cells[1..cells + 1])
-  spec counted = @cells[1..cells + 1]
   (@cells[0], @cells[cells + 1]) = (@cells[cells], @cells[1])
-  prove @cells[1..cells + 1] == counted
 
   @crowded.clear()
   @crowded.grow_to((2 * pieces).round_up(8), 0)
@@ -173,7 +170,6 @@ fn collect_hits(
 
   hits.clear()
   for word in 0..crowded.size / 8 {
-    invariant are_from(hits, lookups, entries, frames)
     invariant every place in 0..64 * word {
       if is_marked(crowded, place) {
         is_collected(hits, entries, frames, starts, owners, lookups, place)
@@ -198,7 +194,6 @@ fn collect_hits(
       position = entries[at] -% lookup.base +% lookup.frame
       if (start <= at) & (at < lookup.end) & (position < frames) {
         hits.push(hit_of(position, lookup))
-        prove lookup.gives(entries, frames, hits[hits.size - 1])
       }
     }
   }
@@ -228,7 +223,6 @@ fn find_buckets(
   lookups.clear()
   for peak, anchor in peaks[..count] {
     invariant lookups.size <= sought_partners * min(peak, 1 << 16)
-    invariant every lookup in lookups { lookup.is_real(table, peaks) }
     invariant if are_plain {
       hits_in(lookups, table.entries, table.frames()) == plain_hits(table, peaks, peak)
     }
@@ -255,6 +249,7 @@ fn find_buckets(
         frame,
       }
 
+      // Without this, the proof only just passes.
       proof lookup_is_real(table, peaks, hash, bucket, lookup)
       proof one_more_lookup(lookups, lookup, table.entries, table.frames(), bucket.tag)
       lookups.push(lookup)
@@ -274,7 +269,6 @@ simd fn cut_into_pieces(lookups: [Lookup], edit starts: List<u32>, edit owners: 
   // Sixteen are written at a time, and the next bucket's overwrite those that weren't wanted.
   var count: Size = 0
   for number, lookup in lookups {
-    invariant count <= min(starts.size, owners.size)
     invariant pieces_in(starts, owners, count) == pieces_of(lookups, number)
 
     var start = Int(lookup.start)
@@ -294,8 +288,6 @@ simd fn cut_into_pieces(lookups: [Lookup], edit starts: List<u32>, edit owners: 
       owners[count..count + lanes].copy_from([u32.wrap(number); lanes])
       count += min((lookup.end - start + lanes - 1) / lanes, lanes)
       prove pieces_in(starts, owners, count) == before + pieces_from(start, number, count - was)
-      prove pieces_from(lookup.start, number, count - first)
-        == pieces_from(lookup.start, number, was - first) + pieces_from(start, number, count - was)
       start += lanes * lanes
       if start >= lookup.end { break }
     }
@@ -331,6 +323,7 @@ simd fn count_hits(
 
   mask = u32(cells.size - 1)
   for number, start in starts {
+    // The cells have counted every entry of the earlier pieces.
     invariant cells.size == mask + 1 and has_counts(cells, values[..lanes * number])
 
     if number + pieces_ahead < starts.size {
@@ -341,10 +334,7 @@ simd fn count_hits(
     piece = entries[readable(start, entries)..][..lanes]
     base = lookups[owners[number]].base
     for k in 0..lanes {
-      invariant cells.size == mask + 1 and has_counts(cells, values[..lanes * number + k])
-
       spec before = cells
-      prove piece[k] -% base == values[lanes * number + k]
       edit cell = cells[cell_of(piece[k] -% base, mask)]
       cell = cell +% cell
       proof one_more_is_counted(before, cells, values, lanes * number + k)
@@ -370,16 +360,11 @@ simd fn mark_crowded(
 
   mask = u32(cells.size - 4)
   for number, start in starts {
-    invariant has_marks(crowded, cells, values, lanes * number)
-
     row = diagonals(entries, start, lookups[owners[number]])
     var three = [u32(0); lanes]
     for k in 0..lanes { three[k] = cells.load_le32(cell_of(row[k], mask)) }
 
     marks = masks.bitmask_x16(k => is_crowded(row[k], three[k]))
-    prove every k in 0..lanes {
-      has_bit(marks, k) == passes(cells, values[lanes * number + k])
-    }
 
     spec before = crowded
     crowded.store_le16(2 * number, marks)

@@ -33,12 +33,6 @@ pub spec fn are_real(runs: [Run], table: Table, peaks: [Peak]) -> Bool {
 pub proof fn stay_real(runs: [Run], table: Table, peaks: [Peak], more: [Peak]) {
   require are_real(runs, table, peaks), every peak in peaks { more.has(peak) }
   claim are_real(runs, table, more)
-
-  prove every run in runs {
-    every vote in run.votes { vote.is_real(run.recording, table, more) }
-  } by {
-    prove vote.is_real(run.recording, table, peaks)
-  }
 }
 
 // Votes for one recording at nearly the same offset.
@@ -101,8 +95,6 @@ pub fn runs_in_window(table: Table, peaks: [Peak], window: Size, edit sieve: Sie
 
   var runs = List<Run>(), matches = List<Match>()
   each_chain(sieve.hits, chain => {
-    invariant are_real(runs, table, from_window)
-
     into_matches(chain, table, from_window, edit matches)
 
     // A chain is nearly always in one recording, but it can cross into another.
@@ -165,7 +157,6 @@ inline fn into_matches(hits: [u64], table: Table, peaks: [Peak], edit matches: L
     }
 
     matches.push(Match { recording, peak: peak_of(hit), offset: frame - (position - first) })
-    prove matches[matches.size - 1].is_real(table, peaks)
   }
 }
 

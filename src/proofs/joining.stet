@@ -34,11 +34,7 @@ proof fn one_more_is_joined(
     start == library.entries_between(0, bucket << library.tag_bits).size
   } by {
     if bucket >= starts.size {
-      prove first_hash <= bucket << library.tag_bits by { cases library.tag_bits }
       entries_split(library, 0, first_hash, bucket << library.tag_bits)
-      prove start == entries.size + next.ends[bucket - starts.size]
-    } else {
-      prove start == starts[bucket]
     }
   }
 }
@@ -51,14 +47,7 @@ proof fn entry_is_a_pair(library: Library, from: Int, to: Int, entry: u32) {
       and entry == entry_of(pair, library.tag_bits)
   }
 
-  if from < to {
-    entry_is_a_pair(library, from, to - 1, entry)
-    prove library.entries_of(to - 1).has(entry) == any pair in library.pairs {
-      pair.hash == to - 1
-        and not library.is_too_common(to - 1)
-        and entry == entry_of(pair, library.tag_bits)
-    }
-  }
+  if from < to { entry_is_a_pair(library, from, to - 1, entry) }
 }
 
 // Within a bucket, the tag tells the hashes apart.
@@ -78,7 +67,6 @@ proof fn bucket_is_right(starts: [u32], entries: [u32], library: Library, hash: 
     == library.entries_between(bucket << library.tag_bits, (bucket + 1) << library.tag_bits)
 
   (from, to) = (bucket << library.tag_bits, (bucket + 1) << library.tag_bits)
-  prove 0 <= from < to <= 1 << hash_bits and bucket + 1 < starts.size by { cases library.tag_bits }
   entries_split(library, 0, from, to)
   entries_split(library, 0, to, 1 << hash_bits)
 }
@@ -104,16 +92,10 @@ proof fn lookup_is_right(
   bucket_is_right(starts, entries, library, hash)
   entry_is_a_pair(library, from, to, entry)
   if position < frames {
-    prove table.lists_hold(starts, entries, frames, hash, position)
-      == entries[starts[bucket]..starts[bucket + 1]].has(entry)
     prove every pair in library.pairs {
       (from <= pair.hash < to and entry == entry_of(pair, tag_bits))
         == (pair.hash == hash and pair.position == position)
     } by {
-      prove (from <= pair.hash < to) == (pair.hash >> tag_bits == hash >> tag_bits) by {
-        cases tag_bits
-      }
-
       if from <= pair.hash < to { tag_tells_apart(pair, hash, position, tag_bits) }
     }
   }

@@ -81,9 +81,6 @@ proof fn back_is_logged(
     is_back(owner_of, first_lenient, jingle)
   require has_sighted(log, owner_of, all, quorum, owner_of.size)
   claim log.has(jingle)
-
-  prove is_span(owner_of, jingle.start, jingle.end)
-  prove is_sighted(owner_of, all, quorum, jingle)
 }
 
 proof fn fewer_are_strict(before: [Size?], after: [Size?], first_lenient: Int, jingle: Stretch) {
@@ -93,9 +90,4 @@ proof fn fewer_are_strict(before: [Size?], after: [Size?], first_lenient: Int, j
     before[jingle.end..] == after[jingle.end..]
   claim strict_seconds(after, first_lenient)
     <= strict_seconds(before, first_lenient) - Int(not is_back(before, first_lenient, jingle))
-
-  prove strict_seconds(after[jingle.start..jingle.end], first_lenient) == 0
-  prove if not is_back(before, first_lenient, jingle) {
-    strict_seconds(before[jingle.start..jingle.end], first_lenient) > 0
-  }
 }

@@ -57,27 +57,12 @@ spec fn compares(peaks: [Peak], i: Int, j: Int, apart: u32) -> Bool {
     }
 }
 
-proof fn apart_is_read(apart: u32, ticks: Int, step: Int) {
-  require 0 <= ticks <= 32 * out_of_reach, -255 <= step <= 255
-  require apart == ((ticks - min_ticks) * 512 + step + max_step).floor_mod(1 << 32)
-  claim is_pair(apart) == (min_ticks <= ticks < min_ticks + gap_ticks and -63 <= step <= 63)
-  claim if is_pair(apart) { apart == (ticks - min_ticks) * 512 + step + max_step }
-  claim if is_soon_enough(apart) { ticks <= out_of_reach } else { ticks >= min_ticks + gap_ticks }
-
-  prove is_pair(apart) == (apart < 512 * 512 and apart % 512 <= 126) by bits
-}
-
 proof fn keys_compare(peaks: [Peak], i: Int, j: Int, anchor: u32, later: u32) {
   require is_in_time_order(peaks), 0 <= i < j, anchor == key_of(peaks, i), later == key_of(peaks, j)
   require time_of(peaks, j) - time_of(peaks, i) <= 32 * out_of_reach
   claim compares(peaks, i, j, apart_of(anchor, later))
 
   times_compare(peaks, i, j)
-  apart_is_read(
-    apart_of(anchor, later),
-    time_of(peaks, j) - time_of(peaks, i),
-    bin_of(peaks, j) - bin_of(peaks, i),
-  )
 }
 
 // The search only goes on while some lane is within reach, and the others are close to that one.
@@ -147,11 +132,6 @@ proof fn one_more_peak(peaks: [Peak], first: Int, end: Int, slots: Int, slot: In
     } else {
       partner_in(peaks, first, end, slots, slot - 1)
     }
-
-  if end < peaks.size {
-    prove peaks[first + 1..end + 1] == peaks[first + 1..end] + [peaks[end]]
-    filter_join(peaks[first + 1..end], [peaks[end]], peak => are_paired(peaks[first], peak))
-  }
 }
 
 // Nothing changes once the slots are full, or the peaks are out of reach.
@@ -165,7 +145,6 @@ proof fn no_more_partners(peaks: [Peak], first: Int, end: Int, later: Int, slots
   if end < later {
     no_more_partners(peaks, first, end, later - 1, slots, slot)
     no_more_partners(peaks, first, end, later - 1, slots, slots - 1)
-    one_more_peak(peaks, first, later - 1, slots, slot)
   }
 }
 
@@ -262,8 +241,6 @@ proof fn hash_is_plain(peaks: [Peak], first: Int, slots: Int, slot: Int) {
   no_more_partners(peaks, first, peaks.size, first + peaks.size, slots, slot)
   prove key_of(peaks, first) % 256 == peaks[first].bin()
   if partner_in(peaks, first, peaks.size, slots, slot) is some(partner) {
-    prove apart == plain_apart(peaks[first], partner) and apart != missing
-    prove apart % 128 == Int(partner.bin()) - peaks[first].bin() + 63
     prove apart / 4096 % 64 == gap_between(peaks[first], partner) - 4
     prove hash_of(u32(key_of(peaks, first)), u32(apart)) == pair_hash(peaks[first], partner)
   }

@@ -64,18 +64,6 @@ proof fn most_is_in_one_row(most: F32, before: Row, row: Row, next: Row, from: I
   require 0 <= from < to <= lanes
   claim is_most(most, before, row, from, to) == is_most(most, zeros, row, from, to)
   claim is_most(most, zeros, row, from, to) == is_most(most, row, next, from - lanes, to - lanes)
-
-  prove every frame in from..to {
-    identical(in_frame(before, row, frame), in_frame(zeros, row, frame))
-  }
-
-  prove every frame in from..to {
-    identical(in_frame(row, next, frame - lanes), in_frame(zeros, row, frame))
-  }
-
-  prove every frame in from - lanes..to - lanes {
-    identical(in_frame(row, next, frame), in_frame(zeros, row, frame + lanes))
-  }
 }
 
 // Adds the `more` frames that come before the `frames` that `near` covers.
@@ -95,24 +83,6 @@ proof fn window_grows(
     are_most(old_far, zeros, before, more, more - 1)
   require identical(wide, larger(near, shifted(old_far, far, lanes - frames)))
   claim are_most(wide, before, row, frames + more, 0)
-
-  prove every k in 0..lanes { is_most(wide[k], before, row, k + 1 - frames - more, k + 1) } by {
-    early = in_frame(old_far, far, k - frames)
-    if k < frames {
-      most_is_in_one_row(
-        early,
-        zeros,
-        before,
-        row,
-        k + lanes + 1 - frames - more,
-        k + lanes + 1 - frames,
-      )
-    }
-
-    prove is_most(early, before, row, k + 1 - frames - more, k + 1 - frames)
-    prove is_most(near[k], before, row, k + 1 - frames, k + 1)
-    prove identical(wide[k], if near[k] > early { near[k] } else { early })
-  }
 }
 
 proof fn windows_double(band: Band, next: Band, eight: Row, rival: Row, top: Row, sides: Row) {
@@ -131,23 +101,13 @@ proof fn windows_double(band: Band, next: Band, eight: Row, rival: Row, top: Row
 
   (before, row) = (band.one, next.one)
   prove are_numbers(row)
-  prove every k in 0..lanes {
-    is_most(row[k], before, row, k, k + 1) and is_most(before[k], zeros, before, k, k + 1)
-  } by {
-    prove in_frame(before, row, k) == row[k] and in_frame(zeros, before, k) == before[k]
-  }
 
-  window_grows(before, row, row, 1, before, row, 1, next.two)
   window_grows(before, row, next.two, 2, band.two, next.two, 2, next.four)
   window_grows(before, row, next.four, 4, band.four, next.four, 4, eight)
   window_grows(before, row, eight, 8, band.four, next.four, 4, next.twelve)
-  prove every k in 1..lanes { is_most(next.two[k], zeros, row, k - 1, k + 1) } by {
-    most_is_in_one_row(next.two[k], before, row, zeros, k - 1, k + 1)
-  }
+  prove every k in 1..lanes { is_most(next.two[k], zeros, row, k - 1, k + 1) }
 
-  prove every k in 3..lanes { is_most(next.four[k], zeros, row, k - 3, k + 1) } by {
-    most_is_in_one_row(next.four[k], before, row, zeros, k - 3, k + 1)
-  }
+  prove every k in 3..lanes { is_most(next.four[k], zeros, row, k - 3, k + 1) }
 
   prove every k in 11..lanes { is_most(next.twelve[k], zeros, row, k - 11, k + 1) } by {
     most_is_in_one_row(next.twelve[k], before, row, zeros, k - 11, k + 1)
@@ -160,7 +120,6 @@ proof fn windows_double(band: Band, next: Band, eight: Row, rival: Row, top: Row
     early = in_frame(band.twelve, next.twelve, k - 1)
     if k == 0 { most_is_in_one_row(early, zeros, before, row, 4, lanes) }
     prove is_most(early, before, row, k - 12, k)
-    prove identical(rival[k], if sides[k] > early { sides[k] } else { early })
   }
 }
 
@@ -253,22 +212,6 @@ spec fn View.has_candidates(self, candidates: Candidates, count: Int) -> Bool {
   }
 }
 
-proof fn one_more_is_marked(view: View, number: Int, before: Candidates, after: Candidates) {
-  require 0 <= number < bands, view.has_candidates(before, number)
-  require every k in 0..lanes {
-    after[k] == before[k] | if view.is_candidate(number, k) { u32(1) << number } else { 0 }
-  }
-
-  claim view.has_candidates(after, number + 1)
-
-  prove every k in 0..lanes {
-    every band in 0..32 {
-      has_bit(after[k], band)
-        == (has_bit(before[k], band) or (band == number and view.is_candidate(number, k)))
-    }
-  }
-}
-
 proof fn one_stands_for_its_bins(
   power: F32,
   before: Spectra,
@@ -284,15 +227,6 @@ proof fn one_stands_for_its_bins(
   require is_top(ones, group, first_bin(band) - 4, first_bin(band) + 11)
   claim beats(power, before, group, band, from, to)
     == every frame in from..to { in_frame(ones_before, ones, frame) < power }
-
-  prove every frame in from..to {
-    (in_frame(ones_before, ones, frame) < power)
-      == every bin in first_bin(band) - 4..first_bin(band) + 11 {
-        in_frame(before[bin], group[bin], frame) < power
-      }
-  } by {
-    cases frame < 0
-  }
 }
 
 // The `parts` are the four bins below the band, its lower four, its upper four and the four above.
@@ -329,7 +263,6 @@ proof fn band_advances(
   prove band.is_sound() and is_top(band.one, view.middle, bin - 4, bin + 11)
   prove are_numbers(top) and are_numbers(sides)
   prove is_top(top, view.later, bin, bin + 7)
-  prove is_top(next.one, view.later, bin - 4, bin + 11)
   prove every k in 0..lanes {
     next.contender[k]
       == if is_contender(view.middle, view.later, number, k) {
@@ -339,8 +272,6 @@ proof fn band_advances(
       }
   } by {
     power = band_top(view.later, number, k)
-    prove power == top[k]
-    prove beats_sides(power, view.later, number, k) == (power > sides[k])
     one_stands_for_its_bins(power, view.middle, view.later, number, band.one, next.one, k - 12, k)
   }
 
@@ -352,7 +283,6 @@ proof fn band_advances(
       most_is_in_one_row(late, zeros, band.one, next.one, k + 1, k + 13)
     }
 
-    prove is_most(late, band.one, next.one, k - 15, k - 3)
     one_stands_for_its_bins(
       power,
       view.middle,
@@ -363,10 +293,6 @@ proof fn band_advances(
       k - 15,
       k - 3,
     )
-    prove beats(power, view.middle, view.later, number, k - 15, k - 3) == (power > late)
-    prove identical(after[k], if late > too_faint { late } else { too_faint })
-    prove band.contender[k]
-      == if is_contender(view.earlier, view.middle, number, k) { power } else { 0.0 }
   }
 }
 
@@ -424,13 +350,6 @@ proof fn one_more_far_bin(
   }
 
   claim view.has_far_tops(after, bin, band_start, i + 1)
-
-  prove every at in 0..3 * lanes {
-    (top, power) = (before[at / lanes][at % lanes], view.power(at - lanes, far))
-    identical(after[at / lanes][at % lanes], if i > 0 and top > power { top } else { power })
-  } by {
-    cases at / lanes
-  }
 }
 
 proof fn rivals_are_seen(
@@ -448,17 +367,9 @@ proof fn rivals_are_seen(
 
   claim (rivals & (u64((1 << 25) - 1) << (k + 4)) == 0) == view.beats_far_bins(k, bin, band_start)
 
-  prove (rivals & (u64((1 << 25) - 1) << (k + 4)) == 0)
-    == every at in 0..48 { not (k + 4 <= at < k + 29 and has_bit(rivals, at)) } by bits
   prove every frame in k - 12..k + 13 {
     has_bit(rivals, frame + lanes) == not every i in 0..6 {
       view.power(frame, far_bin(bin, band_start, i)) < view.power(k, bin)
-    }
-  }
-
-  prove every at in k + 4..k + 29 {
-    has_bit(rivals, at) == not every i in 0..6 {
-      view.power(at - lanes, far_bin(bin, band_start, i)) < view.power(k, bin)
     }
   }
 }
@@ -479,15 +390,6 @@ proof fn candidate_beats_around(view: View, band: Int, k: Int) {
   claim view.is_candidate(band, k) == (top > too_faint and view.beats_around(top, band, k))
 
   (low, high) = (first_bin(band) - 4, first_bin(band) + 11)
-  prove beats(top, view.earlier, view.middle, band, k - 12, k) == every frame in k - 12..k {
-    every bin in low..high { view.power(frame, bin) < top }
-  } by {
-    prove every frame in k - 12..k {
-      every bin in low..high {
-        identical(view.power(frame, bin), in_frame(view.earlier[bin], view.middle[bin], frame))
-      }
-    }
-  }
 
   prove beats(top, view.middle, view.later, band, k - 15, k - 3) == every frame in k + 1..k + 13 {
     every bin in low..high { view.power(frame, bin) < top }
@@ -497,15 +399,6 @@ proof fn candidate_beats_around(view: View, band: Int, k: Int) {
         identical(
           view.power(frame, bin),
           in_frame(view.middle[bin], view.later[bin], frame - lanes),
-        )
-      }
-    }
-
-    prove every frame in k - 15..k - 3 {
-      every bin in low..high {
-        identical(
-          view.power(frame + lanes, bin),
-          in_frame(view.middle[bin], view.later[bin], frame),
         )
       }
     }
@@ -534,20 +427,6 @@ proof fn strongest_has_three_parts(view: View, band: Int, k: Int, bin: Int) {
       and view.beats_far_bins(k, bin, first_bin(band)))
 
   candidate_beats_around(view, band, k)
-  prove if view.is_strongest(k, bin) { view.beats_band(k, bin, band) }
-  prove if view.is_strongest(k, bin) { view.beats_far_bins(k, bin, first_bin(band)) }
-  prove every other in first_bin(band)..first_bin(band + 1) {
-    identical(view.power(k, other), view.middle[other][k])
-  }
-
-  prove if view.beats_band(k, bin, band) { band_top(view.middle, band, k) == view.power(k, bin) }
-  prove if view.is_strongest(k, bin) { view.is_candidate(band, k) }
-  prove every pitch in bin - 10..bin + 11 {
-    first_bin(band) - 4 <= pitch < first_bin(band) + 11 or {
-      i = if pitch < bin { pitch - bin + 10 } else { pitch - bin - 5 }
-      0 <= i < 6 and pitch == far_bin(bin, first_bin(band), i)
-    }
-  }
 }
 
 // The first of the band's strongest bins is the only one that could be a peak.
@@ -573,15 +452,6 @@ proof fn candidate_is_judged(view: View, band: Int, k: Int, at_top: u32, is_alon
   start = first_bin(band)
   prove every bin in start..start + band_bins {
     has_bit(at_top, bin - start) == (view.power(k, bin) == band_top(view.middle, band, k))
-  } by {
-    prove every other in start..start + band_bins {
-      identical(view.middle[start..start + band_bins][other - start], view.middle[other])
-    }
-  }
-
-  prove first < band_bins
-  prove at_top < 128 by {
-    prove every i in 7..32 { not has_bit(at_top, i) }
   }
 
   prove every bin in start..start + band_bins {
@@ -590,12 +460,6 @@ proof fn candidate_is_judged(view: View, band: Int, k: Int, at_top: u32, is_alon
   } by {
     strongest_has_three_parts(view, band, k, bin)
     only_bit_is_first(at_top, bin - start)
-    prove every i in 0..7 {
-      has_bit(at_top, i) == (view.power(k, start + i) == band_top(view.middle, band, k))
-    }
-
-    prove view.beats_band(k, bin, band)
-      == every i in 0..7 { has_bit(at_top, i) == (i == bin - start) }
   }
 }
 
@@ -739,7 +603,6 @@ proof fn lanes_add_up(view: View, lane: Int, bin: Int, count: Int, limit: F32) {
 
   if count > 0 {
     lanes_add_up(view, lane, bin, count - 1, limit)
-    one_more_frame(view, lane, bin, -lanes, count - lanes - 1, limit)
     one_more_frame(view, lane, bin, 0, count - 1, limit)
     one_more_frame(view, lane, bin, lanes, count + lanes - 1, limit)
   }

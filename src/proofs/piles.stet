@@ -91,34 +91,7 @@ proof fn one_more_is_stored(
   spec more = places + [Place { page: full.size, at: used }]
   claim are_in_place(full, page, end, list + [pair], more)
 
-  prove every at in 0..used { page[at] == before[at] }
-  prove every i in 0..list.size { is_in_place(full, page, end, list + [pair], more, i) } by {
-    prove is_in_place(full, before, used, list, places, i)
-    prove position_before(list + [pair], i) == position_before(list, i)
-    prove end_before(list + [pair], more, i) == end_before(list, places, i)
-    prove end_before(list + [pair], more, i + 1) == end_before(list, places, i + 1)
-  }
-
-  prove is_in_place(full, page, end, list + [pair], more, list.size)
-}
-
-proof fn turned_page_is_stored(
-  full: [List<u8>],
-  before: [u8],
-  used: Size,
-  page: [u8],
-  list: [Pair],
-  places: [Place],
-) {
-  require are_in_place(full, before, used, list, places)
-  require used + max_pair_bytes > before.size, page.size >= max_pair_bytes
-
-  spec more = full + [before[..min(used + 1, before.size)]]
-  claim are_in_place(more, page, 0, list, places)
-
-  prove every i in 0..list.size { is_in_place(more, page, 0, list, places, i) } by {
-    prove is_in_place(full, before, used, list, places, i)
-  }
+  prove every i in 0..list.size { is_in_place(full, page, end, list + [pair], more, i) }
 }
 
 spec fn Pile.bytes(self, page: Int) -> [u8] {
@@ -140,9 +113,6 @@ proof fn pair_is_next(pile: Pile, seen: Int, page: Int, at: Int) {
   spec previous = position_before(pile.pairs, seen)
   claim is_stored(pile.bytes(page), at, previous, pile.pairs[seen])
   claim pile.is_next(seen + 1, page, at + size_of(previous, pile.pairs[seen]))
-
-  prove seen < pile.pairs.size
-  prove is_in_place(pile.full, pile.page, pile.used, pile.pairs, pile.places, seen)
 }
 
 proof fn page_is_over(pile: Pile, seen: Int, page: Int, at: Int) {
@@ -151,10 +121,6 @@ proof fn page_is_over(pile: Pile, seen: Int, page: Int, at: Int) {
     pile.is_next(seen, page + 1, 0)
   } else {
     seen == pile.pairs.size
-  }
-
-  if seen < pile.pairs.size {
-    prove is_in_place(pile.full, pile.page, pile.used, pile.pairs, pile.places, seen)
   }
 }
 
@@ -224,6 +190,5 @@ proof fn rest_are_missing(
 
   if slot < slots {
     rest_are_missing(peaks, first, slot, slots - 1, position, recording)
-    pairs.missing_come_last(peaks, first, stored_partners, slot, slots - 1)
   }
 }

@@ -20,8 +20,6 @@ proof fn lookup_is_real(table: Table, peaks: [Peak], hash: Hash, bucket: Bucket,
     lookup.end == bucket.end,
     lookup.base == bucket.tag +% lookup.frame
   claim lookup.is_real(table, peaks)
-
-  prove every entry in table.entries { entry -% lookup.base +% lookup.frame == entry -% bucket.tag }
 }
 
 // Whether the hit comes from an entry in the bucket.
@@ -62,7 +60,6 @@ proof fn one_more_lookup(lookups: [Lookup], lookup: Lookup, entries: [u32], fram
     == hits_in(lookups, entries, frames)
       + positions.map(position => Hit { peak: lookup.peak, diagonal: Int(position) - lookup.frame })
 
-  prove (lookups + [lookup])[..lookups.size] == lookups
   prove entries[lookup.start..lookup.end].map(entry => entry -% lookup.base +% lookup.frame)
     == entries[lookup.start..lookup.end].map(entry => entry -% tag)
 }
@@ -72,10 +69,7 @@ proof fn rest_have_no_hits(table: Table, peaks: [Peak], peak: Int, slot: Int, sl
   decreases slots
   claim hits_of_peak(table, peaks, peak, slots) == hits_of_peak(table, peaks, peak, slot)
 
-  if slot < slots {
-    rest_have_no_hits(table, peaks, peak, slot, slots - 1)
-    pairs.missing_come_last(peaks, peak, sought_partners, slot, slots - 1)
-  }
+  if slot < slots { rest_have_no_hits(table, peaks, peak, slot, slots - 1) }
 }
 
 proof fn padding_adds_no_hits(lookups: [Lookup], entries: [u32], padded: [u32], frames: u32) {
@@ -87,7 +81,6 @@ proof fn padding_adds_no_hits(lookups: [Lookup], entries: [u32], padded: [u32], 
   if lookups.last() is some(last) {
     padding_adds_no_hits(lookups[..lookups.size - 1], entries, padded, frames)
     prove padded[last.start..last.end] == entries[last.start..last.end]
-    prove last.hits(padded, frames) == last.hits(entries, frames)
   }
 }
 
@@ -175,15 +168,6 @@ proof fn one_more_is_counted(before: [u8], after: [u8], values: [u32], seen: Int
   require own < before.size, after == before.with_item_at(own, before[own] +% before[own])
 
   claim has_counts(after, values[..seen + 1])
-
-  prove values[..seen + 1] == values[..seen] + [values[seen]]
-  prove every number, cell in after {
-    cell == doubled(in_cell(values[..seen + 1], u32(before.size - 1), number))
-  } by {
-    times = in_cell(values[..seen], u32(before.size - 1), number)
-    prove in_cell(values[..seen + 1], u32(before.size - 1), number) == times + Int(number == own)
-    prove doubled(times + 1) == 2 * doubled(times) % 256 by { cases min(times, 8) }
-  }
 }
 
 // A value in a crowd is marked.
@@ -227,14 +211,7 @@ proof fn one_more_is_marked(
 
   claim has_marks(after, cells, values, lanes * (number + 1))
 
-  prove every place in 0..lanes * number { is_marked(after, place) == is_marked(before, place) }
-  prove every k in 0..lanes { is_marked(after, lanes * number + k) == has_bit(marks, k) } by {
-    cases k
-  }
-
-  prove every place in lanes * number..lanes * (number + 1) {
-    is_marked(after, place) == has_bit(marks, place - lanes * number)
-  }
+  prove every k in 0..lanes { is_marked(after, lanes * number + k) == has_bit(marks, k) }
 }
 
 proof fn word_has_marks(crowded: [u8], word: Int) {
@@ -243,14 +220,8 @@ proof fn word_has_marks(crowded: [u8], word: Int) {
     is_marked(crowded, place) == has_bit(crowded.load_le64(8 * word), place - 64 * word)
   } by {
     (bits, byte) = (crowded.load_le64(8 * word), place / 8 - 8 * word)
-    prove crowded[place / 8] == (bits >> (8 * byte)) & 255 by { cases byte }
-    bit_is_in_its_byte(bits, byte, place % 8)
+    prove crowded[place / 8] == (bits >> (8 * byte)) & 255
   }
-}
-
-proof fn bit_is_in_its_byte(bits: u64, byte: Int, bit: Int) {
-  require 0 <= byte < 8, 0 <= bit < 8
-  claim has_bit(bits, 8 * byte + bit) == has_bit((bits >> (8 * byte)) & 255, bit) by bits
 }
 
 proof fn neighbors_are_near(value: u32, other: u32, mask: u32) {
@@ -276,10 +247,7 @@ proof fn product_adds_counts(value: u32, three: u32, below: Int, own: Int, above
 
   other = if value % 32 < 2 { three } else if value % 32 >= 30 { three >> 16 } else { 1 }
   prove other % 256 == doubled(near)
-  prove doubled(own) * doubled(near) % 32 == 0 by {
-    cases min(own, 8)
-    cases min(near, 8)
-  }
+  prove doubled(own) * doubled(near) % 32 == 0
 
   prove ((three >> 8) *% other) % 32 == (three / 256 % 256) * (other % 256) % 32
 }
@@ -294,13 +262,8 @@ proof fn crowd_passes(values: [u32], cells: [u8], value: u32) {
   own = cell_of(value, mask)
   (below, above) =
     (if own == 0 { Int(mask) } else { own - 1 }, if own == mask { 0 } else { own + 1 })
-  prove 0 <= own <= mask
-  prove every cell in 0..mask + 1 { cells[cell + 1] == doubled(in_cell(values, mask, cell)) }
   near_are_in_two_cells(values, value, mask)
   three = cells.load_le32(own)
-  prove three % 256 == cells[own]
-    and three / 256 % 256 == cells[own + 1]
-    and three / 65_536 % 256 == cells[own + 2]
   product_adds_counts(
     value,
     three,
@@ -327,7 +290,6 @@ proof fn near_are_in_two_cells(values: [u32], value: u32, mask: u32) {
 
   if values.last() is some(last) {
     near_are_in_two_cells(values[..values.size - 1], value, mask)
-    prove values == values[..values.size - 1] + [last]
     if is_near(value, last) { neighbors_are_near(value, last, mask) }
   }
 }
@@ -419,9 +381,6 @@ proof fn lookup_has_pieces(starts: [u32], owners: [u32], lookups: [Lookup], numb
     == first + (Int(lookups[number].end) - lookups[number].start + lanes - 1) / lanes
 
   pieces_come_in_order(lookups, number + 1, lookups.size)
-  prove every piece in first..pieces_of(lookups, number + 1).size {
-    pieces_in(starts, owners, starts.size)[piece] == pieces_of(lookups, number + 1)[piece]
-  }
 }
 
 proof fn bucket_is_among_values(
@@ -453,11 +412,8 @@ proof fn bucket_is_among_values(
     piece = first + count - 1
     skipped = from - min(from, entries.size - lanes)
     part = values[lanes * piece + skipped..lanes * piece + skipped + to - from]
-    prove every i in 0..to - from { part[i] == entries[from + i] -% lookup.base } by {
-      prove part[i] == value_at(entries, starts, owners, lookups, lanes * piece + skipped + i)
-    }
+    prove every i in 0..to - from { part[i] == entries[from + i] -% lookup.base }
 
-    prove part == entries[from..to].map(entry => entry -% lookup.base)
     prove entries[from..to].count(entry => is_near(value, entry -% lookup.base))
       == part.count(other => is_near(value, other))
     prove part.count(other => is_near(value, other))
@@ -504,9 +460,6 @@ proof fn hits_are_among_values(
       value,
     )
     near_hits_are_near(entries, frames, lookups[number], diagonal, value)
-    prove lookups[..count][..number] == lookups[..number]
-    prove hits_in(lookups[..count], entries, frames)
-      == hits_in(lookups[..number], entries, frames) + lookups[number].hits(entries, frames)
   }
 }
 
@@ -527,9 +480,6 @@ proof fn hit_has_an_entry(lookups: [Lookup], entries: [u32], frames: u32) {
 
   if lookups.last() is some(last) {
     hit_has_an_entry(lookups[..lookups.size - 1], entries, frames)
-    prove every hit in last.hits(entries, frames) {
-      any at in 0..entries.size { last.has_at(entries, frames, at, hit) }
-    }
   }
 }
 
@@ -578,8 +528,5 @@ proof fn crowds_are_kept(
     hits_are_among_values(
       entries, frames, starts, owners, lookups, lookups.size, hit.diagonal, value,
     )
-    prove lookups[..lookups.size] == lookups
-    prove is_marked(crowded, place)
-    prove is_collected(kept, entries, frames, starts, owners, lookups, place)
   }
 }

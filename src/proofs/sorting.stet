@@ -98,8 +98,6 @@ proof fn one_more_pair(job: Job, low: Int, seen: Int) {
   claim job.pairs_at(low, seen + 1).size <= job.pairs_at(low, job.pile.pairs.size).size
 
   job_is_valid(job)
-  prove job.pile.pairs[..seen + 1] == job.pile.pairs[..seen] + [pair]
-  filter_join(job.pile.pairs[..seen], [pair], other => other.hash == job.first_hash() + low)
   filter_join(
     job.pile.pairs[..seen + 1],
     job.pile.pairs[seen + 1..],
@@ -137,8 +135,6 @@ proof fn tally_goes_up(before: Tally, after: Tally, list: [Pair], pair: Pair, re
   require every earlier in list { earlier.recording <= pair.recording }
   claim after.is_of(list + [pair], recordings)
 
-  prove list.any(other => other.recording == pair.recording) == (before.last == pair.recording + 1)
-
   count_differs_at(
     range_list(0, recordings),
     pair.recording,
@@ -171,7 +167,6 @@ proof fn one_more_is_counted(
   prove every low in 0..pile_hashes {
     after[low].is_of(job.pairs_at(low, seen + 1), job.boundaries.size - 1)
   } by {
-    one_more_pair(job, low, seen)
     if low == pair.hash % pile_hashes {
       tally_goes_up(before[low], after[low], job.pairs_at(low, seen), pair, job.boundaries.size - 1)
     }
@@ -200,7 +195,6 @@ proof fn tally_decides(job: Job, tallies: [Tally; pile_hashes], low: Int) {
     == job.entries_before(low) + if job.keeps(low) { Int(tally.occurrences) } else { 0 }
 
   has_all_pairs(job, low)
-  prove tally.is_of(with_hash(job.library.pairs, job.first_hash() + low), job.boundaries.size - 1)
 }
 
 // Each hash has its own room.
@@ -258,14 +252,12 @@ proof fn one_more_is_placed(
   claim job.has_placed(new_slots, new_entries, seen + 1)
 
   one_more_pair(job, own, seen)
-  prove job.is_placed(own, slots[own], entries, seen)
   prove every low in 0..pile_hashes {
     job.is_placed(low, new_slots[low], new_entries, seen + 1)
   } by {
     one_more_pair(job, low, seen)
     rooms_are_apart(job, low, pile_hashes)
     if low != own { rooms_are_apart(job, min(low, own), max(low, own)) }
-    prove job.is_placed(low, slots[low], entries, seen)
   }
 }
 
@@ -276,18 +268,10 @@ proof fn all_are_placed(job: Job, slots: [Slot; pile_hashes], entries: [u32], co
   claim entries[..job.entries_before(count)]
     == job.library.entries_between(job.first_hash(), job.first_hash() + count)
 
-  entries_split(
-    job.library,
-    job.first_hash(),
-    job.first_hash() + count,
-    job.first_hash() + pile_hashes,
-  )
   if count > 0 {
     low = count - 1
     all_are_placed(job, slots, entries, low)
     prove job.is_placed(low, slots[low], entries, job.pile.pairs.size)
     has_all_pairs(job, low)
-    prove entries[job.entries_before(low)..job.entries_before(count)]
-      == job.library.entries_of(job.first_hash() + low)
   }
 }
