@@ -151,7 +151,8 @@ fn print_log(broadcast: cli.FileOrDash, options: LogOptions) {
 }
 
 fn look_up(broadcast: Path?, format: Format, table: Table, quorum: Quorum) -> (Finder, Length) {
-  claim if succeeds { result.0.is_for(table) and result.0.min_votes() == quorum }
+  claim if succeeds { result.0.is_for(table) }
+  claim if succeeds { result.0.min_votes() == quorum }
   claim if succeeds {
     listen.is_input_size(result.1.bytes) and result.1.is_right_for(format)
   }

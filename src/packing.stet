@@ -120,7 +120,7 @@ pub type Packer {
   claim @pair_count == @pairs.size and are_dealt(@pairs, @piles)
 
 pub fn Packer.new() -> Packer {
-  claim result.pairs == [] and result.recordings() == 0
+  claim result.pairs == [] and result.recordings() == 0 and not result.is_too_long
 
   Packer { piles: List.filled(pile_count, Pile {}), boundaries: [0] }
 }
@@ -135,7 +135,10 @@ pub fn Packer.add(edit self, sound: Sound) {
 
   // Every pair of the sound is counted, unless the library is refused.
   spec number = (old @boundaries).size - 1
-  claim @recordings() == number + 1
+  spec end = (old @boundaries)[number] + sound.frames
+  claim @recordings() == number + 1 and @is_too_long == (old @is_too_long or end >= 1 << 32)
+  claim @is_too_long
+    or (@boundaries[..number + 1] == old @boundaries and @boundaries[number + 1] == end)
   claim @is_too_long
     or @pairs
       == old @pairs + pairs_of(sound.peaks, sound.peaks.size, (old @boundaries)[number], number)
@@ -440,6 +443,8 @@ fn Waiting.next_job(edit self) -> Job? {
 }
 
 pub fn Packer.finish(take self) -> Packed fails TooLarge {
+  claim fails == ((old self).is_too_long or (old self).pairs.size >= 1 << 32)
+
   // A lookup finds every pair of the library that isn't too common, and nothing else.
   claim if succeeds {
     result.boundaries == (old self).boundaries and every hash: Hash {

@@ -40,7 +40,7 @@ spec fn View.power(self, frame: Int, bin: Int) -> F32 {
 
 spec fn View.is_strongest(self, frame: Int, bin: Int) -> Bool {
   opaque
-  10 <= bin <= 224 and @power(frame, bin) > too_faint and every time in frame - 12..frame + 13 {
+  10 <= bin <= 224 and @power(frame, bin) > 999_999.94 and every time in frame - 12..frame + 13 {
     every pitch in bin - 10..bin + 11 {
       (time == frame and pitch == bin) or @power(time, pitch) < @power(frame, bin)
     }

@@ -25,9 +25,14 @@ pub type Survey {
   claim every runs in @runs { are_real(runs, @table, @peaks) }
   claim every peak in @opening + @closing { @peaks.has(peak) }
 
+spec fn Survey.is_for(self, table: Table) -> Bool {
+  opaque
+  identical(@table, table)
+}
+
 pub fn survey(table: Table, block: Block, peaks: [Peak]) -> Survey {
   require block.first_frame % window_frames == 0, block.frames > 0
-  claim identical(result.table, table) and result.peaks == peaks
+  claim result.is_for(table) and result.peaks == peaks
 
   first = block.first_frame / window_frames
   last = (block.first_frame + block.frames - 1) / window_frames
@@ -57,7 +62,10 @@ pub spec fn Finder.min_votes(self) -> Int { @tracker.min_votes }
 pub spec fn Finder.peaks(self) -> [Peak] { @tracker.peaks }
 
 // Whether every block has been looked up in this table.
-pub spec fn Finder.is_for(self, table: Table) -> Bool { identical(@tracker.table, some(table)) }
+pub spec fn Finder.is_for(self, table: Table) -> Bool {
+  opaque
+  identical(@tracker.table, some(table))
+}
 
 pub fn Finder.new(table: Table, min_votes: Quorum) -> Finder {
   claim result.is_for(table) and result.min_votes() == min_votes and result.peaks() == []
@@ -68,7 +76,7 @@ pub fn Finder.new(table: Table, min_votes: Quorum) -> Finder {
 pub fn Finder.add(edit self, table: Table, take next: Survey) {
   claim @peaks() == (old self).peaks() + (old next).peaks
   claim @min_votes() == (old self).min_votes()
-  claim if (old self).is_for(table) and identical((old next).table, table) { @is_for(table) }
+  claim if (old self).is_for(table) and (old next).is_for(table) { @is_for(table) }
 
   @tracker.admit(next.table, next.peaks)
   @finish_block(table, next.opening)
