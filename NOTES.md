@@ -33,10 +33,11 @@
 - "First by name" compares titles byte by byte, so `Reef` comes before `Reef short`, and capitals before small letters.
 - A recording that's an exact loop, and is played twice with no gap, may have its plays divided at the wrong place.
 - Times are whole seconds. Hours go on past 23 and don't wrap at midnight.
+- The log's end is the broadcast's length, rounded up to a second. But a broadcast that's 8 ms or less past an odd second ends at that second.
 - Rates run from 8,000 to 192,000 Hz, with 1 to 8 channels, which are averaged. All of a library's files have the same format.
 - An incomplete last sample is left out, with a warning.
 - A file that grows while it's read is used up to the size that it had at first. One that shrinks is refused.
 - A library file that can't be read, or is a link that leads out of the library, stops `index`. Links to folders aren't followed.
-- `--out` only replaces an index or an empty file.
+- `--out` only replaces an index or an empty file. That's checked before the library is read, and again just before the index is saved.
 - An index holds up to 2^32 frames, which is two years of sound, and as many pairs.
 - Control characters in a title are printed as U+FFFD.

@@ -56,22 +56,38 @@ Where several qualify at one step, the most matches wins, and then the first by 
 
 ## What's proved
 
-- The log's stretches never overlap, and they cover every second of the broadcast. Measuring its length is only tested.
-- A stretch has a title only if it holds at least `--min-matches` of that recording's matches, all within 16 ms of one offset. Finding the matches and printing the log are only tested.
-- A recording of a minute or less keeps every second that it would get if no play fell short. That's checked on every run, and a stretch that would be lost is put back. Finding the plays to compare with is only tested.
-- `log` changes no file. `index` saves only to a path that has passed its check for other kinds of file. That check is only tested.
+These hold for every run that finishes. That no run crashes is only tested.
+
+**The log**
+- Its stretches never overlap, and they cover every second of the input, by its size in bytes, `--rate` and `--channels`. A last 8 ms or less may be rounded away.
+- A stretch has a title only if it holds at least `--min-matches` matches with that recording, all within 16 ms of one offset. Each match is real: two of the broadcast's peaks make a pair that the index has in that recording, at that offset. No peak counts twice in a stretch or a play.
+- A recording of over a minute is logged only from a play with twice `--min-matches` real matches. The play's parts are all of that recording, and each begins after the last one ends and picks up its offset. Which matches are joined into one part is only tested.
+- A recording of a minute or less keeps every second that it would get if no play fell short. A stretch that would be lost is put back, and that always comes to an end. Finding the plays to compare with is only tested.
+- `log` prints the header, a line for each stretch, and nothing else. A line has its stretch's times from `--start`, its matches and the index's title, and no title can add a column or a line. That each title in the index is the right file's is only tested.
+
+**The index**
+- A lookup finds a pair just when the library has it there, and it isn't too common by the rule in NOTES.md. Since every match is a pair that a lookup finds, pairs that are too common never vote. That each recording's peaks come in order, and lie inside it, is checked on every run.
+- The table that's loaded is the one that was saved, if the file still has the same bytes. An index only loads if its CRC-32 is right for every byte before it. Damage that leaves the CRC-32 right isn't ruled out.
+- `log` changes no file. `index` saves only to a path that it has just found to be missing, empty or a file that begins as an index does. Another program could still write there while it saves.
+
+**The tuned code**
+- The search for peaks finds just the cells of a spectrogram that meet the definition of a peak, so long as no power is NaN. A peak's time within its frame is only tested.
+- Hashing gives each peak the hashes of its earliest partners, and the sieve keeps every hit that's one of five within two frames of its offset. Both need the peaks to be in order, which for a broadcast is only tested. Whatever the order, neither makes up a match.
+
+**None of this proves that a title is found.** It shows that what's logged is backed by the sound's peaks. That what was played is logged is only tested.
 
 ## What's only tested
 
-- The resampling, the Fourier transform, the search for peaks, the hashing, the hash table and the vote each agree exactly with a plain version. That includes leaving out the pairs that are too common.
+- The resampling and the Fourier transform agree exactly with a plain version, and so does the whole path from samples to peaks, wherever its blocks are cut.
+- Turning the sieve's hits into votes leaves out just what a plain version does.
 - The answers don't depend on the number of cores, or on whether the sound comes from a file or a pipe.
 - The choice among a song's copies and edits agrees with a plain model of the four steps above.
-- A play of a recording of over a minute is logged only with twice `--min-matches`. That agrees with a plain model of the rule, on plays of up to three parts.
-- A damaged index is refused, by a checksum and other checks on every load. A failed save leaves the old index.
+- A play of a recording of over a minute is logged if it does have twice `--min-matches`. That agrees with a plain model of the rule, on plays of up to three parts.
+- An index with a changed byte, or that's cut short, is refused. A failed save leaves the old index.
 - What was played is logged, and nothing else is. test/hour.stet checks that for an hour with hiss, crossfades, announcements over songs and songs that are held twice, slow/day.stet for a day with the larger library above, and slow/cd_day.stet for the day at 44,100 Hz. With hiss louder than the quieter songs, many plays were partly or wholly unknown, but no title was wrong. test/day.sh runs a day of CD-quality stereo.
 
 **All of the test sound is synthetic.** The program hasn't heard a real broadcast, so compare its first logs with what was played.
 
 ## The code
 
-Sound passes through src/ in this order: `samples`, `spectrum` and `peaks`, which work on `tiles` of 16 frames, and which `listen` runs on every core; `pairs`; `packing`, which makes the `table` that `index` saves; and then `sieve`, `votes`, `plays` and `logbook`. src/plain.tests has the plain version of the steps up to `pairs`, and is the easier one to read first. NOTES.md has the open questions and the smaller rules.
+Sound passes through src/ in this order: `samples`, `spectrum` and `peaks`, which work on `tiles` of 16 frames, and which `listen` runs on every core; `pairs`; `packing`, which makes the `table` that `index` saves; and then `sieve`, `votes`, `plays` and `logbook`. src/plain.tests has the plain version of the steps up to `pairs`, and is the easier one to read first. The claims are beside the code, and their lemmas are in src/proofs/. `stet doc FILE --code` prints a module without either. NOTES.md has the open questions and the smaller rules.
