@@ -41,6 +41,16 @@ test "an index never replaces a recording" with scenarios {
   })
 }
 
+test "a report that begins with the program's name isn't taken for an index" with scenarios {
+  report = "AIRPLAY REPORT, January\nLagoon was played 12 times.\n"
+  scenarios.run(main, autostart: false, files: [("library/a.raw", ""), ("report", report)], () => {
+    expect run_command("index library --out report --rate 8000")
+      == refusal("report isn't an index, so it won't be replaced")
+    expect run_command("log - --index report --rate 8000") == refusal("report isn't an index")
+    expect read_file_bytes("report") == report.bytes
+  })
+}
+
 test "a library that's missing or has no recordings is refused" with scenarios {
   scenarios.run(main, autostart: false, files: [("music/a.mp3", "")], () => {
     expect run_command(make) == refusal("\"library\": no such file or folder")
