@@ -40,7 +40,9 @@ pub fn is_other_file(path: Path) -> Bool {
         and if found is some(stat) {
           stat.kind is :file
             and (stat.size == 0 or every contents: List<u8> {
-              if io.holds(path.display(), contents) { contents.starts_with("AIRPLAY") }
+              if io.holds(path.display(), contents) {
+                contents.starts_with("AIRPLAY") and not is_writing(contents)
+              }
             })
         }
     }
@@ -48,6 +50,11 @@ pub fn is_other_file(path: Path) -> Bool {
 
   stat = io.stat(path) else return false
   stat.kind is not :file or (stat.size != 0 and not has_signature(io.open(path)))
+}
+
+// Whether a person could have typed it, in any language.
+spec fn is_writing(contents: [u8]) -> Bool {
+  every byte in contents { byte >= ' ' or '\t' <= byte <= '\r' }
 }
 
 fn has_signature(file: io.File) -> Bool {
