@@ -38,6 +38,6 @@
 - An incomplete last sample is left out, with a warning.
 - A file that grows while it's read is used up to the size that it had at first. One that shrinks is refused.
 - A library file that can't be read, or is a link that leads out of the library, stops `index`. Links to folders aren't followed.
-- `--out` only replaces an index or an empty file. That's checked before the library is read, and again just before the index is saved.
+- `--out` only replaces an index or an empty file. An index is known by its first eight bytes, so one that's damaged there has to be removed by hand. The path is checked before the library is read, and again just before the index is saved.
 - An index holds up to 2^32 frames, which is two years of sound, and as many pairs.
 - Control characters in a title are printed as U+FFFD.

@@ -68,7 +68,7 @@ These hold for every run that finishes. That no run crashes is only tested.
 **The index**
 - A lookup finds a pair just when the library has it there, and it isn't too common by the rule in NOTES.md. Since every match is a pair that a lookup finds, pairs that are too common never vote. That each recording's peaks come in order, and lie inside it, is checked on every run.
 - The table that's loaded is the one that was saved, if the file still has the same bytes. An index only loads if its CRC-32 is right for every byte before it. Damage that leaves the CRC-32 right isn't ruled out.
-- `log` changes no file. `index` saves only to a path that it has just found to be missing, empty or a file that begins as an index does. Another program could still write there while it saves.
+- `log` changes no file. `index` saves only to a path that it has just found to be missing, empty or a file that begins as an index does, which plain text never does. Another program could still write there while it saves.
 
 **The tuned code**
 - The search for peaks finds just the cells of a spectrogram that meet the definition of a peak, so long as no power is NaN. A peak's time within its frame is only tested.

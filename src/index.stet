@@ -16,7 +16,8 @@ import ./table { Table }
 
 const signature = "AIRPLAY"
 
-// Raise this whenever the layout changes, or the way that peaks are found or hashed.
+// Raise this whenever the layout changes, or the way that peaks are found or hashed. It has to be a
+// control character that isn't used in text, so skip 9 to 13.
 const version: u8 = 1
 
 const header_size = 24
@@ -57,8 +58,10 @@ spec fn is_writing(contents: [u8]) -> Bool {
   every byte in contents { byte >= ' ' or '\t' <= byte <= '\r' }
 }
 
+// A report may begin with the same word, but then it goes on with text, and not with a version.
 fn has_signature(file: io.File) -> Bool {
-  file.read_exact(0, signature.size) is some(start) and start == signature.bytes
+  start = file.read_exact(0, signature.size + 1) else return false
+  start.starts_with(signature) and start[signature.size] is 0..=8 | 14..=31
 }
 
 spec fn has_words(contents: [u8], at: Int, words: [u32]) -> Bool {

@@ -50,7 +50,7 @@ test "a change to any byte is noticed" {
 test "a file that's cut short, or too long, is refused" {
   good = saved_bytes()
   for size in 0..good.size {
-    expect problem_with(good[..size]) == if size < 7 { :not_an_index } else { :damaged }
+    expect problem_with(good[..size]) == if size < 8 { :not_an_index } else { :damaged }
   }
 
   expect problem_with(good + [0]) == :damaged
