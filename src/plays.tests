@@ -478,3 +478,27 @@ test "a play counts a part that's just like another place in its song" {
   expect counts_in([song], heard).is_empty()
   expect counts_in([song], heard + excerpt(song, 280, 20, 280)) == [(0, 20), (0, 20)]
 }
+
+// A song of 96 seconds, whose chorus of 20 comes at peak 100 and again at peak 450.
+fn with_two_choruses() -> List<Peak> {
+  verses = tune(1, 1000)
+  verses[..450] + excerpt(verses, 100, 209, 450) + verses[660..]
+}
+
+test "a song that's held twice is logged from a chorus and a verse, with a break between" {
+  (song, at) = (with_two_choruses(), each(100, 450))
+  heard = excerpt(song, at, 209, 0) + excerpt(song, at + 340, 150, 340)
+  expect counts_in([song, song], heard) == [(0, 209), (0, 150)]
+}
+
+test "a few seconds of a verse count with the chorus before the break" {
+  (song, at) = (with_two_choruses(), each(100, 450))
+  heard = excerpt(song, at, 209, 0) + excerpt(song, at + 345, 20, 345)
+  expect counts_in([song], heard) == [(0, 209), (0, 20)]
+}
+
+test "votes that only gather slowly don't hide a clear play of the same recording" {
+  song = market()
+  slow = song.chunks(20).map(part => copy part[..5]).flatten()
+  expect counts_in([song], slow + excerpt(song, 400, 14, 105), 12) == [(0, 14)]
+}
