@@ -279,10 +279,14 @@ test "stray votes for a song don't hide that its edit has parted from it" {
 // A stretch of the log that has a title.
 data Line { start: Int, end: Int, recording: Int, matches: Int }
 
-fn lines_in(library: [List<Peak>], broadcast: [Peak], min_votes: Quorum = 16) -> List<Line> {
+fn log_of(library: [List<Peak>], broadcast: [Peak], min_votes: Quorum) -> List<logbook.Stretch> {
   (table, sound) = (table_of(library), sound_of(broadcast))
   found = find(table, titles_of(library), sound, min_votes)
-  lines_of(logbook.build(found, table, sound.frames, min_votes))
+  logbook.build(found, table, sound.frames, min_votes)
+}
+
+fn lines_in(library: [List<Peak>], broadcast: [Peak], min_votes: Quorum = 16) -> List<Line> {
+  lines_of(log_of(library, broadcast, min_votes))
 }
 
 fn lines_of(log: [logbook.Stretch]) -> List<Line> {
@@ -501,4 +505,48 @@ test "votes that only gather slowly don't hide a clear play of the same recordin
   song = market()
   slow = song.chunks(20).map(part => copy part[..5]).flatten()
   expect counts_in([song], slow + excerpt(song, 400, 14, 105), 12) == [(0, 14)]
+}
+
+type PartPeaks = Int where 22 <= it <= 250
+type Part = first | second
+type Holding = once | twice | with_edit
+
+test "what a song repeats elsewhere makes no difference to the log of a play" (
+  seed: Int,
+  first: PartPeaks,
+  second: PartPeaks,
+  repeats: [Part?; 4],
+  holding: Holding,
+  is_worn: Bool,
+) {
+  // The two parts are in the middle of the song, with room for two repeats on each side.
+  (sound, second_at) = (tune(seed, 1700), 650 + first)
+  heard = excerpt(sound, 520, first, 0) + excerpt(sound, second_at, second, second_at - 520)
+
+  // A repeat often gets more votes than the place that was played, as the frames happen to fall.
+  plain = List.filled_by(sound.size, i => {
+    if is_worn and i % 5 == 0 { higher([sound[i]])[0] } else { sound[i] }
+  })
+
+  var repeating = copy plain
+  for slot, to in [0, 260, 1170, 1430] {
+    part = repeats[slot] else continue
+    (from, votes) = if part is :first { (520, first) } else { (second_at, second) }
+    repeating[to..to + votes + 1].copy_from(excerpt(sound, from, votes, to))
+  }
+
+  logs = [plain, repeating].map(song => {
+    library: List<List<Peak>> = match holding {
+      :once => [song]
+      :twice => [song, song]
+      :with_edit => [song, copy song[..520]]
+    }
+
+    log_of(library, heard, 12)
+  })
+
+  expect logs[1] == logs[0]
+  if holding is not :twice {
+    expect lines_of(logs[0]).map(line => line.recording) == [0, 0]
+  }
 }
