@@ -83,7 +83,7 @@ pub fn Finder.add(edit self, table: Table, take next: Survey) {
   Survey { runs: windows, closing, .. } = take next
   for runs in take windows {
     proof votes.stay_real(runs, (old next).table, (old next).peaks, @tracker.peaks)
-    @tracker.add_window(runs)
+    @tracker.add_window(runs, table)
   }
 
   @closing = closing
@@ -100,7 +100,7 @@ fn Finder.finish_block(edit self, table: Table, opening: [Peak]) {
   runs = votes.runs_in_window(table, peaks, @tracker.windows, edit @sieve)
   @tracker.admit(proof_only(table), proof_only([]))
   proof votes.stay_real(runs, table, peaks, @tracker.peaks)
-  @tracker.add_window(runs)
+  @tracker.add_window(runs, table)
 }
 
 // Each run has at least `min_votes` votes. They can overlap, where two recordings sound at once.
@@ -133,32 +133,37 @@ pub fn Finder.plays(edit self, table: Table, titles: [Text]) -> Plays {
   claim result.are_clear(table, (old self).min_votes())
 
   @finish_block(table, [])
-  @tracker.close_before(@tracker.windows * window_frames)
   min_votes = @tracker.min_votes
 
   // The rule on copies comes first, so that a shared sound doesn't go to a jingle by default.
-  airings = contenders(into_airings(@tracker.closed.take()), table, min_votes)
+  var airings = contenders(@tracker.finish(table), table, min_votes)
   lenient = choose(runs_of(airings), titles, min_votes)
-  enough = with_enough_votes(airings, @tracker.echoes, table, min_votes)
-  spec whole = enough
-  Plays { strict: choose(runs_of(enough), titles, min_votes), lenient, airings: proof_only(whole) }
+  airings.retain(airing => not falls_short(airing, table, min_votes))
+  spec whole = airings
+  Plays { strict: choose(runs_of(airings), titles, min_votes), lenient, airings: proof_only(whole) }
 }
 
 // A run that may go on, and the offset that it had in its latest window.
 data OpenRun { run: Run, offset: Int }
 
+// A run is open until it has been quiet for a while, and is then a part of an airing. That's
+// pending until its recording must have ended, and is then settled, unless it's only an echo.
 type Tracker {
   min_votes: Quorum,
   open: List<OpenRun> = [],
-  closed: List<Run> = [],
-  echoes: List<Run> = [],  // The covered runs whose cover may yet fall short.
+  pending: List<Airing> = [],
+  settled: List<Airing> = [],
   windows: Size = 0,
   table: ProofOnly<Table?> = proof_only(none),  // It's none once two tables have been mixed.
   peaks: ProofOnly<List<Peak>> = proof_only([]),
 }
   claim every open in @open { @can_hold(open.run) }
-  claim every run in @closed { @can_hold(run) }
-  claim every run in @echoes { @can_hold(run) }
+  claim every airing in @pending {
+    every run in airing.runs { @can_hold(run) }
+  }
+  claim every airing in @settled {
+    every run in airing.runs { @can_hold(run) }
+  }
 
 spec fn Tracker.can_hold(self, run: Run) -> Bool {
   if @table is some(table) { run.is_real(table, @peaks) }
@@ -177,13 +182,26 @@ fn Tracker.admit(edit self, table: ProofOnly<Table>, peaks: ProofOnly<List<Peak>
   @peaks = proof_only(@peaks + peaks)
 }
 
-fn Tracker.add_window(edit self, take runs: List<Run>) {
+fn Tracker.add_window(edit self, take runs: List<Run>, table: Table) {
   proved require every run in runs { @can_hold(run) }
   claim @has_sources_of(old self)
 
   @add(runs)
   @windows += 1
-  @close_before(@windows * window_frames - max_quiet_frames)
+  frame = @windows * window_frames - max_quiet_frames
+  @close_before(frame)
+  @settle_before(frame, table)
+}
+
+fn Tracker.finish(edit self, table: Table) -> List<Airing> {
+  claim @has_sources_of(old self)
+  claim every airing in result {
+    every run in airing.runs { @can_hold(run) }
+  }
+
+  @close_before(Int.max_value())
+  @settle_before(Int.max_value(), table)
+  @settled.take()
 }
 
 fn Tracker.add(edit self, take runs: List<Run>) {
@@ -231,33 +249,88 @@ fn Tracker.continued_by(self, run: Run, offset: Int, waiting: Map<(Size, Int), S
 fn Tracker.close_before(edit self, frame: Int) {
   claim @has_sources_of(old self)
 
-  // A run leaves the list before it's tested, so that two equal runs can't cover each other.
-  var at: Size = 0
-  while @open[at..].find_where(open => open.run.last_frame() < frame) is some(skipped) {
-    at += skipped
-    var run = @open.swap_remove(at).run
-    if not has_burst(run.votes, @min_votes) { continue }
+  // The first to end goes first, since the next may resume it.
+  @open.sort_by_int(open => -open.run.last_frame())
+  while @open.last() is some(last) and last.run.last_frame() < frame {
+    var run = @open.remove(@open.size - 1).run
+    if not has_burst(run.votes, @min_votes) or @is_faint_echo(run) { continue }
     run.shrink_to_fit()
-    if not @is_covered(run) {
-      @closed.push(run)
-    } else if run.votes.size < 2 * @min_votes {
-      @echoes.push(run)
-    }
+    join(edit @pending, run)
   }
 }
 
-// Whether runs of the same recording, and no weaker, cover this one between them. A song that
-// repeats itself has such an echo for each repeat, and a day of those would fill the memory.
-fn Tracker.is_covered(self, run: Run) -> Bool {
+// Whether far stronger runs of the same recording, or a likeness to it, cover this one between
+// them. A song that repeats itself has such an echo for each repeat, which counts toward no play.
+fn Tracker.is_faint_echo(self, run: Run) -> Bool {
   var spans = List<(Size, Size)>()
   for open in @open {
-    if hides(open.run, run) { spans.push(span_of(open.run)) }
+    if dwarfs(open.run, run) or is_likeness_around(open.run, run, @min_votes) {
+      spans.push(span_of(open.run))
+    }
   }
 
-  for other in @closed {
-    if hides(other, run) { spans.push(span_of(other)) }
+  for airing in @pending {
+    if airing.recording != run.recording { continue }
+    for other in airing.runs {
+      if dwarfs(other, run) { spans.push(span_of(other)) }
+    }
   }
 
+  is_covered(run, spans)
+}
+
+// Settles the airings that ended so long before this frame that no later run can be a part of them,
+// or of another that overlaps them.
+fn Tracker.settle_before(edit self, frame: Int, table: Table) {
+  claim @has_sources_of(old self)
+
+  // An airing leaves the list before it's tested, so that two equal ones can't hide each other.
+  var at: Size = 0
+  while @pending[at..].find_where(airing => airing.settles_at(table) < frame) is some(skipped) {
+    at += skipped
+    airing = @pending.swap_remove(at)
+    if not @is_close_echo(airing) { @settled.push(airing) }
+  }
+}
+
+// Whether likelier airings of the same recording cover each of this one's parts. An exact repeat
+// may get more votes than the place that was played, so only a play's other parts tell them apart.
+fn Tracker.is_close_echo(self, airing: Airing) -> Bool {
+  airing.runs.all(run => {
+    is_covered(run, spans_hiding(run, airing, @pending) + spans_hiding(run, airing, @settled))
+  })
+}
+
+fn spans_hiding(run: Run, airing: Airing, others: [Airing]) -> List<(Size, Size)> {
+  var spans = List<(Size, Size)>()
+  for other in others {
+    if other.recording != run.recording or not other.is_as_likely_as(airing) { continue }
+    for part in other.runs {
+      if overlap(part, run) and not dwarfs(run, part) { spans.push(span_of(part)) }
+    }
+  }
+
+  spans
+}
+
+fn dwarfs(run: Run, other: Run) -> Bool {
+  run.recording == other.recording
+    and overlap(run, other)
+    and run.votes.size >= 2 * other.votes.size
+}
+
+// Whether more votes for the same recording only gather slowly around this run. That's the mark of
+// other music in the same key and tempo, so the run's burst is likely to be chance too.
+fn is_likeness_around(slow: Run, run: Run, min_votes: Quorum) -> Bool {
+  slow.recording == run.recording
+    and overlap(slow, run)
+    and slow.votes.size >= run.votes.size
+    and not has_burst(slow.votes, min_votes)
+}
+
+fn span_of(run: Run) -> (Size, Size) { (run.first_frame(), run.last_frame()) }
+
+fn is_covered(run: Run, spans: [(Size, Size)]) -> Bool {
   var reached = run.first_frame()
   for (first, last) in spans.sorted() {
     if first <= reached + ragged_frames { reached = max(reached, last) }
@@ -265,12 +338,6 @@ fn Tracker.is_covered(self, run: Run) -> Bool {
 
   spans.size > 0 and run.last_frame() <= reached + ragged_frames
 }
-
-fn hides(other: Run, run: Run) -> Bool {
-  other.recording == run.recording and overlap(run, other) and other.votes.size >= run.votes.size
-}
-
-fn span_of(run: Run) -> (Size, Size) { (run.first_frame(), run.last_frame()) }
 
 // Whether enough votes come close together. A song with the same key and tempo gathers them too,
 // but slowly.
@@ -321,6 +388,15 @@ fn Airing.resume(edit self, take run: Run) {
 
 fn Airing.vote_count(self) -> Int { @runs.sum(run => run.votes.size) }
 
+fn Airing.is_as_likely_as(self, other: Airing) -> Bool {
+  (@runs.size, @vote_count()) >= (other.runs.size, other.vote_count())
+}
+
+// The hundredth allows for the clocks.
+fn Airing.settles_at(self, table: Table) -> Int {
+  @last_frame + table.frames_of(@recording) * 101 / 100
+}
+
 // Adds up a measure of each run against each of the other's runs that overlaps it.
 fn Airing.sum_against(self, other: Airing, measure: fn(Run, Run) -> Int) -> Int {
   @runs.sum(ours => other.runs.sum(theirs => if overlap(ours, theirs) {
@@ -330,28 +406,37 @@ fn Airing.sum_against(self, other: Airing, measure: fn(Run, Run) -> Int) -> Int 
   }))
 }
 
-fn into_airings(take runs: List<Run>) -> List<Airing> {
-  claim every airing in result {
-    every run in airing.runs { (old runs).has(run) }
-  }
-
-  var airings = List<Airing>()
-  runs.sort_by_int(run => run.first_frame())
-  for run in take runs {
-    (recording, first_frame, last_frame) = (run.recording, run.first_frame(), run.last_frame())
-    resumed = airings.find_last_where(airing => {
-      airing.recording == recording and resumes(run, airing.runs[airing.runs.size - 1])
-    })
-
-    if resumed is some(at) {
-      prove picks_up(run, airings[at].runs[airings[at].runs.size - 1])
-      airings[at].resume(run)
-    } else {
-      airings.push(Airing { recording, first_frame, last_frame, runs: [run] })
+// Adds the run to the strongest airing that it resumes, or else makes it an airing of its own.
+fn join(edit airings: List<Airing>, take run: Run) {
+  claim every airing in airings {
+    every part in airing.runs {
+      part == old run or any before in old airings { before.runs.has(part) }
     }
   }
 
-  airings
+  (recording, first_frame, last_frame) = (run.recording, run.first_frame(), run.last_frame())
+  var resumed: Size? = none
+  for at, airing in airings {
+    invariant if resumed is some(best) {
+      best < airings.size
+        and airings[best].recording == recording
+        and picks_up(run, airings[best].runs[airings[best].runs.size - 1])
+    }
+
+    if airing.recording != recording or not resumes(run, airing.runs[airing.runs.size - 1]) {
+      continue
+    }
+
+    if resumed is not some(best) or airing.vote_count() > airings[best].vote_count() {
+      resumed = at
+    }
+  }
+
+  if resumed is some(at) {
+    airings[at].resume(run)
+  } else {
+    airings.push(Airing { recording, first_frame, last_frame, runs: [run] })
+  }
 }
 
 // Whether `run` picks up where the recording would have got to, by clocks that may differ by 0.1%.
@@ -384,32 +469,6 @@ fn contenders(take airings: List<Airing>, table: Table, min_votes: Quorum) -> Li
   })
 
   airings
-}
-
-// Returns the airings that don't fall short. Where a song repeats itself, a run that
-// does may be hiding an echo with the true offset, which belongs to another airing.
-fn with_enough_votes(
-  take airings: List<Airing>,
-  echoes: [Run],
-  table: Table,
-  min_votes: Quorum,
-) -> List<Airing> {
-  claim every kept in result {
-    every run in kept.runs {
-      echoes.has(run) or any airing in old airings { airing.runs.has(run) }
-    }
-  }
-
-  claim every kept in result {
-    not table.is_over_a_minute(kept.recording)
-      or kept.runs.sum(run => run.votes.size) >= 2 * min_votes
-  }
-
-  short = runs_of(airings.filter(airing => falls_short(airing, table, min_votes)))
-  hidden = echoes.filter(echo => short.any(run => hides(run, echo)))
-  var rejoined = into_airings(runs_of(airings) + hidden)
-  rejoined.retain(airing => not falls_short(airing, table, min_votes))
-  rejoined
 }
 
 // Whether it has too few votes for so long a recording, which other music may be like by chance.

@@ -126,16 +126,22 @@ fn steady(recording: Size, first: Size, end: Size) -> Run {
 }
 
 test "an echo across two plays of its recording isn't stored" {
-  tracker = Tracker {
-    min_votes: 12,
-    closed: [steady(0, 0, 1000)],
-    open: [OpenRun { run: steady(0, 1000, 2000), offset: 1000 }],
-  }
+  table = table_of([tune(1, 200), tune(2, 200)])
+  for (run, count) in [
+    (steady(0, 600, 1400), 2),
+    (steady(0, 800, 1200), 2),
+    (steady(0, 1600, 2400), 3),
+    (steady(0, 400, 1600), 3),  // It's the strongest.
+    (steady(1, 600, 1400), 3),
+  ] {
+    runs = [steady(0, 0, 1000), steady(0, 1000, 2000), run]
+    var tracker = Tracker {
+      min_votes: 12,
+      open: runs.map(one => OpenRun { run: one, offset: one.first_frame() }),
+    }
 
-  expect tracker.is_covered(steady(0, 600, 1400))
-  expect not tracker.is_covered(steady(0, 1600, 2400))
-  expect not tracker.is_covered(steady(0, 400, 1600))  // It's the strongest.
-  expect not tracker.is_covered(steady(1, 600, 1400))
+    expect tracker.finish(table).size == count
+  }
 }
 
 // The verses start..end of a song that has ten. A verse is 70 peaks, which is 6.7 seconds.
@@ -435,8 +441,7 @@ fn lenient_lines_in(library: [List<Peak>], broadcast: [Peak], min_votes: Quorum)
   (table, sound) = (table_of(library), sound_of(broadcast))
   var finder = finder_after(table, sound, min_votes, 2048)
   finder.finish_block(table, [])
-  finder.tracker.close_before(sound.frames)
-  airings = contenders(into_airings(finder.tracker.closed), table, min_votes)
+  airings = contenders(finder.tracker.finish(table), table, min_votes)
   runs = choose(runs_of(airings), titles_of(library), min_votes)
   lines_of(logbook.build(Plays { strict: runs, lenient: [] }, table, sound.frames, min_votes))
 }
@@ -501,10 +506,12 @@ test "a few seconds of a verse count with the chorus before the break" {
   expect counts_in([song], heard) == [(0, 209), (0, 20)]
 }
 
-test "votes that only gather slowly don't hide a clear play of the same recording" {
+test "a burst is taken for chance if more votes for its recording gather slowly around it" {
   song = market()
+  burst = excerpt(song, 400, 14, 105)
   slow = song.chunks(20).map(part => copy part[..5]).flatten()
-  expect counts_in([song], slow + excerpt(song, 400, 14, 105), 12) == [(0, 14)]
+  expect counts_in([song], slow + burst, 12).is_empty()
+  expect counts_in([song], slow[..20] + burst, 12) == [(0, 14)]
 }
 
 type PartPeaks = Int where 22 <= it <= 250
