@@ -170,6 +170,17 @@ test "a song that's held twice is logged from 32 seconds, but not from 5" with s
   })
 }
 
+test "a jingle that's held twice is logged, though its file has silence at each end"
+    with scenarios {
+  var jingle = studio.silence(6.0)
+  jingle.mix_in(0.5, studio.speech(2, 4.0))
+  scenarios.run(main, autostart: false, () => {
+    once = logged([("a", jingle)], jingle)
+    expect once[1] == "00:00:01 00:00:07 0:00 a"
+    expect logged([("b", jingle)], jingle) == once
+  })
+}
+
 test "a song that's held four times is too common to vote, and three times isn't" with scenarios {
   reef = studio.song(5, 6.0)
   scenarios.run(main, autostart: false, () => {
