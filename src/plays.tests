@@ -557,3 +557,37 @@ test "what a song repeats elsewhere makes no difference to the log of a play" (
     expect lines_of(logs[0]).map(line => line.recording) == [0, 0]
   }
 }
+
+type Silence = Int where 0 <= it <= 110  // In frames, which is up to nearly two seconds.
+type JinglePeaks = Int where 20 <= it <= 100
+
+test "silence at their ends doesn't change the choice among recordings that share a sound" (
+  seed: Int,
+  size: JinglePeaks,
+  before: Silence,
+  after: Silence,
+) {
+  // The other recording is a copy, or only has the same opening.
+  jingle = tune(seed, size)
+  for shared in [size, size / 2] {
+    other = jingle[..shared] + higher(jingle[shared..])
+    tables = [(0, 0), (before, after)].map(((lead, tail)) => {
+      frames = lead + 6 * size + tail
+      tunes.build([jingle, other].map(peaks => Sound {
+        peaks: delayed(peaks, lead),
+        frames,
+        stray_bytes: 0,
+      })).0
+    })
+
+    for played in size / 2..=size {
+      named = tables.map(table => {
+        find(table, ["a", "b"], sound_of(jingle[..played]), 8).strict.map(run => run.recording)
+      })
+
+      expect named[1] == named[0]
+      if played == size { expect named[0] == [0] }
+      if played == size / 2 { expect named[0].is_empty() }
+    }
+  }
+}
