@@ -25,6 +25,7 @@
 - A play is followed if the clocks differ by 0.1%, but not if a song is deliberately sped up or changed in pitch.
 - Where two titles sound at once, the shorter gets the time. An announcement over a song is logged, with the song on each side of it.
 - A song that's drowned out for over ten seconds, and comes back at the same offset, is still one play. Its parts qualify together, and the break doesn't count as heard. If several recordings qualify, each part goes to the one with the most matches there.
+- "Three quarters heard" leaves out up to two seconds at each end of a recording, where it has no pairs, as in silence.
 - Where a song repeats itself, a part of a play is put at the offset that the play's other parts have, if it gets over half as many matches there as at the repeat. A part that's alone goes where it has the most.
 - A few seconds of matches are taken for chance if as many others for the same recording only gather slowly around them.
 - If a song is held twice and as an edit too, a play that goes beyond the edit rules the edit out, and steps 2 to 4 decide between the copies.

@@ -5,12 +5,8 @@ import printf
 import ./plays { Plays, is_jingle }
 import ./spectrum { sample_rate }
 import ./tiles { hop }
-import ./table { Table }
+import ./table { Table, fade_frames }
 import ./votes { Quorum, Run, median_offset }
-
-// A play is taken to have reached its recording's start or end if a vote comes this near to it,
-// since fades have few peaks. It's two seconds.
-const fade_frames = 125
 
 // `matches` is how many votes in the stretch are within a frame of `offset`.
 pub data Sighting { recording: Size, offset: Int, matches: Size }
@@ -187,6 +183,7 @@ fn owners(plays: [Run], table: Table, frames: Size) -> List<Size?> {
   owner_of
 }
 
+// A play is taken to have reached its recording's start or end if a vote comes within a fade of it.
 // The result can be outside the broadcast, if that begins or ends during the play.
 fn with_fades(play: Run, table: Table) -> (Int, Int) {
   start = play.votes[0].offset

@@ -612,7 +612,7 @@ fn shared_frames(run: Run, other: Run) -> Int {
 
 fn is_mostly_heard(airing: Airing, table: Table) -> Bool {
   heard = airing.runs.sum(run => run.last_frame() + 1 - run.first_frame())
-  4 * heard >= 3 * table.frames_of(airing.recording)
+  table.is_mostly_heard(airing.recording, heard)
 }
 
 fn overlap(a: Run, b: Run) -> Bool {

@@ -8,6 +8,10 @@ import ./pairs { Hash, hash_bits }
 
 pub type TagBits = Int where 0 <= it <= hash_bits
 
+// A recording's fades and silence have few peaks or none. Up to two seconds at each end are allowed
+// for.
+pub const fade_frames = 125
+
 // Recording r has the positions boundaries[r]..boundaries[r + 1], and bucket b has the entries
 // starts[b]..starts[b + 1], in order.
 pub type Table {
@@ -15,6 +19,7 @@ pub type Table {
   pub readonly starts: List<u32>,
   pub readonly entries: List<u32>,
   tag_bits: TagBits,
+  sounding_frames: List<Size>,
 }
   claim @boundaries.size > 0 and @tag_bits == tag_bits_for(@boundaries[@boundaries.size - 1])
   claim @starts.is_sorted() and every start in @starts { start <= @entries.size }
@@ -78,8 +83,29 @@ pub fn from_parts(
   if starts.size != (1 << (hash_bits - tag_bits)) + 1 or not starts.is_sorted() { return none }
   if starts[0] != 0 or starts[starts.size - 1] != entries.size { return none }
   if entries.size > 0 and last_position(entries, tag_bits) >= frames { return none }
-  Table { boundaries, starts, entries, tag_bits }
+  sounding_frames = without_silent_ends(boundaries, entries, tag_bits)
+  Table { boundaries, starts, entries, tag_bits, sounding_frames }
 }
+
+// Returns each recording's length, less the fades in which no pair begins.
+fn without_silent_ends(boundaries: [u32], entries: [u32], tag_bits: TagBits) -> List<Size> {
+  mask = u32.max_value() >> tag_bits
+  var has_pair = List.filled(boundaries[boundaries.size - 1] / 8 + 1, u8(0))
+  for entry in entries {
+    position = entry & mask
+    has_pair[position / 8] |= u8(1) << (position % 8)
+  }
+
+  List.filled_by(boundaries.size - 1, recording => {
+    (start, end) = (Int(boundaries[recording]), Int(boundaries[recording + 1]))
+    var first = start, after = end
+    while first < min(start + fade_frames, after) and not has_bit(has_pair, first) { first += 1 }
+    while after > max(end - fade_frames, first) and not has_bit(has_pair, after - 1) { after -= 1 }
+    after - first
+  })
+}
+
+fn has_bit(bits: [u8], at: Int) -> Bool { (bits[at / 8] >> (at % 8)) & 1 == 1 }
 
 simd fn last_position(entries: [u32], tag_bits: TagBits) -> u32 {
   mask = u32.max_value() >> tag_bits
@@ -96,6 +122,11 @@ pub fn Table.recording_at(self, position: u32) -> Size {
 
 pub fn Table.frames_of(self, recording: Size) -> Size {
   @boundaries[recording + 1] - @boundaries[recording]
+}
+
+// Whether matches that span so many frames are three quarters of what a whole play could give.
+pub fn Table.is_mostly_heard(self, recording: Size, frames: Int) -> Bool {
+  4 * frames >= 3 * @sounding_frames[recording]
 }
 
 // A frame lasts 16 ms.
