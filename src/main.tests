@@ -213,6 +213,19 @@ test "a shared opening names neither notice, until one of them goes on" with sce
   })
 }
 
+test "an announcement is logged over a song that's only played behind it" with scenarios {
+  (song, notice) = (studio.song(1, 61.0), studio.speech(2, 20.0))
+  var played = copy notice
+  played.mix_in(0.5, song.part(0.0, 19.0))
+  scenarios.run(main, autostart: false, () => {
+    expect logged([("Song", song), ("Notice", notice)], played) == [
+      "00:00:00 00:00:01 - unknown",
+      "00:00:01 00:00:21 0:00 Notice",
+      "00:00:21 00:00:22 - unknown",
+    ]
+  })
+}
+
 test "a song that isn't in the library doesn't get the title of one that's like it" with scenarios {
   // These two have the same key and tempo, and a few notes in common by chance.
   scenarios.run(main, autostart: false, () => {
