@@ -156,6 +156,11 @@ fn owners(plays: [Run], table: Table, frames: Size) -> List<Size?> {
     }
   }
 
+  // A recording of over a minute gets no second of a jingle that's played through.
+  claim every play in plays {
+    if is_whole_jingle(play, table) { has_only_jingles(result, play, plays, table) }
+  }
+
   var owner_of = List<Size?>.filled(if frames == 0 { 0 } else { second_of(frames - 1) + 1 }, none)
   longest_first = plays.sorted_indexes((a, b) => {
     a.last_frame() - a.first_frame() > b.last_frame() - b.first_frame()
@@ -181,6 +186,20 @@ fn owners(plays: [Run], table: Table, frames: Size) -> List<Size?> {
   }
 
   owner_of
+}
+
+fn is_whole_jingle(play: Run, table: Table) -> Bool {
+  is_jingle(play.recording, table)
+    and table.is_mostly_heard(play.recording, play.last_frame() + 1 - play.first_frame())
+}
+
+// Whether each second of the play goes to a recording of a minute or less.
+spec fn has_only_jingles(owner_of: [Size?], play: Run, plays: [Run], table: Table) -> Bool {
+  every second in 16 * play.first_frame() / 1000..16 * play.last_frame() / 1000 + 1 {
+    owner_of.get(second) is some(some(number))
+      and number < plays.size
+      and not table.is_over_a_minute(plays[number].recording)
+  }
 }
 
 // A play is taken to have reached its recording's start or end if a vote comes within a fade of it.

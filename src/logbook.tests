@@ -50,6 +50,18 @@ test "a shorter play interrupts a longer one, whose parts each need enough votes
   expect logged([notice, song], 26) == [(0, none), (2, 1), (8, 0), (40, none)]
 }
 
+test "an announcement has all its seconds, whenever the song behind it is heard" (
+  at: u8,
+  length: u8,
+) {
+  (table, _) = tunes.build([1250, 5000].map(frames => Sound { peaks: [], frames, stray_bytes: 0 }))
+  first = 6 * Int(at)
+  plays = [play(0, 500, 500, 1750), play(1, first, first, first + 5 + 6 * Int(length))]
+  notices =
+    build(all_enough(plays), table, 6250, 12).filter(stretch => stretch.heard?.recording == 0)
+  expect notices.map(stretch => (stretch.start, stretch.end)) == [(8, 28)]
+}
+
 test "votes that don't agree on one offset aren't enough" {
   scattered = Run(0, List.filled_by(30, i => Vote { peak: Peak(40 * i, 50), offset: i / 3 }))
   expect logged([scattered], 9) == [(0, 0), (3, none)]
