@@ -23,7 +23,7 @@
 - At least once in a play, enough matches have to come at about three a second. So a recording of under three seconds or so is seldom found.
 - A play ends after ten seconds with no match. It's logged up to its recording's start or end if a match comes within two seconds of that.
 - A play is followed if the clocks differ by 0.1%, but not if a song is deliberately sped up or changed in pitch.
-- Where two titles sound at once, the shorter gets the time. An announcement over a song is logged, with the song on each side of it.
+- Where two titles sound at once, the one that's heard for less long gets the time. But a recording of a minute or less, if three quarters of it is heard, never gives way to one of over a minute. So an announcement over a song is logged, with any of the song that's on each side of it.
 - A song that's drowned out for over ten seconds, and comes back at the same offset, is still one play. Its parts qualify together, and the break doesn't count as heard. If several recordings qualify, each part goes to the one with the most matches there.
 - "Three quarters heard" leaves out up to two seconds at each end of a recording, where it has no pairs, as in silence.
 - Where a song repeats itself, a part of a play is put at the offset that the play's other parts have, if it gets over half as many matches there as at the repeat. A part that's alone goes where it has the most.

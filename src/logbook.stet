@@ -185,7 +185,46 @@ fn owners(plays: [Run], table: Table, frames: Size) -> List<Size?> {
     owner_of[second_of(play.first_frame())..second_of(play.last_frame()) + 1].fill(number)
   }
 
+  // A song that's only played behind an announcement may be heard for less long than that.
+  for at, number in reverse longest_first {
+    invariant every play in plays {
+      every second in 16 * play.first_frame() / 1000..16 * play.last_frame() / 1000 + 1 {
+        owner_of.get(second) is some(some(_))
+      }
+    }
+
+    invariant every done in longest_first[at..] {
+      if is_whole_jingle(plays[done], table) {
+        has_only_jingles(owner_of, plays[done], plays, table)
+      }
+    }
+
+    if is_whole_jingle(plays[number], table) {
+      take_from_songs(edit owner_of, number, plays, table)
+    }
+  }
+
   owner_of
+}
+
+// Gives a jingle those of its seconds that have gone to a recording of over a minute.
+fn take_from_songs(edit owner_of: [Size?], number: Size, plays: [Run], table: Table) {
+  proved require number < plays.size and not table.is_over_a_minute(plays[number].recording)
+  claim every second in 0..owner_of.size {
+    owner_of[second] == (old owner_of)[second] or owner_of[second] == number
+  }
+
+  claim every second in 16 * plays[number].first_frame() / 1000
+      ..16 * plays[number].last_frame() / 1000 + 1 {
+    if (old owner_of).get(second) is some(some(_)) { is_for_jingle(owner_of, second, plays, table) }
+  }
+
+  play = plays[number]
+  for second in second_of(play.first_frame())..second_of(play.last_frame()) + 1 {
+    if owner_of[second] is some(other) and not is_jingle(plays[other].recording, table) {
+      owner_of[second] = number
+    }
+  }
 }
 
 fn is_whole_jingle(play: Run, table: Table) -> Bool {
@@ -196,10 +235,14 @@ fn is_whole_jingle(play: Run, table: Table) -> Bool {
 // Whether each second of the play goes to a recording of a minute or less.
 spec fn has_only_jingles(owner_of: [Size?], play: Run, plays: [Run], table: Table) -> Bool {
   every second in 16 * play.first_frame() / 1000..16 * play.last_frame() / 1000 + 1 {
-    owner_of.get(second) is some(some(number))
-      and number < plays.size
-      and not table.is_over_a_minute(plays[number].recording)
+    is_for_jingle(owner_of, second, plays, table)
   }
+}
+
+spec fn is_for_jingle(owner_of: [Size?], second: Int, plays: [Run], table: Table) -> Bool {
+  owner_of.get(second) is some(some(number))
+    and number < plays.size
+    and not table.is_over_a_minute(plays[number].recording)
 }
 
 // A play is taken to have reached its recording's start or end if a vote comes within a fade of it.
