@@ -36,4 +36,9 @@ def check(name, library, sound, min_matches):
 phrases = [tune(1) for _ in range(1000)]
 medley = lambda seconds: b"".join(random.choices(phrases, k=seconds))
 check("chance", [medley(20) for _ in range(100)], medley(600), 4)
+
+# A jingle may be left to repeat while the station is off the air.
+jingle = tune(3) + bytes(16000)
+check("repeated", [jingle], jingle, 16)
+check("held_twice", [jingle, jingle], jingle, 16)
 PYTHON
