@@ -4,6 +4,7 @@ import ./pairs
 import ./peaks { Peak }
 import ./sieve { Sieve, window_frames }
 import ./table { Table }
+import ./timeline { Timeline }
 import ./votes { Quorum, Run, Vote, are_real, median_offset }
 
 const max_quiet_frames = 625  // A play ends after ten seconds with no vote.
@@ -153,6 +154,7 @@ type Tracker {
   open: List<OpenRun> = [],
   pending: List<Airing> = [],
   settled: List<Airing> = [],
+  settled_times: Timeline = Timeline(),
   windows: Size = 0,
   table: ProofOnly<Table?> = proof_only(none),  // It's none once two tables have been mixed.
   peaks: ProofOnly<List<Peak>> = proof_only([]),
@@ -201,6 +203,7 @@ fn Tracker.finish(edit self, table: Table) -> List<Airing> {
 
   @close_before(Int.max_value())
   @settle_before(Int.max_value(), table)
+  @settled_times = Timeline()
   @settled.take()
 }
 
@@ -289,28 +292,25 @@ fn Tracker.settle_before(edit self, frame: Int, table: Table) {
   while @pending[at..].find_where(airing => airing.settles_at(table) < frame) is some(skipped) {
     at += skipped
     airing = @pending.swap_remove(at)
-    if not @is_close_echo(airing) { @settled.push(airing) }
+    if @is_close_echo(airing) { continue }
+    @settled_times.add(airing.first_frame, airing.last_frame)
+    @settled.push(airing)
   }
 }
 
 // Whether likelier airings of the same recording cover each of this one's parts. An exact repeat
 // may get more votes than the place that was played, so only a play's other parts tell them apart.
 fn Tracker.is_close_echo(self, airing: Airing) -> Bool {
-  airing.runs.all(run => {
-    is_covered(run, spans_hiding(run, airing, @pending) + spans_hiding(run, airing, @settled))
-  })
-}
-
-fn spans_hiding(run: Run, airing: Airing, others: [Airing]) -> List<(Size, Size)> {
-  var spans = List<(Size, Size)>()
-  for other in others {
-    if other.recording != run.recording or not other.is_as_likely_as(airing) { continue }
-    for part in other.runs {
-      if overlap(part, run) and not dwarfs(run, part) { spans.push(span_of(part)) }
-    }
+  var likelier = List<read Airing>()
+  for other in @pending {
+    if other.is_as_likely_as(airing) { likelier.push(other) }
   }
 
-  spans
+  for at in @settled_times.near(airing.first_frame, airing.last_frame) {
+    if @settled[at].is_as_likely_as(airing) { likelier.push(@settled[at]) }
+  }
+
+  airing.runs.all(run => is_covered(run, likelier.flat_map(other => other.spans_hiding(run))))
 }
 
 fn dwarfs(run: Run, other: Run) -> Bool {
@@ -371,7 +371,6 @@ spec fn picks_up(run: Run, earlier: Run) -> Bool {
   }
 }
 
-// Every pair of airings is asked this, so it doesn't look inside their runs.
 fn Airing.competes_with(self, other: Airing) -> Bool {
   @first_frame <= other.last_frame
     and other.first_frame <= @last_frame
@@ -389,7 +388,16 @@ fn Airing.resume(edit self, take run: Run) {
 fn Airing.vote_count(self) -> Int { @runs.sum(run => run.votes.size) }
 
 fn Airing.is_as_likely_as(self, other: Airing) -> Bool {
-  (@runs.size, @vote_count()) >= (other.runs.size, other.vote_count())
+  @recording == other.recording
+    and (@runs.size, @vote_count()) >= (other.runs.size, other.vote_count())
+}
+
+fn Airing.spans_hiding(self, run: Run) -> List<(Size, Size)> {
+  @runs.filter_map(part => if overlap(part, run) and not dwarfs(run, part) {
+    span_of(part)
+  } else {
+    none
+  })
 }
 
 // The hundredth allows for the clocks.
@@ -456,13 +464,13 @@ fn resumes(run: Run, earlier: Run) -> Bool {
 fn contenders(take airings: List<Airing>, table: Table, min_votes: Quorum) -> List<Airing> {
   claim every airing in result { (old airings).has(airing) }
 
-  retain_among(edit airings, (airing, all) => {
-    not all.any(other => outlasts(other, airing, table, min_votes))
+  retain_among(edit airings, (airing, near) => {
+    not near.any(other => outlasts(other, airing, table, min_votes))
   })
 
-  retain_among(edit airings, (airing, longest) => {
+  retain_among(edit airings, (airing, near) => {
     if is_mostly_heard(airing, table) { return true }
-    rivals = longest.filter(other => is_rival(other, airing, min_votes))
+    rivals = near.filter(other => is_rival(other, airing, min_votes))
     if rivals.any(rival => is_mostly_heard(rival, table)) { return false }
     rivals.is_empty()
       or rivals.any(rival => airing.sum_against(rival, shared_frames) >= song_frames)
@@ -497,9 +505,16 @@ fn runs_of(take airings: List<Airing>) -> List<Run> {
   runs
 }
 
-// Judges each airing against all of them before it drops any. Their votes are too many to copy.
-fn retain_among(edit airings: List<Airing>, qualifies: fn(Airing, [Airing]) -> Bool) {
-  verdicts = airings.map(airing => qualifies(airing, airings))
+// Judges each airing against those near it before it drops any. Their votes are too many to copy.
+fn retain_among(edit airings: List<Airing>, qualifies: fn(Airing, [read Airing]) -> Bool) {
+  var times = Timeline()
+  for airing in airings { times.add(airing.first_frame, airing.last_frame) }
+  verdicts = airings.map(airing => {
+    var near = List<read Airing>()
+    for at in times.near(airing.first_frame, airing.last_frame) { near.push(airings[at]) }
+    qualifies(airing, near)
+  })
+
   for at, airing in take airings.take() {
     if verdicts[at] { airings.push(airing) }
   }
@@ -509,20 +524,22 @@ fn retain_among(edit airings: List<Airing>, qualifies: fn(Airing, [Airing]) -> B
 fn choose(take runs: List<Run>, titles: [Text], min_votes: Quorum) -> List<Run> {
   claim are_parts_of(result, old runs)
 
-  var queue = Heap<Run>(), chosen = List<Run>()
+  var queue = Heap<Run>(), chosen = List<Run>(), chosen_times = Timeline()
   for run in take runs { queue.push(run, (x, y) => is_stronger(x, y, titles)) }
 
   while queue.pop((x, y) => is_stronger(x, y, titles)) is some(run) {
     // A run may be cut, but never gains a vote.
     invariant are_parts_of(queue.items(), old runs) and are_parts_of(chosen, old runs)
 
-    if chosen.first_where(other => is_echo(run, other)) is some(other) {
-      for part in parts_outside(run, other, min_votes) {
+    near = chosen_times.near(run.first_frame(), run.last_frame())
+    if near.first_where(at => is_echo(run, chosen[at])) is some(at) {
+      for part in parts_outside(run, chosen[at], min_votes) {
         invariant are_parts_of(queue.items(), old runs)
 
         queue.push(part, (x, y) => is_stronger(x, y, titles))
       }
     } else {
+      chosen_times.add(run.first_frame(), run.last_frame())
       chosen.push(run)
     }
   }
