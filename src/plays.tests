@@ -526,9 +526,10 @@ test "what a song repeats elsewhere makes no difference to the log of a play" (
   holding: Holding,
   is_worn: Bool,
 ) {
-  // The two parts are in the middle of the song, with room for two repeats on each side.
-  (sound, second_at) = (tune(seed, 1700), 650 + first)
-  heard = excerpt(sound, 520, first, 0) + excerpt(sound, second_at, second, second_at - 520)
+  // The two parts are in the middle of the song, with room for two repeats on each side. Those
+  // are never as far apart as the parts are, or nothing could tell them from the play.
+  (sound, second_at) = (tune(seed, 1970), 790 + first)
+  heard = excerpt(sound, 660, first, 0) + excerpt(sound, second_at, second, second_at - 660)
 
   // A repeat often gets more votes than the place that was played, as the frames happen to fall.
   plain = List.filled_by(sound.size, i => {
@@ -536,9 +537,9 @@ test "what a song repeats elsewhere makes no difference to the log of a play" (
   })
 
   var repeating = copy plain
-  for slot, to in [0, 260, 1170, 1430] {
+  for slot, to in [0, 400, 1310, 1710] {
     part = repeats[slot] else continue
-    (from, votes) = if part is :first { (520, first) } else { (second_at, second) }
+    (from, votes) = if part is :first { (660, first) } else { (second_at, second) }
     repeating[to..to + votes + 1].copy_from(excerpt(sound, from, votes, to))
   }
 
@@ -546,7 +547,7 @@ test "what a song repeats elsewhere makes no difference to the log of a play" (
     library: List<List<Peak>> = match holding {
       :once => [song]
       :twice => [song, song]
-      :with_edit => [song, copy song[..520]]
+      :with_edit => [song, copy song[..660]]
     }
 
     log_of(library, heard, 12)
@@ -556,6 +557,14 @@ test "what a song repeats elsewhere makes no difference to the log of a play" (
   if holding is not :twice {
     expect lines_of(logs[0]).map(line => line.recording) == [0, 0]
   }
+}
+
+test "a play that's all repeated in the song's edit is a shared sound" {
+  sound = tune(1, 1000)
+  song = excerpt(sound, 500, 299, 0) + sound[300..]
+  heard = excerpt(song, 500, 130, 0) + excerpt(song, 760, 22, 260)
+  expect counts_in([song], heard) == [(0, 130), (0, 22)]
+  expect counts_in([song, song[..500]], heard).is_empty()
 }
 
 type Silence = Int where 0 <= it <= 110  // In frames, which is up to nearly two seconds.
