@@ -600,3 +600,14 @@ test "silence at their ends doesn't change the choice among recordings that shar
     }
   }
 }
+
+test "only two seconds with no pairs are taken for a silent end" {
+  chime = tune(1, 30)
+  for (rest, count) in [(125, 1), (250, 0)] {
+    (table, _) = tunes.build([
+      Sound { peaks: chime, frames: 180 + rest, stray_bytes: 0 },
+      Sound { peaks: chime + delayed(tune(2, 50), 180), frames: 480, stray_bytes: 0 },
+    ])
+    expect find(table, ["a", "b"], sound_of(chime), 12).strict.size == count
+  }
+}
