@@ -4,6 +4,11 @@
 - **Do a few matches at the same offset, over ten seconds from the rest, count toward a long recording's play?** We take it that they don't, unless they'd be found alone, with `--min-matches` at about three a second. Music in the same key and tempo gathers such strays. Of some 70 chance likenesses that fell short in 4,000 outside songs, counting them would have named a third.
 - **Does a play count the matches that it shares with another title?** We take it that it does, even where the other title gets those seconds. So a long recording's lines in the log can add up to less than twice `--min-matches`.
 - **Does a recording that lost at step 1 or 2 get the sound if the winner falls short?** We take it that it doesn't, as rule 7 needs for an edit. One that qualified at the same step does.
+- **Should slow music be found?** A two-minute tune of 2.5 notes a second is unknown even when it's played exactly, and `index` gives no warning. We keep the rule of about three matches a second, since it's what holds off music in the same key and tempo.
+- **Should a shared opening or bed name a recording, if the library has only one with it?** We take it that it does, as any part of a recording does. So a notice that isn't in the library gets another's title for the eight seconds of their chime, and a bed that's played alone may get the title of a notice that's read over it.
+- **Does an announcement of over a minute get the time from a song that's only played behind it?** We take it that it doesn't, since nothing tells it from a song. So a 70-second notice over 68 seconds of a song is logged as the song.
+- **Do a pause of over ten seconds, and silence of over two at an end, count against "three quarters heard"?** We take it that they do, since the index can't tell them from sound that's too common. So a notice with much of either is unknown if it's held twice.
+- **Should titles be escaped for a spreadsheet?** We print them as they are, for tools that only split at tabs. A title that opens a `"` and doesn't close it swallows the next lines in a spreadsheet, and one that begins with `=` is taken for a formula.
 
 ## Rules that must always hold
 1. A title is logged only when enough matches in its stretch agree on one time offset. Anything else is marked unknown.

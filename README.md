@@ -29,7 +29,7 @@ These figures are for made-up libraries, with 200 announcements and a copy or an
 | Job | Four cores | One core |
 |-|-|-|
 | Index 2,000 songs at 8,000 Hz mono | 2.4 s, 114 MB | 9.1 s, 110 MB |
-| Log a day of them | 0.8 s, 100 MB | 2.9 s, 95 MB |
+| Log a day of them | 0.9 s, 100 MB | 3.0 s, 95 MB |
 | Index 300 songs at 44,100 Hz stereo | 1.4 s, 29 MB | 4.9 s, 23 MB |
 | Log a day of them | 1.8 s, 52 MB | 6.8 s, 47 MB |
 
@@ -39,7 +39,7 @@ Other music can match a few seconds of a song by chance. So a play of a recordin
 
 The whole play counts: its parts on each side of an announcement, and those that come back at the same offset after it's drowned out. Each stretch still needs only `--min-matches`. A play that falls short isn't logged. Its seconds go to another title that's sounding then, as if uninterrupted, or else are unknown. The four steps below come first, and a shared sound that they leave unknown stays unknown.
 
-**Sound can't tell a chance likeness from a very brief play.** A few seconds of a song may go unlogged, and a long likeness may still be named. Against the 2,000 made-up songs, 4,000 outside songs got one wrong title, with 40 matches in 48 seconds.
+**Sound can't tell a chance likeness from a very brief play.** A few seconds of a song may go unlogged, and a long likeness may still be named. Against the 2,000 made-up songs, 4,000 outside songs got one or two wrong titles, with about 40 matches each. At `--min-matches 12` they got over 60 wrong lines.
 
 ## Songs that are held twice
 
@@ -63,7 +63,8 @@ These hold for every run that finishes. That no run crashes is only tested.
 - A stretch has a title only if it holds at least `--min-matches` matches with that recording, all within 16 ms of one offset. Each match is real: two of the broadcast's peaks make a pair that the index has in that recording, at that offset. No peak counts twice in a stretch or a play.
 - A recording of over a minute is logged only from a play with twice `--min-matches` real matches. The play's parts are all of that recording, and each begins after the last one ends and picks up its offset. Which matches are joined into one part is only tested.
 - A recording of a minute or less keeps every second that it would get if no play fell short. A stretch that would be lost is put back, and that always comes to an end. Finding the plays to compare with is only tested.
-- `log` prints the header, a line for each stretch, and nothing else. A line has its stretch's times from `--start`, its matches and the index's title, and no title can add a column or a line. That each title in the index is the right file's is only tested.
+- When the seconds are shared out, a recording of over a minute gets none from one of a minute or less that's three quarters heard without a break. Measuring the three quarters, and that the line is then logged, are only tested.
+- `log` prints the header, a line for each stretch, and nothing else. A line has its stretch's times from `--start`, its matches and the index's title, and no title has a tab or a line break in it. A spreadsheet may still misread one that begins with `"` or `=`. That each title in the index is the right file's is only tested.
 
 **The index**
 - A lookup finds a pair just when the library has it there, and it isn't too common by the rule in NOTES.md. Since every match is a pair that a lookup finds, pairs that are too common never vote. That each recording's peaks come in order, and lie inside it, is checked on every run.
@@ -83,6 +84,8 @@ These hold for every run that finishes. That no run crashes is only tested.
 - The answers don't depend on the number of cores, or on whether the sound comes from a file or a pipe.
 - The choice among a song's copies and edits agrees with a plain model of the four steps above.
 - A play of a recording of over a minute is logged if it does have twice `--min-matches`. That agrees with a plain model of the rule, on plays of up to three parts.
+- What a song repeats doesn't change the log of a play in two parts, and a short silence at a recording's ends doesn't change the choice among its copies.
+- The work grows in step with the broadcast's length, however many plays it has.
 - An index with a changed byte, or that's cut short, is refused. A failed save leaves the old index.
 - What was played is logged, and nothing else is. test/hour.stet checks that for an hour with hiss, crossfades, announcements over songs and songs that are held twice, slow/day.stet for a day with the larger library above, and slow/cd_day.stet for the day at 44,100 Hz. With hiss louder than the quieter songs, many plays were partly or wholly unknown, but no title was wrong. test/day.sh runs a day of CD-quality stereo.
 
@@ -90,4 +93,4 @@ These hold for every run that finishes. That no run crashes is only tested.
 
 ## The code
 
-Sound passes through src/ in this order: `samples`, `spectrum` and `peaks`, which work on `tiles` of 16 frames, and which `listen` runs on every core; `pairs`; `packing`, which makes the `table` that `index` saves; and then `sieve`, `votes`, `plays` and `logbook`. src/plain.tests has the plain version of the steps up to `pairs`, and is the easier one to read first. The claims are beside the code, and their lemmas are in src/proofs/. `stet doc FILE --code` prints a module without either. NOTES.md has the open questions and the smaller rules.
+Sound passes through src/ in this order: `samples`, `spectrum` and `peaks`, which work on `tiles` of 16 frames, and which `listen` runs on every core; `pairs`; `packing`, which makes the `table` that `index` saves; and then `sieve`, `votes`, `plays`, which finds neighbors on a `timeline`, and `logbook`. src/plain.tests has the plain version of the steps up to `pairs`, and is the easier one to read first. The claims are beside the code, and their lemmas are in src/proofs/. `stet doc FILE --code` prints a module without either. NOTES.md has the open questions and the smaller rules.
