@@ -226,6 +226,18 @@ test "an announcement is logged over a song that's only played behind it" with s
   })
 }
 
+test "slow music is logged, but not from a short part of it" with scenarios {
+  hymn = studio.solo(1, 70.0)
+  scenarios.run(main, autostart: false, () => {
+    expect logged([("Hymn", hymn)], hymn) == [
+      "00:00:00 00:00:01 - unknown",
+      "00:00:01 00:01:11 0:00 Hymn",
+      "00:01:11 00:01:12 - unknown",
+    ]
+    expect logged([("Hymn", hymn)], hymn.part(0.0, 25.0)) == ["00:00:00 00:00:27 - unknown"]
+  })
+}
+
 test "a song that isn't in the library doesn't get the title of one that's like it" with scenarios {
   // These two have the same key and tempo, and a few notes in common by chance.
   scenarios.run(main, autostart: false, () => {

@@ -1,7 +1,7 @@
 import random
 import ./listen { Sound }
 import ./logbook
-import ./tunes { delayed, table_of, tune }
+import ./tunes { delayed, slow_tune, table_of, tune }
 
 fn find(
   table: Table,
@@ -610,4 +610,22 @@ test "only two seconds with no pairs are taken for a silent end" {
     ])
     expect find(table, ["a", "b"], sound_of(chime), 12).strict.size == count
   }
+}
+
+// It lasts 68 seconds.
+fn hymn() -> List<Peak> { slow_tune(7, 142) }
+
+test "slow music needs four times the matches, and exactly four times is enough" {
+  expect lines_in([hymn()], hymn()) == [Line { start: 0, end: 68, recording: 0, matches: 141 }]
+
+  // That holds for a recording of a minute or less too.
+  held = hymn()[..each(142, 100)]
+  expect counts_in([held], hymn()[..65]) == [(0, 64)]
+  expect counts_in([held], hymn()[..64]).is_empty()
+}
+
+test "each stretch of a slow play needs only the usual matches" {
+  bell = higher(tune(3, 55))
+  heard = hymn()[..26] + delayed(bell, 780) + hymn()[39..99]
+  expect counts_in([hymn(), bell], heard) == [(0, 25), (1, 54), (0, 59)]
 }

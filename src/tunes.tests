@@ -11,12 +11,21 @@ pub fn tune(seed: Int, count: Size, pitches: Int = 60) -> List<Peak> {
   List.filled_by(count, i => Peak(8 * (6 * i + rng.below(2)), u8(50 + rng.below(pitches))))
 }
 
+// A peak every 30 frames, which is about two a second.
+pub fn slow_tune(seed: Int, count: Size) -> List<Peak> {
+  var rng = random.new(seed)
+  List.filled_by(count, i => Peak(8 * 30 * i, u8(50 + rng.below(60))))
+}
+
 pub fn delayed(peaks: [Peak], frames: Size) -> List<Peak> {
   peaks.map(peak => Peak(peak.tick() + 8 * frames, peak.bin()))
 }
 
 pub fn table_of(tunes: [List<Peak>]) -> Table {
-  build(tunes.map(peaks => Sound { peaks, frames: 6 * peaks.size, stray_bytes: 0 })).0
+  build(tunes.map(peaks => {
+    frames = max(6 * peaks.size, (peaks.last()?.frame() else 0) + 1)
+    Sound { peaks, frames, stray_bytes: 0 }
+  })).0
 }
 
 pub fn pack(sounds: [Sound]) -> Packed {

@@ -51,6 +51,17 @@ pub fn song(seed: Int, seconds: F64, rate: Int = 8000) -> Tape {
   tape
 }
 
+// One pure note at a time, twice a second.
+pub fn solo(seed: Int, seconds: F64) -> Tape {
+  var tape = silence(seconds), rng = random.new(seed), at = 0.0
+  while at < seconds {
+    tape.add_tone(at, 0.4, pitch(0, 14 + rng.below(14)), [1.0], 6000.0, 8.0)
+    at += 0.5
+  }
+
+  tape
+}
+
 // Syllables whose pitch glides, each with two formants, and with consonants and pauses between.
 pub fn speech(seed: Int, seconds: F64, rate: Int = 8000) -> Tape {
   var tape = silence(seconds, rate), rng = random.new(seed), at = 0.0
