@@ -46,8 +46,12 @@ fn sound_of(broadcast: [Peak]) -> Sound {
 }
 
 // Returns each play's recording, and the seconds of its first and last votes, in order of time.
-fn plays_in(library: [List<Peak>], broadcast: [Peak]) -> List<(Int, Int, Int)> {
-  find(table_of(library), titles_of(library), sound_of(broadcast), 12).strict
+fn plays_in(
+  library: [List<Peak>],
+  broadcast: [Peak],
+  min_votes: Quorum = 12,
+) -> List<(Int, Int, Int)> {
+  find(table_of(library), titles_of(library), sound_of(broadcast), min_votes).strict
     .sorted_by(run => run.first_frame())
     .map(run => (Int(run.recording), run.first_frame() * 16 / 1000, run.last_frame() * 16 / 1000))
 }
@@ -144,13 +148,15 @@ test "an echo across two plays of its recording isn't stored" {
   }
 }
 
-// The verses start..end of a song that has ten. A verse is 70 peaks, which is 6.7 seconds.
+// The verses start..end of a song that has ten. A verse is 6.7 seconds, or 70 peaks of a `tune`.
 data Verses { start: Verse, end: Verse } where start < end
 
 type Verse = Int where 0 <= it <= 10
 
 fn Verses.of_song(self, song: [Peak]) -> List<Peak> {
-  song[70 * @start..70 * @end].map(peak => Peak(peak.tick() - 8 * 420 * @start, peak.bin()))
+  song
+    .filter(peak => @start <= peak.frame() / 420 < @end)
+    .map(peak => Peak(peak.tick() - 8 * 420 * @start, peak.bin()))
 }
 
 fn Verses.includes(self, other: Verses) -> Bool { @start <= other.start and other.end <= @end }
@@ -209,10 +215,20 @@ test "a song and its copies or edits are decided by the first step that applies"
     heard -= 2
   }
 
+  alone = plays_in([song], broadcast)
+  expected = qualified(held, played, heard)
+    .first_items(1)
+    .flat_map(i => alone.map(play => (i, play.1, play.2)))
+  expect alone.size > 0
+  expect plays_in(held.map(verses => verses.of_song(song)), broadcast) == expected
+}
+
+// Which of the held recordings qualify at the first step that applies, if so many verses are heard.
+fn qualified(held: [Verses; 3], played: Verses, heard: Int) -> List<Int> {
   // The votes span a little less than the verses do, so three of four aren't three quarters.
   complete = [0, 1, 2].filter(i => held[i].includes(played))
   mostly_heard = complete.filter(i => 4 * heard > 3 * (held[i].end - held[i].start))
-  qualified: List<Int> = if complete.size == 1 {
+  if complete.size == 1 {
     complete
   } else if mostly_heard.size > 0 {
     mostly_heard
@@ -221,11 +237,6 @@ test "a song and its copies or edits are decided by the first step that applies"
   } else {
     []
   }
-
-  alone = plays_in([song], broadcast)
-  expected = qualified.first_items(1).flat_map(i => alone.map(play => (i, play.1, play.2)))
-  expect alone.size > 0
-  expect plays_in(held.map(verses => verses.of_song(song)), broadcast) == expected
 }
 
 test "a shared sound has to last 30 seconds, from its first vote to its last" {
@@ -628,4 +639,147 @@ test "each stretch of a slow play needs only the usual matches" {
   bell = higher(tune(3, 55))
   heard = hymn()[..26] + delayed(bell, 780) + hymn()[39..99]
   expect counts_in([hymn(), bell], heard) == [(0, 25), (1, 54), (0, 59)]
+}
+
+// Finds the plays in these votes, which are given a window at a time with no lookup. The recordings
+// last so many frames.
+fn plays_from(runs: [Run], lengths: [Size], min_votes: Quorum) -> (Plays, Table) {
+  (table, _) = tunes.build(lengths.map(frames => Sound { peaks: [], frames, stray_bytes: 0 }))
+  var finder = Finder { tracker: Tracker { min_votes }, sieve: Sieve() }
+  for start in 0..=(runs.map(run => run.last_frame()).max() else 0) by window_frames {
+    in_window = runs.filter_map(run => {
+      votes = run.votes_between(start, start + window_frames)
+      if votes.is_empty() { none } else { Run(run.recording, copy votes) }
+    })
+
+    finder.tracker.add_window(in_window, table)
+  }
+
+  (finder.plays(table, lengths.map(frames => "{frames}")), table)
+}
+
+fn votes_in(recording: Size, frames: [Size]) -> Run {
+  Run(recording, frames.map(frame => Vote { peak: Peak(8 * frame, 50), offset: frames[0] }))
+}
+
+// So many votes, each so many frames after the one before. Ten seconds are 625 frames.
+data Phrase { votes: PhraseVotes, gap: Gap }
+
+type PhraseVotes = Int where 1 <= it <= 40
+type Gap = Int where 1 <= it <= 640
+
+fn frames_of(phrases: [Phrase]) -> List<Size> {
+  var frames = List<Size>()
+  for phrase in phrases {
+    for _ in 0..phrase.votes { frames.push((frames.last() else 0) + phrase.gap) }
+  }
+
+  frames
+}
+
+test "votes with no break make a play just when they come quickly or there are four times enough" (
+  phrases: [Phrase; 4],
+  min_votes: DrawnQuorum,
+  is_long: Bool,
+) {
+  frames = frames_of(phrases)
+  var passages = List<List<Size>>()
+  for at, frame in frames {
+    if at == 0 or frame - frames[at - 1] > 625 { passages.push([]) }
+    passages[passages.size - 1].push(frame)
+  }
+
+  passages.retain(passage => {
+    is_quick = passage.any(first => {
+      passage.count(frame => first <= frame <= first + 20 * min_votes) >= min_votes
+    })
+
+    is_quick or passage.size >= 4 * min_votes
+  })
+
+  if is_long and passages.sum(passage => passage.size) < 2 * min_votes { passages.clear() }
+
+  length = if is_long { 200_000 } else { 3750 }
+  (found, table) = plays_from([votes_in(0, frames)], [length], min_votes)
+  log = logbook.build(found, table, frames[frames.size - 1] + 1, min_votes)
+  expect lines_of(log).map(line => line.matches) == passages.map(passage => Int(passage.size))
+}
+
+test "slow votes may be ten seconds apart, but no more" {
+  for (gap, count) in [(625, 1), (626, 0)] {
+    frames = frames_of([
+      Phrase { votes: 32, gap: 30 },
+      Phrase { votes: 1, gap },
+      Phrase { votes: 31, gap: 625 },
+    ])
+    expect plays_from([votes_in(0, frames)], [30_000], 16).0.strict.size == count
+  }
+}
+
+type Pace = Int where 1 <= it <= 60  // In frames from one vote to the next.
+
+test "a play with four times the votes keeps what stronger ones leave of it, at any pace" (
+  paces: [Pace; 3],
+  opening: PhraseVotes,
+  own: PhraseVotes,
+) {
+  // It opens as the recording before it ends, and closes as the next one opens. It has 12 votes in
+  // that, and the others have 120 of their own. All are as long, so none is another's edit.
+  frames = frames_of(
+    List.filled(3, Phrase { votes: 40, gap: 6 })
+      + [
+        Phrase { votes: opening, gap: paces[0] },
+        Phrase { votes: own, gap: paces[1] },
+        Phrase { votes: 12, gap: paces[2] },
+      ]
+      + List.filled(3, Phrase { votes: 40, gap: 6 })
+  )
+
+  (start, end) = (120 + opening, 120 + opening + own)
+  runs = [
+    votes_in(0, frames[..start]),
+    votes_in(1, frames[120..end + 12]),
+    votes_in(2, frames[end..]),
+  ]
+  (found, _) = plays_from(runs, [10_000; 3], 10)
+  kept = found.strict.filter(run => run.recording == 1).map(run => run.votes.size)
+  if own < 10 {
+    expect kept.is_empty()
+  } else if opening + own + 12 >= 40 {
+    expect kept == [own]
+  } else if paces[1] > 22 {
+    expect kept.is_empty()  // With fewer in all, what's left has to come quickly.
+  }
+}
+
+test "slow music and its copies or edits are decided by the first step that applies" (
+  seed: Int,
+  first: Verses?,
+  last: Verses?,
+  played: Verses,
+) {
+  // A verse has 14 peaks, so it takes three to get four times nine votes.
+  whole = Verses { start: 0, end: 10 }
+  held = [first else whole, whole, last else whole]
+  song = slow_tune(seed, 140)
+  (broadcast, heard) = (played.of_song(song), played.end - played.start)
+  alone = plays_in([song], broadcast, 9)
+  expected = qualified(held, played, heard)
+    .first_items(1)
+    .flat_map(i => alone.map(play => (i, play.1, play.2)))
+  expect alone.size == Int(heard >= 3)
+  expect plays_in(held.map(verses => verses.of_song(song)), broadcast, 9) == expected
+}
+
+test "a slow play isn't taken for chance where its song repeats itself" {
+  // The first part gets one more vote at the repeat, and the second tells which was played.
+  frames = List.filled_by(200, i => Size(30 * i))
+  played = votes_in(0, frames[..64] + frames[100..])
+  repeat = Run(0, frames[..65].map(frame => Vote { peak: Peak(8 * frame, 50), offset: -7000 }))
+  (found, _) = plays_from([played, repeat], [10_000], 16)
+  expect found.strict.map(run => (run.votes.size, run.votes[0].offset)) == [(100, 0), (64, 0)]
+}
+
+test "no quorum is too large to try" {
+  expect counts_in([hymn()], hymn(), Int.max_value()).is_empty()
 }
