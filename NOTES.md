@@ -1,10 +1,9 @@
 # Notes
 
 ## Open questions
-- **Do a few matches at the same offset, over ten seconds from the rest, count toward a long recording's play?** We take it that they don't, unless they'd be found alone, with `--min-matches` at about three a second. Music in the same key and tempo gathers such strays. Of some 70 chance likenesses that fell short in 4,000 outside songs, counting them would have named a third.
 - **Does a play count the matches that it shares with another title?** We take it that it does, even where the other title gets those seconds. So a long recording's lines in the log can add up to less than twice `--min-matches`.
 - **Does a recording that lost at step 1 or 2 get the sound if the winner falls short?** We take it that it doesn't, as rule 7 needs for an edit. One that qualified at the same step does.
-- **Should slow music be found?** A two-minute tune of 2.5 notes a second is unknown even when it's played exactly, and `index` gives no warning. We keep the rule of about three matches a second, since it's what holds off music in the same key and tempo.
+- **Does a play that's quick in one place and slow in another come under the rule on slow music?** We take it that it does, if it has four times `--min-matches` in all. So if a stronger play takes the quick part, as a shared sound, the slow rest is logged from `--min-matches`.
 - **Should a shared opening or bed name a recording, if the library has only one with it?** We take it that it does, as any part of a recording does. So a notice that isn't in the library gets another's title for the eight seconds of their chime, and a bed that's played alone may get the title of a notice that's read over it.
 - **Does an announcement of over a minute get the time from a song that's only played behind it?** We take it that it doesn't, since nothing tells it from a song. So a 70-second notice over 68 seconds of a song is logged as the song.
 - **Do a pause of over ten seconds, and silence of over two at an end, count against "three quarters heard"?** We take it that they do, since the index can't tell them from sound that's too common. So a notice with much of either is unknown if it's held twice.
@@ -21,18 +20,22 @@
 8. A song that's clearly played for over 30 seconds is in the log, even when the library also has a copy or an edit of it. Rule 3 comes first, if there are so many copies that its pairs are too common.
 9. A recording of over a minute is never logged on fewer than twice `--min-matches` in the whole play. A play with fewer wasn't "clearly" played, in rules 4 and 8.
 10. Rule 9 never costs a jingle or an announcement of a minute or less its place in the log.
+11. A library recording with four times `--min-matches` at one offset, and no break of over ten seconds, is never left out for being slow.
+12. The made-up days name nothing that wasn't played.
 
 ## Other rules
 - A pair is too common if it's in more than 3 recordings plus one in 20 of the library, or occurs more than 1,024 times. `index` warns of a recording that has fewer than 50 pairs left.
 - Each peak of the broadcast counts as one match for a play, however many of its pairs match.
-- At least once in a play, enough matches have to come at about three a second. So a recording of under three seconds or so is seldom found.
+- Pairs only give matches if five of them agree on an offset within one window of about eight seconds. So a piece that's sparser than that has no matches, however long it is.
+- A recording of under three seconds or so is seldom found.
+- Matches that are over ten seconds from the rest of a play only count toward it if they'd make a play alone: `--min-matches` at about three a second, or four times that at any pace.
 - A play ends after ten seconds with no match. It's logged up to its recording's start or end if a match comes within two seconds of that.
 - A play is followed if the clocks differ by 0.1%, but not if a song is deliberately sped up or changed in pitch.
 - Where two titles sound at once, the one that's heard for less long gets the time. But a recording of a minute or less, if three quarters of it is heard, never gives way to one of over a minute. So an announcement over a song is logged, with any of the song that's on each side of it.
 - A song that's drowned out for over ten seconds, and comes back at the same offset, is still one play. Its parts qualify together, and the break doesn't count as heard. If several recordings qualify, each part goes to the one with the most matches there.
 - "Three quarters heard" leaves out up to two seconds at each end of a recording, where it has no pairs, as in silence.
 - Where a song repeats itself, a part of a play is put at the offset that the play's other parts have, if it gets over half as many matches there as at the repeat. A part that's alone goes where it has the most.
-- A few seconds of matches are taken for chance if as many others for the same recording only gather slowly around them.
+- A few seconds of matches are taken for chance if as many others for the same recording gather around them, too slowly and too few to make a play.
 - If a song is held twice and as an edit too, a play that goes beyond the edit rules the edit out, and steps 2 to 4 decide between the copies.
 - A song that parts from its edit just before 30 seconds, and is faded with too few matches of its own, is unknown unless step 2 applies.
 - If a song and its edit both qualify at step 1, as when the song is a poorer copy, the song is logged. An edit here is a recording that's over a second shorter, lines up inside the song and shares a quarter of its matches with it.

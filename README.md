@@ -41,6 +41,14 @@ The whole play counts: its parts on each side of an announcement, and those that
 
 **Sound can't tell a chance likeness from a very brief play.** A few seconds of a song may go unlogged, and a long likeness may still be named. Against the 2,000 made-up songs, 4,000 outside songs got one or two wrong titles, with about 40 matches each. At `--min-matches 12` they got over 60 wrong lines.
 
+## Slow music
+
+Other music in the same key and tempo gathers matches too, but slowly. So a play usually needs `--min-matches` to come at about three a second, somewhere in it. But matches at one offset also make a play, however slowly they come, if there are four times `--min-matches` of them with no break of over ten seconds. Exactly four times is enough, for a recording of any length.
+
+Such a play is then like any other. Each of its stretches needs only `--min-matches`, and the four steps below apply to it.
+
+**Sound can't tell slow music from a long chance likeness.** A short or very sparse piece may still be unknown. At two matches a second, it takes 32 seconds to get the usual 64.
+
 ## Songs that are held twice
 
 Where several recordings explain the same sound, the first of these that applies decides:
@@ -84,6 +92,7 @@ These hold for every run that finishes. That no run crashes is only tested.
 - The answers don't depend on the number of cores, or on whether the sound comes from a file or a pipe.
 - The choice among a song's copies and edits agrees with a plain model of the four steps above.
 - A play of a recording of over a minute is logged if it does have twice `--min-matches`. That agrees with a plain model of the rule, on plays of up to three parts.
+- Matches with no break make a play just when they come quickly or there are four times `--min-matches`. That agrees with a plain model at any pace, and so do the four steps for slow music.
 - What a song repeats doesn't change the log of a play in two parts, and a short silence at a recording's ends doesn't change the choice among its copies.
 - The work grows in step with the broadcast's length, however many plays it has.
 - An index with a changed byte, or that's cut short, is refused. A failed save leaves the old index.

@@ -256,7 +256,7 @@ fn Tracker.close_before(edit self, frame: Int) {
   @open.sort_by_int(open => -open.run.last_frame())
   while @open.last() is some(last) and last.run.last_frame() < frame {
     var run = @open.remove(@open.size - 1).run
-    if not has_burst(run.votes, @min_votes) or @is_faint_echo(run) { continue }
+    if not is_play(run, @min_votes) or @is_faint_echo(run) { continue }
     run.shrink_to_fit()
     join(edit @pending, run)
   }
@@ -319,13 +319,13 @@ fn dwarfs(run: Run, other: Run) -> Bool {
     and run.votes.size >= 2 * other.votes.size
 }
 
-// Whether more votes for the same recording only gather slowly around this run. That's the mark of
-// other music in the same key and tempo, so the run's burst is likely to be chance too.
+// Whether more votes for the same recording gather around this run, and make no play. That's the
+// mark of other music in the same key and tempo, so the run's burst is likely to be chance too.
 fn is_likeness_around(slow: Run, run: Run, min_votes: Quorum) -> Bool {
   slow.recording == run.recording
     and overlap(slow, run)
     and slow.votes.size >= run.votes.size
-    and not has_burst(slow.votes, min_votes)
+    and not is_play(slow, min_votes)
 }
 
 fn span_of(run: Run) -> (Size, Size) { (run.first_frame(), run.last_frame()) }
@@ -339,8 +339,19 @@ fn is_covered(run: Run, spans: [(Size, Size)]) -> Bool {
   spans.size > 0 and run.last_frame() <= reached + ragged_frames
 }
 
-// Whether enough votes come close together. A song with the same key and tempo gathers them too,
-// but slowly.
+// A song with the same key and tempo gathers votes too, but slowly, and seldom for long.
+fn is_play(run: Run, min_votes: Quorum) -> Bool {
+  is_sustained(run, min_votes) or has_burst(run.votes, min_votes)
+}
+
+// Whether it has so many votes that their pace doesn't matter.
+fn is_sustained(run: Run, min_votes: Quorum) -> Bool {
+  claim result == (run.votes.size >= 4 * min_votes)
+
+  run.votes.size / 4 >= min_votes  // The product could overflow.
+}
+
+// Whether enough votes come close together.
 fn has_burst(votes: [Vote], min_votes: Quorum) -> Bool {
   for last in min_votes - 1..votes.size {
     frames = votes[last].peak.frame() - votes[last - (min_votes - 1)].peak.frame()
@@ -520,27 +531,33 @@ fn retain_among(edit airings: List<Airing>, qualifies: fn(Airing, [read Airing])
   }
 }
 
+// What's left of a run, and whether that was sustained before any of it was cut off.
+data Candidate { run: Run, was_sustained: Bool }
+
 // Takes the strongest run first. A weaker one keeps only what the stronger ones don't explain.
 fn choose(take runs: List<Run>, titles: [Text], min_votes: Quorum) -> List<Run> {
   claim are_parts_of(result, old runs)
 
-  var queue = Heap<Run>(), chosen = List<Run>(), chosen_times = Timeline()
-  for run in take runs { queue.push(run, (x, y) => is_stronger(x, y, titles)) }
+  var queue = Heap<Candidate>(), chosen = List<Run>(), chosen_times = Timeline()
+  for run in take runs {
+    was_sustained = is_sustained(run, min_votes)
+    queue.push(Candidate { run, was_sustained }, (x, y) => is_stronger(x.run, y.run, titles))
+  }
 
-  while queue.pop((x, y) => is_stronger(x, y, titles)) is some(run) {
+  while queue.pop((x, y) => is_stronger(x.run, y.run, titles)) is some(next) {
     // A run may be cut, but never gains a vote.
-    invariant are_parts_of(queue.items(), old runs) and are_parts_of(chosen, old runs)
+    invariant are_cut_from(queue.items(), old runs) and are_parts_of(chosen, old runs)
 
-    near = chosen_times.near(run.first_frame(), run.last_frame())
-    if near.first_where(at => is_echo(run, chosen[at])) is some(at) {
-      for part in parts_outside(run, chosen[at], min_votes) {
-        invariant are_parts_of(queue.items(), old runs)
+    near = chosen_times.near(next.run.first_frame(), next.run.last_frame())
+    if near.first_where(at => is_echo(next.run, chosen[at])) is some(at) {
+      for part in parts_outside(next, chosen[at], min_votes) {
+        invariant are_cut_from(queue.items(), old runs)
 
-        queue.push(part, (x, y) => is_stronger(x, y, titles))
+        queue.push(part, (x, y) => is_stronger(x.run, y.run, titles))
       }
     } else {
-      chosen_times.add(run.first_frame(), run.last_frame())
-      chosen.push(run)
+      chosen_times.add(next.run.first_frame(), next.run.last_frame())
+      chosen.push(next.run)
     }
   }
 
@@ -550,6 +567,12 @@ fn choose(take runs: List<Run>, titles: [Text], min_votes: Quorum) -> List<Run> 
 spec fn are_parts_of(parts: [Run], runs: [Run]) -> Bool {
   every part in parts {
     any run in runs { run.includes(part) }
+  }
+}
+
+spec fn are_cut_from(candidates: [Candidate], runs: [Run]) -> Bool {
+  every candidate in candidates {
+    any run in runs { run.includes(candidate.run) }
   }
 }
 
@@ -648,13 +671,14 @@ fn shared_peaks(a: Run, b: Run) -> Int {
   shared
 }
 
-// Returns the parts of `run` before and after `other`, if they have enough votes.
-fn parts_outside(run: Run, other: Run, min_votes: Quorum) -> List<Run> {
-  claim every part in result { run.includes(part) }
+// Returns its parts before and after `other`, if they have enough votes.
+fn parts_outside(candidate: Candidate, other: Run, min_votes: Quorum) -> List<Candidate> {
+  claim every part in result { candidate.run.includes(part.run) }
 
+  Candidate { run, was_sustained } = candidate
   before = run.votes_between(0, other.first_frame())
   after = run.votes_between(other.last_frame() + 1, run.last_frame() + 1)
   [before, after]
-    .filter(part => has_burst(part, min_votes))
-    .map(part => Run(run.recording, copy part))
+    .filter(part => if was_sustained { part.size >= min_votes } else { has_burst(part, min_votes) })
+    .map(part => Candidate { run: Run(run.recording, copy part), was_sustained })
 }

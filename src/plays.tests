@@ -113,11 +113,14 @@ test "a repeat that's matched by other peaks is still the same play" {
   expect plays_in([song], tune(1, 500) + delayed(verse, 1500)) == [(0, 0, 47)]
 }
 
-test "votes that only gather slowly make no play" {
+test "votes that only gather slowly make no play, until there are four times enough" {
   // Five peaks in a row are heard at a time, and four of those vote.
   song = tune(1, 500)
-  expect plays_in([song], song.chunks(20).map(part => copy part[..5]).flatten()).size == 0
-  expect plays_in([song], song.chunks(10).map(part => copy part[..5]).flatten()).size == 1
+  slow = song.chunks(20).map(part => copy part[..5]).flatten()
+  expect plays_in([song], slow[..59]).size == 0
+  expect plays_in([song], slow[..60]).size == 1
+  expect plays_in([song], slow).size == 1
+  expect plays_in([song], song.chunks(10).map(part => copy part[..5]).flatten()[..59]).size == 1
 }
 
 // Has a vote in every tenth frame of first..end.
@@ -521,8 +524,11 @@ test "a burst is taken for chance if more votes for its recording gather slowly 
   song = market()
   burst = excerpt(song, 400, 14, 105)
   slow = song.chunks(20).map(part => copy part[..5]).flatten()
-  expect counts_in([song], slow + burst, 12).is_empty()
+  expect counts_in([song], slow[..59] + burst, 12).is_empty()
   expect counts_in([song], slow[..20] + burst, 12) == [(0, 14)]
+
+  // With four times enough, the slow votes are the play.
+  expect counts_in([song], slow + burst, 12) == [(0, 128)]
 }
 
 type PartPeaks = Int where 22 <= it <= 250
