@@ -226,6 +226,19 @@ test "an announcement is logged over a song that's only played behind it" with s
   })
 }
 
+test "an announcement of over a minute is logged over a longer song behind it" with scenarios {
+  (lagoon, warning) = (studio.song(1, 72.0), studio.speech(2, 62.0))
+  var played = copy warning
+  played.mix_in(1.0, lagoon.part(0.0, 60.0), 0.5)
+  scenarios.run(main, autostart: false, () => {
+    expect logged([("Lagoon", lagoon), ("Warning", warning)], played) == [
+      "00:00:00 00:00:01 - unknown",
+      "00:00:01 00:01:03 0:00 Warning",
+      "00:01:03 00:01:04 - unknown",
+    ]
+  })
+}
+
 test "slow music is logged, but not from a short part of it" with scenarios {
   hymn = studio.solo(1, 70.0)
   scenarios.run(main, autostart: false, () => {

@@ -789,3 +789,15 @@ test "a slow play isn't taken for chance where its song repeats itself" {
 test "no quorum is too large to try" {
   expect counts_in([hymn()], hymn(), Int.max_value()).is_empty()
 }
+
+test "a long announcement keeps its seconds from a longer song, if three quarters of it is heard" {
+  // They last 62 and 72 seconds.
+  (warning, lagoon) = (tune(8, 645), higher(tune(9, 750)))
+  expect lines_in([warning, lagoon], warning + delayed(lagoon[..625], 63))
+    == [Line { start: 0, end: 62, recording: 0, matches: 644 }]
+
+  // With only 40 seconds of it, the one that's heard for less long gets the time.
+  expect lines_in([warning, lagoon], warning[..416] + delayed(lagoon[..208], 625))
+      .map(line => (line.start, line.end, line.recording))
+    == [(0, 10, 0), (10, 30, 1), (30, 40, 0)]
+}
