@@ -26,6 +26,11 @@ pub fn build(take found: Plays, table: Table, frames: Size, quorum: Quorum) -> L
     every j in i + 1..result.size { result[i].end <= result[j].start }
   }
 
+  // No second of a play that's three quarters heard is logged as a longer song.
+  claim every play in (old found).strict {
+    if is_played_through(play, table) { logs_no_longer_song(result, play, table) }
+  }
+
   // A recording of a minute or less keeps every second that the lenient plays give it.
   spec before = (old found).lenient
   claim every stretch in into_stretches(owners(before, table, frames), before, quorum) {
@@ -134,6 +139,14 @@ spec fn is_logged(log: [Stretch], recording: Int, start: Int, end: Int) -> Bool 
   }
 }
 
+spec fn logs_no_longer_song(log: [Stretch], play: Run, table: Table) -> Bool {
+  every stretch in log {
+    if stretch.heard is some(heard) and table.is_longer_song(heard.recording, play.recording) {
+      1000 * stretch.end <= 16 * play.first_frame() or 16 * play.last_frame() < 1000 * stretch.start
+    }
+  }
+}
+
 // A frame lasts 16 ms.
 spec fn agreeing(play: Run, start: Int, end: Int, offset: Int) -> Int {
   play.votes.count(vote => {
@@ -156,9 +169,9 @@ fn owners(plays: [Run], table: Table, frames: Size) -> List<Size?> {
     }
   }
 
-  // A recording of over a minute gets no second of a jingle that's played through.
+  // A longer song gets no second of a recording that's played through.
   claim every play in plays {
-    if is_whole_jingle(play, table) { has_only_jingles(result, play, plays, table) }
+    if is_played_through(play, table) { has_no_longer_song(result, play, plays, table) }
   }
 
   var owner_of = List<Size?>.filled(if frames == 0 { 0 } else { second_of(frames - 1) + 1 }, none)
@@ -228,8 +241,20 @@ fn take_from_songs(edit owner_of: [Size?], number: Size, plays: [Run], table: Ta
 }
 
 fn is_whole_jingle(play: Run, table: Table) -> Bool {
-  is_jingle(play.recording, table)
-    and table.is_mostly_heard(play.recording, play.last_frame() + 1 - play.first_frame())
+  is_jingle(play.recording, table) and is_played_through(play, table)
+}
+
+fn is_played_through(play: Run, table: Table) -> Bool {
+  table.is_mostly_heard(play.recording, play.last_frame() + 1 - play.first_frame())
+}
+
+// Whether each second of the play goes to a recording of a minute or less, or one that's no longer.
+spec fn has_no_longer_song(owner_of: [Size?], play: Run, plays: [Run], table: Table) -> Bool {
+  every second in 16 * play.first_frame() / 1000..16 * play.last_frame() / 1000 + 1 {
+    owner_of.get(second) is some(some(number))
+      and number < plays.size
+      and not table.is_longer_song(plays[number].recording, play.recording)
+  }
 }
 
 // Whether each second of the play goes to a recording of a minute or less.

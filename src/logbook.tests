@@ -62,6 +62,62 @@ test "an announcement has all its seconds, whenever the song behind it is heard"
   expect notices.map(stretch => (stretch.start, stretch.end)) == [(8, 28)]
 }
 
+// In frames, on each side of a minute, which is 3,750.
+const lengths: List<Size> = [1250, 3750, 3751, 3875, 4500]
+
+type Percent = Int where 5 <= it <= 100
+
+test "the one that's heard for less long wins, but not a longer song over one that's played through" (
+  outer: Percent,
+  inner: Percent,
+) {
+  for outer_length in lengths {
+    for inner_length in lengths {
+      (table, _) = tunes.build([outer_length, inner_length].map(frames => Sound {
+        peaks: [],
+        frames,
+        stray_bytes: 0,
+      }))
+
+      // The second begins and ends while the first is heard.
+      first = play(0, 500, 500, 500 + outer_length * outer / 100)
+      heard = first.last_frame() + 1 - first.first_frame()
+      second = play(1, 505, 505, 505 + max((min(heard, inner_length) - 10) * inner / 100, 5))
+
+      // A recording with no pairs is taken to have two silent seconds at each end.
+      is_played_through = 4 * heard >= 3 * (outer_length - 250)
+      gives_way = not (is_played_through and inner_length > max(outer_length, 3750))
+      log = build(all_enough([first, second]), table, 6250, 1)
+      for at in second_of(second.first_frame())..=second_of(second.last_frame()) {
+        expect log.first_where(stretch => at < stretch.end)?.heard?.recording
+          == Size(Int(gives_way))
+      }
+    }
+  }
+}
+
+test "an announcement of any length has all its seconds, however many longer songs are behind it" (
+  songs: [(u8, u8); 3],
+) {
+  for length in lengths {
+    (table, _) = tunes.build([length, 4501, 4502, 6000].map(frames => Sound {
+      peaks: [],
+      frames,
+      stray_bytes: 0,
+    }))
+
+    var plays: List<Run> = [play(0, 500, 500, 500 + length)]
+    for i, (at, heard) in songs {
+      first = 20 * Int(at)
+      plays.push(play(1 + i, first, first, first + 5 + 17 * Int(heard)))
+    }
+
+    notices =
+      build(all_enough(plays), table, 10_000, 12).filter(stretch => stretch.heard?.recording == 0)
+    expect notices.map(stretch => (stretch.start, stretch.end)) == [(8, 8 + length * 16 / 1000)]
+  }
+}
+
 test "votes that don't agree on one offset aren't enough" {
   scattered = Run(0, List.filled_by(30, i => Vote { peak: Peak(40 * i, 50), offset: i / 3 }))
   expect logged([scattered], 9) == [(0, 0), (3, none)]

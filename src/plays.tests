@@ -801,3 +801,20 @@ test "a long announcement keeps its seconds from a longer song, if three quarter
       .map(line => (line.start, line.end, line.recording))
     == [(0, 10, 0), (10, 30, 1), (30, 40, 0)]
 }
+
+test "a play that falls short takes nothing from a longer song, though it's played through" {
+  // The warning's votes come quickly at first, and then just often enough to make no break.
+  song = votes_in(1, List.filled_by(200, i => Size(601 + 6 * i)))
+  for (quick, recording) in [(26, 0), (25, 1)] {
+    warning =
+      votes_in(0, frames_of([Phrase { votes: quick, gap: 6 }, Phrase { votes: 6, gap: 600 }]))
+    (found, table) = plays_from([warning, song], [3875, 4500], 16)
+    lines = lines_of(logbook.build(found, table, 3875, 16))
+    expect lines.map(line => line.recording) == [recording]
+  }
+}
+
+test "a song that goes beyond its edit keeps its seconds, though the edit is played through" {
+  song = tune(1, 1000)
+  expect counts_in([song, song[..700]], song[..800]) == [(0, 799)]
+}

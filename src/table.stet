@@ -135,6 +135,13 @@ pub spec fn Table.is_over_a_minute(self, recording: Int) -> Bool {
     and 16 * (Int(@boundaries[recording + 1]) - @boundaries[recording]) > 60_000
 }
 
+// Whether it's over a minute long, and longer than the other.
+pub spec fn Table.is_longer_song(self, recording: Int, other: Int) -> Bool {
+  @is_over_a_minute(recording)
+    and 0 <= other < @boundaries.size - 1
+    and Int(@boundaries[recording + 1]) - @boundaries[recording] > Int(@boundaries[other + 1]) - @boundaries[other]
+}
+
 // Where a hash's entries are, among those of the other hashes in its bucket. Subtracting `tag` from
 // its own entries gives their positions, and takes the others past the end of the library.
 pub data Bucket { start: u32, end: u32, tag: u32 }
