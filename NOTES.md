@@ -5,23 +5,25 @@
 - **Does a recording that lost at step 1 or 2 get the sound if the winner falls short?** We take it that it doesn't, as rule 7 needs for an edit. One that qualified at the same step does.
 - **Does a play that's quick in one place and slow in another come under the rule on slow music?** We take it that it does, if it has four times `--min-matches` in all. So if a stronger play takes the quick part, as a shared sound, the slow rest is logged from `--min-matches`.
 - **Should a shared opening or bed name a recording, if the library has only one with it?** We take it that it does, as any part of a recording does. So a notice that isn't in the library gets another's title for the eight seconds of their chime, and a bed that's played alone may get the title of a notice that's read over it.
-- **Does an announcement of over a minute get the time from a song that's only played behind it?** We take it that it doesn't, since nothing tells it from a song. So a 70-second notice over 68 seconds of a song is logged as the song.
 - **Do a pause of over ten seconds, and silence of over two at an end, count against "three quarters heard"?** We take it that they do, since the index can't tell them from sound that's too common. So a notice with much of either is unknown if it's held twice.
 - **Should titles be escaped for a spreadsheet?** We print them as they are, for tools that only split at tabs. A title that opens a `"` and doesn't close it swallows the next lines in a spreadsheet, and one that begins with `=` is taken for a formula.
+- **Do an announcement's seconds reach past its first and last matches?** We take it that they don't, as for a jingle. So a song that's sounding then keeps a second at either end in which the announcement has no match.
+- **Who gets a second if three titles sound at once, and the briefest has to give way to one that's played through?** We take it that this one does, as a jingle does, even if the third is heard for less long.
 
 ## Rules that must always hold
 1. A title is logged only when enough matches in its stretch agree on one time offset. Anything else is marked unknown.
 2. Logged stretches never overlap, and no second of the broadcast is left out.
 3. Peak pairs that are too common to tell recordings apart never vote.
-4. A library recording that was clearly played is in the log, at the time that it was played.
+4. A library recording that was clearly played is in the log, at the time that it was played. Rule 13 comes first, if it was only played over a shorter one.
 5. A damaged index is refused, and never gives a wrong log.
 6. Making an index never destroys a recording, and if it fails, the old index is still there.
 7. A song that clearly plays on past the end of its shorter edit is never logged as that edit.
-8. A song that's clearly played for over 30 seconds is in the log, even when the library also has a copy or an edit of it. Rule 3 comes first, if there are so many copies that its pairs are too common.
+8. A song that's clearly played for over 30 seconds is in the log, even when the library also has a copy or an edit of it. Rule 3 comes first, if there are so many copies that its pairs are too common, and so does rule 13.
 9. A recording of over a minute is never logged on fewer than twice `--min-matches` in the whole play. A play with fewer wasn't "clearly" played, in rules 4 and 8.
 10. Rule 9 never costs a jingle or an announcement of a minute or less its place in the log.
 11. A library recording with four times `--min-matches` at one offset, and no break of over ten seconds, is never left out for being slow.
 12. The made-up days name nothing that wasn't played.
+13. An announcement that's played through never loses a second to a longer song behind it.
 
 ## Other rules
 - A pair is too common if it's in more than 3 recordings plus one in 20 of the library, or occurs more than 1,024 times. `index` warns of a recording that has fewer than 50 pairs left.
@@ -31,7 +33,6 @@
 - Matches that are over ten seconds from the rest of a play only count toward it if they'd make a play alone: `--min-matches` at about three a second, or four times that at any pace.
 - A play ends after ten seconds with no match. It's logged up to its recording's start or end if a match comes within two seconds of that.
 - A play is followed if the clocks differ by 0.1%, but not if a song is deliberately sped up or changed in pitch.
-- Where two titles sound at once, the one that's heard for less long gets the time. But a recording of a minute or less, if three quarters of it is heard, never gives way to one of over a minute. So an announcement over a song is logged, with any of the song that's on each side of it.
 - A song that's drowned out for over ten seconds, and comes back at the same offset, is still one play. Its parts qualify together, and the break doesn't count as heard. If several recordings qualify, each part goes to the one with the most matches there.
 - "Three quarters heard" leaves out up to two seconds at each end of a recording, where it has no pairs, as in silence.
 - Where a song repeats itself, a part of a play is put at the offset that the play's other parts have, if it gets over half as many matches there as at the repeat. A part that's alone goes where it has the most.

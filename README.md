@@ -62,6 +62,14 @@ Where several qualify at one step, the most matches wins, and then the first by 
 
 **Sound can't tell copies apart.** The log may say `album/Lagoon` when `hits/Lagoon` was played. A song that's faded before the end of its shorter edit, or just after, may be logged as that edit, and an edit that's faded early as the song. If the library holds a song twice, a play of under 30 seconds and under three quarters of it is unknown. In heavy hiss, which can hide one recording's matches and not another's, a song and its edit may be taken for each other. Each copy also counts toward making a pair too common, so a library of under 20 recordings can hold a song three times at most.
 
+## Two titles at once
+
+The one that's heard for less long gets the time. So an announcement over a song is logged, with any of the song that's on each side of it.
+
+But a recording that's three quarters heard without a break never gives a second, from its first match to its last, to a longer recording of over a minute. Longer means the length in the library. So an announcement of any length is logged over a longer song that's only played behind it, and a crossfade's seconds may go to the shorter song. The four steps above come first, and a play that falls short gets nothing by this rule.
+
+**Sound can't tell which of the two is in front.** A longer recording that's only played over a shorter, whole one goes unlogged.
+
 ## What's proved
 
 These hold for every run that finishes. That no run crashes is only tested.
@@ -71,7 +79,7 @@ These hold for every run that finishes. That no run crashes is only tested.
 - A stretch has a title only if it holds at least `--min-matches` matches with that recording, all within 16 ms of one offset. Each match is real: two of the broadcast's peaks make a pair that the index has in that recording, at that offset. No peak counts twice in a stretch or a play.
 - A recording of over a minute is logged only from a play with twice `--min-matches` real matches. The play's parts are all of that recording, and each begins after the last one ends and picks up its offset. Which matches are joined into one part is only tested.
 - A recording of a minute or less keeps every second that it would get if no play fell short. A stretch that would be lost is put back, and that always comes to an end. Finding the plays to compare with is only tested.
-- When the seconds are shared out, a recording of over a minute gets none from one of a minute or less that's three quarters heard without a break. Measuring the three quarters, and that the line is then logged, are only tested.
+- From the first match to the last of a play that's three quarters heard without a break, no second is logged as a longer recording of over a minute. Finding that play, measuring the three quarters, and that its own line is then logged, are only tested.
 - `log` prints the header, a line for each stretch, and nothing else. A line has its stretch's times from `--start`, its matches and the index's title, and no title has a tab or a line break in it. A spreadsheet may still misread one that begins with `"` or `=`. That each title in the index is the right file's is only tested.
 
 **The index**

@@ -52,10 +52,12 @@ pub fn build(take found: Plays, table: Table, frames: Size, quorum: Quorum) -> L
   loop {
     invariant are_allowed(owner_of, all, first_lenient, table)
     invariant is_mixture(owner_of, lenient_owner_of, first_lenient)
+    invariant are_spared(owner_of, all, first_lenient, table)
     decreases strict_seconds(owner_of, first_lenient)
 
     log = into_stretches(owner_of, all, quorum)
     lost = jingles.filter(jingle => not includes(log, jingle))
+    proof log_spares(owner_of, all, first_lenient, table, quorum, log)
     if lost.is_empty() { return log }
 
     spec was = owner_of
@@ -68,6 +70,7 @@ pub fn build(take found: Plays, table: Table, frames: Size, quorum: Quorum) -> L
     for at, jingle in lost {
       invariant are_allowed(owner_of, all, first_lenient, table)
       invariant is_mixture(owner_of, lenient_owner_of, first_lenient)
+      invariant are_spared(owner_of, all, first_lenient, table)
       invariant if at == 0 {
         owner_of == was
       } else {
@@ -207,41 +210,39 @@ fn owners(plays: [Run], table: Table, frames: Size) -> List<Size?> {
     }
 
     invariant every done in longest_first[at..] {
-      if is_whole_jingle(plays[done], table) {
-        has_only_jingles(owner_of, plays[done], plays, table)
+      if is_played_through(plays[done], table) {
+        has_no_longer_song(owner_of, plays[done], plays, table)
       }
     }
 
-    if is_whole_jingle(plays[number], table) {
-      take_from_songs(edit owner_of, number, plays, table)
+    if is_played_through(plays[number], table) {
+      take_from_longer_songs(edit owner_of, number, plays, table)
     }
   }
 
   owner_of
 }
 
-// Gives a jingle those of its seconds that have gone to a recording of over a minute.
-fn take_from_songs(edit owner_of: [Size?], number: Size, plays: [Run], table: Table) {
-  proved require number < plays.size and not table.is_over_a_minute(plays[number].recording)
-  claim every second in 0..owner_of.size {
-    owner_of[second] == (old owner_of)[second] or owner_of[second] == number
-  }
-
-  claim every second in 16 * plays[number].first_frame() / 1000
-      ..16 * plays[number].last_frame() / 1000 + 1 {
-    if (old owner_of).get(second) is some(some(_)) { is_for_jingle(owner_of, second, plays, table) }
+// Gives a play those of its seconds that have gone to a longer recording of over a minute.
+fn take_from_longer_songs(edit owner_of: [Size?], number: Size, plays: [Run], table: Table) {
+  proved require number < plays.size
+  claim every second, before in old owner_of {
+    is_taken = 16 * plays[number].first_frame() / 1000
+        <= second
+        <= 16 * plays[number].last_frame() / 1000
+      and before is some(other)
+      and other < plays.size
+      and table.is_longer_song(plays[other].recording, plays[number].recording)
+    owner_of[second] == if is_taken { number } else { before }
   }
 
   play = plays[number]
   for second in second_of(play.first_frame())..second_of(play.last_frame()) + 1 {
-    if owner_of[second] is some(other) and not is_jingle(plays[other].recording, table) {
+    other = plays[owner_of[second] else continue].recording
+    if not is_jingle(other, table) and table.frames_of(other) > table.frames_of(play.recording) {
       owner_of[second] = number
     }
   }
-}
-
-fn is_whole_jingle(play: Run, table: Table) -> Bool {
-  is_jingle(play.recording, table) and is_played_through(play, table)
 }
 
 fn is_played_through(play: Run, table: Table) -> Bool {
@@ -255,19 +256,6 @@ spec fn has_no_longer_song(owner_of: [Size?], play: Run, plays: [Run], table: Ta
       and number < plays.size
       and not table.is_longer_song(plays[number].recording, play.recording)
   }
-}
-
-// Whether each second of the play goes to a recording of a minute or less.
-spec fn has_only_jingles(owner_of: [Size?], play: Run, plays: [Run], table: Table) -> Bool {
-  every second in 16 * play.first_frame() / 1000..16 * play.last_frame() / 1000 + 1 {
-    is_for_jingle(owner_of, second, plays, table)
-  }
-}
-
-spec fn is_for_jingle(owner_of: [Size?], second: Int, plays: [Run], table: Table) -> Bool {
-  owner_of.get(second) is some(some(number))
-    and number < plays.size
-    and not table.is_over_a_minute(plays[number].recording)
 }
 
 // A play is taken to have reached its recording's start or end if a vote comes within a fade of it.

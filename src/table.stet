@@ -139,7 +139,8 @@ pub spec fn Table.is_over_a_minute(self, recording: Int) -> Bool {
 pub spec fn Table.is_longer_song(self, recording: Int, other: Int) -> Bool {
   @is_over_a_minute(recording)
     and 0 <= other < @boundaries.size - 1
-    and Int(@boundaries[recording + 1]) - @boundaries[recording] > Int(@boundaries[other + 1]) - @boundaries[other]
+    and Int(@boundaries[recording + 1]) - @boundaries[recording]
+      > Int(@boundaries[other + 1]) - @boundaries[other]
 }
 
 // Where a hash's entries are, among those of the other hashes in its bucket. Subtracting `tag` from

@@ -1,4 +1,5 @@
-// Why putting back the jingles' stretches comes to an end, and brings back no long recording.
+// Why putting back the jingles' stretches comes to an end, brings back no long recording, and gives
+// a longer song nothing of a play that's played through.
 part of logbook
 
 // Whether a second only goes to a lenient play if that's of a jingle.
@@ -90,4 +91,33 @@ proof fn fewer_are_strict(before: [Size?], after: [Size?], first_lenient: Int, j
     before[jingle.end..] == after[jingle.end..]
   claim strict_seconds(after, first_lenient)
     <= strict_seconds(before, first_lenient) - Int(not is_back(before, first_lenient, jingle))
+}
+
+// Whether no strict play that's played through has given a second to a longer song.
+spec fn are_spared(owner_of: [Size?], plays: [Run], first_lenient: Int, table: Table) -> Bool {
+  every number, play in plays {
+    if number < first_lenient and is_played_through(play, table) {
+      has_no_longer_song(owner_of, play, plays, table)
+    }
+  }
+}
+
+proof fn log_spares(
+  owner_of: [Size?],
+  plays: [Run],
+  first_lenient: Int,
+  table: Table,
+  quorum: Quorum,
+  log: [Stretch],
+) {
+  require are_spared(owner_of, plays, first_lenient, table)
+  require every stretch in log {
+    stretch.heard is none or is_sighted(owner_of, plays, quorum, stretch)
+  }
+
+  claim every number, play in plays {
+    if number < first_lenient and is_played_through(play, table) {
+      logs_no_longer_song(log, play, table)
+    }
+  }
 }
