@@ -1,12 +1,7 @@
 # Notes
 
 ## Open questions
-- **Does a play count the matches that it shares with another title?** We take it that it does, even where the other title gets those seconds. So a long recording's lines in the log can add up to less than twice `--min-matches`.
-- **Does a recording that lost at step 1 or 2 get the sound if the winner falls short?** We take it that it doesn't, as rule 7 needs for an edit. One that qualified at the same step does.
 - **Does a play that's quick in one place and slow in another come under the rule on slow music?** We take it that it does, if it has four times `--min-matches` in all. So if a stronger play takes the quick part, as a shared sound, the slow rest is logged from `--min-matches`.
-- **Should a shared opening or bed name a recording, if the library has only one with it?** We take it that it does, as any part of a recording does. So a notice that isn't in the library gets another's title for the eight seconds of their chime, and a bed that's played alone may get the title of a notice that's read over it.
-- **Do a pause of over ten seconds, and silence of over two at an end, count against "three quarters heard"?** We take it that they do, since the index can't tell them from sound that's too common. So a notice with much of either is unknown if it's held twice.
-- **Should titles be escaped for a spreadsheet?** We print them as they are, for tools that only split at tabs. A title that opens a `"` and doesn't close it swallows the next lines in a spreadsheet, and one that begins with `=` is taken for a formula.
 - **Do an announcement's seconds reach past its first and last matches?** We take it that they don't, as for a jingle. So a song that's sounding then keeps a second at either end in which the announcement has no match.
 - **Who gets a second if three titles sound at once, and the briefest has to give way to one that's played through?** We take it that this one does, as a jingle does, even if the third is heard for less long.
 
@@ -31,12 +26,15 @@
 - Pairs only give matches if five of them agree on an offset within one window of about eight seconds. So a piece that's sparser than that has no matches, however long it is.
 - A recording of under three seconds or so is seldom found.
 - Matches that are over ten seconds from the rest of a play only count toward it if they'd make a play alone: `--min-matches` at about three a second, or four times that at any pace.
+- A play counts the matches that it shares with another title, even where the other gets those seconds. So a long recording's lines in the log can add up to less than twice `--min-matches`.
 - A play ends after ten seconds with no match. It's logged up to its recording's start or end if a match comes within two seconds of that.
 - A play is followed if the clocks differ by 0.1%, but not if a song is deliberately sped up or changed in pitch.
 - A song that's drowned out for over ten seconds, and comes back at the same offset, is still one play. Its parts qualify together, and the break doesn't count as heard. If several recordings qualify, each part goes to the one with the most matches there.
-- "Three quarters heard" leaves out up to two seconds at each end of a recording, where it has no pairs, as in silence.
+- "Three quarters heard" leaves out up to two seconds at each end of a recording, where it has no pairs, as in silence. More silence than that counts against it, and so does a pause of over ten seconds, so a notice with much of either is unknown if it's held twice.
 - Where a song repeats itself, a part of a play is put at the offset that the play's other parts have, if it gets over half as many matches there as at the repeat. A part that's alone goes where it has the most.
 - A few seconds of matches are taken for chance if as many others for the same recording gather around them, too slowly and too few to make a play.
+- A shared opening or bed names a recording if the library has only one with it. So a notice that isn't in the library gets another's title for the seconds of their chime, and a bed that's played alone may get the title of a notice that's read over it.
+- A recording that lost at step 1 or 2 doesn't get the sound if the winner falls short. One that qualified at the same step does.
 - If a song is held twice and as an edit too, a play that goes beyond the edit rules the edit out, and steps 2 to 4 decide between the copies.
 - A song that parts from its edit just before 30 seconds, and is faded with too few matches of its own, is unknown unless step 2 applies.
 - If a song and its edit both qualify at step 1, as when the song is a poorer copy, the song is logged. An edit here is a recording that's over a second shorter, lines up inside the song and shares a quarter of its matches with it.
@@ -52,4 +50,4 @@
 - A library file that can't be read, or is a link that leads out of the library, stops `index`. Links to folders aren't followed.
 - `--out` only replaces an index or an empty file. An index is known by its first eight bytes, so one that's damaged there has to be removed by hand. The path is checked before the library is read, and again just before the index is saved.
 - An index holds up to 2^32 frames, which is two years of sound, and as many pairs.
-- Control characters in a title are printed as U+FFFD.
+- Control characters in a title are printed as U+FFFD. Titles are otherwise printed as they are, and aren't escaped for a spreadsheet.
