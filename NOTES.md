@@ -2,6 +2,7 @@
 
 ## Open questions
 - **Does a play that's quick in one place and slow in another come under the rule on slow music?** We take it that it does, if it has four times `--min-matches` in all. So if a stronger play takes the quick part, as a shared sound, the slow rest is logged from `--min-matches`.
+- **Does a slow song "clearly" play on past its edit, in rule 7, if it's drowned out there for over ten seconds?** We take it that it only does if the rest makes a play alone, with four times `--min-matches`. With fewer, the first part may be logged as the edit.
 - **Do an announcement's seconds reach past its first and last matches?** We take it that they don't, as for a jingle. So a song that's sounding then keeps a second at either end in which the announcement has no match.
 - **Who gets a second if three titles sound at once, and the briefest has to give way to one that's played through?** We take it that this one does, as a jingle does, even if the third is heard for less long.
 

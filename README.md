@@ -39,7 +39,7 @@ Other music can match a few seconds of a song by chance. So a play of a recordin
 
 The whole play counts: its parts on each side of an announcement, and those that come back at the same offset after it's drowned out. Each stretch still needs only `--min-matches`. A play that falls short isn't logged. Its seconds go to another title that's sounding then, as if uninterrupted, or else are unknown. The four steps below come first, and a shared sound that they leave unknown stays unknown.
 
-**Sound can't tell a chance likeness from a very brief play.** A few seconds of a song may go unlogged, and a long likeness may still be named. Against the 2,000 made-up songs, 4,000 outside songs got one or two wrong titles, with about 40 matches each. At `--min-matches 12` they got over 60 wrong lines.
+**Sound can't tell a chance likeness from a very brief play.** A few seconds of a song may go unlogged, and a long likeness may still be named. Against the 2,000 made-up songs, sets of 4,000 outside songs got one to three wrong titles, with 40 to 90 or so matches each. At `--min-matches 12` they got over 50 wrong lines.
 
 ## Slow music
 
@@ -101,6 +101,7 @@ These hold for every run that finishes. That no run crashes is only tested.
 - The choice among a song's copies and edits agrees with a plain model of the four steps above.
 - A play of a recording of over a minute is logged if it does have twice `--min-matches`. That agrees with a plain model of the rule, on plays of up to three parts.
 - Matches with no break make a play just when they come quickly or there are four times `--min-matches`. That agrees with a plain model at any pace, and so do the four steps for slow music.
+- Of two titles that sound at once, the one that's heard for less long gets the time, unless it has to give way to one that's played through.
 - What a song repeats doesn't change the log of a play in two parts, and a short silence at a recording's ends doesn't change the choice among its copies.
 - The work grows in step with the broadcast's length, however many plays it has.
 - An index with a changed byte, or that's cut short, is refused. A failed save leaves the old index.
