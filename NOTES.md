@@ -1,10 +1,7 @@
 # Notes
 
 ## Open questions
-- **Does a play that's quick in one place and slow in another come under the rule on slow music?** We take it that it does, if it has four times `--min-matches` in all. So if a stronger play takes the quick part, as a shared sound, the slow rest is logged from `--min-matches`.
-- **Does a slow song "clearly" play on past its edit, in rule 7, if it's drowned out there for over ten seconds?** We take it that it only does if the rest makes a play alone, with four times `--min-matches`. With fewer, the first part may be logged as the edit.
-- **Do an announcement's seconds reach past its first and last matches?** We take it that they don't, as for a jingle. So a song that's sounding then keeps a second at either end in which the announcement has no match.
-- **Who gets a second if three titles sound at once, and the briefest has to give way to one that's played through?** We take it that this one does, as a jingle does, even if the third is heard for less long.
+None.
 
 ## Rules that must always hold
 1. A title is logged only when enough matches in its stretch agree on one time offset. Anything else is marked unknown.
@@ -27,6 +24,7 @@
 - Pairs only give matches if five of them agree on an offset within one window of about eight seconds. So a piece that's sparser than that has no matches, however long it is.
 - A recording of under three seconds or so is seldom found.
 - Matches that are over ten seconds from the rest of a play only count toward it if they'd make a play alone: `--min-matches` at about three a second, or four times that at any pace.
+- A play that's quick in one place and slow in another comes under the rule on slow music, if it has four times `--min-matches` in all. So if a stronger play takes the quick part, as a shared sound, the slow rest is logged from `--min-matches`.
 - A play counts the matches that it shares with another title, even where the other gets those seconds. So a long recording's lines in the log can add up to less than twice `--min-matches`.
 - A play ends after ten seconds with no match. It's logged up to its recording's start or end if a match comes within two seconds of that.
 - A play is followed if the clocks differ by 0.1%, but not if a song is deliberately sped up or changed in pitch.
@@ -38,8 +36,11 @@
 - A recording that lost at step 1 or 2 doesn't get the sound if the winner falls short. One that qualified at the same step does.
 - If a song is held twice and as an edit too, a play that goes beyond the edit rules the edit out, and steps 2 to 4 decide between the copies.
 - A song that parts from its edit just before 30 seconds, and is faded with too few matches of its own, is unknown unless step 2 applies.
+- A slow song that's drowned out at its edit's end for over ten seconds only "clearly" plays on, in rule 7, if the rest makes a play alone, with four times `--min-matches`. With fewer, the first part may be logged as the edit.
 - If a song and its edit both qualify at step 1, as when the song is a poorer copy, the song is logged. An edit here is a recording that's over a second shorter, lines up inside the song and shares a quarter of its matches with it.
 - If doing without a play that falls short would cost a jingle some of its seconds, the jingle keeps its line as it was, even if that leaves it in two parts.
+- An announcement's seconds run from its first match to its last, as a jingle's do. So a song that's sounding then keeps a second at either end in which the announcement has no match.
+- If three titles sound at once, and the briefest has to give way to one that's played through, that one gets the second, even if the third is heard for less long.
 - A recording's matches before and after a shared sound are added together. The shared sound reaches only as far as a quarter of the matches are shared, so a stray match doesn't lengthen it.
 - "First by name" compares titles byte by byte, so `Reef` comes before `Reef short`, and capitals before small letters.
 - A recording that's an exact loop, and is played twice with no gap, may have its plays divided at the wrong place.
