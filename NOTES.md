@@ -1,7 +1,8 @@
 # Notes
 
 ## Open questions
-None.
+- **Which length counts if two recordings print as one title,** as `Reef.raw` and `Reef.RAW` do? The report has one line for them. We take the longer length, so that no play is called whole that may not have been.
+- **How strict is "the log's form" for a line that's typed by hand?** We take it that it's what `log` could print, apart from extra leading zeros and a count of 0 matches. So `6:00:00`, a blank line, and a title that has a control character or isn't UTF-8 are refused. So is an empty title, unless the index has one, from a file called `.raw`.
 
 ## Rules that must always hold
 1. A title is logged only when enough matches in its stretch agree on one time offset. Anything else is marked unknown.
@@ -17,6 +18,8 @@ None.
 11. A library recording with four times `--min-matches` at one offset, and no break of over ten seconds, is never left out for being slow.
 12. The made-up days name nothing that wasn't played.
 13. An announcement that's played through never loses a second to a longer song behind it.
+14. A report counts every second of the logs exactly once: the titles' airtimes and the unknown time add up to the total, and a title's plays add up to its airtime.
+15. Cutting a log into two logs, between any lines, never changes a title's figures.
 
 ## Other rules
 - A pair is too common if it's in more than 3 recordings plus one in 20 of the library, or occurs more than 1,024 times. `index` warns of a recording that has fewer than 50 pairs left.
@@ -53,3 +56,7 @@ None.
 - `--out` only replaces an index or an empty file. An index is known by its first eight bytes, so one that's damaged there has to be removed by hand. The path is checked before the library is read, and again just before the index is saved.
 - An index holds up to 2^32 frames, which is two years of sound, and as many pairs.
 - Control characters in a title are printed as U+FFFD. Titles are otherwise printed as they are, and aren't escaped for a spreadsheet.
+- `report` compares logs' names as they're spelled, so `mon.tsv` and `./mon.tsv` are both counted. Standard input is called `-`, in messages too. Control characters in a name are printed as U+FFFD.
+- A saved log may begin with a byte-order mark, as some spreadsheets write.
+- Unknown time isn't a line of a recording that's called `unknown`, so that recording's play can go on after it.
+- `report` refuses a time, or a total, of over 2^56 seconds, which is two billion years.
