@@ -335,7 +335,7 @@ fn sighting(play: Run, start: Size, end: Size, quorum: Quorum) -> Sighting? {
 fn second_of(frame: Int) -> Int { (frame * hop).floor_div(sample_rate) }
 fn nearest_second(frame: Int) -> Int { (frame * hop + sample_rate / 2).floor_div(sample_rate) }
 
-const header = "start\tend\tfrom\tmatches\ttitle\n"
+pub const header = "start\tend\tfrom\tmatches\ttitle\n"
 
 // Returns a table with tabs between its columns. `clock` is the time of the first second.
 pub fn text(log: [Stretch], titles: [Text], clock: Size) -> Text {
@@ -389,7 +389,7 @@ spec fn hours_minutes_seconds(time: Int) -> [u8] {
 }
 
 // The hours go on past 23, so that the times stay in order.
-fn clock_text(seconds: Size) -> Text {
+pub fn clock_text(seconds: Size) -> Text {
   claim result == hours_minutes_seconds(seconds)
   claim is_one_cell(result.bytes)
 
