@@ -60,10 +60,88 @@ pub fn find_plays(lines: [Line]) -> List<Play> {
   plays
 }
 
-pub spec fn seconds_of(title: Text?, lines: [Line]) -> Int {
+// Each title that's in the index, with its recording's length in seconds.
+pub type Lengths = Map<Text, Size>
+
+// Returns none if the title isn't in the index.
+pub fn Play.is_whole(self, lengths: Lengths) -> Bool? {
+  lengths.get(@title).map(length => 10 * @airtime >= 9 * length or @airtime >= length - 2)
+}
+
+pub data Figures { plays: Size = 0, whole: Size = 0, airtime: Size = 0 }
+
+pub data Summary { titles: List<MapEntry<Text, Figures>>, unknown: Size, total: Size }
+
+// The titles with the most airtime come first, and then the first by name.
+pub fn summarize(lines: [Line], lengths: Lengths) -> Summary {
+  // Every second is counted exactly once.
+  claim result.total == lines.sum(line => line.end - line.start)
+  claim result.unknown == seconds_of(none, lines)
+  claim result.titles.sum(entry => entry.value.airtime) + result.unknown == result.total
+
+  // A title's airtime is that of its lines, and that of its plays.
+  claim every entry in result.titles {
+    entry.value.airtime == seconds_of(entry.key, lines)
+      and are_figures_of(entry.key, entry.value, find_plays(lines), lengths)
+  }
+
+  // A title in the index is listed even if it was never played.
+  claim every title, _ in lengths {
+    any entry in result.titles { entry.key == title }
+  }
+
+  var titles = add_up(find_plays(lines), lengths).entry_list()
+  titles.sort_by(entry => (-entry.value.airtime, entry.key[..]))
+  Summary {
+    titles,
+    unknown: lines.sum(line => if line.title is none { line.seconds() } else { 0 }),
+    total: lines.sum(line => line.seconds()),
+  }
+}
+
+fn add_up(plays: [Play], lengths: Lengths) -> Map<Text, Figures> {
+  claim result.values().sum(figures => figures.airtime) == plays.sum(play => play.airtime)
+  claim every title, figures in result { are_figures_of(title, figures, plays, lengths) }
+  claim every title, _ in lengths { result.has(title) }
+
+  var by_title = Map<Text, Figures>()
+  for at, play in plays {
+    invariant by_title.values().sum(figures => figures.airtime)
+      == plays[..at].sum(done => done.airtime)
+    invariant every title: Text {
+      are_figures_of(title, by_title.get(title) else Figures {}, plays[..at], lengths)
+    }
+
+    edit figures = by_title.get_or_insert(play.title, Figures {})
+    figures.plays += 1
+    figures.airtime += play.airtime
+    if play.is_whole(lengths) == true { figures.whole += 1 }
+  }
+
+  spec played = by_title
+  for title, _ in lengths {
+    invariant by_title.values().sum(figures => figures.airtime)
+      == played.values().sum(figures => figures.airtime)
+    invariant every other: Text {
+      (by_title.get(other) else Figures {}) == (played.get(other) else Figures {})
+    }
+
+    if not by_title.has(title) { by_title[title] = Figures {} }
+  }
+
+  by_title
+}
+
+spec fn are_figures_of(title: Text, figures: Figures, plays: [Play], lengths: Lengths) -> Bool {
+  figures.airtime == airtime_of(title, plays)
+    and figures.plays == plays.count(play => play.title == title)
+    and figures.whole == plays.count(play => play.title == title and play.is_whole(lengths) == true)
+}
+
+spec fn seconds_of(title: Text?, lines: [Line]) -> Int {
   lines.sum(line => if line.title == title { line.end - line.start } else { 0 })
 }
 
-pub spec fn airtime_of(title: Text, plays: [Play]) -> Int {
+spec fn airtime_of(title: Text, plays: [Play]) -> Int {
   plays.sum(play => if play.title == title { play.airtime } else { 0 })
 }

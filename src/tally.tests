@@ -95,3 +95,36 @@ test "the plays agree with a plain model" (seed: Int) {
   lines = random_lines(seed)
   expect find_plays(lines) == plain_plays(lines)
 }
+
+fn is_whole(airtime: Size, length: Size) -> Bool? {
+  Play { title: "Reef", first: 0, last: 0, airtime }.is_whole(Map.of_pairs([("Reef", length)]))
+}
+
+test is_whole {
+  36, 40 => true
+  35, 40 => false
+  37, 41 => true
+  36, 41 => false
+  8, 10  => true
+  7, 10  => false
+  99, 10 => true
+  1, 0   => true
+}
+
+expect Play { title: "Reef", first: 0, last: 0, airtime: 9 }.is_whole(Map()) is none
+
+test "the summary agrees with a plain model" (seed: Int) {
+  lines = random_lines(seed)
+  summary =
+    summarize(lines, Map.of_pairs([("unknown", 4), ("never", 9), ("Reef", 600), ("Tag", 2)]))
+  expected = [("Lagoon", 0), ("Reef", 540), ("Tag", 0), ("never", 0), ("unknown", 2)]
+    .map(((title, enough)) => {
+      own = plain_plays(lines).filter(play => play.title == title)
+      whole = own.count(play => title != "Lagoon" and play.airtime >= enough)
+      (title, Figures { plays: own.size, whole, airtime: own.sum(play => play.airtime) })
+    })
+    .filter(((title, figures)) => title != "Lagoon" or figures.plays > 0)
+    .sorted_by(((_, figures)) => -figures.airtime)
+  expect summary.titles.map(entry => (entry.key[..], entry.value)) == expected
+  expect expected.sum(((_, figures)) => figures.airtime) + summary.unknown == summary.total
+}
