@@ -333,7 +333,7 @@ fn sighting(play: Run, start: Size, end: Size, quorum: Quorum) -> Sighting? {
 }
 
 fn second_of(frame: Int) -> Int { (frame * hop).floor_div(sample_rate) }
-fn nearest_second(frame: Int) -> Int { (frame * hop + sample_rate / 2).floor_div(sample_rate) }
+pub fn nearest_second(frame: Int) -> Int { (frame * hop + sample_rate / 2).floor_div(sample_rate) }
 
 pub const header = "start\tend\tfrom\tmatches\ttitle\n"
 

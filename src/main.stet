@@ -9,8 +9,11 @@ import ./listen { Length, Listener, Sound }
 import ./logbook
 import ./packing { Packer }
 import ./plays { Finder }
+import ./report
 import ./samples { Channels, Format, Rate }
+import ./saved { Logs }
 import ./table { Table }
+import ./tally
 import ./votes { Quorum }
 
 const extension = ".raw"
@@ -23,6 +26,12 @@ type Command =
   | index(library: cli.File, IndexOptions)  // index the .raw files in a folder and below it
   // print the log of a file, or of - for standard input
   | log(broadcast: cli.FileOrDash, LogOptions)
+  // count each title's plays and airtime in saved logs, with - for standard input
+  | report(logs: LogFiles, ReportOptions)
+
+type LogFiles = List<cli.FileOrDash>
+  where it.size > 0 and Set.of(it.map(log => copy log.text())).size == it.size,
+    "needs at least one log, and no name twice"
 
 data IndexOptions {
   out: cli.File,           // where to save the index
@@ -38,12 +47,18 @@ data LogOptions {
   min_matches: Quorum = 16,  // how many matches have to agree on a title
 }
 
+data ReportOptions {
+  index: cli.File,  // the library's index
+}
+
 Command is cli.Cli
 IndexOptions is cli.Cli { out as "--out INDEX", rate as "--rate HZ" }
 
 LogOptions is cli.Cli {
   index as "--index INDEX", rate as "--rate HZ", start as "--start HH:MM:SS"
 }
+
+ReportOptions is cli.Cli { index as "--index INDEX" }
 
 type Refusal { message: Text }
 
@@ -66,6 +81,7 @@ fn run(command: Command) {
   match command {
     :index(library, options) => make_index(library, options)
     :log(broadcast, options) => print_log(broadcast, options)
+    :report(logs, options) => print_report(logs, options)
   }
 }
 
@@ -136,10 +152,7 @@ fn print_log(broadcast: cli.FileOrDash, options: LogOptions) {
     }
   }
 
-  library = index.load(options.index.path()) catch index.Problem(problem) {
-    fail Refusal { message: "{options.index.text()} {problem.message}" }
-  }
-
+  library = load_index(options.index)
   format = Format { rate: options.rate, channels: options.channels }
   name = if broadcast.file() is some(file) { file.text() } else { "standard input" }
   var (finder, length) = look_up(broadcast.path(), format, library.table, options.min_matches)
@@ -148,6 +161,27 @@ fn print_log(broadcast: cli.FileOrDash, options: LogOptions) {
   log = logbook.build(found, library.table, length.frames, options.min_matches)
   clock = if options.start is some(start) { start.ms_since_midnight() / 1000 } else { 0 }
   io.with_stdout(add => add(logbook.text(log, library.titles, clock)))
+}
+
+fn print_report(files: [cli.FileOrDash], options: ReportOptions) {
+  claim never uses files except [files.read]
+
+  lengths = report.lengths_in(load_index(options.index))
+  var logs = Logs(has_untitled: lengths.has(""))
+  for file in files {
+    logs.read(file.text(), io.reader_or_stdin(file.path())) catch saved.BadLine(bad) {
+      fail Refusal { message: "{file.text()}:{bad.number}: {bad.problem.message}" }
+    }
+  }
+
+  text = report.by_title(tally.summarize(logs.lines, lengths), lengths)
+  io.with_stdout(add => add(text))
+}
+
+fn load_index(file: cli.File) -> index.Index {
+  index.load(file.path()) catch index.Problem(problem) {
+    fail Refusal { message: "{file.text()} {problem.message}" }
+  }
 }
 
 fn look_up(broadcast: Path?, format: Format, table: Table, quorum: Quorum) -> (Finder, Length) {

@@ -1,0 +1,158 @@
+// These tests run the real main on a simulated machine.
+import server/scenarios { CommandResult, read_file_bytes, run_command, write_file }
+import ./logbook { header }
+import ./main
+
+// Only the recordings' lengths matter, so they're silent.
+fn add_recording(name: Str, ms: Size) { write_file("library/{name}", List.filled(16 * ms, u8(0))) }
+
+fn make_index() {
+  expect run_command("index library --out index --rate 8000").exit_code == 0
+}
+
+fn with_library(scene: fn()) {
+  scenarios.run(main.main, autostart: false, () => {
+    add_recording("Lagoon.raw", 40_000)
+    add_recording("Reef.raw", 12_000)
+    add_recording("ads/Bank.raw", 10_000)
+    add_recording("ads/Store.raw", 10_000)
+    add_recording("unknown.raw", 5000)
+    make_index()
+    scene()
+  })
+}
+
+fn save_log(name: Str, lines: Str) { write_file("./{name}", "{header}{lines}\n") }
+
+// Leaves off the last line's ending.
+fn printed(command: Str, input: Str = "") -> Text {
+  result = run_command(command, input: input)
+  expect result.exit_code == 0 and result.stderr == ""
+  copy result.stdout.strip_suffix("\n") else panic("the last line has no ending")
+}
+
+fn refusal(message: Str) -> CommandResult {
+  CommandResult { exit_code: 1, stderr: "airplay: {message}\n" }
+}
+
+test "each title has a line, with the most airtime first" with scenarios {
+  with_library(() => {
+    save_log(
+      "mon.tsv",
+      """
+        06:00:00\t06:00:05\t-\t-\tunknown
+        06:00:05\t06:00:17\t0:00\t105\tLagoon
+        06:00:17\t06:00:27\t0:00\t89\tads/Bank
+        06:00:27\t06:00:45\t0:22\t153\tLagoon
+        06:00:45\t06:00:55\t0:00\t89\tads/Bank
+        06:00:55\t06:01:05\t0:00\t89\tads/Bank
+        06:01:05\t06:01:45\t0:00\t329\tLagoon
+        06:01:45\t31:01:45\t-\t-\tunknown
+        31:01:45\t31:01:57\t0:00\t105\tReef
+        31:01:57\t31:02:02\t0:00\t49\tunknown
+        31:02:02\t31:02:14\t0:00\t105\tReef
+        31:02:14\t31:02:20\t0:00\t57\tReef
+        31:02:20\t31:02:23\t-\t-\tunknown
+        """,
+    )
+    expect printed("report mon.tsv --index index") == """
+      plays\twhole\tairtime\tlength\ttitle
+      2\t1\t00:01:10\t00:00:40\tLagoon
+      3\t2\t00:00:30\t00:00:12\tReef
+      3\t3\t00:00:30\t00:00:10\tads/Bank
+      1\t1\t00:00:05\t00:00:05\tunknown
+      0\t0\t00:00:00\t00:00:10\tads/Store
+      -\t-\t25:00:08\t-\tunknown
+      -\t-\t25:02:23\t-\ttotal
+      """
+  })
+}
+
+test "lines that are filled in by hand count, and so do titles that aren't in the index"
+    with scenarios {
+  with_library(() => {
+    log = """
+      start\tend\tfrom\tmatches\ttitle
+      12:00:00\t12:00:10\t0:00\t89\tLagoon
+      12:00:10\t12:00:20\t-\t-\tLagoon
+      12:00:20\t12:00:40\t0:20\t169\tLagoon
+      12:00:40\t12:02:20\t-\t-\tGuest choir
+      12:02:20\t12:04:00\t-\t-\tGuest choir
+      12:04:00\t12:04:20\t0:00\t169\tads/Old
+      12:04:20\t12:04:24\t-\t-\tunknown
+      12:04:24\t12:04:30\t0:24\t57\tads/Old
+      12:04:30\t12:04:40\t-\t-\tads/Bank
+      """
+    expect printed("report - --index index", log.replace("\n", "\r\n")) == """
+      plays\twhole\tairtime\tlength\ttitle
+      2\t-\t00:03:20\t-\tGuest choir
+      3\t0\t00:00:40\t00:00:40\tLagoon
+      1\t-\t00:00:26\t-\tads/Old
+      1\t1\t00:00:10\t00:00:10\tads/Bank
+      0\t0\t00:00:00\t00:00:12\tReef
+      0\t0\t00:00:00\t00:00:10\tads/Store
+      0\t0\t00:00:00\t00:00:05\tunknown
+      -\t-\t00:00:04\t-\tunknown
+      -\t-\t00:04:40\t-\ttotal
+      """
+  })
+}
+
+test "titles are compared as they're logged, and lengths are rounded" with scenarios {
+  scenarios.run(main.main, autostart: false, () => {
+    add_recording(".raw", 1000)
+    add_recording("a\tb.raw", 3488)
+    add_recording("total.RAW", 9504)
+    add_recording("total.raw", 4000)
+    make_index()
+    save_log(
+      "mon.tsv",
+      """
+        00:00:00\t00:00:03\t0:00\t16\ta\u{fffd}b
+        00:00:03\t00:00:07\t0:00\t16\ttotal
+        00:00:07\t00:00:08\t0:00\t16\t
+        """,
+    )
+    expect printed("report mon.tsv --index index") == """
+      plays\twhole\tairtime\tlength\ttitle
+      1\t0\t00:00:04\t00:00:10\ttotal
+      1\t1\t00:00:03\t00:00:03\ta\u{fffd}b
+      1\t1\t00:00:01\t00:00:01\t
+      -\t-\t00:00:00\t-\tunknown
+      -\t-\t00:00:08\t-\ttotal
+      """
+  })
+}
+
+test "no report is printed from a bad log or index" with scenarios {
+  with_library(() => {
+    save_log("good.tsv", "06:00:00\t06:00:12\t0:00\t105\tReef")
+    save_log(
+      "overlap.tsv",
+      """
+        06:00:00\t06:00:40\t0:00\t329\tLagoon
+        06:00:39\t06:00:49\t0:00\t89\tads/Bank
+        06:00:50\t06:00:55\t-\t-\tunknown
+        """,
+    )
+    expect run_command("report good.tsv overlap.tsv missing.tsv --index index")
+      == refusal("overlap.tsv:3: this line doesn't start where the line above ended")
+    expect run_command("report good.tsv - --index index")
+      == refusal("-:1: this isn't a log's header")
+    expect run_command("report good.tsv missing.tsv --index index")
+      == refusal("\"missing.tsv\": no such file or folder")
+    expect run_command("report good.tsv --index good.tsv") == refusal("good.tsv isn't an index")
+
+    whole = read_file_bytes("index") else panic("the index was just made")
+    write_file("index", whole[..whole.size - 1])
+    expect run_command("report good.tsv --index index")
+      == refusal("index is damaged, so index the library again")
+  })
+}
+
+test "no log, or the same name twice, is a mistake in the command line" with scenarios {
+  scenarios.run(main.main, autostart: false, () => {
+    result = run_command("report {each("", "good.tsv mon.tsv good.tsv", "- -")} --index index")
+    expect result.exit_code == 2 and result.stdout == ""
+  })
+}
