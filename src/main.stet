@@ -49,6 +49,7 @@ data LogOptions {
 
 data ReportOptions {
   index: cli.File,  // the library's index
+  each: Bool,       // print a line for each play
 }
 
 Command is cli.Cli
@@ -174,7 +175,12 @@ fn print_report(files: [cli.FileOrDash], options: ReportOptions) {
     }
   }
 
-  text = report.by_title(tally.summarize(logs.lines, lengths), lengths)
+  text = if options.each {
+    report.by_play(tally.find_plays(logs.lines), logs, lengths)
+  } else {
+    report.by_title(tally.summarize(logs.lines, lengths), lengths)
+  }
+
   io.with_stdout(add => add(text))
 }
 

@@ -2,7 +2,8 @@
 import printf
 import ./index { Index }
 import ./logbook { clock_text }
-import ./tally { Figures, Lengths, Summary }
+import ./saved { Logs }
+import ./tally { Figures, Lengths, Play, Summary }
 
 // The titles are as `log` prints them. If two recordings print the same, the longer one counts.
 pub fn lengths_in(library: Index) -> Lengths {
@@ -30,4 +31,23 @@ fn title_line(title: Str, figures: Figures, length: Size?) -> Text {
   airtime = clock_text(figures.airtime)
   seconds = length else return "{figures.plays}\t-\t{airtime}\t-\t{title}\n"
   "{figures.plays}\t{figures.whole}\t{airtime}\t{clock_text(seconds)}\t{title}\n"
+}
+
+pub fn by_play(plays: [Play], logs: Logs, lengths: Lengths) -> Text {
+  var out = "log\tstart\tend\tairtime\twhole\ttitle\n"
+  for play in plays { out.add(play_line(play, logs, lengths)) }
+  out
+}
+
+fn play_line(play: Play, logs: Logs, lengths: Lengths) -> Text {
+  name = printf.replace_control_chars(logs.name_at(play.first))
+  start = clock_text(logs.lines[play.first].start)
+  end = clock_text(logs.lines[play.last].end)
+  whole = match play.is_whole(lengths) {
+    some(true) => "yes"
+    some(false) => "no"
+    none => "-"
+  }
+
+  "{name}\t{start}\t{end}\t{clock_text(play.airtime)}\t{whole}\t{play.title}\n"
 }

@@ -156,3 +156,88 @@ test "no log, or the same name twice, is a mistake in the command line" with sce
     expect result.exit_code == 2 and result.stdout == ""
   })
 }
+
+test "--each lists the plays, which may cross from one log to the next" with scenarios {
+  with_library(() => {
+    save_log(
+      "tue.tsv",
+      """
+        23:58:00\t23:59:00\t-\t-\tunknown
+        23:59:00\t23:59:15\t0:00\t129\tLagoon
+        23:59:15\t23:59:25\t0:00\t89\tads/Store
+        23:59:25\t23:59:50\t0:15\t209\tLagoon
+        23:59:50\t23:59:54\t-\t-\tunknown
+        23:59:54\t24:00:00\t0:00\t57\tReef
+        """,
+    )
+    write_file("empty.tsv", header)
+    save_log(
+      "wed.tsv",
+      """
+        00:00:00\t00:00:06\t0:06\t57\tReef
+        00:00:06\t00:00:13\t0:00\t65\tads/Bank
+        00:00:13\t00:00:21\t0:00\t73\tads/Store
+        00:00:21\t00:00:57\t0:00\t297\tLagoon
+        00:00:57\t00:01:32\t0:00\t289\tLagoon
+        """,
+    )
+    expect printed("report tue.tsv empty.tsv wed.tsv --index index --each") == """
+      log\tstart\tend\tairtime\twhole\ttitle
+      tue.tsv\t23:59:00\t23:59:50\t00:00:40\tyes\tLagoon
+      tue.tsv\t23:59:15\t23:59:25\t00:00:10\tyes\tads/Store
+      tue.tsv\t23:59:54\t00:00:06\t00:00:12\tyes\tReef
+      wed.tsv\t00:00:06\t00:00:13\t00:00:07\tno\tads/Bank
+      wed.tsv\t00:00:13\t00:00:21\t00:00:08\tyes\tads/Store
+      wed.tsv\t00:00:21\t00:00:57\t00:00:36\tyes\tLagoon
+      wed.tsv\t00:00:57\t00:01:32\t00:00:35\tno\tLagoon
+      """
+  })
+}
+
+test "--each shows where a line just continues a play, and where it just doesn't" with scenarios {
+  with_library(() => {
+    save_log(
+      "edges.tsv",
+      """
+        00:00:00\t00:00:10\t0:00\t89\tLagoon
+        00:00:10\t00:00:20\t-\t-\tunknown
+        00:00:20\t00:00:25\t0:22\t49\tLagoon
+        00:00:25\t00:00:30\t-\t-\tunknown
+        00:00:30\t00:00:35\t0:29\t49\tLagoon
+        00:00:35\t00:00:45\t0:00\t89\tLagoon
+        00:00:45\t00:00:55\t-\t-\tunknown
+        00:00:55\t00:01:00\t0:23\t49\tLagoon
+        00:01:00\t00:01:10\t0:00\t89\tLagoon
+        00:01:10\t00:11:10\t-\t-\tunknown
+        00:11:10\t00:11:20\t0:08\t89\tLagoon
+        00:11:20\t00:21:21\t-\t-\tunknown
+        00:21:21\t00:21:31\t0:18\t89\tLagoon
+        00:21:31\t00:21:34\t0:00\t33\tReef
+        00:21:34\t00:21:37\t0:02\t33\tReef
+        00:21:37\t00:21:43\t0:03\t57\tReef
+        """,
+    )
+    expect printed("report edges.tsv --index index --each") == """
+      log\tstart\tend\tairtime\twhole\ttitle
+      edges.tsv\t00:00:00\t00:00:35\t00:00:20\tno\tLagoon
+      edges.tsv\t00:00:35\t00:00:45\t00:00:10\tno\tLagoon
+      edges.tsv\t00:00:55\t00:01:00\t00:00:05\tno\tLagoon
+      edges.tsv\t00:01:00\t00:11:20\t00:00:20\tno\tLagoon
+      edges.tsv\t00:21:21\t00:21:31\t00:00:10\tno\tLagoon
+      edges.tsv\t00:21:31\t00:21:34\t00:00:03\tno\tReef
+      edges.tsv\t00:21:34\t00:21:43\t00:00:09\tno\tReef
+      """
+  })
+}
+
+test "--each names a log as it's given, but not so as to add a column" with scenarios {
+  with_library(() => {
+    save_log("a\tb", "06:00:00\t06:00:12\t-\t-\tReef")
+    choir = "{header}06:00:00\t06:01:00\t-\t-\tGuest choir\n"
+    expect printed("report - './a\tb' --index index --each", choir) == """
+      log\tstart\tend\tairtime\twhole\ttitle
+      -\t06:00:00\t06:01:00\t00:01:00\t-\tGuest choir
+      ./a\u{fffd}b\t06:00:00\t06:00:12\t00:00:12\tyes\tReef
+      """
+  })
+}
