@@ -239,6 +239,23 @@ test "an announcement of over a minute is logged over a longer song behind it" w
   })
 }
 
+test "a song that's logged on each side of an announcement is reported as one play" with scenarios {
+  (song, notice) = (studio.song(1, 20.0), studio.speech(2, 4.0))
+  var played = copy song
+  played.turn_down(8.0, 4.0, 0.25)
+  played.mix_in(8.0, notice)
+  scenarios.run(main, autostart: false, () => {
+    write_file("library/Song.raw", song.raw())
+    write_file("library/Notice.raw", notice.raw())
+    expect run_command(make).exit_code == 0
+    log = run_command("log - --index index --rate 8000", input: played.raw())
+    expect run_command("report - --index index --each", input: log.stdout).stdout.lines()[1..] == [
+      "-\t00:00:00\t00:00:20\t00:00:16\tno\tSong",
+      "-\t00:00:08\t00:00:12\t00:00:04\tyes\tNotice",
+    ]
+  })
+}
+
 test "slow music is logged, but not from a short part of it" with scenarios {
   hymn = studio.solo(1, 70.0)
   scenarios.run(main, autostart: false, () => {

@@ -1,6 +1,7 @@
 // These tests run the real main on a simulated machine.
+import random
 import server/scenarios { CommandResult, read_file_bytes, run_command, write_file }
-import ./logbook { header }
+import ./logbook { clock_text, header }
 import ./main
 
 // Only the recordings' lengths matter, so they're silent.
@@ -239,5 +240,52 @@ test "--each names a log as it's given, but not so as to add a column" with scen
       -\t06:00:00\t06:01:00\t00:01:00\t-\tGuest choir
       ./a\u{fffd}b\t06:00:00\t06:00:12\t00:00:12\tyes\tReef
       """
+  })
+}
+
+// Returns the lines of a log of `seconds`, in which many a line continues a play.
+fn random_log(seed: Int, seconds: Size) -> List<Text> {
+  var rng = random.new(seed), lines = List<Text>(), start = 0
+  while start < seconds {
+    end = min(start + 1 + rng.below(8), seconds)
+    title = ["Reef", "ads/Bank", "unknown", "total"][rng.below(4)]
+    heard = if rng.chance(0.2) { "-\t-" } else { "0:0{rng.below(10)}\t16" }
+    lines.push("{clock_text(start)}\t{clock_text(end)}\t{heard}\t{title}\n")
+    start = end
+  }
+
+  lines
+}
+
+// Returns the airtime and the title of each row of a table.
+fn airtimes(table: Str, column: Size) -> List<(Int, Text)> {
+  table.lines()[1..].map(row => {
+    cells = row.split('\t').list()
+    parts = cells[column].split(':').map(part => part.to_int() else panic("not a time"))
+    (3600 * parts[0] + 60 * parts[1] + parts[2], copy cells[cells.size - 1])
+  })
+}
+
+test "the printed times add up, and a cut between any lines changes no figure" (seed: Int)
+    with scenarios {
+  lines = random_log(seed, 100)
+  scenarios.run(main.main, autostart: false, () => {
+    add_recording("Reef.raw", 6000)
+    make_index()
+    log = header + lines.join("")
+    whole = printed("report - --index index", log)
+    rows = airtimes(whole, 2)
+    expect rows[rows.size - 1] == (100, "total")
+    expect rows[..rows.size - 1].sum(row => row.0) == 100
+
+    plays = airtimes(printed("report - --index index --each", log), 3)
+    for (airtime, title) in rows[..rows.size - 2] {
+      expect plays.filter(play => play.1 == title).sum(play => play.0) == airtime
+    }
+
+    for cut in 0..=lines.size {
+      write_file("first.tsv", header + lines[..cut].join(""))
+      expect printed("report first.tsv - --index index", header + lines[cut..].join("")) == whole
+    }
   })
 }

@@ -57,7 +57,12 @@ pub fn Logs.read(edit self, name: Str, take input: io.Reader) {
   }
 }
 
-fn Logs.begin(edit self, name: Str) { @sources.push(Source { name, first: @lines.size }) }
+fn Logs.begin(edit self, name: Str) {
+  // The figures come from the lines alone, so a cut mustn't show in them.
+  claim @lines == old @lines
+
+  @sources.push(Source { name, first: @lines.size })
+}
 
 fn Logs.add(edit self, row: [u8]) {
   claim if succeeds { @lines == old @lines + [parse_line(row)] }
