@@ -1,6 +1,6 @@
 # airplay
 
-Writes a radio station's log from a recording of its output. It finds the prominent pitches in the sound, looks up pairs of them in an index of the station's library, and logs a title where enough matches agree on one time offset. Every other stretch is marked unknown.
+Writes a radio station's log from a recording of its output. It finds the prominent pitches in the sound, looks up pairs of them in an index of the station's library, and logs a title where enough matches agree on one time offset. Every other stretch is marked unknown. From saved logs, it reports each title's plays and airtime.
 
 ## Running it
 
@@ -32,6 +32,39 @@ These figures are for made-up libraries, with 200 announcements and a copy or an
 | Log a day of them | 0.9 s, 100 MB | 3.0 s, 95 MB |
 | Index 300 songs at 44,100 Hz stereo | 1.4 s, 29 MB | 4.9 s, 23 MB |
 | Log a day of them | 1.8 s, 52 MB | 6.8 s, 47 MB |
+
+## Plays and airtime
+
+Give `report` one or more saved logs, or `-` for standard input. They're laid end to end in that order, whatever their clocks say, so a play can cross from one to the next.
+
+    ./airplay report mon.tsv tue.tsv --index library.index
+
+    plays  whole  airtime   length    title
+    2      1      00:01:10  00:00:40  Lagoon
+    2      -      00:00:50  -         Guest choir
+    0      0      00:00:00  00:00:10  ads/Store
+    -      -      47:58:00  -         unknown
+    -      -      48:00:00  -         total
+
+Every title in the logs or the index has a line, with the most airtime first, and then by name. One that isn't in the index has `-` for `whole` and `length`. The last two lines are always the unknown time and the length of all the logs, even if a recording is called `unknown` or `total`.
+
+`--each` lists the plays instead, in the order they began. `log` is the one that a play begins in, `start` is its first line's and `end` is its last line's.
+
+    log      start     end       airtime   whole  title
+    mon.tsv  23:59:00  23:59:50  00:00:40  yes    Lagoon
+
+A line stops at its `from` plus its seconds. The title's next line continues that play if its own `from` is over 0:02, and is within two seconds of either:
+
+- where that line stopped plus the seconds between them, as when it ran on under talk
+- where that line stopped, with 600 seconds or less between them, as when it was paused
+
+A play's airtime is the sum of its lines' seconds. It's whole if that's at least nine tenths of the recording's length, or at least the length less two seconds. The length is the index's, to the nearest second.
+
+To fill in a line by hand, give it a title, and `-` for `from` and `matches`. It's then a play of its own, unless the title is `unknown`. A log is refused if it lacks the header, or has a line that isn't in the log's form, doesn't end after it starts, or doesn't start where the line above ended. There's then no report, and the message names the first such place, as `tue.tsv:3`. Lines may end in CR LF. Giving the same name twice is a mistake in the command line.
+
+A year of the made-up days takes 0.3 s and 80 MB. The logs are held in memory, so a year with a line every four seconds takes 3 or 4 s and up to 1.4 GB.
+
+**A log can't show all that happened.** Copies of a song are counted under whichever title was logged. Time that's lost under talk counts against being whole, so a song that ran to its end under a long announcement may not be. A wrong `from`, as where a song repeats itself, splits a play in two.
 
 ## Recordings of over a minute
 
@@ -82,6 +115,12 @@ These hold for every run that finishes. That no run crashes is only tested.
 - From the first match to the last of a play that's three quarters heard without a break, no second is logged as a longer recording of over a minute. Finding that play, measuring the three quarters, and that its own line is then logged, are only tested.
 - `log` prints the header, a line for each stretch, and nothing else. A line has its stretch's times from `--start`, its matches and the index's title, and no title has a tab or a line break in it. A spreadsheet may still misread one that begins with `"` or `=`. That each title in the index is the right file's is only tested.
 
+**The report**
+- Every second of the lines that were read is counted exactly once. The total is their length, the unknown time is that of the lines with no title, and the titles' airtimes make up the rest.
+- A title's airtime is the sum of its lines' seconds, and also of its plays' airtimes. Its count of plays is that of the plays which `--each` lists.
+- `report` changes no file.
+- Reading the lines, choosing which ones make a play, judging it whole, and printing the figures are only tested.
+
 **The index**
 - A lookup finds a pair just when the library has it there, and it isn't too common by the rule in NOTES.md. Since every match is a pair that a lookup finds, pairs that are too common never vote. That each recording's peaks come in order, and lie inside it, is checked on every run.
 - The table that's loaded is the one that was saved, if the file still has the same bytes. An index only loads if its CRC-32 is right for every byte before it. Damage that leaves the CRC-32 right isn't ruled out.
@@ -105,10 +144,12 @@ These hold for every run that finishes. That no run crashes is only tested.
 - What a song repeats doesn't change the log of a play in two parts, and a short silence at a recording's ends doesn't change the choice among its copies.
 - The work grows in step with the broadcast's length, however many plays it has.
 - An index with a changed byte, or that's cut short, is refused. A failed save leaves the old index.
+- Cutting a log in two, between any lines, changes no figure. The code that counts is given the lines alone, and isn't told where a log ends.
+- The report's plays, whole plays and order agree with a plain model. What `log` prints is read back as it was, and test/year.sh checks the report of a year's logs.
 - What was played is logged, and nothing else is. test/hour.stet checks that for an hour with hiss, crossfades, announcements over songs and songs that are held twice, slow/day.stet for a day with the larger library above, and slow/cd_day.stet for the day at 44,100 Hz. With hiss louder than the quieter songs, many plays were partly or wholly unknown, but no title was wrong. test/day.sh runs a day of CD-quality stereo.
 
 **All of the test sound is synthetic.** The program hasn't heard a real broadcast, so compare its first logs with what was played.
 
 ## The code
 
-Sound passes through src/ in this order: `samples`, `spectrum` and `peaks`, which work on `tiles` of 16 frames, and which `listen` runs on every core; `pairs`; `packing`, which makes the `table` that `index` saves; and then `sieve`, `votes`, `plays`, which finds neighbors on a `timeline`, and `logbook`. src/plain.tests has the plain version of the steps up to `pairs`, and is the easier one to read first. The claims are beside the code, and their lemmas are in src/proofs/. `stet doc FILE --code` prints a module without either. NOTES.md has the open questions and the smaller rules.
+Sound passes through src/ in this order: `samples`, `spectrum` and `peaks`, which work on `tiles` of 16 frames, and which `listen` runs on every core; `pairs`; `packing`, which makes the `table` that `index` saves; and then `sieve`, `votes`, `plays`, which finds neighbors on a `timeline`, and `logbook`. For a report, `saved` reads the logs, `tally` counts them and `report` writes the tables. src/plain.tests has the plain version of the steps up to `pairs`, and is the easier one to read first. The claims are beside the code, and their lemmas are in src/proofs/. `stet doc FILE --code` prints a module without either. NOTES.md has the open questions and the smaller rules.
