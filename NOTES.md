@@ -1,8 +1,7 @@
 # Notes
 
 ## Open questions
-- **Which length counts if two recordings print as one title,** as `Reef.raw` and `Reef.RAW` do? The report has one line for them. We take the longer length, so that no play is called whole that may not have been.
-- **How strict is "the log's form" for a line that's typed by hand?** We take it that it's what `log` could print, apart from extra leading zeros and a count of 0 matches. So `6:00:00`, a blank line, and a title that has a control character or isn't UTF-8 are refused. So is an empty title, unless the index has one, from a file called `.raw`.
+None.
 
 ## Rules that must always hold
 1. A title is logged only when enough matches in its stretch agree on one time offset. Anything else is marked unknown.
@@ -57,6 +56,8 @@
 - An index holds up to 2^32 frames, which is two years of sound, and as many pairs.
 - Control characters in a title are printed as U+FFFD. Titles are otherwise printed as they are, and aren't escaped for a spreadsheet.
 - `report` compares logs' names as they're spelled, so `mon.tsv` and `./mon.tsv` are both counted. Standard input is called `-`, in messages too. Control characters in a name are printed as U+FFFD.
+- If two recordings print as one title, as `Reef.raw` and `Reef.RAW` do, the report has one line for them, with the longer length.
+- A line that's typed by hand has to be one that `log` could print, apart from extra leading zeros and a count of 0 matches. So `6:00:00`, a blank line, and a title that has a control character or isn't UTF-8 are refused. So is an empty title, unless the index has one, from a file called `.raw`.
 - A saved log may begin with a byte-order mark, as some spreadsheets write.
 - Unknown time isn't a line of a recording that's called `unknown`, so that recording's play can go on after it.
 - `report` refuses a time, or a total, of over 2^56 seconds, which is two billion years.
