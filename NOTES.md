@@ -1,7 +1,7 @@
 # Notes
 
 ## Open questions
-None.
+- **What should `--hours` do with a play that's already under way when the hours begin?** The ticket leaves it out, but has its seconds in `total` and not in `unknown`, so the report wouldn't add up, against rule 14. We keep rule 14. The play isn't counted in `plays` or `whole`, but its seconds within the hours are its title's airtime, and `--each` lists it with those seconds. For the same reason, a play that runs on past the hours only has its seconds within them. The other way to keep rule 14 is to give all of a play to the hours that it begins in, but then `total` isn't how much of the logs is within them.
 
 ## Rules that must always hold
 1. A title is logged only when enough matches in its stretch agree on one time offset. Anything else is marked unknown.
@@ -17,8 +17,9 @@ None.
 11. A library recording with four times `--min-matches` at one offset, and no break of over ten seconds, is never left out for being slow.
 12. The made-up days name nothing that wasn't played.
 13. An announcement that's played through never loses a second to a longer song behind it.
-14. A report counts every second of the logs exactly once: the titles' airtimes and the unknown time add up to the total, and a title's plays add up to its airtime.
+14. A report counts every second of the logs exactly once: the titles' airtimes and the unknown time add up to the total, and a title's plays add up to its airtime. With `--hours`, that's every second within them.
 15. Cutting a log into two logs, between any lines, never changes a title's figures.
+16. `--hours` never changes which lines make a play, or whether that play is whole.
 
 ## Other rules
 - A pair is too common if it's in more than 3 recordings plus one in 20 of the library, or occurs more than 1,024 times. `index` warns of a recording that has fewer than 50 pairs left.
@@ -61,3 +62,5 @@ None.
 - A saved log may begin with a byte-order mark, as some spreadsheets write.
 - Unknown time isn't a line of a recording that's called `unknown`, so that recording's play can go on after it.
 - `report` refuses a time, or a total, of over 2^56 seconds, which is two billion years.
+- `--hours 22:00-00:00` is the same as `22:00-24:00`, but `00:00-00:00` is the same time twice.
+- A play that leaves the hours and comes back into them, as on the next day, is still counted and listed once.
