@@ -8,11 +8,11 @@ pub data Hours { from: Second, until: Second } where from < day and from != unti
 
 pub const whole_day = Hours { from: 0, until: day }
 
-Hours is Shown {
+pub Hours is Shown {
   fn text(self) -> Text { "{time_text(@from)}-{time_text(@until)}" }
 }
 
-Hours is FromText {
+pub Hours is FromText {
   misfit = "must be two different times, as in 06:00-09:00"
 
   fn read(text: Str) -> Hours? {

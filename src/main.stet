@@ -4,6 +4,7 @@ import cores
 import io
 import system
 import time
+import ./hours { Hours, whole_day }
 import ./index
 import ./listen { Length, Listener, Sound }
 import ./logbook
@@ -48,8 +49,9 @@ data LogOptions {
 }
 
 data ReportOptions {
-  index: cli.File,  // the library's index
-  each: Bool,       // print a line for each play
+  index: cli.File,           // the library's index
+  each: Bool,                // print a line for each play
+  hours: Hours = whole_day,  // report on just these hours of each day
 }
 
 Command is cli.Cli
@@ -59,7 +61,7 @@ LogOptions is cli.Cli {
   index as "--index INDEX", rate as "--rate HZ", start as "--start HH:MM:SS"
 }
 
-ReportOptions is cli.Cli { index as "--index INDEX" }
+ReportOptions is cli.Cli { index as "--index INDEX", hours as "--hours HH:MM-HH:MM" }
 
 type Refusal { message: Text }
 
@@ -176,9 +178,9 @@ fn print_report(files: [cli.FileOrDash], options: ReportOptions) {
   }
 
   text = if options.each {
-    report.by_play(tally.find_plays(logs.lines), logs, lengths)
+    report.by_play(tally.find_plays(logs.lines, options.hours), logs, lengths)
   } else {
-    report.by_title(tally.summarize(logs.lines, lengths), lengths)
+    report.by_title(tally.summarize(logs.lines, lengths, options.hours), lengths)
   }
 
   io.with_stdout(add => add(text))

@@ -35,7 +35,10 @@ fn title_line(title: Str, figures: Figures, length: Size?) -> Text {
 
 pub fn by_play(plays: [Play], logs: Logs, lengths: Lengths) -> Text {
   var out = "log\tstart\tend\tairtime\twhole\ttitle\n"
-  for play in plays { out.add(play_line(play, logs, lengths)) }
+  for play in plays {
+    if play.is_listed() { out.add(play_line(play, logs, lengths)) }
+  }
+
   out
 }
 
@@ -49,5 +52,5 @@ fn play_line(play: Play, logs: Logs, lengths: Lengths) -> Text {
     none => "-"
   }
 
-  "{name}\t{start}\t{end}\t{clock_text(play.airtime)}\t{whole}\t{play.title}\n"
+  "{name}\t{start}\t{end}\t{clock_text(play.within)}\t{whole}\t{play.title}\n"
 }

@@ -289,3 +289,198 @@ test "the printed times add up, and a cut between any lines changes no figure" (
     }
   })
 }
+
+fn save_week() {
+  save_log(
+    "mon.tsv",
+    """
+      05:58:00\t05:59:20\t-\t-\tunknown
+      05:59:20\t06:00:00\t0:00\t400\tLagoon
+      06:00:00\t06:00:10\t0:00\t90\tads/Store
+      06:00:10\t07:30:00\t-\t-\tunknown
+      07:30:00\t07:30:25\t0:00\t250\tLagoon
+      07:30:25\t08:59:50\t-\t-\tunknown
+      08:59:50\t09:00:00\t0:00\t88\tads/Store
+      09:00:00\t09:00:10\t0:00\t91\tads/Store
+      09:00:10\t09:00:30\t0:00\t200\tReef
+      09:00:30\t09:02:00\t-\t-\tGuest choir
+      """,
+  )
+  save_log(
+    "tue.tsv",
+    """
+      06:30:00\t06:30:10\t0:00\t90\tads/Store
+      06:30:10\t23:00:00\t-\t-\tunknown
+      23:00:00\t23:00:20\t0:00\t200\tReef
+      23:00:20\t25:30:00\t-\t-\tunknown
+      25:30:00\t25:35:00\t-\t-\tGuest choir
+      25:35:00\t30:15:00\t-\t-\tunknown
+      30:15:00\t30:15:10\t0:00\t85\tads/Store
+      30:15:10\t30:30:00\t-\t-\tunknown
+      """,
+  )
+  save_log(
+    "fri.tsv",
+    """
+      21:00:00\t21:00:20\t0:00\t190\tReef
+      21:00:20\t23:59:35\t-\t-\tunknown
+      23:59:35\t23:59:50\t0:00\t150\tLagoon
+      23:59:50\t24:00:00\t0:00\t90\tads/Store
+      """,
+  )
+  save_log(
+    "sat.tsv",
+    """
+      00:00:00\t00:00:25\t0:15\t250\tLagoon
+      00:00:25\t02:00:00\t-\t-\tunknown
+      02:00:00\t02:00:20\t0:00\t200\tReef
+      """,
+  )
+}
+
+fn with_week(scene: fn()) {
+  scenarios.run(main.main, autostart: false, () => {
+    add_recording("Lagoon.raw", 40_000)
+    add_recording("Reef.raw", 20_000)
+    add_recording("ads/Store.raw", 10_000)
+    make_index()
+    save_week()
+    scene()
+  })
+}
+
+test "--hours runs from the first time up to the second, and every title keeps its line"
+    with scenarios {
+  with_week(() => {
+    expect printed("report mon.tsv --index index --hours 06:00-09:00") == """
+      plays\twhole\tairtime\tlength\ttitle
+      1\t0\t00:00:25\t00:00:40\tLagoon
+      2\t2\t00:00:20\t00:00:10\tads/Store
+      0\t-\t00:00:00\t-\tGuest choir
+      0\t0\t00:00:00\t00:00:20\tReef
+      -\t-\t02:59:15\t-\tunknown
+      -\t-\t03:00:00\t-\ttotal
+      """
+    expect printed("report mon.tsv tue.tsv --index index --hours 18:00-24:00") == """
+      plays\twhole\tairtime\tlength\ttitle
+      1\t1\t00:00:20\t00:00:20\tReef
+      0\t-\t00:00:00\t-\tGuest choir
+      0\t0\t00:00:00\t00:00:40\tLagoon
+      0\t0\t00:00:00\t00:00:10\tads/Store
+      -\t-\t05:59:40\t-\tunknown
+      -\t-\t06:00:00\t-\ttotal
+      """
+  })
+}
+
+test "--hours goes by each log's own clock, which goes on past 23" with scenarios {
+  with_week(() => {
+    expect printed("report mon.tsv tue.tsv --index index --hours 06:00-09:00 --each") == """
+      log\tstart\tend\tairtime\twhole\ttitle
+      mon.tsv\t06:00:00\t06:00:10\t00:00:10\tyes\tads/Store
+      mon.tsv\t07:30:00\t07:30:25\t00:00:25\tno\tLagoon
+      mon.tsv\t08:59:50\t09:00:00\t00:00:10\tyes\tads/Store
+      tue.tsv\t06:30:00\t06:30:10\t00:00:10\tyes\tads/Store
+      tue.tsv\t30:15:00\t30:15:10\t00:00:10\tyes\tads/Store
+      """
+  })
+}
+
+test "--hours may run through midnight" with scenarios {
+  with_week(() => {
+    expect printed("report tue.tsv fri.tsv sat.tsv --index index --hours 22:00-02:00") == """
+      plays\twhole\tairtime\tlength\ttitle
+      1\t-\t00:05:00\t-\tGuest choir
+      1\t1\t00:00:40\t00:00:40\tLagoon
+      1\t1\t00:00:20\t00:00:20\tReef
+      1\t1\t00:00:10\t00:00:10\tads/Store
+      -\t-\t07:53:50\t-\tunknown
+      -\t-\t08:00:00\t-\ttotal
+      """
+  })
+}
+
+test "hours that no log reaches aren't an error" with scenarios {
+  with_week(() => {
+    expect printed("report sat.tsv --index index --hours 12:00-13:30") == """
+      plays\twhole\tairtime\tlength\ttitle
+      0\t0\t00:00:00\t00:00:40\tLagoon
+      0\t0\t00:00:00\t00:00:20\tReef
+      0\t0\t00:00:00\t00:00:10\tads/Store
+      -\t-\t00:00:00\t-\tunknown
+      -\t-\t00:00:00\t-\ttotal
+      """
+  })
+}
+
+test "hours in another form, or the same time twice, are a mistake in the command line"
+    with scenarios {
+  with_week(() => {
+    result =
+      run_command("report mon.tsv --index index --hours {each("06:00-06:00", "6-9", "''", "")}")
+    expect result.exit_code == 2 and result.stdout == ""
+  })
+}
+
+test "a bad line is refused even if it's outside the hours" with scenarios {
+  with_week(() => {
+    save_log(
+      "wed.tsv",
+      """
+        06:00:00\t06:00:10\t0:00\t90\tads/Store
+        06:00:10\t12:00:00\t-\t-\tunknown
+        12:00:05\t12:00:25\t0:00\t200\tReef
+        """,
+    )
+    expect run_command("report wed.tsv --index index --hours 06:00-09:00")
+      == refusal("wed.tsv:4: this line doesn't start where the line above ended")
+  })
+}
+
+test "a play that crosses an edge of the hours is counted where it begins, and is still whole"
+    with scenarios {
+  with_week(() => {
+    command = "report fri.tsv sat.tsv --index index --hours"
+    expect printed("{command} 22:00-24:00") == """
+      plays\twhole\tairtime\tlength\ttitle
+      1\t1\t00:00:15\t00:00:40\tLagoon
+      1\t1\t00:00:10\t00:00:10\tads/Store
+      0\t0\t00:00:00\t00:00:20\tReef
+      -\t-\t01:59:35\t-\tunknown
+      -\t-\t02:00:00\t-\ttotal
+      """
+    expect printed("{command} 00:00-02:00") == """
+      plays\twhole\tairtime\tlength\ttitle
+      0\t0\t00:00:25\t00:00:40\tLagoon
+      0\t0\t00:00:00\t00:00:20\tReef
+      0\t0\t00:00:00\t00:00:10\tads/Store
+      -\t-\t01:59:35\t-\tunknown
+      -\t-\t02:00:00\t-\ttotal
+      """
+    expect printed("{command} 00:00-02:00 --each") == """
+      log\tstart\tend\tairtime\twhole\ttitle
+      fri.tsv\t23:59:35\t00:00:25\t00:00:25\tyes\tLagoon
+      """
+  })
+}
+
+test "a play that's paused for all of the hours is left out" with scenarios {
+  with_week(() => {
+    save_log(
+      "sun.tsv",
+      """
+        05:59:40\t06:00:00\t0:00\t200\tLagoon
+        06:00:00\t06:05:00\t-\t-\tNews
+        06:05:00\t06:05:20\t0:20\t200\tLagoon
+        """,
+    )
+    expect printed("report sun.tsv --index index --each --hours 06:00-06:05") == """
+      log\tstart\tend\tairtime\twhole\ttitle
+      sun.tsv\t06:00:00\t06:05:00\t00:05:00\t-\tNews
+      """
+    expect printed("report sun.tsv --index index --each --hours 06:05-06:00") == """
+      log\tstart\tend\tairtime\twhole\ttitle
+      sun.tsv\t05:59:40\t06:05:20\t00:00:40\tyes\tLagoon
+      """
+  })
+}

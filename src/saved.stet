@@ -1,6 +1,7 @@
 // Reads logs that were saved, and lays them end to end.
 import io
 import printf
+import ./hours { Hours }
 import ./logbook
 
 // `start` and `end` are by its own log's clock. Unknown time has no title, and a line that was
@@ -8,6 +9,8 @@ import ./logbook
 pub data Line { start: Size, end: Size, from: Size?, title: Text? } where start < end
 
 pub fn Line.seconds(self) -> Size { @end - @start }
+
+pub fn Line.seconds_in(self, hours: Hours) -> Size { hours.seconds_in(@start, @end) }
 
 pub table Problem | message: Str {
   no_header       | "this isn't a log's header"

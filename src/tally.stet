@@ -1,12 +1,25 @@
 // Joins the lines of saved logs into plays, and adds those up for each title. It isn't told where
 // one log ends and the next begins, so that can't change a figure.
+import ./hours { Hours }
 import ./saved { Line }
 
 const slack_seconds = 2
 const longest_pause_seconds = 600
 
-// `first` and `last` are the positions of its first and last lines.
-pub data Play { title: Text, first: Size, last: Size, airtime: Size }
+// `first` and `last` are the positions of its first and last lines. `airtime` is all of its
+// seconds, and `within` is those that are within the hours. It's counted if it begins there.
+pub data Play {
+  title: Text,
+  first: Size,
+  last: Size,
+  airtime: Size,
+  within: Size,
+  is_counted: Bool,
+}
+
+// A play that runs into the hours is listed though it isn't counted, or a title's plays wouldn't
+// add up to its airtime.
+pub fn Play.is_listed(self) -> Bool { @within > 0 }
 
 // How a title's latest line ended: `at` seconds into the logs, and `stopped` into the recording.
 data Ending { play: Size, at: Int, stopped: Int }
@@ -20,12 +33,12 @@ fn Ending.is_continued(self, now: Int, from: Size) -> Bool {
   from > slack_seconds and (ran_on or was_paused)
 }
 
-// Returns the plays in the order they began.
-pub fn find_plays(lines: [Line]) -> List<Play> {
+// Returns all of the plays, whatever the hours, in the order they began.
+pub fn find_plays(lines: [Line], hours: Hours) -> List<Play> {
   // Each second that has a title is in just one play, which is of that title.
-  claim result.sum(play => play.airtime) + seconds_of(none, lines)
-    == lines.sum(line => line.seconds())
-  claim every title: Text { airtime_of(title, result) == seconds_of(title, lines) }
+  claim result.sum(play => play.within) + seconds_of(none, lines, hours)
+    == lines.sum(line => line.seconds_in(hours))
+  claim every title: Text { airtime_of(title, result) == seconds_of(title, lines, hours) }
 
   var plays = List<Play>(), endings = Map<Text, Ending?>(), now = 0
   for at, line in lines {
@@ -35,7 +48,9 @@ pub fn find_plays(lines: [Line]) -> List<Play> {
       }
     }
 
-    invariant every title: Text { airtime_of(title, plays) == seconds_of(title, lines[..at]) }
+    invariant every title: Text {
+      airtime_of(title, plays) == seconds_of(title, lines[..at], hours)
+    }
 
     if line.title is some(title) {
       edit latest = endings.get_or_insert(title, none)
@@ -44,8 +59,16 @@ pub fn find_plays(lines: [Line]) -> List<Play> {
         number = ending.play
         plays[number].last = at
         plays[number].airtime += line.seconds()
+        plays[number].within += line.seconds_in(hours)
       } else {
-        plays.push(Play { title, first: at, last: at, airtime: line.seconds() })
+        plays.push(Play {
+          title,
+          first: at,
+          last: at,
+          airtime: line.seconds(),
+          within: line.seconds_in(hours),
+          is_counted: hours.has(line.start),
+        })
       }
 
       // Nothing continues a line that was filled in by hand.
@@ -73,16 +96,16 @@ pub data Figures { plays: Size = 0, whole: Size = 0, airtime: Size = 0 }
 pub data Summary { titles: List<MapEntry<Text, Figures>>, unknown: Size, total: Size }
 
 // The titles with the most airtime come first, and then the first by name.
-pub fn summarize(lines: [Line], lengths: Lengths) -> Summary {
-  // Every second is counted exactly once.
-  claim result.total == lines.sum(line => line.end - line.start)
-  claim result.unknown == seconds_of(none, lines)
+pub fn summarize(lines: [Line], lengths: Lengths, hours: Hours) -> Summary {
+  // Every second within the hours is counted exactly once.
+  claim result.total == lines.sum(line => hours.seconds_in(line.start, line.end))
+  claim result.unknown == seconds_of(none, lines, hours)
   claim result.titles.sum(entry => entry.value.airtime) + result.unknown == result.total
 
   // A title's airtime is that of its lines, and that of its plays.
   claim every entry in result.titles {
-    entry.value.airtime == seconds_of(entry.key, lines)
-      and are_figures_of(entry.key, entry.value, find_plays(lines), lengths)
+    entry.value.airtime == seconds_of(entry.key, lines, hours)
+      and are_figures_of(entry.key, entry.value, find_plays(lines, hours), lengths)
   }
 
   // A title in the index is listed even if it was never played.
@@ -90,32 +113,34 @@ pub fn summarize(lines: [Line], lengths: Lengths) -> Summary {
     any entry in result.titles { entry.key == title }
   }
 
-  var titles = add_up(find_plays(lines), lengths).entry_list()
+  var titles = add_up(find_plays(lines, hours), lengths).entry_list()
   titles.sort_by(entry => (-entry.value.airtime, entry.key[..]))
   Summary {
     titles,
-    unknown: lines.sum(line => if line.title is none { line.seconds() } else { 0 }),
-    total: lines.sum(line => line.seconds()),
+    unknown: lines.sum(line => if line.title is none { line.seconds_in(hours) } else { 0 }),
+    total: lines.sum(line => line.seconds_in(hours)),
   }
 }
 
 fn add_up(plays: [Play], lengths: Lengths) -> Map<Text, Figures> {
-  claim result.values().sum(figures => figures.airtime) == plays.sum(play => play.airtime)
+  claim result.values().sum(figures => figures.airtime) == plays.sum(play => play.within)
   claim every title, figures in result { are_figures_of(title, figures, plays, lengths) }
   claim every title, _ in lengths { result.has(title) }
 
   var by_title = Map<Text, Figures>()
   for at, play in plays {
     invariant by_title.values().sum(figures => figures.airtime)
-      == plays[..at].sum(done => done.airtime)
+      == plays[..at].sum(done => done.within)
     invariant every title: Text {
       are_figures_of(title, by_title.get(title) else Figures {}, plays[..at], lengths)
     }
 
     edit figures = by_title.get_or_insert(play.title, Figures {})
-    figures.plays += 1
-    figures.airtime += play.airtime
-    if play.is_whole(lengths) == true { figures.whole += 1 }
+    figures.airtime += play.within
+    if play.is_counted {
+      figures.plays += 1
+      if play.is_whole(lengths) == true { figures.whole += 1 }
+    }
   }
 
   spec played = by_title
@@ -134,14 +159,16 @@ fn add_up(plays: [Play], lengths: Lengths) -> Map<Text, Figures> {
 
 spec fn are_figures_of(title: Text, figures: Figures, plays: [Play], lengths: Lengths) -> Bool {
   figures.airtime == airtime_of(title, plays)
-    and figures.plays == plays.count(play => play.title == title)
-    and figures.whole == plays.count(play => play.title == title and play.is_whole(lengths) == true)
+    and figures.plays == plays.count(play => play.title == title and play.is_counted)
+    and figures.whole == plays.count(
+      play => play.title == title and play.is_counted and play.is_whole(lengths) == true
+    )
 }
 
-spec fn seconds_of(title: Text?, lines: [Line]) -> Int {
-  lines.sum(line => if line.title == title { line.end - line.start } else { 0 })
+spec fn seconds_of(title: Text?, lines: [Line], hours: Hours) -> Int {
+  lines.sum(line => if line.title == title { hours.seconds_in(line.start, line.end) } else { 0 })
 }
 
 spec fn airtime_of(title: Text, plays: [Play]) -> Int {
-  plays.sum(play => if play.title == title { play.airtime } else { 0 })
+  plays.sum(play => if play.title == title { play.within } else { 0 })
 }
