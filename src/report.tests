@@ -484,3 +484,45 @@ test "a play that's paused for all of the hours is left out" with scenarios {
       """
   })
 }
+
+// Returns each title's `plays` or `whole`, in the order of their names.
+fn counts(table: Str, column: Size) -> List<Int> {
+  rows = table.lines().map(row => row.split('\t').list())
+  rows[1..rows.size - 2].sorted_by(cells => cells[4]).map(cells => {
+    if cells[column] == "-" { 0 } else { cells[column].to_int() else panic("not a count") }
+  })
+}
+
+test "some hours and the rest of the day each add up, and count each play once" (seed: Int)
+    with scenarios {
+  lines = random_log(seed, 150)
+  log = header + lines.join("")
+  scenarios.run(main.main, autostart: false, () => {
+    add_recording("Reef.raw", 6000)
+    make_index()
+    cut = seed.floor_mod(lines.size + 1)
+    write_file("first.tsv", header + lines[..cut].join(""))
+    var tables = List<Text>()
+    for (hours, total) in [("00:01-00:02", 60), ("00:02-00:01", 90), ("00:00-24:00", 150)] {
+      options = "--index index --hours {hours}"
+      table = printed("report - {options}", log)
+      rows = airtimes(table, 2)
+      expect rows[rows.size - 1] == (total, "total")
+      expect rows[..rows.size - 1].sum(row => row.0) == total
+
+      plays = airtimes(printed("report - {options} --each", log), 3)
+      for (airtime, title) in rows[..rows.size - 2] {
+        expect plays.filter(play => play.1 == title).sum(play => play.0) == airtime
+      }
+
+      expect printed("report first.tsv - {options}", header + lines[cut..].join("")) == table
+      tables.push(table)
+    }
+
+    expect tables[2] == printed("report - --index index", log)
+    for column in [0, 1] {
+      (some_hours, rest) = (counts(tables[0], column), counts(tables[1], column))
+      for i, count in counts(tables[2], column) { expect some_hours[i] + rest[i] == count }
+    }
+  })
+}

@@ -51,4 +51,17 @@ assert report() == [
 each = report("--each")
 assert len(each) == len(songs) + rounds
 assert each[2 * 540 - 1] == f"0.tsv\t23:59:10\t00:01:40\t00:02:20\t-\t{songs[540]}"
+
+# These hours have 90 rounds a day. They begin and end in the middle of a song.
+night = ["--hours", "22:00-02:00"]
+rows = [row.split("\t") for row in report(*night)]
+assert rows[0] == [f"{365 * 90}", f"{365 * 90}", clock(3650 * 90), "00:00:10", "notice"]
+assert [row[2] for row in rows[-2:]] == [clock(3650 * 90), "1460:00:00"]
+assert sum(int(row[0]) for row in rows[1:-2]) == 365 * 90 + 1
+assert len(rows) == len(plays) + 3
+
+each = report(*night, "--each")
+assert len(each) == 365 * (2 * 90 + 1) + 1
+assert each[2 * 45 - 1] == f"0.tsv\t01:59:10\t02:01:40\t00:00:40\t-\t{songs[45]}"
+assert each[2 * 45 + 1] == f"0.tsv\t21:59:10\t22:01:40\t00:01:40\t-\t{songs[495]}"
 PYTHON
