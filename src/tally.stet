@@ -1,6 +1,8 @@
 // Joins the lines of saved logs into plays, and adds those up for each title. It isn't told where
 // one log ends and the next begins, so that can't change a figure.
-import ./hours { Hours }
+part proofs/tally
+
+import ./hours { Hours, whole_day }
 import ./saved { Line }
 
 const slack_seconds = 2
@@ -39,6 +41,26 @@ pub fn find_plays(lines: [Line], hours: Hours) -> List<Play> {
   claim result.sum(play => play.within) + seconds_of(none, lines, hours)
     == lines.sum(line => line.seconds_in(hours))
   claim every title: Text { airtime_of(title, result) == seconds_of(title, lines, hours) }
+  claim every line in lines {
+    if line.title is some(title) {
+      any play in result { play.title == title }
+    }
+  }
+
+  // Which lines make a play goes by the lines alone.
+  claim are_joined(result, lines)
+
+  // A play is counted if it begins within the hours, and is then listed.
+  claim every play in result {
+    play.first < lines.size
+      and play.is_counted == hours.has(lines[play.first].start)
+      and (not play.is_counted or play.is_listed())
+  }
+
+  // Without `--hours`, every play is counted, with all of its airtime.
+  claim if hours == whole_day {
+    every play in result { play.is_counted and play.within == play.airtime }
+  }
 
   var plays = List<Play>(), endings = Map<Text, Ending?>(), now = 0
   for at, line in lines {
@@ -51,6 +73,13 @@ pub fn find_plays(lines: [Line], hours: Hours) -> List<Play> {
     invariant every title: Text {
       airtime_of(title, plays) == seconds_of(title, lines[..at], hours)
     }
+
+    invariant plays.sum(play => play.within) + seconds_of(none, lines[..at], hours)
+      == lines[..at].sum(done => done.seconds_in(hours))
+    invariant now == seconds_before(lines, at)
+    invariant every play in plays { play.last < at }
+    invariant are_joined(plays, lines[..at])
+    invariant every title: Text { is_latest(endings.get(title) else none, title, plays, lines) }
 
     if line.title is some(title) {
       edit latest = endings.get_or_insert(title, none)
@@ -91,6 +120,15 @@ pub fn Play.is_whole(self, lengths: Lengths) -> Bool? {
   lengths.get(@title).map(length => 10 * @airtime >= 9 * length or @airtime >= length - 2)
 }
 
+pub proof fn hours_change_no_play(lines: [Line], lengths: Lengths, hours: Hours) {
+  claim if find_plays(lines, hours) returns plays and find_plays(lines, whole_day) returns all_day {
+    plays.size == all_day.size and every i in 0..plays.size {
+      outline(plays[i]) == outline(all_day[i])
+        and plays[i].is_whole(lengths) == all_day[i].is_whole(lengths)
+    }
+  }
+}
+
 pub data Figures { plays: Size = 0, whole: Size = 0, airtime: Size = 0 }
 
 pub data Summary { titles: List<MapEntry<Text, Figures>>, unknown: Size, total: Size }
@@ -113,6 +151,13 @@ pub fn summarize(lines: [Line], lengths: Lengths, hours: Hours) -> Summary {
     any entry in result.titles { entry.key == title }
   }
 
+  // So is a title in the logs, even if it was only played at other hours.
+  claim every line in lines {
+    if line.title is some(title) {
+      any entry in result.titles { entry.key == title }
+    }
+  }
+
   var titles = add_up(find_plays(lines, hours), lengths).entry_list()
   titles.sort_by(entry => (-entry.value.airtime, entry.key[..]))
   Summary {
@@ -126,6 +171,7 @@ fn add_up(plays: [Play], lengths: Lengths) -> Map<Text, Figures> {
   claim result.values().sum(figures => figures.airtime) == plays.sum(play => play.within)
   claim every title, figures in result { are_figures_of(title, figures, plays, lengths) }
   claim every title, _ in lengths { result.has(title) }
+  claim every play in plays { result.has(play.title) }
 
   var by_title = Map<Text, Figures>()
   for at, play in plays {
@@ -134,6 +180,8 @@ fn add_up(plays: [Play], lengths: Lengths) -> Map<Text, Figures> {
     invariant every title: Text {
       are_figures_of(title, by_title.get(title) else Figures {}, plays[..at], lengths)
     }
+
+    invariant every done in plays[..at] { by_title.has(done.title) }
 
     edit figures = by_title.get_or_insert(play.title, Figures {})
     figures.airtime += play.within
@@ -150,6 +198,8 @@ fn add_up(plays: [Play], lengths: Lengths) -> Map<Text, Figures> {
     invariant every other: Text {
       (by_title.get(other) else Figures {}) == (played.get(other) else Figures {})
     }
+
+    invariant every play in plays { by_title.has(play.title) }
 
     if not by_title.has(title) { by_title[title] = Figures {} }
   }
