@@ -62,9 +62,23 @@ A play's airtime is the sum of its lines' seconds. It's whole if that's at least
 
 To fill in a line by hand, give it a title, and `-` for `from` and `matches`. It's then a play of its own, unless the title is `unknown`. A log is refused if it lacks the header, or has a line that isn't in the log's form, doesn't end after it starts, or doesn't start where the line above ended. There's then no report, and the message names the first such place, as `tue.tsv:3`. Lines may end in CR LF. Giving the same name twice is a mistake in the command line.
 
-A year of the made-up days takes 0.3 s and 80 MB. The logs are held in memory, so a year with a line every four seconds takes 3 or 4 s and up to 1.4 GB.
+A year of the made-up days takes 0.3 s and 80 MB. The logs are held in memory, so a year with a line every four seconds takes 3 or 4 s and up to 1.5 GB.
 
 **A log can't show all that happened.** Copies of a song are counted under whichever title was logged. Time that's lost under talk counts against being whole, so a song that ran to its end under a long announcement may not be. A wrong `from`, as where a song repeats itself, splits a play in two.
+
+## Some hours of the day
+
+`--hours` reports on just some hours of every day, with or without `--each`.
+
+    ./airplay report mon.tsv tue.tsv --index library.index --hours 06:00-09:00
+
+The hours run from the first time up to, but not including, the second. If the second is the earlier, they run through midnight, as in `22:00-02:00`. Each time is from `00:00` to `23:59`, and the second may also be `24:00`. Any other form, or the same time twice, is a mistake in the command line.
+
+**It's only of use if each log was made with the right `--start`,** since the hours go by each log's own clock. A log's 30:15:00 is 06:15 here, but times are still printed as the log has them.
+
+A play is counted if it begins within the hours. Each airtime, `unknown` and `total` has only the seconds that are within them, so they still add up. Every title keeps its line, and a bad line is refused even if it's outside the hours.
+
+The hours never change which lines make a play, or whether it's whole. So a song of 40 seconds that's played from 08:59:50 is a whole play with 10 seconds of airtime in `06:00-09:00`. In `09:00-12:00` it isn't counted again, but its title gets the other 30 seconds, and `--each` lists it with those. That's the only kind of play that's listed and not counted, and its `start` is outside the hours.
 
 ## Recordings of over a minute
 
@@ -117,9 +131,11 @@ These hold for every run that finishes. That no run crashes is only tested.
 
 **The report**
 - Every second of the lines that were read is counted exactly once. The total is their length, the unknown time is that of the lines with no title, and the titles' airtimes make up the rest.
-- A title's airtime is the sum of its lines' seconds, and also of its plays' airtimes. Its count of plays is that of the plays which `--each` lists.
+- A title's airtime is the sum of its lines' seconds, and also of its plays' airtimes. Each play is counted once, under its title. Every title in the lines or the index has its figures.
+- With `--hours`, those figures have just the seconds within the hours, and just the plays that begin there are counted. Some hours and the rest of the day share no second, and miss none.
+- Lines are joined into plays by the rule above. The hours never change a play's lines, or whether it's whole.
 - `report` changes no file.
-- Reading the lines, choosing which ones make a play, judging it whole, and printing the figures are only tested.
+- Reading the lines and `--hours`, the rule for judging a play whole, and printing the figures and `--each`'s list are only tested.
 
 **The index**
 - A lookup finds a pair just when the library has it there, and it isn't too common by the rule in NOTES.md. Since every match is a pair that a lookup finds, pairs that are too common never vote. That each recording's peaks come in order, and lie inside it, is checked on every run.
@@ -144,7 +160,7 @@ These hold for every run that finishes. That no run crashes is only tested.
 - What a song repeats doesn't change the log of a play in two parts, and a short silence at a recording's ends doesn't change the choice among its copies.
 - The work grows in step with the broadcast's length, however many plays it has.
 - An index with a changed byte, or that's cut short, is refused. A failed save leaves the old index.
-- Cutting a log in two, between any lines, changes no figure. The code that counts is given the lines alone, and isn't told where a log ends.
+- Cutting a log in two, between any lines, changes no figure, with or without `--hours`. The code that counts is given the lines alone, and isn't told where a log ends.
 - The report's plays, whole plays and order agree with a plain model. What `log` prints is read back as it was, and test/year.sh checks the report of a year's logs.
 - What was played is logged, and nothing else is. test/hour.stet checks that for an hour with hiss, crossfades, announcements over songs and songs that are held twice, slow/day.stet for a day with the larger library above, and slow/cd_day.stet for the day at 44,100 Hz. With hiss louder than the quieter songs, many plays were partly or wholly unknown, but no title was wrong. test/day.sh runs a day of CD-quality stereo.
 
@@ -152,4 +168,4 @@ These hold for every run that finishes. That no run crashes is only tested.
 
 ## The code
 
-Sound passes through src/ in this order: `samples`, `spectrum` and `peaks`, which work on `tiles` of 16 frames, and which `listen` runs on every core; `pairs`; `packing`, which makes the `table` that `index` saves; and then `sieve`, `votes`, `plays`, which finds neighbors on a `timeline`, and `logbook`. For a report, `saved` reads the logs, `tally` counts them and `report` writes the tables. src/plain.tests has the plain version of the steps up to `pairs`, and is the easier one to read first. The claims are beside the code, and their lemmas are in src/proofs/. `stet doc FILE --code` prints a module without either. NOTES.md has the open questions and the smaller rules.
+Sound passes through src/ in this order: `samples`, `spectrum` and `peaks`, which work on `tiles` of 16 frames, and which `listen` runs on every core; `pairs`; `packing`, which makes the `table` that `index` saves; and then `sieve`, `votes`, `plays`, which finds neighbors on a `timeline`, and `logbook`. For a report, `saved` reads the logs, `tally` counts what's within the `hours` and `report` writes the tables. src/plain.tests has the plain version of the steps up to `pairs`, and is the easier one to read first. The claims are beside the code, and their lemmas are in src/proofs/. `stet doc FILE --code` prints a module without either. NOTES.md has the open questions and the smaller rules.
