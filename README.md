@@ -125,28 +125,28 @@ These hold for every run that finishes. That no run crashes is only tested.
 - Its stretches never overlap, and they cover every second of the input, by its size in bytes, `--rate` and `--channels`. A last 8 ms or less may be rounded away.
 - A stretch has a title only if it holds at least `--min-matches` matches with that recording, all within 16 ms of one offset. Each match is real: two of the broadcast's peaks make a pair that the index has in that recording, at that offset. No peak counts twice in a stretch or a play.
 - A recording of over a minute is logged only from a play with twice `--min-matches` real matches. The play's parts are all of that recording, and each begins after the last one ends and picks up its offset. Which matches are joined into one part is only tested.
-- A recording of a minute or less keeps every second that it would get if no play fell short. A stretch that would be lost is put back, and that always comes to an end. Finding the plays to compare with is only tested.
-- From the first match to the last of a play that's three quarters heard without a break, no second is logged as a longer recording of over a minute. Finding that play, measuring the three quarters, and that its own line is then logged, are only tested.
+- Leaving out a long recording's play, for too few matches, never costs a recording of a minute or less a second. Working out what the log would have been with that play is only tested.
+- A play that's three quarters heard without a break gives no second, from its first match to its last, to a longer recording of over a minute. That's proved only for what's left of the play after the choice among recordings that share a sound. So an advert that uses a library song can still lose its seconds to that song. Measuring the three quarters, and that the play gets a line of its own, are only tested.
 - `log` prints the header, a line for each stretch, and nothing else. A line has its stretch's times from `--start`, its matches and the index's title, and no title has a tab or a line break in it. A spreadsheet may still misread one that begins with `"` or `=`. That each title in the index is the right file's is only tested.
 
 **The report**
 - Every second of the lines that were read is counted exactly once. The total is their length, the unknown time is that of the lines with no title, and the titles' airtimes make up the rest.
-- A title's airtime is the sum of its lines' seconds, and also of its plays' airtimes. Each play is counted once, under its title. Every title in the lines or the index has its figures.
+- A title's airtime is the sum of its lines' seconds, and also of its plays' airtimes. Each play is counted once, under its title. No title in the lines or the index is left out.
 - With `--hours`, those figures have just the seconds within the hours, and just the plays that begin there are counted. Some hours and the rest of the day share no second, and miss none.
-- Lines are joined into plays by the rule above. The hours never change a play's lines, or whether it's whole.
+- Lines are joined into plays by the rule in "Plays and airtime". The hours never change a play's lines, or whether it's whole.
 - `report` changes no file.
-- Reading the lines and `--hours`, the rule for judging a play whole, and printing the figures and `--each`'s list are only tested.
+- The work around the counting is only tested: reading the logs, `--hours` and the index's titles and lengths, handing them to the counting, judging a play whole, and printing the figures and `--each`'s list.
 
 **The index**
-- A lookup finds a pair just when the library has it there, and it isn't too common by the rule in NOTES.md. Since every match is a pair that a lookup finds, pairs that are too common never vote. That each recording's peaks come in order, and lie inside it, is checked on every run.
+- A lookup finds a pair just when the library has it there, and it isn't too common by the rule in NOTES.md. So a pair that's too common never gives a match. That each recording's peaks come in order, and lie inside it, is checked on every run.
 - The table that's loaded is the one that was saved, if the file still has the same bytes. An index only loads if its CRC-32 is right for every byte before it. Damage that leaves the CRC-32 right isn't ruled out.
 - `log` changes no file. `index` saves only to a path that it has just found to be missing, empty or a file that begins as an index does, which plain text never does. Another program could still write there while it saves.
 
 **The tuned code**
 - The search for peaks finds just the cells of a spectrogram that meet the definition of a peak, so long as no power is NaN. A peak's time within its frame is only tested.
-- Hashing gives each peak the hashes of its earliest partners, and the sieve keeps every hit that's one of five within two frames of its offset. Both need the peaks to be in order, which for a broadcast is only tested. Whatever the order, neither makes up a match.
+- Hashing gives each peak the hashes of its earliest partners, and the sieve, which drops chance matches, keeps any that has four more within two frames of its offset. Both need the peaks to be in order, which for a broadcast is only tested. Whatever the order, neither makes up a match.
 
-**None of this proves that a title is found.** It shows that what's logged is backed by the sound's peaks. That what was played is logged is only tested.
+**None of this proves that a title is found.** It shows that what's logged is backed by the sound's peaks. Finding what was played, and choosing the right title and `from` where the same sound is in the library twice, are only tested. REVIEWS.md has cases where they go wrong.
 
 ## What's only tested
 
