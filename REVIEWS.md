@@ -46,3 +46,49 @@ Each of these follows a rule or a limit that's written down, but could put a wro
 - **A log is counted twice if its name is spelled two ways,** as `mon.tsv ./mon.tsv`.
 - **Names that aren't UTF-8 can share a title.** In Latin-1, `Café.raw` and `Cafè.raw` get one line in the report.
 - **`--hours` lists and gives airtime to a play that began before the hours,** where the ticket leaves it out. That's the open question in NOTES.md. Also, if `--hours` is given twice, only the last counts.
+
+## 2027-01-07, at d4e2770
+
+The code is the same as in the review above, so I looked where that didn't. I ran some 4,500 more broadcasts: recorded shows, albums, medleys and trailers that contain other recordings; cut-down adverts, and ones that share their ends; instrumentals; hum, tones and echo; dropouts; and plays that cross from one log to the next. I also tried 11 rates from 8,001 to 192,000 Hz with up to 8 channels, by file and by pipe, a library of 30,000 files, whole days at a low `--min-matches`, a full disk, and closed or part-read standard input. I found no panic and no lost file. All three bugs are in `log`, and the inputs are written as above.
+
+### Bugs
+
+**5. An advert's plays go to a recorded show that was never played, if the show has that advert in it more than once.**
+- Input: the library has `ad` = `speech(1, 30)[0..10]` and `show` = `speech(2, 200) + ad + speech(3, 200) + ad`. The broadcast is `ad + song(1, 200)[0..199.9] + ad`.
+- Right: `ad`, unknown and `ad`, by rule 4. Both plays are whole and clean, and nothing else of the show is heard. With `[0..199.5]`, the log is right.
+- Got: `00:00:00 00:00:10 3:20 105 show` and `00:03:29 00:03:40 6:49 94 show`. The report has a play of the show, and none of the advert.
+- That spacing needn't be arranged, since an ordinary day has it by chance. Let `show` be `speech(i + 1, 200)[0..200 - 1.37 * i] + ad` for each i from 1 to n. Let the day be `song(1 + i % 100, 200)[0..120 + (0.731 * i * i) % 80] + ad` for each i from 0 to 499, which is 23 hours. The report should have 500 plays of `ad` and none of `show`. Neither `index` nor `log` gives a warning. Random spacings gave much the same.
+
+| n | The show's length | Plays of `ad` | Plays of `show` | Time to log, on four cores |
+|-|-|-|-|-|
+| 1 | 3 min | 500 | 0 | 1 s |
+| 2 | 7 min | 492 | 4 | 1 s |
+| 12 | 40 min | 115 | 367 | 2 s |
+| 24 | 77 min | 1 | 490 | 12 s |
+| 36 | 111 min | 0 | 494 | 37 s |
+| 60 | 168 min | 0 | 497 | 139 s |
+
+**6. A day takes minutes to log if a long show in the library has the station's jingle in it many times.**
+- Input: the table's last line, where the library has just two recordings.
+- Right: a second or so, as in its first line. README.md gives 0.9 s for a day with 2,000 songs.
+- Got: 139 s. It used only 32 MB, unlike bug 2, and the show isn't a loop.
+
+**7. A song that's held twice vanishes if it's briefly interrupted.**
+- Input: the library has `A` and `B`, which are both `song(1, 200)[0..50]`. The broadcast is `A[0..25] + A[25.1..50]`, as when the recorder drops a tenth of a second.
+- Right: one whole play of `A` or `B`, by rule 8, since 49.9 of its 50 seconds are played. Without `B` in the library, that's what the report has.
+- Got: `00:00:00 00:00:50 - - unknown`, for all 60 seeds. Pausing it at 25 for ten seconds of talk loses it too, though README.md calls a paused song one play.
+- If `A` is all of `song(1, 200)`, and `B` is a copy or its first 100 seconds, the same dropout loses the first 25 seconds, so the play isn't whole. A 30-second advert that's held twice, with 60 ms dropped at 15, was lost in 47 of 60 tries.
+- Like bug 4, this turns on whether each side of a pause is a play of its own. If the owner wants that, rule 8 should say so.
+
+### For the owner to decide
+
+Each of these follows a rule or a limit that's written down, but could give a wrong figure.
+
+- **Songs that are played as an album or a show has them are logged as that recording.** The library had three songs, and one file with those and a fourth. The first two were played whole with no gap, and the report had one play of the album and none of either song, in all 60 tries. That's step 1.
+- **A notice that isn't in the library is billed as one that is, if they share a chime at both ends.** Two notices had the same 3 seconds at each end, around 8 of speech. A third with other words was logged as one of them for all 14 seconds, in all 60 tries. The 8 seconds with no match count as heard, at step 2. Likewise, a new episode's opening and closing theme is logged as an old episode, even if the theme is in the library.
+- **A recording that's built on an exact loop can count twice when it's played once, whole and clean.** `song(1, 200)[0..7.5]` 20 times, after a second of silence, is logged from 0:15 and then from 1:59, which is two plays and neither whole. A looped 30-second advert counted twice in 8 of 60 tries, and a looped song with an intro and an ending of its own was split in 10 of 60. README.md warns of a wrong `from`.
+- **A play that crosses from one day's sound to the next is judged in halves.** A 30-second advert that's held twice, and is cut at 15, is in neither log. A song that's cut at 90 becomes a whole play of its 100-second edit, and a part of the song.
+- **A song that's held twice can count once under each title,** if an announcement drowns it out and the copies begin with different amounts of silence. It did in 3 of 60 tries.
+- **A saved log that's cut short may be accepted.** One that lost its last two bytes gave `ad`'s play to a title called `a`, since the last line needs no ending.
+- **A linked folder's songs are left out of the index,** and the only warning is "skipped 1 file without .raw".
+- **Stereo with one channel wired backward is all unknown,** with no warning, if both carry the same sound. The channels are averaged.
