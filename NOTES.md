@@ -1,7 +1,7 @@
 # Notes
 
 ## Open questions
-- **What should `--hours` do with a play that's already under way when the hours begin?** The ticket leaves it out, but has its seconds in `total` and not in `unknown`, so the report wouldn't add up, against rule 14. We keep rule 14. The play isn't counted in `plays` or `whole`, but its seconds within the hours are its title's airtime, and `--each` lists it with those seconds. For the same reason, a play that runs on past the hours only has its seconds within them. The other way to keep rule 14 is to give all of a play to the hours that it begins in, but then `total` isn't how much of the logs is within them.
+None.
 
 ## Rules that must always hold
 1. A title is logged only when enough matches in its stretch agree on one time offset. Anything else is marked unknown.
@@ -63,4 +63,5 @@
 - Unknown time isn't a line of a recording that's called `unknown`, so that recording's play can go on after it.
 - `report` refuses a time, or a total, of over 2^56 seconds, which is two billion years.
 - `--hours 22:00-00:00` is the same as `22:00-24:00`, but `00:00-00:00` is the same time twice.
+- A play that's already under way when the hours begin isn't counted in `plays` or `whole`, but its seconds within them are its title's airtime, which keeps rule 14.
 - A play that leaves the hours and comes back into them, as on the next day, is still counted and listed once.
