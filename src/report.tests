@@ -158,6 +158,16 @@ test "no log, or the same name twice, is a mistake in the command line" with sce
   })
 }
 
+test "one log under two spellings is a mistake in the command line" with scenarios {
+  with_library(() => {
+    save_log("mon.tsv", "00:00:00\t00:00:10\t0:00\t55\tads/Store")
+    expect run_command("report mon.tsv ./mon.tsv --index index") == CommandResult {
+      exit_code: 2,
+      stderr: "airplay: ./mon.tsv is the same log as mon.tsv, so it would count twice\n",
+    }
+  })
+}
+
 test "--each lists the plays, which may cross from one log to the next" with scenarios {
   with_library(() => {
     save_log(
