@@ -20,6 +20,7 @@ None.
 14. A report counts every second of the logs exactly once: the titles' airtimes and the unknown time add up to the total, and a title's plays add up to its airtime. With `--hours`, that's every second within them.
 15. Cutting a log into two logs, between any lines, never changes a title's figures.
 16. `--hours` never changes which lines make a play, or whether that play is whole.
+17. A report never counts one file twice.
 
 ## Other rules
 - A pair is too common if it's in more than 3 recordings plus one in 20 of the library, or occurs more than 1,024 times. `index` warns of a recording that has fewer than 50 pairs left.
@@ -56,7 +57,7 @@ None.
 - `--out` only replaces an index or an empty file. An index is known by its first eight bytes, so one that's damaged there has to be removed by hand. The path is checked before the library is read, and again just before the index is saved.
 - An index holds up to 2^32 frames, which is two years of sound, and as many pairs.
 - Control characters in a title are printed as U+FFFD. Titles are otherwise printed as they are, and aren't escaped for a spreadsheet.
-- `report` compares logs' names as they're spelled, so `mon.tsv` and `./mon.tsv` are both counted. Standard input is called `-`, in messages too. Control characters in a name are printed as U+FFFD.
+- Standard input is called `-`, in messages too. It's the same log as the file that it's redirected from, but a pipe can't be traced to a file, so `cat mon.tsv |` counts as a copy. Control characters in a name are printed as U+FFFD.
 - If two recordings print as one title, as `Reef.raw` and `Reef.RAW` do, the report has one line for them, with the longer length.
 - A line that's typed by hand has to be one that `log` could print, apart from extra leading zeros and a count of 0 matches. So `6:00:00`, a blank line, and a title that has a control character or isn't UTF-8 are refused. So is an empty title, unless the index has one, from a file called `.raw`.
 - A saved log may begin with a byte-order mark, as some spreadsheets write.

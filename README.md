@@ -60,7 +60,7 @@ A line stops at its `from` plus its seconds. The title's next line continues tha
 
 A play's airtime is the sum of its lines' seconds. It's whole if that's at least nine tenths of the recording's length, or at least the length less two seconds. The length is the index's, to the nearest second.
 
-To fill in a line by hand, give it a title, and `-` for `from` and `matches`. It's then a play of its own, unless the title is `unknown`. A log is refused if it lacks the header, or has a line that isn't in the log's form, doesn't end after it starts, or doesn't start where the line above ended. There's then no report, and the message names the first such place, as `tue.tsv:3`. Lines may end in CR LF. Giving the same name twice is a mistake in the command line.
+To fill in a line by hand, give it a title, and `-` for `from` and `matches`. It's then a play of its own, unless the title is `unknown`. A log is refused if it lacks the header, or has a line that isn't in the log's form, doesn't end after it starts, or doesn't start where the line above ended. There's then no report, and the message names the first such place, as `tue.tsv:3`. Lines may end in CR LF. Giving one file twice, by any spelling or link, is a mistake in the command line. Two files with the same contents both count.
 
 A year of the made-up days takes 0.3 s and 80 MB. The logs are held in memory, so a year with a line every four seconds takes 3 or 4 s and up to 1.5 GB.
 
@@ -161,6 +161,7 @@ These hold for every run that finishes. That no run crashes is only tested.
 - The work grows in step with the broadcast's length, however many plays it has.
 - An index with a changed byte, or that's cut short, is refused. A failed save leaves the old index.
 - Cutting a log in two, between any lines, changes no figure, with or without `--hours`. The code that counts is given the lines alone, and isn't told where a log ends.
+- One file is refused under any two names, and two files never are.
 - The report's plays, whole plays and order agree with a plain model. What `log` prints is read back as it was, and test/year.sh checks the report of a year's logs.
 - What was played is logged, and nothing else is. test/hour.stet checks that for an hour with hiss, crossfades, announcements over songs and songs that are held twice, slow/day.stet for a day with the larger library above, and slow/cd_day.stet for the day at 44,100 Hz. With hiss louder than the quieter songs, many plays were partly or wholly unknown, but no title was wrong. test/day.sh runs a day of CD-quality stereo.
 

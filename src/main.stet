@@ -30,9 +30,7 @@ type Command =
   // count each title's plays and airtime in saved logs, with - for standard input
   | report(logs: LogFiles, ReportOptions)
 
-type LogFiles = List<cli.FileOrDash>
-  where it.size > 0 and Set.of(it.map(log => copy log.text())).size == it.size,
-    "needs at least one log, and no name twice"
+type LogFiles = List<cli.FileOrDash> where it.size > 0, "needs at least one log"
 
 data IndexOptions {
   out: cli.File,           // where to save the index
@@ -65,16 +63,21 @@ ReportOptions is cli.Cli { index as "--index INDEX", hours as "--hours HH:MM-HH:
 
 type Refusal { message: Text }
 
+// Two of the command line's names are for one log.
+type Repeat { first: Text, second: Text }
+
 fn main() -> u8 {
   command = cli.read<Command>("airplay") catch e { return cli.report(e) }
   run(command) catch e {
-    message = match e {
-      Refusal(refusal) => refusal.message
-      io.Error(problem) => "{problem}"
-      packing.TooLarge(_) => "the library is too large for one index"
+    (code, message): (u8, Text) = match e {
+      Refusal(refusal) => (1, refusal.message)
+      io.Error(problem) => (1, "{problem}")
+      packing.TooLarge(_) => (1, "the library is too large for one index")
+      Repeat(names) =>
+        (2, "{names.second} is the same log as {names.first}, so it would count twice")
     }
 
-    return io.report(1, "airplay: {system.unquoted_line(message)}")
+    return io.report(code, "airplay: {system.unquoted_line(message)}")
   }
 
   0
@@ -169,6 +172,7 @@ fn print_log(broadcast: cli.FileOrDash, options: LogOptions) {
 fn print_report(files: [cli.FileOrDash], options: ReportOptions) {
   claim never uses files except [files.read]
 
+  refuse_repeats(files)
   lengths = report.lengths_in(load_index(options.index))
   var logs = Logs(has_untitled: lengths.has(""))
   for file in files {
@@ -184,6 +188,30 @@ fn print_report(files: [cli.FileOrDash], options: ReportOptions) {
   }
 
   io.with_stdout(add => add(text))
+}
+
+// A pipe on standard input, or a file that's missing, has only its name to be known by.
+type Identity = file(device: Int, inode: Int) | name(Text)
+
+fn refuse_repeats(files: [cli.FileOrDash]) {
+  var names = Map<Identity, Text>()
+  for file in files {
+    identity = identity_of(file)
+    if names.get(identity) is some(first) { fail Repeat { first, second: file.text() } }
+    names[identity] = file.text()
+  }
+}
+
+fn identity_of(file: cli.FileOrDash) -> Identity {
+  stat = if file.path() is some(path) {
+    io.stat(path)
+  } else if Stdin.stat_file() is :ok(redirected) {
+    redirected
+  } else {
+    none
+  }
+
+  if stat is some(found) { :file(found.device, found.inode) } else { :name(file.text()) }
 }
 
 fn load_index(file: cli.File) -> index.Index {
