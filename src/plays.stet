@@ -1,4 +1,6 @@
 // Joins the windows' runs into plays, and decides between runs that explain the same sound.
+part copies
+
 import ./listen { Block }
 import ./pairs
 import ./peaks { Peak }
@@ -11,7 +13,6 @@ const max_quiet_frames = 625  // A play ends after ten seconds with no vote.
 const max_drift = 2           // In frames from one window to the next, as two clocks never agree.
 const burst_spacing = 20      // In frames, which is about three votes a second.
 const ragged_frames = 62      // Runs over the same sound can begin or end a second apart.
-const song_frames = 1875      // A shared sound of 30 seconds is too long to be just a chime.
 const jingle_frames = 3750    // A recording of over 60 seconds needs twice the votes.
 
 // The runs in each window of a block but the last, whose pairs can end in the next block. That one
@@ -382,12 +383,6 @@ spec fn picks_up(run: Run, earlier: Run) -> Bool {
   }
 }
 
-fn Airing.competes_with(self, other: Airing) -> Bool {
-  @first_frame <= other.last_frame
-    and other.first_frame <= @last_frame
-    and @recording != other.recording
-}
-
 fn Airing.resume(edit self, take run: Run) {
   proved require run.recording == @recording and picks_up(run, @runs[@runs.size - 1])
   claim @runs == old @runs + [old run]
@@ -414,15 +409,6 @@ fn Airing.spans_hiding(self, run: Run) -> List<(Size, Size)> {
 // The hundredth allows for the clocks.
 fn Airing.settles_at(self, table: Table) -> Int {
   @last_frame + table.frames_of(@recording) * 101 / 100
-}
-
-// Adds up a measure of each run against each of the other's runs that overlaps it.
-fn Airing.sum_against(self, other: Airing, measure: fn(Run, Run) -> Int) -> Int {
-  @runs.sum(ours => other.runs.sum(theirs => if overlap(ours, theirs) {
-    measure(ours, theirs)
-  } else {
-    0
-  }))
 }
 
 // Adds the run to the strongest airing that it resumes, or else makes it an airing of its own.
@@ -470,26 +456,6 @@ fn resumes(run: Run, earlier: Run) -> Bool {
   (after - before).abs() <= max_drift + (end - start) / 1000
 }
 
-// Of the airings that explain the same sound, keeps those that qualify at the earliest step of the
-// rule on copies in README.md.
-fn contenders(take airings: List<Airing>, table: Table, min_votes: Quorum) -> List<Airing> {
-  claim every airing in result { (old airings).has(airing) }
-
-  retain_among(edit airings, (airing, near) => {
-    not near.any(other => outlasts(other, airing, table, min_votes))
-  })
-
-  retain_among(edit airings, (airing, near) => {
-    if is_mostly_heard(airing, table) { return true }
-    rivals = near.filter(other => is_rival(other, airing, min_votes))
-    if rivals.any(rival => is_mostly_heard(rival, table)) { return false }
-    rivals.is_empty()
-      or rivals.any(rival => airing.sum_against(rival, shared_frames) >= song_frames)
-  })
-
-  airings
-}
-
 // Whether it has too few votes for so long a recording, which other music may be like by chance.
 fn falls_short(airing: Airing, table: Table, min_votes: Quorum) -> Bool {
   // So a jingle never falls short, and exactly twice is enough.
@@ -514,21 +480,6 @@ fn runs_of(take airings: List<Airing>) -> List<Run> {
   var runs = List<Run>()
   for airing in take airings { runs.append(airing.runs) }
   runs
-}
-
-// Judges each airing against those near it before it drops any. Their votes are too many to copy.
-fn retain_among(edit airings: List<Airing>, qualifies: fn(Airing, [read Airing]) -> Bool) {
-  var times = Timeline()
-  for airing in airings { times.add(airing.first_frame, airing.last_frame) }
-  verdicts = airings.map(airing => {
-    var near = List<read Airing>()
-    for at in times.near(airing.first_frame, airing.last_frame) { near.push(airings[at]) }
-    qualifies(airing, near)
-  })
-
-  for at, airing in take airings.take() {
-    if verdicts[at] { airings.push(airing) }
-  }
 }
 
 // What's left of a run, and whether that was sustained before any of it was cut off.
@@ -590,69 +541,6 @@ fn is_echo(run: Run, other: Run) -> Bool {
   if run.recording == other.recording { return true }
   shared = shared_peaks(run, other)
   shared > 0 and 4 * shared >= run.votes_between(other.first_frame(), other.last_frame() + 1).size
-}
-
-// Whether another recording explains this airing and more, as when a song plays on past its edit.
-// An edit loses even with votes of its own, which it can have if the song is a poorer copy.
-fn outlasts(other: Airing, airing: Airing, table: Table, min_votes: Quorum) -> Bool {
-  other.competes_with(airing)
-    and 4 * airing.sum_against(other, shared_peaks) >= airing.vote_count()
-    and goes_beyond(other, airing, min_votes)
-    and (is_part_of(airing, other, table, min_votes) or not goes_beyond(airing, other, min_votes))
-}
-
-// Whether its whole recording lines up with a part of the other's, and the other is heard while it
-// isn't. Without that, a song's stray votes could beat an edit that has a cut in the middle.
-fn is_part_of(airing: Airing, other: Airing, table: Table, min_votes: Quorum) -> Bool {
-  during = other.runs.sum(run => run.votes_between(airing.first_frame, airing.last_frame + 1).size)
-  if other.vote_count() - during < min_votes { return false }
-
-  start = airing.runs[0].votes[0].offset - other.runs[0].votes[0].offset
-  shorter_by = table.frames_of(other.recording) - table.frames_of(airing.recording)
-  shorter_by > ragged_frames and -ragged_frames <= start <= shorter_by + ragged_frames
-}
-
-// Whether another recording explains it about as well, as when two begin with the same chime.
-fn is_rival(other: Airing, airing: Airing, min_votes: Quorum) -> Bool {
-  other.competes_with(airing)
-    and 2 * airing.sum_against(other, shared_peaks) > airing.vote_count()
-    and not goes_beyond(airing, other, min_votes)
-}
-
-// Whether it has enough votes before and after the sound that it shares with `other`, in all.
-fn goes_beyond(airing: Airing, other: Airing, min_votes: Quorum) -> Bool {
-  shared = airing.sum_against(other, (ours, theirs) => shared_sound(ours, theirs).size)
-  airing.vote_count() - shared >= min_votes
-}
-
-// Returns the votes of `run` from the first to the last peak of the sound that `other` explains
-// too. An edit still gets stray votes after it has parted from its song, so the sound only reaches
-// as far as a quarter of the peaks are shared.
-fn shared_sound(run: Run, other: Run) -> [Vote] {
-  var best = run.votes[..0], best_score = 0, start: Size = 0, score = 0
-  for at, vote in run.votes {
-    frame = vote.peak.frame()
-    is_shared = other.votes_between(frame, frame + 1).any(near => near.peak == vote.peak)
-    score += if is_shared { 3 } else { -1 }
-    if score < 0 { (start, score) = (at + 1, 0) }
-    if score > best_score { (best, best_score) = (run.votes[start..at + 1], score) }
-  }
-
-  best
-}
-
-fn shared_frames(run: Run, other: Run) -> Int {
-  shared = shared_sound(run, other)
-  if shared.is_empty() {
-    0
-  } else {
-    shared[shared.size - 1].peak.frame() - shared[0].peak.frame()
-  }
-}
-
-fn is_mostly_heard(airing: Airing, table: Table) -> Bool {
-  heard = airing.runs.sum(run => run.last_frame() + 1 - run.first_frame())
-  table.is_mostly_heard(airing.recording, heard)
 }
 
 fn overlap(a: Run, b: Run) -> Bool {

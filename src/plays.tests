@@ -532,14 +532,14 @@ test "a burst is taken for chance if more votes for its recording gather slowly 
 }
 
 type PartPeaks = Int where 22 <= it <= 250
-type Part = first | second
+type Repeated = first | second
 type Holding = once | twice | with_edit
 
 test "what a song repeats elsewhere makes no difference to the log of a play" (
   seed: Int,
   first: PartPeaks,
   second: PartPeaks,
-  repeats: [Part?; 4],
+  repeats: [Repeated?; 4],
   holding: Holding,
   is_worn: Bool,
 ) {

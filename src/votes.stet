@@ -75,6 +75,10 @@ pub fn Run.votes_between(self, start: Int, end: Int) -> [Vote] {
   rest[..rest.partition_point(vote => vote.peak.frame() < end)]
 }
 
+pub fn Run.has_peak(self, peak: Peak) -> Bool {
+  @votes_between(peak.frame(), peak.frame() + 1).any(vote => vote.peak == peak)
+}
+
 // Returns the offset that's in the middle of the votes' offsets.
 pub fn median_offset(votes: [Vote]) -> Int {
   require votes.size > 0
