@@ -331,3 +331,25 @@ test "the log ends with the broadcast, rounded up to a second from over 8 ms" wi
     }
   })
 }
+
+fn spliced(parts: [studio.Tape]) -> studio.Tape {
+  studio.Tape { rate: 8000, samples: parts.flat_map(part => part.samples) }
+}
+
+// Leaves out the unknown time.
+fn titled(library: [(Str, studio.Tape)], played: [studio.Tape]) -> List<Text> {
+  logged(library, spliced(played)).filter(row => not row.ends_with("unknown"))
+}
+
+test "an advert keeps its plays from a show that has it twice, unless the show is played"
+    with scenarios {
+  store = studio.speech(2, 6.0)
+  show =
+    spliced([studio.speech(3, 12.0), store, studio.speech(4, 14.0), store, studio.speech(5, 24.0)])
+  library: List<(Str, studio.Tape)> = [("Store", store), ("Show", show)]
+  scenarios.run(main, autostart: false, () => {
+    expect titled(library, [store, studio.silence(14.0), store])
+      == ["00:00:01 00:00:07 0:00 Store", "00:00:21 00:00:27 0:00 Store"]
+    expect titled(library, [show.part(4.1, 42.0)]) == ["00:00:01 00:00:39 0:04 Show"]
+  })
+}
