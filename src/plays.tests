@@ -818,3 +818,46 @@ test "a song that goes beyond its edit keeps its seconds, though the edit is pla
   song = tune(1, 1000)
   expect counts_in([song, song[..700]], song[..800]) == [(0, 799)]
 }
+
+type TalkPeaks = Int where 0 <= it <= 150
+
+// Some talk, and then one of two adverts. With no talk, the show is like an album.
+data Slot { talk: TalkPeaks, advert: Repeated, is_played: Bool }
+
+test "what's played on its own is logged as if no longer recording had it" (
+  seed: u16,
+  sizes: [JinglePeaks; 2],
+  slots: [Slot; 5],
+  was_show_on: Bool,
+) {
+  // The show opens with 19 seconds of its own, and the slots fill under half of it.
+  adverts = [tune(seed + 1_000, sizes[0]), tune(seed + 2_000, sizes[1])]
+  var show = tune(seed, 3000), heard = List<Peak>(), at = 200
+  for slot in slots {
+    advert = delayed(adverts[Int(slot.advert)], 6 * (at + slot.talk))
+    at += slot.talk + advert.size
+    show[at - advert.size..at].copy_from(advert)
+    if slot.is_played { heard.extend(advert) }
+  }
+
+  // The adverts come just where the show has them, and perhaps after it has been stopped.
+  if heard.is_empty() { return }
+  lines = lines_in(adverts + [show], show[..if was_show_on { 80 } else { 0 }] + heard)
+  expect lines[Int(was_show_on)..] == lines_in(adverts, heard)
+
+  // With any of its own sound, the show gets the whole play.
+  expect lines_in(adverts + [show], show[170..at]).map(line => line.recording) == [2]
+}
+
+test "songs that are played back to back are their album, once three quarters of it is heard" {
+  songs = List.filled_by(5, i => tune(i, 200))
+  album = List.filled_by(5, i => delayed(songs[i], 1200 * i)).flatten()
+  expect plays_in(songs + [album], album[200..800]).map(play => play.0) == [1, 2, 3]
+  expect plays_in(songs + [album], album[200..]).map(play => play.0) == [5]
+}
+
+test "a song that goes beyond its edit is the song, though an overlapping edit has the rest" {
+  song = tune(1, 700)
+  edits = [Verses { start: 0, end: 3 }, Verses { start: 2, end: 5 }].map(one => one.of_song(song))
+  expect counts_in(edits + [song], song[..350]) == [(2, 349)]
+}
