@@ -1,7 +1,8 @@
 # Notes
 
 ## Open questions
-None.
+- **Is a song that's only played through two of its edits that song, or those edits?** If the edits meet end to end, and the song is under three quarters heard, that's the same sound as songs from an album. So the edits are logged, as rule 18 asks, though rule 7 would name the song. If the edits overlap, they can't both have been played, so we keep rule 7.
+- **Was a show still playing, if all that's heard of it after a break is one of its adverts?** Sound can't tell, and rule 18 and "adverts included" pull apart. If the show is under three quarters heard, and the advert is whole and under half as long, we log the advert. The same goes for an advert before a break, unless the recording opens with it. That could be a song that plays on past its edit, so we keep rule 7.
 
 ## Rules that must always hold
 1. A title is logged only when enough matches in its stretch agree on one time offset. Anything else is marked unknown.
@@ -21,6 +22,7 @@ None.
 15. Cutting a log into two logs, between any lines, never changes a title's figures.
 16. `--hours` never changes which lines make a play, or whether that play is whole.
 17. A report never counts one file twice.
+18. An advert that's played whole on its own never loses its play to a longer recording that wasn't playing then, and is under three quarters heard.
 
 ## Other rules
 - A pair is too common if it's in more than 3 recordings plus one in 20 of the library, or occurs more than 1,024 times. `index` warns of a recording that has fewer than 50 pairs left.
@@ -38,6 +40,7 @@ None.
 - A few seconds of matches are taken for chance if as many others for the same recording gather around them, too slowly and too few to make a play.
 - A shared opening or bed names a recording if the library has only one with it. So a notice that isn't in the library gets another's title for the seconds of their chime, and a bed that's played alone may get the title of a notice that's read over it.
 - A recording that lost at step 1 or 2 doesn't get the sound if the winner falls short. One that qualified at the same step does.
+- A shorter recording explains a longer one's sound, at step 1, where it shares a quarter of that one's matches and has at least half as many.
 - If a song is held twice and as an edit too, a play that goes beyond the edit rules the edit out, and steps 2 to 4 decide between the copies.
 - A song that parts from its edit just before 30 seconds, and is faded with too few matches of its own, is unknown unless step 2 applies.
 - A slow song that's drowned out at its edit's end for over ten seconds only "clearly" plays on, in rule 7, if the rest makes a play alone, with four times `--min-matches`. With fewer, the first part may be logged as the edit.

@@ -100,12 +100,14 @@ Such a play is then like any other. Each of its stretches needs only `--min-matc
 
 Where several recordings explain the same sound, the first of these that applies decides:
 
-1. A recording that also has `--min-matches` matches in that play, before or after the sound that they share, is logged for the whole play, however little of it was heard.
+1. A recording that also has `--min-matches` matches in that play, before or after the sound that they share, is logged for the whole play, however little of it was heard. But matches aren't its own where a shorter recording that's three quarters heard explains the same sound.
 2. One of which three quarters was heard is logged.
 3. If the shared sound lasts 30 seconds or more, from first match to last, one of them is logged all the same.
 4. Otherwise the stretch is unknown, so a shared opening chime names neither.
 
 Where several qualify at one step, the most matches wins, and then the first by name. But a song that goes beyond its shorter edit always beats that edit.
+
+So adverts aren't logged as a recorded show that has them, and songs that are played back to back aren't logged as their album, unless three quarters of that is heard. A show that has matches of its own is logged for the whole play, adverts included.
 
 **Sound can't tell copies apart.** The log may say `album/Lagoon` when `hits/Lagoon` was played. A song that's faded before the end of its shorter edit, or just after, may be logged as that edit, and an edit that's faded early as the song. If the library holds a song twice, a play of under 30 seconds and under three quarters of it is unknown. In heavy hiss, which can hide one recording's matches and not another's, a song and its edit may be taken for each other. Each copy also counts toward making a pair too common, so a library of under 20 recordings can hold a song three times at most.
 
@@ -154,6 +156,7 @@ These hold for every run that finishes. That no run crashes is only tested.
 - Turning the sieve's hits into votes leaves out just what a plain version does.
 - The answers don't depend on the number of cores, or on whether the sound comes from a file or a pipe.
 - The choice among a song's copies and edits agrees with a plain model of the four steps above.
+- Adverts and songs that are played on their own get the same lines as if the library had no show or album with them in it.
 - A play of a recording of over a minute is logged if it does have twice `--min-matches`. That agrees with a plain model of the rule, on plays of up to three parts.
 - Matches with no break make a play just when they come quickly or there are four times `--min-matches`. That agrees with a plain model at any pace, and so do the four steps for slow music.
 - Of two titles that sound at once, the one that's heard for less long gets the time, unless it has to give way to one that's played through.

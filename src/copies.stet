@@ -3,41 +3,50 @@ part of plays
 
 const song_frames = 1875  // A shared sound of 30 seconds is too long to be just a chime.
 
-// Keeps the airings that qualify at the earliest step.
+// Keeps what qualifies at the earliest step.
 fn contenders(take airings: List<Airing>, table: Table, min_votes: Quorum) -> List<Airing> {
-  claim every airing in result { (old airings).has(airing) }
+  claim every airing in result {
+    every run in airing.runs {
+      any before in old airings { before.runs.has(run) }
+    }
+  }
 
-  kept = qualifying(airings, table, min_votes)
+  kept = qualifying_runs(airings, table, min_votes)
   var winners = List<Airing>()
   for at, airing in take airings {
-    if kept[at] { winners.push(airing) }
+    (first, end) = kept[at] else continue
+    winners.push(airing.with_runs(first, end))
   }
 
   winners
 }
 
-fn qualifying(airings: [Airing], table: Table, min_votes: Quorum) -> List<Bool> {
-  first_step = Contest(List.filled_by(airings.size, at => Play(airings, at)), table, min_votes)
+// Returns the range of each airing's runs that qualify.
+fn qualifying_runs(airings: [Airing], table: Table, min_votes: Quorum) -> List<(Size, Size)?> {
+  all = Contest(List.filled_by(airings.size, at => Play(airings, at)), table, min_votes)
+  first_step = all.among(all.plays.filter_map(play => all.without_adverts(play)))
   later = first_step.among(first_step.plays.filter(play => not first_step.is_outlasted(play)))
   final = later.among(later.plays.filter(play => later.passes_later_steps(play)))
 
-  var kept = List.filled(airings.size, false)
+  var kept = List<(Size, Size)?>.filled(airings.size, none)
   for play in final.plays {
-    for part in play.parts { kept[part.airing] = true }
+    for part in play.parts {
+      kept[part.airing] = (kept[part.airing]?.0 else part.number, part.number + 1)
+    }
   }
 
   kept
 }
 
 // A run, and where it is among the airings.
-data Part { airing: Size, run: read Run }
+data Part { airing: Size, number: Size, run: read Run }
 
 // The parts of a play, in order, which are judged together. `id` is its airing's number.
 data Play { id: Size, recording: Size, parts: List<Part> } where parts.size > 0
 
 fn Play.new(airings: [Airing], id: Size) -> Play {
   var parts = List<Part>()
-  for run in airings[id].runs { parts.push(Part { airing: id, run }) }
+  for number, run in airings[id].runs { parts.push(Part { airing: id, number, run }) }
   Play { id, recording: airings[id].recording, parts }
 }
 
@@ -52,6 +61,14 @@ fn Play.sum_against(self, other: Play, measure: fn(Run, Run) -> Int) -> Int {
   } else {
     0
   }))
+}
+
+// Leaves out parts from each end, for as long as they're unwanted.
+fn Play.trimmed(self, is_unwanted: fn(Part) -> Bool) -> Play? {
+  first = try @parts.find_where(part => not is_unwanted(part))
+  var end = @parts.size
+  while end > first + 1 and is_unwanted(@parts[end - 1]) { end -= 1 }
+  Play { ..self, parts: copy @parts[first..end] }
 }
 
 // The plays that are still in the running. `owners` has the play of each part on the timeline.
@@ -95,6 +112,34 @@ fn Contest.near(self, play: Play) -> List<read Play> {
   near
 }
 
+// An advert that's played on its own may happen to come where a show that was stopped, or is about
+// to be joined, has it. But a part that opens its recording may be a song, which rule 7 protects.
+fn Contest.without_adverts(self, play: Play) -> Play? {
+  if @is_mostly_heard(play) { return play }
+
+  play.trimmed(part => {
+    if part.run.votes[0].place() <= fade_frames { return false }
+    spans = @adverts_in_place_of(part, play).map(advert => with_fades(advert, @table))
+    part.run.votes.count(vote => not is_within(vote, spans)) < @min_votes
+  })
+}
+
+// Returns the whole plays, of recordings under half as long, that this part would lose to alone.
+fn Contest.adverts_in_place_of(self, part: Part, play: Play) -> List<read Run> {
+  alone = Play { ..play, parts: [part] }
+  var adverts = List<read Run>()
+  for other in @near(alone) {
+    length = @table.frames_of(other.recording)
+    (start, end) = with_fades(other.first_run(), @table)
+    is_whole = end - start >= length - ragged_frames
+    if is_whole and 2 * length < @table.frames_of(play.recording) and @gives_way(alone, other) {
+      adverts.push(other.first_run())
+    }
+  }
+
+  adverts
+}
+
 // Step 1.
 fn Contest.is_outlasted(self, play: Play) -> Bool {
   @near(play).any(other => @outlasts(other, play))
@@ -103,6 +148,7 @@ fn Contest.is_outlasted(self, play: Play) -> Bool {
 // Steps 2 to 4.
 fn Contest.passes_later_steps(self, play: Play) -> Bool {
   near = @near(play)
+  if near.any(other => @gives_way(play, other)) { return false }
   if @is_mostly_heard(play) { return true }
   rivals = near.filter(other => other.recording != play.recording and @is_rival(other, play))
   if rivals.any(rival => @is_mostly_heard(rival)) { return false }
@@ -135,15 +181,71 @@ fn Contest.is_rival(self, other: Play, play: Play) -> Bool {
   2 * play.sum_against(other, shared_peaks) > play.vote_count() and not @goes_beyond(play, other)
 }
 
-// Whether it has enough votes before and after the sound that it shares with `other`, in all.
+// Whether it loses at step 2 to a shorter recording, which may explain only a little of it.
+fn Contest.gives_way(self, play: Play, other: Play) -> Bool {
+  @spans_explained(play, other).size > 0
+    and not @is_mostly_heard(play)
+    and not @goes_beyond(play, other)
+}
+
+// Whether it has enough votes of its own, in all, before and after the sound that it shares with
+// `other`. Once it's three quarters heard, it's stronger than the shorter recordings that are in
+// it.
 fn Contest.goes_beyond(self, play: Play, other: Play) -> Bool {
-  shared = play.sum_against(other, (ours, theirs) => shared_sound(ours, theirs).size)
-  play.vote_count() - shared >= @min_votes
+  var spans = List<(Int, Int)>()
+  if not @is_mostly_heard(play) {
+    for third in @thirds(play, other) { spans.append(@spans_explained(play, third)) }
+  }
+
+  own = play.parts.sum(ours => {
+    shared = other.parts.filter_map(theirs => {
+      if not overlap(ours.run, theirs.run) { return none }
+      sound = shared_sound(ours.run, theirs.run)
+      ((try sound.first()).peak, sound[sound.size - 1].peak)
+    })
+
+    ours.run.votes.count(vote => {
+      not shared.any(((first, last)) => first <= vote.peak <= last) and not is_within(vote, spans)
+    })
+  })
+
+  own >= @min_votes
+}
+
+// Returns the plays near `play` that could have been played as well as `other`. Two edits that
+// overlap can't both have been, so between them they take nothing from their song.
+fn Contest.thirds(self, play: Play, other: Play) -> List<read Play> {
+  @near(play).filter(third => {
+    clashes = other.sum_against(third, (a, b) => Int(@is_shared(a, b) or @is_shared(b, a)))
+    third.id != other.id and clashes == 0
+  })
+}
+
+// Whether they come from the same sound where they overlap, by more than a few stray peaks.
+fn Contest.is_shared(self, run: Run, other: Run) -> Bool {
+  2 * shared_peaks(run, other) >= @min_votes and is_echo(run, other)
+}
+
+// Returns where the other explains it about as well, if that's shorter and three quarters heard.
+fn Contest.spans_explained(self, play: Play, other: Play) -> List<(Int, Int)> {
+  is_shorter = @table.frames_of(other.recording) < @table.frames_of(play.recording)
+  if not (is_shorter and @is_mostly_heard(other)) { return [] }
+
+  play.parts.flat_map(ours => other.parts.filter_map(theirs => {
+    if not @is_shared(ours.run, theirs.run) { return none }
+    (start, end) = with_fades(theirs.run, @table)
+    during = theirs.run.votes_between(ours.run.first_frame(), ours.run.last_frame() + 1)
+    if 2 * during.size < ours.run.votes_between(start, end).size { none } else { (start, end) }
+  }))
 }
 
 fn Contest.is_mostly_heard(self, play: Play) -> Bool {
   heard = play.parts.sum(part => part.run.last_frame() + 1 - part.run.first_frame())
   @table.is_mostly_heard(play.recording, heard)
+}
+
+fn is_within(vote: Vote, spans: [(Int, Int)]) -> Bool {
+  spans.any(((first, last)) => first <= vote.peak.frame() <= last)
 }
 
 // Returns the votes of `run` from the first to the last peak of the sound that `other` explains

@@ -2,10 +2,10 @@
 part proofs/logbook
 
 import printf
-import ./plays { Plays, is_jingle }
+import ./plays { Plays, is_jingle, with_fades }
 import ./spectrum { sample_rate }
 import ./tiles { hop }
-import ./table { Table, fade_frames }
+import ./table { Table }
 import ./votes { Quorum, Run, median_offset }
 
 // `matches` is how many votes in the stretch are within a frame of `offset`.
@@ -256,17 +256,6 @@ spec fn has_no_longer_song(owner_of: [Size?], play: Run, plays: [Run], table: Ta
       and number < plays.size
       and not table.is_longer_song(plays[number].recording, play.recording)
   }
-}
-
-// A play is taken to have reached its recording's start or end if a vote comes within a fade of it.
-// The result can be outside the broadcast, if that begins or ends during the play.
-fn with_fades(play: Run, table: Table) -> (Int, Int) {
-  start = play.votes[0].offset
-  end = play.votes[play.votes.size - 1].offset + table.frames_of(play.recording)
-  (
-    if play.first_frame() - start <= fade_frames { start } else { play.first_frame() },
-    if end - play.last_frame() <= fade_frames { end } else { play.last_frame() },
-  )
 }
 
 fn into_stretches(owner_of: [Size?], plays: [Run], quorum: Quorum) -> List<Stretch> {

@@ -5,7 +5,7 @@ import ./listen { Block }
 import ./pairs
 import ./peaks { Peak }
 import ./sieve { Sieve, window_frames }
-import ./table { Table }
+import ./table { Table, fade_frames }
 import ./timeline { Timeline }
 import ./votes { Quorum, Run, Vote, are_real, median_offset }
 
@@ -391,6 +391,18 @@ fn Airing.resume(edit self, take run: Run) {
   @runs.push(run)
 }
 
+// Keeps only the runs first..end.
+fn Airing.with_runs(take self, first: Size, end: Size) -> Airing {
+  require first < end <= @runs.size
+  claim result.runs == (old @runs)[first..end]
+
+  var runs = take @runs
+  runs.truncate(end)
+  runs.remove_range(0, first)
+  (first_frame, last_frame) = (runs[0].first_frame(), runs[runs.size - 1].last_frame())
+  Airing { recording: @recording, first_frame, last_frame, runs }
+}
+
 fn Airing.vote_count(self) -> Int { @runs.sum(run => run.votes.size) }
 
 fn Airing.is_as_likely_as(self, other: Airing) -> Bool {
@@ -541,6 +553,17 @@ fn is_echo(run: Run, other: Run) -> Bool {
   if run.recording == other.recording { return true }
   shared = shared_peaks(run, other)
   shared > 0 and 4 * shared >= run.votes_between(other.first_frame(), other.last_frame() + 1).size
+}
+
+// A play is taken to have reached its recording's start or end if a vote comes within a fade of it.
+// The result can be outside the broadcast, if that begins or ends during the play.
+pub fn with_fades(play: Run, table: Table) -> (Int, Int) {
+  start = play.votes[0].offset
+  end = play.votes[play.votes.size - 1].offset + table.frames_of(play.recording)
+  (
+    if play.first_frame() - start <= fade_frames { start } else { play.first_frame() },
+    if end - play.last_frame() <= fade_frames { end } else { play.last_frame() },
+  )
 }
 
 fn overlap(a: Run, b: Run) -> Bool {

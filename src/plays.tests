@@ -212,25 +212,66 @@ test "a song and its copies or edits are decided by the first step that applies"
   whole = Verses { start: 0, end: 10 }
   held = [first else whole, whole, last else whole]
   song = tune(seed, 700)
-  var broadcast = played.of_song(song), heard = played.end - played.start
+  var parts: List<Verses> = [played], heard = played.end - played.start
   if is_interrupted and heard >= 4 {
-    broadcast.remove_range(70 * (heard / 2 - 1), 70 * (heard / 2 + 1))
+    middle = played.start + heard / 2
+    parts = [Verses { ..played, end: middle - 1 }, Verses { ..played, start: middle + 1 }]
     heard -= 2
   }
 
+  library = held.map(verses => verses.of_song(song))
+  sounds = parts.map(part => delayed(part.of_song(song), 420 * (part.start - played.start)))
+  broadcast = sounds.flatten()
   alone = plays_in([song], broadcast)
-  expected = qualified(held, played, heard)
-    .first_items(1)
-    .flat_map(i => alone.map(play => (i, play.1, play.2)))
   expect alone.size > 0
-  expect plays_in(held.map(verses => verses.of_song(song)), broadcast) == expected
+
+  // A recording that's under three quarters heard has no claim to a part that's just far shorter
+  // ones, unless it opens with that part.
+  able = [0, 1, 2].filter(i => {
+    short = held.filter(one => 2 * one.size() < held[i].size())
+    is_mostly_heard(held[i], heard) or not parts.any(part => {
+      inside = short.filter(one => part.includes(one))
+      part.start > held[i].start
+        and (inside.has(part)
+          or (inside.size == 2 and are_back_to_back(inside[0], inside[1], [part])))
+    })
+  })
+
+  expected = if not able.any(i => held[i].includes(played)) {
+    sounds.flat_map(sound => plays_in(library, sound))
+  } else if not is_mostly_heard(whole, heard) and are_back_to_back(held[0], held[2], parts) {
+    plays_in([library[0], higher(song), library[2]], broadcast)
+  } else {
+    qualified(held, played, heard, able)
+      .first_items(1)
+      .flat_map(i => alone.map(play => (i, play.1, play.2)))
+  }
+
+  expect plays_in(library, broadcast) == expected
+}
+
+fn Verses.size(self) -> Int { @end - @start }
+
+fn Verses.in_common(self, other: Verses) -> Int {
+  max(min(@end, other.end) - max(@start, other.start), 0)
+}
+
+// The votes span a little less than the verses do, so three of four aren't three quarters.
+fn is_mostly_heard(held: Verses, heard: Int) -> Bool { 4 * heard > 3 * held.size() }
+
+// Whether the parts are two edits, each three quarters heard, with no sound in common.
+fn are_back_to_back(a: Verses, b: Verses, parts: [Verses]) -> Bool {
+  [a, b].all(one => is_mostly_heard(one, parts.sum(part => part.in_common(one))))
+    and parts.all(part => part.in_common(a) + part.in_common(b) == part.size())
+    and parts.all(
+      part => not (part.in_common(a) > 0 and part.in_common(b) > 0 and a.in_common(b) > 0)
+    )
 }
 
 // Which of the held recordings qualify at the first step that applies, if so many verses are heard.
-fn qualified(held: [Verses; 3], played: Verses, heard: Int) -> List<Int> {
-  // The votes span a little less than the verses do, so three of four aren't three quarters.
-  complete = [0, 1, 2].filter(i => held[i].includes(played))
-  mostly_heard = complete.filter(i => 4 * heard > 3 * (held[i].end - held[i].start))
+fn qualified(held: [Verses; 3], played: Verses, heard: Int, able: [Int] = [0, 1, 2]) -> List<Int> {
+  complete = able.filter(i => held[i].includes(played))
+  mostly_heard = complete.filter(i => is_mostly_heard(held[i], heard))
   if complete.size == 1 {
     complete
   } else if mostly_heard.size > 0 {
@@ -770,11 +811,22 @@ test "slow music and its copies or edits are decided by the first step that appl
   song = slow_tune(seed, 140)
   (broadcast, heard) = (played.of_song(song), played.end - played.start)
   alone = plays_in([song], broadcast, 9)
-  expected = qualified(held, played, heard)
-    .first_items(1)
-    .flat_map(i => alone.map(play => (i, play.1, play.2)))
+  library = held.map(verses => verses.of_song(song))
+
+  // An edit of under three verses is too short to be found at this pace.
+  is_album = not is_mostly_heard(whole, heard)
+    and are_back_to_back(held[0], held[2], [played])
+    and [held[0], held[2]].all(one => one.in_common(played) >= 3)
+  expected = if is_album {
+    plays_in([library[0], higher(song), library[2]], broadcast, 9)
+  } else {
+    qualified(held, played, heard)
+      .first_items(1)
+      .flat_map(i => alone.map(play => (i, play.1, play.2)))
+  }
+
   expect alone.size == Int(heard >= 3)
-  expect plays_in(held.map(verses => verses.of_song(song)), broadcast, 9) == expected
+  expect plays_in(library, broadcast, 9) == expected
 }
 
 test "a slow play isn't taken for chance where its song repeats itself" {

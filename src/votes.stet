@@ -11,6 +11,9 @@ pub type Quorum = Int where it >= 1, "has to be at least 1"
 // which the recording would have started.
 pub data Vote { peak: Peak, offset: Int }
 
+// How many frames into the recording it is.
+pub fn Vote.place(self) -> Int { @peak.frame() - @offset }
+
 // Whether a pair of the broadcast's peaks begins with this one, and the table has that very pair in
 // the recording, at the frame that the offset gives.
 pub spec fn Vote.is_real(self, recording: Int, table: Table, peaks: [Peak]) -> Bool {
