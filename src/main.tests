@@ -353,3 +353,16 @@ test "an advert keeps its plays from a show that has it twice, unless the show i
     expect titled(library, [show.part(4.1, 42.0)]) == ["00:00:01 00:00:39 0:04 Show"]
   })
 }
+
+test "an advert that uses a song keeps its line just after that song" with scenarios {
+  // The song ends as it begins, so the advert's music seems to go on from there.
+  tune = studio.song(5, 32.0)
+  reef = spliced([tune, tune.part(0.0, 8.0)])
+  var promo = reef.part(10.0, 20.0)
+  promo.turn_down(1.0, 7.0, 0.5)
+  promo.mix_in(1.0, studio.speech(2, 7.0))
+  scenarios.run(main, autostart: false, () => {
+    expect titled([("Reef", reef), ("Promo", promo)], [reef, studio.silence(2.0), promo])
+      == ["00:00:01 00:00:41 0:00 Reef", "00:00:43 00:00:53 0:00 Promo"]
+  })
+}
