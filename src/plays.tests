@@ -913,3 +913,51 @@ test "a song that goes beyond its edit is the song, though an overlapping edit h
   edits = [Verses { start: 0, end: 3 }, Verses { start: 2, end: 5 }].map(one => one.of_song(song))
   expect counts_in(edits + [song], song[..350]) == [(2, 349)]
 }
+
+type Placing = before | after | over | in_place
+type Place = Int where 150 <= it <= 450  // In peaks, from the start of a song that has 700.
+type Breath = Int where 0 <= it <= 40    // In peaks too, which is up to four seconds.
+
+fn held_as(holding: Holding, song: [Peak], edit_peaks: Size) -> List<List<Peak>> {
+  match holding {
+    :once => [copy song]
+    :twice => [copy song, copy song]
+    :with_edit => [copy song, copy song[..edit_peaks]]
+  }
+}
+
+// Like `lines_in`, but a recording ends with its last peak, however many tunes are mixed in it.
+fn lines_with_mixes(library: [List<Peak>], broadcast: [Peak]) -> List<Line> {
+  (table, _) = tunes.build(library.map(sound_of))
+  sound = sound_of(broadcast)
+  lines_of(logbook.build(find(table, titles_of(library), sound, 16), table, sound.frames, 16))
+}
+
+test "an advert that uses a song keeps its line, wherever it's played beside or over that song" (
+  seed: u16,
+  used: Place,
+  placing: Placing,
+  place: Place,
+  breath: Breath,
+  holding: Holding,
+) {
+  // The song ends with what leads up to the advert's music, and begins with what follows it.
+  var song = tune(seed, 700)
+  song[630..].copy_from(excerpt(tune(seed, 700), used - breath - 70, 69, 630))
+  song[..70].copy_from(excerpt(tune(seed, 700), used + 100 + breath, 69, 0))
+  promo = (excerpt(song, used, 99, 0) + higher(tune(seed, 100))).sorted()
+  (song_at, promo_at) = match placing {
+    :before => (100 + breath, 0)
+    :after => (0, 700 + breath)
+    :over | :in_place => (0, place)
+  }
+
+  // If the song plays on in step with the advert's music, either title will do.
+  if promo_at - song_at == used { return }
+  heard = if placing is :in_place { song[..place] + song[place + 100..] } else { copy song }
+  broadcast = delayed(heard, 6 * song_at) + delayed(promo, 6 * promo_at)
+  lines = lines_with_mixes([promo] + held_as(holding, song, 560), broadcast)
+  expect lines.all(line => line.recording <= 1) and lines.any(line => line.recording == 1)
+  [line] = lines.filter(line => line.recording == 0) else panic("the advert needs one line")
+  expect (line.start - 96 * promo_at / 1000).abs() <= 1 and line.end - line.start >= 9
+}
