@@ -41,6 +41,7 @@
 - A shared opening or bed names a recording if the library has only one with it. So a notice that isn't in the library gets another's title for the seconds of their chime, and a bed that's played alone may get the title of a notice that's read over it.
 - A recording that lost at step 1 or 2 doesn't get the sound if the winner falls short. One that qualified at the same step does.
 - A shorter recording explains a longer one's sound, at step 1, where it shares a quarter of that one's matches and has at least half as many.
+- Against a shorter recording that's three quarters heard, matches that a stronger play explains aren't a recording's own either, and their time isn't heard.
 - If a song is held twice and as an edit too, a play that goes beyond the edit rules the edit out, and steps 2 to 4 decide between the copies.
 - A song that parts from its edit just before 30 seconds, and is faded with too few matches of its own, is unknown unless step 2 applies.
 - A slow song that's drowned out at its edit's end for over ten seconds only "clearly" plays on, in rule 7, if the rest makes a play alone, with four times `--min-matches`. With fewer, the first part may be logged as the edit.

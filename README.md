@@ -117,7 +117,9 @@ The one that's heard for less long gets the time. So an announcement over a song
 
 But a recording that's three quarters heard without a break never gives a second, from its first match to its last, to a longer recording of over a minute. Longer means the length in the library. So an announcement of any length is logged over a longer song that's only played behind it, and a crossfade's seconds may go to the shorter song. The four steps above come first, and a play that falls short gets nothing by this rule.
 
-**Sound can't tell which of the two is in front.** A longer recording that's only played over a shorter, whole one goes unlogged.
+An advert that uses one of the library's songs keeps its line when it's played whole just before, just after or over that song.
+
+**Sound can't tell which of the two is in front.** A longer recording that's only played over a shorter, whole one goes unlogged. And where a song really plays on through an advert that uses it, in step with the advert's own music, the log may have either title.
 
 ## What's proved
 
@@ -128,7 +130,7 @@ These hold for every run that finishes. That no run crashes is only tested.
 - A stretch has a title only if it holds at least `--min-matches` matches with that recording, all within 16 ms of one offset. Each match is real: two of the broadcast's peaks make a pair that the index has in that recording, at that offset. No peak counts twice in a stretch or a play.
 - A recording of over a minute is logged only from a play with twice `--min-matches` real matches. The play's parts are all of that recording, and each begins after the last one ends and picks up its offset. Which matches are joined into one part is only tested.
 - Leaving out a long recording's play, for too few matches, never costs a recording of a minute or less a second. Working out what the log would have been with that play is only tested.
-- A play that's three quarters heard without a break gives no second, from its first match to its last, to a longer recording of over a minute. That's proved only for what's left of the play after the choice among recordings that share a sound. So an advert that uses a library song can still lose its seconds to that song. Measuring the three quarters, and that the play gets a line of its own, are only tested.
+- A play that's three quarters heard without a break gives no second, from its first match to its last, to a longer recording of over a minute. That's proved only for what's left of the play after the choice among recordings that share a sound. That an advert which uses a library song wins that choice, measuring the three quarters, and that the play gets a line of its own, are only tested.
 - `log` prints the header, a line for each stretch, and nothing else. A line has its stretch's times from `--start`, its matches and the index's title, and no title has a tab or a line break in it. A spreadsheet may still misread one that begins with `"` or `=`. That each title in the index is the right file's is only tested.
 
 **The report**

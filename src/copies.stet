@@ -41,13 +41,14 @@ fn qualifying_runs(airings: [Airing], table: Table, min_votes: Quorum) -> List<(
 // A run, and where it is among the airings.
 data Part { airing: Size, number: Size, run: read Run }
 
-// The parts of a play, in order, which are judged together. `id` is its airing's number.
-data Play { id: Size, recording: Size, parts: List<Part> } where parts.size > 0
+// The parts of a play, in order, which are judged together. `id` is its airing's number, and
+// `strength` is how many votes it had before any part was left out.
+data Play { id: Size, recording: Size, strength: Int, parts: List<Part> } where parts.size > 0
 
 fn Play.new(airings: [Airing], id: Size) -> Play {
   var parts = List<Part>()
   for number, run in airings[id].runs { parts.push(Part { airing: id, number, run }) }
-  Play { id, recording: airings[id].recording, parts }
+  Play { id, recording: airings[id].recording, strength: airings[id].vote_count(), parts }
 }
 
 fn Play.first_run(self) -> read Run { @parts[0].run }
@@ -184,7 +185,7 @@ fn Contest.is_rival(self, other: Play, play: Play) -> Bool {
 // Whether it loses at step 2 to a shorter recording, which may explain only a little of it.
 fn Contest.gives_way(self, play: Play, other: Play) -> Bool {
   @spans_explained(play, other).size > 0
-    and not @is_mostly_heard(play)
+    and not @is_mostly_heard(play, @spans_taken(play, other))
     and not @goes_beyond(play, other)
 }
 
@@ -192,8 +193,8 @@ fn Contest.gives_way(self, play: Play, other: Play) -> Bool {
 // `other`. Once it's three quarters heard, it's stronger than the shorter recordings that are in
 // it.
 fn Contest.goes_beyond(self, play: Play, other: Play) -> Bool {
-  var spans = List<(Int, Int)>()
-  if not @is_mostly_heard(play) {
+  var spans = @spans_taken(play, other)
+  if not @is_mostly_heard(play, spans) {
     for third in @thirds(play, other) { spans.append(@spans_explained(play, third)) }
   }
 
@@ -217,7 +218,7 @@ fn Contest.goes_beyond(self, play: Play, other: Play) -> Bool {
 fn Contest.thirds(self, play: Play, other: Play) -> List<read Play> {
   @near(play).filter(third => {
     clashes = other.sum_against(third, (a, b) => Int(@is_shared(a, b) or @is_shared(b, a)))
-    third.id != other.id and clashes == 0
+    third.id != other.id and (clashes == 0 or third.recording == play.recording)
   })
 }
 
@@ -228,8 +229,7 @@ fn Contest.is_shared(self, run: Run, other: Run) -> Bool {
 
 // Returns where the other explains it about as well, if that's shorter and three quarters heard.
 fn Contest.spans_explained(self, play: Play, other: Play) -> List<(Int, Int)> {
-  is_shorter = @table.frames_of(other.recording) < @table.frames_of(play.recording)
-  if not (is_shorter and @is_mostly_heard(other)) { return [] }
+  if not @is_shorter_and_heard(other, play) { return [] }
 
   play.parts.flat_map(ours => other.parts.filter_map(theirs => {
     if not @is_shared(ours.run, theirs.run) { return none }
@@ -239,13 +239,41 @@ fn Contest.spans_explained(self, play: Play, other: Play) -> List<(Int, Int)> {
   }))
 }
 
-fn Contest.is_mostly_heard(self, play: Play) -> Bool {
-  heard = play.parts.sum(part => part.run.last_frame() + 1 - part.run.first_frame())
-  @table.is_mostly_heard(play.recording, heard)
+// Returns where stronger plays explain it, if the other is shorter and three quarters heard. An
+// advert's music can line up with what its song repeats, and so seem to go on while that's played.
+fn Contest.spans_taken(self, play: Play, other: Play) -> List<(Int, Int)> {
+  if not @is_shorter_and_heard(other, play) { return [] }
+
+  stronger = @thirds(play, other).filter(third => third.strength > play.strength)
+  stronger.flat_map(third => third.parts.filter_map(theirs => {
+    is_taken = play.parts.any(ours => is_echo(ours.run, theirs.run))
+    if is_taken { with_fades(theirs.run, @table) } else { none }
+  }))
+}
+
+fn Contest.is_shorter_and_heard(self, other: Play, play: Play) -> Bool {
+  @table.frames_of(other.recording) < @table.frames_of(play.recording) and @is_mostly_heard(other)
+}
+
+// The frames in `taken` don't count.
+fn Contest.is_mostly_heard(self, play: Play, taken: [(Int, Int)] = []) -> Bool {
+  spans = play.parts.map(part => (Int(part.run.first_frame()), Int(part.run.last_frame())))
+  @table.is_mostly_heard(play.recording, frames_in(spans + taken) - frames_in(taken))
 }
 
 fn is_within(vote: Vote, spans: [(Int, Int)]) -> Bool {
   spans.any(((first, last)) => first <= vote.peak.frame() <= last)
+}
+
+// Counts the frames that are in any of these spans, from first to last.
+fn frames_in(spans: [(Int, Int)]) -> Int {
+  var frames = 0, reached = Int.min_value()
+  for (first, last) in spans.sorted() {
+    frames += max(last + 1 - max(first, reached), 0)
+    reached = max(reached, last + 1)
+  }
+
+  frames
 }
 
 // Returns the votes of `run` from the first to the last peak of the sound that `other` explains
