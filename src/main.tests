@@ -366,3 +366,40 @@ test "an advert that uses a song keeps its line just after that song" with scena
       == ["00:00:01 00:00:41 0:00 Reef", "00:00:43 00:00:53 0:00 Promo"]
   })
 }
+
+test "a song that's held twice is logged through a dropout and a pause" with scenarios {
+  lagoon = studio.song(6, 40.0)
+  library: List<(Str, studio.Tape)> = [("album/Lagoon", lagoon), ("hits/Lagoon", lagoon)]
+  (opening, pause) = (lagoon.part(0.0, 12.0), studio.silence(12.0))
+  scenarios.run(main, autostart: false, () => {
+    expect titled(library, [opening, lagoon.part(12.4, 26.4), pause, lagoon.part(26.4, 40.0)]) == [
+      "00:00:01 00:00:13 0:00 album/Lagoon",
+      "00:00:13 00:00:27 0:12 album/Lagoon",
+      "00:00:39 00:00:53 0:26 album/Lagoon",
+    ]
+
+    // Four seconds later is too far on to be the same play.
+    expect titled(library, [lagoon.part(0.0, 20.0), pause, lagoon.part(24.0, 40.0)]).is_empty()
+  })
+}
+
+test "a song that's paused isn't its edit, but an edit before the song is" with scenarios {
+  (harbour, store) = (studio.song(7, 40.0), studio.speech(2, 6.0))
+  library: List<(Str, studio.Tape)> = [
+    ("Harbour", harbour),
+    ("Harbour edit", harbour.part(0.0, 20.0)),
+    ("Store", store),
+  ]
+  scenarios.run(main, autostart: false, () => {
+    expect titled(library, [harbour.part(0.0, 16.0), store, harbour.part(16.1, 40.0)]) == [
+      "00:00:01 00:00:17 0:00 Harbour",
+      "00:00:17 00:00:23 0:00 Store",
+      "00:00:23 00:00:47 0:16 Harbour",
+    ]
+    expect titled(library, [harbour.part(0.0, 20.0), store, harbour]) == [
+      "00:00:01 00:00:21 0:00 Harbour edit",
+      "00:00:21 00:00:27 0:00 Store",
+      "00:00:27 00:01:07 0:00 Harbour",
+    ]
+  })
+}
