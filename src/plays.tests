@@ -961,3 +961,97 @@ test "an advert that uses a song keeps its line, wherever it's played beside or 
   [line] = lines.filter(line => line.recording == 0) else panic("the advert needs one line")
   expect (line.start - 96 * promo_at / 1000).abs() <= 1 and line.end - line.start >= 9
 }
+
+type Pause = Int where 0 <= it <= 37_000  // In frames, which is up to nearly ten minutes.
+type Dropped = Int where 0 <= it <= 3     // In peaks.
+
+test "a song gets the title that it would have had with no pause or skip" (
+  seed: Int,
+  first: Verses?,
+  last: Verses?,
+  played: Verses,
+  place: Place,
+  pause: Pause,
+  dropped: Dropped,
+) {
+  // The break is in the middle of a verse, so that neither part is just an edit.
+  whole = Verses { start: 0, end: 10 }
+  song = tune(seed, 700)
+  library = [first else whole, whole, last else whole].map(verses => verses.of_song(song))
+  heard = played.of_song(song)
+  at = 70 * (place % (played.end - played.start)) + 35
+  rest = excerpt(heard, at + dropped, heard.size - at - dropped - 1, at)
+  paused = heard[..at] + delayed(rest, pause)
+  (unbroken, broken) = (plays_in(library, heard), plays_in(library, paused))
+  expect Set.of(broken.map(play => play.0)) == Set.of(unbroken.map(play => play.0))
+
+  // If it's logged at all, so are both of its parts.
+  if broken is [opening, ..] and broken.last() is some(closing) {
+    expect opening.1 == 0 and closing.2 >= sound_of(paused).frames * 16 / 1000 - 1
+  }
+}
+
+test "a part has to take up within two seconds and ten minutes, and over two seconds in" {
+  // Neither part lasts 30 seconds, so the song is only logged if they're one play.
+  song = tune(1, 1000)
+  for (stop, start, pause, count) in [
+    (200, 220, 0, 2),
+    (200, 230, 0, 0),
+    (200, 180, 0, 2),
+    (200, 170, 0, 0),
+    (200, 200, 37_500, 2),
+    (200, 200, 37_600, 0),
+    (30, 22, 700, 2),
+    (30, 20, 700, 0),
+  ] {
+    broadcast = song[..stop] + delayed(excerpt(song, start, 300, stop), pause)
+    expect plays_in([song, song], broadcast).size == count
+  }
+}
+
+test "a pause isn't heard, and isn't shared sound" {
+  // The parts last 28 of the song's 48 seconds, and the pause another 9.
+  song = tune(1, 500)
+  expect plays_in([song, song], song[..150] + delayed(song[150..290], 560)).is_empty()
+}
+
+test "a paused song gets one title, though each copy is better in one part" {
+  song = tune(1, 500)
+  library = [song[..300] + worn(song[300..]), worn(song[..300]) + song[300..]]
+  broadcast = song[..300] + delayed(song[300..], 1000)
+  expect plays_in(library, broadcast).map(play => play.0) == [0, 0]
+}
+
+test "a long recording's matches aren't added up across a pause" {
+  broadcast = harbour()[..26] + delayed(harbour()[26..52], 1000)
+  expect counts_in([harbour()], broadcast).is_empty()
+  expect counts_in([harbour()], broadcast, 12) == [(0, 25), (0, 25)]
+}
+
+test "stray votes on the wrong side of a short pause don't hide where the song stopped" {
+  // The song goes on with a few of the notes that it had four seconds before.
+  notes = higher(tune(2, 500))[170..180]
+  song = (tune(1, 500) + notes + delayed(notes, 240)).sorted()
+  paused = song.map(peak => if peak.frame() < 960 { peak } else { delayed([peak], 240)[0] })
+  expect counts_in([song, song[..200]], paused).map(line => line.0) == [0, 0]
+}
+
+test "an advert isn't taken for the rest of a show that was stopped just before it" (pause: Pause) {
+  store = tune(2, 60)
+  show = tune(1, 200) + delayed(store, 1200) + tune(1, 700)[260..]
+  late = 700 + pause / 2
+  expect plays_in([show, store], show[..200] + delayed(store, 1200 + late)).map(play => play.0)
+    == [0, 1]
+
+  // Nor is it taken for the beginning of a show that's joined just after it.
+  expect plays_in([show, store], store + excerpt(show, 260, 99, 60 + late / 6)).map(play => play.0)
+    == [1, 0]
+}
+
+test "an advert that uses a song isn't taken for the rest of it, if it's paused just there" {
+  song = tune(1, 500)
+  promo = (excerpt(song, 200, 99, 0) + higher(tune(2, 100))).sorted()
+  broadcast = song[..200] + delayed(promo, 1300) + delayed(song[200..], 800)
+  expect lines_with_mixes([song, song[..240], promo], broadcast).map(line => line.recording)
+    == [0, 2, 0]
+}
