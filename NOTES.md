@@ -23,6 +23,7 @@
 16. `--hours` never changes which lines make a play, or whether that play is whole.
 17. A report never counts one file twice.
 18. An advert that's played whole on its own never loses its play to a longer recording that wasn't playing then, and is under three quarters heard.
+19. A song that's paused, or skips, is judged among its copies and edits as one play.
 
 ## Other rules
 - A pair is too common if it's in more than 3 recordings plus one in 20 of the library, or occurs more than 1,024 times. `index` warns of a recording that has fewer than 50 pairs left.
@@ -34,8 +35,11 @@
 - A play counts the matches that it shares with another title, even where the other gets those seconds. So a long recording's lines in the log can add up to less than twice `--min-matches`.
 - A play ends after ten seconds with no match. It's logged up to its recording's start or end if a match comes within two seconds of that.
 - A play is followed if the clocks differ by 0.1%, but not if a song is deliberately sped up or changed in pitch.
-- A song that's drowned out for over ten seconds, and comes back at the same offset, is still one play. Its parts qualify together, and the break doesn't count as heard. If several recordings qualify, each part goes to the one with the most matches there.
-- "Three quarters heard" leaves out up to two seconds at each end of a recording, where it has no pairs, as in silence. More silence than that counts against it, and so does a pause of over ten seconds, so a notice with much of either is unknown if it's held twice.
+- A song that's drowned out for over ten seconds, and comes back at the same offset, is still one play. Its parts qualify together, and the break doesn't count as heard. If several recordings qualify, each part goes to the one with the most matches there, unless the play also has a pause or a skip.
+- Where a recording stopped and took up again is judged from its matches, which fall a little short of both. So a skip forward may be two seconds, plus a third of a second and five times the usual gap between its matches.
+- Each side of a pause or a skip needs the matches that would make a play alone. If the title that wins has too few on one side for so long a recording, that side is unknown.
+- The music behind a whole advert isn't a part of its song's play, even if it takes up where the song stopped, so long as the advert is under half as long and has a third more matches there.
+- "Three quarters heard" leaves out up to two seconds at each end of a recording, where it has no pairs, as in silence. More silence than that counts against it, and so does a silence of over ten seconds within it, so a notice with much of either is unknown if it's held twice.
 - Where a song repeats itself, a part of a play is put at the offset that the play's other parts have, if it gets over half as many matches there as at the repeat. A part that's alone goes where it has the most.
 - A few seconds of matches are taken for chance if as many others for the same recording gather around them, too slowly and too few to make a play.
 - A shared opening or bed names a recording if the library has only one with it. So a notice that isn't in the library gets another's title for the seconds of their chime, and a bed that's played alone may get the title of a notice that's read over it.

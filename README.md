@@ -109,6 +109,8 @@ Where several qualify at one step, the most matches wins, and then the first by 
 
 So adverts aren't logged as a recorded show that has them, and songs that are played back to back aren't logged as their album, unless three quarters of that is heard. A show that has matches of its own is logged for the whole play, adverts included.
 
+A song that's paused, or skips, is judged as one play. A part belongs to it if it takes up within two seconds of where the recording stopped, over two seconds into it, and within 600 seconds. The parts qualify together and get one title, and the pause counts neither as heard nor as shared sound. Each part keeps its own line, and needs the matches that it would need alone. So three quarters of an album's songs, played in order with talk between them, may be logged as that album.
+
 **Sound can't tell copies apart.** The log may say `album/Lagoon` when `hits/Lagoon` was played. A song that's faded before the end of its shorter edit, or just after, may be logged as that edit, and an edit that's faded early as the song. If the library holds a song twice, a play of under 30 seconds and under three quarters of it is unknown. In heavy hiss, which can hide one recording's matches and not another's, a song and its edit may be taken for each other. Each copy also counts toward making a pair too common, so a library of under 20 recordings can hold a song three times at most.
 
 ## Two titles at once
@@ -157,7 +159,7 @@ These hold for every run that finishes. That no run crashes is only tested.
 - The resampling and the Fourier transform agree exactly with a plain version, and so does the whole path from samples to peaks, wherever its blocks are cut.
 - Turning the sieve's hits into votes leaves out just what a plain version does.
 - The answers don't depend on the number of cores, or on whether the sound comes from a file or a pipe.
-- The choice among a song's copies and edits agrees with a plain model of the four steps above.
+- The choice among a song's copies and edits agrees with a plain model of the four steps above, and a pause or a skip doesn't change it.
 - Adverts and songs that are played on their own get the same lines as if the library had no show or album with them in it.
 - A play of a recording of over a minute is logged if it does have twice `--min-matches`. That agrees with a plain model of the rule, on plays of up to three parts.
 - Matches with no break make a play just when they come quickly or there are four times `--min-matches`. That agrees with a plain model at any pace, and so do the four steps for slow music.

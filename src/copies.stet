@@ -4,14 +4,19 @@ part of plays
 const song_frames = 1875  // A shared sound of 30 seconds is too long to be just a chime.
 
 // Keeps what qualifies at the earliest step.
-fn contenders(take airings: List<Airing>, table: Table, min_votes: Quorum) -> List<Airing> {
+fn contenders(
+  take airings: List<Airing>,
+  table: Table,
+  titles: [Text],
+  min_votes: Quorum,
+) -> List<Airing> {
   claim every airing in result {
     every run in airing.runs {
       any before in old airings { before.runs.has(run) }
     }
   }
 
-  kept = qualifying_runs(airings, table, min_votes)
+  kept = qualifying_runs(airings, table, titles, min_votes)
   var winners = List<Airing>()
   for at, airing in take airings {
     (first, end) = kept[at] else continue
@@ -22,14 +27,22 @@ fn contenders(take airings: List<Airing>, table: Table, min_votes: Quorum) -> Li
 }
 
 // Returns the range of each airing's runs that qualify.
-fn qualifying_runs(airings: [Airing], table: Table, min_votes: Quorum) -> List<(Size, Size)?> {
-  all = Contest(List.filled_by(airings.size, at => Play(airings, at)), table, min_votes)
-  first_step = all.among(all.plays.filter_map(play => all.without_adverts(play)))
+fn qualifying_runs(
+  airings: [Airing],
+  table: Table,
+  titles: [Text],
+  min_votes: Quorum,
+) -> List<(Size, Size)?> {
+  apart = Contest(List.filled_by(airings.size, at => Play(airings, at)), table, min_votes)
+  joinable = apart.plays.filter_map(play => apart.without_beds(play))
+  joined = apart.among(joined_across_pauses(joinable, min_votes))
+  first_step = joined.among(joined.plays.filter_map(play => joined.without_adverts(play)))
   later = first_step.among(first_step.plays.filter(play => not first_step.is_outlasted(play)))
   final = later.among(later.plays.filter(play => later.passes_later_steps(play)))
 
   var kept = List<(Size, Size)?>.filled(airings.size, none)
   for play in final.plays {
+    if final.is_beaten_as_a_whole(play, airings, titles) { continue }
     for part in play.parts {
       kept[part.airing] = (kept[part.airing]?.0 else part.number, part.number + 1)
     }
@@ -41,7 +54,7 @@ fn qualifying_runs(airings: [Airing], table: Table, min_votes: Quorum) -> List<(
 // A run, and where it is among the airings.
 data Part { airing: Size, number: Size, run: read Run }
 
-// The parts of a play, in order, which are judged together. `id` is its airing's number, and
+// The parts of a play, in order, which are judged together. `id` is its first airing's number, and
 // `strength` is how many votes it had before any part was left out.
 data Play { id: Size, recording: Size, strength: Int, parts: List<Part> } where parts.size > 0
 
@@ -54,6 +67,7 @@ fn Play.new(airings: [Airing], id: Size) -> Play {
 fn Play.first_run(self) -> read Run { @parts[0].run }
 fn Play.last_run(self) -> read Run { @parts[@parts.size - 1].run }
 fn Play.vote_count(self) -> Int { @parts.sum(part => part.run.votes.size) }
+fn Play.is_paused(self) -> Bool { @parts.any(part => part.airing != @parts[0].airing) }
 
 // Adds up a measure of each run against each of the other's runs that overlaps it.
 fn Play.sum_against(self, other: Play, measure: fn(Run, Run) -> Int) -> Int {
@@ -113,6 +127,15 @@ fn Contest.near(self, play: Play) -> List<read Play> {
   near
 }
 
+// The music behind an advert is no part of its song's play, even if it takes up where that stopped.
+// The advert has more votes there, for its words.
+fn Contest.without_beds(self, play: Play) -> Play? {
+  play.trimmed(part => @adverts_in_place_of(part, play).any(advert => {
+    (first, last) = span_of(advert)
+    3 * advert.votes.size >= 4 * part.run.votes_between(first, last + 1).size
+  }))
+}
+
 // An advert that's played on its own may happen to come where a show that was stopped, or is about
 // to be joined, has it. But a part that opens its recording may be a song, which rule 7 protects.
 fn Contest.without_adverts(self, play: Play) -> Play? {
@@ -156,6 +179,18 @@ fn Contest.passes_later_steps(self, play: Play) -> Bool {
   rivals.is_empty() or rivals.any(rival => play.sum_against(rival, shared_frames) >= song_frames)
 }
 
+// Where several qualify, `choose` gives each run to the strongest there. But a paused play has to
+// get one title, so its votes are compared in all.
+fn Contest.is_beaten_as_a_whole(self, play: Play, airings: [Airing], titles: [Text]) -> Bool {
+  @near(play).any(other => {
+    (play.is_paused() or other.is_paused())
+      and (play.vote_count(), titles[other.recording][..])
+        < (other.vote_count(), titles[play.recording][..])
+      and not other.parts.all(part => falls_short(airings[part.airing], @table, @min_votes))
+      and @is_rival(other, play)
+  })
+}
+
 // Whether another recording explains this play and more, as when a song plays on past its edit.
 // An edit loses even with votes of its own, which it can have if the song is a poorer copy.
 fn Contest.outlasts(self, other: Play, play: Play) -> Bool {
@@ -172,7 +207,10 @@ fn Contest.is_part_of(self, play: Play, other: Play) -> Bool {
   during = other.parts.sum(part => part.run.votes_between(first, end).size)
   if other.vote_count() - during < @min_votes { return false }
 
-  start = play.first_run().votes[0].offset - other.first_run().votes[0].offset
+  // A pause moves the offset, so the two have to be compared in the same part.
+  same_part = other.parts.max_by(part => shared_peaks(play.first_run(), part.run))
+    else panic("a play has a part")
+  start = play.first_run().votes[0].offset - same_part.run.votes[0].offset
   shorter_by = @table.frames_of(other.recording) - @table.frames_of(play.recording)
   shorter_by > ragged_frames and -ragged_frames <= start <= shorter_by + ragged_frames
 }

@@ -1,5 +1,5 @@
 // Joins the windows' runs into plays, and decides between runs that explain the same sound.
-part copies
+part copies, pauses
 
 import ./listen { Block }
 import ./pairs
@@ -138,7 +138,7 @@ pub fn Finder.plays(edit self, table: Table, titles: [Text]) -> Plays {
   min_votes = @tracker.min_votes
 
   // The rule on copies comes first, so that a shared sound doesn't go to a jingle by default.
-  var airings = contenders(@tracker.finish(table), table, min_votes)
+  var airings = contenders(@tracker.finish(table), table, titles, min_votes)
   lenient = choose(runs_of(airings), titles, min_votes)
   airings.retain(airing => not falls_short(airing, table, min_votes))
   spec whole = airings

@@ -496,7 +496,7 @@ fn lenient_lines_in(library: [List<Peak>], broadcast: [Peak], min_votes: Quorum)
   (table, sound) = (table_of(library), sound_of(broadcast))
   var finder = finder_after(table, sound, min_votes, 2048)
   finder.finish_block(table, [])
-  airings = contenders(finder.tracker.finish(table), table, min_votes)
+  airings = contenders(finder.tracker.finish(table), table, titles_of(library), min_votes)
   runs = choose(runs_of(airings), titles_of(library), min_votes)
   lines_of(logbook.build(Plays { strict: runs, lenient: [] }, table, sound.frames, min_votes))
 }
