@@ -40,7 +40,7 @@
 - Each side of a pause or a skip needs the matches that would make a play alone. If the title that wins has too few on one side for so long a recording, that side is unknown.
 - The music behind a whole advert isn't a part of its song's play, even if it takes up where the song stopped, so long as the advert is under half as long and has a third more matches there.
 - "Three quarters heard" leaves out up to two seconds at each end of a recording, where it has no pairs, as in silence. More silence than that counts against it, and so does a silence of over ten seconds within it, so a notice with much of either is unknown if it's held twice.
-- Where a song repeats itself, a part of a play is put at the offset that the play's other parts have, if it gets over half as many matches there as at the repeat. A part that's alone goes where it has the most.
+- Where a song repeats itself, a part of a play is put at the offset that the play's other parts have, or at the place that joins it to another across a pause, if it gets over half as many matches there as at the repeat. A part that's alone goes where it has the most.
 - A few seconds of matches are taken for chance if as many others for the same recording gather around them, too slowly and too few to make a play.
 - A shared opening or bed names a recording if the library has only one with it. So a notice that isn't in the library gets another's title for the seconds of their chime, and a bed that's played alone may get the title of a notice that's read over it.
 - A recording that lost at step 1 or 2 doesn't get the sound if the winner falls short. One that qualified at the same step does.

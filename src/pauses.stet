@@ -61,3 +61,31 @@ fn joined_across_pauses(take plays: List<Play>, min_votes: Quorum) -> List<Play>
 
   joined
 }
+
+fn Airing.takes_up(self, earlier: Airing, min_votes: Quorum) -> Bool {
+  @recording == earlier.recording
+    and takes_up(@runs[0], earlier.runs[earlier.runs.size - 1], min_votes)
+}
+
+// Whether this echo is the place that was played, where a song repeats itself. It is if the play
+// has another part across a pause, and no airing that hides it has.
+fn Tracker.is_place_of_pause(self, echo: Airing) -> Bool {
+  @has_part_across_pause(echo)
+    and not @settled_times.near(echo.first_frame, echo.last_frame).any(at => {
+      other = @settled[at]
+      other.recording == echo.recording
+        and echo.runs.any(run => is_covered(run, other.spans_hiding(run)))
+        and @has_part_across_pause(other)
+    })
+}
+
+fn Tracker.has_part_across_pause(self, airing: Airing) -> Bool {
+  start = max(airing.first_frame - max_pause_frames, 0)
+  @pending.any(other => are_joined(airing, other, @min_votes))
+    or @settled_times.near(start, airing.last_frame + max_pause_frames)
+      .any(at => are_joined(airing, @settled[at], @min_votes))
+}
+
+fn are_joined(a: Airing, b: Airing, min_votes: Quorum) -> Bool {
+  a.takes_up(b, min_votes) or b.takes_up(a, min_votes)
+}

@@ -149,13 +149,14 @@ pub fn Finder.plays(edit self, table: Table, titles: [Text]) -> Plays {
 data OpenRun { run: Run, offset: Int }
 
 // A run is open until it has been quiet for a while, and is then a part of an airing. That's
-// pending until its recording must have ended, and is then settled, unless it's only an echo.
+// pending until its recording must have ended, and is then settled, unless it seems to be an echo.
 type Tracker {
   min_votes: Quorum,
   open: List<OpenRun> = [],
   pending: List<Airing> = [],
   settled: List<Airing> = [],
   settled_times: Timeline = Timeline(),
+  echoes: List<Airing> = [],
   windows: Size = 0,
   table: ProofOnly<Table?> = proof_only(none),  // It's none once two tables have been mixed.
   peaks: ProofOnly<List<Peak>> = proof_only([]),
@@ -165,6 +166,9 @@ type Tracker {
     every run in airing.runs { @can_hold(run) }
   }
   claim every airing in @settled {
+    every run in airing.runs { @can_hold(run) }
+  }
+  claim every airing in @echoes {
     every run in airing.runs { @can_hold(run) }
   }
 
@@ -293,10 +297,22 @@ fn Tracker.settle_before(edit self, frame: Int, table: Table) {
   while @pending[at..].find_where(airing => airing.settles_at(table) < frame) is some(skipped) {
     at += skipped
     airing = @pending.swap_remove(at)
-    if @is_close_echo(airing) { continue }
-    @settled_times.add(airing.first_frame, airing.last_frame)
-    @settled.push(airing)
+    if @is_close_echo(airing) { @echoes.push(airing) } else { @settle(airing) }
   }
+
+  // An echo waits for as long as a pause can last, in case it's the place that was played.
+  while @echoes.find_where(echo => echo.settles_at(table) + max_pause_frames < frame) is some(due) {
+    echo = @echoes.remove(due)
+    if @is_place_of_pause(echo) { @settle(echo) }
+  }
+}
+
+fn Tracker.settle(edit self, take airing: Airing) {
+  proved require every run in airing.runs { @can_hold(run) }
+  claim @has_sources_of(old self)
+
+  @settled_times.add(airing.first_frame, airing.last_frame)
+  @settled.push(airing)
 }
 
 // Whether likelier airings of the same recording cover each of this one's parts. An exact repeat

@@ -1055,3 +1055,16 @@ test "an advert that uses a song isn't taken for the rest of it, if it's paused 
   expect lines_with_mixes([song, song[..240], promo], broadcast).map(line => line.recording)
     == [0, 2, 0]
 }
+
+test "a paused song is one play, though a part is just like another place in it" (
+  pause: Pause,
+  holding: Holding,
+) {
+  // It's played from one chorus into a verse, or from a verse into the other chorus.
+  song = with_two_choruses()
+  for (start, stop, end) in [(100, 300, 440), (450, 650, 790), (310, 460, 655)] {
+    broadcast = song[start..stop] + delayed(song[stop..end], 700 + pause * 9 / 10)
+    log = log_of(held_as(holding, song, 310), broadcast, 16).filter_map(stretch => stretch.heard)
+    expect log.map(heard => (heard.recording, heard.offset)) == [(0, 0), (0, 700 + pause * 9 / 10)]
+  }
+}
