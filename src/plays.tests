@@ -1068,3 +1068,31 @@ test "a paused song is one play, though a part is just like another place in it"
     expect log.map(heard => (heard.recording, heard.offset)) == [(0, 0), (0, 700 + pause * 9 / 10)]
   }
 }
+
+type Repeats = Int where 40 <= it <= 150
+type BarPeaks = Int where 10 <= it <= 25
+
+fn looped(bar: [Peak], repeats: Size) -> List<Peak> {
+  List.filled_by(repeats, i => delayed(bar, 6 * bar.size * i)).flatten()
+}
+
+test "however often a loop repeats, few votes are held for each peak, and each play is logged" (
+  seed: u16,
+  bar: BarPeaks,
+  repeats: Repeats,
+  gap: Gap,
+) {
+  filler = looped(tune(seed, bar), repeats)
+  (table, frames) = (table_of([filler]), 6 * filler.size)
+
+  // A gap of whole bars can't be told from a silence in the middle of a play.
+  if (gap + 6) % (6 * bar) <= 12 { return }
+  sound = sound_of(filler + delayed(filler, frames + gap))
+  var finder = finder_after(table, sound, 16, 2048)
+  held = finder.tracker.open.sum(open => open.run.votes.size)
+    + finder.tracker.pending.sum(airing => airing.vote_count())
+  expect held <= 4 * sound.peaks.size
+
+  log = logbook.build(finder.plays(table, ["filler"]), table, sound.frames, 16)
+  expect log.filter_map(stretch => stretch.heard?.offset) == [0, frames + gap]
+}
