@@ -22,7 +22,10 @@ fn takes_up(run: Run, earlier: Run, min_votes: Quorum) -> Bool {
 // the wrong side of a short pause, so it's put where it leaves the most on the right sides. If that
 // gains little, one run is only an echo of the other.
 fn handover(earlier: Run, run: Run, min_votes: Quorum) -> (Vote, Vote)? {
-  var best: (Vote, Vote)? = none, before: Size = 0
+  if run.last_frame() <= earlier.first_frame() { return none }
+
+  var best: (Vote, Vote)? = none
+  var before = earlier.votes.partition_point(vote => vote.peak < run.votes[0].peak)
   var most = max(earlier.votes.size, run.votes.size) + min_votes / 2
   for at, vote in run.votes {
     while before < earlier.votes.size and earlier.votes[before].peak < vote.peak { before += 1 }
