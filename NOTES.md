@@ -55,6 +55,7 @@
 - If three titles sound at once, and the briefest has to give way to one that's played through, that one gets the second, even if the third is heard for less long.
 - A recording's matches before and after a shared sound are added together. The shared sound reaches only as far as a quarter of the matches are shared, so a stray match doesn't lengthen it.
 - "First by name" compares titles byte by byte, so `Reef` comes before `Reef short`, and capitals before small letters.
+- A recording is followed as a loop where each peak of the broadcast matches it over 72 times, which takes 25 to 40 exact repeats. It's then taken to be played from its start, unless something that it seldom repeats shows where it is.
 - A recording that's an exact loop, and is played twice with no gap, may have its plays divided at the wrong place.
 - Times are whole seconds. Hours go on past 23 and don't wrap at midnight.
 - The log's end is the broadcast's length, rounded up to a second. But a broadcast that's 8 ms or less past an odd second ends at that second.

@@ -113,6 +113,12 @@ A song that's paused, or skips, is judged as one play. A part belongs to it if i
 
 **Sound can't tell copies apart.** The log may say `album/Lagoon` when `hits/Lagoon` was played. A song that's faded before the end of its shorter edit, or just after, may be logged as that edit, and an edit that's faded early as the song. If the library holds a song twice, a play of under 30 seconds and under three quarters of it is unknown. In heavy hiss, which can hide one recording's matches and not another's, a song and its edit may be taken for each other. Each copy also counts toward making a pair too common, so a library of under 20 recordings can hold a song three times at most.
 
+## Loops
+
+Filler that's one short loop is logged like any other recording. Six hours of a half-hour file with a two-second loop take 7 s and 90 MB on four cores. The densest loop that was tried took 14 s.
+
+**Sound can't tell one turn of a loop from the next.** A loop of more than 25 or so turns is taken to start from its beginning, so one that skips or is paused counts as a new play. A song over such a loop that's joined partway may have a wrong `from`, or a line of its own, for its first few seconds.
+
 ## Two titles at once
 
 The one that's heard for less long gets the time. So an announcement over a song is logged, with any of the song that's on each side of it.
@@ -150,7 +156,7 @@ These hold for every run that finishes. That no run crashes is only tested.
 
 **The tuned code**
 - The search for peaks finds just the cells of a spectrogram that meet the definition of a peak, so long as no power is NaN. A peak's time within its frame is only tested.
-- Hashing gives each peak the hashes of its earliest partners, and the sieve, which drops chance matches, keeps any that has four more within two frames of its offset. Both need the peaks to be in order, which for a broadcast is only tested. Whatever the order, neither makes up a match.
+- Hashing gives each peak the hashes of its earliest partners, and the sieve, which drops chance matches, keeps any that has four more within two frames of its offset. Both need the peaks to be in order, which for a broadcast is only tested. Whatever the order, neither makes up a match, and nor does following a loop. Which of a loop's offsets are followed is only tested.
 
 **None of this proves that a title is found.** It shows that what's logged is backed by the sound's peaks. Finding what was played, and choosing the right title and `from` where the same sound is in the library twice, are only tested. REVIEWS.md has cases where they go wrong.
 
@@ -166,6 +172,7 @@ These hold for every run that finishes. That no run crashes is only tested.
 - Of two titles that sound at once, the one that's heard for less long gets the time, unless it has to give way to one that's played through.
 - What a song repeats doesn't change the log of a play in two parts, and a short silence at a recording's ends doesn't change the choice among its copies.
 - The work grows in step with the broadcast's length, however many plays it has.
+- A loop costs only a few matches for each peak, however often it repeats, and each play of it is logged. test/loop.sh checks the time and memory of six hours.
 - An index with a changed byte, or that's cut short, is refused. A failed save leaves the old index.
 - Cutting a log in two, between any lines, changes no figure, with or without `--hours`. The code that counts is given the lines alone, and isn't told where a log ends.
 - One file is refused under any two names, and two files never are.
@@ -176,4 +183,4 @@ These hold for every run that finishes. That no run crashes is only tested.
 
 ## The code
 
-Sound passes through src/ in this order: `samples`, `spectrum` and `peaks`, which work on `tiles` of 16 frames, and which `listen` runs on every core; `pairs`; `packing`, which makes the `table` that `index` saves; and then `sieve`, `votes`, `plays`, which finds neighbors on a `timeline`, and `logbook`. For a report, `saved` reads the logs, `tally` counts what's within the `hours` and `report` writes the tables. src/plain.tests has the plain version of the steps up to `pairs`, and is the easier one to read first. The claims are beside the code, and their lemmas are in src/proofs/. `stet doc FILE --code` prints a module without either. NOTES.md has the open questions and the smaller rules.
+Sound passes through src/ in this order: `samples`, `spectrum` and `peaks`, which work on `tiles` of 16 frames, and which `listen` runs on every core; `pairs`; `packing`, which makes the `table` that `index` saves; and then `sieve`, `votes`, `loops`, `plays`, which finds neighbors on a `timeline` and has the parts `copies` and `pauses`, and `logbook`. For a report, `saved` reads the logs, `tally` counts what's within the `hours` and `report` writes the tables. src/plain.tests has the plain version of the steps up to `pairs`, and is the easier one to read first. The claims are beside the code, and their lemmas are in src/proofs/. `stet doc FILE --code` prints a module without either. NOTES.md has the open questions and the smaller rules.

@@ -2,6 +2,7 @@
 part copies, pauses
 
 import ./listen { Block }
+import ./loops { Window }
 import ./pairs
 import ./peaks { Peak }
 import ./sieve { Sieve, window_frames }
@@ -19,12 +20,12 @@ const jingle_frames = 3750    // A recording of over 60 seconds needs twice the 
 // is left until its `closing` peaks can be joined to the next block's `opening` ones.
 pub type Survey {
   opening: List<Peak>,
-  runs: List<List<Run>>,
+  windows: List<Window>,
   closing: List<Peak>,
   table: ProofOnly<Table>,
   peaks: ProofOnly<List<Peak>>,
 }
-  claim every runs in @runs { are_real(runs, @table, @peaks) }
+  claim every window in @windows { window.is_real(@table, @peaks) }
   claim every peak in @opening + @closing { @peaks.has(peak) }
 
 spec fn Survey.is_for(self, table: Table) -> Bool {
@@ -41,11 +42,10 @@ pub fn survey(table: Table, block: Block, peaks: [Peak]) -> Survey {
   opening = peaks.partition_point(peak => peak.frame() <= block.first_frame + pairs.max_gap)
   closing = peaks.partition_point(peak => peak.frame() < last * window_frames)
   var sieve = Sieve()
-  runs =
-    List.filled_by(last - first, i => votes.runs_in_window(table, peaks, first + i, edit sieve))
+  windows = List.filled_by(last - first, i => loops.search(table, peaks, first + i, edit sieve))
   Survey {
     opening: copy peaks[..opening],
-    runs,
+    windows,
     closing: copy peaks[closing..],
     table: proof_only(table),
     peaks: proof_only(peaks),
@@ -82,10 +82,10 @@ pub fn Finder.add(edit self, table: Table, take next: Survey) {
 
   @tracker.admit(next.table, next.peaks)
   @finish_block(table, next.opening)
-  Survey { runs: windows, closing, .. } = take next
-  for runs in take windows {
-    proof votes.stay_real(runs, (old next).table, (old next).peaks, @tracker.peaks)
-    @tracker.add_window(runs, table)
+  Survey { windows, closing, .. } = take next
+  for window in take windows {
+    proof votes.stay_real(window.runs, (old next).table, (old next).peaks, @tracker.peaks)
+    @add_window(table, window)
   }
 
   @closing = closing
@@ -99,9 +99,30 @@ fn Finder.finish_block(edit self, table: Table, opening: [Peak]) {
 
   closing = @closing.take() else return
   peaks = closing + opening
-  runs = votes.runs_in_window(table, peaks, @tracker.windows, edit @sieve)
+  window = loops.search(table, peaks, @tracker.windows, edit @sieve)
   @tracker.admit(proof_only(table), proof_only([]))
-  proof votes.stay_real(runs, table, peaks, @tracker.peaks)
+  proof votes.stay_real(window.runs, table, peaks, @tracker.peaks)
+  @add_window(table, window)
+}
+
+fn Finder.add_window(edit self, table: Table, take window: Window) {
+  proved require every run in window.runs { @tracker.can_hold(run) }
+  proved require every peak in window.peaks { @tracker.peaks.has(peak) }
+  claim @peaks() == (old self).peaks() and @min_votes() == (old self).min_votes()
+  claim @tracker.table is none or identical(@tracker.table, old @tracker.table)
+  claim if (old self).is_for(table) { @is_for(table) }
+
+  @tracker.admit(proof_only(table), proof_only([]))
+  var runs = List<Run>()
+  for heard in window.loops {
+    invariant are_real(runs, table, window.peaks)
+
+    playing = @tracker.offsets_to_follow(heard.recording, table)
+    runs.append(window.follow(heard, playing, table, edit @sieve))
+  }
+
+  proof votes.stay_real(runs, table, window.peaks, @tracker.peaks)
+  runs.append(take window.runs)
   @tracker.add_window(runs, table)
 }
 
@@ -251,6 +272,28 @@ fn Tracker.continued_by(self, run: Run, offset: Int, waiting: Map<(Size, Int), S
   }
 
   none
+}
+
+// Returns the offsets at which a recording could still be playing: those of a few plays that may
+// have been drowned out, and then those of its open runs, each with the strongest first.
+fn Tracker.offsets_to_follow(self, recording: Size, table: Table) -> List<Int> {
+  ended = @windows * window_frames - table.frames_of(recording)
+  open = @open.filter_map(one => {
+    is_going = one.run.recording == recording and one.offset > ended
+    if is_going { (-one.run.votes.size, one.offset) } else { none }
+  })
+
+  drowned = @pending.filter_map(airing => {
+    last = airing.runs[airing.runs.size - 1]
+    offset = last.votes[last.votes.size - 1].offset
+    if airing.recording == recording and offset > ended {
+      (-airing.vote_count(), offset)
+    } else {
+      none
+    }
+  })
+
+  (drowned.sorted().first_items(loops.max_offsets) + open.sorted()).map(((_, offset)) => offset)
 }
 
 // Closes the runs whose last vote is before this frame.

@@ -115,6 +115,36 @@ pub fn Sieve.look_up(edit self, table: Table, peaks: [Peak], count: Size) {
   numbers.sort_u64s(edit @hits)
 }
 
+// Like `look_up`, but finds only the hits on the diagonals low..=high. It needs no sieve, and takes
+// little longer if a pair is in the library a thousand times.
+pub fn Sieve.look_between(
+  edit self,
+  table: Table,
+  peaks: [Peak],
+  count: Size,
+  low: Int,
+  high: Int,
+) {
+  claim every hit in @hits { is_real_hit(table, peaks, hit) }
+
+  pairs.hash_all(peaks, count, edit @hashes)
+  find_buckets(table, peaks, count, @hashes, edit @lookups)
+  @hits.clear()
+  for lookup in @lookups {
+    // A bucket is in order of tag, and then of position.
+    tag = lookup.base -% lookup.frame
+    bucket = table.entries[lookup.start..lookup.end]
+    first = Int(tag) + max(low + lookup.frame, 0)
+    for entry in bucket[bucket.partition_point(entry => entry < first)..] {
+      position = entry -% lookup.base +% lookup.frame
+      if position > high + lookup.frame or position >= table.frames() { break }
+      @hits.push(hit_of(position, lookup))
+    }
+  }
+
+  numbers.sort_u64s(edit @hits)
+}
+
 fn Sieve.sift(edit self, entries: [u32], pieces: Size, frames: u32) {
   proved require are_pieces(@starts, @owners, pieces, @lookups) and entries.size >= lanes
   proved require every lookup in @lookups { lookup.start <= lookup.end <= entries.size }

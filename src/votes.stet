@@ -1,7 +1,8 @@
 // Looks up a few seconds of the broadcast, and keeps the matches that agree on timing.
 import sorted/numbers
+import ./pairs { max_gap }
 import ./peaks { Peak }
-import ./sieve { Sieve, diagonal_of, is_found, is_real_hit, min_support, peak_of, window_frames }
+import ./sieve { diagonal_of, is_found, is_real_hit, min_support, peak_of, window_frames }
 import ./table { Table }
 
 // How many votes a title needs.
@@ -90,34 +91,38 @@ pub fn median_offset(votes: [Vote]) -> Int {
   votes.map(vote => vote.offset).sorted()[votes.size / 2]
 }
 
-// Returns the runs in one window, in order of recording and then of offset. `peaks` has to go
-// on past the window, since a pair may end later.
-pub fn runs_in_window(table: Table, peaks: [Peak], window: Size, edit sieve: Sieve) -> List<Run> {
+// Returns the peaks that a window's pairs can have, and how many of them are in the window itself.
+pub fn from_window(peaks: [Peak], window: Size) -> ([Peak], Size) {
+  claim every peak in result.0 { peaks.has(peak) }
+
+  (start, end) = (window * window_frames, (window + 1) * window_frames)
+  rest = peaks[peaks.partition_point(peak => peak.frame() < start)..]
+  reached = rest[..rest.partition_point(peak => peak.frame() <= end + max_gap)]
+  (reached, reached.partition_point(peak => peak.frame() < end))
+}
+
+// Returns the runs that a window's hits make, in order of recording and then of offset.
+pub fn runs_from(hits: [u64], table: Table, peaks: [Peak]) -> List<Run> {
+  proved require every hit in hits { is_real_hit(table, peaks, hit) }
   claim are_real(result, table, peaks)
 
-  start = window * window_frames
-  from_window = peaks[peaks.partition_point(peak => peak.frame() < start)..]
-  count = from_window.partition_point(peak => peak.frame() < start + window_frames)
-  sieve.look_up(table, from_window, count)
-
   var runs = List<Run>(), matches = List<Match>()
-  each_chain(sieve.hits, chain => {
-    into_matches(chain, table, from_window, edit matches)
+  each_chain(hits, chain => {
+    into_matches(chain, table, peaks, edit matches)
 
     // A chain is nearly always in one recording, but it can cross into another.
     if matches.any(found => found.recording != matches[0].recording) {
       matches.sort_by_int(found => found.recording)
       for part in matches.chunks_by(found => found.recording) {
-        invariant are_real(runs, table, from_window)
+        invariant are_real(runs, table, peaks)
 
-        add_runs(edit runs, part, from_window)
+        add_runs(edit runs, part, peaks)
       }
     } else {
-      add_runs(edit runs, matches, from_window)
+      add_runs(edit runs, matches, peaks)
     }
   })
 
-  proof stay_real(runs, table, from_window, peaks)
   runs.sort_by_int(run => run.recording)
   runs
 }

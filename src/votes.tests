@@ -2,11 +2,18 @@ import random
 import ./listen { Sound }
 import ./pairs
 import ./plain
+import ./sieve { Sieve }
 import ./tunes { delayed, table_of, tune }
 
 fn runs_in(table: Table, peaks: [Peak], window: Size) -> List<Run> {
   var sieve = Sieve()
   runs_in_window(table, peaks, window, edit sieve)
+}
+
+fn runs_in_window(table: Table, peaks: [Peak], window: Size, edit sieve: Sieve) -> List<Run> {
+  (rest, count) = from_window(peaks, window)
+  sieve.look_up(table, rest, count)
+  runs_from(sieve.hits, table, rest)
 }
 
 fn summary(runs: [Run]) -> List<(Int, Int, Int)> {
@@ -138,6 +145,29 @@ test "the runs are exactly those of the plain version" (seed: u16) {
     expect runs_in_window(library, broadcast, window, edit sieve)
       == plain_runs(library, broadcast, window)
   }
+}
+
+test "looking between two diagonals finds just the hits that are there" (seed: u16) {
+  var rng = random.new(seed), sieve = Sieve()
+  library = table_of([tune(seed, 40, 3), tune(Int(seed) + 1, 100, 3)])
+  peaks = tune(Int(seed) + 2, 60, 3)
+  low = rng.between(-400, 900)
+  high = low + rng.below(250)
+  var expected = List<(Int, Int)>()
+  for first, peak in peaks {
+    plain.each_hash(
+      peaks,
+      first,
+      6,
+      hash => for position in plain.positions(library, hash) {
+        diagonal = Int(position) - peak.frame()
+        if low <= diagonal <= high { expected.push((diagonal, first)) }
+      },
+    )
+  }
+
+  sieve.look_between(library, peaks, peaks.size, low, high)
+  expect sieve.hits.map(hit => (diagonal_of(hit), Int(peak_of(hit)))) == expected.sorted()
 }
 
 // Each pair is a frame and the two peaks' bins.
