@@ -26,7 +26,7 @@
 19. A song that's paused, or skips, is judged among its copies and edits as one play.
 
 ## Other rules
-- A pair is too common if it's in more than 3 recordings plus one in 20 of the library, or occurs more than 1,024 times. `index` warns of a recording that has fewer than 50 pairs left.
+- A pair is too common if it's in more than 3 recordings plus one in 20 of the library, or occurs more than 1,024 times. `index` warns of a recording that has fewer than 50 pairs left, or fewer than one for every two seconds.
 - Each peak of the broadcast counts as one match for a play, however many of its pairs match.
 - Pairs only give matches if five of them agree on an offset within one window of about eight seconds. So a piece that's sparser than that has no matches, however long it is.
 - A recording of under three seconds or so is seldom found.

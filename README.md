@@ -117,6 +117,8 @@ A song that's paused, or skips, is judged as one play. A part belongs to it if i
 
 Filler that's one short loop is logged like any other recording. Six hours of a half-hour file with a two-second loop take 7 s and 90 MB on four cores. The densest loop that was tried took 14 s.
 
+A loop that turns more than 1,024 times in the library, such as an hour of a two-second one, may have only pairs that are too common. `index` then warns of it by name, and `log` leaves it unknown. Cut such a file shorter.
+
 **Sound can't tell one turn of a loop from the next.** A loop of more than 25 or so turns is taken to start from its beginning, so one that skips or is paused counts as a new play. A song over such a loop that's joined partway may have a wrong `from`, or a line of its own, for its first few seconds.
 
 ## Two titles at once

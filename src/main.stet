@@ -22,6 +22,10 @@ const extension = ".raw"
 // With fewer pairs than this, a recording could hardly get the 16 matches that it usually needs.
 const few_pairs = 50
 
+// Even slow music has several pairs a second. A recording that hasn't one in two seconds is mostly
+// silence, or a loop whose pairs are too common.
+const sparse_frames = 125
+
 // Works out what a radio station played, from raw samples (signed, 16-bit and little-endian).
 type Command =
   | index(library: cli.File, IndexOptions)  // index the .raw files in a folder and below it
@@ -113,8 +117,11 @@ fn make_index(library: cli.File, options: IndexOptions) {
   format = Format { rate: options.rate, channels: options.channels }
   packed = read_library(recordings, format).finish()
   for i, file in recordings {
+    frames = packed.boundaries[i + 1] - packed.boundaries[i]
     if packed.pair_counts[i] < few_pairs {
       note("{file.name} may never be recognized: it's too short, too quiet or too like the others")
+    } else if packed.pair_counts[i] < frames / sparse_frames {
+      note("most of {file.name} may never be recognized: it's too quiet, or repeats too often")
     }
   }
 

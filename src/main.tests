@@ -403,3 +403,13 @@ test "a song that's paused isn't its edit, but an edit before the song is" with 
     ]
   })
 }
+
+test "a loop that repeats too often to vote is named, though it has an opening of its own"
+    with scenarios {
+  bar = studio.song(1, 0.256)
+  filler = spliced([studio.song(2, 2.0)] + List.filled(1100, bar))
+  scenarios.run(main, autostart: false, files: [("library/Filler.raw", filler.raw())], () => {
+    expect run_command(make).stderr.lines()[0]
+      == "airplay: most of Filler.raw may never be recognized: it's too quiet, or repeats too often"
+  })
+}
