@@ -131,6 +131,37 @@ An advert that uses one of the library's songs keeps its line when it's played w
 
 **Sound can't tell which of the two is in front.** A longer recording that's only played over a shorter, whole one goes unlogged. And where a song really plays on through an advert that uses it, in step with the advert's own music, the log may have either title.
 
+## Other limits
+
+None of these gives a warning. REVIEWS.md has inputs for them.
+
+**A wrong title**
+- Two versions of a notice that differ by only a few words may be taken for each other.
+- A notice that isn't in the library is logged as one that is, if they have the same chime at both ends and under ten seconds between. A notice's bed that's played alone may be logged as that notice, unless the bed is in the library too.
+- An edit that's played whole may be logged as its song, if it's over three quarters of that song.
+
+**A lost play**
+- A whole notice may lose its seconds to a bed of a minute or less that's played behind it.
+- A notice of over ten seconds in the middle of slow music may leave too few matches on each side, and then all of the music is unknown.
+- Each day's sound is judged alone. So a play that crosses from one to the next is judged in halves, and may be unknown, or be logged as its edit.
+- Stereo with the same sound in both channels, and one wired backward, is all unknown, since the channels are averaged.
+- `index` doesn't follow links to folders, and only counts one as a skipped file.
+
+**A play that counts twice**
+- An announcement over a passage that a song repeats exactly may give the part before it a wrong `from`.
+- A recording that's built on an exact loop may be split in two, even when it's played once and whole.
+- A song that's held twice may count once under each title, if it's drowned out for over ten seconds.
+- A programme of hours with a notice over it may be split, if the clocks differ by as much as 0.1%.
+
+**The report**
+- Silence at the end of a recording's file counts against being whole.
+- A saved log that's cut short may still be accepted, even in the middle of its last title.
+- Two files whose names aren't UTF-8 may print as one title, and then share a line.
+- If `--hours` is given twice, only the last counts.
+
+**Speed**
+- A day with many plays of a jingle is slow if a long show in the library has it 20 to 35 times. With 30, and 500 plays, it took 19 s.
+
 ## What's proved
 
 These hold for every run that finishes. That no run crashes is only tested.
@@ -140,7 +171,7 @@ These hold for every run that finishes. That no run crashes is only tested.
 - A stretch has a title only if it holds at least `--min-matches` matches with that recording, all within 16 ms of one offset. Each match is real: two of the broadcast's peaks make a pair that the index has in that recording, at that offset. No peak counts twice in a stretch or a play.
 - A recording of over a minute is logged only from a play with twice `--min-matches` real matches. The play's parts are all of that recording, and each begins after the last one ends and picks up its offset. Which matches are joined into one part is only tested.
 - Leaving out a long recording's play, for too few matches, never costs a recording of a minute or less a second. Working out what the log would have been with that play is only tested.
-- A play that's three quarters heard without a break gives no second, from its first match to its last, to a longer recording of over a minute. That's proved only for what's left of the play after the choice among recordings that share a sound. That an advert which uses a library song wins that choice, measuring the three quarters, and that the play gets a line of its own, are only tested.
+- A play that's three quarters heard without a break gives no second, from its first match to its last, to a longer recording of over a minute. That's proved only for what's left of the play after the choice among recordings that share a sound. These are only tested: that an advert which uses a library song wins that choice, measuring the three quarters, and that the play gets a line of its own.
 - `log` prints the header, a line for each stretch, and nothing else. A line has its stretch's times from `--start`, its matches and the index's title, and no title has a tab or a line break in it. A spreadsheet may still misread one that begins with `"` or `=`. That each title in the index is the right file's is only tested.
 
 **The report**
@@ -160,7 +191,7 @@ These hold for every run that finishes. That no run crashes is only tested.
 - The search for peaks finds just the cells of a spectrogram that meet the definition of a peak, so long as no power is NaN. A peak's time within its frame is only tested.
 - Hashing gives each peak the hashes of its earliest partners, and the sieve, which drops chance matches, keeps any that has four more within two frames of its offset. Both need the peaks to be in order, which for a broadcast is only tested. Whatever the order, neither makes up a match, and nor does following a loop. Which of a loop's offsets are followed is only tested.
 
-**None of this proves that a title is found.** It shows that what's logged is backed by the sound's peaks. Finding what was played, and choosing the right title and `from` where the same sound is in the library twice, are only tested. REVIEWS.md has cases where they go wrong.
+**None of this proves that a title is found.** It shows that what's logged is backed by the sound's peaks. Finding what was played, and choosing the right title and `from` where the same sound is in the library twice, are only tested. "Other limits" has cases where they go wrong.
 
 ## What's only tested
 
