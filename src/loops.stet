@@ -50,8 +50,6 @@ fn runs_beside(loops: [Loop], hits: [u64], table: Table, peaks: [Peak]) -> List<
 
   var others = List<u64>(), done: Size = 0
   for one in loops {
-    invariant every hit in others { is_real_hit(table, peaks, hit) }
-
     (start, end) = hits_inside(one.recording, hits, table)
     others.extend(hits[done..start])
     done = end

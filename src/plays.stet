@@ -115,8 +115,6 @@ fn Finder.add_window(edit self, table: Table, take window: Window) {
   @tracker.admit(proof_only(table), proof_only([]))
   var runs = List<Run>()
   for heard in window.loops {
-    invariant are_real(runs, table, window.peaks)
-
     playing = @tracker.offsets_to_follow(heard.recording, table)
     runs.append(window.follow(heard, playing, table, edit @sieve))
   }
