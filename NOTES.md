@@ -37,6 +37,7 @@
 - A play is followed if the clocks differ by 0.1%, but not if a song is deliberately sped up or changed in pitch.
 - A song that's drowned out for over ten seconds, and comes back at the same offset, is still one play. Its parts qualify together, and the break doesn't count as heard. If several recordings qualify, each part goes to the one with the most matches there, unless the play also has a pause or a skip.
 - Where a recording stopped and took up again is judged from its matches, which fall a little short of both. So a skip forward may be two seconds, plus a third of a second and five times the usual gap between its matches.
+- A part that gets no further than the one before it stopped isn't joined to it.
 - Each side of a pause or a skip needs the matches that would make a play alone. If the title that wins has too few on one side for so long a recording, that side is unknown.
 - The music behind a whole advert isn't a part of its song's play, even if it takes up where the song stopped, so long as the advert is under half as long and has a third more matches there.
 - "Three quarters heard" leaves out up to two seconds at each end of a recording, where it has no pairs, as in silence. More silence than that counts against it, and so does a silence of over ten seconds within it, so a notice with much of either is unknown if it's held twice.

@@ -5,7 +5,8 @@ const max_pause_frames = 37_500  // Ten minutes.
 const max_skip_frames = 125      // Two seconds.
 
 // Whether `run` takes up within two seconds of where the recording stopped in `earlier`, over two
-// seconds into it, and within ten minutes.
+// seconds into it, and within ten minutes. It also has to get further, or a second that kept coming
+// back would make one endless play.
 fn takes_up(run: Run, earlier: Run, min_votes: Quorum) -> Bool {
   (stop, start) = handover(earlier, run, min_votes) else return false
 
@@ -16,6 +17,7 @@ fn takes_up(run: Run, earlier: Run, min_votes: Quorum) -> Bool {
   start.place() > max_skip_frames
     and -max_skip_frames <= start.place() - stop.place() <= max_skip_frames + unseen
     and start.peak.frame() - stop.peak.frame() <= max_pause_frames + unseen
+    and run.votes[run.votes.size - 1].place() > stop.place()
 }
 
 // Returns the last vote before a pause, and the first after it. Each offset can get stray votes on

@@ -1009,6 +1009,13 @@ test "a part has to take up within two seconds and ten minutes, and over two sec
   }
 }
 
+test "a second that keeps coming back isn't one long play" {
+  song = tune(1, 200)
+  stuck = List.filled_by(30, i => excerpt(song, 100, 14, 16 * i)).flatten()
+  expect plays_in([song], stuck).size == 30
+  expect plays_in([song, song], stuck).is_empty()
+}
+
 test "a pause isn't heard, and isn't shared sound" {
   // The parts last 28 of the song's 48 seconds, and the pause another 9.
   song = tune(1, 500)
