@@ -233,7 +233,10 @@ fn Contest.gives_way(self, play: Play, other: Play) -> Bool {
 fn Contest.goes_beyond(self, play: Play, other: Play) -> Bool {
   var spans = @spans_taken(play, other)
   if not @is_mostly_heard(play, spans) {
-    for third in @thirds(play, other) { spans.append(@spans_explained(play, third)) }
+    for third in @near(play) {
+      explained = @spans_explained(play, third)
+      if explained.size > 0 and @fits_with(third, other) { spans.append(explained) }
+    }
   }
 
   own = play.parts.sum(ours => {
@@ -251,13 +254,11 @@ fn Contest.goes_beyond(self, play: Play, other: Play) -> Bool {
   own >= @min_votes
 }
 
-// Returns the plays near `play` that could have been played as well as `other`. Two edits that
-// overlap can't both have been, so between them they take nothing from their song.
-fn Contest.thirds(self, play: Play, other: Play) -> List<read Play> {
-  @near(play).filter(third => {
-    clashes = other.sum_against(third, (a, b) => Int(@is_shared(a, b) or @is_shared(b, a)))
-    third.id != other.id and (clashes == 0 or third.recording == play.recording)
-  })
+// Whether `third` could have been played as well as `other`. Two edits that overlap can't both have
+// been, so between them they take nothing from their song.
+fn Contest.fits_with(self, third: Play, other: Play) -> Bool {
+  third.id != other.id
+    and other.sum_against(third, (a, b) => Int(@is_shared(a, b) or @is_shared(b, a))) == 0
 }
 
 // Whether they come from the same sound where they overlap, by more than a few stray peaks.
@@ -282,7 +283,11 @@ fn Contest.spans_explained(self, play: Play, other: Play) -> List<(Int, Int)> {
 fn Contest.spans_taken(self, play: Play, other: Play) -> List<(Int, Int)> {
   if not @is_shorter_and_heard(other, play) { return [] }
 
-  stronger = @thirds(play, other).filter(third => third.strength > play.strength)
+  stronger = @near(play).filter(third => {
+    third.strength > play.strength
+      and (third.recording == play.recording or @fits_with(third, other))
+  })
+
   stronger.flat_map(third => third.parts.filter_map(theirs => {
     is_taken = play.parts.any(ours => is_echo(ours.run, theirs.run))
     if is_taken { with_fades(theirs.run, @table) } else { none }
