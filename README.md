@@ -133,12 +133,13 @@ An advert that uses one of the library's songs keeps its line when it's played w
 
 ## Other limits
 
-None of these gives a warning. REVIEWS.md has inputs for them.
+None of these gives a warning. REVIEWS.md has inputs for most of them.
 
 **A wrong title**
 - Two versions of a notice that differ by only a few words may be taken for each other.
 - A notice that isn't in the library is logged as one that is, if they have the same chime at both ends and under ten seconds between. A notice's bed that's played alone may be logged as that notice, unless the bed is in the library too.
 - An edit that's played whole may be logged as its song, if it's over three quarters of that song.
+- An advert that's too faint to get `--min-matches` may be logged as a show that has it, and so may that show's other adverts if they come in step.
 
 **A lost play**
 - A whole notice may lose its seconds to a bed of a minute or less that's played behind it.
