@@ -413,3 +413,48 @@ test "a loop that repeats too often to vote is named, though it has an opening o
       == "airplay: most of Filler.raw may never be recognized: it's too quiet, or repeats too often"
   })
 }
+
+// A tune over one bar that repeats exactly, and that's alone for the first 14 seconds.
+fn riddim() -> studio.Tape {
+  var song = spliced(List.filled(120, studio.song(4, 0.4)))
+  song.mix_in(14.0, studio.song(24, 34.0))
+  song
+}
+
+test "a song on a looped beat is one line, wherever in its opening it's started" with scenarios {
+  song = riddim()
+  library: List<(Str, studio.Tape)> = [("Riddim", song)]
+  scenarios.run(main, autostart: false, () => {
+    expect titled(library, [song]) == ["00:00:01 00:00:49 0:00 Riddim"]
+    expect titled(library, [song.part(4.0, 48.0)]) == ["00:00:01 00:00:45 0:04 Riddim"]
+    expect titled(library, [studio.silence(1.0), song.part(5.0, 48.0)])
+      == ["00:00:02 00:00:45 0:05 Riddim"]
+  })
+}
+
+test "a song on a looped beat is one line after an ident over its start" with scenarios {
+  (song, ident) = (riddim(), studio.speech(2, 5.0))
+  var played = copy song
+  played.turn_down(0.0, 5.0, each(0.0, 0.25))
+  played.mix_in(0.0, ident)
+  scenarios.run(main, autostart: false, () => {
+    expect titled([("Riddim", song), ("Ident", ident)], [played])
+      == ["00:00:01 00:00:06 0:00 Ident", "00:00:06 00:00:49 0:05 Riddim"]
+  })
+}
+
+test "a song on a looped beat that's started over is two plays" with scenarios {
+  song = riddim()
+  library: List<(Str, studio.Tape)> = [("Riddim", song)]
+  (late, gap) = (song.part(4.0, 48.0), studio.silence(3.0))
+  scenarios.run(main, autostart: false, () => {
+    expect titled(library, [late, gap, late])
+      == ["00:00:01 00:00:45 0:04 Riddim", "00:00:48 00:01:32 0:04 Riddim"]
+    expect titled(library, [song.part(0.0, 24.0), gap, late])
+      == ["00:00:01 00:00:25 0:00 Riddim", "00:00:28 00:01:12 0:04 Riddim"]
+
+    // The false start is in step with the play, and has nothing but the loop.
+    expect titled(library, [song.part(0.0, 9.0), gap, late])
+      == ["00:00:01 00:00:10 0:00 Riddim", "00:00:13 00:00:57 0:04 Riddim"]
+  })
+}
