@@ -24,6 +24,7 @@
 17. A report never counts one file twice.
 18. An advert that's played whole on its own never loses its play to a longer recording that wasn't playing then, and is under three quarters heard.
 19. A song that's paused, or skips, is judged among its copies and edits as one play.
+20. A song that's played once without a break, and whose tune shows its place, counts once, even if it's started partway through a looped opening.
 
 ## Other rules
 - A pair is too common if it's in more than 3 recordings plus one in 20 of the library, or occurs more than 1,024 times. `index` warns of a recording that has fewer than 50 pairs left, or fewer than one for every two seconds.
@@ -57,6 +58,8 @@
 - A recording's matches before and after a shared sound are added together. The shared sound reaches only as far as a quarter of the matches are shared, so a stray match doesn't lengthen it.
 - "First by name" compares titles byte by byte, so `Reef` comes before `Reef short`, and capitals before small letters.
 - A recording is followed as a loop where each peak of the broadcast matches it over 72 times, which takes 25 to 40 exact repeats. It's then taken to be played from its start, unless something that it seldom repeats shows where it is.
+- A tune shows its place with 12 matches for sounds that the recording has about five times or fewer. A click doesn't count. A part that would get a line of its own anyway needs none of those to take the loop before it.
+- The loop that leads into a part belongs to its play through anything that drowns it out. But if the recording was already sounding before that play would have begun, the play begins after the first break of over a second.
 - A recording that's an exact loop, and is played twice with no gap, may have its plays divided at the wrong place.
 - Times are whole seconds. Hours go on past 23 and don't wrap at midnight.
 - The log's end is the broadcast's length, rounded up to a second. But a broadcast that's 8 ms or less past an odd second ends at that second.

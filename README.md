@@ -119,7 +119,9 @@ Filler that's one short loop is logged like any other recording. Six hours of a 
 
 A loop that turns more than 1,024 times in the library, such as an hour of a two-second one, may have only pairs that are too common. `index` then warns of it by name, and `log` leaves it unknown. Cut such a file shorter.
 
-**Sound can't tell one turn of a loop from the next.** A loop of more than 25 or so turns is taken to start from its beginning, so one that skips or is paused counts as a new play. A song over such a loop that's joined partway may have a wrong `from`, or a line of its own, for its first few seconds.
+Where a later part of a song shows its place, the loop that leads into it belongs to the same line, with the `from` that this gives, however long the loop is. So a song on a looped beat counts once if it's cued in late, crossfaded or has an ident over its start. One that's stopped and started over is two plays.
+
+**Sound can't tell one turn of a loop from the next.** A loop of more than 25 or so turns is taken to start from its beginning, if nothing shows its place. So filler that skips or is paused counts as a new play, and a song that's stopped before its tune is logged from 0:00. A tune may not show its place if it's very faint or brief, or is itself a few bars that repeat exactly.
 
 ## Two titles at once
 
@@ -150,7 +152,7 @@ None of these gives a warning. REVIEWS.md has inputs for most of them.
 
 **A play that counts twice**
 - An announcement over a passage that a song repeats exactly may give the part before it a wrong `from`.
-- A recording that's built on an exact loop may be split in two, even when it's played once and whole.
+- A recording that's nothing but exact loops may be split in two, even when it's played once and whole.
 - A song that's held twice may count once under each title, if it's drowned out for over ten seconds.
 - A programme of hours with a notice over it may be split, if the clocks differ by as much as 0.1%.
 
@@ -190,7 +192,7 @@ These hold for every run that finishes. That no run crashes is only tested.
 
 **The tuned code**
 - The search for peaks finds just the cells of a spectrogram that meet the definition of a peak, so long as no power is NaN. A peak's time within its frame is only tested.
-- Hashing gives each peak the hashes of its earliest partners, and the sieve, which drops chance matches, keeps any that has four more within two frames of its offset. Both need the peaks to be in order, which for a broadcast is only tested. Whatever the order, neither makes up a match, and nor does following a loop. Which of a loop's offsets are followed is only tested.
+- Hashing gives each peak the hashes of its earliest partners, and the sieve, which drops chance matches, keeps any that has four more within two frames of its offset. Both need the peaks to be in order, which for a broadcast is only tested. Whatever the order, neither makes up a match, and nor does following a loop, forward or back. Which of a loop's offsets are followed is only tested.
 
 **None of this proves that a title is found.** It shows that what's logged is backed by the sound's peaks. Finding what was played, and choosing the right title and `from` where the same sound is in the library twice, are only tested. "Other limits" has cases where they go wrong.
 
@@ -207,6 +209,7 @@ These hold for every run that finishes. That no run crashes is only tested.
 - What a song repeats doesn't change the log of a play in two parts, and a short silence at a recording's ends doesn't change the choice among its copies.
 - The work grows in step with the broadcast's length, however many plays it has.
 - A loop costs only a few matches for each peak, however often it repeats, and each play of it is logged. test/loop.sh checks the time and memory of six hours.
+- A song that's started anywhere in a looped opening of up to 90 seconds is one play, at its own place, and a false start stays a play of its own.
 - An index with a changed byte, or that's cut short, is refused. A failed save leaves the old index.
 - Cutting a log in two, between any lines, changes no figure, with or without `--hours`. The code that counts is given the lines alone, and isn't told where a log ends.
 - One file is refused under any two names, and two files never are.
@@ -217,4 +220,4 @@ These hold for every run that finishes. That no run crashes is only tested.
 
 ## The code
 
-Sound passes through src/ in this order: `samples`, `spectrum` and `peaks`, which work on `tiles` of 16 frames, and which `listen` runs on every core; `pairs`; `packing`, which makes the `table` that `index` saves; and then `sieve`, `votes`, `loops`, `plays`, which finds neighbors on a `timeline` and has the parts `copies` and `pauses`, and `logbook`. For a report, `saved` reads the logs, `tally` counts what's within the `hours` and `report` writes the tables. src/plain.tests has the plain version of the steps up to `pairs`, and is the easier one to read first. The claims are beside the code, and their lemmas are in src/proofs/. `stet doc FILE --code` prints a module without either. NOTES.md has the open questions and the smaller rules.
+Sound passes through src/ in this order: `samples`, `spectrum` and `peaks`, which work on `tiles` of 16 frames, and which `listen` runs on every core; `pairs`; `packing`, which makes the `table` that `index` saves; and then `sieve`, `votes`, `loops`, `plays`, which finds neighbors on a `timeline` and has the parts `copies`, `lead_ins` and `pauses`, and `logbook`. For a report, `saved` reads the logs, `tally` counts what's within the `hours` and `report` writes the tables. src/plain.tests has the plain version of the steps up to `pairs`, and is the easier one to read first. The claims are beside the code, and their lemmas are in src/proofs/. `stet doc FILE --code` prints a module without either. NOTES.md has the open questions and the smaller rules.

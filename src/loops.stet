@@ -1,8 +1,9 @@
 // Searches a window, and follows a loop at just a few offsets, though it matches at hundreds.
 //
 // Which offsets are worth following depends on all that has been heard, but the windows are
-// searched ahead, on every core. So a window in which a loop sounds keeps its peaks, and they're
+// searched ahead, on every core. So a window keeps its peaks, and if a loop sounds in it, they're
 // looked up again at those offsets when its turn comes.
+import ./pairs { stored_partners }
 import ./peaks { Peak }
 import ./sieve { Sieve, diagonal_of, is_real_hit, min_support, peak_of, window_frames }
 import ./table { Table, fade_frames }
@@ -17,10 +18,10 @@ pub const max_offsets = 4  // How many offsets are tried for each reason.
 const reach = 4            // In frames on each side of an offset, which allows for the clocks.
 
 // Between them, the `offsets` explain most of the peaks that match the loop. `landmarks` are the
-// offsets of what it seldom repeats, such as a melody over a looped beat. The best come first.
-pub data Loop { recording: Size, offsets: List<Int>, landmarks: List<Int> }
+// votes for what it seldom repeats, such as a melody over a looped beat. The best come first.
+pub data Loop { recording: Size, offsets: List<Int>, landmarks: List<Run> }
 
-// `runs` has none of the loops'. If there are no loops, `peaks` is empty.
+// `runs` has none of the loops'. `peaks` goes on past the window, as far as its pairs reach.
 pub data Window { number: Size, runs: List<Run>, loops: List<Loop>, peaks: List<Peak> }
 
 pub spec fn Window.is_real(self, table: Table, peaks: [Peak]) -> Bool {
@@ -40,7 +41,7 @@ pub fn search(table: Table, all: [Peak], number: Size, edit sieve: Sieve) -> Win
   }
 
   proof votes.stay_real(runs, table, peaks, all)
-  Window { number, runs, loops, peaks: if loops.is_empty() { [] } else { copy peaks } }
+  Window { number, runs, loops, peaks: copy peaks }
 }
 
 // Returns the other recordings' runs. Most of the loops' hits are skipped before they make any.
@@ -112,7 +113,7 @@ fn loops_among(hits: [u64], table: Table, peaks: [Peak], window: Size) -> List<L
     Loop {
       recording,
       offsets: best_diagonals(own, counts).map(diagonal => first_offset - diagonal),
-      landmarks: landmarks.first_items(max_offsets).map(run => median_offset(run.votes)),
+      landmarks: copy landmarks.first_items(max_offsets),
     }
   })
 }
@@ -171,7 +172,9 @@ pub fn Window.follow(
     }
   }
 
-  for offset in heard.landmarks { @add_runs_at(edit found, heard, offset, table, edit sieve) }
+  for landmark in heard.landmarks {
+    @add_runs_at(edit found, heard, median_offset(landmark.votes), table, edit sieve)
+  }
 
   found
 }
@@ -208,6 +211,44 @@ fn Window.opening_for(self, run: Run, found: [Run], table: Table, edit sieve: Si
   @runs_near(run.recording, start, frames, table, edit sieve)
     .filter(opening => 2 * opening.votes_between(anew[0], run.last_frame() + 1).size > anew.size)
     .min_by(opening => distance(opening, start))
+}
+
+// Returns the votes for what the recording seldom repeats, whether or not it's a loop here.
+pub fn Window.landmarks(self, recording: Size) -> List<Run> {
+  if @loops.first_where(one => one.recording == recording) is some(heard) {
+    return copy heard.landmarks
+  }
+
+  var repeats = Map<Peak, Int>()
+  for run in @runs {
+    if run.recording != recording { continue }
+    for vote in run.votes { repeats.increment(vote.peak) }
+  }
+
+  rare = repeats.filter((_, count) => stored_partners * count <= rare_hits)
+  @runs.filter_map(run => {
+    if run.recording != recording or rare.size < min_support { return none }
+    telling = run.votes.filter(vote => rare.has(vote.peak))
+    if telling.size >= min_support { Run(recording, telling) } else { none }
+  })
+}
+
+// Looks up a window of these peaks again, and returns the recording's run that's nearest this
+// offset.
+pub fn run_near(
+  all: [Peak],
+  number: Size,
+  recording: Size,
+  offset: Int,
+  table: Table,
+  edit sieve: Sieve,
+) -> Run? {
+  claim if result is some(run) { run.recording == recording and run.is_real(table, all) }
+
+  window = Window { number, runs: [], loops: [], peaks: copy votes.from_window(all, number).0 }
+  runs = window.runs_near(recording, offset, reach, table, edit sieve)
+  proof votes.stay_real(runs, table, window.peaks, all)
+  runs.min_by(run => distance(run, offset))
 }
 
 fn distance(run: Run, offset: Int) -> Int { (median_offset(run.votes) - offset).abs() }

@@ -1,11 +1,11 @@
 // Joins the windows' runs into plays, and decides between runs that explain the same sound.
-part copies, pauses
+part copies, lead_ins, pauses
 
 import ./listen { Block }
 import ./loops { Window }
 import ./pairs
 import ./peaks { Peak }
-import ./sieve { Sieve, window_frames }
+import ./sieve { Sieve, min_support, window_frames }
 import ./table { Table, fade_frames }
 import ./timeline { Timeline }
 import ./votes { Quorum, Run, Vote, are_real, median_offset }
@@ -72,7 +72,8 @@ pub spec fn Finder.is_for(self, table: Table) -> Bool {
 pub fn Finder.new(table: Table, min_votes: Quorum) -> Finder {
   claim result.is_for(table) and result.min_votes() == min_votes and result.peaks() == []
 
-  Finder { tracker: Tracker { min_votes, table: proof_only(some(table)) }, sieve: Sieve() }
+  tracker = Tracker { min_votes, past: Past(table), table: proof_only(some(table)) }
+  Finder { tracker, sieve: Sieve() }
 }
 
 pub fn Finder.add(edit self, table: Table, take next: Survey) {
@@ -120,6 +121,7 @@ fn Finder.add_window(edit self, table: Table, take window: Window) {
   }
 
   proof votes.stay_real(runs, table, window.peaks, @tracker.peaks)
+  @tracker.remember(window, table)
   runs.append(take window.runs)
   @tracker.add_window(runs, table)
 }
@@ -154,6 +156,7 @@ pub fn Finder.plays(edit self, table: Table, titles: [Text]) -> Plays {
   claim result.are_clear(table, (old self).min_votes())
 
   @finish_block(table, [])
+  @tracker.admit(proof_only(table), proof_only([]))
   min_votes = @tracker.min_votes
 
   // The rule on copies comes first, so that a shared sound doesn't go to a jingle by default.
@@ -176,10 +179,12 @@ type Tracker {
   settled: List<Airing> = [],
   settled_times: Timeline = Timeline(),
   echoes: List<Airing> = [],
+  past: Past = Past {},
   windows: Size = 0,
   table: ProofOnly<Table?> = proof_only(none),  // It's none once two tables have been mixed.
   peaks: ProofOnly<List<Peak>> = proof_only([]),
 }
+  claim every peak in @past.peaks { @peaks.has(peak) }
   claim every open in @open { @can_hold(open.run) }
   claim every airing in @pending {
     every run in airing.runs { @can_hold(run) }
@@ -193,6 +198,11 @@ type Tracker {
 
 spec fn Tracker.can_hold(self, run: Run) -> Bool {
   if @table is some(table) { run.is_real(table, @peaks) }
+}
+
+// Whether it can hold runs that are looked up in this table.
+spec fn Tracker.accepts(self, table: Table) -> Bool {
+  @table is none or identical(@table, some(table))
 }
 
 spec fn Tracker.has_sources_of(self, other: Tracker) -> Bool {
@@ -209,23 +219,24 @@ fn Tracker.admit(edit self, table: ProofOnly<Table>, peaks: ProofOnly<List<Peak>
 }
 
 fn Tracker.add_window(edit self, take runs: List<Run>, table: Table) {
-  proved require every run in runs { @can_hold(run) }
+  proved require @accepts(table), every run in runs { @can_hold(run) }
   claim @has_sources_of(old self)
 
   @add(runs)
   @windows += 1
   frame = @windows * window_frames - max_quiet_frames
-  @close_before(frame)
+  @close_before(frame, table)
   @settle_before(frame, table)
 }
 
 fn Tracker.finish(edit self, table: Table) -> List<Airing> {
+  proved require @accepts(table)
   claim @has_sources_of(old self)
   claim every airing in result {
     every run in airing.runs { @can_hold(run) }
   }
 
-  @close_before(Int.max_value())
+  @close_before(Int.max_value(), table)
   @settle_before(Int.max_value(), table)
   @settled_times = Timeline()
   @settled.take()
@@ -295,16 +306,24 @@ fn Tracker.offsets_to_follow(self, recording: Size, table: Table) -> List<Int> {
 }
 
 // Closes the runs whose last vote is before this frame.
-fn Tracker.close_before(edit self, frame: Int) {
+fn Tracker.close_before(edit self, frame: Int, table: Table) {
+  proved require @accepts(table)
   claim @has_sources_of(old self)
 
   // The first to end goes first, since the next may resume it.
   @open.sort_by_int(open => -open.run.last_frame())
   while @open.last() is some(last) and last.run.last_frame() < frame {
-    var run = @open.remove(@open.size - 1).run
-    if not is_play(run, @min_votes) or @is_faint_echo(run) { continue }
-    run.shrink_to_fit()
-    join(edit @pending, run)
+    run = @open.remove(@open.size - 1).run
+    if not is_play(run, @min_votes) { continue }
+
+    // A run that's placed may only be faint for want of its lead-in.
+    if @is_faint_echo(run) and not @past.has_placed(run) { continue }
+    for found in take @with_lead_in(run, table) {
+      var part = found
+      if not is_play(part, @min_votes) or @is_faint_echo(part) { continue }
+      part.shrink_to_fit()
+      join(edit @pending, part)
+    }
   }
 }
 

@@ -1211,3 +1211,11 @@ test "a song that's stopped in its loop and started over is two plays, divided a
   expect first.0 <= 2 and second.1 == restart - cue
   expect (second.0 - logbook.nearest_second(restart)).abs() <= 1
 }
+
+test "a loop keeps its matches in a window where its own offset wasn't followed" {
+  // The first window is too faint to be taken for a loop, and the melody comes in the third.
+  song = on_a_beat(1, 25, 230, :quick)
+  broadcast = cued(song, 300, 8100, 0).filter(peak => peak.frame() >= 512 or peak.frame() % 18 < 6)
+  [(_, matches)] = counts_in([song], broadcast) else panic("there has to be one line")
+  expect matches >= broadcast.size - 10
+}
