@@ -1219,3 +1219,9 @@ test "a loop keeps its matches in a window where its own offset wasn't followed"
   [(_, matches)] = counts_in([song], broadcast) else panic("there has to be one line")
   expect matches >= broadcast.size - 10
 }
+
+test "where a loop's turns tie, it's followed at those that have the longest to go" {
+  // The first window has just one peak, which matches at each of the refrain's turns.
+  song = on_a_beat(0, 10, 100, :refrain)
+  expect starts_in([song], cued(song, 600, 8100, 506)) == [(8, 506 - 600)]
+}
