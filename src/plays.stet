@@ -284,7 +284,8 @@ fn Tracker.continued_by(self, run: Run, offset: Int, waiting: Map<(Size, Int), S
 }
 
 // Returns the offsets at which a recording could still be playing: those of a few plays that may
-// have been drowned out, and then those of its open runs, each with the strongest first.
+// have been drowned out, and then those of its open runs, each with the strongest first. Of two
+// open runs that are as strong, the one that's earlier in the recording can go on for longer.
 fn Tracker.offsets_to_follow(self, recording: Size, table: Table) -> List<Int> {
   ended = @windows * window_frames - table.frames_of(recording)
   open = @open.filter_map(one => {
@@ -302,7 +303,8 @@ fn Tracker.offsets_to_follow(self, recording: Size, table: Table) -> List<Int> {
     }
   })
 
-  (drowned.sorted().first_items(loops.max_offsets) + open.sorted()).map(((_, offset)) => offset)
+  going = open.sorted_by(((rank, offset)) => (rank, -offset))
+  (drowned.sorted().first_items(loops.max_offsets) + going).map(((_, offset)) => offset)
 }
 
 // Closes the runs whose last vote is before this frame.
