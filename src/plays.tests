@@ -1225,3 +1225,20 @@ test "where a loop's turns tie, it's followed at those that have the longest to 
   song = on_a_beat(0, 10, 100, :refrain)
   expect starts_in([song], cued(song, 600, 8100, 506)) == [(8, 506 - 600)]
 }
+
+// One vote for each of these frames.
+fn votes_at(offset: Int, frames: [Size]) -> Run {
+  Run(0, frames.map(frame => Vote { peak: Peak(8 * frame, 50), offset }))
+}
+
+test "a song that's started over doesn't lose its place to two of its echoes together" {
+  // Each echo has a little over half of the peaks. The second seems to skip on from the first, and
+  // also to take up where the false start stopped.
+  frames: List<Size> = List.filled_by(490, i => 445 + 5 * i)
+  first = frames.filter(frame => frame / 5 % 20 < (if frame < 1670 { 12 } else { 9 }))
+  second = frames[15..].filter(frame => frame / 5 % 20 < (if frame < 1670 { 9 } else { 13 }))
+  false_start = votes_at(0, List.filled_by(40, i => 6 * i))
+  echoes = [votes_at(438, first), votes_at(320, second + [2919])]
+  (found, _) = plays_from([false_start, votes_at(-63, frames)] + echoes, [3000], 16)
+  expect found.strict.map(run => run.votes[0].offset).sorted() == [-63, 0]
+}
