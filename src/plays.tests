@@ -1231,14 +1231,30 @@ fn votes_at(offset: Int, frames: [Size]) -> Run {
   Run(0, frames.map(frame => Vote { peak: Peak(8 * frame, 50), offset }))
 }
 
-test "a song that's started over doesn't lose its place to two of its echoes together" {
-  // Each echo has a little over half of the peaks. The second seems to skip on from the first, and
-  // also to take up where the false start stopped.
+type Twentieths = Int where 6 <= it <= 16
+type Skip = Int where 10 <= it <= 125  // In frames.
+
+// One echo has `more` of the play's peaks in its first half and `fewer` in its second, and the
+// other is the opposite. So it seems to skip on from that one, and to take up where a false start
+// stopped.
+fn expect_no_echo_wins(more: Twentieths, fewer: Twentieths, skip: Skip) {
   frames: List<Size> = List.filled_by(490, i => 445 + 5 * i)
-  first = frames.filter(frame => frame / 5 % 20 < (if frame < 1670 { 12 } else { 9 }))
-  second = frames[15..].filter(frame => frame / 5 % 20 < (if frame < 1670 { 9 } else { 13 }))
+  first = frames.filter(frame => frame / 5 % 20 < (if frame < 1670 { more } else { fewer }))
+  second = frames[15..].filter(frame => frame / 5 % 20 < (if frame < 1670 { fewer } else { more }))
   false_start = votes_at(0, List.filled_by(40, i => 6 * i))
-  echoes = [votes_at(438, first), votes_at(320, second + [2919])]
+  echoes = [votes_at(320 + skip, first), votes_at(320, second + [2919])]
   (found, _) = plays_from([false_start, votes_at(-63, frames)] + echoes, [3000], 16)
   expect found.strict.map(run => run.votes[0].offset).sorted() == [-63, 0]
+}
+
+test "a song that's started over doesn't lose its place to two of its echoes together" {
+  expect_no_echo_wins(13, 9, 118)
+}
+
+test "echoes never beat a play that has more peaks than they have between them" (
+  more: Twentieths,
+  fewer: Twentieths,
+  skip: Skip,
+) {
+  expect_no_echo_wins(more, fewer, skip)
 }
