@@ -69,6 +69,13 @@ fn Play.last_run(self) -> read Run { @parts[@parts.size - 1].run }
 fn Play.vote_count(self) -> Int { @parts.sum(part => part.run.votes.size) }
 fn Play.is_paused(self) -> Bool { @parts.any(part => part.airing != @parts[0].airing) }
 
+// The parts on each side of a skip can overlap, and a peak that votes in both counts once.
+fn Play.peak_count(self) -> Int {
+  var count = @vote_count()
+  for at in 1..@parts.size { count -= shared_peaks(@parts[at - 1].run, @parts[at].run) }
+  count
+}
+
 // Adds up a measure of each run against each of the other's runs that overlaps it.
 fn Play.sum_against(self, other: Play, measure: fn(Run, Run) -> Int) -> Int {
   @parts.sum(ours => other.parts.sum(theirs => if overlap(ours.run, theirs.run) {
@@ -184,8 +191,8 @@ fn Contest.passes_later_steps(self, play: Play) -> Bool {
 fn Contest.is_beaten_as_a_whole(self, play: Play, airings: [Airing], titles: [Text]) -> Bool {
   @near(play).any(other => {
     (play.is_paused() or other.is_paused())
-      and (play.vote_count(), titles[other.recording][..])
-        < (other.vote_count(), titles[play.recording][..])
+      and (play.peak_count(), titles[other.recording][..])
+        < (other.peak_count(), titles[play.recording][..])
       and not other.parts.all(part => falls_short(airings[part.airing], @table, @min_votes))
       and @is_rival(other, play)
   })
