@@ -104,9 +104,9 @@ fn Tracker.window_missed_by(self, run: Run) -> Size? {
 
 // Whether it has enough votes for a line, outside the runs of its recording that hide it.
 fn Tracker.stands_out(self, run: Run, hides: fn(Run) -> Bool) -> Bool {
-  others = @runs_overlapping(run.recording, run.first_frame(), run.last_frame())
+  spans = @runs_beside(run).filter(other => hides(other)).map(other => span_of(other))
   var outside = 0, reached = 0
-  for (first, last) in others.filter(other => hides(other)).map(other => span_of(other)).sorted() {
+  for (first, last) in spans.sorted() {
     outside += run.votes_between(reached, first).size
     reached = max(reached, last + 1)
   }
@@ -120,20 +120,17 @@ fn votes_during(run: Run, other: Run) -> Size {
   run.votes_between(other.first_frame(), other.last_frame() + 1).size
 }
 
-// Returns the recording's open and pending runs that reach into the frames first..=last.
-fn Tracker.runs_overlapping(self, recording: Size, first: Int, last: Int) -> List<read Run> {
-  var runs = List<read Run>()
-  for open in @open {
-    if open.run.recording == recording { runs.push(open.run) }
-  }
+// Returns the open and pending runs of the same recording that sound at the same time.
+fn Tracker.runs_beside(self, run: Run) -> List<read Run> {
+  from self
 
+  var others = List<read Run>()
+  for open in @open { others.push(open.run) }
   for airing in @pending {
-    if airing.recording != recording { continue }
-    for run in airing.runs { runs.push(run) }
+    for other in airing.runs { others.push(other) }
   }
 
-  runs.retain(run => run.first_frame() <= last and first <= run.last_frame())
-  runs
+  others.filter(other => other.recording == run.recording and overlap(other, run))
 }
 
 // Returns the run with any lead-in that it lacks. It's in parts, if it was drowned out.
@@ -148,7 +145,7 @@ fn Tracker.with_lead_in(self, take run: Run, table: Table) -> List<Run> {
   followed = Run(run.recording, copy later)
   lead_in = @past.runs_before(followed, table)
   proof votes.stay_real(lead_in, table, @past.peaks, @peaks)
-  start = @restart_frame(lead_in, followed) else 0
+  start = @past.restart_frame(lead_in, followed, table) else 0
   var parts = List<Run>()
   for piece in lead_in {
     rest = piece.votes_between(start, piece.last_frame() + 1)
@@ -167,9 +164,10 @@ fn Past.runs_before(self, run: Run, table: Table) -> List<Run> {
   var runs = List<Run>(), offset = median_offset(first_votes(run)), sieve = Sieve()
   for window in reverse 0..first_window(run) {
     if (window + 1) * window_frames <= offset { break }
-    found = loops.run_near(@peaks, window, run.recording, offset, table, edit sieve) else continue
-    offset = median_offset(found.votes)
-    runs.push(found)
+    found = loops.look_again(@peaks, window, run.recording, offset, table, edit sieve)
+    nearest = found.first() else continue
+    offset = median_offset(nearest.votes)
+    runs.push(nearest)
   }
 
   runs.reverse()
@@ -184,11 +182,9 @@ fn first_votes(run: Run) -> [Vote] {
 // If the recording was already sounding before this offset has it begin, it was stopped and started
 // over, and both plays may be in step. This returns where the later one begins, which is after the
 // first break of over a second.
-fn Tracker.restart_frame(self, lead_in: [Run], run: Run) -> Size? {
+fn Past.restart_frame(self, lead_in: [Run], run: Run, table: Table) -> Size? {
   offset = (try lead_in.first()).votes[0].offset
-  was_sounding = @runs_overlapping(run.recording, offset - fade_frames, offset)
-    .any(other => other.votes_between(offset - fade_frames, offset).size >= min_support)
-  if not was_sounding { return none }
+  if not @was_sounding(run.recording, offset, table) { return none }
 
   var reached = offset
   for vote in lead_in.flat_map(piece => piece.votes) + first_votes(run) {
@@ -197,6 +193,19 @@ fn Tracker.restart_frame(self, lead_in: [Run], run: Run) -> Size? {
   }
 
   none
+}
+
+// Whether the two seconds before this frame match any turn of the loop that opens the recording.
+fn Past.was_sounding(self, recording: Size, frame: Int, table: Table) -> Bool {
+  var sieve = Sieve(), count = 0
+  start = max(frame - fade_frames, 0)
+  for window in start / window_frames..frame.ceil_div(window_frames) {
+    offset = frame - window_frames
+    turns = loops.look_again(@peaks, window, recording, offset, table, edit sieve, window_frames)
+    count += turns.map(turn => turn.votes_between(start, frame).size).max() else 0
+  }
+
+  count >= min_support
 }
 
 // Adds the run to the last one, unless it has been quiet for too long since that.

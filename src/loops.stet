@@ -233,22 +233,23 @@ pub fn Window.landmarks(self, recording: Size) -> List<Run> {
   })
 }
 
-// Looks up a window of these peaks again, and returns the recording's run that's nearest this
-// offset.
-pub fn run_near(
+// Looks up a window of these peaks again, for the recording's runs within so many frames of an
+// offset. The nearest come first.
+pub fn look_again(
   all: [Peak],
   number: Size,
   recording: Size,
   offset: Int,
   table: Table,
   edit sieve: Sieve,
-) -> Run? {
-  claim if result is some(run) { run.recording == recording and run.is_real(table, all) }
+  frames: Size = reach,
+) -> List<Run> {
+  claim are_real(result, table, all)
 
   window = Window { number, runs: [], loops: [], peaks: copy votes.from_window(all, number).0 }
-  runs = window.runs_near(recording, offset, reach, table, edit sieve)
+  runs = window.runs_near(recording, offset, frames, table, edit sieve)
   proof votes.stay_real(runs, table, window.peaks, all)
-  runs.min_by(run => distance(run, offset))
+  runs.sorted_by(run => distance(run, offset))
 }
 
 fn distance(run: Run, offset: Int) -> Int { (median_offset(run.votes) - offset).abs() }

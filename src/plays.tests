@@ -1212,6 +1212,13 @@ test "a song that's stopped in its loop and started over is two plays, divided a
   expect (second.0 - logbook.nearest_second(restart)).abs() <= 1
 }
 
+test "a false start is a play of its own, though it's only a second too long to be the lead-in" {
+  song = on_a_beat(0, 24, 300, :quick)
+  broadcast = cued(song, 499, 999, 0) + cued(song, 489, 8100, 570)
+  [_, second] = starts_in([song], broadcast) else panic("there have to be two lines")
+  expect second == (9, 570 - 489)
+}
+
 test "a loop keeps its matches in a window where its own offset wasn't followed" {
   // The first window is too faint to be taken for a loop, and the melody comes in the third.
   song = on_a_beat(1, 25, 230, :quick)
