@@ -1,8 +1,7 @@
 # Notes
 
 ## Open questions
-- **Is a song that's only played through two of its edits that song, or those edits?** If the edits meet end to end, and the song is under three quarters heard, that's the same sound as songs from an album. So the edits are logged, as rule 18 asks, though rule 7 would name the song. If the edits overlap, they can't both have been played, so we keep rule 7.
-- **Was a show still playing, if all that's heard of it after a break is one of its adverts?** Sound can't tell, and rule 18 and "adverts included" pull apart. If the show is under three quarters heard, and the advert is whole and under half as long, we log the advert. The same goes for an advert before a break, unless the recording opens with it. That could be a song that plays on past its edit, so we keep rule 7.
+- **Is a false start that has only the loop a play, if it fits the play after it?** Say three seconds of the loop are played, and two seconds later the song is cued in at 0:08, in step with them. That's the same sound as one play from 0:03 that drops out, or is talked over. We keep rule 20, and count one. A false start is also logged from 0:00, so `report` takes it for a pause if the song is then cued in where that line stops.
 
 ## Rules that must always hold
 1. A title is logged only when enough matches in its stretch agree on one time offset. Anything else is marked unknown.
@@ -11,7 +10,7 @@
 4. A library recording that was clearly played is in the log, at the time that it was played. Rule 13 comes first, if it was only played over a shorter one.
 5. A damaged index is refused, and never gives a wrong log.
 6. Making an index never destroys a recording, and if it fails, the old index is still there.
-7. A song that clearly plays on past the end of its shorter edit is never logged as that edit.
+7. A song that clearly plays on past the end of its shorter edit is never logged as that edit. Rule 18 comes first, if it's only played through edits that meet end to end, and is under three quarters heard.
 8. A song that's clearly played for over 30 seconds is in the log, even when the library also has a copy or an edit of it. Rule 3 comes first, if there are so many copies that its pairs are too common, and so does rule 13.
 9. A recording of over a minute is never logged on fewer than twice `--min-matches` in the whole play. A play with fewer wasn't "clearly" played, in rules 4 and 8.
 10. Rule 9 never costs a jingle or an announcement of a minute or less its place in the log.
@@ -48,6 +47,8 @@
 - A recording that lost at step 1 or 2 doesn't get the sound if the winner falls short. One that qualified at the same step does.
 - A shorter recording explains a longer one's sound, at step 1, where it shares a quarter of that one's matches and has at least half as many.
 - Against a shorter recording that's three quarters heard, matches that a stronger play explains aren't a recording's own either, and their time isn't heard.
+- A song that's only played through two of its edits is logged as those edits if they meet end to end and it's under three quarters heard, like songs from an album. If they overlap, it's the song.
+- If all that's heard of a show on one side of a break is a whole advert that's under half as long, and the show is under three quarters heard, the advert is logged. But a part that opens the recording stays with it, for rule 7.
 - If a song is held twice and as an edit too, a play that goes beyond the edit rules the edit out, and steps 2 to 4 decide between the copies.
 - A song that parts from its edit just before 30 seconds, and is faded with too few matches of its own, is unknown unless step 2 applies.
 - A slow song that's drowned out at its edit's end for over ten seconds only "clearly" plays on, in rule 7, if the rest makes a play alone, with four times `--min-matches`. With fewer, the first part may be logged as the edit.
@@ -56,6 +57,7 @@
 - An announcement's seconds run from its first match to its last, as a jingle's do. So a song that's sounding then keeps a second at either end in which the announcement has no match.
 - If three titles sound at once, and the briefest has to give way to one that's played through, that one gets the second, even if the third is heard for less long.
 - A recording's matches before and after a shared sound are added together. The shared sound reaches only as far as a quarter of the matches are shared, so a stray match doesn't lengthen it.
+- Where a paused play is compared as a whole, a peak that matches on both sides of a skip counts once.
 - "First by name" compares titles byte by byte, so `Reef` comes before `Reef short`, and capitals before small letters.
 - A recording is followed as a loop where each peak of the broadcast matches it over 72 times, which takes 25 to 40 exact repeats. It's then taken to be played from its start, unless something that it seldom repeats shows where it is.
 - A tune shows its place with 12 matches for sounds that the recording has about five times or fewer. A click doesn't count. A part that would get a line of its own anyway needs none of those to take the loop before it.

@@ -109,7 +109,9 @@ Where several qualify at one step, the most matches wins, and then the first by 
 
 So adverts aren't logged as a recorded show that has them, and songs that are played back to back aren't logged as their album, unless three quarters of that is heard. A show that has matches of its own is logged for the whole play, adverts included.
 
-A song that's paused, or skips, is judged as one play. A part belongs to it if it takes up within two seconds of where the recording stopped, over two seconds into it, and within 600 seconds. The parts qualify together and get one title, and the pause counts neither as heard nor as shared sound. Each part keeps its own line, and needs the matches that it would need alone. So three quarters of an album's songs, played in order with talk between them, may be logged as that album.
+A song that's paused, or skips, is judged as one play. A part belongs to it if it takes up within two seconds of where the recording stopped, over two seconds into it, and within 600 seconds. The parts qualify together and get one title, and the pause counts neither as heard nor as shared sound. Each part keeps its own line, and needs the matches that it would need alone.
+
+**Sound can't tell a pause from two plays that fit together.** Three quarters of an album's songs, played in order with talk between them, may be logged as that album. An ident and an advert that are played minutes apart may be logged as a recording of the two together. An advert that's cut just before its closing ident may take the next play of that ident.
 
 **Sound can't tell copies apart.** The log may say `album/Lagoon` when `hits/Lagoon` was played. A song that's faded before the end of its shorter edit, or just after, may be logged as that edit, and an edit that's faded early as the song. If the library holds a song twice, a play of under 30 seconds and under three quarters of it is unknown. In heavy hiss, which can hide one recording's matches and not another's, a song and its edit may be taken for each other. Each copy also counts toward making a pair too common, so a library of under 20 recordings can hold a song three times at most.
 
@@ -121,7 +123,7 @@ A loop that turns more than 1,024 times in the library, such as an hour of a two
 
 Where a later part of a song shows its place, the loop that leads into it belongs to the same line, with the `from` that this gives, however long the loop is. So a song on a looped beat counts once if it's cued in late, crossfaded or has an ident over its start. One that's stopped and started over is two plays.
 
-**Sound can't tell one turn of a loop from the next.** A loop of more than 25 or so turns is taken to start from its beginning, if nothing shows its place. So filler that skips or is paused counts as a new play, and a song that's stopped before its tune is logged from 0:00. A tune may not show its place if it's very faint or brief, or is itself a few bars that repeat exactly.
+**Sound can't tell one turn of a loop from the next.** A loop of more than 25 or so turns is taken to start from its beginning, if nothing shows its place. So filler that skips or is paused counts as a new play, and a song that's stopped before its tune is logged from 0:00. A tune may not show its place if it's very faint or brief, or is itself a few bars that repeat exactly. And a false start of a few seconds may count with the play after it, if that's cued in just where the false start seems to have got to.
 
 ## Two titles at once
 
