@@ -62,7 +62,7 @@
 - A recording is followed as a loop where each peak of the broadcast matches it over 72 times, which takes 25 to 40 exact repeats. It's then taken to be played from its start, unless something that it seldom repeats shows where it is.
 - A tune shows its place with 12 matches for sounds that the recording has about five times or fewer. A click doesn't count. A part that would get a line of its own anyway needs none of those to take the loop before it.
 - The loop that leads into a part belongs to its play through anything that drowns it out. But if the recording was already sounding before that play would have begun, the play begins after the first break of over a second.
-- A recording that's an exact loop, and is played twice with no gap, may have its plays divided at the wrong place.
+- A recording that's an exact loop, and is played twice with no gap, may have its plays divided at the wrong place. So may a song on a looped beat, if its second play is cued in late and in step with the first.
 - Times are whole seconds. Hours go on past 23 and don't wrap at midnight.
 - The log's end is the broadcast's length, rounded up to a second. But a broadcast that's 8 ms or less past an odd second ends at that second.
 - Rates run from 8,000 to 192,000 Hz, with 1 to 8 channels, which are averaged. All of a library's files have the same format.
