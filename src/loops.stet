@@ -248,7 +248,6 @@ pub fn look_again(
 
   window = Window { number, runs: [], loops: [], peaks: copy votes.from_window(all, number).0 }
   runs = window.runs_near(recording, offset, frames, table, edit sieve)
-  proof votes.stay_real(runs, table, window.peaks, all)
   runs.sorted_by(run => distance(run, offset))
 }
 
