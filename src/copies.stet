@@ -78,7 +78,7 @@ fn Play.peak_count(self) -> Int {
 
 // Adds up a measure of each run against each of the other's runs that overlaps it.
 fn Play.sum_against(self, other: Play, measure: fn(Run, Run) -> Int) -> Int {
-  @parts.sum(ours => other.parts.sum(theirs => if overlap(ours.run, theirs.run) {
+  @parts.sum(ours => other.parts.sum(theirs => if ours.run.overlaps(theirs.run) {
     measure(ours.run, theirs.run)
   } else {
     0
@@ -106,7 +106,7 @@ fn Contest.new(take plays: List<Play>, table: Table, min_votes: Quorum) -> Conte
   var times = Timeline(), owners = List<Size>()
   for at, play in plays {
     for part in play.parts {
-      times.add(part.run.first_frame(), part.run.last_frame())
+      times.add(part.run.span())
       owners.push(at)
     }
   }
@@ -120,9 +120,7 @@ fn Contest.among(self, take plays: List<Play>) -> Contest { Contest(plays, @tabl
 fn Contest.near(self, play: Play) -> List<read Play> {
   from self
 
-  var numbers = play.parts.flat_map(part => {
-    @times.near(part.run.first_frame(), part.run.last_frame()).map(at => @owners[at])
-  })
+  var numbers = play.parts.flat_map(part => { @times.near(part.run.span()).map(at => @owners[at]) })
 
   numbers.sort()
   numbers.dedup()
@@ -138,8 +136,7 @@ fn Contest.near(self, play: Play) -> List<read Play> {
 // The advert has more votes there, for its words.
 fn Contest.without_beds(self, play: Play) -> Play? {
   play.trimmed(part => @adverts_in_place_of(part, play).any(advert => {
-    (first, last) = span_of(advert)
-    3 * advert.votes.size >= 4 * part.run.votes_between(first, last + 1).size
+    3 * advert.votes.size >= 4 * part.run.votes_during(advert.span()).size
   }))
 }
 
@@ -150,8 +147,8 @@ fn Contest.without_adverts(self, play: Play) -> Play? {
 
   play.trimmed(part => {
     if part.run.votes[0].place() <= fade_frames { return false }
-    spans = @adverts_in_place_of(part, play).map(advert => with_fades(advert, @table))
-    part.run.votes.count(vote => not is_within(vote, spans)) < @min_votes
+    adverts = @adverts_in_place_of(part, play).map(advert => advert.with_fades(@table))
+    part.run.votes.count(vote => not is_within(vote, adverts)) < @min_votes
   })
 }
 
@@ -161,8 +158,8 @@ fn Contest.adverts_in_place_of(self, part: Part, play: Play) -> List<read Run> {
   var adverts = List<read Run>()
   for other in @near(alone) {
     length = @table.frames_of(other.recording)
-    (start, end) = with_fades(other.first_run(), @table)
-    is_whole = end - start >= length - ragged_frames
+    heard = other.first_run().with_fades(@table)
+    is_whole = heard.last - heard.first >= length - ragged_frames
     if is_whole and 2 * length < @table.frames_of(play.recording) and @gives_way(alone, other) {
       adverts.push(other.first_run())
     }
@@ -210,8 +207,8 @@ fn Contest.outlasts(self, other: Play, play: Play) -> Bool {
 // Whether its whole recording lines up with a part of the other's, and the other is heard while it
 // isn't. Without that, a song's stray votes could beat an edit that has a cut in the middle.
 fn Contest.is_part_of(self, play: Play, other: Play) -> Bool {
-  (first, end) = (play.first_run().first_frame(), play.last_run().last_frame() + 1)
-  during = other.parts.sum(part => part.run.votes_between(first, end).size)
+  span = Span { first: play.first_run().first_frame(), last: play.last_run().last_frame() }
+  during = other.parts.sum(part => part.run.votes_during(span).size)
   if other.vote_count() - during < @min_votes { return false }
 
   // A pause moves the offset, so the two have to be compared in the same part.
@@ -238,23 +235,23 @@ fn Contest.gives_way(self, play: Play, other: Play) -> Bool {
 // `other`. Once it's three quarters heard, it's stronger than the shorter recordings that are in
 // it.
 fn Contest.goes_beyond(self, play: Play, other: Play) -> Bool {
-  var spans = @spans_taken(play, other)
-  if not @is_mostly_heard(play, spans) {
+  var taken = @spans_taken(play, other)
+  if not @is_mostly_heard(play, taken) {
     for third in @near(play) {
       explained = @spans_explained(play, third)
-      if explained.size > 0 and @fits_with(third, other) { spans.append(explained) }
+      if explained.size > 0 and @fits_with(third, other) { taken.append(explained) }
     }
   }
 
   own = play.parts.sum(ours => {
     shared = other.parts.filter_map(theirs => {
-      if not overlap(ours.run, theirs.run) { return none }
+      if not ours.run.overlaps(theirs.run) { return none }
       sound = shared_sound(ours.run, theirs.run)
       ((try sound.first()).peak, sound[sound.size - 1].peak)
     })
 
     ours.run.votes.count(vote => {
-      not shared.any(((first, last)) => first <= vote.peak <= last) and not is_within(vote, spans)
+      not shared.any(((first, last)) => first <= vote.peak <= last) and not is_within(vote, taken)
     })
   })
 
@@ -274,20 +271,20 @@ fn Contest.is_shared(self, run: Run, other: Run) -> Bool {
 }
 
 // Returns where the other explains it about as well, if that's shorter and three quarters heard.
-fn Contest.spans_explained(self, play: Play, other: Play) -> List<(Int, Int)> {
+fn Contest.spans_explained(self, play: Play, other: Play) -> List<Span> {
   if not @is_shorter_and_heard(other, play) { return [] }
 
   play.parts.flat_map(ours => other.parts.filter_map(theirs => {
     if not @is_shared(ours.run, theirs.run) { return none }
-    (start, end) = with_fades(theirs.run, @table)
-    during = theirs.run.votes_between(ours.run.first_frame(), ours.run.last_frame() + 1)
-    if 2 * during.size < ours.run.votes_between(start, end).size { none } else { (start, end) }
+    span = theirs.run.with_fades(@table)
+    their_votes = theirs.run.votes_during(ours.run.span()).size
+    if 2 * their_votes < ours.run.votes_between(span.first, span.last).size { none } else { span }
   }))
 }
 
 // Returns where stronger plays explain it, if the other is shorter and three quarters heard. An
 // advert's music can line up with what its song repeats, and so seem to go on while that's played.
-fn Contest.spans_taken(self, play: Play, other: Play) -> List<(Int, Int)> {
+fn Contest.spans_taken(self, play: Play, other: Play) -> List<Span> {
   if not @is_shorter_and_heard(other, play) { return [] }
 
   stronger = @near(play).filter(third => {
@@ -297,7 +294,7 @@ fn Contest.spans_taken(self, play: Play, other: Play) -> List<(Int, Int)> {
 
   stronger.flat_map(third => third.parts.filter_map(theirs => {
     is_taken = play.parts.any(ours => is_echo(ours.run, theirs.run))
-    if is_taken { with_fades(theirs.run, @table) } else { none }
+    if is_taken { theirs.run.with_fades(@table) } else { none }
   }))
 }
 
@@ -306,25 +303,12 @@ fn Contest.is_shorter_and_heard(self, other: Play, play: Play) -> Bool {
 }
 
 // The frames in `taken` don't count.
-fn Contest.is_mostly_heard(self, play: Play, taken: [(Int, Int)] = []) -> Bool {
-  spans = play.parts.map(part => (Int(part.run.first_frame()), Int(part.run.last_frame())))
-  @table.is_mostly_heard(play.recording, frames_in(spans + taken) - frames_in(taken))
+fn Contest.is_mostly_heard(self, play: Play, taken: [Span] = []) -> Bool {
+  heard = play.parts.map(part => part.run.span())
+  @table.is_mostly_heard(play.recording, frames_in(heard + taken) - frames_in(taken))
 }
 
-fn is_within(vote: Vote, spans: [(Int, Int)]) -> Bool {
-  spans.any(((first, last)) => first <= vote.peak.frame() <= last)
-}
-
-// Counts the frames that are in any of these spans, from first to last.
-fn frames_in(spans: [(Int, Int)]) -> Int {
-  var frames = 0, reached = Int.min_value()
-  for (first, last) in spans.sorted() {
-    frames += max(last + 1 - max(first, reached), 0)
-    reached = max(reached, last + 1)
-  }
-
-  frames
-}
+fn is_within(vote: Vote, taken: [Span]) -> Bool { taken.any(span => span.has(vote.peak.frame())) }
 
 // Returns the votes of `run` from the first to the last peak of the sound that `other` explains
 // too. An edit still gets stray votes after it has parted from its song, so the sound only reaches

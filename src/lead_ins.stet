@@ -71,8 +71,7 @@ fn is_in_step(vote: Vote, run: Run) -> Bool {
   // Nearly all are further off than its clock could drift, so they needn't be looked for.
   frame = vote.peak.frame()
   (vote.offset - run.votes[0].offset).abs() <= 2 * max_drift + (frame - run.first_frame()) / 500
-    and run.votes_between(frame, frame + 1)
-      .any(own => (own.offset - vote.offset).abs() <= max_drift)
+    and run.votes_at(frame).any(own => (own.offset - vote.offset).abs() <= max_drift)
 }
 
 // Returns the last window in which its recording was a loop that wasn't followed at this run's
@@ -87,14 +86,16 @@ fn Tracker.window_missed_by(self, run: Run) -> Size? {
   // A run that's placed is compared just where both sound, as the others have had a head start.
   // Any other is just one of the loop's turns, unless it would count as another play.
   is_worth_it = if @past.has_placed(run) {
-    @stands_out(run, other => 4 * votes_during(other, run) >= 5 * votes_during(run, other))
+    @stands_out(run, other => {
+      4 * other.votes_during(run.span()).size >= 5 * run.votes_during(other.span()).size
+    })
   } else {
     missed < first_window(run)
       and run.votes[0].place() > fade_frames
       and @stands_out(run, other => other.votes.size >= run.votes.size)
       and not @pending.any(airing => {
         airing.recording == run.recording
-          and airing.last_frame >= missed * window_frames
+          and airing.span.last >= missed * window_frames
           and resumes(run, airing.runs[airing.runs.size - 1])
       })
   }
@@ -104,21 +105,11 @@ fn Tracker.window_missed_by(self, run: Run) -> Size? {
 
 // Whether it has enough votes for a line, outside the runs of its recording that hide it.
 fn Tracker.stands_out(self, run: Run, hides: fn(Run) -> Bool) -> Bool {
-  spans = @runs_beside(run).filter(other => hides(other)).map(other => span_of(other))
-  var outside = 0, reached = 0
-  for (first, last) in spans.sorted() {
-    outside += run.votes_between(reached, first).size
-    reached = max(reached, last + 1)
-  }
-
-  outside + run.votes_between(reached, run.last_frame() + 1).size >= @min_votes
+  hidden = merged(@runs_beside(run).filter(other => hides(other)).map(other => other.span()))
+  run.votes.size - hidden.sum(span => run.votes_during(span).size) >= @min_votes
 }
 
 fn first_window(run: Run) -> Size { run.first_frame() / window_frames }
-
-fn votes_during(run: Run, other: Run) -> Size {
-  run.votes_between(other.first_frame(), other.last_frame() + 1).size
-}
 
 // Returns the open and pending runs of the same recording that sound at the same time.
 fn Tracker.runs_beside(self, run: Run) -> List<read Run> {
@@ -130,7 +121,7 @@ fn Tracker.runs_beside(self, run: Run) -> List<read Run> {
     for other in airing.runs { others.push(other) }
   }
 
-  others.filter(other => other.recording == run.recording and overlap(other, run))
+  others.filter(other => other.recording == run.recording and other.overlaps(run))
 }
 
 // Returns the run with any lead-in that it lacks. It's in parts, if it was drowned out.
@@ -141,14 +132,14 @@ fn Tracker.with_lead_in(self, take run: Run, table: Table) -> List<Run> {
   missed = @window_missed_by(run) else return [run]
 
   // Any votes that it has from before that are found again.
-  later = run.votes_between((missed + 1) * window_frames, run.last_frame() + 1)
+  later = run.votes_from((missed + 1) * window_frames)
   followed = Run(run.recording, copy later)
   lead_in = @past.runs_before(followed, table)
   proof votes.stay_real(lead_in, table, @past.peaks, @peaks)
   start = @past.restart_frame(lead_in, followed, table) else 0
   var parts = List<Run>()
   for piece in lead_in {
-    rest = piece.votes_between(start, piece.last_frame() + 1)
+    rest = piece.votes_from(start)
     if rest.size > 0 { carry_on(edit parts, Run(piece.recording, copy rest)) }
   }
 

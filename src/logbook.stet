@@ -2,7 +2,7 @@
 part proofs/logbook
 
 import printf
-import ./plays { Plays, is_jingle, with_fades }
+import ./plays { Plays, is_jingle }
 import ./spectrum { sample_rate }
 import ./tiles { hop }
 import ./table { Table }
@@ -184,9 +184,9 @@ fn owners(plays: [Run], table: Table, frames: Size) -> List<Size?> {
 
   // The fades go first, so that they only get the seconds in which no play has votes.
   for number in longest_first {
-    (start, end) = with_fades(plays[number], table)
-    from = max(nearest_second(start), 0)
-    for second in from..min(nearest_second(end), owner_of.size) { owner_of[second] = number }
+    span = plays[number].with_fades(table)
+    from = max(nearest_second(span.first), 0)
+    for second in from..min(nearest_second(span.last), owner_of.size) { owner_of[second] = number }
   }
 
   for at, number in longest_first {
@@ -246,7 +246,7 @@ fn take_from_longer_songs(edit owner_of: [Size?], number: Size, plays: [Run], ta
 }
 
 fn is_played_through(play: Run, table: Table) -> Bool {
-  table.is_mostly_heard(play.recording, play.last_frame() + 1 - play.first_frame())
+  table.is_mostly_heard(play.recording, play.span().frames())
 }
 
 // Whether each second of the play goes to a recording of a minute or less, or one that's no longer.

@@ -6,6 +6,7 @@
 import ./pairs { stored_partners }
 import ./peaks { Peak }
 import ./sieve { Sieve, diagonal_of, is_real_hit, min_support, peak_of, window_frames }
+import ./spans { Span }
 import ./table { Table, fade_frames }
 import ./votes { Run, are_real, median_offset }
 
@@ -200,7 +201,7 @@ fn Window.opening_for(self, run: Run, found: [Run], table: Table, edit sieve: Si
 
   anew = run.votes
     .map(vote => vote.peak.frame())
-    .filter(frame => not found.any(other => other.first_frame() <= frame <= other.last_frame()))
+    .filter(frame => not found.any(other => other.span().has(frame)))
   if anew.size < min_support { return none }
 
   // With no gap, it starts again just where it ends, which is a little after its last vote.
@@ -208,8 +209,9 @@ fn Window.opening_for(self, run: Run, found: [Run], table: Table, edit sieve: Si
     .map(other => median_offset(other.votes) + table.frames_of(run.recording))
     .first_where(end => anew[0] <= end <= anew[0] + fade_frames / 2)
   (start, frames) = if again is some(end) { (end, reach) } else { (anew[0], fade_frames) }
+  heard = Span { first: anew[0], last: run.last_frame() }
   @runs_near(run.recording, start, frames, table, edit sieve)
-    .filter(opening => 2 * opening.votes_between(anew[0], run.last_frame() + 1).size > anew.size)
+    .filter(opening => 2 * opening.votes_during(heard).size > anew.size)
     .min_by(opening => distance(opening, start))
 }
 

@@ -75,19 +75,17 @@ fn Airing.takes_up(self, earlier: Airing, min_votes: Quorum) -> Bool {
 // Whether this echo is the place that was played, where a song repeats itself. It is if the play
 // has another part across a pause, and no airing that hides it has.
 fn Tracker.is_place_of_pause(self, echo: Airing) -> Bool {
-  @has_part_across_pause(echo)
-    and not @settled_times.near(echo.first_frame, echo.last_frame).any(at => {
-      other = @settled[at]
-      other.recording == echo.recording
-        and echo.runs.any(run => is_covered(run, other.spans_hiding(run)))
-        and @has_part_across_pause(other)
-    })
+  @has_part_across_pause(echo) and not @settled_times.near(echo.span).any(at => {
+    other = @settled[at]
+    other.recording == echo.recording
+      and echo.runs.any(run => is_covered(run, other.spans_hiding(run)))
+      and @has_part_across_pause(other)
+  })
 }
 
 fn Tracker.has_part_across_pause(self, airing: Airing) -> Bool {
-  start = max(airing.first_frame - max_pause_frames, 0)
   @pending.any(other => are_joined(airing, other, @min_votes))
-    or @settled_times.near(start, airing.last_frame + max_pause_frames)
+    or @settled_times.near(airing.span.widened(max_pause_frames))
       .any(at => are_joined(airing, @settled[at], @min_votes))
 }
 

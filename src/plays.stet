@@ -6,9 +6,10 @@ import ./loops { Window }
 import ./pairs
 import ./peaks { Peak }
 import ./sieve { Sieve, min_support, window_frames }
+import ./spans { Span, frames_in, merged }
 import ./table { Table, fade_frames }
 import ./timeline { Timeline }
-import ./votes { Quorum, Run, Vote, are_real, median_offset }
+import ./votes { Quorum, Run, Vote, are_real, median_offset, shared_peaks }
 
 const max_quiet_frames = 625  // A play ends after ten seconds with no vote.
 const max_drift = 2           // In frames from one window to the next, as two clocks never agree.
@@ -332,21 +333,25 @@ fn Tracker.close_before(edit self, frame: Int, table: Table) {
 // Whether far stronger runs of the same recording, or a likeness to it, cover this one between
 // them. A song that repeats itself has such an echo for each repeat, which counts toward no play.
 fn Tracker.is_faint_echo(self, run: Run) -> Bool {
-  var spans = List<(Size, Size)>()
+  var hidden = List<Span>()
   for open in @open {
     if dwarfs(open.run, run) or is_likeness_around(open.run, run, @min_votes) {
-      spans.push(span_of(open.run))
+      hidden.push(open.run.span())
     }
   }
 
   for airing in @pending {
     if airing.recording != run.recording { continue }
     for other in airing.runs {
-      if dwarfs(other, run) { spans.push(span_of(other)) }
+      if dwarfs(other, run) { hidden.push(other.span()) }
     }
   }
 
-  is_covered(run, spans)
+  is_covered(run, hidden)
+}
+
+fn is_covered(run: Run, take hidden: List<Span>) -> Bool {
+  spans.cover(hidden, run.span(), ragged_frames)
 }
 
 // Settles the airings that ended so long before this frame that no later run can be a part of them,
@@ -373,7 +378,7 @@ fn Tracker.settle(edit self, take airing: Airing) {
   proved require every run in airing.runs { @can_hold(run) }
   claim @has_sources_of(old self)
 
-  @settled_times.add(airing.first_frame, airing.last_frame)
+  @settled_times.add(airing.span)
   @settled.push(airing)
 }
 
@@ -385,7 +390,7 @@ fn Tracker.is_close_echo(self, airing: Airing) -> Bool {
     if other.is_as_likely_as(airing) { likelier.push(other) }
   }
 
-  for at in @settled_times.near(airing.first_frame, airing.last_frame) {
+  for at in @settled_times.near(airing.span) {
     if @settled[at].is_as_likely_as(airing) { likelier.push(@settled[at]) }
   }
 
@@ -394,7 +399,7 @@ fn Tracker.is_close_echo(self, airing: Airing) -> Bool {
 
 fn dwarfs(run: Run, other: Run) -> Bool {
   run.recording == other.recording
-    and overlap(run, other)
+    and run.overlaps(other)
     and run.votes.size >= 2 * other.votes.size
 }
 
@@ -402,20 +407,9 @@ fn dwarfs(run: Run, other: Run) -> Bool {
 // mark of other music in the same key and tempo, so the run's burst is likely to be chance too.
 fn is_likeness_around(slow: Run, run: Run, min_votes: Quorum) -> Bool {
   slow.recording == run.recording
-    and overlap(slow, run)
+    and slow.overlaps(run)
     and slow.votes.size >= run.votes.size
     and not is_play(slow, min_votes)
-}
-
-fn span_of(run: Run) -> (Size, Size) { (run.first_frame(), run.last_frame()) }
-
-fn is_covered(run: Run, spans: [(Size, Size)]) -> Bool {
-  var reached = run.first_frame()
-  for (first, last) in spans.sorted() {
-    if first <= reached + ragged_frames { reached = max(reached, last) }
-  }
-
-  spans.size > 0 and run.last_frame() <= reached + ragged_frames
 }
 
 // A song with the same key and tempo gathers votes too, but slowly, and seldom for long.
@@ -442,8 +436,7 @@ fn has_burst(votes: [Vote], min_votes: Quorum) -> Bool {
 
 // Runs of one recording, in order, each of which resumes the one before it. There's more than one
 // if a song was drowned out for a while, and they're judged together.
-pub type Airing { recording: Size, first_frame: Size, last_frame: Size, runs: List<Run> }
-  where runs.size > 0
+pub type Airing { recording: Size, span: Span, runs: List<Run> } where runs.size > 0
   claim every run in @runs { run.recording == @recording }
   claim every i in 1..@runs.size { picks_up(@runs[i], @runs[i - 1]) }
 
@@ -465,7 +458,7 @@ fn Airing.resume(edit self, take run: Run) {
   proved require run.recording == @recording and picks_up(run, @runs[@runs.size - 1])
   claim @runs == old @runs + [old run]
 
-  @last_frame = run.last_frame()
+  @span.last = run.last_frame()
   @runs.push(run)
 }
 
@@ -477,8 +470,8 @@ fn Airing.with_runs(take self, first: Size, end: Size) -> Airing {
   var runs = take @runs
   runs.truncate(end)
   runs.remove_range(0, first)
-  (first_frame, last_frame) = (runs[0].first_frame(), runs[runs.size - 1].last_frame())
-  Airing { recording: @recording, first_frame, last_frame, runs }
+  span = Span { first: runs[0].first_frame(), last: runs[runs.size - 1].last_frame() }
+  Airing { recording: @recording, span, runs }
 }
 
 fn Airing.vote_count(self) -> Int { @runs.sum(run => run.votes.size) }
@@ -488,9 +481,9 @@ fn Airing.is_as_likely_as(self, other: Airing) -> Bool {
     and (@runs.size, @vote_count()) >= (other.runs.size, other.vote_count())
 }
 
-fn Airing.spans_hiding(self, run: Run) -> List<(Size, Size)> {
-  @runs.filter_map(part => if overlap(part, run) and not dwarfs(run, part) {
-    span_of(part)
+fn Airing.spans_hiding(self, run: Run) -> List<Span> {
+  @runs.filter_map(part => if part.overlaps(run) and not dwarfs(run, part) {
+    part.span()
   } else {
     none
   })
@@ -498,7 +491,7 @@ fn Airing.spans_hiding(self, run: Run) -> List<(Size, Size)> {
 
 // The hundredth allows for the clocks.
 fn Airing.settles_at(self, table: Table) -> Int {
-  @last_frame + table.frames_of(@recording) * 101 / 100
+  @span.last + table.frames_of(@recording) * 101 / 100
 }
 
 // Adds the run to the strongest airing that it resumes, or else makes it an airing of its own.
@@ -509,7 +502,7 @@ fn join(edit airings: List<Airing>, take run: Run) {
     }
   }
 
-  (recording, first_frame, last_frame) = (run.recording, run.first_frame(), run.last_frame())
+  (recording, span) = (run.recording, run.span())
   var resumed: Size? = none
   for at, airing in airings {
     invariant if resumed is some(best) {
@@ -530,7 +523,7 @@ fn join(edit airings: List<Airing>, take run: Run) {
   if resumed is some(at) {
     airings[at].resume(run)
   } else {
-    airings.push(Airing { recording, first_frame, last_frame, runs: [run] })
+    airings.push(Airing { recording, span, runs: [run] })
   }
 }
 
@@ -589,7 +582,7 @@ fn choose(take runs: List<Run>, titles: [Text], min_votes: Quorum) -> List<Run> 
     // A run may be cut, but never gains a vote.
     invariant are_cut_from(queue.items(), old runs) and are_parts_of(chosen, old runs)
 
-    near = chosen_times.near(next.run.first_frame(), next.run.last_frame())
+    near = chosen_times.near(next.run.span())
     if near.first_where(at => is_echo(next.run, chosen[at])) is some(at) {
       for part in parts_outside(next, chosen[at], min_votes) {
         invariant are_cut_from(queue.items(), old runs)
@@ -597,7 +590,7 @@ fn choose(take runs: List<Run>, titles: [Text], min_votes: Quorum) -> List<Run> 
         queue.push(part, (x, y) => is_stronger(x.run, y.run, titles))
       }
     } else {
-      chosen_times.add(next.run.first_frame(), next.run.last_frame())
+      chosen_times.add(next.run.span())
       chosen.push(next.run)
     }
   }
@@ -627,37 +620,10 @@ fn is_stronger(a: Run, b: Run, titles: [Text]) -> Bool {
 // Whether the two runs come from the same sound, where they overlap. Two recordings that really
 // sound at once have different peaks, and a station doesn't play one over itself.
 fn is_echo(run: Run, other: Run) -> Bool {
-  if not overlap(run, other) { return false }
+  if not run.overlaps(other) { return false }
   if run.recording == other.recording { return true }
   shared = shared_peaks(run, other)
-  shared > 0 and 4 * shared >= run.votes_between(other.first_frame(), other.last_frame() + 1).size
-}
-
-// A play is taken to have reached its recording's start or end if a vote comes within a fade of it.
-// The result can be outside the broadcast, if that begins or ends during the play.
-pub fn with_fades(play: Run, table: Table) -> (Int, Int) {
-  start = play.votes[0].offset
-  end = play.votes[play.votes.size - 1].offset + table.frames_of(play.recording)
-  (
-    if play.first_frame() - start <= fade_frames { start } else { play.first_frame() },
-    if end - play.last_frame() <= fade_frames { end } else { play.last_frame() },
-  )
-}
-
-fn overlap(a: Run, b: Run) -> Bool {
-  a.first_frame() <= b.last_frame() and b.first_frame() <= a.last_frame()
-}
-
-fn shared_peaks(a: Run, b: Run) -> Int {
-  if not overlap(a, b) { return 0 }
-
-  var shared = 0, at: Size = 0
-  for vote in a.votes {
-    while at < b.votes.size and b.votes[at].peak < vote.peak { at += 1 }
-    shared += Int(at < b.votes.size and b.votes[at].peak == vote.peak)
-  }
-
-  shared
+  shared > 0 and 4 * shared >= run.votes_during(other.span()).size
 }
 
 // Returns its parts before and after `other`, if they have enough votes.
@@ -666,7 +632,7 @@ fn parts_outside(candidate: Candidate, other: Run, min_votes: Quorum) -> List<Ca
 
   Candidate { run, was_sustained } = candidate
   before = run.votes_between(0, other.first_frame())
-  after = run.votes_between(other.last_frame() + 1, run.last_frame() + 1)
+  after = run.votes_from(other.last_frame() + 1)
   [before, after]
     .filter(part => if was_sustained { part.size >= min_votes } else { has_burst(part, min_votes) })
     .map(part => Candidate { run: Run(run.recording, copy part), was_sustained })

@@ -3,7 +3,8 @@ import sorted/numbers
 import ./pairs { max_gap }
 import ./peaks { Peak }
 import ./sieve { diagonal_of, is_found, is_real_hit, min_support, peak_of, window_frames }
-import ./table { Table }
+import ./spans { Span }
+import ./table { Table, fade_frames }
 
 // How many votes a title needs.
 pub type Quorum = Int where it >= 1, "has to be at least 1"
@@ -72,15 +73,47 @@ pub spec fn Run.includes(self, part: Run) -> Bool {
 
 pub fn Run.first_frame(self) -> Size { @votes[0].peak.frame() }
 pub fn Run.last_frame(self) -> Size { @votes[@votes.size - 1].peak.frame() }
+pub fn Run.span(self) -> Span { Span { first: @first_frame(), last: @last_frame() } }
+pub fn Run.overlaps(self, other: Run) -> Bool { @span().overlaps(other.span()) }
+
+// A run is taken to have reached its recording's start or end if a vote comes within a fade of it.
+pub fn Run.with_fades(self, table: Table) -> Span {
+  start = @votes[0].offset
+  end = @votes[@votes.size - 1].offset + table.frames_of(@recording)
+  Span {
+    first: if @first_frame() - start <= fade_frames { start } else { @first_frame() },
+    last: if end - @last_frame() <= fade_frames { end } else { @last_frame() },
+  }
+}
 
 // Returns the votes in the frames start..end.
 pub fn Run.votes_between(self, start: Int, end: Int) -> [Vote] {
-  rest = @votes[@votes.partition_point(vote => vote.peak.frame() < start)..]
+  rest = @votes_from(start)
   rest[..rest.partition_point(vote => vote.peak.frame() < end)]
 }
 
+pub fn Run.votes_from(self, frame: Int) -> [Vote] {
+  @votes[@votes.partition_point(vote => vote.peak.frame() < frame)..]
+}
+
+pub fn Run.votes_during(self, span: Span) -> [Vote] { @votes_between(span.first, span.last + 1) }
+pub fn Run.votes_at(self, frame: Int) -> [Vote] { @votes_between(frame, frame + 1) }
+
 pub fn Run.has_peak(self, peak: Peak) -> Bool {
-  @votes_between(peak.frame(), peak.frame() + 1).any(vote => vote.peak == peak)
+  @votes_at(peak.frame()).any(vote => vote.peak == peak)
+}
+
+// Counts the peaks that vote in both.
+pub fn shared_peaks(a: Run, b: Run) -> Int {
+  if not a.overlaps(b) { return 0 }
+
+  var shared = 0, at: Size = 0
+  for vote in a.votes {
+    while at < b.votes.size and b.votes[at].peak < vote.peak { at += 1 }
+    shared += Int(at < b.votes.size and b.votes[at].peak == vote.peak)
+  }
+
+  shared
 }
 
 // Returns the offset that's in the middle of the votes' offsets.
