@@ -54,9 +54,9 @@ fn note_loops(edit looped: Map<Size, Looped>, window: Window, table: Table) {
 }
 
 // Returns a frame before which no run that's still open began its recording, if that has so many
-// frames. The hundredth allows for the clocks.
+// frames.
 fn earliest_start(window: Window, frames: Size) -> Int {
-  (window.number - 1) * window_frames - max_quiet_frames - frames * 101 / 100
+  (window.number - 1) * window_frames - max_quiet_frames - longest_playing(frames)
 }
 
 // Whether enough of its recording's landmarks are at this run's offset.
@@ -70,7 +70,8 @@ fn Past.has_placed(self, run: Run) -> Bool {
 fn is_in_step(vote: Vote, run: Run) -> Bool {
   // Nearly all are further off than its clock could drift, so they needn't be looked for.
   frame = vote.peak.frame()
-  (vote.offset - run.votes[0].offset).abs() <= 2 * max_drift + (frame - run.first_frame()) / 500
+  furthest = 2 * max_drift + clocks.loose_drift_in(frame - run.first_frame())
+  (vote.offset - run.votes[0].offset).abs() <= furthest
     and run.votes_at(frame).any(own => (own.offset - vote.offset).abs() <= max_drift)
 }
 

@@ -1,6 +1,7 @@
 // Joins the windows' runs into plays, and decides between runs that explain the same sound.
 part copies, lead_ins, pauses
 
+import ./clocks { drift_in, longest_playing, max_drift }
 import ./listen { Block }
 import ./loops { Window }
 import ./pairs
@@ -12,7 +13,6 @@ import ./timeline { Timeline }
 import ./votes { Quorum, Run, Vote, are_real, median_offset, shared_peaks }
 
 const max_quiet_frames = 625  // A play ends after ten seconds with no vote.
-const max_drift = 2           // In frames from one window to the next, as two clocks never agree.
 const burst_spacing = 20      // In frames, which is about three votes a second.
 const ragged_frames = 62      // Runs over the same sound can begin or end a second apart.
 const jingle_frames = 3750    // A recording of over 60 seconds needs twice the votes.
@@ -489,9 +489,8 @@ fn Airing.spans_hiding(self, run: Run) -> List<Span> {
   })
 }
 
-// The hundredth allows for the clocks.
 fn Airing.settles_at(self, table: Table) -> Int {
-  @span.last + table.frames_of(@recording) * 101 / 100
+  @span.last + longest_playing(table.frames_of(@recording))
 }
 
 // Adds the run to the strongest airing that it resumes, or else makes it an airing of its own.
@@ -536,7 +535,7 @@ fn resumes(run: Run, earlier: Run) -> Bool {
   (start, end) = (earlier.last_frame() - window_frames, run.first_frame() + window_frames)
   before = median_offset(earlier.votes_between(start, end))
   after = median_offset(run.votes_between(start, end))
-  (after - before).abs() <= max_drift + (end - start) / 1000
+  (after - before).abs() <= max_drift + drift_in(end - start)
 }
 
 // Whether it has too few votes for so long a recording, which other music may be like by chance.
