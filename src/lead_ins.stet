@@ -56,7 +56,7 @@ fn note_loops(edit looped: Map<Size, Looped>, window: Window, table: Table) {
 // Returns a frame before which no run that's still open began its recording, if that has so many
 // frames.
 fn earliest_start(window: Window, frames: Size) -> Int {
-  (window.number - 1) * window_frames - max_quiet_frames - longest_playing(frames)
+  (window.number - 1) * window_frames - max_lull_frames - longest_playing(frames)
 }
 
 // Whether enough of its recording's landmarks are at this run's offset.
@@ -97,7 +97,7 @@ fn Tracker.window_missed_by(self, run: Run) -> Size? {
       and not @pending.any(airing => {
         airing.recording == run.recording
           and airing.span.last >= missed * window_frames
-          and resumes(run, airing.runs[airing.runs.size - 1])
+          and follows_drowning(run, airing.runs[airing.runs.size - 1])
       })
   }
 
@@ -141,10 +141,12 @@ fn Tracker.with_lead_in(self, take run: Run, table: Table) -> List<Run> {
   var parts = List<Run>()
   for piece in lead_in {
     rest = piece.votes_from(start)
-    if rest.size > 0 { carry_on(edit parts, Run(piece.recording, copy rest)) }
+    if rest.size > 0 {
+      join_across_lull(edit parts, Run(piece.recording, copy rest))
+    }
   }
 
-  carry_on(edit parts, followed)
+  join_across_lull(edit parts, followed)
   parts
 }
 
@@ -201,10 +203,10 @@ fn Past.was_sounding(self, recording: Size, frame: Int, table: Table) -> Bool {
 }
 
 // Adds the run to the last one, unless it has been quiet for too long since that.
-fn carry_on(edit runs: List<Run>, take run: Run) {
+fn join_across_lull(edit runs: List<Run>, take run: Run) {
   if edit runs.last() is some(last)
       and last.recording == run.recording
-      and 0 < run.first_frame() - last.last_frame() <= max_quiet_frames {
+      and follows_lull(run, last) {
     last.append(run)
   } else {
     runs.push(run)

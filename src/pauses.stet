@@ -1,44 +1,6 @@
 // Finds where a recording takes up again after a pause or a skip.
 part of plays
 
-const max_pause_frames = 37_500  // Ten minutes.
-const max_skip_frames = 125      // Two seconds.
-
-// Whether `run` takes up within two seconds of where the recording stopped in `earlier`, over two
-// seconds into it, and within ten minutes. It also has to get further, or a second that kept coming
-// back would make one endless play.
-fn takes_up(run: Run, earlier: Run, min_votes: Quorum) -> Bool {
-  (stop, start) = handover(earlier, run, min_votes) else return false
-
-  // The sound goes on a little past its last vote, and begins a little before its first. The more
-  // slowly the votes come, the more of it is unseen.
-  pace = (earlier.last_frame() - earlier.first_frame()) / earlier.votes.size
-  unseen = 20 + 5 * pace
-  start.place() > max_skip_frames
-    and -max_skip_frames <= start.place() - stop.place() <= max_skip_frames + unseen
-    and start.peak.frame() - stop.peak.frame() <= max_pause_frames + unseen
-    and run.votes[run.votes.size - 1].place() > stop.place()
-}
-
-// Returns the last vote before a pause, and the first after it. Each offset can get stray votes on
-// the wrong side of a short pause, so it's put where it leaves the most on the right sides. If that
-// gains little, one run is only an echo of the other.
-fn handover(earlier: Run, run: Run, min_votes: Quorum) -> (Vote, Vote)? {
-  if run.last_frame() <= earlier.first_frame() { return none }
-
-  var best: (Vote, Vote)? = none
-  var before = earlier.votes.partition_point(vote => vote.peak < run.votes[0].peak)
-  var most = max(earlier.votes.size, run.votes.size) + min_votes / 2
-  for at, vote in run.votes {
-    while before < earlier.votes.size and earlier.votes[before].peak < vote.peak { before += 1 }
-    kept = before + run.votes.size - at
-    if kept > most { (best, most) = ((earlier.votes[before - 1], vote), kept) }
-    if before == earlier.votes.size { break }
-  }
-
-  best
-}
-
 // Adds each play to the strongest that it takes up.
 fn joined_across_pauses(take plays: List<Play>, min_votes: Quorum) -> List<Play> {
   // Stray votes can make a later part begin first, so they're in order of their middles.
@@ -54,7 +16,8 @@ fn joined_across_pauses(take plays: List<Play>, min_votes: Quorum) -> List<Play>
           < 2 * max_pause_frames
     })
 
-    taken_up = recent.filter(at => takes_up(play.first_run(), joined[at].last_run(), min_votes))
+    taken_up =
+      recent.filter(at => follows_pause(play.first_run(), joined[at].last_run(), min_votes))
     if taken_up.max_by(at => joined[at].strength) is some(at) {
       joined[at].strength += play.strength
       joined[at].parts.append(play.parts)
@@ -67,9 +30,9 @@ fn joined_across_pauses(take plays: List<Play>, min_votes: Quorum) -> List<Play>
   joined
 }
 
-fn Airing.takes_up(self, earlier: Airing, min_votes: Quorum) -> Bool {
+fn Airing.follows_pause(self, earlier: Airing, min_votes: Quorum) -> Bool {
   @recording == earlier.recording
-    and takes_up(@runs[0], earlier.runs[earlier.runs.size - 1], min_votes)
+    and follows_pause(@runs[0], earlier.runs[earlier.runs.size - 1], min_votes)
 }
 
 // Whether this echo is the place that was played, where a song repeats itself. It is if the play
@@ -84,11 +47,11 @@ fn Tracker.is_place_of_pause(self, echo: Airing) -> Bool {
 }
 
 fn Tracker.has_part_across_pause(self, airing: Airing) -> Bool {
-  @pending.any(other => are_joined(airing, other, @min_votes))
+  @pending.any(other => are_across_pause(airing, other, @min_votes))
     or @settled_times.near(airing.span.widened(max_pause_frames))
-      .any(at => are_joined(airing, @settled[at], @min_votes))
+      .any(at => are_across_pause(airing, @settled[at], @min_votes))
 }
 
-fn are_joined(a: Airing, b: Airing, min_votes: Quorum) -> Bool {
-  a.takes_up(b, min_votes) or b.takes_up(a, min_votes)
+fn are_across_pause(a: Airing, b: Airing, min_votes: Quorum) -> Bool {
+  a.follows_pause(b, min_votes) or b.follows_pause(a, min_votes)
 }

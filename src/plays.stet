@@ -1,7 +1,10 @@
 // Joins the windows' runs into plays, and decides between runs that explain the same sound.
 part copies, lead_ins, pauses
 
-import ./clocks { drift_in, longest_playing, max_drift }
+import ./breaks {
+  follows_drowning, follows_lull, follows_pause, max_lull_frames, max_pause_frames, picks_up,
+}
+import ./clocks { longest_playing, max_drift }
 import ./listen { Block }
 import ./loops { Window }
 import ./pairs
@@ -12,10 +15,9 @@ import ./table { Table, fade_frames }
 import ./timeline { Timeline }
 import ./votes { Quorum, Run, Vote, are_real, median_offset, shared_peaks }
 
-const max_quiet_frames = 625  // A play ends after ten seconds with no vote.
-const burst_spacing = 20      // In frames, which is about three votes a second.
-const ragged_frames = 62      // Runs over the same sound can begin or end a second apart.
-const jingle_frames = 3750    // A recording of over 60 seconds needs twice the votes.
+const burst_spacing = 20    // In frames, which is about three votes a second.
+const ragged_frames = 62    // Runs over the same sound can begin or end a second apart.
+const jingle_frames = 3750  // A recording of over 60 seconds needs twice the votes.
 
 // The runs in each window of a block but the last, whose pairs can end in the next block. That one
 // is left until its `closing` peaks can be joined to the next block's `opening` ones.
@@ -225,7 +227,7 @@ fn Tracker.add_window(edit self, take runs: List<Run>, table: Table) {
 
   @add(runs)
   @windows += 1
-  frame = @windows * window_frames - max_quiet_frames
+  frame = @windows * window_frames - max_lull_frames
   @close_before(frame, table)
   @settle_before(frame, table)
 }
@@ -256,7 +258,7 @@ fn Tracker.add(edit self, take runs: List<Run>) {
     invariant every key, at in waiting { at < @open.size and @open[at].run.recording == key.0 }
 
     offset = median_offset(run.votes)
-    if @continued_by(run, offset, waiting) is some(at) {
+    if @open_before_lull(run, offset, waiting) is some(at) {
       edit open = @open[at]
       _ = waiting.swap_remove((run.recording, open.offset))
       open.run.append(run)
@@ -267,7 +269,8 @@ fn Tracker.add(edit self, take runs: List<Run>) {
   }
 }
 
-fn Tracker.continued_by(self, run: Run, offset: Int, waiting: Map<(Size, Int), Size>) -> Size? {
+// Returns the open run that this one goes on from, at nearly the same offset.
+fn Tracker.open_before_lull(self, run: Run, offset: Int, waiting: Map<(Size, Int), Size>) -> Size? {
   claim if result is some(at) {
     at < @open.size
       and @open[at].run.last_frame() < run.first_frame()
@@ -277,7 +280,7 @@ fn Tracker.continued_by(self, run: Run, offset: Int, waiting: Map<(Size, Int), S
   for distance in 0..=max_drift {
     for near in [offset - distance, offset + distance] {
       at = waiting.get((run.recording, near)) else continue
-      if 0 < run.first_frame() - @open[at].run.last_frame() <= max_quiet_frames { return at }
+      if follows_lull(run, @open[at].run) { return at }
     }
   }
 
@@ -325,7 +328,7 @@ fn Tracker.close_before(edit self, frame: Int, table: Table) {
       var part = found
       if not is_play(part, @min_votes) or @is_faint_echo(part) { continue }
       part.shrink_to_fit()
-      join(edit @pending, part)
+      join_across_drowning(edit @pending, part)
     }
   }
 }
@@ -442,19 +445,7 @@ pub type Airing { recording: Size, span: Span, runs: List<Run> } where runs.size
 
 pub Airing is Equal
 
-// Whether it begins after the earlier run ends, so that they share no peak, and at the same offset.
-// That allows two frames, and 0.1% of the break and of a window on each side of it.
-spec fn picks_up(run: Run, earlier: Run) -> Bool {
-  opaque
-  break_frames = run.first_frame() - earlier.last_frame()
-  break_frames > 0 and any vote in run.votes {
-    any before in earlier.votes {
-      (vote.offset - before.offset).abs() <= 2 + (break_frames + 1024) / 1000
-    }
-  }
-}
-
-fn Airing.resume(edit self, take run: Run) {
+fn Airing.add_after_drowning(edit self, take run: Run) {
   proved require run.recording == @recording and picks_up(run, @runs[@runs.size - 1])
   claim @runs == old @runs + [old run]
 
@@ -494,7 +485,7 @@ fn Airing.settles_at(self, table: Table) -> Int {
 }
 
 // Adds the run to the strongest airing that it resumes, or else makes it an airing of its own.
-fn join(edit airings: List<Airing>, take run: Run) {
+fn join_across_drowning(edit airings: List<Airing>, take run: Run) {
   claim every airing in airings {
     every part in airing.runs {
       part == old run or any before in old airings { before.runs.has(part) }
@@ -510,7 +501,8 @@ fn join(edit airings: List<Airing>, take run: Run) {
         and picks_up(run, airings[best].runs[airings[best].runs.size - 1])
     }
 
-    if airing.recording != recording or not resumes(run, airing.runs[airing.runs.size - 1]) {
+    if airing.recording != recording
+        or not follows_drowning(run, airing.runs[airing.runs.size - 1]) {
       continue
     }
 
@@ -520,22 +512,10 @@ fn join(edit airings: List<Airing>, take run: Run) {
   }
 
   if resumed is some(at) {
-    airings[at].resume(run)
+    airings[at].add_after_drowning(run)
   } else {
     airings.push(Airing { recording, span, runs: [run] })
   }
-}
-
-// Whether `run` picks up where the recording would have got to, by clocks that may differ by 0.1%.
-fn resumes(run: Run, earlier: Run) -> Bool {
-  claim if result { picks_up(run, earlier) }
-
-  if run.first_frame() <= earlier.last_frame() { return false }
-
-  (start, end) = (earlier.last_frame() - window_frames, run.first_frame() + window_frames)
-  before = median_offset(earlier.votes_between(start, end))
-  after = median_offset(run.votes_between(start, end))
-  (after - before).abs() <= max_drift + drift_in(end - start)
 }
 
 // Whether it has too few votes for so long a recording, which other music may be like by chance.
