@@ -1,8 +1,9 @@
-// Turns plays into a log, in which each second belongs to one title or is unknown.
+// Turns the runs that were found into a log, in which each second belongs to one title or is
+// unknown.
 part proofs/logbook
 
 import printf
-import ./plays { Plays, is_jingle }
+import ./plays { Findings, is_jingle }
 import ./spectrum { sample_rate }
 import ./tiles { hop }
 import ./table { Table }
@@ -14,9 +15,9 @@ pub data Sighting { recording: Size, offset: Int, matches: Size }
 // The seconds start..end of the broadcast, which are unknown if nothing was heard.
 pub data Stretch { start: Size, end: Size, heard: Sighting? }
 
-// Logs the strict plays. Doing without one play changes how the others meet, which can cost a
-// jingle a stretch that the lenient plays give it. Such a stretch is put back as it was.
-pub fn build(take found: Plays, table: Table, frames: Size, quorum: Quorum) -> List<Stretch> {
+// Logs the strict runs. Doing without one run changes how the others meet, which can cost a
+// jingle a stretch that the lenient runs give it. Such a stretch is put back as it was.
+pub fn build(take found: Findings, table: Table, frames: Size, quorum: Quorum) -> List<Stretch> {
   claim is_gapless(result, if frames == 0 { 0 } else { (frames - 1) * 16 / 1000 + 1 })
   claim are_backed(result, old found, table, quorum)
   claim terminates
@@ -26,12 +27,12 @@ pub fn build(take found: Plays, table: Table, frames: Size, quorum: Quorum) -> L
     every j in i + 1..result.size { result[i].end <= result[j].start }
   }
 
-  // No second of a play that's three quarters heard is logged as a longer song.
-  claim every play in (old found).strict {
-    if is_played_through(play, table) { logs_no_longer_song(result, play, table) }
+  // No second of a run that's three quarters heard is logged as a longer song.
+  claim every run in (old found).strict {
+    if is_played_through(run, table) { logs_no_longer_song(result, run, table) }
   }
 
-  // A recording of a minute or less keeps every second that the lenient plays give it.
+  // A recording of a minute or less keeps every second that the lenient runs give it.
   spec before = (old found).lenient
   claim every stretch in into_stretches(owners(before, table, frames), before, quorum) {
     if stretch.heard is some(heard) and not table.is_over_a_minute(heard.recording) {
@@ -45,7 +46,7 @@ pub fn build(take found: Plays, table: Table, frames: Size, quorum: Quorum) -> L
     .filter(stretch => stretch.heard is some(heard) and is_jingle(heard.recording, table))
 
   first_lenient = found.strict.size
-  Plays { strict, lenient, .. } = take found
+  Findings { strict, lenient, .. } = take found
   all = strict + lenient
 
   // A stretch that has been put back can't be lost again, so this ends.
@@ -113,24 +114,24 @@ pub spec fn covers(log: [Stretch], samples: Int, rate: Int) -> Bool {
   is_gapless(log, end) and (end - 1) * rate < samples and 1000 * samples <= (1000 * end + 8) * rate
 }
 
-// Whether each title comes from a strict play. Only a jingle's may come from a lenient one.
-pub spec fn are_backed(log: [Stretch], found: Plays, table: Table, quorum: Int) -> Bool {
+// Whether each title comes from a strict run. Only a jingle's may come from a lenient one.
+pub spec fn are_backed(log: [Stretch], found: Findings, table: Table, quorum: Int) -> Bool {
   every stretch in log {
     stretch.heard is none
-      or (any play in found.strict { backs(play, stretch, quorum) })
-      or any play in found.lenient {
-        backs(play, stretch, quorum) and not table.is_over_a_minute(play.recording)
+      or (any run in found.strict { backs(run, stretch, quorum) })
+      or any run in found.lenient {
+        backs(run, stretch, quorum) and not table.is_over_a_minute(run.recording)
       }
   }
 }
 
-// Whether the play is of the stretch's recording, and has enough votes there that agree on its
+// Whether the run is of the stretch's recording, and has enough votes there that agree on its
 // offset.
-spec fn backs(play: Run, stretch: Stretch, quorum: Int) -> Bool {
+spec fn backs(run: Run, stretch: Stretch, quorum: Int) -> Bool {
   some(heard) = stretch.heard else return false
-  play.recording == heard.recording
+  run.recording == heard.recording
     and heard.matches >= quorum
-    and heard.matches == agreeing(play, stretch.start, stretch.end, heard.offset)
+    and heard.matches == agreeing(run, stretch.start, stretch.end, heard.offset)
 }
 
 spec fn is_logged(log: [Stretch], recording: Int, start: Int, end: Int) -> Bool {
@@ -142,148 +143,148 @@ spec fn is_logged(log: [Stretch], recording: Int, start: Int, end: Int) -> Bool 
   }
 }
 
-spec fn logs_no_longer_song(log: [Stretch], play: Run, table: Table) -> Bool {
+spec fn logs_no_longer_song(log: [Stretch], run: Run, table: Table) -> Bool {
   every stretch in log {
-    if stretch.heard is some(heard) and table.is_longer_song(heard.recording, play.recording) {
-      1000 * stretch.end <= 16 * play.first_frame() or 16 * play.last_frame() < 1000 * stretch.start
+    if stretch.heard is some(heard) and table.is_longer_song(heard.recording, run.recording) {
+      1000 * stretch.end <= 16 * run.first_frame() or 16 * run.last_frame() < 1000 * stretch.start
     }
   }
 }
 
 // A frame lasts 16 ms.
-spec fn agreeing(play: Run, start: Int, end: Int, offset: Int) -> Int {
-  play.votes.count(vote => {
+spec fn agreeing(run: Run, start: Int, end: Int, offset: Int) -> Int {
+  run.votes.count(vote => {
     1000 * start <= 16 * vote.peak.frame() < 1000 * end and (vote.offset - offset).abs() <= 1
   })
 }
 
-// Returns the play that each second goes to. Where two overlap, the shorter gets it, so that an
+// Returns the run that each second goes to. Where two overlap, the shorter gets it, so that an
 // announcement over a song isn't lost.
-fn owners(plays: [Run], table: Table, frames: Size) -> List<Size?> {
+fn owners(runs: [Run], table: Table, frames: Size) -> List<Size?> {
   claim result.size == if frames == 0 { 0 } else { (frames - 1) * 16 / 1000 + 1 }
   claim every owner in result {
-    if owner is some(number) { number < plays.size }
+    if owner is some(number) { number < runs.size }
   }
 
-  // No second is left unknown between a play's first vote and its last.
-  claim every play in plays {
-    every second in 16 * play.first_frame() / 1000..16 * play.last_frame() / 1000 + 1 {
+  // No second is left unknown between a run's first vote and its last.
+  claim every run in runs {
+    every second in 16 * run.first_frame() / 1000..16 * run.last_frame() / 1000 + 1 {
       result.get(second) is some(some(_))
     }
   }
 
   // A longer song gets no second of a recording that's played through.
-  claim every play in plays {
-    if is_played_through(play, table) { has_no_longer_song(result, play, plays, table) }
+  claim every run in runs {
+    if is_played_through(run, table) { has_no_longer_song(result, run, runs, table) }
   }
 
   var owner_of = List<Size?>.filled(if frames == 0 { 0 } else { second_of(frames - 1) + 1 }, none)
-  longest_first = plays.sorted_indexes((a, b) => {
+  longest_first = runs.sorted_indexes((a, b) => {
     a.last_frame() - a.first_frame() > b.last_frame() - b.first_frame()
   })
 
-  // The fades go first, so that they only get the seconds in which no play has votes.
+  // The fades go first, so that they only get the seconds in which no run has votes.
   for number in longest_first {
-    span = plays[number].with_fades(table)
+    span = runs[number].with_fades(table)
     from = max(nearest_second(span.first), 0)
     for second in from..min(nearest_second(span.last), owner_of.size) { owner_of[second] = number }
   }
 
   for at, number in longest_first {
     invariant every done in longest_first[..at] {
-      every second in 16 * plays[done].first_frame() / 1000
-          ..16 * plays[done].last_frame() / 1000 + 1 {
+      every second in 16 * runs[done].first_frame() / 1000
+          ..16 * runs[done].last_frame() / 1000 + 1 {
         owner_of.get(second) is some(some(_))
       }
     }
 
-    play = plays[number]
-    owner_of[second_of(play.first_frame())..second_of(play.last_frame()) + 1].fill(number)
+    run = runs[number]
+    owner_of[second_of(run.first_frame())..second_of(run.last_frame()) + 1].fill(number)
   }
 
   // A song that's only played behind an announcement may be heard for less long than that.
   for at, number in reverse longest_first {
-    invariant every play in plays {
-      every second in 16 * play.first_frame() / 1000..16 * play.last_frame() / 1000 + 1 {
+    invariant every run in runs {
+      every second in 16 * run.first_frame() / 1000..16 * run.last_frame() / 1000 + 1 {
         owner_of.get(second) is some(some(_))
       }
     }
 
     invariant every done in longest_first[at..] {
-      if is_played_through(plays[done], table) {
-        has_no_longer_song(owner_of, plays[done], plays, table)
+      if is_played_through(runs[done], table) {
+        has_no_longer_song(owner_of, runs[done], runs, table)
       }
     }
 
-    if is_played_through(plays[number], table) {
-      take_from_longer_songs(edit owner_of, number, plays, table)
+    if is_played_through(runs[number], table) {
+      take_from_longer_songs(edit owner_of, number, runs, table)
     }
   }
 
   owner_of
 }
 
-// Gives a play those of its seconds that have gone to a longer recording of over a minute.
-fn take_from_longer_songs(edit owner_of: [Size?], number: Size, plays: [Run], table: Table) {
-  proved require number < plays.size
+// Gives a run those of its seconds that have gone to a longer recording of over a minute.
+fn take_from_longer_songs(edit owner_of: [Size?], number: Size, runs: [Run], table: Table) {
+  proved require number < runs.size
   claim every second, before in old owner_of {
-    is_taken = 16 * plays[number].first_frame() / 1000
+    is_taken = 16 * runs[number].first_frame() / 1000
         <= second
-        <= 16 * plays[number].last_frame() / 1000
+        <= 16 * runs[number].last_frame() / 1000
       and before is some(other)
-      and other < plays.size
-      and table.is_longer_song(plays[other].recording, plays[number].recording)
+      and other < runs.size
+      and table.is_longer_song(runs[other].recording, runs[number].recording)
     owner_of[second] == if is_taken { number } else { before }
   }
 
-  play = plays[number]
-  for second in second_of(play.first_frame())..second_of(play.last_frame()) + 1 {
-    other = plays[owner_of[second] else continue].recording
-    if not is_jingle(other, table) and table.frames_of(other) > table.frames_of(play.recording) {
+  run = runs[number]
+  for second in second_of(run.first_frame())..second_of(run.last_frame()) + 1 {
+    other = runs[owner_of[second] else continue].recording
+    if not is_jingle(other, table) and table.frames_of(other) > table.frames_of(run.recording) {
       owner_of[second] = number
     }
   }
 }
 
-fn is_played_through(play: Run, table: Table) -> Bool {
-  table.is_mostly_heard(play.recording, play.span().frames())
+fn is_played_through(run: Run, table: Table) -> Bool {
+  table.is_mostly_heard(run.recording, run.span().frames())
 }
 
-// Whether each second of the play goes to a recording of a minute or less, or one that's no longer.
-spec fn has_no_longer_song(owner_of: [Size?], play: Run, plays: [Run], table: Table) -> Bool {
-  every second in 16 * play.first_frame() / 1000..16 * play.last_frame() / 1000 + 1 {
+// Whether each second of the run goes to a recording of a minute or less, or one that's no longer.
+spec fn has_no_longer_song(owner_of: [Size?], run: Run, runs: [Run], table: Table) -> Bool {
+  every second in 16 * run.first_frame() / 1000..16 * run.last_frame() / 1000 + 1 {
     owner_of.get(second) is some(some(number))
-      and number < plays.size
-      and not table.is_longer_song(plays[number].recording, play.recording)
+      and number < runs.size
+      and not table.is_longer_song(runs[number].recording, run.recording)
   }
 }
 
-fn into_stretches(owner_of: [Size?], plays: [Run], quorum: Quorum) -> List<Stretch> {
+fn into_stretches(owner_of: [Size?], runs: [Run], quorum: Quorum) -> List<Stretch> {
   claim is_gapless(result, owner_of.size)
   claim is_in_order(result)
 
-  // A stretch has a title just when it's all of one play's seconds in a row, with enough votes.
+  // A stretch has a title just when it's all of one run's seconds in a row, with enough votes.
   claim every stretch in result {
-    stretch.heard is none or is_sighted(owner_of, plays, quorum, stretch)
+    stretch.heard is none or is_sighted(owner_of, runs, quorum, stretch)
   }
 
-  claim has_sighted(result, owner_of, plays, quorum, owner_of.size)
+  claim has_sighted(result, owner_of, runs, quorum, owner_of.size)
   claim every stretch in result {
     stretch.heard is none
       or (owner_of.get(stretch.start) is some(some(number))
-        and number < plays.size
-        and backs(plays[number], stretch, quorum))
+        and number < runs.size
+        and backs(runs[number], stretch, quorum))
   }
 
   var log = List<Stretch>(), start: Size = 0
   while start < owner_of.size {
     invariant start == 0 or start == owner_of.size or owner_of[start - 1] != owner_of[start]
-    invariant has_sighted(log, owner_of, plays, quorum, start)
+    invariant has_sighted(log, owner_of, runs, quorum, start)
 
     owner = owner_of[start]
     var end = start + 1
     while end < owner_of.size and owner_of[end] == owner { end += 1 }
-    heard = if owner is some(number) { sighting(plays[number], start, end, quorum) } else { none }
+    heard = if owner is some(number) { sighting(runs[number], start, end, quorum) } else { none }
     if heard is none and log.size > 0 and log[log.size - 1].heard is none {
       log[log.size - 1].end = end
     } else {
@@ -296,29 +297,29 @@ fn into_stretches(owner_of: [Size?], plays: [Run], quorum: Quorum) -> List<Stret
   log
 }
 
-// The votes are counted again, since a play may have lost some of its seconds to another.
-fn sighting(play: Run, start: Size, end: Size, quorum: Quorum) -> Sighting? {
+// The votes are counted again, since a run may have lost some of its seconds to another.
+fn sighting(run: Run, start: Size, end: Size, quorum: Quorum) -> Sighting? {
   claim if result is some(heard) {
-    heard.recording == play.recording
+    heard.recording == run.recording
       and quorum <= heard.matches
-      and heard.matches == agreeing(play, start, end, heard.offset)
+      and heard.matches == agreeing(run, start, end, heard.offset)
   }
 
   // Enough votes are never turned down if they're all within a frame of each other.
-  spec cast = play.votes.filter(vote => 1000 * start <= 16 * vote.peak.frame() < 1000 * end)
+  spec cast = run.votes.filter(vote => 1000 * start <= 16 * vote.peak.frame() < 1000 * end)
   claim if cast.size >= quorum and every a in cast {
     every b in cast { a.offset - b.offset <= 1 }
   } {
     result is not none
   }
 
-  inside = play.votes.filter(vote => start <= second_of(vote.peak.frame()) < end)
+  inside = run.votes.filter(vote => start <= second_of(vote.peak.frame()) < end)
   if inside.is_empty() { return none }
 
   offset = median_offset(inside)
   matches = inside.count(vote => offset - 1 <= vote.offset <= offset + 1)
   if matches < quorum { return none }
-  Sighting { recording: play.recording, offset, matches }
+  Sighting { recording: run.recording, offset, matches }
 }
 
 fn second_of(frame: Int) -> Int { (frame * hop).floor_div(sample_rate) }

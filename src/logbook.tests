@@ -9,17 +9,17 @@ fn library() -> Table {
 }
 
 // Has a vote in every fifth frame of first..end.
-fn play(recording: Size, offset: Int, first: Size, end: Size) -> Run {
+fn run_of(recording: Size, offset: Int, first: Size, end: Size) -> Run {
   votes =
     List.filled_by((end - first) / 5, i => Vote { peak: Peak(8 * (first + 5 * i), 50), offset })
   Run(recording, votes)
 }
 
-fn all_enough(plays: [Run]) -> Plays { Plays { strict: copy plays, lenient: copy plays } }
+fn all_enough(runs: [Run]) -> Findings { Findings { strict: copy runs, lenient: copy runs } }
 
 // Logs a broadcast of 100 seconds, and returns each stretch's start and recording.
-fn logged(plays: [Run], quorum: Quorum = 12) -> List<(Int, Size?)> {
-  build(all_enough(plays), library(), 6250, quorum)
+fn logged(runs: [Run], quorum: Quorum = 12) -> List<(Int, Size?)> {
+  build(all_enough(runs), library(), 6250, quorum)
     .map(stretch => (Int(stretch.start), stretch.heard?.recording))
 }
 
@@ -30,22 +30,23 @@ test "with no plays, everything is unknown" {
 }
 
 test "a play reaches its recording's ends only if its votes come near them" {
-  expect logged([play(0, 625, 750, 3005)]) == [(0, none), (10, 0), (50, none)]
-  expect logged([play(0, 625, 755, 2995)]) == [(0, none), (12, 0), (48, none)]
+  expect logged([run_of(0, 625, 750, 3005)]) == [(0, none), (10, 0), (50, none)]
+  expect logged([run_of(0, 625, 755, 2995)]) == [(0, none), (12, 0), (48, none)]
 }
 
 test "a play may begin before the broadcast, or end after it" {
-  expect logged([play(0, -100, 0, 2400), play(1, 3850, 3850, 6250)])
+  expect logged([run_of(0, -100, 0, 2400), run_of(1, 3850, 3850, 6250)])
     == [(0, 0), (39, none), (61, 1)]
 }
 
 test "a fade doesn't take seconds from another play" {
-  expect logged([play(0, 0, 0, 2500), play(1, 2375, 2500, 3750)]) == [(0, 0), (40, 1), (60, none)]
+  expect logged([run_of(0, 0, 0, 2500), run_of(1, 2375, 2500, 3750)])
+    == [(0, 0), (40, 1), (60, none)]
 }
 
 test "a shorter play interrupts a longer one, whose parts each need enough votes" {
-  song = play(0, 0, 0, 2500)
-  notice = play(1, 125, 125, 500)
+  song = run_of(0, 0, 0, 2500)
+  notice = run_of(1, 125, 125, 500)
   expect logged([song, notice], 25) == [(0, 0), (2, 1), (8, 0), (40, none)]
   expect logged([notice, song], 26) == [(0, none), (2, 1), (8, 0), (40, none)]
 }
@@ -56,9 +57,9 @@ test "an announcement has all its seconds, whenever the song behind it is heard"
 ) {
   (table, _) = tunes.build([1250, 5000].map(frames => Sound { peaks: [], frames, stray_bytes: 0 }))
   first = 6 * Int(at)
-  plays = [play(0, 500, 500, 1750), play(1, first, first, first + 5 + 6 * Int(length))]
+  runs = [run_of(0, 500, 500, 1750), run_of(1, first, first, first + 5 + 6 * Int(length))]
   notices =
-    build(all_enough(plays), table, 6250, 12).filter(stretch => stretch.heard?.recording == 0)
+    build(all_enough(runs), table, 6250, 12).filter(stretch => stretch.heard?.recording == 0)
   expect notices.map(stretch => (stretch.start, stretch.end)) == [(8, 28)]
 }
 
@@ -80,9 +81,9 @@ test "the one that's heard for less long wins, but not a longer song over one th
       }))
 
       // The second begins and ends while the first is heard.
-      first = play(0, 500, 500, 500 + outer_length * outer / 100)
+      first = run_of(0, 500, 500, 500 + outer_length * outer / 100)
       heard = first.last_frame() + 1 - first.first_frame()
-      second = play(1, 505, 505, 505 + max((min(heard, inner_length) - 10) * inner / 100, 5))
+      second = run_of(1, 505, 505, 505 + max((min(heard, inner_length) - 10) * inner / 100, 5))
 
       // A recording with no pairs is taken to have two silent seconds at each end.
       is_played_through = 4 * heard >= 3 * (outer_length - 250)
@@ -106,14 +107,14 @@ test "an announcement of any length has all its seconds, however many longer son
       stray_bytes: 0,
     }))
 
-    var plays: List<Run> = [play(0, 500, 500, 500 + length)]
+    var runs: List<Run> = [run_of(0, 500, 500, 500 + length)]
     for i, (at, heard) in songs {
       first = 20 * Int(at)
-      plays.push(play(1 + i, first, first, first + 5 + 17 * Int(heard)))
+      runs.push(run_of(1 + i, first, first, first + 5 + 17 * Int(heard)))
     }
 
     notices =
-      build(all_enough(plays), table, 10_000, 12).filter(stretch => stretch.heard?.recording == 0)
+      build(all_enough(runs), table, 10_000, 12).filter(stretch => stretch.heard?.recording == 0)
     expect notices.map(stretch => (stretch.start, stretch.end)) == [(8, 8 + length * 16 / 1000)]
   }
 }
@@ -125,12 +126,12 @@ test "votes that don't agree on one offset aren't enough" {
 }
 
 test "any plays give a log that covers the broadcast once" (spans: List<(u8, u8)>) {
-  plays = spans.map(((at, length)) => {
+  runs = spans.map(((at, length)) => {
     first = 20 * Int(at)
-    play(at % 3, first, first, first + 5 + 4 * Int(length))
+    run_of(at % 3, first, first, first + 5 + 4 * Int(length))
   })
 
-  log = build(all_enough(plays), library(), 6250, 12)
+  log = build(all_enough(runs), library(), 6250, 12)
   expect log[0].start == 0 and log[log.size - 1].end == 100
   for i in 1..log.size {
     expect log[i - 1].start < log[i - 1].end and log[i - 1].end == log[i].start

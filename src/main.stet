@@ -148,7 +148,7 @@ fn print_log(broadcast: cli.FileOrDash, options: LogOptions) {
       and any index.load(path) returned library {
         path == options.index.path()
           and titles == library.titles
-          and any Finder.plays(finder, _, _) returned found {
+          and any Finder.findings(finder, _, _) returned found {
             // Each title has `--min-matches` real matches, and a long recording's play has twice
             // that.
             found.are_real(library.table, finder.peaks())
@@ -170,7 +170,7 @@ fn print_log(broadcast: cli.FileOrDash, options: LogOptions) {
   name = if broadcast.file() is some(file) { file.text() } else { "standard input" }
   var (finder, length) = look_up(broadcast.path(), format, library.table, options.min_matches)
   check_ending(length.stray_bytes, name)
-  found = finder.plays(library.table, library.titles)
+  found = finder.findings(library.table, library.titles)
   log = logbook.build(found, library.table, length.frames, options.min_matches)
   clock = if options.start is some(start) { start.ms_since_midnight() / 1000 } else { 0 }
   io.with_stdout(add => add(logbook.text(log, library.titles, clock)))

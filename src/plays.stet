@@ -132,20 +132,20 @@ fn Finder.add_window(edit self, table: Table, take window: Window) {
 // Each run has at least `min_votes` votes. They can overlap, where two recordings sound at once.
 // `lenient` is what `strict` would be if a long recording needed no more votes than a jingle.
 // `airings` has the whole of each strict play, before any of it was lost to a stronger one.
-pub data Plays {
+pub data Findings {
   strict: List<Run>,
   lenient: List<Run>,
   airings: ProofOnly<List<Airing>> = proof_only([]),
 }
 
-pub spec fn Plays.are_real(self, table: Table, peaks: [Peak]) -> Bool {
+pub spec fn Findings.are_real(self, table: Table, peaks: [Peak]) -> Bool {
   are_real(@strict, table, peaks)
     and are_real(@lenient, table, peaks)
     and every airing in @airings { are_real(airing.runs, table, peaks) }
 }
 
 // Whether each strict play of a recording of over a minute has twice the votes, in all its parts.
-pub spec fn Plays.are_clear(self, table: Table, min_votes: Int) -> Bool {
+pub spec fn Findings.are_clear(self, table: Table, min_votes: Int) -> Bool {
   every run in @strict {
     not table.is_over_a_minute(run.recording) or any airing in @airings {
       airing.runs.any(part => part.includes(run))
@@ -154,7 +154,7 @@ pub spec fn Plays.are_clear(self, table: Table, min_votes: Int) -> Bool {
   }
 }
 
-pub fn Finder.plays(edit self, table: Table, titles: [Text]) -> Plays {
+pub fn Finder.findings(edit self, table: Table, titles: [Text]) -> Findings {
   claim if (old self).is_for(table) { result.are_real(table, (old self).peaks()) }
   claim result.are_clear(table, (old self).min_votes())
 
@@ -167,7 +167,11 @@ pub fn Finder.plays(edit self, table: Table, titles: [Text]) -> Plays {
   lenient = choose(runs_of(airings), titles, min_votes)
   airings.retain(airing => not falls_short(airing, table, min_votes))
   spec whole = airings
-  Plays { strict: choose(runs_of(airings), titles, min_votes), lenient, airings: proof_only(whole) }
+  Findings {
+    strict: choose(runs_of(airings), titles, min_votes),
+    lenient,
+    airings: proof_only(whole),
+  }
 }
 
 // A run that may go on, and the offset that it had in its latest window.

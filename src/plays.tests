@@ -9,9 +9,9 @@ fn find(
   broadcast: Sound,
   min_votes: Quorum,
   block_frames: Size = 2048,
-) -> Plays {
+) -> Findings {
   var finder = finder_after(table, broadcast, min_votes, block_frames)
-  finder.plays(table, titles)
+  finder.findings(table, titles)
 }
 
 fn finder_after(table: Table, broadcast: Sound, min_votes: Quorum, block_frames: Size) -> Finder {
@@ -498,7 +498,7 @@ fn lenient_lines_in(library: [List<Peak>], broadcast: [Peak], min_votes: Quorum)
   finder.finish_block(table, [])
   airings = contenders(finder.tracker.finish(table), table, titles_of(library), min_votes)
   runs = choose(runs_of(airings), titles_of(library), min_votes)
-  lines_of(logbook.build(Plays { strict: runs, lenient: [] }, table, sound.frames, min_votes))
+  lines_of(logbook.build(Findings { strict: runs, lenient: [] }, table, sound.frames, min_votes))
 }
 
 test "among titles that overlap, no long one is logged on too little, and no jingle is lost" (
@@ -690,7 +690,7 @@ test "each stretch of a slow play needs only the usual matches" {
 
 // Finds the plays in these votes, which are given a window at a time with no lookup. The recordings
 // last so many frames.
-fn plays_from(runs: [Run], lengths: [Size], min_votes: Quorum) -> (Plays, Table) {
+fn plays_from(runs: [Run], lengths: [Size], min_votes: Quorum) -> (Findings, Table) {
   (table, _) = tunes.build(lengths.map(frames => Sound { peaks: [], frames, stray_bytes: 0 }))
   var finder = Finder { tracker: Tracker { min_votes }, sieve: Sieve() }
   for start in 0..=(runs.map(run => run.last_frame()).max() else 0) by window_frames {
@@ -702,7 +702,7 @@ fn plays_from(runs: [Run], lengths: [Size], min_votes: Quorum) -> (Plays, Table)
     finder.tracker.add_window(in_window, table)
   }
 
-  (finder.plays(table, lengths.map(frames => "{frames}")), table)
+  (finder.findings(table, lengths.map(frames => "{frames}")), table)
 }
 
 fn votes_in(recording: Size, frames: [Size]) -> Run {
@@ -1100,7 +1100,7 @@ test "however often a loop repeats, few votes are held for each peak, and each p
     + finder.tracker.pending.sum(airing => airing.vote_count())
   expect held <= 4 * sound.peaks.size
 
-  log = logbook.build(finder.plays(table, ["filler"]), table, sound.frames, 16)
+  log = logbook.build(finder.findings(table, ["filler"]), table, sound.frames, 16)
   expect log.filter_map(stretch => stretch.heard?.offset) == [0, frames + gap]
 }
 

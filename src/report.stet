@@ -3,7 +3,7 @@ import printf
 import ./index { Index }
 import ./logbook { clock_text }
 import ./saved { Logs }
-import ./tally { Figures, Lengths, Play, Summary }
+import ./tally { Figures, Lengths, LoggedPlay, Summary }
 
 // The titles are as `log` prints them. If two recordings print the same, the longer one counts.
 pub fn lengths_in(library: Index) -> Lengths {
@@ -33,7 +33,7 @@ fn title_line(title: Str, figures: Figures, length: Size?) -> Text {
   "{figures.plays}\t{figures.whole}\t{airtime}\t{clock_text(seconds)}\t{title}\n"
 }
 
-pub fn by_play(plays: [Play], logs: Logs, lengths: Lengths) -> Text {
+pub fn by_play(plays: [LoggedPlay], logs: Logs, lengths: Lengths) -> Text {
   var out = "log\tstart\tend\tairtime\twhole\ttitle\n"
   for play in plays {
     if play.is_listed() { out.add(play_line(play, logs, lengths)) }
@@ -42,7 +42,7 @@ pub fn by_play(plays: [Play], logs: Logs, lengths: Lengths) -> Text {
   out
 }
 
-fn play_line(play: Play, logs: Logs, lengths: Lengths) -> Text {
+fn play_line(play: LoggedPlay, logs: Logs, lengths: Lengths) -> Text {
   name = printf.replace_control_chars(logs.name_at(play.first))
   start = clock_text(logs.lines[play.first].start)
   end = clock_text(logs.lines[play.last].end)

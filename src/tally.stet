@@ -8,9 +8,10 @@ import ./saved { Line }
 const slack_seconds = 2
 const longest_pause_seconds = 600
 
-// `first` and `last` are the positions of its first and last lines. `airtime` is all of its
-// seconds, and `within` is those that are within the hours. It's counted if it begins there.
-pub data Play {
+// A play as the saved lines show it, with no votes to go by. `first` and `last` are the positions
+// of its first and last lines. `airtime` is all of its seconds, and `within` is those that are
+// within the hours. It's counted if it begins there.
+pub data LoggedPlay {
   title: Text,
   first: Size,
   last: Size,
@@ -21,7 +22,7 @@ pub data Play {
 
 // A play that runs into the hours is listed though it isn't counted, or a title's plays wouldn't
 // add up to its airtime.
-pub fn Play.is_listed(self) -> Bool { @within > 0 }
+pub fn LoggedPlay.is_listed(self) -> Bool { @within > 0 }
 
 // How a title's latest line ended: `at` seconds into the logs, and `stopped` into the recording.
 data Ending { play: Size, at: Int, stopped: Int }
@@ -36,7 +37,7 @@ fn Ending.is_continued(self, now: Int, from: Size) -> Bool {
 }
 
 // Returns all of the plays, whatever the hours, in the order they began.
-pub fn find_plays(lines: [Line], hours: Hours) -> List<Play> {
+pub fn find_plays(lines: [Line], hours: Hours) -> List<LoggedPlay> {
   // Each second that has a title is in just one play, which is of that title.
   claim result.sum(play => play.within) + seconds_of(none, lines, hours)
     == lines.sum(line => line.seconds_in(hours))
@@ -62,7 +63,7 @@ pub fn find_plays(lines: [Line], hours: Hours) -> List<Play> {
     every play in result { play.is_counted and play.within == play.airtime }
   }
 
-  var plays = List<Play>(), endings = Map<Text, Ending?>(), now = 0
+  var plays = List<LoggedPlay>(), endings = Map<Text, Ending?>(), now = 0
   for at, line in lines {
     invariant every title, latest in endings {
       if latest is some(ending) {
@@ -90,7 +91,7 @@ pub fn find_plays(lines: [Line], hours: Hours) -> List<Play> {
         plays[number].airtime += line.seconds()
         plays[number].within += line.seconds_in(hours)
       } else {
-        plays.push(Play {
+        plays.push(LoggedPlay {
           title,
           first: at,
           last: at,
@@ -116,7 +117,7 @@ pub fn find_plays(lines: [Line], hours: Hours) -> List<Play> {
 pub type Lengths = Map<Text, Size>
 
 // Returns none if the title isn't in the index.
-pub fn Play.is_whole(self, lengths: Lengths) -> Bool? {
+pub fn LoggedPlay.is_whole(self, lengths: Lengths) -> Bool? {
   lengths.get(@title).map(length => 10 * @airtime >= 9 * length or @airtime >= length - 2)
 }
 
@@ -167,7 +168,7 @@ pub fn summarize(lines: [Line], lengths: Lengths, hours: Hours) -> Summary {
   }
 }
 
-fn add_up(plays: [Play], lengths: Lengths) -> Map<Text, Figures> {
+fn add_up(plays: [LoggedPlay], lengths: Lengths) -> Map<Text, Figures> {
   claim result.values().sum(figures => figures.airtime) == plays.sum(play => play.within)
   claim every title, figures in result { are_figures_of(title, figures, plays, lengths) }
   claim every title, _ in lengths { result.has(title) }
@@ -207,7 +208,12 @@ fn add_up(plays: [Play], lengths: Lengths) -> Map<Text, Figures> {
   by_title
 }
 
-spec fn are_figures_of(title: Text, figures: Figures, plays: [Play], lengths: Lengths) -> Bool {
+spec fn are_figures_of(
+  title: Text,
+  figures: Figures,
+  plays: [LoggedPlay],
+  lengths: Lengths,
+) -> Bool {
   figures.airtime == airtime_of(title, plays)
     and figures.plays == plays.count(play => play.title == title and play.is_counted)
     and figures.whole == plays.count(
@@ -219,6 +225,6 @@ spec fn seconds_of(title: Text?, lines: [Line], hours: Hours) -> Int {
   lines.sum(line => if line.title == title { hours.seconds_in(line.start, line.end) } else { 0 })
 }
 
-spec fn airtime_of(title: Text, plays: [Play]) -> Int {
+spec fn airtime_of(title: Text, plays: [LoggedPlay]) -> Int {
   plays.sum(play => if play.title == title { play.within } else { 0 })
 }

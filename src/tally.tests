@@ -6,10 +6,10 @@ fn line(title: Text?, from: Size?, seconds: Size) -> Line {
   Line { start: 0, end: seconds, from, title }
 }
 
-fn all_day(lines: [Line]) -> List<Play> { find_plays(lines, whole_day) }
+fn all_day(lines: [Line]) -> List<LoggedPlay> { find_plays(lines, whole_day) }
 
-fn play_of(title: Text, first: Size, last: Size, airtime: Size) -> Play {
-  Play { title, first, last, airtime, within: airtime, is_counted: true }
+fn play_of(title: Text, first: Size, last: Size, airtime: Size) -> LoggedPlay {
+  LoggedPlay { title, first, last, airtime, within: airtime, is_counted: true }
 }
 
 // Ten seconds of a song, unknown time, and the song again.
@@ -69,7 +69,7 @@ fn plain_within(next: Line, hours: Hours) -> Size {
   List.filled_by(next.end - next.start, i => next.start + i).count(clock => hours.has(clock))
 }
 
-fn plain_plays(lines: [Line], hours: Hours) -> List<Play> {
+fn plain_plays(lines: [Line], hours: Hours) -> List<LoggedPlay> {
   var groups = List<List<Size>>()
   for at, next in lines {
     if next.title is none { continue }
@@ -80,7 +80,7 @@ fn plain_plays(lines: [Line], hours: Hours) -> List<Play> {
     }
   }
 
-  groups.map(group => Play {
+  groups.map(group => LoggedPlay {
     title: lines[group[0]].title else panic("it has a title"),
     first: group[0],
     last: group[group.size - 1],

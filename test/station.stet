@@ -26,8 +26,8 @@ pub data Station {
 // Songs and notices are numbered, and those with high numbers aren't in the library.
 data Piece { is_song: Bool, number: Int }
 
-// `at` is in seconds from the start of the day.
-data Airing { piece: Piece, at: F64, seconds: F64, gain: F32, is_over_song: Bool = false }
+// A piece in the schedule. `at` is in seconds from the start of the day.
+data Spot { piece: Piece, at: F64, seconds: F64, gain: F32, is_over_song: Bool = false }
 
 data Line { start: Int, end: Int, title: Text }
 
@@ -75,36 +75,36 @@ fn Station.pick(self, is_song: Bool, edit rng: random.Rng) -> Piece {
   }
 }
 
-fn Station.show(self, number: Int) -> List<Airing> {
-  var rng = random.new(number), airings = List<Airing>(), at = F64(number * show_seconds)
+fn Station.show(self, number: Int) -> List<Spot> {
+  var rng = random.new(number), spots = List<Spot>(), at = F64(number * show_seconds)
   end = at + F64(show_seconds)
   while at < end - 30.0 {
     song = @pick(true, edit rng)
     seconds = min(song.seconds() * if rng.chance(0.2) { 0.4 } else { 1.0 }, end - at)
     gain = F32(0.3 + 0.7 * rng.float())
-    airings.push(Airing { piece: song, at, seconds, gain })
-    notice = Airing { piece: @pick(false, edit rng), at: 0.0, seconds: 0.0, gain }
+    spots.push(Spot { piece: song, at, seconds, gain })
+    notice = Spot { piece: @pick(false, edit rng), at: 0.0, seconds: 0.0, gain }
     length = notice.piece.seconds()
     if seconds > 100.0 and rng.chance(0.2) {
-      airings.push(Airing { ..notice, at: at + 40.0, seconds: length, is_over_song: true })
+      spots.push(Spot { ..notice, at: at + 40.0, seconds: length, is_over_song: true })
     } else if at + seconds + length < end and rng.chance(0.6) {
-      airings.push(Airing { ..notice, at: at + seconds, seconds: length })
+      spots.push(Spot { ..notice, at: at + seconds, seconds: length })
       at += length + 2.0
     }
 
     at += seconds - 2.0 * rng.float()
   }
 
-  airings
+  spots
 }
 
 fn Station.record(self, number: Int) -> List<u8> {
   rate = @rate + @rate / 8000
   var tape = studio.silence(F64(show_seconds), rate)
-  for airing in @show(number) {
-    at = airing.at - F64(number * show_seconds)
-    if airing.is_over_song { tape.turn_down(at, airing.seconds, 0.25) }
-    tape.mix_in(at, airing.piece.render(airing.seconds, rate), airing.gain)
+  for spot in @show(number) {
+    at = spot.at - F64(number * show_seconds)
+    if spot.is_over_song { tape.turn_down(at, spot.seconds, 0.25) }
+    tape.mix_in(at, spot.piece.render(spot.seconds, rate), spot.gain)
   }
 
   tape.add_hiss(@hiss, number)
@@ -134,41 +134,39 @@ pub fn Station.write(self) {
 // Returns a line for each mistake in the log.
 pub fn Station.mistakes(self, log: Str) -> List<Text> {
   lines = log.lines()[1..].map(parse_line)
-  airings = List.filled_by(6 * @hours, number => @show(number)).flatten()
+  spots = List.filled_by(6 * @hours, number => @show(number)).flatten()
   var found = List<Text>(), end = 0
   for line in lines {
     if line.start != end or line.end <= line.start { found.push("gap or overlap at {line.start}") }
     end = line.end
-    if line.title != "unknown" and not airings.any(airing => airing.explains(line)) {
+    if line.title != "unknown" and not spots.any(spot => spot.explains(line)) {
       found.push("wasn't played: {line}")
     }
   }
 
   if end != 3600 * @hours { found.push("the log ends at {end}") }
-  for airing in airings.filter(airing => @has(airing.piece)) {
-    over = airings.first_where(other => other.is_over_song and other.at == airing.at + 40.0)
-    own = lines.filter(line => airing.explains(line))
-    needed = airing.seconds
-      - (over?.seconds else 0.0)
-      - slack * if over is none { 2.0 } else { 4.0 }
+  for spot in spots.filter(spot => @has(spot.piece)) {
+    over = spots.first_where(other => other.is_over_song and other.at == spot.at + 40.0)
+    own = lines.filter(line => spot.explains(line))
+    needed = spot.seconds - (over?.seconds else 0.0) - slack * if over is none { 2.0 } else { 4.0 }
     if own.is_empty() or F64(own.sum(line => line.end - line.start)) < needed {
-      found.push("missed: {airing}, with {own}")
+      found.push("missed: {spot}, with {own}")
     } else if own.size > if over is none { 1 } else { 2 } {
-      found.push("split: {airing}, into {own}")
+      found.push("split: {spot}, into {own}")
     }
   }
 
   found
 }
 
-fn Airing.explains(self, line: Line) -> Bool {
+fn Spot.explains(self, line: Line) -> Bool {
   @at - slack <= F64(line.start)
     and F64(line.end) <= @at + @seconds + slack
     and @may_be_called(line.title)
 }
 
 // A song that's cut short in the last quarter of its edit, or just after, sounds like the edit.
-fn Airing.may_be_called(self, title: Str) -> Bool {
+fn Spot.may_be_called(self, title: Str) -> Bool {
   if not @piece.has_edit() { return title == @piece.title() }
 
   (low, high) = (0.75 * edit_seconds, edit_seconds)

@@ -1,12 +1,12 @@
 // Why putting back the jingles' stretches comes to an end, brings back no long recording, and gives
-// a longer song nothing of a play that's played through.
+// a longer song nothing of a run that's played through.
 part of logbook
 
-// Whether a second only goes to a lenient play if that's of a jingle.
-spec fn are_allowed(owner_of: [Size?], plays: [Run], first_lenient: Int, table: Table) -> Bool {
+// Whether a second only goes to a lenient run if that's of a jingle.
+spec fn are_allowed(owner_of: [Size?], runs: [Run], first_lenient: Int, table: Table) -> Bool {
   every owner in owner_of {
-    if owner is some(number) and first_lenient <= number < plays.size {
-      not table.is_over_a_minute(plays[number].recording)
+    if owner is some(number) and first_lenient <= number < runs.size {
+      not table.is_over_a_minute(runs[number].recording)
     }
   }
 }
@@ -25,23 +25,23 @@ spec fn is_span(owner_of: [Size?], start: Int, end: Int) -> Bool {
     and (end == owner_of.size or owner_of[end] != owner_of[start])
 }
 
-spec fn is_sighted(owner_of: [Size?], plays: [Run], quorum: Quorum, stretch: Stretch) -> Bool {
+spec fn is_sighted(owner_of: [Size?], runs: [Run], quorum: Quorum, stretch: Stretch) -> Bool {
   is_span(owner_of, stretch.start, stretch.end)
     and owner_of[stretch.start] is some(number)
-    and number < plays.size
+    and number < runs.size
     and stretch.heard is not none
-    and sighting(plays[number], stretch.start, stretch.end, quorum) == stretch.heard
+    and sighting(runs[number], stretch.start, stretch.end, quorum) == stretch.heard
 }
 
 spec fn has_sighted(
   log: [Stretch],
   owner_of: [Size?],
-  plays: [Run],
+  runs: [Run],
   quorum: Quorum,
   end: Int,
 ) -> Bool {
   every stretch: Stretch {
-    if stretch.start < end and is_sighted(owner_of, plays, quorum, stretch) { log.has(stretch) }
+    if stretch.start < end and is_sighted(owner_of, runs, quorum, stretch) { log.has(stretch) }
   }
 }
 
@@ -49,7 +49,7 @@ spec fn is_lenient(owner: Size?, first_lenient: Int) -> Bool {
   owner is some(number) and number >= first_lenient
 }
 
-// Whether each second that goes to a lenient play goes to the one that it did before.
+// Whether each second that goes to a lenient run goes to the one that it did before.
 spec fn is_mixture(owner_of: [Size?], lenient_owner_of: [Size?], first_lenient: Int) -> Bool {
   owner_of.size == lenient_owner_of.size and every second, owner in owner_of {
     if owner is some(number) and number >= first_lenient {
@@ -93,31 +93,31 @@ proof fn fewer_are_strict(before: [Size?], after: [Size?], first_lenient: Int, j
     <= strict_seconds(before, first_lenient) - Int(not is_back(before, first_lenient, jingle))
 }
 
-// Whether no strict play that's played through has given a second to a longer song.
-spec fn are_spared(owner_of: [Size?], plays: [Run], first_lenient: Int, table: Table) -> Bool {
-  every number, play in plays {
-    if number < first_lenient and is_played_through(play, table) {
-      has_no_longer_song(owner_of, play, plays, table)
+// Whether no strict run that's played through has given a second to a longer song.
+spec fn are_spared(owner_of: [Size?], runs: [Run], first_lenient: Int, table: Table) -> Bool {
+  every number, run in runs {
+    if number < first_lenient and is_played_through(run, table) {
+      has_no_longer_song(owner_of, run, runs, table)
     }
   }
 }
 
 proof fn log_spares(
   owner_of: [Size?],
-  plays: [Run],
+  runs: [Run],
   first_lenient: Int,
   table: Table,
   quorum: Quorum,
   log: [Stretch],
 ) {
-  require are_spared(owner_of, plays, first_lenient, table)
+  require are_spared(owner_of, runs, first_lenient, table)
   require every stretch in log {
-    stretch.heard is none or is_sighted(owner_of, plays, quorum, stretch)
+    stretch.heard is none or is_sighted(owner_of, runs, quorum, stretch)
   }
 
-  claim every number, play in plays {
-    if number < first_lenient and is_played_through(play, table) {
-      logs_no_longer_song(log, play, table)
+  claim every number, run in runs {
+    if number < first_lenient and is_played_through(run, table) {
+      logs_no_longer_song(log, run, table)
     }
   }
 }

@@ -33,17 +33,17 @@ spec fn seconds_before(lines: [Line], at: Int) -> Int {
   lines[..at].sum(line => line.seconds())
 }
 
-spec fn outline(play: Play) -> Joined {
+spec fn outline(play: LoggedPlay) -> Joined {
   Joined { title: play.title, first: play.first, last: play.last, airtime: play.airtime }
 }
 
-spec fn are_joined(plays: [Play], lines: [Line]) -> Bool {
+spec fn are_joined(plays: [LoggedPlay], lines: [Line]) -> Bool {
   plays.size == joined(lines).size
     and every i in 0..plays.size { outline(plays[i]) == joined(lines)[i] }
 }
 
 // Whether this is how the title's latest play ended, or is none because nothing can continue that.
-spec fn is_latest(latest: Ending?, title: Text, plays: [Play], lines: [Line]) -> Bool {
+spec fn is_latest(latest: Ending?, title: Text, plays: [LoggedPlay], lines: [Line]) -> Bool {
   match latest {
     some(ending) => {
       ending.play < plays.size
