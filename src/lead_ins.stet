@@ -94,10 +94,10 @@ fn Tracker.window_missed_by(self, run: Run) -> Size? {
     missed < first_window(run)
       and run.votes[0].place() > fade_frames
       and @stands_out(run, other => other.votes.size >= run.votes.size)
-      and not @pending.any(airing => {
-        airing.recording == run.recording
-          and airing.span.last >= missed * window_frames
-          and follows_drowning(run, airing.runs[airing.runs.size - 1])
+      and not @pending.any(play => {
+        play.recording == run.recording
+          and play.span.last >= missed * window_frames
+          and follows_drowning(run, play.runs[play.runs.size - 1])
       })
   }
 
@@ -118,8 +118,8 @@ fn Tracker.runs_beside(self, run: Run) -> List<read Run> {
 
   var others = List<read Run>()
   for open in @open { others.push(open.run) }
-  for airing in @pending {
-    for other in airing.runs { others.push(other) }
+  for play in @pending {
+    for other in play.runs { others.push(other) }
   }
 
   others.filter(other => other.recording == run.recording and other.overlaps(run))

@@ -131,25 +131,25 @@ fn Finder.add_window(edit self, table: Table, take window: Window) {
 
 // Each run has at least `min_votes` votes. They can overlap, where two recordings sound at once.
 // `lenient` is what `strict` would be if a long recording needed no more votes than a jingle.
-// `airings` has the whole of each strict play, before any of it was lost to a stronger one.
+// `plays` has the whole of each strict play, before any of it was lost to a stronger one.
 pub data Findings {
   strict: List<Run>,
   lenient: List<Run>,
-  airings: ProofOnly<List<Airing>> = proof_only([]),
+  plays: ProofOnly<List<Play>> = proof_only([]),
 }
 
 pub spec fn Findings.are_real(self, table: Table, peaks: [Peak]) -> Bool {
   are_real(@strict, table, peaks)
     and are_real(@lenient, table, peaks)
-    and every airing in @airings { are_real(airing.runs, table, peaks) }
+    and every play in @plays { are_real(play.runs, table, peaks) }
 }
 
 // Whether each strict play of a recording of over a minute has twice the votes, in all its parts.
 pub spec fn Findings.are_clear(self, table: Table, min_votes: Int) -> Bool {
   every run in @strict {
-    not table.is_over_a_minute(run.recording) or any airing in @airings {
-      airing.runs.any(part => part.includes(run))
-        and airing.runs.sum(part => part.votes.size) >= 2 * min_votes
+    not table.is_over_a_minute(run.recording) or any play in @plays {
+      play.runs.any(part => part.includes(run))
+        and play.runs.sum(part => part.votes.size) >= 2 * min_votes
     }
   }
 }
@@ -163,29 +163,25 @@ pub fn Finder.findings(edit self, table: Table, titles: [Text]) -> Findings {
   min_votes = @tracker.min_votes
 
   // The rule on copies comes first, so that a shared sound doesn't go to a jingle by default.
-  var airings = contenders(@tracker.finish(table), table, titles, min_votes)
-  lenient = choose(runs_of(airings), titles, min_votes)
-  airings.retain(airing => not falls_short(airing, table, min_votes))
-  spec whole = airings
-  Findings {
-    strict: choose(runs_of(airings), titles, min_votes),
-    lenient,
-    airings: proof_only(whole),
-  }
+  var plays = qualifying(@tracker.finish(table), table, titles, min_votes)
+  lenient = choose(runs_of(plays), titles, min_votes)
+  plays.retain(play => not falls_short(play, table, min_votes))
+  spec whole = plays
+  Findings { strict: choose(runs_of(plays), titles, min_votes), lenient, plays: proof_only(whole) }
 }
 
 // A run that may go on, and the offset that it had in its latest window.
 data OpenRun { run: Run, offset: Int }
 
-// A run is open until it has been quiet for a while, and is then a part of an airing. That's
+// A run is open until it has been quiet for a while, and is then a part of a play. That's
 // pending until its recording must have ended, and is then settled, unless it seems to be an echo.
 type Tracker {
   min_votes: Quorum,
   open: List<OpenRun> = [],
-  pending: List<Airing> = [],
-  settled: List<Airing> = [],
+  pending: List<Play> = [],
+  settled: List<Play> = [],
   settled_times: Timeline = Timeline(),
-  echoes: List<Airing> = [],
+  echoes: List<Play> = [],
   past: Past = Past {},
   windows: Size = 0,
   table: ProofOnly<Table?> = proof_only(none),  // It's none once two tables have been mixed.
@@ -193,14 +189,14 @@ type Tracker {
 }
   claim every peak in @past.peaks { @peaks.has(peak) }
   claim every open in @open { @can_hold(open.run) }
-  claim every airing in @pending {
-    every run in airing.runs { @can_hold(run) }
+  claim every play in @pending {
+    every run in play.runs { @can_hold(run) }
   }
-  claim every airing in @settled {
-    every run in airing.runs { @can_hold(run) }
+  claim every play in @settled {
+    every run in play.runs { @can_hold(run) }
   }
-  claim every airing in @echoes {
-    every run in airing.runs { @can_hold(run) }
+  claim every play in @echoes {
+    every run in play.runs { @can_hold(run) }
   }
 
 spec fn Tracker.can_hold(self, run: Run) -> Bool {
@@ -236,11 +232,11 @@ fn Tracker.add_window(edit self, take runs: List<Run>, table: Table) {
   @settle_before(frame, table)
 }
 
-fn Tracker.finish(edit self, table: Table) -> List<Airing> {
+fn Tracker.finish(edit self, table: Table) -> List<Play> {
   proved require @accepts(table)
   claim @has_sources_of(old self)
-  claim every airing in result {
-    every run in airing.runs { @can_hold(run) }
+  claim every play in result {
+    every run in play.runs { @can_hold(run) }
   }
 
   @close_before(Int.max_value(), table)
@@ -301,14 +297,10 @@ fn Tracker.offsets_to_follow(self, recording: Size, table: Table) -> List<Int> {
     if is_going { (-one.run.votes.size, one.offset) } else { none }
   })
 
-  drowned = @pending.filter_map(airing => {
-    last = airing.runs[airing.runs.size - 1]
+  drowned = @pending.filter_map(play => {
+    last = play.runs[play.runs.size - 1]
     offset = last.votes[last.votes.size - 1].offset
-    if airing.recording == recording and offset > ended {
-      (-airing.vote_count(), offset)
-    } else {
-      none
-    }
+    if play.recording == recording and offset > ended { (-play.vote_count(), offset) } else { none }
   })
 
   going = open.sorted_by(((rank, offset)) => (rank, -offset))
@@ -324,13 +316,13 @@ fn Tracker.close_before(edit self, frame: Int, table: Table) {
   @open.sort_by_int(open => -open.run.last_frame())
   while @open.last() is some(last) and last.run.last_frame() < frame {
     run = @open.remove(@open.size - 1).run
-    if not is_play(run, @min_votes) { continue }
+    if not makes_a_play(run, @min_votes) { continue }
 
     // A run that's placed may only be faint for want of its lead-in.
     if @is_faint_echo(run) and not @past.has_placed(run) { continue }
     for found in take @with_lead_in(run, table) {
       var part = found
-      if not is_play(part, @min_votes) or @is_faint_echo(part) { continue }
+      if not makes_a_play(part, @min_votes) or @is_faint_echo(part) { continue }
       part.shrink_to_fit()
       join_across_drowning(edit @pending, part)
     }
@@ -347,9 +339,9 @@ fn Tracker.is_faint_echo(self, run: Run) -> Bool {
     }
   }
 
-  for airing in @pending {
-    if airing.recording != run.recording { continue }
-    for other in airing.runs {
+  for play in @pending {
+    if play.recording != run.recording { continue }
+    for other in play.runs {
       if dwarfs(other, run) { hidden.push(other.span()) }
     }
   }
@@ -361,17 +353,17 @@ fn is_covered(run: Run, take hidden: List<Span>) -> Bool {
   spans.cover(hidden, run.span(), ragged_frames)
 }
 
-// Settles the airings that ended so long before this frame that no later run can be a part of them,
+// Settles the plays that ended so long before this frame that no later run can be a part of them,
 // or of another that overlaps them.
 fn Tracker.settle_before(edit self, frame: Int, table: Table) {
   claim @has_sources_of(old self)
 
-  // An airing leaves the list before it's tested, so that two equal ones can't hide each other.
+  // A play leaves the list before it's tested, so that two equal ones can't hide each other.
   var at: Size = 0
-  while @pending[at..].find_where(airing => airing.settles_at(table) < frame) is some(skipped) {
+  while @pending[at..].find_where(play => play.settles_at(table) < frame) is some(skipped) {
     at += skipped
-    airing = @pending.swap_remove(at)
-    if @is_close_echo(airing) { @echoes.push(airing) } else { @settle(airing) }
+    play = @pending.swap_remove(at)
+    if @is_close_echo(play) { @echoes.push(play) } else { @settle(play) }
   }
 
   // An echo waits for as long as a pause can last, in case it's the place that was played.
@@ -381,27 +373,27 @@ fn Tracker.settle_before(edit self, frame: Int, table: Table) {
   }
 }
 
-fn Tracker.settle(edit self, take airing: Airing) {
-  proved require every run in airing.runs { @can_hold(run) }
+fn Tracker.settle(edit self, take play: Play) {
+  proved require every run in play.runs { @can_hold(run) }
   claim @has_sources_of(old self)
 
-  @settled_times.add(airing.span)
-  @settled.push(airing)
+  @settled_times.add(play.span)
+  @settled.push(play)
 }
 
-// Whether likelier airings of the same recording cover each of this one's parts. An exact repeat
+// Whether likelier plays of the same recording cover each of this one's parts. An exact repeat
 // may get more votes than the place that was played, so only a play's other parts tell them apart.
-fn Tracker.is_close_echo(self, airing: Airing) -> Bool {
-  var likelier = List<read Airing>()
+fn Tracker.is_close_echo(self, play: Play) -> Bool {
+  var likelier = List<read Play>()
   for other in @pending {
-    if other.is_as_likely_as(airing) { likelier.push(other) }
+    if other.is_as_likely_as(play) { likelier.push(other) }
   }
 
-  for at in @settled_times.near(airing.span) {
-    if @settled[at].is_as_likely_as(airing) { likelier.push(@settled[at]) }
+  for at in @settled_times.near(play.span) {
+    if @settled[at].is_as_likely_as(play) { likelier.push(@settled[at]) }
   }
 
-  airing.runs.all(run => is_covered(run, likelier.flat_map(other => other.spans_hiding(run))))
+  play.runs.all(run => is_covered(run, likelier.flat_map(other => other.spans_hiding(run))))
 }
 
 fn dwarfs(run: Run, other: Run) -> Bool {
@@ -416,11 +408,11 @@ fn is_likeness_around(slow: Run, run: Run, min_votes: Quorum) -> Bool {
   slow.recording == run.recording
     and slow.overlaps(run)
     and slow.votes.size >= run.votes.size
-    and not is_play(slow, min_votes)
+    and not makes_a_play(slow, min_votes)
 }
 
 // A song with the same key and tempo gathers votes too, but slowly, and seldom for long.
-fn is_play(run: Run, min_votes: Quorum) -> Bool {
+fn makes_a_play(run: Run, min_votes: Quorum) -> Bool {
   is_sustained(run, min_votes) or has_burst(run.votes, min_votes)
 }
 
@@ -443,13 +435,13 @@ fn has_burst(votes: [Vote], min_votes: Quorum) -> Bool {
 
 // Runs of one recording, in order, each of which resumes the one before it. There's more than one
 // if a song was drowned out for a while, and they're judged together.
-pub type Airing { recording: Size, span: Span, runs: List<Run> } where runs.size > 0
+pub type Play { recording: Size, span: Span, runs: List<Run> } where runs.size > 0
   claim every run in @runs { run.recording == @recording }
   claim every i in 1..@runs.size { picks_up(@runs[i], @runs[i - 1]) }
 
-pub Airing is Equal
+pub Play is Equal
 
-fn Airing.add_after_drowning(edit self, take run: Run) {
+fn Play.add_after_drowning(edit self, take run: Run) {
   proved require run.recording == @recording and picks_up(run, @runs[@runs.size - 1])
   claim @runs == old @runs + [old run]
 
@@ -458,7 +450,7 @@ fn Airing.add_after_drowning(edit self, take run: Run) {
 }
 
 // Keeps only the runs first..end.
-fn Airing.with_runs(take self, first: Size, end: Size) -> Airing {
+fn Play.with_runs(take self, first: Size, end: Size) -> Play {
   require first < end <= @runs.size
   claim result.runs == (old @runs)[first..end]
 
@@ -466,17 +458,17 @@ fn Airing.with_runs(take self, first: Size, end: Size) -> Airing {
   runs.truncate(end)
   runs.remove_range(0, first)
   span = Span { first: runs[0].first_frame(), last: runs[runs.size - 1].last_frame() }
-  Airing { recording: @recording, span, runs }
+  Play { recording: @recording, span, runs }
 }
 
-fn Airing.vote_count(self) -> Int { @runs.sum(run => run.votes.size) }
+fn Play.vote_count(self) -> Int { @runs.sum(run => run.votes.size) }
 
-fn Airing.is_as_likely_as(self, other: Airing) -> Bool {
+fn Play.is_as_likely_as(self, other: Play) -> Bool {
   @recording == other.recording
     and (@runs.size, @vote_count()) >= (other.runs.size, other.vote_count())
 }
 
-fn Airing.spans_hiding(self, run: Run) -> List<Span> {
+fn Play.spans_hiding(self, run: Run) -> List<Span> {
   @runs.filter_map(part => if part.overlaps(run) and not dwarfs(run, part) {
     part.span()
   } else {
@@ -484,52 +476,49 @@ fn Airing.spans_hiding(self, run: Run) -> List<Span> {
   })
 }
 
-fn Airing.settles_at(self, table: Table) -> Int {
+fn Play.settles_at(self, table: Table) -> Int {
   @span.last + longest_playing(table.frames_of(@recording))
 }
 
-// Adds the run to the strongest airing that it resumes, or else makes it an airing of its own.
-fn join_across_drowning(edit airings: List<Airing>, take run: Run) {
-  claim every airing in airings {
-    every part in airing.runs {
-      part == old run or any before in old airings { before.runs.has(part) }
+// Adds the run to the strongest play that it resumes, or else makes it a play of its own.
+fn join_across_drowning(edit plays: List<Play>, take run: Run) {
+  claim every play in plays {
+    every part in play.runs {
+      part == old run or any before in old plays { before.runs.has(part) }
     }
   }
 
   (recording, span) = (run.recording, run.span())
   var resumed: Size? = none
-  for at, airing in airings {
+  for at, play in plays {
     invariant if resumed is some(best) {
-      best < airings.size
-        and airings[best].recording == recording
-        and picks_up(run, airings[best].runs[airings[best].runs.size - 1])
+      best < plays.size
+        and plays[best].recording == recording
+        and picks_up(run, plays[best].runs[plays[best].runs.size - 1])
     }
 
-    if airing.recording != recording
-        or not follows_drowning(run, airing.runs[airing.runs.size - 1]) {
+    if play.recording != recording or not follows_drowning(run, play.runs[play.runs.size - 1]) {
       continue
     }
 
-    if resumed is not some(best) or airing.vote_count() > airings[best].vote_count() {
-      resumed = at
-    }
+    if resumed is not some(best) or play.vote_count() > plays[best].vote_count() { resumed = at }
   }
 
   if resumed is some(at) {
-    airings[at].add_after_drowning(run)
+    plays[at].add_after_drowning(run)
   } else {
-    airings.push(Airing { recording, span, runs: [run] })
+    plays.push(Play { recording, span, runs: [run] })
   }
 }
 
 // Whether it has too few votes for so long a recording, which other music may be like by chance.
-fn falls_short(airing: Airing, table: Table, min_votes: Quorum) -> Bool {
+fn falls_short(play: Play, table: Table, min_votes: Quorum) -> Bool {
   // So a jingle never falls short, and exactly twice is enough.
   claim result
-    == (table.is_over_a_minute(airing.recording)
-      and airing.runs.sum(run => run.votes.size) < 2 * min_votes)
+    == (table.is_over_a_minute(play.recording)
+      and play.runs.sum(run => run.votes.size) < 2 * min_votes)
 
-  not is_jingle(airing.recording, table) and airing.vote_count() < 2 * min_votes
+  not is_jingle(play.recording, table) and play.vote_count() < 2 * min_votes
 }
 
 pub fn is_jingle(recording: Size, table: Table) -> Bool {
@@ -538,13 +527,13 @@ pub fn is_jingle(recording: Size, table: Table) -> Bool {
   table.frames_of(recording) <= jingle_frames
 }
 
-fn runs_of(take airings: List<Airing>) -> List<Run> {
+fn runs_of(take plays: List<Play>) -> List<Run> {
   claim every run in result {
-    any airing in old airings { airing.runs.has(run) }
+    any play in old plays { play.runs.has(run) }
   }
 
   var runs = List<Run>()
-  for airing in take airings { runs.append(airing.runs) }
+  for play in take plays { runs.append(play.runs) }
   runs
 }
 

@@ -302,7 +302,7 @@ test "a song that's drowned out for a while is logged, though it's held twice" {
   expect plays_in([song, song], song[..200] + song[320..520]) == [(0, 0, 19), (0, 30, 49)]
 }
 
-test "a song that comes back at another offset is another airing, unless the clocks explain it" {
+test "a song that comes back at another offset is another play, unless the clocks explain it" {
   song = tune(1, 1000)
   for (late, recording) in [(3, 0), (4, 1)] {
     broadcast = song[..400] + delayed(song[520..700], late)
@@ -496,8 +496,8 @@ fn lenient_lines_in(library: [List<Peak>], broadcast: [Peak], min_votes: Quorum)
   (table, sound) = (table_of(library), sound_of(broadcast))
   var finder = finder_after(table, sound, min_votes, 2048)
   finder.finish_block(table, [])
-  airings = contenders(finder.tracker.finish(table), table, titles_of(library), min_votes)
-  runs = choose(runs_of(airings), titles_of(library), min_votes)
+  plays = qualifying(finder.tracker.finish(table), table, titles_of(library), min_votes)
+  runs = choose(runs_of(plays), titles_of(library), min_votes)
   lines_of(logbook.build(Findings { strict: runs, lenient: [] }, table, sound.frames, min_votes))
 }
 
@@ -1097,7 +1097,7 @@ test "however often a loop repeats, few votes are held for each peak, and each p
   sound = sound_of(filler + delayed(filler, frames + gap))
   var finder = finder_after(table, sound, 16, 2048)
   held = finder.tracker.open.sum(open => open.run.votes.size)
-    + finder.tracker.pending.sum(airing => airing.vote_count())
+    + finder.tracker.pending.sum(play => play.vote_count())
   expect held <= 4 * sound.peaks.size
 
   log = logbook.build(finder.findings(table, ["filler"]), table, sound.frames, 16)
