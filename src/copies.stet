@@ -4,7 +4,7 @@ part of plays
 const song_frames = 1875  // A shared sound of 30 seconds is too long to be just a chime.
 
 // Keeps what qualifies at the earliest step.
-fn qualifying(
+pub fn qualifying(
   take plays: List<Play>,
   table: Table,
   titles: [Text],
@@ -185,8 +185,8 @@ fn Contest.passes_later_steps(self, one: Contender) -> Bool {
   rivals.is_empty() or rivals.any(rival => one.sum_against(rival, shared_frames) >= song_frames)
 }
 
-// Where several qualify, `choose` gives each run to the strongest there. But a paused play has to
-// get one title, so its votes are compared in all.
+// Where several qualify, `share_out` gives each run to the strongest there. But a paused play has
+// to get one title, so its votes are compared in all.
 fn Contest.is_beaten_as_a_whole(self, one: Contender, plays: [Play], titles: [Text]) -> Bool {
   @near(one).any(other => {
     (one.is_paused() or other.is_paused())
@@ -269,7 +269,7 @@ fn Contest.fits_with(self, third: Contender, other: Contender) -> Bool {
 
 // Whether they come from the same sound where they overlap, by more than a few stray peaks.
 fn Contest.is_shared(self, run: Run, other: Run) -> Bool {
-  2 * shared_peaks(run, other) >= @min_votes and is_echo(run, other)
+  2 * shared_peaks(run, other) >= @min_votes and is_same_sound(run, other)
 }
 
 // Returns where the other explains it about as well, if that's shorter and three quarters heard.
@@ -294,7 +294,7 @@ fn Contest.spans_taken(self, one: Contender, other: Contender) -> List<Span> {
   })
 
   stronger.flat_map(third => third.parts.filter_map(theirs => {
-    is_taken = one.parts.any(ours => is_echo(ours.run, theirs.run))
+    is_taken = one.parts.any(ours => is_same_sound(ours.run, theirs.run))
     if is_taken { theirs.run.with_fades(@table) } else { none }
   }))
 }

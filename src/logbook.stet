@@ -3,7 +3,7 @@
 part proofs/logbook
 
 import printf
-import ./plays { Findings, is_jingle }
+import ./findings { Findings, is_jingle }
 import ./spectrum { sample_rate }
 import ./tiles { hop }
 import ./table { Table }
@@ -15,8 +15,8 @@ pub data Sighting { recording: Size, offset: Int, matches: Size }
 // The seconds start..end of the broadcast, which are unknown if nothing was heard.
 pub data Stretch { start: Size, end: Size, heard: Sighting? }
 
-// Logs the strict runs. Doing without one run changes how the others meet, which can cost a
-// jingle a stretch that the lenient runs give it. Such a stretch is put back as it was.
+// Logs the strict runs, and puts back any stretch of a jingle that only the lenient ones give it.
+// findings.stet says why.
 pub fn build(take found: Findings, table: Table, frames: Size, quorum: Quorum) -> List<Stretch> {
   claim is_gapless(result, if frames == 0 { 0 } else { (frames - 1) * 16 / 1000 + 1 })
   claim are_backed(result, old found, table, quorum)

@@ -5,6 +5,7 @@ import ./breaks {
   follows_drowning, follows_lull, follows_pause, max_lull_frames, max_pause_frames, picks_up,
 }
 import ./clocks { longest_playing, max_drift }
+import ./findings { Findings, falls_short }
 import ./listen { Block }
 import ./loops { Window }
 import ./pairs
@@ -13,11 +14,10 @@ import ./sieve { Sieve, min_support, window_frames }
 import ./spans { Span, frames_in, merged }
 import ./table { Table, fade_frames }
 import ./timeline { Timeline }
-import ./votes { Quorum, Run, Vote, are_real, median_offset, shared_peaks }
+import ./votes { Quorum, Run, Vote, are_real, is_same_sound, median_offset, shared_peaks }
 
-const burst_spacing = 20    // In frames, which is about three votes a second.
-const ragged_frames = 62    // Runs over the same sound can begin or end a second apart.
-const jingle_frames = 3750  // A recording of over 60 seconds needs twice the votes.
+const burst_spacing = 20  // In frames, which is about three votes a second.
+const ragged_frames = 62  // Runs over the same sound can begin or end a second apart.
 
 // The runs in each window of a block but the last, whose pairs can end in the next block. That one
 // is left until its `closing` peaks can be joined to the next block's `opening` ones.
@@ -129,45 +129,13 @@ fn Finder.add_window(edit self, table: Table, take window: Window) {
   @tracker.add_window(runs, table)
 }
 
-// Each run has at least `min_votes` votes. They can overlap, where two recordings sound at once.
-// `lenient` is what `strict` would be if a long recording needed no more votes than a jingle.
-// `plays` has the whole of each strict play, before any of it was lost to a stronger one.
-pub data Findings {
-  strict: List<Run>,
-  lenient: List<Run>,
-  plays: ProofOnly<List<Play>> = proof_only([]),
-}
-
-pub spec fn Findings.are_real(self, table: Table, peaks: [Peak]) -> Bool {
-  are_real(@strict, table, peaks)
-    and are_real(@lenient, table, peaks)
-    and every play in @plays { are_real(play.runs, table, peaks) }
-}
-
-// Whether each strict play of a recording of over a minute has twice the votes, in all its parts.
-pub spec fn Findings.are_clear(self, table: Table, min_votes: Int) -> Bool {
-  every run in @strict {
-    not table.is_over_a_minute(run.recording) or any play in @plays {
-      play.runs.any(part => part.includes(run))
-        and play.runs.sum(part => part.votes.size) >= 2 * min_votes
-    }
-  }
-}
-
 pub fn Finder.findings(edit self, table: Table, titles: [Text]) -> Findings {
   claim if (old self).is_for(table) { result.are_real(table, (old self).peaks()) }
   claim result.are_clear(table, (old self).min_votes())
 
   @finish_block(table, [])
   @tracker.admit(proof_only(table), proof_only([]))
-  min_votes = @tracker.min_votes
-
-  // The rule on copies comes first, so that a shared sound doesn't go to a jingle by default.
-  var plays = qualifying(@tracker.finish(table), table, titles, min_votes)
-  lenient = choose(runs_of(plays), titles, min_votes)
-  plays.retain(play => not falls_short(play, table, min_votes))
-  spec whole = plays
-  Findings { strict: choose(runs_of(plays), titles, min_votes), lenient, plays: proof_only(whole) }
+  findings.among(@tracker.finish(table), table, titles, @tracker.min_votes)
 }
 
 // A run that may go on, and the offset that it had in its latest window.
@@ -417,14 +385,14 @@ fn makes_a_play(run: Run, min_votes: Quorum) -> Bool {
 }
 
 // Whether it has so many votes that their pace doesn't matter.
-fn is_sustained(run: Run, min_votes: Quorum) -> Bool {
+pub fn is_sustained(run: Run, min_votes: Quorum) -> Bool {
   claim result == (run.votes.size >= 4 * min_votes)
 
   run.votes.size / 4 >= min_votes  // The product could overflow.
 }
 
 // Whether enough votes come close together.
-fn has_burst(votes: [Vote], min_votes: Quorum) -> Bool {
+pub fn has_burst(votes: [Vote], min_votes: Quorum) -> Bool {
   for last in min_votes - 1..votes.size {
     frames = votes[last].peak.frame() - votes[last - (min_votes - 1)].peak.frame()
     if frames <= min_votes * burst_spacing { return true }
@@ -435,11 +403,19 @@ fn has_burst(votes: [Vote], min_votes: Quorum) -> Bool {
 
 // Runs of one recording, in order, each of which resumes the one before it. There's more than one
 // if a song was drowned out for a while, and they're judged together.
-pub type Play { recording: Size, span: Span, runs: List<Run> } where runs.size > 0
+pub type Play {
+  pub readonly recording: Size,
+  pub readonly span: Span,
+  pub readonly runs: List<Run>,
+} where runs.size > 0
   claim every run in @runs { run.recording == @recording }
   claim every i in 1..@runs.size { picks_up(@runs[i], @runs[i - 1]) }
 
 pub Play is Equal
+
+pub spec fn have_run(plays: [Play], run: Run) -> Bool {
+  any play in plays { play.runs.has(run) }
+}
 
 fn Play.add_after_drowning(edit self, take run: Run) {
   proved require run.recording == @recording and picks_up(run, @runs[@runs.size - 1])
@@ -461,7 +437,8 @@ fn Play.with_runs(take self, first: Size, end: Size) -> Play {
   Play { recording: @recording, span, runs }
 }
 
-fn Play.vote_count(self) -> Int { @runs.sum(run => run.votes.size) }
+pub fn Play.into_runs(take self) -> List<Run> { take @runs }
+pub fn Play.vote_count(self) -> Int { @runs.sum(run => run.votes.size) }
 
 fn Play.is_as_likely_as(self, other: Play) -> Bool {
   @recording == other.recording
@@ -509,103 +486,4 @@ fn join_across_drowning(edit plays: List<Play>, take run: Run) {
   } else {
     plays.push(Play { recording, span, runs: [run] })
   }
-}
-
-// Whether it has too few votes for so long a recording, which other music may be like by chance.
-fn falls_short(play: Play, table: Table, min_votes: Quorum) -> Bool {
-  // So a jingle never falls short, and exactly twice is enough.
-  claim result
-    == (table.is_over_a_minute(play.recording)
-      and play.runs.sum(run => run.votes.size) < 2 * min_votes)
-
-  not is_jingle(play.recording, table) and play.vote_count() < 2 * min_votes
-}
-
-pub fn is_jingle(recording: Size, table: Table) -> Bool {
-  claim result == not table.is_over_a_minute(recording)
-
-  table.frames_of(recording) <= jingle_frames
-}
-
-fn runs_of(take plays: List<Play>) -> List<Run> {
-  claim every run in result {
-    any play in old plays { play.runs.has(run) }
-  }
-
-  var runs = List<Run>()
-  for play in take plays { runs.append(play.runs) }
-  runs
-}
-
-// What's left of a run, and whether that was sustained before any of it was cut off.
-data Candidate { run: Run, was_sustained: Bool }
-
-// Takes the strongest run first. A weaker one keeps only what the stronger ones don't explain.
-fn choose(take runs: List<Run>, titles: [Text], min_votes: Quorum) -> List<Run> {
-  claim are_parts_of(result, old runs)
-
-  var queue = Heap<Candidate>(), chosen = List<Run>(), chosen_times = Timeline()
-  for run in take runs {
-    was_sustained = is_sustained(run, min_votes)
-    queue.push(Candidate { run, was_sustained }, (x, y) => is_stronger(x.run, y.run, titles))
-  }
-
-  while queue.pop((x, y) => is_stronger(x.run, y.run, titles)) is some(next) {
-    // A run may be cut, but never gains a vote.
-    invariant are_cut_from(queue.items(), old runs) and are_parts_of(chosen, old runs)
-
-    near = chosen_times.near(next.run.span())
-    if near.first_where(at => is_echo(next.run, chosen[at])) is some(at) {
-      for part in parts_outside(next, chosen[at], min_votes) {
-        invariant are_cut_from(queue.items(), old runs)
-
-        queue.push(part, (x, y) => is_stronger(x.run, y.run, titles))
-      }
-    } else {
-      chosen_times.add(next.run.span())
-      chosen.push(next.run)
-    }
-  }
-
-  chosen
-}
-
-spec fn are_parts_of(parts: [Run], runs: [Run]) -> Bool {
-  every part in parts {
-    any run in runs { run.includes(part) }
-  }
-}
-
-spec fn are_cut_from(candidates: [Candidate], runs: [Run]) -> Bool {
-  every candidate in candidates {
-    any run in runs { run.includes(candidate.run) }
-  }
-}
-
-// Of two copies of one recording, the first by title wins. The library's own order won't do, since
-// "Reef short.raw" comes before "Reef.raw".
-fn is_stronger(a: Run, b: Run, titles: [Text]) -> Bool {
-  (b.votes.size, titles[a.recording][..], a.first_frame())
-    < (a.votes.size, titles[b.recording][..], b.first_frame())
-}
-
-// Whether the two runs come from the same sound, where they overlap. Two recordings that really
-// sound at once have different peaks, and a station doesn't play one over itself.
-fn is_echo(run: Run, other: Run) -> Bool {
-  if not run.overlaps(other) { return false }
-  if run.recording == other.recording { return true }
-  shared = shared_peaks(run, other)
-  shared > 0 and 4 * shared >= run.votes_during(other.span()).size
-}
-
-// Returns its parts before and after `other`, if they have enough votes.
-fn parts_outside(candidate: Candidate, other: Run, min_votes: Quorum) -> List<Candidate> {
-  claim every part in result { candidate.run.includes(part.run) }
-
-  Candidate { run, was_sustained } = candidate
-  before = run.votes_between(0, other.first_frame())
-  after = run.votes_from(other.last_frame() + 1)
-  [before, after]
-    .filter(part => if was_sustained { part.size >= min_votes } else { has_burst(part, min_votes) })
-    .map(part => Candidate { run: Run(run.recording, copy part), was_sustained })
 }

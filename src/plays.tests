@@ -1,6 +1,7 @@
 import random
 import ./listen { Sound }
 import ./logbook
+import ./ties
 import ./tunes { delayed, slow_tune, table_of, tune }
 
 fn find(
@@ -497,7 +498,7 @@ fn lenient_lines_in(library: [List<Peak>], broadcast: [Peak], min_votes: Quorum)
   var finder = finder_after(table, sound, min_votes, 2048)
   finder.finish_block(table, [])
   plays = qualifying(finder.tracker.finish(table), table, titles_of(library), min_votes)
-  runs = choose(runs_of(plays), titles_of(library), min_votes)
+  runs = ties.share_out(plays.flat_map(play => play.runs), titles_of(library), min_votes)
   lines_of(logbook.build(Findings { strict: runs, lenient: [] }, table, sound.frames, min_votes))
 }
 

@@ -116,6 +116,15 @@ pub fn shared_peaks(a: Run, b: Run) -> Int {
   shared
 }
 
+// Whether the two runs come from the same sound, where they overlap. Two recordings that really
+// sound at once have different peaks, and a station doesn't play one over itself.
+pub fn is_same_sound(run: Run, other: Run) -> Bool {
+  if not run.overlaps(other) { return false }
+  if run.recording == other.recording { return true }
+  shared = shared_peaks(run, other)
+  shared > 0 and 4 * shared >= run.votes_during(other.span()).size
+}
+
 // Returns the offset that's in the middle of the votes' offsets.
 pub fn median_offset(votes: [Vote]) -> Int {
   require votes.size > 0
