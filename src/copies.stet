@@ -1,129 +1,136 @@
 // Decides among recordings that explain the same sound, by the four steps in README.md.
-part of plays
+import ./contenders { Contender, Side, are_from }
+import ./findings { falls_short }
+import ./plays { Play, ragged_frames }
+import ./spans { Span, frames_in }
+import ./table { Table, fade_frames }
+import ./timeline { Timeline }
+import ./votes { Quorum, Run, Vote, is_same_sound, shared_peaks }
 
 const song_frames = 1875  // A shared sound of 30 seconds is too long to be just a chime.
 
 // Keeps what qualifies at the earliest step.
 pub fn qualifying(
-  take plays: List<Play>,
+  take heard: List<Play>,
   table: Table,
   titles: [Text],
   min_votes: Quorum,
 ) -> List<Play> {
-  claim every play in result {
-    every run in play.runs {
-      any before in old plays { before.runs.has(run) }
-    }
-  }
+  claim every play in result { play.is_from(old heard) }
 
-  kept = qualifying_runs(plays, table, titles, min_votes)
-  var winners = List<Play>()
-  for at, play in take plays {
-    (first, end) = kept[at] else continue
-    winners.push(play.with_runs(first, end))
-  }
-
-  winners
+  var contest = Contest(heard, table, min_votes)
+  contest.trim(is_bed)
+  contest.join_across_pauses()
+  contest.trim(is_advert)
+  contest.eliminate((now, one) => now.is_outlasted(one))
+  contest.eliminate((now, one) => not now.passes_later_steps(one))
+  contest.eliminate((now, one) => now.is_beaten_as_a_whole(one, titles))
+  contest.into_plays()
 }
 
-// Returns the range of each play's runs that qualify.
-fn qualifying_runs(
-  plays: [Play],
-  table: Table,
-  titles: [Text],
-  min_votes: Quorum,
-) -> List<(Size, Size)?> {
-  apart = Contest(List.filled_by(plays.size, at => Contender(plays, at)), table, min_votes)
-  joinable = apart.contenders.filter_map(one => apart.without_beds(one))
-  joined = apart.among(joined_across_pauses(joinable, min_votes))
-  first_step = joined.among(joined.contenders.filter_map(one => joined.without_adverts(one)))
-  later = first_step.among(first_step.contenders.filter(one => not first_step.is_outlasted(one)))
-  final = later.among(later.contenders.filter(one => later.passes_later_steps(one)))
-
-  var kept = List<(Size, Size)?>.filled(plays.size, none)
-  for one in final.contenders {
-    if final.is_beaten_as_a_whole(one, plays, titles) { continue }
-    for part in one.parts {
-      kept[part.play] = (kept[part.play]?.0 else part.number, part.number + 1)
-    }
-  }
-
-  kept
-}
-
-// A run, and where it is among the plays.
-data Part { play: Size, number: Size, run: read Run }
-
-// A play, or the plays on each side of a pause, which get one title. `id` is its first play's
-// number, and `strength` is how many votes it had before any part was left out.
-data Contender { id: Size, recording: Size, strength: Int, parts: List<Part> } where parts.size > 0
-
-fn Contender.new(plays: [Play], id: Size) -> Contender {
-  var parts = List<Part>()
-  for number, run in plays[id].runs { parts.push(Part { play: id, number, run }) }
-  Contender { id, recording: plays[id].recording, strength: plays[id].vote_count(), parts }
-}
-
-fn Contender.first_run(self) -> read Run { @parts[0].run }
-fn Contender.last_run(self) -> read Run { @parts[@parts.size - 1].run }
-fn Contender.vote_count(self) -> Int { @parts.sum(part => part.run.votes.size) }
-fn Contender.is_paused(self) -> Bool { @parts.any(part => part.play != @parts[0].play) }
-
-// The parts on each side of a skip can overlap, and a peak that votes in both counts once.
-fn Contender.peak_count(self) -> Int {
-  var count = @vote_count()
-  for at in 1..@parts.size { count -= shared_peaks(@parts[at - 1].run, @parts[at].run) }
-  count
-}
-
-// Adds up a measure of each run against each of the other's runs that overlaps it.
-fn Contender.sum_against(self, other: Contender, measure: fn(Run, Run) -> Int) -> Int {
-  @parts.sum(ours => other.parts.sum(theirs => if ours.run.overlaps(theirs.run) {
-    measure(ours.run, theirs.run)
-  } else {
-    0
-  }))
-}
-
-// Leaves out parts from each end, for as long as they're unwanted.
-fn Contender.trimmed(self, is_unwanted: fn(Part) -> Bool) -> Contender? {
-  first = try @parts.find_where(part => not is_unwanted(part))
-  var end = @parts.size
-  while end > first + 1 and is_unwanted(@parts[end - 1]) { end -= 1 }
-  Contender { ..self, parts: copy @parts[first..end] }
-}
-
-// The plays that are still in the running. `owners` has the play of each part on the timeline.
-type Contest {
+// The contenders that are still in the running. `owners` has the one that each run on the timeline
+// belongs to.
+pub type Contest {
   contenders: List<Contender>,
-  times: Timeline,
-  owners: List<Size>,
-  table: read Table,
-  min_votes: Quorum,
+  times: Timeline = Timeline(),
+  owners: List<Size> = [],
+  pub readonly table: read Table,
+  pub readonly min_votes: Quorum,
+  heard: ProofOnly<List<Play>>,
+}
+  claim are_from(@contenders, @heard)
+
+pub spec fn Contest.is_among(self, heard: [Play]) -> Bool { @heard == heard }
+
+// Each play begins as a contender of its own.
+pub fn Contest.new(take heard: List<Play>, table: Table, min_votes: Quorum) -> Contest {
+  claim result.is_among(old heard)
+
+  spec all = heard
+  var entered = List<Contender>()
+  for number, play in take heard {
+    fell_short = falls_short(play, table, min_votes)
+    entered.push(Contender(Side { play, number, fell_short }))
+  }
+
+  var contest = Contest { contenders: [], table, min_votes, heard: proof_only(all) }
+  contest.go_on_with(entered)
+  contest
 }
 
-fn Contest.new(take contenders: List<Contender>, table: Table, min_votes: Quorum) -> Contest {
-  var times = Timeline(), owners = List<Size>()
-  for at, one in contenders {
-    for part in one.parts {
-      times.add(part.run.span())
-      owners.push(at)
+fn Contest.go_on_with(edit self, take left: List<Contender>) {
+  proved require are_from(left, @heard)
+  claim @heard == old @heard
+
+  (@times, @owners) = (Timeline(), [])
+  for at, one in left {
+    for run in one.runs() {
+      @times.add(run.span())
+      @owners.push(at)
     }
   }
 
-  Contest { contenders, times, owners, table, min_votes }
+  @contenders = left
 }
 
-fn Contest.among(self, take contenders: List<Contender>) -> Contest {
-  Contest(contenders, @table, @min_votes)
+// Takes out those that lose. All are judged before any is taken out, so their order doesn't matter.
+pub fn Contest.eliminate(edit self, loses: fn(Contest, Contender) -> Bool) {
+  claim @heard == old @heard
+
+  has_lost = @contenders.map(one => loses(self, one))
+  var left = List<Contender>()
+  for at, one in take @contenders.take() {
+    if not has_lost[at] { left.push(one) }
+  }
+
+  @go_on_with(left)
 }
 
-// Returns the other plays that sound at the same time, and some that nearly do.
-fn Contest.near(self, one: Contender) -> List<read Contender> {
+// Leaves out runs from each end of each contender, for as long as they're unwanted. Again, all are
+// judged first.
+pub fn Contest.trim(edit self, is_unwanted: fn(Contest, Contender, Run) -> Bool) {
+  claim @heard == old @heard
+
+  wanted = @contenders.map(one => {
+    runs = one.runs()
+    first = runs.find_where(run => not is_unwanted(self, one, run)) else return none
+    var end = runs.size
+    while end > first + 1 and is_unwanted(self, one, runs[end - 1]) { end -= 1 }
+    (first, end)
+  })
+
+  var left = List<Contender>()
+  for at, one in take @contenders.take() {
+    if wanted[at] is some((first, end)) { left.push(one.with_runs(first, end)) }
+  }
+
+  @go_on_with(left)
+}
+
+pub fn Contest.join_across_pauses(edit self) {
+  claim @heard == old @heard
+
+  @go_on_with(contenders.joined_across_pauses(@contenders.take(), @min_votes))
+}
+
+pub fn Contest.into_plays(take self) -> List<Play> {
+  claim every play in result { play.is_from(old @heard) }
+
+  contenders.into_plays(take @contenders)
+}
+
+// Returns the others that sound at the same time, and some that nearly do.
+pub fn Contest.near(self, one: Contender) -> List<read Contender> {
   from self
 
-  var numbers = one.parts.flat_map(part => { @times.near(part.run.span()).map(at => @owners[at]) })
+  @near_runs(one, one.runs())
+}
 
+// The same, for just these of its runs.
+pub fn Contest.near_runs(self, one: Contender, runs: [read Run]) -> List<read Contender> {
+  from self
+
+  var numbers = runs.flat_map(run => @times.near(run.span()).map(at => @owners[at]))
   numbers.sort()
   numbers.dedup()
   var near = List<read Contender>()
@@ -136,33 +143,31 @@ fn Contest.near(self, one: Contender) -> List<read Contender> {
 
 // The music behind an advert is no part of its song's play, even if it takes up where that stopped.
 // The advert has more votes there, for its words.
-fn Contest.without_beds(self, one: Contender) -> Contender? {
-  one.trimmed(part => @adverts_in_place_of(part, one).any(advert => {
-    3 * advert.votes.size >= 4 * part.run.votes_during(advert.span()).size
-  }))
+fn is_bed(contest: Contest, one: Contender, run: Run) -> Bool {
+  adverts_in_place_of(contest, one, run)
+    .any(advert => 3 * advert.votes.size >= 4 * run.votes_during(advert.span()).size)
 }
 
 // An advert that's played on its own may happen to come where a show that was stopped, or is about
-// to be joined, has it. But a part that opens its recording may be a song, which rule 7 protects.
-fn Contest.without_adverts(self, one: Contender) -> Contender? {
-  if @is_mostly_heard(one) { return one }
+// to be joined, has it. But a run that opens its recording may be a song, which rule 7 protects.
+fn is_advert(contest: Contest, one: Contender, run: Run) -> Bool {
+  if run.votes[0].place() <= fade_frames or contest.is_mostly_heard(one) { return false }
 
-  one.trimmed(part => {
-    if part.run.votes[0].place() <= fade_frames { return false }
-    adverts = @adverts_in_place_of(part, one).map(advert => advert.with_fades(@table))
-    part.run.votes.count(vote => not is_within(vote, adverts)) < @min_votes
-  })
+  adverts = adverts_in_place_of(contest, one, run).map(advert => advert.with_fades(contest.table))
+  run.votes.count(vote => not vote.is_in(adverts)) < contest.min_votes
 }
 
-// Returns the whole plays, of recordings under half as long, that this part would lose to alone.
-fn Contest.adverts_in_place_of(self, part: Part, one: Contender) -> List<read Run> {
-  alone = Contender { ..one, parts: [part] }
+// Returns the whole plays, of recordings under half as long, that this run would lose to alone.
+fn adverts_in_place_of(contest: Contest, one: Contender, run: Run) -> List<read Run> {
+  from contest
+
   var adverts = List<read Run>()
-  for other in @near(alone) {
-    length = @table.frames_of(other.recording)
-    heard = other.first_run().with_fades(@table)
-    is_whole = heard.last - heard.first >= length - ragged_frames
-    if is_whole and 2 * length < @table.frames_of(one.recording) and @gives_way(alone, other) {
+  for other in contest.near_runs(one, [run]) {
+    length = contest.table.frames_of(other.recording)
+    heard = other.first_run().with_fades(contest.table)
+    if heard.last - heard.first >= length - ragged_frames
+        and 2 * length < contest.table.frames_of(one.recording)
+        and contest.gives_way(one.with_only(run), other) {
       adverts.push(other.first_run())
     }
   }
@@ -187,12 +192,12 @@ fn Contest.passes_later_steps(self, one: Contender) -> Bool {
 
 // Where several qualify, `share_out` gives each run to the strongest there. But a paused play has
 // to get one title, so its votes are compared in all.
-fn Contest.is_beaten_as_a_whole(self, one: Contender, plays: [Play], titles: [Text]) -> Bool {
+fn Contest.is_beaten_as_a_whole(self, one: Contender, titles: [Text]) -> Bool {
   @near(one).any(other => {
     (one.is_paused() or other.is_paused())
       and (one.peak_count(), titles[other.recording][..])
         < (other.peak_count(), titles[one.recording][..])
-      and not other.parts.all(part => falls_short(plays[part.play], @table, @min_votes))
+      and not other.sides.all(side => side.fell_short)
       and @is_rival(other, one)
   })
 }
@@ -209,14 +214,13 @@ fn Contest.outlasts(self, other: Contender, one: Contender) -> Bool {
 // Whether its whole recording lines up with a part of the other's, and the other is heard while it
 // isn't. Without that, a song's stray votes could beat an edit that has a cut in the middle.
 fn Contest.is_part_of(self, one: Contender, other: Contender) -> Bool {
-  span = Span { first: one.first_run().first_frame(), last: one.last_run().last_frame() }
-  during = other.parts.sum(part => part.run.votes_during(span).size)
+  during = other.sum(run => run.votes_during(one.span()).size)
   if other.vote_count() - during < @min_votes { return false }
 
-  // A pause moves the offset, so the two have to be compared in the same part.
-  same_part = other.parts.max_by(part => shared_peaks(one.first_run(), part.run))
-    else panic("a contender has a part")
-  start = one.first_run().votes[0].offset - same_part.run.votes[0].offset
+  // A pause moves the offset, so the two have to be compared in the same run.
+  runs = other.runs()
+  same_run = runs.max_by(run => shared_peaks(one.first_run(), run)) else panic("it has a run")
+  start = one.first_run().votes[0].offset - same_run.votes[0].offset
   shorter_by = @table.frames_of(other.recording) - @table.frames_of(one.recording)
   shorter_by > ragged_frames and -ragged_frames <= start <= shorter_by + ragged_frames
 }
@@ -245,15 +249,16 @@ fn Contest.goes_beyond(self, one: Contender, other: Contender) -> Bool {
     }
   }
 
-  own = one.parts.sum(ours => {
-    shared = other.parts.filter_map(theirs => {
-      if not ours.run.overlaps(theirs.run) { return none }
-      sound = shared_sound(ours.run, theirs.run)
+  their_runs = other.runs()
+  own = one.sum(ours => {
+    shared = their_runs.filter_map(theirs => {
+      if not ours.overlaps(theirs) { return none }
+      sound = shared_sound(ours, theirs)
       ((try sound.first()).peak, sound[sound.size - 1].peak)
     })
 
-    ours.run.votes.count(vote => {
-      not shared.any(((first, last)) => first <= vote.peak <= last) and not is_within(vote, taken)
+    ours.votes.count(vote => {
+      not shared.any(((first, last)) => first <= vote.peak <= last) and not vote.is_in(taken)
     })
   })
 
@@ -276,11 +281,12 @@ fn Contest.is_shared(self, run: Run, other: Run) -> Bool {
 fn Contest.spans_explained(self, one: Contender, other: Contender) -> List<Span> {
   if not @is_shorter_and_heard(other, one) { return [] }
 
-  one.parts.flat_map(ours => other.parts.filter_map(theirs => {
-    if not @is_shared(ours.run, theirs.run) { return none }
-    span = theirs.run.with_fades(@table)
-    their_votes = theirs.run.votes_during(ours.run.span()).size
-    if 2 * their_votes < ours.run.votes_between(span.first, span.last).size { none } else { span }
+  their_runs = other.runs()
+  one.runs().flat_map(ours => their_runs.filter_map(theirs => {
+    if not @is_shared(ours, theirs) { return none }
+    span = theirs.with_fades(@table)
+    their_votes = theirs.votes_during(ours.span()).size
+    if 2 * their_votes < ours.votes_between(span.first, span.last).size { none } else { span }
   }))
 }
 
@@ -293,9 +299,10 @@ fn Contest.spans_taken(self, one: Contender, other: Contender) -> List<Span> {
     third.strength > one.strength and (third.recording == one.recording or @fits_with(third, other))
   })
 
-  stronger.flat_map(third => third.parts.filter_map(theirs => {
-    is_taken = one.parts.any(ours => is_same_sound(ours.run, theirs.run))
-    if is_taken { theirs.run.with_fades(@table) } else { none }
+  our_runs = one.runs()
+  stronger.flat_map(third => third.runs().filter_map(theirs => {
+    is_taken = our_runs.any(ours => is_same_sound(ours, theirs))
+    if is_taken { theirs.with_fades(@table) } else { none }
   }))
 }
 
@@ -305,11 +312,9 @@ fn Contest.is_shorter_and_heard(self, other: Contender, one: Contender) -> Bool 
 
 // The frames in `taken` don't count.
 fn Contest.is_mostly_heard(self, one: Contender, taken: [Span] = []) -> Bool {
-  heard = one.parts.map(part => part.run.span())
+  heard = one.runs().map(run => run.span())
   @table.is_mostly_heard(one.recording, frames_in(heard + taken) - frames_in(taken))
 }
-
-fn is_within(vote: Vote, taken: [Span]) -> Bool { taken.any(span => span.has(vote.peak.frame())) }
 
 // Returns the votes of `run` from the first to the last peak of the sound that `other` explains
 // too. An edit still gets stray votes after it has parted from its song, so the sound only reaches
@@ -332,32 +337,4 @@ fn shared_frames(run: Run, other: Run) -> Int {
   } else {
     shared[shared.size - 1].peak.frame() - shared[0].peak.frame()
   }
-}
-
-// Adds each play to the strongest that it takes up.
-fn joined_across_pauses(take contenders: List<Contender>, min_votes: Quorum) -> List<Contender> {
-  // Stray votes can make a later part begin first, so they're in order of their middles.
-  contenders.sort_by(one => {
-    (one.recording, one.first_run().votes[one.first_run().votes.size / 2].peak)
-  })
-
-  var joined = List<Contender>(), recent = List<Size>()
-  for one in take contenders {
-    recent.retain(at => {
-      joined[at].recording == one.recording
-        and one.first_run().first_frame() - joined[at].last_run().last_frame()
-          < 2 * max_pause_frames
-    })
-
-    taken_up = recent.filter(at => follows_pause(one.first_run(), joined[at].last_run(), min_votes))
-    if taken_up.max_by(at => joined[at].strength) is some(at) {
-      joined[at].strength += one.strength
-      joined[at].parts.append(one.parts)
-    } else {
-      recent.push(joined.size)
-      joined.push(one)
-    }
-  }
-
-  joined
 }

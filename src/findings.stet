@@ -9,6 +9,7 @@ import ./plays { Play }
 import ./table { Table }
 import ./ties
 import ./votes { Quorum, Run, are_real }
+import ./copies
 import ./peaks { Peak }
 
 const jingle_frames = 3750  // Sixty seconds.
@@ -42,7 +43,7 @@ pub fn among(take heard: List<Play>, table: Table, titles: [Text], min_votes: Qu
   claim result.are_from(old heard)
 
   // The rule on copies comes first, so that a shared sound doesn't go to a jingle by default.
-  var kept = plays.qualifying(heard, table, titles, min_votes)
+  var kept = copies.qualifying(heard, table, titles, min_votes)
   lenient = ties.share_out(runs_of(kept), titles, min_votes)
   kept.retain(play => not falls_short(play, table, min_votes))
   spec whole = kept
@@ -52,12 +53,9 @@ pub fn among(take heard: List<Play>, table: Table, titles: [Text], min_votes: Qu
 
 // Whether it has no vote that these plays hadn't.
 pub spec fn Findings.are_from(self, heard: [Play]) -> Bool {
-  (every run in @strict + @lenient {
+  (every play in @plays { play.is_from(heard) }) and every run in @strict + @lenient {
     any play in heard { play.runs.any(whole => whole.includes(run)) }
-  })
-    and every play in @plays {
-      every run in play.runs { plays.have_run(heard, run) }
-    }
+  }
 }
 
 // Whether it has too few votes for so long a recording.

@@ -97,7 +97,7 @@ fn Tracker.window_missed_by(self, run: Run) -> Size? {
       and not @pending.any(play => {
         play.recording == run.recording
           and play.span.last >= missed * window_frames
-          and follows_drowning(run, play.runs[play.runs.size - 1])
+          and follows_drowning(run, play.last_run())
       })
   }
 

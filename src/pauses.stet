@@ -2,8 +2,7 @@
 part of plays
 
 fn Play.follows_pause(self, earlier: Play, min_votes: Quorum) -> Bool {
-  @recording == earlier.recording
-    and follows_pause(@runs[0], earlier.runs[earlier.runs.size - 1], min_votes)
+  @recording == earlier.recording and follows_pause(@first_run(), earlier.last_run(), min_votes)
 }
 
 // Whether this echo is the place that was played, where a song repeats itself. It is if the play

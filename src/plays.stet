@@ -1,5 +1,5 @@
 // Joins the windows' runs into plays, and decides between runs that explain the same sound.
-part copies, lead_ins, pauses
+part lead_ins, pauses
 
 import ./breaks {
   follows_drowning, follows_lull, follows_pause, max_lull_frames, max_pause_frames, picks_up,
@@ -16,8 +16,8 @@ import ./table { Table, fade_frames }
 import ./timeline { Timeline }
 import ./votes { Quorum, Run, Vote, are_real, is_same_sound, median_offset, shared_peaks }
 
-const burst_spacing = 20  // In frames, which is about three votes a second.
-const ragged_frames = 62  // Runs over the same sound can begin or end a second apart.
+const burst_spacing = 20      // In frames, which is about three votes a second.
+pub const ragged_frames = 62  // Runs over the same sound can begin or end a second apart.
 
 // The runs in each window of a block but the last, whose pairs can end in the next block. That one
 // is left until its `closing` peaks can be joined to the next block's `opening` ones.
@@ -266,7 +266,7 @@ fn Tracker.offsets_to_follow(self, recording: Size, table: Table) -> List<Int> {
   })
 
   drowned = @pending.filter_map(play => {
-    last = play.runs[play.runs.size - 1]
+    last = play.last_run()
     offset = last.votes[last.votes.size - 1].offset
     if play.recording == recording and offset > ended { (-play.vote_count(), offset) } else { none }
   })
@@ -413,9 +413,22 @@ pub type Play {
 
 pub Play is Equal
 
-pub spec fn have_run(plays: [Play], run: Run) -> Bool {
-  any play in plays { play.runs.has(run) }
+// Whether each of its runs is one of theirs.
+pub spec fn Play.is_from(self, heard: [Play]) -> Bool {
+  every run in @runs {
+    any play in heard { play.runs.has(run) }
+  }
 }
+
+pub fn Play.new(take run: Run) -> Play {
+  claim result.runs == [old run]
+
+  (recording, span) = (run.recording, run.span())
+  Play { recording, span, runs: [run] }
+}
+
+pub fn Play.first_run(self) -> read Run { @runs[0] }
+pub fn Play.last_run(self) -> read Run { @runs[@runs.size - 1] }
 
 fn Play.add_after_drowning(edit self, take run: Run) {
   proved require run.recording == @recording and picks_up(run, @runs[@runs.size - 1])
@@ -426,7 +439,7 @@ fn Play.add_after_drowning(edit self, take run: Run) {
 }
 
 // Keeps only the runs first..end.
-fn Play.with_runs(take self, first: Size, end: Size) -> Play {
+pub fn Play.with_runs(take self, first: Size, end: Size) -> Play {
   require first < end <= @runs.size
   claim result.runs == (old @runs)[first..end]
 
@@ -465,25 +478,18 @@ fn join_across_drowning(edit plays: List<Play>, take run: Run) {
     }
   }
 
-  (recording, span) = (run.recording, run.span())
   var resumed: Size? = none
   for at, play in plays {
     invariant if resumed is some(best) {
       best < plays.size
-        and plays[best].recording == recording
+        and plays[best].recording == run.recording
         and picks_up(run, plays[best].runs[plays[best].runs.size - 1])
     }
 
-    if play.recording != recording or not follows_drowning(run, play.runs[play.runs.size - 1]) {
-      continue
-    }
+    if play.recording != run.recording or not follows_drowning(run, play.last_run()) { continue }
 
     if resumed is not some(best) or play.vote_count() > plays[best].vote_count() { resumed = at }
   }
 
-  if resumed is some(at) {
-    plays[at].add_after_drowning(run)
-  } else {
-    plays.push(Play { recording, span, runs: [run] })
-  }
+  if resumed is some(at) { plays[at].add_after_drowning(run) } else { plays.push(Play(run)) }
 }

@@ -1,4 +1,5 @@
 import random
+import ./copies
 import ./listen { Sound }
 import ./logbook
 import ./ties
@@ -497,7 +498,7 @@ fn lenient_lines_in(library: [List<Peak>], broadcast: [Peak], min_votes: Quorum)
   (table, sound) = (table_of(library), sound_of(broadcast))
   var finder = finder_after(table, sound, min_votes, 2048)
   finder.finish_block(table, [])
-  plays = qualifying(finder.tracker.finish(table), table, titles_of(library), min_votes)
+  plays = copies.qualifying(finder.tracker.finish(table), table, titles_of(library), min_votes)
   runs = ties.share_out(plays.flat_map(play => play.runs), titles_of(library), min_votes)
   lines_of(logbook.build(Findings { strict: runs, lenient: [] }, table, sound.frames, min_votes))
 }

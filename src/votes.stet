@@ -16,6 +16,8 @@ pub data Vote { peak: Peak, offset: Int }
 // How many frames into the recording it is.
 pub fn Vote.place(self) -> Int { @peak.frame() - @offset }
 
+pub fn Vote.is_in(self, any_of: [Span]) -> Bool { any_of.any(span => span.has(@peak.frame())) }
+
 // Whether a pair of the broadcast's peaks begins with this one, and the table has that very pair in
 // the recording, at the frame that the offset gives.
 pub spec fn Vote.is_real(self, recording: Int, table: Table, peaks: [Peak]) -> Bool {
