@@ -1,15 +1,14 @@
 // Decides among recordings that explain the same sound, by the four steps in README.md.
-import ./contenders { Contender, Side, are_from }
-import ./findings { falls_short }
+import ./contenders { Contender }
+import ./contest { Contest, shared_frames }
 import ./plays { Play, ragged_frames }
-import ./spans { Span, frames_in }
 import ./table { Table, fade_frames }
-import ./timeline { Timeline }
-import ./votes { Quorum, Run, Vote, is_same_sound, shared_peaks }
+import ./ties
+import ./votes { Quorum, Run, shared_peaks }
 
 const song_frames = 1875  // A shared sound of 30 seconds is too long to be just a chime.
 
-// Keeps what qualifies at the earliest step.
+// Keeps what qualifies at the earliest step. That may be several for one sound, for ties.stet.
 pub fn qualifying(
   take heard: List<Play>,
   table: Table,
@@ -18,127 +17,78 @@ pub fn qualifying(
 ) -> List<Play> {
   claim every play in result { play.is_from(old heard) }
 
+  // The steps judge whole plays, so first it's settled what belongs to each. A bed has to go before
+  // it can be joined to its song, but only a show that's been joined can be three quarters heard.
   var contest = Contest(heard, table, min_votes)
   contest.trim(is_bed)
   contest.join_across_pauses()
   contest.trim(is_advert)
-  contest.eliminate((now, one) => now.is_outlasted(one))
-  contest.eliminate((now, one) => not now.passes_later_steps(one))
-  contest.eliminate((now, one) => now.is_beaten_as_a_whole(one, titles))
+
+  contest.eliminate(loses_at_step_1)
+  contest.eliminate(loses_at_a_later_step)
+
+  contest.eliminate((left, one) => ties.loses_as_a_whole(left, one, titles))
   contest.into_plays()
 }
 
-// The contenders that are still in the running. `owners` has the one that each run on the timeline
-// belongs to.
-pub type Contest {
-  contenders: List<Contender>,
-  times: Timeline = Timeline(),
-  owners: List<Size> = [],
-  pub readonly table: read Table,
-  pub readonly min_votes: Quorum,
-  heard: ProofOnly<List<Play>>,
-}
-  claim are_from(@contenders, @heard)
-
-pub spec fn Contest.is_among(self, heard: [Play]) -> Bool { @heard == heard }
-
-// Each play begins as a contender of its own.
-pub fn Contest.new(take heard: List<Play>, table: Table, min_votes: Quorum) -> Contest {
-  claim result.is_among(old heard)
-
-  spec all = heard
-  var entered = List<Contender>()
-  for number, play in take heard {
-    fell_short = falls_short(play, table, min_votes)
-    entered.push(Contender(Side { play, number, fell_short }))
-  }
-
-  var contest = Contest { contenders: [], table, min_votes, heard: proof_only(all) }
-  contest.go_on_with(entered)
-  contest
+// Step 1: a recording with votes of its own beats one that only has the sound that they share, as
+// when a song plays on past its edit. An edit loses even with votes of its own, which it can have
+// if the song is a poorer copy.
+fn loses_at_step_1(contest: Contest, one: Contender) -> Bool {
+  contest.near(one).any(other => {
+    other.recording != one.recording
+      and 4 * one.sum_against(other, shared_peaks) >= one.vote_count()
+      and contest.goes_beyond(other, one)
+      and (is_edit_of(contest, one, other) or not contest.goes_beyond(one, other))
+  })
 }
 
-fn Contest.go_on_with(edit self, take left: List<Contender>) {
-  proved require are_from(left, @heard)
-  claim @heard == old @heard
+type Verdict = qualifies | loses
 
-  (@times, @owners) = (Timeline(), [])
-  for at, one in left {
-    for run in one.runs() {
-      @times.add(run.span())
-      @owners.push(at)
-    }
-  }
-
-  @contenders = left
+// The first step that applies decides. They share a round, since one that loses at step 2 is still
+// a rival to the others at step 3.
+fn loses_at_a_later_step(contest: Contest, one: Contender) -> Bool {
+  near = contest.near(one)
+  verdict = step_2(contest, one, near) else step_3(contest, one, near) else step_4
+  verdict is :loses
 }
 
-// Takes out those that lose. All are judged before any is taken out, so their order doesn't matter.
-pub fn Contest.eliminate(edit self, loses: fn(Contest, Contender) -> Bool) {
-  claim @heard == old @heard
+// Step 2: one of which three quarters was heard is logged. So a show gives way to an advert in it.
+fn step_2(contest: Contest, one: Contender, near: [read Contender]) -> Verdict? {
+  if near.any(other => contest.gives_way(one, other)) { return :loses }
+  if contest.is_mostly_heard(one) { return :qualifies }
 
-  has_lost = @contenders.map(one => loses(self, one))
-  var left = List<Contender>()
-  for at, one in take @contenders.take() {
-    if not has_lost[at] { left.push(one) }
-  }
-
-  @go_on_with(left)
-}
-
-// Leaves out runs from each end of each contender, for as long as they're unwanted. Again, all are
-// judged first.
-pub fn Contest.trim(edit self, is_unwanted: fn(Contest, Contender, Run) -> Bool) {
-  claim @heard == old @heard
-
-  wanted = @contenders.map(one => {
-    runs = one.runs()
-    first = runs.find_where(run => not is_unwanted(self, one, run)) else return none
-    var end = runs.size
-    while end > first + 1 and is_unwanted(self, one, runs[end - 1]) { end -= 1 }
-    (first, end)
+  is_beaten = near.any(other => {
+    other.recording != one.recording
+      and contest.is_mostly_heard(other)
+      and contest.is_rival(other, one)
   })
 
-  var left = List<Contender>()
-  for at, one in take @contenders.take() {
-    if wanted[at] is some((first, end)) { left.push(one.with_runs(first, end)) }
-  }
-
-  @go_on_with(left)
+  if is_beaten { :loses } else { none }
 }
 
-pub fn Contest.join_across_pauses(edit self) {
-  claim @heard == old @heard
-
-  @go_on_with(contenders.joined_across_pauses(@contenders.take(), @min_votes))
+// Step 3: a shared sound of 30 seconds is logged all the same. So is a sound that nothing shares.
+fn step_3(contest: Contest, one: Contender, near: [read Contender]) -> Verdict? {
+  rivals = near.filter(other => other.recording != one.recording and contest.is_rival(other, one))
+  is_long = rivals.any(rival => one.sum_against(rival, shared_frames) >= song_frames)
+  if is_long or rivals.is_empty() { :qualifies } else { none }
 }
 
-pub fn Contest.into_plays(take self) -> List<Play> {
-  claim every play in result { play.is_from(old @heard) }
+// Step 4: otherwise the sound is unknown.
+const step_4 = Verdict.loses
 
-  contenders.into_plays(take @contenders)
-}
+// Whether its whole recording lines up with a part of the other's, and the other is heard while it
+// isn't. Without that, a song's stray votes could beat an edit that has a cut in the middle.
+fn is_edit_of(contest: Contest, one: Contender, other: Contender) -> Bool {
+  during = other.sum(run => run.votes_during(one.span()).size)
+  if other.vote_count() - during < contest.min_votes { return false }
 
-// Returns the others that sound at the same time, and some that nearly do.
-pub fn Contest.near(self, one: Contender) -> List<read Contender> {
-  from self
-
-  @near_runs(one, one.runs())
-}
-
-// The same, for just these of its runs.
-pub fn Contest.near_runs(self, one: Contender, runs: [read Run]) -> List<read Contender> {
-  from self
-
-  var numbers = runs.flat_map(run => @times.near(run.span()).map(at => @owners[at]))
-  numbers.sort()
-  numbers.dedup()
-  var near = List<read Contender>()
-  for at in numbers {
-    if @contenders[at].id != one.id { near.push(@contenders[at]) }
-  }
-
-  near
+  // A pause moves the offset, so the two have to be compared in the same run.
+  runs = other.runs()
+  same_run = runs.max_by(run => shared_peaks(one.first_run(), run)) else panic("it has a run")
+  start = one.first_run().votes[0].offset - same_run.votes[0].offset
+  shorter_by = contest.table.frames_of(other.recording) - contest.table.frames_of(one.recording)
+  shorter_by > ragged_frames and -ragged_frames <= start <= shorter_by + ragged_frames
 }
 
 // The music behind an advert is no part of its song's play, even if it takes up where that stopped.
@@ -173,168 +123,4 @@ fn adverts_in_place_of(contest: Contest, one: Contender, run: Run) -> List<read 
   }
 
   adverts
-}
-
-// Step 1.
-fn Contest.is_outlasted(self, one: Contender) -> Bool {
-  @near(one).any(other => @outlasts(other, one))
-}
-
-// Steps 2 to 4.
-fn Contest.passes_later_steps(self, one: Contender) -> Bool {
-  near = @near(one)
-  if near.any(other => @gives_way(one, other)) { return false }
-  if @is_mostly_heard(one) { return true }
-  rivals = near.filter(other => other.recording != one.recording and @is_rival(other, one))
-  if rivals.any(rival => @is_mostly_heard(rival)) { return false }
-  rivals.is_empty() or rivals.any(rival => one.sum_against(rival, shared_frames) >= song_frames)
-}
-
-// Where several qualify, `share_out` gives each run to the strongest there. But a paused play has
-// to get one title, so its votes are compared in all.
-fn Contest.is_beaten_as_a_whole(self, one: Contender, titles: [Text]) -> Bool {
-  @near(one).any(other => {
-    (one.is_paused() or other.is_paused())
-      and (one.peak_count(), titles[other.recording][..])
-        < (other.peak_count(), titles[one.recording][..])
-      and not other.sides.all(side => side.fell_short)
-      and @is_rival(other, one)
-  })
-}
-
-// Whether another recording explains this play and more, as when a song plays on past its edit.
-// An edit loses even with votes of its own, which it can have if the song is a poorer copy.
-fn Contest.outlasts(self, other: Contender, one: Contender) -> Bool {
-  other.recording != one.recording
-    and 4 * one.sum_against(other, shared_peaks) >= one.vote_count()
-    and @goes_beyond(other, one)
-    and (@is_part_of(one, other) or not @goes_beyond(one, other))
-}
-
-// Whether its whole recording lines up with a part of the other's, and the other is heard while it
-// isn't. Without that, a song's stray votes could beat an edit that has a cut in the middle.
-fn Contest.is_part_of(self, one: Contender, other: Contender) -> Bool {
-  during = other.sum(run => run.votes_during(one.span()).size)
-  if other.vote_count() - during < @min_votes { return false }
-
-  // A pause moves the offset, so the two have to be compared in the same run.
-  runs = other.runs()
-  same_run = runs.max_by(run => shared_peaks(one.first_run(), run)) else panic("it has a run")
-  start = one.first_run().votes[0].offset - same_run.votes[0].offset
-  shorter_by = @table.frames_of(other.recording) - @table.frames_of(one.recording)
-  shorter_by > ragged_frames and -ragged_frames <= start <= shorter_by + ragged_frames
-}
-
-// Whether the other explains it about as well, as when two begin with the same chime.
-fn Contest.is_rival(self, other: Contender, one: Contender) -> Bool {
-  2 * one.sum_against(other, shared_peaks) > one.vote_count() and not @goes_beyond(one, other)
-}
-
-// Whether it loses at step 2 to a shorter recording, which may explain only a little of it.
-fn Contest.gives_way(self, one: Contender, other: Contender) -> Bool {
-  @spans_explained(one, other).size > 0
-    and not @is_mostly_heard(one, @spans_taken(one, other))
-    and not @goes_beyond(one, other)
-}
-
-// Whether it has enough votes of its own, in all, before and after the sound that it shares with
-// `other`. Once it's three quarters heard, it's stronger than the shorter recordings that are in
-// it.
-fn Contest.goes_beyond(self, one: Contender, other: Contender) -> Bool {
-  var taken = @spans_taken(one, other)
-  if not @is_mostly_heard(one, taken) {
-    for third in @near(one) {
-      explained = @spans_explained(one, third)
-      if explained.size > 0 and @fits_with(third, other) { taken.append(explained) }
-    }
-  }
-
-  their_runs = other.runs()
-  own = one.sum(ours => {
-    shared = their_runs.filter_map(theirs => {
-      if not ours.overlaps(theirs) { return none }
-      sound = shared_sound(ours, theirs)
-      ((try sound.first()).peak, sound[sound.size - 1].peak)
-    })
-
-    ours.votes.count(vote => {
-      not shared.any(((first, last)) => first <= vote.peak <= last) and not vote.is_in(taken)
-    })
-  })
-
-  own >= @min_votes
-}
-
-// Whether `third` could have been played as well as `other`. Two edits that overlap can't both have
-// been, so between them they take nothing from their song.
-fn Contest.fits_with(self, third: Contender, other: Contender) -> Bool {
-  third.id != other.id
-    and other.sum_against(third, (a, b) => Int(@is_shared(a, b) or @is_shared(b, a))) == 0
-}
-
-// Whether they come from the same sound where they overlap, by more than a few stray peaks.
-fn Contest.is_shared(self, run: Run, other: Run) -> Bool {
-  2 * shared_peaks(run, other) >= @min_votes and is_same_sound(run, other)
-}
-
-// Returns where the other explains it about as well, if that's shorter and three quarters heard.
-fn Contest.spans_explained(self, one: Contender, other: Contender) -> List<Span> {
-  if not @is_shorter_and_heard(other, one) { return [] }
-
-  their_runs = other.runs()
-  one.runs().flat_map(ours => their_runs.filter_map(theirs => {
-    if not @is_shared(ours, theirs) { return none }
-    span = theirs.with_fades(@table)
-    their_votes = theirs.votes_during(ours.span()).size
-    if 2 * their_votes < ours.votes_between(span.first, span.last).size { none } else { span }
-  }))
-}
-
-// Returns where stronger plays explain it, if the other is shorter and three quarters heard. An
-// advert's music can line up with what its song repeats, and so seem to go on while that's played.
-fn Contest.spans_taken(self, one: Contender, other: Contender) -> List<Span> {
-  if not @is_shorter_and_heard(other, one) { return [] }
-
-  stronger = @near(one).filter(third => {
-    third.strength > one.strength and (third.recording == one.recording or @fits_with(third, other))
-  })
-
-  our_runs = one.runs()
-  stronger.flat_map(third => third.runs().filter_map(theirs => {
-    is_taken = our_runs.any(ours => is_same_sound(ours, theirs))
-    if is_taken { theirs.with_fades(@table) } else { none }
-  }))
-}
-
-fn Contest.is_shorter_and_heard(self, other: Contender, one: Contender) -> Bool {
-  @table.frames_of(other.recording) < @table.frames_of(one.recording) and @is_mostly_heard(other)
-}
-
-// The frames in `taken` don't count.
-fn Contest.is_mostly_heard(self, one: Contender, taken: [Span] = []) -> Bool {
-  heard = one.runs().map(run => run.span())
-  @table.is_mostly_heard(one.recording, frames_in(heard + taken) - frames_in(taken))
-}
-
-// Returns the votes of `run` from the first to the last peak of the sound that `other` explains
-// too. An edit still gets stray votes after it has parted from its song, so the sound only reaches
-// as far as a quarter of the peaks are shared.
-fn shared_sound(run: Run, other: Run) -> [Vote] {
-  var best = run.votes[..0], best_score = 0, start: Size = 0, score = 0
-  for at, vote in run.votes {
-    score += if other.has_peak(vote.peak) { 3 } else { -1 }
-    if score < 0 { (start, score) = (at + 1, 0) }
-    if score > best_score { (best, best_score) = (run.votes[start..at + 1], score) }
-  }
-
-  best
-}
-
-fn shared_frames(run: Run, other: Run) -> Int {
-  shared = shared_sound(run, other)
-  if shared.is_empty() {
-    0
-  } else {
-    shared[shared.size - 1].peak.frame() - shared[0].peak.frame()
-  }
 }

@@ -1,7 +1,33 @@
-// Settles a tie, where several recordings still qualify for the same sound.
+// Settles a tie, where several recordings still qualify for the same sound. The most votes
+// wins, and then the first by name.
+//
+// That's usually decided run by run, in `share_out`. But a paused play has to get one title, so
+// it's compared as a whole first, while its sides are still together.
+import ./contenders { Contender }
+import ./contest { Contest }
 import ./plays { has_burst, is_sustained }
 import ./timeline { Timeline }
 import ./votes { Quorum, Run, is_same_sound }
+
+// The lowest wins. The library's own order won't do for the names, since "Reef short.raw" comes
+// before "Reef.raw".
+fn rank(votes: Int, title: Str) -> (Int, Str) { (-votes, title) }
+
+// Whether a rival outranks it, where either is paused. One that won't be logged takes nothing.
+pub fn loses_as_a_whole(contest: Contest, one: Contender, titles: [Text]) -> Bool {
+  contest.near(one).any(other => {
+    (one.is_paused() or other.is_paused())
+      and rank(other.peak_count(), titles[other.recording])
+        < rank(one.peak_count(), titles[one.recording])
+      and not other.sides.all(side => side.fell_short)
+      and contest.is_rival(other, one)
+  })
+}
+
+fn is_stronger(a: Run, b: Run, titles: [Text]) -> Bool {
+  (rank(a.votes.size, titles[a.recording]), a.first_frame())
+    < (rank(b.votes.size, titles[b.recording]), b.first_frame())
+}
 
 // What's left of a run, and whether that was sustained before any of it was cut off.
 data Candidate { run: Run, was_sustained: Bool }
@@ -46,13 +72,6 @@ spec fn are_cut_from(candidates: [Candidate], runs: [Run]) -> Bool {
   every candidate in candidates {
     any run in runs { run.includes(candidate.run) }
   }
-}
-
-// Of two copies of one recording, the first by title wins. The library's own order won't do, since
-// "Reef short.raw" comes before "Reef.raw".
-fn is_stronger(a: Run, b: Run, titles: [Text]) -> Bool {
-  (b.votes.size, titles[a.recording][..], a.first_frame())
-    < (a.votes.size, titles[b.recording][..], b.first_frame())
 }
 
 // Returns its parts before and after `other`, if they have enough votes.
