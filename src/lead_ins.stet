@@ -112,19 +112,6 @@ fn Tracker.stands_out(self, run: Run, hides: fn(Run) -> Bool) -> Bool {
 
 fn first_window(run: Run) -> Size { run.first_frame() / window_frames }
 
-// Returns the open and pending runs of the same recording that sound at the same time.
-fn Tracker.runs_beside(self, run: Run) -> List<read Run> {
-  from self
-
-  var others = List<read Run>()
-  for open in @open { others.push(open.run) }
-  for play in @pending {
-    for other in play.runs { others.push(other) }
-  }
-
-  others.filter(other => other.recording == run.recording and other.overlaps(run))
-}
-
 // Returns the run with any lead-in that it lacks. It's in parts, if it was drowned out.
 fn Tracker.with_lead_in(self, take run: Run, table: Table) -> List<Run> {
   proved require @accepts(table) and @can_hold(run)

@@ -1,10 +1,11 @@
 // Joins the windows' runs into plays, and decides between runs that explain the same sound.
-part lead_ins, pauses
+part lead_ins
 
 import ./breaks {
   follows_drowning, follows_lull, follows_pause, max_lull_frames, max_pause_frames, picks_up,
 }
 import ./clocks { longest_playing, max_drift }
+import ./echoes
 import ./findings { Findings, falls_short }
 import ./listen { Block }
 import ./loops { Window }
@@ -297,30 +298,6 @@ fn Tracker.close_before(edit self, frame: Int, table: Table) {
   }
 }
 
-// Whether far stronger runs of the same recording, or a likeness to it, cover this one between
-// them. A song that repeats itself has such an echo for each repeat, which counts toward no play.
-fn Tracker.is_faint_echo(self, run: Run) -> Bool {
-  var hidden = List<Span>()
-  for open in @open {
-    if dwarfs(open.run, run) or is_likeness_around(open.run, run, @min_votes) {
-      hidden.push(open.run.span())
-    }
-  }
-
-  for play in @pending {
-    if play.recording != run.recording { continue }
-    for other in play.runs {
-      if dwarfs(other, run) { hidden.push(other.span()) }
-    }
-  }
-
-  is_covered(run, hidden)
-}
-
-fn is_covered(run: Run, take hidden: List<Span>) -> Bool {
-  spans.cover(hidden, run.span(), ragged_frames)
-}
-
 // Settles the plays that ended so long before this frame that no later run can be a part of them,
 // or of another that overlaps them.
 fn Tracker.settle_before(edit self, frame: Int, table: Table) {
@@ -331,7 +308,7 @@ fn Tracker.settle_before(edit self, frame: Int, table: Table) {
   while @pending[at..].find_where(play => play.settles_at(table) < frame) is some(skipped) {
     at += skipped
     play = @pending.swap_remove(at)
-    if @is_close_echo(play) { @echoes.push(play) } else { @settle(play) }
+    if echoes.is_close(play, @plays_beside(play)) { @echoes.push(play) } else { @settle(play) }
   }
 
   // An echo waits for as long as a pause can last, in case it's the place that was played.
@@ -349,38 +326,61 @@ fn Tracker.settle(edit self, take play: Play) {
   @settled.push(play)
 }
 
-// Whether likelier plays of the same recording cover each of this one's parts. An exact repeat
-// may get more votes than the place that was played, so only a play's other parts tell them apart.
-fn Tracker.is_close_echo(self, play: Play) -> Bool {
-  var likelier = List<read Play>()
+// Whether this echo is the place that was played, where a song repeats itself. It is if the play
+// has another side across a pause, and no play that hides it has.
+fn Tracker.is_place_of_pause(self, echo: Play) -> Bool {
+  @has_side_across_pause(echo) and not @settled_times.near(echo.span).any(at => {
+    echoes.hides(@settled[at], echo) and @has_side_across_pause(@settled[at])
+  })
+}
+
+fn Tracker.has_side_across_pause(self, play: Play) -> Bool {
+  @pending.any(other => play.is_across_pause_from(other, @min_votes))
+    or @settled_times.near(play.span.widened(max_pause_frames))
+      .any(at => play.is_across_pause_from(@settled[at], @min_votes))
+}
+
+fn Tracker.is_faint_echo(self, run: Run) -> Bool {
+  echoes.is_faint(run, @runs_beside(run), @min_votes)
+}
+
+// Returns the open and pending runs of the same recording that sound at the same time.
+fn Tracker.runs_beside(self, run: Run) -> List<read Run> {
+  from self
+
+  var beside = List<read Run>()
+  for open in @open {
+    if open.run.recording == run.recording and open.run.overlaps(run) { beside.push(open.run) }
+  }
+
+  for play in @pending {
+    if play.recording != run.recording { continue }
+    for other in play.runs {
+      if other.overlaps(run) { beside.push(other) }
+    }
+  }
+
+  beside
+}
+
+// Returns the pending and settled plays of the same recording that sound at the same time.
+fn Tracker.plays_beside(self, play: Play) -> List<read Play> {
+  from self
+
+  var beside = List<read Play>()
   for other in @pending {
-    if other.is_as_likely_as(play) { likelier.push(other) }
+    if other.is_beside(play) { beside.push(other) }
   }
 
   for at in @settled_times.near(play.span) {
-    if @settled[at].is_as_likely_as(play) { likelier.push(@settled[at]) }
+    if @settled[at].is_beside(play) { beside.push(@settled[at]) }
   }
 
-  play.runs.all(run => is_covered(run, likelier.flat_map(other => other.spans_hiding(run))))
-}
-
-fn dwarfs(run: Run, other: Run) -> Bool {
-  run.recording == other.recording
-    and run.overlaps(other)
-    and run.votes.size >= 2 * other.votes.size
-}
-
-// Whether more votes for the same recording gather around this run, and make no play. That's the
-// mark of other music in the same key and tempo, so the run's burst is likely to be chance too.
-fn is_likeness_around(slow: Run, run: Run, min_votes: Quorum) -> Bool {
-  slow.recording == run.recording
-    and slow.overlaps(run)
-    and slow.votes.size >= run.votes.size
-    and not makes_a_play(slow, min_votes)
+  beside
 }
 
 // A song with the same key and tempo gathers votes too, but slowly, and seldom for long.
-fn makes_a_play(run: Run, min_votes: Quorum) -> Bool {
+pub fn makes_a_play(run: Run, min_votes: Quorum) -> Bool {
   is_sustained(run, min_votes) or has_burst(run.votes, min_votes)
 }
 
@@ -453,17 +453,16 @@ pub fn Play.with_runs(take self, first: Size, end: Size) -> Play {
 pub fn Play.into_runs(take self) -> List<Run> { take @runs }
 pub fn Play.vote_count(self) -> Int { @runs.sum(run => run.votes.size) }
 
-fn Play.is_as_likely_as(self, other: Play) -> Bool {
-  @recording == other.recording
-    and (@runs.size, @vote_count()) >= (other.runs.size, other.vote_count())
+// Whether they're of one recording, and overlap.
+pub fn Play.is_beside(self, other: Play) -> Bool {
+  @recording == other.recording and @span.overlaps(other.span)
 }
 
-fn Play.spans_hiding(self, run: Run) -> List<Span> {
-  @runs.filter_map(part => if part.overlaps(run) and not dwarfs(run, part) {
-    part.span()
-  } else {
-    none
-  })
+// Whether they're the two sides of a pause, in either order.
+pub fn Play.is_across_pause_from(self, other: Play, min_votes: Quorum) -> Bool {
+  @recording == other.recording
+    and (follows_pause(@first_run(), other.last_run(), min_votes)
+      or follows_pause(other.first_run(), @last_run(), min_votes))
 }
 
 fn Play.settles_at(self, table: Table) -> Int {
