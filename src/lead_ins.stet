@@ -2,7 +2,15 @@
 //
 // A loop is followed at just a few offsets, and its own may not be among them until a tune shows
 // where it is. So the latest peaks are kept, and when that run closes, they're looked up again.
-part of plays
+import ./breaks { follows_drowning, follows_lull, max_lull_frames }
+import ./clocks { longest_playing, loose_drift_in, max_drift }
+import ./loops { Window }
+import ./peaks { Peak }
+import ./plays { Play, ragged_frames }
+import ./sieve { Sieve, min_support, window_frames }
+import ./spans { merged }
+import ./table { Table, fade_frames }
+import ./votes { Quorum, Run, Vote, are_real, median_offset }
 
 // This many landmark votes show a recording's place. A bare loop gets a few here and there.
 const placing_votes = 12
@@ -12,27 +20,30 @@ data Looped { windows: List<Size> = [], landmarks: List<Run> = [] }
 
 // What a run that's still open could reach back to. `longest` is the library's longest recording,
 // in frames.
-data Past { longest: Size = 0, peaks: List<Peak> = [], looped: Map<Size, Looped> = Map() }
+pub type Past {
+  longest: Size,
+  pub readonly peaks: List<Peak> = [],
+  looped: Map<Size, Looped> = Map(),
+}
 
-fn Past.new(table: Table) -> Past {
+pub fn Past.new(table: Table) -> Past {
   claim result.peaks == []
 
   Past { longest: List.filled_by(table.recordings(), at => table.frames_of(at)).max() else 0 }
 }
 
-fn Tracker.remember(edit self, window: Window, table: Table) {
-  proved require every peak in window.peaks { @peaks.has(peak) }
-  claim @has_sources_of(old self)
+pub fn Past.remember(edit self, window: Window, table: Table) {
+  claim every peak in @peaks { (old @peaks).has(peak) or window.peaks.has(peak) }
 
   (peaks, count) = votes.from_window(window.peaks, window.number)
-  @past.peaks.extend(peaks[..count])
+  @peaks.extend(peaks[..count])
 
   // They're dropped in bulk, so that few have to be moved.
-  oldest = earliest_start(window, @past.longest)
-  stale = @past.peaks.partition_point(peak => peak.frame() < oldest)
-  if 2 * stale > @past.peaks.size { @past.peaks.remove_range(0, stale) }
+  oldest = earliest_start(window, @longest)
+  stale = @peaks.partition_point(peak => peak.frame() < oldest)
+  if 2 * stale > @peaks.size { @peaks.remove_range(0, stale) }
 
-  note_loops(edit @past.looped, window, table)
+  note_loops(edit @looped, window, table)
 }
 
 fn note_loops(edit looped: Map<Size, Looped>, window: Window, table: Table) {
@@ -60,7 +71,7 @@ fn earliest_start(window: Window, frames: Size) -> Int {
 }
 
 // Whether enough of its recording's landmarks are at this run's offset.
-fn Past.has_placed(self, run: Run) -> Bool {
+pub fn Past.has_placed(self, run: Run) -> Bool {
   looped = @looped.get(run.recording) else return false
   own = looped.landmarks.sum(one => if is_in_step(one.votes[0], run) { one.votes.size } else { 0 })
   own >= placing_votes
@@ -70,61 +81,71 @@ fn Past.has_placed(self, run: Run) -> Bool {
 fn is_in_step(vote: Vote, run: Run) -> Bool {
   // Nearly all are further off than its clock could drift, so they needn't be looked for.
   frame = vote.peak.frame()
-  furthest = 2 * max_drift + clocks.loose_drift_in(frame - run.first_frame())
+  furthest = 2 * max_drift + loose_drift_in(frame - run.first_frame())
   (vote.offset - run.votes[0].offset).abs() <= furthest
     and run.votes_at(frame).any(own => (own.offset - vote.offset).abs() <= max_drift)
 }
 
 // Returns the last window in which its recording was a loop that wasn't followed at this run's
-// offset, if the run is worth taking back through that.
-fn Tracker.window_missed_by(self, run: Run) -> Size? {
-  looped = try @past.looped.get(run.recording)
-  missed = try looped.windows.last_where(window => {
+// offset.
+pub fn Past.window_missed_by(self, run: Run) -> Size? {
+  looped = try @looped.get(run.recording)
+  looped.windows.last_where(window => {
     (start, end) = (window * window_frames, (window + 1) * window_frames)
     run.votes[0].offset < end <= run.last_frame() and run.votes_between(start, end).is_empty()
   })
-
-  // A run that's placed is compared just where both sound, as the others have had a head start.
-  // Any other is just one of the loop's turns, unless it would count as another play.
-  is_worth_it = if @past.has_placed(run) {
-    @stands_out(run, other => {
-      4 * other.votes_during(run.span()).size >= 5 * run.votes_during(other.span()).size
-    })
-  } else {
-    missed < first_window(run)
-      and run.votes[0].place() > fade_frames
-      and @stands_out(run, other => other.votes.size >= run.votes.size)
-      and not @pending.any(play => {
-        play.recording == run.recording
-          and play.span.last >= missed * window_frames
-          and follows_drowning(run, play.last_run())
-      })
-  }
-
-  if is_worth_it { missed } else { none }
 }
 
-// Whether it has enough votes for a line, outside the runs of its recording that hide it.
-fn Tracker.stands_out(self, run: Run, hides: fn(Run) -> Bool) -> Bool {
-  hidden = merged(@runs_beside(run).filter(other => hides(other)).map(other => other.span()))
-  run.votes.size - hidden.sum(span => run.votes_during(span).size) >= @min_votes
+// Whether a run that has been placed is worth a lead-in. It's compared with the runs `beside` it
+// just where both sound, as those have had a head start.
+pub fn holds_its_own(run: Run, beside: [read Run], min_votes: Quorum) -> Bool {
+  stronger = beside.filter(other => {
+    4 * other.votes_during(run.span()).size >= 5 * run.votes_during(other.span()).size
+  })
+
+  votes_outside(run, stronger) >= min_votes
+}
+
+// A run that hasn't been placed is just one of the loop's turns. It's only worth a lead-in if it
+// would get a line of its own, partway into its recording, and so count as another play.
+pub fn would_count_again(
+  run: Run,
+  missed: Size,
+  beside: [read Run],
+  pending: [Play],
+  min_votes: Quorum,
+) -> Bool {
+  missed < first_window(run)
+    and run.votes[0].place() > fade_frames
+    and votes_outside(run, beside.filter(other => other.votes.size >= run.votes.size)) >= min_votes
+    and not pending.any(play => {
+      play.recording == run.recording
+        and play.span.last >= missed * window_frames
+        and follows_drowning(run, play.last_run())
+    })
+}
+
+fn votes_outside(run: Run, others: [read Run]) -> Int {
+  run.votes.size
+    - merged(others.map(other => other.span())).sum(span => run.votes_during(span).size)
 }
 
 fn first_window(run: Run) -> Size { run.first_frame() / window_frames }
 
-// Returns the run with any lead-in that it lacks. It's in parts, if it was drowned out.
-fn Tracker.with_lead_in(self, take run: Run, table: Table) -> List<Run> {
-  proved require @accepts(table) and @can_hold(run)
-  claim every part in result { @can_hold(part) }
-
-  missed = @window_missed_by(run) else return [run]
+// Returns the run, taken back through the window that it missed. It's in parts, if it was drowned
+// out.
+pub fn Past.with_lead_in(self, run: Run, missed: Size, table: Table) -> List<Run> {
+  claim every part in result {
+    part.recording == run.recording and every vote in part.votes {
+      run.votes.has(vote) or vote.is_real(run.recording, table, @peaks)
+    }
+  }
 
   // Any votes that it has from before that are found again.
   later = run.votes_from((missed + 1) * window_frames)
   followed = Run(run.recording, copy later)
-  lead_in = @past.runs_before(followed, table)
-  proof votes.stay_real(lead_in, table, @past.peaks, @peaks)
-  start = @past.restart_frame(lead_in, followed, table) else 0
+  lead_in = @runs_before(followed, table)
+  start = @restart_frame(lead_in, followed, table) else 0
   var parts = List<Run>()
   for piece in lead_in {
     rest = piece.votes_from(start)
@@ -141,6 +162,7 @@ fn Tracker.with_lead_in(self, take run: Run, table: Table) -> List<Run> {
 // They're found from the last to the first, so as to follow the clocks as they drift.
 fn Past.runs_before(self, run: Run, table: Table) -> List<Run> {
   claim are_real(result, table, @peaks)
+  claim every found in result { found.recording == run.recording }
 
   var runs = List<Run>(), offset = median_offset(first_votes(run)), sieve = Sieve()
   for window in reverse 0..first_window(run) {

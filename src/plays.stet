@@ -1,12 +1,11 @@
 // Joins the windows' runs into plays, and decides between runs that explain the same sound.
-part lead_ins
-
 import ./breaks {
   follows_drowning, follows_lull, follows_pause, max_lull_frames, max_pause_frames, picks_up,
 }
 import ./clocks { longest_playing, max_drift }
 import ./echoes
 import ./findings { Findings, falls_short }
+import ./lead_ins { Past }
 import ./listen { Block }
 import ./loops { Window }
 import ./pairs
@@ -151,7 +150,7 @@ type Tracker {
   settled: List<Play> = [],
   settled_times: Timeline = Timeline(),
   echoes: List<Play> = [],
-  past: Past = Past {},
+  past: Past,
   windows: Size = 0,
   table: ProofOnly<Table?> = proof_only(none),  // It's none once two tables have been mixed.
   peaks: ProofOnly<List<Peak>> = proof_only([]),
@@ -188,6 +187,13 @@ fn Tracker.admit(edit self, table: ProofOnly<Table>, peaks: ProofOnly<List<Peak>
 
   @table = proof_only(if identical(@table, some(table)) { @table } else { none })
   @peaks = proof_only(@peaks + peaks)
+}
+
+fn Tracker.remember(edit self, window: Window, table: Table) {
+  proved require every peak in window.peaks { @peaks.has(peak) }
+  claim @has_sources_of(old self)
+
+  @past.remember(window, table)
 }
 
 fn Tracker.add_window(edit self, take runs: List<Run>, table: Table) {
@@ -296,6 +302,21 @@ fn Tracker.close_before(edit self, frame: Int, table: Table) {
       join_across_drowning(edit @pending, part)
     }
   }
+}
+
+// Returns the run with any lead-in that it lacks, if it's worth one.
+fn Tracker.with_lead_in(self, take run: Run, table: Table) -> List<Run> {
+  proved require @accepts(table) and @can_hold(run)
+  claim every part in result { @can_hold(part) }
+
+  missed = @past.window_missed_by(run) else return [run]
+  is_worth_it = if @past.has_placed(run) {
+    lead_ins.holds_its_own(run, @runs_beside(run), @min_votes)
+  } else {
+    lead_ins.would_count_again(run, missed, @runs_beside(run), @pending, @min_votes)
+  }
+
+  if is_worth_it { @past.with_lead_in(run, missed, table) } else { [run] }
 }
 
 // Settles the plays that ended so long before this frame that no later run can be a part of them,

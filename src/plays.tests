@@ -146,6 +146,7 @@ test "an echo across two plays of its recording isn't stored" {
     runs = [steady(0, 0, 1000), steady(0, 1000, 2000), run]
     var tracker = Tracker {
       min_votes: 12,
+      past: Past(table),
       open: runs.map(one => OpenRun { run: one, offset: one.first_frame() }),
     }
 
@@ -694,7 +695,7 @@ test "each stretch of a slow play needs only the usual matches" {
 // last so many frames.
 fn plays_from(runs: [Run], lengths: [Size], min_votes: Quorum) -> (Findings, Table) {
   (table, _) = tunes.build(lengths.map(frames => Sound { peaks: [], frames, stray_bytes: 0 }))
-  var finder = Finder { tracker: Tracker { min_votes }, sieve: Sieve() }
+  var finder = Finder { tracker: Tracker { min_votes, past: Past(table) }, sieve: Sieve() }
   for start in 0..=(runs.map(run => run.last_frame()).max() else 0) by window_frames {
     in_window = runs.filter_map(run => {
       votes = run.votes_between(start, start + window_frames)
