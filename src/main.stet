@@ -4,15 +4,16 @@ import cores
 import io
 import system
 import time
+import ./finder { Finder }
 import ./hours { Hours, whole_day }
 import ./index
 import ./listen { Length, Listener, Sound }
 import ./logbook
 import ./packing { Packer }
-import ./plays { Finder }
 import ./report
 import ./samples { Channels, Format, Rate }
 import ./saved { Logs }
+import ./surveys { survey }
 import ./table { Table }
 import ./tally
 import ./votes { Quorum }
@@ -237,8 +238,8 @@ fn look_up(broadcast: Path?, format: Format, table: Table, quorum: Quorum) -> (F
   Listener(format).fold(
     broadcast,
     Finder(table, quorum),
-    (block, take peaks) => plays.survey(table, block, peaks),
-    (edit so_far, take survey) => so_far.add(table, survey),
+    (block, take peaks) => survey(table, block, peaks),
+    (edit so_far, take next) => so_far.add(table, next),
   )
 }
 

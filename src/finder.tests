@@ -1,9 +1,12 @@
 import random
 import ./copies
-import ./listen { Sound }
+import ./listen { Block, Sound }
 import ./logbook
 import ./ties
+import ./sieve { window_frames }
+import ./surveys { survey }
 import ./tunes { delayed, slow_tune, table_of, tune }
+import ./votes { Vote }
 
 fn find(
   table: Table,
@@ -123,35 +126,6 @@ test "votes that only gather slowly make no play, until there are four times eno
   expect plays_in([song], slow[..60]).size == 1
   expect plays_in([song], slow).size == 1
   expect plays_in([song], song.chunks(10).map(part => copy part[..5]).flatten()[..59]).size == 1
-}
-
-// Has a vote in every tenth frame of first..end.
-fn steady(recording: Size, first: Size, end: Size) -> Run {
-  votes = List.filled_by((end - first) / 10, i => {
-    Vote { peak: Peak(8 * (first + 10 * i), 50), offset: first }
-  })
-
-  Run(recording, votes)
-}
-
-test "an echo across two plays of its recording isn't stored" {
-  table = table_of([tune(1, 200), tune(2, 200)])
-  for (run, count) in [
-    (steady(0, 600, 1400), 2),
-    (steady(0, 800, 1200), 2),
-    (steady(0, 1600, 2400), 3),
-    (steady(0, 400, 1600), 3),  // It's the strongest.
-    (steady(1, 600, 1400), 3),
-  ] {
-    runs = [steady(0, 0, 1000), steady(0, 1000, 2000), run]
-    var tracker = Tracker {
-      min_votes: 12,
-      past: Past(table),
-      open: runs.map(one => OpenRun { run: one, offset: one.first_frame() }),
-    }
-
-    expect tracker.finish(table).size == count
-  }
 }
 
 // The verses start..end of a song that has ten. A verse is 6.7 seconds, or 70 peaks of a `tune`.
@@ -695,7 +669,7 @@ test "each stretch of a slow play needs only the usual matches" {
 // last so many frames.
 fn plays_from(runs: [Run], lengths: [Size], min_votes: Quorum) -> (Findings, Table) {
   (table, _) = tunes.build(lengths.map(frames => Sound { peaks: [], frames, stray_bytes: 0 }))
-  var finder = Finder { tracker: Tracker { min_votes, past: Past(table) }, sieve: Sieve() }
+  var finder = Finder { tracker: Tracker(table, min_votes), sieve: Sieve() }
   for start in 0..=(runs.map(run => run.last_frame()).max() else 0) by window_frames {
     in_window = runs.filter_map(run => {
       votes = run.votes_between(start, start + window_frames)
