@@ -1,7 +1,6 @@
 // Takes a broadcast from the surveys of its blocks, through the tracker, to the runs that are
 // logged.
 import ./findings { Findings }
-import ./loops { Window }
 import ./peaks { Peak }
 import ./plays { Play }
 import ./sieve { Sieve }
@@ -9,6 +8,7 @@ import ./surveys { Survey }
 import ./table { Table }
 import ./tracker { Tracker }
 import ./votes { Quorum, Run }
+import ./windows { Window, search }
 
 // Takes the surveys of a broadcast's blocks, in order, so that its peaks needn't be kept.
 pub type Finder { tracker: Tracker, sieve: Sieve, closing: List<Peak>? = none }
@@ -57,7 +57,7 @@ fn Finder.finish_block(edit self, table: Table, opening: [Peak]) {
 
   closing = @closing.take() else return
   peaks = closing + opening
-  window = loops.search(table, peaks, @tracker.windows, edit @sieve)
+  window = search(table, peaks, @tracker.windows, edit @sieve)
   @tracker.admit(proof_only(table), proof_only([]))
   proof votes.stay_real(window.runs, table, peaks, @tracker.peaks)
   @add_window(table, window)
@@ -74,10 +74,10 @@ fn Finder.add_window(edit self, table: Table, take window: Window) {
   var runs = List<Run>()
   for heard in window.loops {
     playing = @tracker.offsets_to_follow(heard.recording, table)
-    runs.append(window.follow(heard, playing, table, edit @sieve))
+    runs.append(heard.follow(window.clip(), playing, table, edit @sieve))
   }
 
-  proof votes.stay_real(runs, table, window.peaks, @tracker.peaks)
+  proof votes.stay_real(runs, table, window.clip().peaks, @tracker.peaks)
   @tracker.remember(window, table)
   runs.append(take window.runs)
   @tracker.add_window(runs, table)

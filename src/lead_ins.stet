@@ -3,14 +3,15 @@
 // A loop is followed at just a few offsets, and its own may not be among them until a tune shows
 // where it is. So the latest peaks are kept, and when that run closes, they're looked up again.
 import ./breaks { follows_drowning, follows_lull, max_lull_frames }
+import ./clips { Clip, reach }
 import ./clocks { longest_playing, loose_drift_in, max_drift }
-import ./loops { Window }
 import ./peaks { Peak }
 import ./plays { Play, ragged_frames }
 import ./sieve { Sieve, min_support, window_frames }
 import ./spans { merged }
 import ./table { Table, fade_frames }
 import ./votes { Quorum, Run, Vote, are_real, median_offset }
+import ./windows { Window }
 
 // This many landmark votes show a recording's place. A bare loop gets a few here and there.
 const placing_votes = 12
@@ -35,8 +36,8 @@ pub fn Past.new(table: Table) -> Past {
 pub fn Past.remember(edit self, window: Window, table: Table) {
   claim every peak in @peaks { (old @peaks).has(peak) or window.peaks.has(peak) }
 
-  (peaks, count) = votes.from_window(window.peaks, window.number)
-  @peaks.extend(peaks[..count])
+  clip = window.clip()
+  @peaks.extend(clip.peaks[..clip.own])
 
   // They're dropped in bulk, so that few have to be moved.
   oldest = earliest_start(window, @longest)
@@ -167,8 +168,8 @@ fn Past.runs_before(self, run: Run, table: Table) -> List<Run> {
   var runs = List<Run>(), offset = median_offset(first_votes(run)), sieve = Sieve()
   for window in reverse 0..first_window(run) {
     if (window + 1) * window_frames <= offset { break }
-    found = loops.look_again(@peaks, window, run.recording, offset, table, edit sieve)
-    nearest = found.first() else continue
+    found = Clip(@peaks, window).runs_near(run.recording, offset, reach, table, edit sieve)
+    nearest = found.min_by(one => one.distance_to(offset)) else continue
     offset = median_offset(nearest.votes)
     runs.push(nearest)
   }
@@ -204,7 +205,7 @@ fn Past.was_sounding(self, recording: Size, frame: Int, table: Table) -> Bool {
   start = max(frame - fade_frames, 0)
   for window in start / window_frames..frame.ceil_div(window_frames) {
     offset = frame - window_frames
-    turns = loops.look_again(@peaks, window, recording, offset, table, edit sieve, window_frames)
+    turns = Clip(@peaks, window).runs_near(recording, offset, window_frames, table, edit sieve)
     count += turns.map(turn => turn.votes_between(start, frame).size).max() else 0
   }
 

@@ -1,10 +1,10 @@
 // Searches the windows of one block of the broadcast. The blocks are surveyed on every core.
 import ./listen { Block }
-import ./loops { Window }
 import ./pairs
 import ./peaks { Peak }
 import ./sieve { Sieve, window_frames }
 import ./table { Table }
+import ./windows { Window, search }
 
 // The runs in each window of a block but the last, whose pairs can end in the next block. That one
 // is left until its `closing` peaks can be joined to the next block's `opening` ones.
@@ -32,7 +32,7 @@ pub fn survey(table: Table, block: Block, peaks: [Peak]) -> Survey {
   opening = peaks.partition_point(peak => peak.frame() <= block.first_frame + pairs.max_gap)
   closing = peaks.partition_point(peak => peak.frame() < last * window_frames)
   var sieve = Sieve()
-  windows = List.filled_by(last - first, i => loops.search(table, peaks, first + i, edit sieve))
+  windows = List.filled_by(last - first, i => search(table, peaks, first + i, edit sieve))
   Survey {
     opening: copy peaks[..opening],
     windows,

@@ -3,13 +3,14 @@ import ./breaks { follows_lull, max_lull_frames, max_pause_frames }
 import ./clocks { longest_playing, max_drift }
 import ./echoes
 import ./lead_ins { Past }
-import ./loops { Window }
+import ./loops
 import ./peaks { Peak }
 import ./plays { Play, join_across_drowning, makes_a_play }
 import ./sieve { window_frames }
 import ./table { Table }
 import ./timeline { Timeline }
 import ./votes { Quorum, Run, median_offset }
+import ./windows { Window }
 
 // A run that may go on, and the offset that it had in its latest window.
 pub data OpenRun { run: Run, offset: Int }

@@ -1,6 +1,5 @@
-// Looks up a few seconds of the broadcast, and keeps the matches that agree on timing.
+// Turns a window's hits into runs of votes that agree on timing.
 import sorted/numbers
-import ./pairs { max_gap }
 import ./peaks { Peak }
 import ./sieve { diagonal_of, is_found, is_real_hit, min_support, peak_of, window_frames }
 import ./spans { Span }
@@ -105,6 +104,9 @@ pub fn Run.has_peak(self, peak: Peak) -> Bool {
   @votes_at(peak.frame()).any(vote => vote.peak == peak)
 }
 
+// How many frames its middle offset is from this one.
+pub fn Run.distance_to(self, offset: Int) -> Int { (median_offset(@votes) - offset).abs() }
+
 // Counts the peaks that vote in both.
 pub fn shared_peaks(a: Run, b: Run) -> Int {
   if not a.overlaps(b) { return 0 }
@@ -133,16 +135,6 @@ pub fn median_offset(votes: [Vote]) -> Int {
   claim any vote in votes { vote.offset == result }
 
   votes.map(vote => vote.offset).sorted()[votes.size / 2]
-}
-
-// Returns the peaks that a window's pairs can have, and how many of them are in the window itself.
-pub fn from_window(peaks: [Peak], window: Size) -> ([Peak], Size) {
-  claim every peak in result.0 { peaks.has(peak) }
-
-  (start, end) = (window * window_frames, (window + 1) * window_frames)
-  rest = peaks[peaks.partition_point(peak => peak.frame() < start)..]
-  reached = rest[..rest.partition_point(peak => peak.frame() <= end + max_gap)]
-  (reached, reached.partition_point(peak => peak.frame() < end))
 }
 
 // Returns the runs that a window's hits make, in order of recording and then of offset.

@@ -1,4 +1,5 @@
 import random
+import ./clips { Clip }
 import ./listen { Sound }
 import ./pairs
 import ./plain
@@ -11,9 +12,9 @@ fn runs_in(table: Table, peaks: [Peak], window: Size) -> List<Run> {
 }
 
 fn runs_in_window(table: Table, peaks: [Peak], window: Size, edit sieve: Sieve) -> List<Run> {
-  (rest, count) = from_window(peaks, window)
-  sieve.look_up(table, rest, count)
-  runs_from(sieve.hits, table, rest)
+  clip = Clip(peaks, window)
+  sieve.look_up(table, clip.peaks, clip.own)
+  runs_from(sieve.hits, table, clip.peaks)
 }
 
 fn summary(runs: [Run]) -> List<(Int, Int, Int)> {
