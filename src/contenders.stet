@@ -73,10 +73,14 @@ pub fn Contender.with_only(self, run: Run) -> Contender {
 }
 
 // Keeps only the runs first..end, counted through all of its sides.
-pub fn Contender.with_runs(take self, first: Size, end: Size) -> Contender {
-  claim every heard: [Play] {
-    if (old self).is_from(heard) { result.is_from(heard) }
-  }
+pub fn Contender.with_runs(
+  take self,
+  first: Size,
+  end: Size,
+  heard: ProofOnly<List<Play>>,
+) -> Contender {
+  proved require @is_from(heard)
+  claim result.is_from(heard)
 
   var sides = List<Side>(), before: Size = 0
   for side in take @sides {
@@ -92,10 +96,13 @@ pub fn Contender.with_runs(take self, first: Size, end: Size) -> Contender {
 }
 
 // Adds each one to the strongest that it follows across a pause.
-pub fn joined_across_pauses(take apart: List<Contender>, min_votes: Quorum) -> List<Contender> {
-  claim every heard: [Play] {
-    if are_from(old apart, heard) { are_from(result, heard) }
-  }
+pub fn joined_across_pauses(
+  take apart: List<Contender>,
+  min_votes: Quorum,
+  heard: ProofOnly<List<Play>>,
+) -> List<Contender> {
+  proved require are_from(apart, heard)
+  claim are_from(result, heard)
 
   // Stray votes can make a later side begin first, so they're in order of their middles.
   apart.sort_by(one => (one.recording, one.first_run().votes[one.first_run().votes.size / 2].peak))
@@ -123,16 +130,24 @@ pub fn joined_across_pauses(take apart: List<Contender>, min_votes: Quorum) -> L
 
 // Returns their plays in the order that those had at first, which decides between two runs of a
 // recording that are alike in all but their offsets.
-pub fn into_plays(take contenders: List<Contender>) -> List<Play> {
-  claim every heard: [Play] {
-    if are_from(old contenders, heard) {
-      every play in result { play.is_from(heard) }
-    }
-  }
+pub fn into_plays(take contenders: List<Contender>, heard: ProofOnly<List<Play>>) -> List<Play> {
+  proved require are_from(contenders, heard)
+  claim every play in result { play.is_from(heard) }
 
   var sides = List<Side>(), found = List<Play>()
-  for one in take contenders { sides.append(take one.sides) }
+  for one in take contenders {
+    invariant every side in sides { side.play.is_from(heard) }
+
+    sides.append(take one.sides)
+  }
+
   sides.sort_by_int(side => side.number)
-  for side in take sides { found.push(take side.play) }
+  prove every side in sides { side.play.is_from(heard) }
+  for side in take sides {
+    invariant every play in found { play.is_from(heard) }
+
+    found.push(take side.play)
+  }
+
   found
 }

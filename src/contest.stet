@@ -81,7 +81,7 @@ pub fn Contest.trim(edit self, is_unwanted: fn(Contest, Contender, Run) -> Bool)
 
   var left = List<Contender>()
   for at, one in take @contenders.take() {
-    if wanted[at] is some((first, end)) { left.push(one.with_runs(first, end)) }
+    if wanted[at] is some((first, end)) { left.push(one.with_runs(first, end, @heard)) }
   }
 
   @go_on_with(left)
@@ -90,13 +90,13 @@ pub fn Contest.trim(edit self, is_unwanted: fn(Contest, Contender, Run) -> Bool)
 pub fn Contest.join_across_pauses(edit self) {
   claim @heard == old @heard
 
-  @go_on_with(contenders.joined_across_pauses(@contenders.take(), @min_votes))
+  @go_on_with(contenders.joined_across_pauses(@contenders.take(), @min_votes, @heard))
 }
 
 pub fn Contest.into_plays(take self) -> List<Play> {
   claim every play in result { play.is_from(old @heard) }
 
-  contenders.into_plays(take @contenders)
+  contenders.into_plays(take @contenders, @heard)
 }
 
 // Returns the others that sound at the same time, and some that nearly do.

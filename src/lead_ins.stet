@@ -168,7 +168,9 @@ fn Past.runs_before(self, run: Run, table: Table) -> List<Run> {
   var runs = List<Run>(), offset = median_offset(first_votes(run)), sieve = Sieve()
   for window in reverse 0..first_window(run) {
     if (window + 1) * window_frames <= offset { break }
-    found = Clip(@peaks, window).runs_near(run.recording, offset, reach, table, edit sieve)
+    clip = Clip(@peaks, window)
+    found = clip.runs_near(run.recording, offset, reach, table, edit sieve)
+    proof votes.stay_real(found, table, clip.peaks, @peaks)
     nearest = found.min_by(one => one.distance_to(offset)) else continue
     offset = median_offset(nearest.votes)
     runs.push(nearest)
