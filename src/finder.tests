@@ -5,8 +5,9 @@ import ./logbook
 import ./ties
 import ./sieve { window_frames }
 import ./surveys { survey }
-import ./tunes { delayed, slow_tune, table_of, tune }
-import ./votes { Vote }
+import ./tunes {
+  delayed, excerpt, higher, run_of, silent_table, slow_tune, sound_of, table_of, tune, worn,
+}
 
 fn find(
   table: Table,
@@ -44,11 +45,6 @@ test "the plays don't depend on where the blocks are cut" {
 }
 
 fn titles_of(library: [List<Peak>]) -> List<Text> { List.filled_by(library.size, i => "tune {i}") }
-
-fn sound_of(broadcast: [Peak]) -> Sound {
-  peaks = broadcast.sorted()
-  Sound { peaks, frames: peaks[peaks.size - 1].frame() + 1, stray_bytes: 0 }
-}
 
 // Returns each play's recording, and the seconds of its first and last votes, in order of time.
 fn plays_in(
@@ -95,7 +91,7 @@ test "a song that repeats itself is one play each time" {
 
 test "an announcement over a song is a play of its own" {
   song = tune(1, 500)
-  notice = tune(2, 50).map(peak => Peak(peak.tick(), peak.bin() + 130))
+  notice = higher(tune(2, 50))
   expect plays_in([song, notice], song + delayed(notice, 1250)) == [(0, 0, 47), (1, 20, 24)]
 }
 
@@ -113,7 +109,7 @@ test "a song that's in the library twice is one play" {
 }
 
 test "a repeat that's matched by other peaks is still the same play" {
-  verse = tune(2, 30).map(peak => Peak(peak.tick(), peak.bin() + 130))
+  verse = higher(tune(2, 30))
   song = (tune(1, 500) + delayed(verse, 300)).sorted()
   expect plays_in([song], tune(1, 500) + delayed(verse, 1500)) == [(0, 0, 47)]
 }
@@ -140,11 +136,6 @@ fn Verses.of_song(self, song: [Peak]) -> List<Peak> {
 }
 
 fn Verses.includes(self, other: Verses) -> Bool { @start <= other.start and other.end <= @end }
-
-// A poor copy, which gets fewer votes than a good one.
-fn worn(song: [Peak]) -> List<Peak> {
-  song.map(peak => if peak.bin() % 4 == 0 { Peak(peak.tick(), peak.bin() + 130) } else { peak })
-}
 
 test "an edit makes no difference to a play that goes beyond it" (
   seed: Int,
@@ -308,7 +299,7 @@ test "of two that each go beyond a shared sound, the one with more votes gets it
 
 test "stray votes for a song don't hide that its edit has parted from it" {
   opening = tune(1, 100)
-  strays = tune(3, 170)[150..].map(peak => Peak(peak.tick(), peak.bin() + 130))
+  strays = higher(tune(3, 170)[150..])
   song = (tune(1, 500) + strays).sorted()
   shorter = opening + tune(2, 200)[100..]
   expect plays_in([song, shorter], shorter + strays) == [(1, 0, 19)]
@@ -317,14 +308,24 @@ test "stray votes for a song don't hide that its edit has parted from it" {
 // A stretch of the log that has a title.
 data Line { start: Int, end: Int, recording: Int, matches: Int }
 
-fn log_of(library: [List<Peak>], broadcast: [Peak], min_votes: Quorum) -> List<logbook.Stretch> {
-  (table, sound) = (table_of(library), sound_of(broadcast))
+fn log_of(
+  library: [List<Peak>],
+  broadcast: [Peak],
+  min_votes: Quorum,
+  are_mixed: Bool = false,
+) -> List<logbook.Stretch> {
+  (table, sound) = (table_of(library, are_mixed), sound_of(broadcast))
   found = find(table, titles_of(library), sound, min_votes)
   logbook.build(found, table, sound.frames, min_votes)
 }
 
-fn lines_in(library: [List<Peak>], broadcast: [Peak], min_votes: Quorum = 16) -> List<Line> {
-  lines_of(log_of(library, broadcast, min_votes))
+fn lines_in(
+  library: [List<Peak>],
+  broadcast: [Peak],
+  min_votes: Quorum = 16,
+  are_mixed: Bool = false,
+) -> List<Line> {
+  lines_of(log_of(library, broadcast, min_votes, are_mixed))
 }
 
 fn lines_of(log: [logbook.Stretch]) -> List<Line> {
@@ -344,11 +345,6 @@ fn counts_in(library: [List<Peak>], broadcast: [Peak], min_votes: Quorum = 16) -
 }
 
 const peaks_in_minute = 625
-
-// Enough of a song for this many votes, moved so that its peak number `from` is in place `to`.
-fn excerpt(song: [Peak], from: Size, votes: Size, to: Size) -> List<Peak> {
-  song[from..from + votes + 1].map(peak => Peak(peak.tick() + 48 * (to - from), peak.bin()))
-}
 
 // How a recording comes back: soon after an announcement, after it's been drowned out, or after as
 // long a break but at another offset.
@@ -403,8 +399,6 @@ test "a stretch is logged just when it and its whole play both have enough match
 fn harbour() -> List<Peak> { tune(1, 636) }
 fn market() -> List<Peak> { higher(tune(2, peaks_in_minute)) }
 fn ferry() -> List<Peak> { tune(3, 42) }
-
-fn higher(peaks: [Peak]) -> List<Peak> { peaks.map(peak => Peak(peak.tick(), peak.bin() + 130)) }
 
 test "a recording of over a minute needs twice the matches, and exactly twice is enough" {
   library = [harbour(), market(), ferry()]
@@ -578,15 +572,7 @@ test "what a song repeats elsewhere makes no difference to the log of a play" (
     repeating[to..to + votes + 1].copy_from(excerpt(sound, from, votes, to))
   }
 
-  logs = [plain, repeating].map(song => {
-    library: List<List<Peak>> = match holding {
-      :once => [song]
-      :twice => [song, song]
-      :with_edit => [song, copy song[..660]]
-    }
-
-    log_of(library, heard, 12)
-  })
+  logs = [plain, repeating].map(song => log_of(held_as(holding, song, 660), heard, 12))
 
   expect logs[1] == logs[0]
   if holding is not :twice {
@@ -668,7 +654,7 @@ test "each stretch of a slow play needs only the usual matches" {
 // Finds the plays in these votes, which are given a window at a time with no lookup. The recordings
 // last so many frames.
 fn plays_from(runs: [Run], lengths: [Size], min_votes: Quorum) -> (Findings, Table) {
-  (table, _) = tunes.build(lengths.map(frames => Sound { peaks: [], frames, stray_bytes: 0 }))
+  table = silent_table(lengths)
   var finder = Finder { tracker: Tracker(table, min_votes), sieve: Sieve() }
   for start in 0..=(runs.map(run => run.last_frame()).max() else 0) by window_frames {
     in_window = runs.filter_map(run => {
@@ -680,10 +666,6 @@ fn plays_from(runs: [Run], lengths: [Size], min_votes: Quorum) -> (Findings, Tab
   }
 
   (finder.findings(table, lengths.map(frames => "{frames}")), table)
-}
-
-fn votes_in(recording: Size, frames: [Size]) -> Run {
-  Run(recording, frames.map(frame => Vote { peak: Peak(8 * frame, 50), offset: frames[0] }))
 }
 
 // So many votes, each so many frames after the one before. Ten seconds are 625 frames.
@@ -724,7 +706,7 @@ test "votes with no break make a play just when they come quickly or there are f
   if is_long and passages.sum(passage => passage.size) < 2 * min_votes { passages.clear() }
 
   length = if is_long { 200_000 } else { 3750 }
-  (found, table) = plays_from([votes_in(0, frames)], [length], min_votes)
+  (found, table) = plays_from([run_of(0, frames)], [length], min_votes)
   log = logbook.build(found, table, frames[frames.size - 1] + 1, min_votes)
   expect lines_of(log).map(line => line.matches) == passages.map(passage => Int(passage.size))
 }
@@ -736,7 +718,7 @@ test "slow votes may be ten seconds apart, but no more" {
       Phrase { votes: 1, gap },
       Phrase { votes: 31, gap: 625 },
     ])
-    expect plays_from([votes_in(0, frames)], [30_000], 16).0.strict.size == count
+    expect plays_from([run_of(0, frames)], [30_000], 16).0.strict.size == count
   }
 }
 
@@ -760,11 +742,7 @@ test "a play with four times the votes keeps what stronger ones leave of it, at 
   )
 
   (start, end) = (120 + opening, 120 + opening + own)
-  runs = [
-    votes_in(0, frames[..start]),
-    votes_in(1, frames[120..end + 12]),
-    votes_in(2, frames[end..]),
-  ]
+  runs = [run_of(0, frames[..start]), run_of(1, frames[120..end + 12]), run_of(2, frames[end..])]
   (found, _) = plays_from(runs, [10_000; 3], 10)
   kept = found.strict.filter(run => run.recording == 1).map(run => run.votes.size)
   if own < 10 {
@@ -809,8 +787,8 @@ test "slow music and its copies or edits are decided by the first step that appl
 test "a slow play isn't taken for chance where its song repeats itself" {
   // The first part gets one more vote at the repeat, and the second tells which was played.
   frames = List.filled_by(200, i => Size(30 * i))
-  played = votes_in(0, frames[..64] + frames[100..])
-  repeat = Run(0, frames[..65].map(frame => Vote { peak: Peak(8 * frame, 50), offset: -7000 }))
+  played = run_of(0, frames[..64] + frames[100..])
+  repeat = run_of(0, frames[..65], offset: -7000)
   (found, _) = plays_from([played, repeat], [10_000], 16)
   expect found.strict.map(run => (run.votes.size, run.votes[0].offset)) == [(100, 0), (64, 0)]
 }
@@ -833,10 +811,9 @@ test "a long announcement keeps its seconds from a longer song, if three quarter
 
 test "a play that falls short takes nothing from a longer song, though it's played through" {
   // The warning's votes come quickly at first, and then just often enough to make no break.
-  song = votes_in(1, List.filled_by(200, i => Size(601 + 6 * i)))
+  song = run_of(1, List.filled_by(200, i => Size(601 + 6 * i)))
   for (quick, recording) in [(26, 0), (25, 1)] {
-    warning =
-      votes_in(0, frames_of([Phrase { votes: quick, gap: 6 }, Phrase { votes: 6, gap: 600 }]))
+    warning = run_of(0, frames_of([Phrase { votes: quick, gap: 6 }, Phrase { votes: 6, gap: 600 }]))
     (found, table) = plays_from([warning, song], [3875, 4500], 16)
     lines = lines_of(logbook.build(found, table, 3875, 16))
     expect lines.map(line => line.recording) == [recording]
@@ -850,8 +827,10 @@ test "a song that goes beyond its edit keeps its seconds, though the edit is pla
 
 type TalkPeaks = Int where 0 <= it <= 150
 
+type Advert = first | second
+
 // Some talk, and then one of two adverts. With no talk, the show is like an album.
-data Slot { talk: TalkPeaks, advert: Repeated, is_played: Bool }
+data Slot { talk: TalkPeaks, advert: Advert, is_played: Bool }
 
 test "what's played on its own is logged as if no longer recording had it" (
   seed: u16,
@@ -903,13 +882,6 @@ fn held_as(holding: Holding, song: [Peak], edit_peaks: Size) -> List<List<Peak>>
   }
 }
 
-// Like `lines_in`, but a recording ends with its last peak, however many tunes are mixed in it.
-fn lines_with_mixes(library: [List<Peak>], broadcast: [Peak]) -> List<Line> {
-  (table, _) = tunes.build(library.map(sound_of))
-  sound = sound_of(broadcast)
-  lines_of(logbook.build(find(table, titles_of(library), sound, 16), table, sound.frames, 16))
-}
-
 test "an advert that uses a song keeps its line, wherever it's played beside or over that song" (
   seed: u16,
   used: Place,
@@ -933,7 +905,7 @@ test "an advert that uses a song keeps its line, wherever it's played beside or 
   if promo_at - song_at == used { return }
   heard = if placing is :in_place { song[..place] + song[place + 100..] } else { copy song }
   broadcast = delayed(heard, 6 * song_at) + delayed(promo, 6 * promo_at)
-  lines = lines_with_mixes([promo] + held_as(holding, song, 560), broadcast)
+  lines = lines_in([promo] + held_as(holding, song, 560), broadcast, are_mixed: true)
   expect lines.all(line => line.recording <= 1) and lines.any(line => line.recording == 1)
   [line] = lines.filter(line => line.recording == 0) else panic("the advert needs one line")
   expect (line.start - 96 * promo_at / 1000).abs() <= 1 and line.end - line.start >= 9
@@ -1036,7 +1008,8 @@ test "an advert that uses a song isn't taken for the rest of it, if it's paused 
   song = tune(1, 500)
   promo = (excerpt(song, 200, 99, 0) + higher(tune(2, 100))).sorted()
   broadcast = song[..200] + delayed(promo, 1300) + delayed(song[200..], 800)
-  expect lines_with_mixes([song, song[..240], promo], broadcast).map(line => line.recording)
+  expect lines_in([song, song[..240], promo], broadcast, are_mixed: true)
+      .map(line => line.recording)
     == [0, 2, 0]
 }
 
@@ -1210,11 +1183,6 @@ test "where a loop's turns tie, it's followed at those that have the longest to 
   expect starts_in([song], cued(song, 600, 8100, 506)) == [(8, 506 - 600)]
 }
 
-// One vote for each of these frames.
-fn votes_at(offset: Int, frames: [Size]) -> Run {
-  Run(0, frames.map(frame => Vote { peak: Peak(8 * frame, 50), offset }))
-}
-
 type Twentieths = Int where 6 <= it <= 16
 type Skip = Int where 10 <= it <= 125  // In frames.
 
@@ -1225,9 +1193,9 @@ fn expect_no_echo_wins(more: Twentieths, fewer: Twentieths, skip: Skip) {
   frames: List<Size> = List.filled_by(490, i => 445 + 5 * i)
   first = frames.filter(frame => frame / 5 % 20 < (if frame < 1670 { more } else { fewer }))
   second = frames[15..].filter(frame => frame / 5 % 20 < (if frame < 1670 { fewer } else { more }))
-  false_start = votes_at(0, List.filled_by(40, i => 6 * i))
-  echoes = [votes_at(320 + skip, first), votes_at(320, second + [2919])]
-  (found, _) = plays_from([false_start, votes_at(-63, frames)] + echoes, [3000], 16)
+  false_start = run_of(0, List.filled_by(40, i => 6 * i), offset: 0)
+  echoes = [run_of(0, first, offset: 320 + skip), run_of(0, second + [2919], offset: 320)]
+  (found, _) = plays_from([false_start, run_of(0, frames, offset: -63)] + echoes, [3000], 16)
   expect found.strict.map(run => run.votes[0].offset).sorted() == [-63, 0]
 }
 

@@ -1,19 +1,9 @@
-import ./listen { Sound }
 import ./peaks { Peak }
-import ./tunes
+import ./tunes { run_of, silent_table, spaced }
 import ./votes { Vote }
 
 // Each of the three recordings lasts 40 seconds. Two seconds are 125 frames.
-fn library() -> Table {
-  tunes.build(List.filled(3, Sound { peaks: [], frames: 2500, stray_bytes: 0 })).0
-}
-
-// Has a vote in every fifth frame of first..end.
-fn run_of(recording: Size, offset: Int, first: Size, end: Size) -> Run {
-  votes =
-    List.filled_by((end - first) / 5, i => Vote { peak: Peak(8 * (first + 5 * i), 50), offset })
-  Run(recording, votes)
-}
+fn library() -> Table { silent_table([2500; 3]) }
 
 fn all_enough(runs: [Run]) -> Findings { Findings { strict: copy runs, lenient: copy runs } }
 
@@ -30,23 +20,23 @@ test "with no plays, everything is unknown" {
 }
 
 test "a play reaches its recording's ends only if its votes come near them" {
-  expect logged([run_of(0, 625, 750, 3005)]) == [(0, none), (10, 0), (50, none)]
-  expect logged([run_of(0, 625, 755, 2995)]) == [(0, none), (12, 0), (48, none)]
+  expect logged([run_of(0, spaced(750, 3005), offset: 625)]) == [(0, none), (10, 0), (50, none)]
+  expect logged([run_of(0, spaced(755, 2995), offset: 625)]) == [(0, none), (12, 0), (48, none)]
 }
 
 test "a play may begin before the broadcast, or end after it" {
-  expect logged([run_of(0, -100, 0, 2400), run_of(1, 3850, 3850, 6250)])
+  expect logged([run_of(0, spaced(0, 2400), offset: -100), run_of(1, spaced(3850, 6250))])
     == [(0, 0), (39, none), (61, 1)]
 }
 
 test "a fade doesn't take seconds from another play" {
-  expect logged([run_of(0, 0, 0, 2500), run_of(1, 2375, 2500, 3750)])
+  expect logged([run_of(0, spaced(0, 2500)), run_of(1, spaced(2500, 3750), offset: 2375)])
     == [(0, 0), (40, 1), (60, none)]
 }
 
 test "a shorter play interrupts a longer one, whose parts each need enough votes" {
-  song = run_of(0, 0, 0, 2500)
-  notice = run_of(1, 125, 125, 500)
+  song = run_of(0, spaced(0, 2500))
+  notice = run_of(1, spaced(125, 500))
   expect logged([song, notice], 25) == [(0, 0), (2, 1), (8, 0), (40, none)]
   expect logged([notice, song], 26) == [(0, none), (2, 1), (8, 0), (40, none)]
 }
@@ -55,9 +45,9 @@ test "an announcement has all its seconds, whenever the song behind it is heard"
   at: u8,
   length: u8,
 ) {
-  (table, _) = tunes.build([1250, 5000].map(frames => Sound { peaks: [], frames, stray_bytes: 0 }))
+  table = silent_table([1250, 5000])
   first = 6 * Int(at)
-  runs = [run_of(0, 500, 500, 1750), run_of(1, first, first, first + 5 + 6 * Int(length))]
+  runs = [run_of(0, spaced(500, 1750)), run_of(1, spaced(first, first + 5 + 6 * Int(length)))]
   notices =
     build(all_enough(runs), table, 6250, 12).filter(stretch => stretch.heard?.recording == 0)
   expect notices.map(stretch => (stretch.start, stretch.end)) == [(8, 28)]
@@ -74,16 +64,12 @@ test "the one that's heard for less long wins, but not a longer song over one th
 ) {
   for outer_length in lengths {
     for inner_length in lengths {
-      (table, _) = tunes.build([outer_length, inner_length].map(frames => Sound {
-        peaks: [],
-        frames,
-        stray_bytes: 0,
-      }))
+      table = silent_table([outer_length, inner_length])
 
       // The second begins and ends while the first is heard.
-      first = run_of(0, 500, 500, 500 + outer_length * outer / 100)
+      first = run_of(0, spaced(500, 500 + outer_length * outer / 100))
       heard = first.last_frame() + 1 - first.first_frame()
-      second = run_of(1, 505, 505, 505 + max((min(heard, inner_length) - 10) * inner / 100, 5))
+      second = run_of(1, spaced(505, 505 + max((min(heard, inner_length) - 10) * inner / 100, 5)))
 
       // A recording with no pairs is taken to have two silent seconds at each end.
       is_played_through = 4 * heard >= 3 * (outer_length - 250)
@@ -101,16 +87,12 @@ test "an announcement of any length has all its seconds, however many longer son
   songs: [(u8, u8); 3],
 ) {
   for length in lengths {
-    (table, _) = tunes.build([length, 4501, 4502, 6000].map(frames => Sound {
-      peaks: [],
-      frames,
-      stray_bytes: 0,
-    }))
+    table = silent_table([length, 4501, 4502, 6000])
 
-    var runs: List<Run> = [run_of(0, 500, 500, 500 + length)]
+    var runs: List<Run> = [run_of(0, spaced(500, 500 + length))]
     for i, (at, heard) in songs {
       first = 20 * Int(at)
-      runs.push(run_of(1 + i, first, first, first + 5 + 17 * Int(heard)))
+      runs.push(run_of(1 + i, spaced(first, first + 5 + 17 * Int(heard))))
     }
 
     notices =
@@ -128,7 +110,7 @@ test "votes that don't agree on one offset aren't enough" {
 test "any plays give a log that covers the broadcast once" (spans: List<(u8, u8)>) {
   runs = spans.map(((at, length)) => {
     first = 20 * Int(at)
-    run_of(at % 3, first, first, first + 5 + 4 * Int(length))
+    run_of(at % 3, spaced(first, first + 5 + 4 * Int(length)))
   })
 
   log = build(all_enough(runs), library(), 6250, 12)

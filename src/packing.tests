@@ -94,7 +94,7 @@ test "a pile can take several pages" {
 }
 
 test "the last position can be stored, and a longer library is refused" {
-  filler = Sound { peaks: [], frames: (1 << 32) - 101, stray_bytes: 0 }
+  filler = tunes.silence((1 << 32) - 101)
   (table, _) = build([filler, beeps(1)])
   expect positions(table, plain_table([beeps(1)]).keys()[0]) == [(1 << 32) - 101]
   expect build([filler, beeps(2)]) fails TooLarge {}

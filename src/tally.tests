@@ -53,7 +53,7 @@ test "a song with a notice over it is one play, and comes before the notice" {
   ]
 }
 
-// The rule as the ticket words it. Returns the line that this one continues.
+// The rule as README.md words it. Returns the line that this one continues.
 fn plain_continued(lines: [Line], at: Size) -> Size? {
   previous = try lines[..at].find_last_where(other => other.title == lines[at].title)
   from = try lines[at].from

@@ -132,7 +132,7 @@ fn plain_runs(table: Table, peaks: [Peak], window: Size) -> List<Run> {
 test "the runs are exactly those of the plain version" (seed: u16) {
   var rng = random.new(seed)
   whole = tune(seed, [3, 6, 60, 240][rng.below(4)], rng.between(1, 9))
-  silence = Sound { peaks: [], frames: [0, 0, 0, 70_001][rng.below(4)], stray_bytes: 0 }
+  silence = tunes.silence([0, 0, 0, 70_001][rng.below(4)])
   parts = whole.chunks(max(whole.size / rng.between(1, 3), 3)).map(part => {
     start = part[0].frame()
     peaks = part.map(peak => Peak(peak.tick() - 8 * start, peak.bin()))
@@ -178,10 +178,7 @@ fn paired(places: [(Int, Int, Int)]) -> List<Peak> {
     .sorted()
 }
 
-fn library_of(peaks: [Peak]) -> Table {
-  frames = peaks[peaks.size - 1].frame() + 1
-  tunes.build([Sound { peaks, frames, stray_bytes: 0 }]).0
-}
+fn library_of(peaks: [Peak]) -> Table { tunes.build([tunes.sound_of(peaks)]).0 }
 
 test "five hits are enough, wherever their diagonals fall among the cells" {
   library = library_of(paired(List.filled_by(40, i => (100 * i, 50 + i, 50))))
