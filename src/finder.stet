@@ -7,11 +7,11 @@ import ./sieve { Sieve }
 import ./surveys { Survey }
 import ./table { Table }
 import ./tracker { Tracker }
-import ./votes { Quorum, Run }
+import ./votes { Quorum, Run, are_real }
 import ./windows { Window, search }
 
 // Takes the surveys of a broadcast's blocks, in order, so that its peaks needn't be kept.
-pub type Finder { tracker: Tracker, sieve: Sieve, closing: List<Peak>? = none }
+pub type Finder { pub readonly tracker: Tracker, sieve: Sieve, closing: List<Peak>? = none }
   claim if @closing is some(closing) {
     every peak in closing { @tracker.peaks.has(peak) }
   }
@@ -83,11 +83,21 @@ fn Finder.add_window(edit self, table: Table, take window: Window) {
   @tracker.add_window(runs, table)
 }
 
+// Ends the broadcast, and returns every play that was heard, before any choice among them.
+pub fn Finder.plays(edit self, table: Table) -> List<Play> {
+  claim @min_votes() == (old self).min_votes()
+  claim if (old self).is_for(table) {
+    every play in result { are_real(play.runs, table, (old self).peaks()) }
+  }
+
+  @finish_block(table, [])
+  @tracker.admit(proof_only(table), proof_only([]))
+  @tracker.finish(table)
+}
+
 pub fn Finder.findings(edit self, table: Table, titles: [Text]) -> Findings {
   claim if (old self).is_for(table) { result.are_real(table, (old self).peaks()) }
   claim result.are_clear(table, (old self).min_votes())
 
-  @finish_block(table, [])
-  @tracker.admit(proof_only(table), proof_only([]))
-  findings.among(@tracker.finish(table), table, titles, @tracker.min_votes)
+  findings.among(@plays(table), table, titles, @tracker.min_votes)
 }

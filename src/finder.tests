@@ -1,35 +1,15 @@
 import random
 import ./copies
-import ./listen { Block, Sound }
+import ./listen { Sound }
 import ./logbook
 import ./ties
-import ./sieve { window_frames }
-import ./surveys { survey }
-import ./tunes {
-  delayed, excerpt, higher, run_of, silent_table, slow_tune, sound_of, table_of, tune, worn,
+import ./trials {
+  DrawnQuorum, Gap, Holding, JinglePeaks, Line, Pause, Phrase, PhraseVotes, Place, Silence,
+  counts_in, ferry, find, finder_after, findings_from, frames_of, harbour, held_as, lines_in,
+  lines_of, log_of, market, peaks_in_minute, runs_in, titles_of, with_two_choruses,
 }
-
-fn find(
-  table: Table,
-  titles: [Text],
-  broadcast: Sound,
-  min_votes: Quorum,
-  block_frames: Size = 2048,
-) -> Findings {
-  var finder = finder_after(table, broadcast, min_votes, block_frames)
-  finder.findings(table, titles)
-}
-
-fn finder_after(table: Table, broadcast: Sound, min_votes: Quorum, block_frames: Size) -> Finder {
-  var finder = Finder(table, min_votes)
-  for first_frame in 0..broadcast.frames by block_frames {
-    block = Block { first_frame, frames: min(block_frames, broadcast.frames - first_frame) }
-    peaks = broadcast.peaks.filter(peak => 0 <= peak.frame() - first_frame < block_frames)
-    finder.add(table, survey(table, block, peaks))
-  }
-
-  finder
-}
+import ./tunes { delayed, excerpt, higher, run_of, slow_tune, sound_of, table_of, tune, worn }
+import ./verses { Verses, are_back_to_back, is_mostly_heard, qualified }
 
 test "the plays don't depend on where the blocks are cut" {
   // Each peak has one partner, as far away as can be. From 322, one is in a block's last tick.
@@ -44,23 +24,10 @@ test "the plays don't depend on where the blocks are cut" {
   expect cut.strict == whole.strict and cut.lenient == whole.lenient
 }
 
-fn titles_of(library: [List<Peak>]) -> List<Text> { List.filled_by(library.size, i => "tune {i}") }
-
-// Returns each play's recording, and the seconds of its first and last votes, in order of time.
-fn plays_in(
-  library: [List<Peak>],
-  broadcast: [Peak],
-  min_votes: Quorum = 12,
-) -> List<(Int, Int, Int)> {
-  find(table_of(library), titles_of(library), sound_of(broadcast), min_votes).strict
-    .sorted_by(run => run.first_frame())
-    .map(run => (Int(run.recording), run.first_frame() * 16 / 1000, run.last_frame() * 16 / 1000))
-}
-
 // A tune of 500 peaks lasts 48 seconds, which is 3,000 frames.
 test "a play is followed across windows and batches, and a second play is separate" {
   song = tune(1, 500)
-  expect plays_in([song], delayed(song, 31_250) + delayed(song, 34_250))
+  expect runs_in([song], delayed(song, 31_250) + delayed(song, 34_250))
     == [(0, 500, 547), (0, 548, 595)]
 }
 
@@ -68,74 +35,61 @@ test "a play is followed as the clocks drift apart" {
   song = tune(1, 2000)
   thousandths = each(999, 1001)
   drifting = song.map(peak => Peak(peak.tick() * thousandths / 1000, peak.bin()))
-  expect plays_in([song], drifting).map(play => play.1) == [0]
+  expect runs_in([song], drifting).map(play => play.1) == [0]
 }
 
 test "a play survives a short gap, but not a long one" {
   song = tune(1, 500)
-  expect plays_in([song], song[..200] + song[290..]) == [(0, 0, 47)]
-  expect plays_in([song], song[..200] + song[310..]) == [(0, 0, 19), (0, 29, 47)]
+  expect runs_in([song], song[..200] + song[290..]) == [(0, 0, 47)]
+  expect runs_in([song], song[..200] + song[310..]) == [(0, 0, 19), (0, 29, 47)]
 }
 
 test "too few votes make no play" {
   song = tune(1, 500)
-  expect plays_in([song], song[..12]).is_empty()  // The last peak begins no pair.
-  expect plays_in([song], song[..13]) == [(0, 0, 1)]
+  expect runs_in([song], song[..12]).is_empty()  // The last peak begins no pair.
+  expect runs_in([song], song[..13]) == [(0, 0, 1)]
 }
 
 test "a song that repeats itself is one play each time" {
   song = List.filled_by(10, i => delayed(tune(1, 50), 300 * i)).flatten()
-  expect plays_in([song], song) == [(0, 0, 47)]
-  expect plays_in([song], song + delayed(song, 3000)).size == 2
+  expect runs_in([song], song) == [(0, 0, 47)]
+  expect runs_in([song], song + delayed(song, 3000)).size == 2
 }
 
 test "an announcement over a song is a play of its own" {
   song = tune(1, 500)
   notice = higher(tune(2, 50))
-  expect plays_in([song, notice], song + delayed(notice, 1250)) == [(0, 0, 47), (1, 20, 24)]
+  expect runs_in([song, notice], song + delayed(notice, 1250)) == [(0, 0, 47), (1, 20, 24)]
 }
 
 test "a chime that two announcements share doesn't choose between them" {
   chime = tune(1, 30)
   library = [chime + delayed(tune(2, 50), 180), chime + delayed(tune(3, 50), 180)]
-  expect plays_in(library, library[1]) == [(1, 0, 7)]
-  expect plays_in(library, chime + delayed(tune(4, 50), 180)).is_empty()
-  expect plays_in(library + [chime], chime) == [(2, 0, 2)]
+  expect runs_in(library, library[1]) == [(1, 0, 7)]
+  expect runs_in(library, chime + delayed(tune(4, 50), 180)).is_empty()
+  expect runs_in(library + [chime], chime) == [(2, 0, 2)]
 }
 
 test "a song that's in the library twice is one play" {
   song = tune(1, 500)
-  expect plays_in([tune(2, 50), song, song], song) == [(1, 0, 47)]
+  expect runs_in([tune(2, 50), song, song], song) == [(1, 0, 47)]
 }
 
 test "a repeat that's matched by other peaks is still the same play" {
   verse = higher(tune(2, 30))
   song = (tune(1, 500) + delayed(verse, 300)).sorted()
-  expect plays_in([song], tune(1, 500) + delayed(verse, 1500)) == [(0, 0, 47)]
+  expect runs_in([song], tune(1, 500) + delayed(verse, 1500)) == [(0, 0, 47)]
 }
 
 test "votes that only gather slowly make no play, until there are four times enough" {
   // Five peaks in a row are heard at a time, and four of those vote.
   song = tune(1, 500)
   slow = song.chunks(20).map(part => copy part[..5]).flatten()
-  expect plays_in([song], slow[..59]).size == 0
-  expect plays_in([song], slow[..60]).size == 1
-  expect plays_in([song], slow).size == 1
-  expect plays_in([song], song.chunks(10).map(part => copy part[..5]).flatten()[..59]).size == 1
+  expect runs_in([song], slow[..59]).size == 0
+  expect runs_in([song], slow[..60]).size == 1
+  expect runs_in([song], slow).size == 1
+  expect runs_in([song], song.chunks(10).map(part => copy part[..5]).flatten()[..59]).size == 1
 }
-
-// The verses start..end of a song that has ten. A verse is 6.7 seconds, or 70 peaks of a `tune`.
-data Verses { start: Verse, end: Verse } where start < end
-
-type Verse = Int where 0 <= it <= 10
-
-fn Verses.of_song(self, song: [Peak]) -> List<Peak> {
-  song
-    .filter(peak => @start <= peak.frame() / 420 < @end)
-    .map(peak => Peak(peak.tick() - 8 * 420 * @start, peak.bin()))
-}
-
-fn Verses.includes(self, other: Verses) -> Bool { @start <= other.start and other.end <= @end }
 
 test "an edit makes no difference to a play that goes beyond it" (
   seed: Int,
@@ -147,27 +101,27 @@ test "an edit makes no difference to a play that goes beyond it" (
   song = tune(seed, 700)
   held = if is_worn { worn(song) } else { song }
   broadcast = played.of_song(song)
-  expect plays_in([held], broadcast).size == 1
-  expect plays_in([held, kept.of_song(song)], broadcast) == plays_in([held], broadcast)
-  expect plays_in([held, held, kept.of_song(song)], broadcast) == plays_in([held, held], broadcast)
+  expect runs_in([held], broadcast).size == 1
+  expect runs_in([held, kept.of_song(song)], broadcast) == runs_in([held], broadcast)
+  expect runs_in([held, held, kept.of_song(song)], broadcast) == runs_in([held, held], broadcast)
 }
 
 test "it takes enough votes beyond an edit to name the song" {
   // The edit's last peak begins no pair, so the song's own votes start with that one.
   song = tune(1, 500)
-  expect plays_in([song, song[..100]], song[..111]) == [(1, 0, 9)]
-  expect plays_in([song, song[..100]], song[..112]) == [(0, 0, 10)]
+  expect runs_in([song, song[..100]], song[..111]) == [(1, 0, 9)]
+  expect runs_in([song, song[..100]], song[..112]) == [(0, 0, 10)]
 
   middle = Verses { start: 1, end: 3 }.of_song(song)
-  expect plays_in([song, middle], song[63..214]) == [(1, 6, 19)]
-  expect plays_in([song, middle], song[62..214]) == [(0, 5, 20)]
+  expect runs_in([song, middle], song[63..214]) == [(1, 6, 19)]
+  expect runs_in([song, middle], song[62..214]) == [(0, 5, 20)]
 }
 
 test "stray votes for an edit don't hide that the song has parted from it" {
   song = tune(1, 500)
   ending = delayed(tune(2, 60), 600)
   shorter = song[..100] + ending[..50] + song[150..160]
-  expect plays_in([song, shorter], song[..160]) == [(0, 0, 15)]
+  expect runs_in([song, shorter], song[..160]) == [(0, 0, 15)]
 }
 
 test "a song and its copies or edits are decided by the first step that applies" (
@@ -190,7 +144,7 @@ test "a song and its copies or edits are decided by the first step that applies"
   library = held.map(verses => verses.of_song(song))
   sounds = parts.map(part => delayed(part.of_song(song), 420 * (part.start - played.start)))
   broadcast = sounds.flatten()
-  alone = plays_in([song], broadcast)
+  alone = runs_in([song], broadcast)
   expect alone.size > 0
 
   // A recording that's under three quarters heard has no claim to a part that's just far shorter
@@ -206,95 +160,62 @@ test "a song and its copies or edits are decided by the first step that applies"
   })
 
   expected = if not able.any(i => held[i].includes(played)) {
-    sounds.flat_map(sound => plays_in(library, sound))
+    sounds.flat_map(sound => runs_in(library, sound))
   } else if not is_mostly_heard(whole, heard) and are_back_to_back(held[0], held[2], parts) {
-    plays_in([library[0], higher(song), library[2]], broadcast)
+    runs_in([library[0], higher(song), library[2]], broadcast)
   } else {
     qualified(held, played, heard, able)
       .first_items(1)
       .flat_map(i => alone.map(play => (i, play.1, play.2)))
   }
 
-  expect plays_in(library, broadcast) == expected
-}
-
-fn Verses.size(self) -> Int { @end - @start }
-
-fn Verses.in_common(self, other: Verses) -> Int {
-  max(min(@end, other.end) - max(@start, other.start), 0)
-}
-
-// The votes span a little less than the verses do, so three of four aren't three quarters.
-fn is_mostly_heard(held: Verses, heard: Int) -> Bool { 4 * heard > 3 * held.size() }
-
-// Whether the parts are two edits, each three quarters heard, with no sound in common.
-fn are_back_to_back(a: Verses, b: Verses, parts: [Verses]) -> Bool {
-  [a, b].all(one => is_mostly_heard(one, parts.sum(part => part.in_common(one))))
-    and parts.all(part => part.in_common(a) + part.in_common(b) == part.size())
-    and parts.all(
-      part => not (part.in_common(a) > 0 and part.in_common(b) > 0 and a.in_common(b) > 0)
-    )
-}
-
-// Which of the held recordings qualify at the first step that applies, if so many verses are heard.
-fn qualified(held: [Verses; 3], played: Verses, heard: Int, able: [Int] = [0, 1, 2]) -> List<Int> {
-  complete = able.filter(i => held[i].includes(played))
-  mostly_heard = complete.filter(i => is_mostly_heard(held[i], heard))
-  if complete.size == 1 {
-    complete
-  } else if mostly_heard.size > 0 {
-    mostly_heard
-  } else if 6720 * heard >= 30_000 {
-    complete
-  } else {
-    []
-  }
+  expect runs_in(library, broadcast) == expected
 }
 
 test "a shared sound has to last 30 seconds, from its first vote to its last" {
   for (frames, count) in [(1874, 0), (1875, 1)] {
     opening = [Peak(0, 50)] + tune(1, 312)[1..] + [Peak(8 * frames, 60), Peak(8 * 1880, 70)]
     song = opening + delayed(tune(2, 300), 1884)
-    expect plays_in([song, song], opening).size == count
+    expect runs_in([song, song], opening).size == count
   }
 }
 
 test "a song that's drowned out for a while still goes beyond its edit" {
   song = tune(1, 1000)
   broadcast = song[..400] + song[520..700]
-  expect plays_in([song, song[..500]], broadcast) == [(0, 0, 38), (0, 49, 67)]
+  expect runs_in([song, song[..500]], broadcast) == [(0, 0, 38), (0, 49, 67)]
 }
 
 test "a song that's drowned out for a while is logged, though it's held twice" {
   song = tune(1, 1000)
-  expect plays_in([song, song], song[..200] + song[320..520]) == [(0, 0, 19), (0, 30, 49)]
+  expect runs_in([song, song], song[..200] + song[320..520]) == [(0, 0, 19), (0, 30, 49)]
 }
 
 test "a song that comes back at another offset is another play, unless the clocks explain it" {
   song = tune(1, 1000)
   for (late, recording) in [(3, 0), (4, 1)] {
     broadcast = song[..400] + delayed(song[520..700], late)
-    expect plays_in([song, song[..500]], broadcast).map(play => play.0) == [recording, 0]
+    expect runs_in([song, song[..500]], broadcast).map(play => play.0) == [recording, 0]
   }
 }
 
 test "votes between two sounds that are shared name a recording" {
   notice = tune(1, 600)
   other = notice[..90] + tune(2, 600)[90..210] + notice[210..]
-  expect plays_in([other, notice], notice[..300]) == [(1, 0, 28)]
+  expect runs_in([other, notice], notice[..300]) == [(1, 0, 28)]
 }
 
 test "a poor copy that misses the last second of a play still beats its edit" {
   song = tune(1, 700)
   library = [worn(song), Verses { start: 5, end: 9 }.of_song(song)]
-  expect plays_in(library, Verses { start: 4, end: 9 }.of_song(song)) == [(0, 0, 32)]
+  expect runs_in(library, Verses { start: 4, end: 9 }.of_song(song)) == [(0, 0, 32)]
 }
 
 test "of two that each go beyond a shared sound, the one with more votes gets it" {
   sound = tune(1, 700)
   library =
     [Verses { start: 0, end: 3 }, Verses { start: 1, end: 10 }].map(part => part.of_song(sound))
-  expect plays_in(library, sound) == [(0, 0, 6), (1, 6, 67)]
+  expect runs_in(library, sound) == [(0, 0, 6), (1, 6, 67)]
 }
 
 test "stray votes for a song don't hide that its edit has parted from it" {
@@ -302,56 +223,14 @@ test "stray votes for a song don't hide that its edit has parted from it" {
   strays = higher(tune(3, 170)[150..])
   song = (tune(1, 500) + strays).sorted()
   shorter = opening + tune(2, 200)[100..]
-  expect plays_in([song, shorter], shorter + strays) == [(1, 0, 19)]
+  expect runs_in([song, shorter], shorter + strays) == [(1, 0, 19)]
 }
-
-// A stretch of the log that has a title.
-data Line { start: Int, end: Int, recording: Int, matches: Int }
-
-fn log_of(
-  library: [List<Peak>],
-  broadcast: [Peak],
-  min_votes: Quorum,
-  are_mixed: Bool = false,
-) -> List<logbook.Stretch> {
-  (table, sound) = (table_of(library, are_mixed), sound_of(broadcast))
-  found = find(table, titles_of(library), sound, min_votes)
-  logbook.build(found, table, sound.frames, min_votes)
-}
-
-fn lines_in(
-  library: [List<Peak>],
-  broadcast: [Peak],
-  min_votes: Quorum = 16,
-  are_mixed: Bool = false,
-) -> List<Line> {
-  lines_of(log_of(library, broadcast, min_votes, are_mixed))
-}
-
-fn lines_of(log: [logbook.Stretch]) -> List<Line> {
-  log.filter_map(stretch => {
-    heard = try stretch.heard
-    Line {
-      start: stretch.start,
-      end: stretch.end,
-      recording: heard.recording,
-      matches: heard.matches,
-    }
-  })
-}
-
-fn counts_in(library: [List<Peak>], broadcast: [Peak], min_votes: Quorum = 16) -> List<(Int, Int)> {
-  lines_in(library, broadcast, min_votes).map(line => (line.recording, line.matches))
-}
-
-const peaks_in_minute = 625
 
 // How a recording comes back: soon after an announcement, after it's been drowned out, or after as
 // long a break but at another offset.
 type Return = announced | drowned | elsewhere
 
 type PartVotes = Int where 3 <= it <= 30
-type DrawnQuorum = Int where 6 <= it <= 16
 
 // Parts with less than ten seconds between them, and the offset at which they're played.
 data Passage { shift: Int, parts: List<Int> }
@@ -394,11 +273,6 @@ test "a stretch is logged just when it and its whole play both have enough match
   expect lines.filter(line => line.recording == 0).map(line => line.matches) == expected
   expect lines.count(line => line.recording == 1) == notices
 }
-
-// The station's recordings, of 61, 60 and 4 seconds. The market can be heard beside the others.
-fn harbour() -> List<Peak> { tune(1, 636) }
-fn market() -> List<Peak> { higher(tune(2, peaks_in_minute)) }
-fn ferry() -> List<Peak> { tune(3, 42) }
 
 test "a recording of over a minute needs twice the matches, and exactly twice is enough" {
   library = [harbour(), market(), ferry()]
@@ -466,8 +340,7 @@ test "a faint announcement isn't lost when its parts are joined, though the cloc
 fn lenient_lines_in(library: [List<Peak>], broadcast: [Peak], min_votes: Quorum) -> List<Line> {
   (table, sound) = (table_of(library), sound_of(broadcast))
   var finder = finder_after(table, sound, min_votes, 2048)
-  finder.finish_block(table, [])
-  plays = copies.qualifying(finder.tracker.finish(table), table, titles_of(library), min_votes)
+  plays = copies.qualifying(finder.plays(table), table, titles_of(library), min_votes)
   runs = ties.share_out(plays.flat_map(play => play.runs), titles_of(library), min_votes)
   lines_of(logbook.build(Findings { strict: runs, lenient: [] }, table, sound.frames, min_votes))
 }
@@ -514,12 +387,6 @@ test "a play counts a part that's just like another place in its song" {
   expect counts_in([song], heard + excerpt(song, 280, 20, 280)) == [(0, 20), (0, 20)]
 }
 
-// A song of 96 seconds, whose chorus of 20 comes at peak 100 and again at peak 450.
-fn with_two_choruses() -> List<Peak> {
-  verses = tune(1, 1000)
-  verses[..450] + excerpt(verses, 100, 209, 450) + verses[660..]
-}
-
 test "a song that's held twice is logged from a chorus and a verse, with a break between" {
   (song, at) = (with_two_choruses(), each(100, 450))
   heard = excerpt(song, at, 209, 0) + excerpt(song, at + 340, 150, 340)
@@ -545,7 +412,6 @@ test "a burst is taken for chance if more votes for its recording gather slowly 
 
 type PartPeaks = Int where 22 <= it <= 250
 type Repeated = first | second
-type Holding = once | twice | with_edit
 
 test "what a song repeats elsewhere makes no difference to the log of a play" (
   seed: Int,
@@ -587,9 +453,6 @@ test "a play that's all repeated in the song's edit is a shared sound" {
   expect counts_in([song], heard) == [(0, 130), (0, 22)]
   expect counts_in([song, song[..500]], heard).is_empty()
 }
-
-type Silence = Int where 0 <= it <= 110  // In frames, which is up to nearly two seconds.
-type JinglePeaks = Int where 20 <= it <= 100
 
 test "silence at their ends doesn't change the choice among recordings that share a sound" (
   seed: Int,
@@ -651,38 +514,6 @@ test "each stretch of a slow play needs only the usual matches" {
   expect counts_in([hymn(), bell], heard) == [(0, 25), (1, 54), (0, 59)]
 }
 
-// Finds the plays in these votes, which are given a window at a time with no lookup. The recordings
-// last so many frames.
-fn plays_from(runs: [Run], lengths: [Size], min_votes: Quorum) -> (Findings, Table) {
-  table = silent_table(lengths)
-  var finder = Finder { tracker: Tracker(table, min_votes), sieve: Sieve() }
-  for start in 0..=(runs.map(run => run.last_frame()).max() else 0) by window_frames {
-    in_window = runs.filter_map(run => {
-      votes = run.votes_between(start, start + window_frames)
-      if votes.is_empty() { none } else { Run(run.recording, copy votes) }
-    })
-
-    finder.tracker.add_window(in_window, table)
-  }
-
-  (finder.findings(table, lengths.map(frames => "{frames}")), table)
-}
-
-// So many votes, each so many frames after the one before. Ten seconds are 625 frames.
-data Phrase { votes: PhraseVotes, gap: Gap }
-
-type PhraseVotes = Int where 1 <= it <= 40
-type Gap = Int where 1 <= it <= 640
-
-fn frames_of(phrases: [Phrase]) -> List<Size> {
-  var frames = List<Size>()
-  for phrase in phrases {
-    for _ in 0..phrase.votes { frames.push((frames.last() else 0) + phrase.gap) }
-  }
-
-  frames
-}
-
 test "votes with no break make a play just when they come quickly or there are four times enough" (
   phrases: [Phrase; 4],
   min_votes: DrawnQuorum,
@@ -706,7 +537,7 @@ test "votes with no break make a play just when they come quickly or there are f
   if is_long and passages.sum(passage => passage.size) < 2 * min_votes { passages.clear() }
 
   length = if is_long { 200_000 } else { 3750 }
-  (found, table) = plays_from([run_of(0, frames)], [length], min_votes)
+  (found, table) = findings_from([run_of(0, frames)], [length], min_votes)
   log = logbook.build(found, table, frames[frames.size - 1] + 1, min_votes)
   expect lines_of(log).map(line => line.matches) == passages.map(passage => Int(passage.size))
 }
@@ -718,7 +549,7 @@ test "slow votes may be ten seconds apart, but no more" {
       Phrase { votes: 1, gap },
       Phrase { votes: 31, gap: 625 },
     ])
-    expect plays_from([run_of(0, frames)], [30_000], 16).0.strict.size == count
+    expect findings_from([run_of(0, frames)], [30_000], 16).0.strict.size == count
   }
 }
 
@@ -743,7 +574,7 @@ test "a play with four times the votes keeps what stronger ones leave of it, at 
 
   (start, end) = (120 + opening, 120 + opening + own)
   runs = [run_of(0, frames[..start]), run_of(1, frames[120..end + 12]), run_of(2, frames[end..])]
-  (found, _) = plays_from(runs, [10_000; 3], 10)
+  (found, _) = findings_from(runs, [10_000; 3], 10)
   kept = found.strict.filter(run => run.recording == 1).map(run => run.votes.size)
   if own < 10 {
     expect kept.is_empty()
@@ -765,7 +596,7 @@ test "slow music and its copies or edits are decided by the first step that appl
   held = [first else whole, whole, last else whole]
   song = slow_tune(seed, 140)
   (broadcast, heard) = (played.of_song(song), played.end - played.start)
-  alone = plays_in([song], broadcast, 9)
+  alone = runs_in([song], broadcast, 9)
   library = held.map(verses => verses.of_song(song))
 
   // An edit of under three verses is too short to be found at this pace.
@@ -773,7 +604,7 @@ test "slow music and its copies or edits are decided by the first step that appl
     and are_back_to_back(held[0], held[2], [played])
     and [held[0], held[2]].all(one => one.in_common(played) >= 3)
   expected = if is_album {
-    plays_in([library[0], higher(song), library[2]], broadcast, 9)
+    runs_in([library[0], higher(song), library[2]], broadcast, 9)
   } else {
     qualified(held, played, heard)
       .first_items(1)
@@ -781,7 +612,7 @@ test "slow music and its copies or edits are decided by the first step that appl
   }
 
   expect alone.size == Int(heard >= 3)
-  expect plays_in(library, broadcast, 9) == expected
+  expect runs_in(library, broadcast, 9) == expected
 }
 
 test "a slow play isn't taken for chance where its song repeats itself" {
@@ -789,7 +620,7 @@ test "a slow play isn't taken for chance where its song repeats itself" {
   frames = List.filled_by(200, i => Size(30 * i))
   played = run_of(0, frames[..64] + frames[100..])
   repeat = run_of(0, frames[..65], offset: -7000)
-  (found, _) = plays_from([played, repeat], [10_000], 16)
+  (found, _) = findings_from([played, repeat], [10_000], 16)
   expect found.strict.map(run => (run.votes.size, run.votes[0].offset)) == [(100, 0), (64, 0)]
 }
 
@@ -814,7 +645,7 @@ test "a play that falls short takes nothing from a longer song, though it's play
   song = run_of(1, List.filled_by(200, i => Size(601 + 6 * i)))
   for (quick, recording) in [(26, 0), (25, 1)] {
     warning = run_of(0, frames_of([Phrase { votes: quick, gap: 6 }, Phrase { votes: 6, gap: 600 }]))
-    (found, table) = plays_from([warning, song], [3875, 4500], 16)
+    (found, table) = findings_from([warning, song], [3875, 4500], 16)
     lines = lines_of(logbook.build(found, table, 3875, 16))
     expect lines.map(line => line.recording) == [recording]
   }
@@ -860,8 +691,8 @@ test "what's played on its own is logged as if no longer recording had it" (
 test "songs that are played back to back are their album, once three quarters of it is heard" {
   songs = List.filled_by(5, i => tune(i, 200))
   album = List.filled_by(5, i => delayed(songs[i], 1200 * i)).flatten()
-  expect plays_in(songs + [album], album[200..800]).map(play => play.0) == [1, 2, 3]
-  expect plays_in(songs + [album], album[200..]).map(play => play.0) == [5]
+  expect runs_in(songs + [album], album[200..800]).map(play => play.0) == [1, 2, 3]
+  expect runs_in(songs + [album], album[200..]).map(play => play.0) == [5]
 }
 
 test "a song that goes beyond its edit is the song, though an overlapping edit has the rest" {
@@ -871,16 +702,7 @@ test "a song that goes beyond its edit is the song, though an overlapping edit h
 }
 
 type Placing = before | after | over | in_place
-type Place = Int where 150 <= it <= 450  // In peaks, from the start of a song that has 700.
-type Breath = Int where 0 <= it <= 40    // In peaks too, which is up to four seconds.
-
-fn held_as(holding: Holding, song: [Peak], edit_peaks: Size) -> List<List<Peak>> {
-  match holding {
-    :once => [copy song]
-    :twice => [copy song, copy song]
-    :with_edit => [copy song, copy song[..edit_peaks]]
-  }
-}
+type Breath = Int where 0 <= it <= 40  // In peaks too, which is up to four seconds.
 
 test "an advert that uses a song keeps its line, wherever it's played beside or over that song" (
   seed: u16,
@@ -911,8 +733,7 @@ test "an advert that uses a song keeps its line, wherever it's played beside or 
   expect (line.start - 96 * promo_at / 1000).abs() <= 1 and line.end - line.start >= 9
 }
 
-type Pause = Int where 0 <= it <= 37_000  // In frames, which is up to nearly ten minutes.
-type Dropped = Int where 0 <= it <= 3     // In peaks.
+type Dropped = Int where 0 <= it <= 3  // In peaks.
 
 test "a song gets the title that it would have had with no pause or skip" (
   seed: Int,
@@ -931,7 +752,7 @@ test "a song gets the title that it would have had with no pause or skip" (
   at = 70 * (place % (played.end - played.start)) + 35
   rest = excerpt(heard, at + dropped, heard.size - at - dropped - 1, at)
   paused = heard[..at] + delayed(rest, pause)
-  (unbroken, broken) = (plays_in(library, heard), plays_in(library, paused))
+  (unbroken, broken) = (runs_in(library, heard), runs_in(library, paused))
   expect Set.of(broken.map(play => play.0)) == Set.of(unbroken.map(play => play.0))
 
   // If it's logged at all, so are both of its parts.
@@ -954,28 +775,28 @@ test "a part has to take up within two seconds and ten minutes, and over two sec
     (30, 20, 700, 0),
   ] {
     broadcast = song[..stop] + delayed(excerpt(song, start, 300, stop), pause)
-    expect plays_in([song, song], broadcast).size == count
+    expect runs_in([song, song], broadcast).size == count
   }
 }
 
 test "a second that keeps coming back isn't one long play" {
   song = tune(1, 200)
   stuck = List.filled_by(30, i => excerpt(song, 100, 14, 16 * i)).flatten()
-  expect plays_in([song], stuck).size == 30
-  expect plays_in([song, song], stuck).is_empty()
+  expect runs_in([song], stuck).size == 30
+  expect runs_in([song, song], stuck).is_empty()
 }
 
 test "a pause isn't heard, and isn't shared sound" {
   // The parts last 28 of the song's 48 seconds, and the pause another 9.
   song = tune(1, 500)
-  expect plays_in([song, song], song[..150] + delayed(song[150..290], 560)).is_empty()
+  expect runs_in([song, song], song[..150] + delayed(song[150..290], 560)).is_empty()
 }
 
 test "a paused song gets one title, though each copy is better in one part" {
   song = tune(1, 500)
   library = [song[..300] + worn(song[300..]), worn(song[..300]) + song[300..]]
   broadcast = song[..300] + delayed(song[300..], 1000)
-  expect plays_in(library, broadcast).map(play => play.0) == [0, 0]
+  expect runs_in(library, broadcast).map(play => play.0) == [0, 0]
 }
 
 test "a long recording's matches aren't added up across a pause" {
@@ -996,11 +817,11 @@ test "an advert isn't taken for the rest of a show that was stopped just before 
   store = tune(2, 60)
   show = tune(1, 200) + delayed(store, 1200) + tune(1, 700)[260..]
   late = 700 + pause / 2
-  expect plays_in([show, store], show[..200] + delayed(store, 1200 + late)).map(play => play.0)
+  expect runs_in([show, store], show[..200] + delayed(store, 1200 + late)).map(play => play.0)
     == [0, 1]
 
   // Nor is it taken for the beginning of a show that's joined just after it.
-  expect plays_in([show, store], store + excerpt(show, 260, 99, 60 + late / 6)).map(play => play.0)
+  expect runs_in([show, store], store + excerpt(show, 260, 99, 60 + late / 6)).map(play => play.0)
     == [1, 0]
 }
 
@@ -1195,7 +1016,7 @@ fn expect_no_echo_wins(more: Twentieths, fewer: Twentieths, skip: Skip) {
   second = frames[15..].filter(frame => frame / 5 % 20 < (if frame < 1670 { fewer } else { more }))
   false_start = run_of(0, List.filled_by(40, i => 6 * i), offset: 0)
   echoes = [run_of(0, first, offset: 320 + skip), run_of(0, second + [2919], offset: 320)]
-  (found, _) = plays_from([false_start, run_of(0, frames, offset: -63)] + echoes, [3000], 16)
+  (found, _) = findings_from([false_start, run_of(0, frames, offset: -63)] + echoes, [3000], 16)
   expect found.strict.map(run => run.votes[0].offset).sorted() == [-63, 0]
 }
 
