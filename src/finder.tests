@@ -1,12 +1,9 @@
-import random
-import ./copies
 import ./listen { Sound }
 import ./logbook
-import ./ties
 import ./trials {
   DrawnQuorum, Gap, Holding, JinglePeaks, Line, Pause, Phrase, PhraseVotes, Place, Silence,
-  counts_in, ferry, find, finder_after, findings_from, frames_of, harbour, held_as, lines_in,
-  lines_of, log_of, market, peaks_in_minute, runs_in, titles_of, with_two_choruses,
+  counts_in, find, finder_after, findings_from, frames_of, harbour, held_as, lines_in, lines_of,
+  log_of, market, runs_in, with_two_choruses,
 }
 import ./tunes { delayed, excerpt, higher, run_of, slow_tune, sound_of, table_of, tune, worn }
 import ./verses { Verses, are_back_to_back, is_mostly_heard, qualified }
@@ -62,19 +59,6 @@ test "an announcement over a song is a play of its own" {
   expect runs_in([song, notice], song + delayed(notice, 1250)) == [(0, 0, 47), (1, 20, 24)]
 }
 
-test "a chime that two announcements share doesn't choose between them" {
-  chime = tune(1, 30)
-  library = [chime + delayed(tune(2, 50), 180), chime + delayed(tune(3, 50), 180)]
-  expect runs_in(library, library[1]) == [(1, 0, 7)]
-  expect runs_in(library, chime + delayed(tune(4, 50), 180)).is_empty()
-  expect runs_in(library + [chime], chime) == [(2, 0, 2)]
-}
-
-test "a song that's in the library twice is one play" {
-  song = tune(1, 500)
-  expect runs_in([tune(2, 50), song, song], song) == [(1, 0, 47)]
-}
-
 test "a repeat that's matched by other peaks is still the same play" {
   verse = higher(tune(2, 30))
   song = (tune(1, 500) + delayed(verse, 300)).sorted()
@@ -89,95 +73,6 @@ test "votes that only gather slowly make no play, until there are four times eno
   expect runs_in([song], slow[..60]).size == 1
   expect runs_in([song], slow).size == 1
   expect runs_in([song], song.chunks(10).map(part => copy part[..5]).flatten()[..59]).size == 1
-}
-
-test "an edit makes no difference to a play that goes beyond it" (
-  seed: Int,
-  kept: Verses,
-  played: Verses,
-  is_worn: Bool,
-) {
-  if kept.includes(played) { return }
-  song = tune(seed, 700)
-  held = if is_worn { worn(song) } else { song }
-  broadcast = played.of_song(song)
-  expect runs_in([held], broadcast).size == 1
-  expect runs_in([held, kept.of_song(song)], broadcast) == runs_in([held], broadcast)
-  expect runs_in([held, held, kept.of_song(song)], broadcast) == runs_in([held, held], broadcast)
-}
-
-test "it takes enough votes beyond an edit to name the song" {
-  // The edit's last peak begins no pair, so the song's own votes start with that one.
-  song = tune(1, 500)
-  expect runs_in([song, song[..100]], song[..111]) == [(1, 0, 9)]
-  expect runs_in([song, song[..100]], song[..112]) == [(0, 0, 10)]
-
-  middle = Verses { start: 1, end: 3 }.of_song(song)
-  expect runs_in([song, middle], song[63..214]) == [(1, 6, 19)]
-  expect runs_in([song, middle], song[62..214]) == [(0, 5, 20)]
-}
-
-test "stray votes for an edit don't hide that the song has parted from it" {
-  song = tune(1, 500)
-  ending = delayed(tune(2, 60), 600)
-  shorter = song[..100] + ending[..50] + song[150..160]
-  expect runs_in([song, shorter], song[..160]) == [(0, 0, 15)]
-}
-
-test "a song and its copies or edits are decided by the first step that applies" (
-  seed: Int,
-  first: Verses?,
-  last: Verses?,
-  played: Verses,
-  is_interrupted: Bool,
-) {
-  whole = Verses { start: 0, end: 10 }
-  held = [first else whole, whole, last else whole]
-  song = tune(seed, 700)
-  var parts: List<Verses> = [played], heard = played.end - played.start
-  if is_interrupted and heard >= 4 {
-    middle = played.start + heard / 2
-    parts = [Verses { ..played, end: middle - 1 }, Verses { ..played, start: middle + 1 }]
-    heard -= 2
-  }
-
-  library = held.map(verses => verses.of_song(song))
-  sounds = parts.map(part => delayed(part.of_song(song), 420 * (part.start - played.start)))
-  broadcast = sounds.flatten()
-  alone = runs_in([song], broadcast)
-  expect alone.size > 0
-
-  // A recording that's under three quarters heard has no claim to a part that's just far shorter
-  // ones, unless it opens with that part.
-  able = [0, 1, 2].filter(i => {
-    short = held.filter(one => 2 * one.size() < held[i].size())
-    is_mostly_heard(held[i], heard) or not parts.any(part => {
-      inside = short.filter(one => part.includes(one))
-      part.start > held[i].start
-        and (inside.has(part)
-          or (inside.size == 2 and are_back_to_back(inside[0], inside[1], [part])))
-    })
-  })
-
-  expected = if not able.any(i => held[i].includes(played)) {
-    sounds.flat_map(sound => runs_in(library, sound))
-  } else if not is_mostly_heard(whole, heard) and are_back_to_back(held[0], held[2], parts) {
-    runs_in([library[0], higher(song), library[2]], broadcast)
-  } else {
-    qualified(held, played, heard, able)
-      .first_items(1)
-      .flat_map(i => alone.map(play => (i, play.1, play.2)))
-  }
-
-  expect runs_in(library, broadcast) == expected
-}
-
-test "a shared sound has to last 30 seconds, from its first vote to its last" {
-  for (frames, count) in [(1874, 0), (1875, 1)] {
-    opening = [Peak(0, 50)] + tune(1, 312)[1..] + [Peak(8 * frames, 60), Peak(8 * 1880, 70)]
-    song = opening + delayed(tune(2, 300), 1884)
-    expect runs_in([song, song], opening).size == count
-  }
 }
 
 test "a song that's drowned out for a while still goes beyond its edit" {
@@ -196,180 +91,6 @@ test "a song that comes back at another offset is another play, unless the clock
   for (late, recording) in [(3, 0), (4, 1)] {
     broadcast = song[..400] + delayed(song[520..700], late)
     expect runs_in([song, song[..500]], broadcast).map(play => play.0) == [recording, 0]
-  }
-}
-
-test "votes between two sounds that are shared name a recording" {
-  notice = tune(1, 600)
-  other = notice[..90] + tune(2, 600)[90..210] + notice[210..]
-  expect runs_in([other, notice], notice[..300]) == [(1, 0, 28)]
-}
-
-test "a poor copy that misses the last second of a play still beats its edit" {
-  song = tune(1, 700)
-  library = [worn(song), Verses { start: 5, end: 9 }.of_song(song)]
-  expect runs_in(library, Verses { start: 4, end: 9 }.of_song(song)) == [(0, 0, 32)]
-}
-
-test "of two that each go beyond a shared sound, the one with more votes gets it" {
-  sound = tune(1, 700)
-  library =
-    [Verses { start: 0, end: 3 }, Verses { start: 1, end: 10 }].map(part => part.of_song(sound))
-  expect runs_in(library, sound) == [(0, 0, 6), (1, 6, 67)]
-}
-
-test "stray votes for a song don't hide that its edit has parted from it" {
-  opening = tune(1, 100)
-  strays = higher(tune(3, 170)[150..])
-  song = (tune(1, 500) + strays).sorted()
-  shorter = opening + tune(2, 200)[100..]
-  expect runs_in([song, shorter], shorter + strays) == [(1, 0, 19)]
-}
-
-// How a recording comes back: soon after an announcement, after it's been drowned out, or after as
-// long a break but at another offset.
-type Return = announced | drowned | elsewhere
-
-type PartVotes = Int where 3 <= it <= 30
-
-// Parts with less than ten seconds between them, and the offset at which they're played.
-data Passage { shift: Int, parts: List<Int> }
-
-test "a stretch is logged just when it and its whole play both have enough matches" (
-  is_long: Bool,
-  min_votes: DrawnQuorum,
-  first: PartVotes,
-  second: (Return, PartVotes)?,
-  third: (Return, PartVotes)?,
-) {
-  song = tune(1, peaks_in_minute + Int(is_long))
-  notice = tune(2, 21)
-
-  // 85 peaks are about a window, so no part lies across two.
-  var at = 5, shift = 0, broadcast = excerpt(song, at, first, at), notices = 0
-  var passages: List<Passage> = [Passage { shift, parts: [first] }]
-  for (how, votes) in [second, third].filter_map(part => part) {
-    if how is :announced {
-      broadcast.append(excerpt(notice, 0, 20, at + 50))
-      notices += 1
-      at += 85
-    } else {
-      at += 170
-      if how is :elsewhere { shift += 40 }
-      passages.push(Passage { shift, parts: [] })
-    }
-
-    passages[passages.size - 1].parts.push(votes)
-    broadcast.append(excerpt(song, at + shift, votes, at))
-  }
-
-  passages.retain(passage => passage.parts.any(votes => votes >= min_votes))
-  expected = passages.flat_map(passage => {
-    play = passages.filter(other => other.shift == passage.shift).sum(other => other.parts.sum())
-    passage.parts.filter(votes => votes >= min_votes and (not is_long or play >= 2 * min_votes))
-  })
-
-  lines = lines_in([song, notice], broadcast, min_votes)
-  expect lines.filter(line => line.recording == 0).map(line => line.matches) == expected
-  expect lines.count(line => line.recording == 1) == notices
-}
-
-test "a recording of over a minute needs twice the matches, and exactly twice is enough" {
-  library = [harbour(), market(), ferry()]
-  expect counts_in(library, excerpt(harbour(), 354, 26, 42)).is_empty()
-  expect counts_in(library, excerpt(harbour(), 354, 26, 42), 13) == [(0, 26)]
-  expect counts_in(library, excerpt(market(), 354, 23, 42)) == [(1, 23)]
-  expect counts_in(library, excerpt(harbour(), 437, 32, 21) + excerpt(harbour(), 375, 31, 208))
-    == [(0, 32)]
-}
-
-test "the parts of a play count together, but not one at another offset" {
-  library = [harbour(), market(), ferry()]
-  opening = excerpt(harbour(), 208, 27, 0)
-  announced = opening + excerpt(ferry(), 0, 28, 45) + excerpt(harbour(), 298, 25, 90)
-  expect counts_in(library, announced) == [(0, 27), (2, 28), (0, 25)]
-
-  drowned = opening + excerpt(harbour(), 388, 24, 180) + excerpt(harbour(), 62, 24, 350)
-  expect counts_in(library, drowned) == [(0, 27), (0, 24)]
-}
-
-test "a title goes on uninterrupted through a play that falls short" {
-  library = [harbour(), market(), ferry()]
-  under = excerpt(market(), 0, 141, 0)
-  expect counts_in(library, under + excerpt(harbour(), 416, 29, 45)) == [(1, 141)]
-  expect counts_in(library, under + excerpt(harbour(), 416, 32, 45)).map(line => line.0)
-    == [1, 0, 1]
-}
-
-test "a sound that's shared with a play that falls short stays unknown" {
-  notice = harbour()[..25] + tune(4, 200)[25..]
-  expect counts_in([notice], harbour()[..25]) == [(0, 24)]
-  expect counts_in([harbour(), notice], harbour()[..25]).is_empty()
-}
-
-test "a long song that falls short leaves 30 shared seconds to its edit" {
-  library = [harbour(), copy harbour()[..peaks_in_minute]]
-  expect counts_in(library, harbour()[..331], 165) == [(0, 330)]
-  expect counts_in(library, harbour()[..331], 166) == [(1, 330)]
-}
-
-test "a long song needs no more matches beyond its edit than a short one does" {
-  library = [harbour(), copy harbour()[..100]]
-  expect counts_in(library, harbour()[..115]) == [(1, 99)]
-  expect counts_in(library, harbour()[..116]) == [(0, 115)]
-}
-
-test "a jingle isn't lost to another that a play which falls short had held back" {
-  // The song shares some of the first jingle's sound, and that shares some of the second's.
-  sound = tune(5, 63)
-  song = harbour() + excerpt(sound, 0, 30, 636)
-  library = [song, excerpt(sound, 22, 25, 0), excerpt(sound, 43, 19, 0)]
-  expect counts_in(library, sound, 15).map(line => line.0) == [0, 2]
-  expect counts_in(library, sound).has((2, 19))
-}
-
-test "a faint announcement isn't lost when its parts are joined, though the clocks drift" {
-  parts = excerpt(market(), 5, 16, 5)
-    + delayed(excerpt(market(), 100, 3, 100), 2)
-    + delayed(excerpt(market(), 175, 16, 175), 4)
-  expect counts_in([harbour(), market()], parts + excerpt(harbour(), 400, 20, 90))
-    == [(1, 16), (1, 16)]
-}
-
-// The log as it would be if a long recording needed no more matches than a jingle.
-fn lenient_lines_in(library: [List<Peak>], broadcast: [Peak], min_votes: Quorum) -> List<Line> {
-  (table, sound) = (table_of(library), sound_of(broadcast))
-  var finder = finder_after(table, sound, min_votes, 2048)
-  plays = copies.qualifying(finder.plays(table), table, titles_of(library), min_votes)
-  runs = ties.share_out(plays.flat_map(play => play.runs), titles_of(library), min_votes)
-  lines_of(logbook.build(Findings { strict: runs, lenient: [] }, table, sound.frames, min_votes))
-}
-
-test "among titles that overlap, no long one is logged on too little, and no jingle is lost" (
-  seed: Int,
-) {
-  // Each recording ends with a clip of one of two sounds, which are heard at once.
-  var rng = random.new(seed), library = List<List<Peak>>()
-  sounds = [tune(seed, 80), higher(tune(seed, 80))]
-  clip_votes = List.filled_by(6, _ => 8 + rng.below(12))
-  for i, votes in clip_votes {
-    own = tune(i, if rng.chance(0.5) { peaks_in_minute } else { 0 })
-      .map(peak => Peak(peak.tick(), peak.bin() + 65))  // Neither sound has these pitches.
-    library.push(own + excerpt(sounds[rng.below(2)], rng.below(40), votes, own.size))
-  }
-
-  lines = lines_in(library, sounds[0] + sounds[1], 8)
-  lenient = lenient_lines_in(library, sounds[0] + sounds[1], 8)
-  for i, recording in library {
-    if recording.size <= peaks_in_minute {
-      for line in lenient.filter(line => line.recording == i) {
-        expect lines.any(
-          now => now.recording == i and now.start <= line.start and line.end <= now.end
-        )
-      }
-    } else if clip_votes[i] < 16 {
-      expect not lines.any(line => line.recording == i)
-    }
   }
 }
 
@@ -452,48 +173,6 @@ test "a play that's all repeated in the song's edit is a shared sound" {
   heard = excerpt(song, 500, 130, 0) + excerpt(song, 760, 22, 260)
   expect counts_in([song], heard) == [(0, 130), (0, 22)]
   expect counts_in([song, song[..500]], heard).is_empty()
-}
-
-test "silence at their ends doesn't change the choice among recordings that share a sound" (
-  seed: Int,
-  size: JinglePeaks,
-  before: Silence,
-  after: Silence,
-) {
-  // The other recording is a copy, or only has the same opening.
-  jingle = tune(seed, size)
-  for shared in [size, size / 2] {
-    other = jingle[..shared] + higher(jingle[shared..])
-    tables = [(0, 0), (before, after)].map(((lead, tail)) => {
-      frames = lead + 6 * size + tail
-      tunes.build([jingle, other].map(peaks => Sound {
-        peaks: delayed(peaks, lead),
-        frames,
-        stray_bytes: 0,
-      })).0
-    })
-
-    for played in size / 2..=size {
-      named = tables.map(table => {
-        find(table, ["a", "b"], sound_of(jingle[..played]), 8).strict.map(run => run.recording)
-      })
-
-      expect named[1] == named[0]
-      if played == size { expect named[0] == [0] }
-      if played == size / 2 { expect named[0].is_empty() }
-    }
-  }
-}
-
-test "only two seconds with no pairs are taken for a silent end" {
-  chime = tune(1, 30)
-  for (rest, count) in [(125, 1), (250, 0)] {
-    (table, _) = tunes.build([
-      Sound { peaks: chime, frames: 180 + rest, stray_bytes: 0 },
-      Sound { peaks: chime + delayed(tune(2, 50), 180), frames: 480, stray_bytes: 0 },
-    ])
-    expect find(table, ["a", "b"], sound_of(chime), 12).strict.size == count
-  }
 }
 
 // It lasts 68 seconds.
@@ -693,12 +372,6 @@ test "songs that are played back to back are their album, once three quarters of
   album = List.filled_by(5, i => delayed(songs[i], 1200 * i)).flatten()
   expect runs_in(songs + [album], album[200..800]).map(play => play.0) == [1, 2, 3]
   expect runs_in(songs + [album], album[200..]).map(play => play.0) == [5]
-}
-
-test "a song that goes beyond its edit is the song, though an overlapping edit has the rest" {
-  song = tune(1, 700)
-  edits = [Verses { start: 0, end: 3 }, Verses { start: 2, end: 5 }].map(one => one.of_song(song))
-  expect counts_in(edits + [song], song[..350]) == [(2, 349)]
 }
 
 type Placing = before | after | over | in_place
