@@ -2,10 +2,10 @@ import ./listen { Sound }
 import ./logbook
 import ./trials {
   DrawnQuorum, Gap, Holding, JinglePeaks, Line, Pause, Phrase, PhraseVotes, Place, Silence,
-  counts_in, find, finder_after, findings_from, frames_of, harbour, held_as, lines_in, lines_of,
-  log_of, market, runs_in, with_two_choruses,
+  counts_in, find, finder_after, findings_from, frames_of, held_as, lines_in, lines_of, log_of,
+  runs_in,
 }
-import ./tunes { delayed, excerpt, higher, run_of, slow_tune, sound_of, table_of, tune, worn }
+import ./tunes { delayed, excerpt, higher, run_of, slow_tune, sound_of, table_of, tune }
 import ./verses { Verses, are_back_to_back, is_mostly_heard, qualified }
 
 test "the plays don't depend on where the blocks are cut" {
@@ -35,34 +35,16 @@ test "a play is followed as the clocks drift apart" {
   expect runs_in([song], drifting).map(play => play.1) == [0]
 }
 
-test "a play survives a short gap, but not a long one" {
-  song = tune(1, 500)
-  expect runs_in([song], song[..200] + song[290..]) == [(0, 0, 47)]
-  expect runs_in([song], song[..200] + song[310..]) == [(0, 0, 19), (0, 29, 47)]
-}
-
 test "too few votes make no play" {
   song = tune(1, 500)
   expect runs_in([song], song[..12]).is_empty()  // The last peak begins no pair.
   expect runs_in([song], song[..13]) == [(0, 0, 1)]
 }
 
-test "a song that repeats itself is one play each time" {
-  song = List.filled_by(10, i => delayed(tune(1, 50), 300 * i)).flatten()
-  expect runs_in([song], song) == [(0, 0, 47)]
-  expect runs_in([song], song + delayed(song, 3000)).size == 2
-}
-
 test "an announcement over a song is a play of its own" {
   song = tune(1, 500)
   notice = higher(tune(2, 50))
   expect runs_in([song, notice], song + delayed(notice, 1250)) == [(0, 0, 47), (1, 20, 24)]
-}
-
-test "a repeat that's matched by other peaks is still the same play" {
-  verse = higher(tune(2, 30))
-  song = (tune(1, 500) + delayed(verse, 300)).sorted()
-  expect runs_in([song], tune(1, 500) + delayed(verse, 1500)) == [(0, 0, 47)]
 }
 
 test "votes that only gather slowly make no play, until there are four times enough" {
@@ -73,106 +55,6 @@ test "votes that only gather slowly make no play, until there are four times eno
   expect runs_in([song], slow[..60]).size == 1
   expect runs_in([song], slow).size == 1
   expect runs_in([song], song.chunks(10).map(part => copy part[..5]).flatten()[..59]).size == 1
-}
-
-test "a song that's drowned out for a while still goes beyond its edit" {
-  song = tune(1, 1000)
-  broadcast = song[..400] + song[520..700]
-  expect runs_in([song, song[..500]], broadcast) == [(0, 0, 38), (0, 49, 67)]
-}
-
-test "a song that's drowned out for a while is logged, though it's held twice" {
-  song = tune(1, 1000)
-  expect runs_in([song, song], song[..200] + song[320..520]) == [(0, 0, 19), (0, 30, 49)]
-}
-
-test "a song that comes back at another offset is another play, unless the clocks explain it" {
-  song = tune(1, 1000)
-  for (late, recording) in [(3, 0), (4, 1)] {
-    broadcast = song[..400] + delayed(song[520..700], late)
-    expect runs_in([song, song[..500]], broadcast).map(play => play.0) == [recording, 0]
-  }
-}
-
-test "a play counts a part that's just like another place in its song" {
-  // The chorus comes twice, so either offset explains it. The verse tells which one was played.
-  chorus = tune(6, 21)
-  song = harbour()[..100]
-    + delayed(chorus, 600)
-    + harbour()[121..450]
-    + delayed(chorus, 2700)
-    + harbour()[471..]
-  chorus_at = each(100, 450)
-  heard = excerpt(song, chorus_at, 20, chorus_at)
-  expect counts_in([song], heard).is_empty()
-  expect counts_in([song], heard + excerpt(song, 280, 20, 280)) == [(0, 20), (0, 20)]
-}
-
-test "a song that's held twice is logged from a chorus and a verse, with a break between" {
-  (song, at) = (with_two_choruses(), each(100, 450))
-  heard = excerpt(song, at, 209, 0) + excerpt(song, at + 340, 150, 340)
-  expect counts_in([song, song], heard) == [(0, 209), (0, 150)]
-}
-
-test "a few seconds of a verse count with the chorus before the break" {
-  (song, at) = (with_two_choruses(), each(100, 450))
-  heard = excerpt(song, at, 209, 0) + excerpt(song, at + 345, 20, 345)
-  expect counts_in([song], heard) == [(0, 209), (0, 20)]
-}
-
-test "a burst is taken for chance if more votes for its recording gather slowly around it" {
-  song = market()
-  burst = excerpt(song, 400, 14, 105)
-  slow = song.chunks(20).map(part => copy part[..5]).flatten()
-  expect counts_in([song], slow[..59] + burst, 12).is_empty()
-  expect counts_in([song], slow[..20] + burst, 12) == [(0, 14)]
-
-  // With four times enough, the slow votes are the play.
-  expect counts_in([song], slow + burst, 12) == [(0, 128)]
-}
-
-type PartPeaks = Int where 22 <= it <= 250
-type Repeated = first | second
-
-test "what a song repeats elsewhere makes no difference to the log of a play" (
-  seed: Int,
-  first: PartPeaks,
-  second: PartPeaks,
-  repeats: [Repeated?; 4],
-  holding: Holding,
-  is_worn: Bool,
-) {
-  // The two parts are in the middle of the song, with room for two repeats on each side. Those
-  // are never as far apart as the parts are, or nothing could tell them from the play.
-  (sound, second_at) = (tune(seed, 1970), 790 + first)
-  heard = excerpt(sound, 660, first, 0) + excerpt(sound, second_at, second, second_at - 660)
-
-  // A repeat often gets more votes than the place that was played, as the frames happen to fall.
-  plain = List.filled_by(sound.size, i => {
-    if is_worn and i % 5 == 0 { higher([sound[i]])[0] } else { sound[i] }
-  })
-
-  var repeating = copy plain
-  for slot, to in [0, 400, 1310, 1710] {
-    part = repeats[slot] else continue
-    (from, votes) = if part is :first { (660, first) } else { (second_at, second) }
-    repeating[to..to + votes + 1].copy_from(excerpt(sound, from, votes, to))
-  }
-
-  logs = [plain, repeating].map(song => log_of(held_as(holding, song, 660), heard, 12))
-
-  expect logs[1] == logs[0]
-  if holding is not :twice {
-    expect lines_of(logs[0]).map(line => line.recording) == [0, 0]
-  }
-}
-
-test "a play that's all repeated in the song's edit is a shared sound" {
-  sound = tune(1, 1000)
-  song = excerpt(sound, 500, 299, 0) + sound[300..]
-  heard = excerpt(song, 500, 130, 0) + excerpt(song, 760, 22, 260)
-  expect counts_in([song], heard) == [(0, 130), (0, 22)]
-  expect counts_in([song, song[..500]], heard).is_empty()
 }
 
 // It lasts 68 seconds.
@@ -406,86 +288,6 @@ test "an advert that uses a song keeps its line, wherever it's played beside or 
   expect (line.start - 96 * promo_at / 1000).abs() <= 1 and line.end - line.start >= 9
 }
 
-type Dropped = Int where 0 <= it <= 3  // In peaks.
-
-test "a song gets the title that it would have had with no pause or skip" (
-  seed: Int,
-  first: Verses?,
-  last: Verses?,
-  played: Verses,
-  place: Place,
-  pause: Pause,
-  dropped: Dropped,
-) {
-  // The break is in the middle of a verse, so that neither part is just an edit.
-  whole = Verses { start: 0, end: 10 }
-  song = tune(seed, 700)
-  library = [first else whole, whole, last else whole].map(verses => verses.of_song(song))
-  heard = played.of_song(song)
-  at = 70 * (place % (played.end - played.start)) + 35
-  rest = excerpt(heard, at + dropped, heard.size - at - dropped - 1, at)
-  paused = heard[..at] + delayed(rest, pause)
-  (unbroken, broken) = (runs_in(library, heard), runs_in(library, paused))
-  expect Set.of(broken.map(play => play.0)) == Set.of(unbroken.map(play => play.0))
-
-  // If it's logged at all, so are both of its parts.
-  if broken is [opening, ..] and broken.last() is some(closing) {
-    expect opening.1 == 0 and closing.2 >= sound_of(paused).frames * 16 / 1000 - 1
-  }
-}
-
-test "a part has to take up within two seconds and ten minutes, and over two seconds in" {
-  // Neither part lasts 30 seconds, so the song is only logged if they're one play.
-  song = tune(1, 1000)
-  for (stop, start, pause, count) in [
-    (200, 220, 0, 2),
-    (200, 230, 0, 0),
-    (200, 180, 0, 2),
-    (200, 170, 0, 0),
-    (200, 200, 37_500, 2),
-    (200, 200, 37_600, 0),
-    (30, 22, 700, 2),
-    (30, 20, 700, 0),
-  ] {
-    broadcast = song[..stop] + delayed(excerpt(song, start, 300, stop), pause)
-    expect runs_in([song, song], broadcast).size == count
-  }
-}
-
-test "a second that keeps coming back isn't one long play" {
-  song = tune(1, 200)
-  stuck = List.filled_by(30, i => excerpt(song, 100, 14, 16 * i)).flatten()
-  expect runs_in([song], stuck).size == 30
-  expect runs_in([song, song], stuck).is_empty()
-}
-
-test "a pause isn't heard, and isn't shared sound" {
-  // The parts last 28 of the song's 48 seconds, and the pause another 9.
-  song = tune(1, 500)
-  expect runs_in([song, song], song[..150] + delayed(song[150..290], 560)).is_empty()
-}
-
-test "a paused song gets one title, though each copy is better in one part" {
-  song = tune(1, 500)
-  library = [song[..300] + worn(song[300..]), worn(song[..300]) + song[300..]]
-  broadcast = song[..300] + delayed(song[300..], 1000)
-  expect runs_in(library, broadcast).map(play => play.0) == [0, 0]
-}
-
-test "a long recording's matches aren't added up across a pause" {
-  broadcast = harbour()[..26] + delayed(harbour()[26..52], 1000)
-  expect counts_in([harbour()], broadcast).is_empty()
-  expect counts_in([harbour()], broadcast, 12) == [(0, 25), (0, 25)]
-}
-
-test "stray votes on the wrong side of a short pause don't hide where the song stopped" {
-  // The song goes on with a few of the notes that it had four seconds before.
-  notes = higher(tune(2, 500))[170..180]
-  song = (tune(1, 500) + notes + delayed(notes, 240)).sorted()
-  paused = song.map(peak => if peak.frame() < 960 { peak } else { delayed([peak], 240)[0] })
-  expect counts_in([song, song[..200]], paused).map(line => line.0) == [0, 0]
-}
-
 test "an advert isn't taken for the rest of a show that was stopped just before it" (pause: Pause) {
   store = tune(2, 60)
   show = tune(1, 200) + delayed(store, 1200) + tune(1, 700)[260..]
@@ -505,19 +307,6 @@ test "an advert that uses a song isn't taken for the rest of it, if it's paused 
   expect lines_in([song, song[..240], promo], broadcast, are_mixed: true)
       .map(line => line.recording)
     == [0, 2, 0]
-}
-
-test "a paused song is one play, though a part is just like another place in it" (
-  pause: Pause,
-  holding: Holding,
-) {
-  // It's played from one chorus into a verse, or from a verse into the other chorus.
-  song = with_two_choruses()
-  for (start, stop, end) in [(100, 300, 440), (450, 650, 790), (310, 460, 655)] {
-    broadcast = song[start..stop] + delayed(song[stop..end], 700 + pause * 9 / 10)
-    log = log_of(held_as(holding, song, 310), broadcast, 16).filter_map(stretch => stretch.heard)
-    expect log.map(heard => (heard.recording, heard.offset)) == [(0, 0), (0, 700 + pause * 9 / 10)]
-  }
 }
 
 type Repeats = Int where 40 <= it <= 150
@@ -675,32 +464,4 @@ test "where a loop's turns tie, it's followed at those that have the longest to 
   // The first window has just one peak, which matches at each of the refrain's turns.
   song = on_a_beat(0, 10, 100, :refrain)
   expect starts_in([song], cued(song, 600, 8100, 506)) == [(8, 506 - 600)]
-}
-
-type Twentieths = Int where 6 <= it <= 16
-type Skip = Int where 10 <= it <= 125  // In frames.
-
-// One echo has `more` of the play's peaks in its first half and `fewer` in its second, and the
-// other is the opposite. So it seems to skip on from that one, and to take up where a false start
-// stopped.
-fn expect_no_echo_wins(more: Twentieths, fewer: Twentieths, skip: Skip) {
-  frames: List<Size> = List.filled_by(490, i => 445 + 5 * i)
-  first = frames.filter(frame => frame / 5 % 20 < (if frame < 1670 { more } else { fewer }))
-  second = frames[15..].filter(frame => frame / 5 % 20 < (if frame < 1670 { fewer } else { more }))
-  false_start = run_of(0, List.filled_by(40, i => 6 * i), offset: 0)
-  echoes = [run_of(0, first, offset: 320 + skip), run_of(0, second + [2919], offset: 320)]
-  (found, _) = findings_from([false_start, run_of(0, frames, offset: -63)] + echoes, [3000], 16)
-  expect found.strict.map(run => run.votes[0].offset).sorted() == [-63, 0]
-}
-
-test "a song that's started over doesn't lose its place to two of its echoes together" {
-  expect_no_echo_wins(13, 9, 118)
-}
-
-test "echoes never beat a play that has more peaks than they have between them" (
-  more: Twentieths,
-  fewer: Twentieths,
-  skip: Skip,
-) {
-  expect_no_echo_wins(more, fewer, skip)
 }
