@@ -18,6 +18,7 @@ pub type Holding = once | twice | with_edit
 pub type DrawnQuorum = Int where 6 <= it <= 16
 pub type Gap = Int where 1 <= it <= 640
 pub type Silence = Int where 0 <= it <= 110  // In frames, which is up to nearly two seconds.
+pub type BarPeaks = Int where 10 <= it <= 25
 pub type JinglePeaks = Int where 20 <= it <= 100
 pub type Place = Int where 150 <= it <= 450   // In peaks, from the start of a song that has 700.
 pub type Pause = Int where 0 <= it <= 37_000  // In frames, which is up to nearly ten minutes.

@@ -22,6 +22,10 @@ pub fn delayed(peaks: [Peak], frames: Size) -> List<Peak> {
   peaks.map(peak => Peak(peak.tick() + 8 * frames, peak.bin()))
 }
 
+pub fn looped(bar: [Peak], repeats: Size) -> List<Peak> {
+  List.filled_by(repeats, i => delayed(bar, 6 * bar.size * i)).flatten()
+}
+
 // The same tune, at pitches that can be heard beside it.
 pub fn higher(peaks: [Peak]) -> List<Peak> {
   peaks.map(peak => Peak(peak.tick(), peak.bin() + 130))
