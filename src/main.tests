@@ -115,6 +115,27 @@ test "a broadcast is logged, from a file or a pipe, and at another rate" with sc
   })
 }
 
+test "a log's clock goes on past midnight" with scenarios {
+  with_station(() => {
+    expect run_command(make).exit_code == 0
+    log = run_command("log library/Song.raw --index index --rate 8000 --start 23:59:55")
+    expect rows(log)[1..] == ["23:59:55 24:00:01 0:00 Song"]
+  })
+}
+
+test "half of a stereo sample at the end gets a warning, and changes no line" with scenarios {
+  with_station(() => {
+    expect run_command(make).exit_code == 0
+    (log, sound) = ("log - --index index --rate 8000 --channels 2", broadcast(8000).raw(2))
+    whole = run_command(log, input: sound)
+    expect rows(whole).size == 6
+    expect run_command(log, input: sound + [0, 0]) == CommandResult {
+      stdout: whole.stdout,
+      stderr: "airplay: standard input ends in the middle of a sample: it's cut short, or in another format\n",
+    }
+  })
+}
+
 test "--min-matches sets how many are enough" with scenarios {
   with_station(() => {
     expect run_command(make).exit_code == 0

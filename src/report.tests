@@ -471,6 +471,31 @@ test "a play that crosses an edge of the hours is counted where it begins, and i
   })
 }
 
+test "a play that runs into the hours from another log is listed under that log" with scenarios {
+  with_library([("Reef.raw", 12_000), ("notices/Ferry.RAW", 5000)], () => {
+    save_log(
+      "fri.tsv",
+      """
+        23:59:00\t23:59:55\t-\t-\tunknown
+        23:59:55\t24:00:00\t0:00\t49\tReef
+        """,
+    )
+    save_log(
+      "sat.tsv",
+      """
+        00:00:00\t00:00:07\t0:05\t65\tReef
+        00:00:07\t00:00:12\t0:00\t48\tnotices/Ferry
+        00:00:12\t00:01:00\t-\t-\tunknown
+        """,
+    )
+    expect printed("report fri.tsv sat.tsv --index index --each --hours 00:00-06:00") == """
+      log\tstart\tend\tairtime\twhole\ttitle
+      fri.tsv\t23:59:55\t00:00:07\t00:00:07\tyes\tReef
+      sat.tsv\t00:00:07\t00:00:12\t00:00:05\tyes\tnotices/Ferry
+      """
+  })
+}
+
 test "a play that's paused for all of the hours is left out" with scenarios {
   with_week(() => {
     save_log(
