@@ -4,15 +4,11 @@ set -eu
 
 # Each minute has a tune for 40 seconds, and then silence.
 mkdir library
-python3 - <<'PYTHON'
-import math, random, struct
+PYTHONPATH=$(dirname "$0") python3 -B - <<'PYTHON'
+import math, random, tunes
 random.seed(1)
-tune = bytearray()
-for note in range(320):
-    step = 2 * math.pi * random.uniform(300, 1200) / 44100
-    for i in range(5512):
-        sample = int(9000 * math.sin(step * i) * math.sin(math.pi * i / 5512))
-        tune += struct.pack("<hh", sample, sample)
+steps = [2 * math.pi * random.uniform(300, 1200) / 44100 for _ in range(320)]
+tune = b"".join(tunes.raw(tunes.note(step, 5512), channels=2) for step in steps)
 open("library/Tune.raw", "wb").write(tune)
 open("minute.raw", "wb").write(tune.ljust(60 * 44100 * 4, b"\0"))
 with open("expected", "w") as expected:

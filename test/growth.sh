@@ -2,15 +2,12 @@
 # Eight times the broadcast takes about eight times the work, however many plays it has.
 set -eu
 
-python3 - <<'PYTHON'
-import array, math, os, random, resource, subprocess
+PYTHONPATH=$(dirname "$0") python3 -B - <<'PYTHON'
+import os, random, resource, subprocess, tunes
 program = os.environ["PROGRAM"]
 random.seed(3)
-notes = [
-    array.array("h", (int(9000 * math.sin(step * i) * math.sin(math.pi * i / 1000)) for i in range(1000)))
-    for step in (random.uniform(0.2, 1.2) for _ in range(100))
-]
-tune = lambda seconds: b"".join(random.choice(notes).tobytes() for _ in range(8 * seconds))
+notes = [tunes.raw(note) for note in tunes.notes(100, 1000)]
+tune = lambda seconds: tunes.tune(notes, 8 * seconds)
 
 # Returns the processor's time for so many rounds of the sound, and the number of lines.
 def log(sound, rounds, min_matches):

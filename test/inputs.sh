@@ -4,18 +4,15 @@ set -eu
 
 # The long recording is shared among the cores, and each short one is read by one core.
 mkdir library
-python3 - <<'PYTHON'
-import array, math, random
+PYTHONPATH=$(dirname "$0") python3 -B - <<'PYTHON'
+import random, tunes
 random.seed(2)
-notes = [
-    array.array("h", (int(9000 * math.sin(step * i) * math.sin(math.pi * i / 999)) for i in range(999)))
-    for step in (random.uniform(0.2, 1.2) for _ in range(300))
-]
-tune = lambda count: b"".join(random.choice(notes).tobytes() for _ in range(count))
-tunes = {"a": tune(200), "b": tune(200) + b"?", "long": tune(6000) + b"?", "z": tune(200) + b"?"}
-for title, samples in tunes.items():
+notes = [tunes.raw(note) for note in tunes.notes(300, 999)]
+tune = lambda count: tunes.tune(notes, count)
+library = {"a": tune(200), "b": tune(200) + b"?", "long": tune(6000) + b"?", "z": tune(200) + b"?"}
+for title, samples in library.items():
     open(f"library/{title}.raw", "wb").write(samples)
-open("day.raw", "wb").write(tunes["z"][:-1] + tunes["long"][:-1] + tune(99) + tunes["a"])
+open("day.raw", "wb").write(library["z"][:-1] + library["long"][:-1] + tune(99) + library["a"])
 PYTHON
 
 for cores in 1 3; do

@@ -2,16 +2,14 @@
 # Six hours of a half-hour loop are logged, play by play, in 20 seconds and 300 MB on four cores.
 set -eu
 
-python3 - <<'PYTHON'
-import array, math, os, random, subprocess
+PYTHONPATH=$(dirname "$0") python3 -B - <<'PYTHON'
+import os, random, subprocess, tunes
 program = os.environ["PROGRAM"]
 random.seed(5)
 
 # Two seconds of two voices, which have about 16 peaks a second.
-def notes(low, high):
-    steps = [random.uniform(low, high) for _ in range(16)]
-    return [6000 * math.sin(step * i) * math.sin(math.pi * i / 1000) for step in steps for i in range(1000)]
-bar = array.array("h", (int(a + b) for a, b in zip(notes(0.2, 0.7), notes(0.9, 1.4)))).tobytes()
+voice = lambda low, high: sum(tunes.notes(16, 1000, low, high, level=6000), [])
+bar = tunes.raw(a + b for a, b in zip(voice(0.2, 0.7), voice(0.9, 1.4)))
 os.mkdir("library")
 open("library/Filler.raw", "wb").write(bar * 900)
 subprocess.run([program, "index", "library", "--out", "index", "--rate", "8000"], check=True, capture_output=True)
