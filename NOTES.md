@@ -41,11 +41,10 @@
 
 ### Counting matches
 - Each peak of the broadcast counts as one match for a play, however many of its pairs match. Where a paused play is compared as a whole, a peak that matches on both sides of a skip counts once too.
-- Pairs only give matches if five of them agree on an offset within one window of about eight seconds. So a piece that's sparser than that has no matches, however long it is, and a recording of under three seconds or so is seldom found.
+- Pairs only give matches if five of them agree on an offset within one window of about eight seconds. So a piece that's sparser than that has no matches, however long it is.
 - A few seconds of matches are taken for chance if as many others for the same recording gather around them, too slowly and too few to make a play.
 - A play counts the matches that it shares with another title, even where the other gets those seconds. So a long recording's lines in the log can add up to less than twice `--min-matches`.
 - A play that's quick in one place and slow in another comes under the rule on slow music, if it has four times `--min-matches` in all. So if a stronger play takes the quick part, as a shared sound, the slow rest is logged from `--min-matches`.
-- A play is followed if the clocks differ by 0.1%, but not if a song is deliberately sped up or changed in pitch.
 
 ### Breaks in a play
 - A part of a play ends after ten seconds with no match. It's logged up to its recording's start or end if a match comes within two seconds of that.
@@ -77,10 +76,9 @@ The steps are those in README.md.
 - If doing without a play that falls short would cost a jingle some of its seconds, the jingle keeps the line that it would have had with that play, even if that leaves it in two parts.
 
 ### Loops
-- A recording is followed as a loop where each peak of the broadcast matches it over 72 times, which takes 25 to 40 exact repeats. It's then taken to be played from its start, unless a tune shows its place, with 12 matches for sounds that the recording has about five times or fewer. A click doesn't count. A part that would get a line of its own anyway needs none of those to take the loop before it.
+- A recording is followed as a loop where each peak of the broadcast matches it over 72 times, which takes 25 to 40 exact repeats. A tune shows its place with 12 matches for sounds that the recording has about five times or fewer. A click doesn't count. A part that would get a line of its own anyway needs none of those to take the loop before it.
 - The loop that leads into a part belongs to its play through anything that drowns it out. But if the recording was already sounding before that play would have begun, the play begins after the first break of over a second.
 - A false start that has only the loop, and fits the play after it, counts with that play, as rule 11 would have it. It fits if it's in step with that play, as if the play had dropped out. It also fits if the song is cued in where the false start's line stops, which `report` takes for a pause.
-- A recording that's an exact loop, and is played twice with no gap, may have its plays divided at the wrong place. So may a song on a looped beat, if its second play is cued in late and in step with the first.
 
 ### Saved logs and the report
 - Standard input is called `-`, in messages too. It's the same log as the file that it's redirected from, but a pipe can't be traced to a file, so `cat mon.tsv |` counts as a copy.
