@@ -17,8 +17,8 @@ pub fn qualifying(
 ) -> List<Play> {
   claim every play in result { play.is_from(old heard) }
 
-  // The steps judge whole plays, so first it's settled what belongs to each. A bed has to go before
-  // it can be joined to its song, but only a show that's been joined can be three quarters heard.
+  // First it's settled which runs belong to each contender. A bed is left out early, or it could be
+  // joined to its song. An advert is left out late, since that goes by how much of a show is heard.
   var contest = Contest(heard, table, min_votes)
   contest.trim(is_bed)
   contest.join_across_pauses()
@@ -27,6 +27,7 @@ pub fn qualifying(
   contest.eliminate(loses_at_step_1)
   contest.eliminate(loses_at_a_later_step)
 
+  // Of those that still tie, a paused one has to win or lose before its sides are parted.
   contest.eliminate((left, one) => ties.loses_as_a_whole(left, one, titles))
   contest.into_plays()
 }

@@ -5,12 +5,12 @@
 // meet: a second jingle that it had held back may now take the first one's sound. So the runs are
 // chosen twice, with the plays that fall short and without them. logbook.build logs the `strict`
 // choice, and puts back any stretch of a jingle that only the `lenient` one gives.
+import ./copies
+import ./peaks { Peak }
 import ./plays { Play }
 import ./table { Table }
 import ./ties
 import ./votes { Quorum, Run, are_real }
-import ./copies
-import ./peaks { Peak }
 
 const jingle_frames = 3750  // Sixty seconds.
 
@@ -28,7 +28,7 @@ pub spec fn Findings.are_real(self, table: Table, peaks: [Peak]) -> Bool {
     and every play in @plays { are_real(play.runs, table, peaks) }
 }
 
-// Whether each strict play of a recording of over a minute has twice the votes, in all its parts.
+// Whether each strict run of a recording of over a minute is from a play with twice the votes.
 pub spec fn Findings.are_clear(self, table: Table, min_votes: Int) -> Bool {
   every run in @strict {
     not table.is_over_a_minute(run.recording) or any play in @plays {

@@ -15,7 +15,7 @@ import ./windows { Window }
 // A run that may go on, and the offset that it had in its latest window.
 pub data OpenRun { run: Run, offset: Int }
 
-// A run is open until it has been quiet for a while, and is then a part of a play. That's
+// A run is open until it has been quiet for longer than a lull, and then joins a play. That's
 // pending until its recording must have ended, and is then settled, unless it seems to be an echo.
 pub type Tracker {
   pub readonly min_votes: Quorum,
