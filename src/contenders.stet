@@ -37,6 +37,15 @@ pub fn Contender.runs(self) -> List<read Run> {
   runs
 }
 
+pub fn Contender.spans(self) -> List<Span> {
+  var found = List<Span>()
+  for side in @sides {
+    for run in side.play.runs { found.push(run.span()) }
+  }
+
+  found
+}
+
 pub fn Contender.first_run(self) -> read Run { @sides[0].play.first_run() }
 pub fn Contender.last_run(self) -> read Run { @sides[@sides.size - 1].play.last_run() }
 pub fn Contender.is_paused(self) -> Bool { @sides.size > 1 }

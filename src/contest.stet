@@ -44,8 +44,8 @@ fn Contest.go_on_with(edit self, take left: List<Contender>) {
 
   (@times, @owners) = (Timeline(), [])
   for at, one in left {
-    for run in one.runs() {
-      @times.add(run.span())
+    for span in one.spans() {
+      @times.add(span)
       @owners.push(at)
     }
   }
@@ -58,6 +58,8 @@ pub fn Contest.eliminate(edit self, loses: fn(Contest, Contender) -> Bool) {
   claim @heard == old @heard
 
   has_lost = @contenders.map(one => loses(self, one))
+  if not has_lost.has(true) { return }
+
   var left = List<Contender>()
   for at, one in take @contenders.take() {
     if not has_lost[at] { left.push(one) }
@@ -103,14 +105,14 @@ pub fn Contest.into_plays(take self) -> List<Play> {
 pub fn Contest.near(self, one: Contender) -> List<read Contender> {
   from self
 
-  @near_runs(one, one.runs())
+  @near_spans(one, one.spans())
 }
 
-// The same, for just these of its runs.
-pub fn Contest.near_runs(self, one: Contender, runs: [read Run]) -> List<read Contender> {
+// The same, for just some of its runs.
+pub fn Contest.near_spans(self, one: Contender, spans: [Span]) -> List<read Contender> {
   from self
 
-  var numbers = runs.flat_map(run => @times.near(run.span()).map(at => @owners[at]))
+  var numbers = spans.flat_map(span => @times.near(span).map(at => @owners[at]))
   numbers.sort()
   numbers.dedup()
   var near = List<read Contender>()
@@ -210,8 +212,7 @@ fn Contest.is_shorter_and_heard(self, other: Contender, one: Contender) -> Bool 
 
 // The frames in `taken` don't count.
 pub fn Contest.is_mostly_heard(self, one: Contender, taken: [Span] = []) -> Bool {
-  heard = one.runs().map(run => run.span())
-  @table.is_mostly_heard(one.recording, frames_in(heard + taken) - frames_in(taken))
+  @table.is_mostly_heard(one.recording, frames_in(one.spans() + taken) - frames_in(taken))
 }
 
 // Returns the votes of `run` from the first to the last peak of the sound that `other` explains

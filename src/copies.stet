@@ -113,7 +113,7 @@ fn adverts_in_place_of(contest: Contest, one: Contender, run: Run) -> List<read 
   from contest
 
   var adverts = List<read Run>()
-  for other in contest.near_runs(one, [run]) {
+  for other in contest.near_spans(one, [run.span()]) {
     length = contest.table.frames_of(other.recording)
     heard = other.first_run().with_fades(contest.table)
     if heard.last - heard.first >= length - ragged_frames
