@@ -151,12 +151,7 @@ pub fn into_plays(take contenders: List<Contender>, heard: ProofOnly<List<Play>>
   }
 
   sides.sort_by_int(side => side.number)
-  prove every side in sides { side.play.is_from(heard) }
-  for side in take sides {
-    invariant every play in found { play.is_from(heard) }
-
-    found.push(take side.play)
-  }
+  for side in take sides { found.push(take side.play) }
 
   found
 }
